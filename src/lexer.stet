@@ -1,0 +1,161 @@
+// Splits text into tokens, without knowing its language.
+//
+// A token is a word, a number, a string or any other single character. Only a block comment can
+// carry over from one line to the next, so lines that are copied out of a file are split as they
+// were inside it.
+import unicode
+
+// An empty mark would begin a comment everywhere, and the lexer would never advance.
+pub type Mark = Text where not it.is_empty(), "can't be empty"
+
+// What comments and strings look like.
+pub data Syntax {
+  line_comments: List<Mark> = [],
+  block_comments: List<(Mark, Mark)> = [],
+  quotes: Text = default_quotes,
+}
+
+pub const default_quotes = "\"'`"
+
+// A word is a name or a keyword. Any other token is only ever equal to itself.
+pub data Token { start: Size, end: Size, is_word: Bool }
+
+// What a token that begins with a certain byte may be.
+type Lead = space | letter | digit | symbol | needs_care
+
+const ascii_word = ascii_set_where(c => c.is_letter() or c.is_digit() or c == '_')
+
+// A Syntax, with a table that lets most bytes skip the tests for comments and strings.
+pub type Lexicon { syntax: Syntax, leads: [Lead; 256] }
+
+pub fn Lexicon.new(take syntax: Syntax) -> Lexicon {
+  var leads = [Lead.needs_care; 256]
+  for byte in 0..128 { leads[byte] = ascii_lead(u8(byte)) }
+  for mark in syntax.line_comments { leads[mark[0]] = :needs_care }
+  for (open, _) in syntax.block_comments { leads[open[0]] = :needs_care }
+  for quote in syntax.quotes.bytes { leads[quote] = :needs_care }
+  Lexicon { syntax, leads }
+}
+
+fn ascii_lead(byte: u8) -> Lead {
+  match byte {
+    ' ' | '\t'..='\r' => :space
+    'a'..='z' | 'A'..='Z' | '_' => :letter
+    '0'..='9' => :digit
+    else => :symbol
+  }
+}
+
+// Returns true if `spelling`, which is one token, is a word.
+pub fn is_word(spelling: [u8]) -> Bool {
+  first = spelling.first() else return false
+  if first < 128 { return ascii_lead(first) is :letter }
+  spelling.decode_char(0) is some((char, _)) and unicode.is_letter(char)
+}
+
+// Calls `visit` with each token from byte `start` on, until it returns false.
+pub inline fn Lexicon.each_token(self, text: [u8], start: Size, visit: fn(Token) -> Bool) {
+  var at = start, unclosed = Unclosed {}
+  while at < text.size {
+    var token = Token { start: at, end: at + 1, is_word: false }
+    match @leads[text[at]] {
+      :space => {
+        at += 1
+        continue
+      }
+      :letter => token = Token { start: at, end: word_end(text, at), is_word: true }
+      :digit => token.end = word_end(text, at)
+      :symbol => {}
+      :needs_care => {
+        if ignored_end(@syntax, text, at, edit unclosed) is some(end) {
+          at = end
+          continue
+        }
+
+        token = careful_token(@syntax, text, at, edit unclosed)
+      }
+    }
+
+    if not visit(token) { return }
+    at = token.end
+  }
+}
+
+// A quote or a comment that's never closed is read as ordinary symbols. This remembers those that
+// were met, since looking for the end of each later one again would take quadratic time.
+type Unclosed {
+  comment_ends: List<Text> = [],  // These aren't anywhere in the rest of the text.
+  quotes: List<u8> = [],          // These aren't closed before `line_end`.
+  line_end: Size = 0,
+}
+
+// If a comment or a space begins at `at`, returns where it ends.
+fn ignored_end(syntax: Syntax, text: [u8], at: Size, edit unclosed: Unclosed) -> Size? {
+  rest = text[at..]
+
+  // Block comments come first, because one may begin like a line comment, as Lua's `--[[` does.
+  for (open, close) in syntax.block_comments {
+    if not rest.starts_with(open) or unclosed.comment_ends.has(close) { continue }
+    if rest[open.size..].find_bytes(close) is some(inside) {
+      return at + open.size + inside + close.size
+    }
+
+    unclosed.comment_ends.push(close)
+  }
+
+  if syntax.line_comments.any(mark => rest.starts_with(mark)) { return at + rest.find_or_end('\n') }
+  (char, size) = try text.decode_char(at)
+  if char.is_space() or char == '\u{feff}' { at + size } else { none }
+}
+
+fn careful_token(syntax: Syntax, text: [u8], at: Size, edit unclosed: Unclosed) -> Token {
+  if is_word(text[at..]) {
+    return Token { start: at, end: word_end(text, at), is_word: true }
+  }
+
+  end = if text[at].is_digit() {
+    word_end(text, at)
+  } else if text[at] < 128 and syntax.quotes.bytes.has(text[at]) {
+    string_end(text, at, edit unclosed) else (at + 1)
+  } else if text.decode_char(at) is some((_, size)) {
+    at + size
+  } else {
+    at + 1  // A byte that isn't UTF-8 is a symbol of its own.
+  }
+
+  Token { start: at, end, is_word: false }
+}
+
+// Returns the end of the string that opens at `start`, if it's closed on the same line.
+fn string_end(text: [u8], start: Size, edit unclosed: Unclosed) -> Size? {
+  quote = text[start]
+  if start >= unclosed.line_end { unclosed.quotes.clear() }
+  if unclosed.quotes.has(quote) { return none }
+
+  var at = start + 1, is_escaped = false
+  while at < text.size and text[at] != '\n' {
+    if text[at] == quote and not is_escaped { return at + 1 }
+    is_escaped = text[at] == '\\' and not is_escaped
+    at += 1
+  }
+
+  unclosed.quotes.push(quote)
+  unclosed.line_end = at
+  none
+}
+
+inline fn word_end(text: [u8], start: Size) -> Size {
+  var at = text.skip(start, ascii_word)
+  while at < text.size and text[at] >= 128 {
+    (char, size) = text.decode_char(at) else break
+    if not continues_word(char) { break }
+    at = text.skip(at + size, ascii_word)
+  }
+
+  at
+}
+
+fn continues_word(char: Char) -> Bool {
+  unicode.is_letter(char)
+    or unicode.category(char) is :nonspacing_mark | :spacing_mark | :decimal_number
+}

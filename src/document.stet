@@ -1,0 +1,113 @@
+// A sample or a source file, ready to be searched.
+//
+// Only its text and one code for each token are kept. The few tokens that get reported are read
+// again from the nearest checkpoint, which saves keeping the position of each of millions.
+import ./codes { Code }
+import ./keywords { Keywords }
+import ./lexer { Lexicon, Token }
+
+pub data Language { lexicon: Lexicon, keywords: Keywords }
+
+// Lines and columns count from 1, and a column is a character.
+pub data Place { offset: Size, line: Size, column: Size }
+
+const checkpoint_gap = 64
+
+pub type Document {
+  pub readonly file: Text,
+  pub readonly first_line: Size,
+  pub readonly codes: List<Code>,
+  text: List<u8>,
+  checkpoints: List<Place>,  // These are the places of tokens 0, 64, 128 and so on.
+}
+
+// `first_line` is the line of the file on which `text` begins.
+pub fn Document.new(
+  take file: Text,
+  take text: List<u8>,
+  language: Language,
+  first_line: Size = 1,
+) -> Document {
+  start = if text.starts_with("\u{feff}") { 3 } else { 0 }
+  (encoded, checkpoints) =
+    encode(text, Place { offset: start, line: first_line, column: 1 }, language)
+  Document { file, first_line, codes: encoded, text, checkpoints }
+}
+
+// What's known of a word, so that each use of it takes one lookup.
+type Seen = keyword(Code) | name(last_use: Size)
+
+fn encode(text: [u8], start: Place, language: Language) -> (List<Code>, List<Place>) {
+  var encoded = List<Code>(), checkpoints = List<Place>(), place = start
+  var words = Map<[u8], Seen>()
+  language.lexicon.each_token(text, start.offset, token => {
+    at = encoded.size
+    if at % checkpoint_gap == 0 {
+      place = place.moved_to(token.start, text)
+      checkpoints.push(place)
+    }
+
+    spelling = text[token.start..token.end]
+    if not token.is_word {
+      encoded.push(codes.of_fixed(spelling))
+      return true
+    }
+
+    // A new name starts as if it was last used here, which gives it a distance of 0.
+    edit word = words.get_or_insert_by(spelling, () => {
+      if language.keywords.is_name(spelling) {
+        :name(at)
+      } else {
+        :keyword(codes.of_fixed(spelling))
+      }
+    })
+
+    match word {
+      :keyword(code) => encoded.push(code)
+      :name(last_use) => {
+        encoded.push(codes.of_name(at - last_use))
+        word = :name(at)
+      }
+    }
+
+    true
+  })
+
+  (encoded, checkpoints)
+}
+
+fn Place.moved_to(self, offset: Size, text: [u8]) -> Place {
+  passed = text[@offset..offset]
+  newline = passed.find_last('\n')
+    else return Place { offset, line: @line, column: @column + char_count(passed) }
+
+  line = @line + passed.count(byte => byte == '\n')
+  Place { offset, line, column: 1 + char_count(passed[newline + 1..]) }
+}
+
+fn char_count(text: [u8]) -> Size { text.count(byte => byte is not 0x80..=0xbf) }
+
+// Returns the spellings of `count` tokens from `first` on, or fewer if the document ends.
+pub fn Document.spellings(self, first: Size, count: Size, language: Language) -> List<[u8]> {
+  from self
+
+  @tokens(first, count, language).map(token => @text[token.start..token.end])
+}
+
+pub fn Document.place(self, index: Size, language: Language) -> Place {
+  require index < @codes.size
+
+  token = @tokens(index, 1, language)[0]
+  @checkpoints[index / checkpoint_gap].moved_to(token.start, @text)
+}
+
+fn Document.tokens(self, first: Size, count: Size, language: Language) -> List<Token> {
+  var found = List<Token>(), to_skip = first % checkpoint_gap
+  if count == 0 or first >= @codes.size { return found }
+  language.lexicon.each_token(@text, @checkpoints[first / checkpoint_gap].offset, token => {
+    if to_skip > 0 { to_skip -= 1 } else { found.push(token) }
+    found.size < count
+  })
+
+  found
+}

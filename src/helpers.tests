@@ -1,0 +1,39 @@
+// A tiny language, in which generated samples and sources often match.
+import ./document { Document, Language }
+import ./keywords { Keywords }
+import ./lexer { Lexicon, Syntax }
+
+pub table Word  | text: Str | is_name: Bool {
+  a             | "a"       | true
+  b             | "b"       | true
+  c             | "c"       | true
+  d             | "d"       | true
+  keyword       | "if"      | false
+  other_keyword | "do"      | false
+  plus          | "+"       | false
+  one           | "1"       | false
+}
+
+pub fn tiny_language() -> Language {
+  Language { lexicon: Lexicon(Syntax { line_comments: ["#"] }), keywords: Keywords.parse("if do") }
+}
+
+pub fn document_of(text: Str, file: Str = "file") -> Document {
+  Document(file, copy text.bytes, tiny_language())
+}
+
+// Each word is on a line of its own, so a line number tells a token's position.
+pub fn spelled(words: [Word]) -> Text { words.map(word => word.text).join("\n") }
+
+// The spec's own words: a one-to-one renaming makes the tokens identical, and only names change.
+pub fn is_renaming(sample: [Word], source: [Word]) -> Bool {
+  if sample.size != source.size { return false }
+  for i, word in sample {
+    if word != source[i] and not (word.is_name and source[i].is_name) { return false }
+    for j in 0..i {
+      if (sample[j] == word) != (source[j] == source[i]) { return false }
+    }
+  }
+
+  true
+}

@@ -15,6 +15,13 @@ pub type Verdict =
   | not_found
   | empty
 
+pub fn Verdict.needs_attention(self) -> Bool {
+  match self {
+    :up_to_date(_) | :empty => false
+    :not_found => true
+  }
+}
+
 // A token in one of the sources.
 data Start { source: Size, token: Size }
 

@@ -11,6 +11,9 @@ pub data Language { lexicon: Lexicon, keywords: Keywords }
 // Lines and columns count from 1, and a column is a character.
 pub data Place { offset: Size, line: Size, column: Size }
 
+// Where a sample, or a part of one, begins: a token in one of the sources.
+pub data Start { source: Size, token: Size }
+
 const checkpoint_gap = 64
 
 pub type Document {

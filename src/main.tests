@@ -16,8 +16,12 @@ const friendly = """
   """
 
 fn with_tool(scene: fn()) {
-  files = [("kw", "def for in return while"), ("cart.py", cart), ("sample", friendly)]
-  scenarios.run(main, autostart: false, files: files.map(x => (x.0, x.1.bytes)), scene)
+  scenarios.run(
+    main,
+    autostart: false,
+    files: [("kw", "def for in return while"), ("cart.py", cart), ("sample", friendly)],
+    scene,
+  )
 }
 
 // Expects these lines on standard output, and nothing on standard error.

@@ -3,22 +3,23 @@
 // The rolling hash looks for every short window of the samples. Each hit is a seed, which is then
 // extended both ways for as long as the tokens are alike.
 import ./codes { Code }
-import ./document { Document }
+import ./document { Document, Start }
 import ./rolling { Width, WindowSet }
 
 // `size` tokens from `in_sample` on are like those from `in_source` on. The score counts the ones
 // whose codes agree too.
 pub data Run { source: Size, in_source: Size, in_sample: Size, size: Size, score: Size }
 
+// Where the sample would begin, if nothing before the run had been added or removed.
+pub fn Run.diagonal(self) -> Int { @in_source - @in_sample }
+
 // Boilerplate is everywhere and says little about an origin, so only a window's first few places
 // are seeds. A rarer window beside it still gets it into a run.
 const max_places_in_sources = 256
 const max_places_in_sample = 4
 
-data Hit { source: Size, start: Size }
-
 // Where the windows of some samples are in the sources.
-pub type Seeds { windows: WindowSet, hits_by_slot: List<List<Hit>> }
+pub type Seeds { windows: WindowSet, hits_by_slot: List<List<Start>> }
 
 pub fn Seeds.new(width: Width, samples: [[Code]], sources: [Document]) -> Seeds {
   var hashes = List<u64>()
@@ -27,12 +28,12 @@ pub fn Seeds.new(width: Width, samples: [[Code]], sources: [Document]) -> Seeds 
   }
 
   windows = WindowSet(width, hashes)
-  var hits_by_slot = List.filled(windows.slot_count(), List<Hit>())
+  var hits_by_slot = List.filled(windows.slot_count(), List<Start>())
   if hashes.is_empty() { return Seeds { windows, hits_by_slot } }
   for source, each in sources {
     windows.each_hit(each.codes, (start, slot) => {
       edit hits = hits_by_slot[slot]
-      if hits.size < max_places_in_sources { hits.push(Hit { source, start }) }
+      if hits.size < max_places_in_sources { hits.push(Start { source, token: start }) }
     })
   }
 
@@ -49,7 +50,7 @@ pub fn Seeds.runs(self, sample: [Code], sources: [Document]) -> List<Run> {
     places.increment(slot)
     if places[slot] > max_places_in_sample { return }
     for hit in @hits_by_slot[slot] {
-      edit end = reached.get_or_insert((hit.source, hit.start - in_sample), 0)
+      edit end = reached.get_or_insert((hit.source, hit.token - in_sample), 0)
       if in_sample < end { continue }
       run = extend(sample, in_sample, sources[hit.source].codes, hit)
       end = run.in_sample + run.size
@@ -61,8 +62,8 @@ pub fn Seeds.runs(self, sample: [Code], sources: [Document]) -> List<Run> {
   runs
 }
 
-fn extend(sample: [Code], in_sample: Size, source: [Code], hit: Hit) -> Run {
-  shift = hit.start - in_sample
+fn extend(sample: [Code], in_sample: Size, source: [Code], hit: Start) -> Run {
+  shift = hit.token - in_sample
   var start = in_sample
   while min(start, start + shift) > 0 and are_alike(sample[start - 1], source[start + shift - 1]) {
     start -= 1

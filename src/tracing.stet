@@ -1,6 +1,6 @@
 // Gives each sample its verdict, from what the searches propose and src/renaming.stet confirms.
 import parallel
-import ./document { Document, Language, Place }
+import ./document { Document, Language, Place, Start }
 import ./renaming { Agreement }
 import ./search { Searcher }
 
@@ -21,9 +21,6 @@ pub fn Verdict.needs_attention(self) -> Bool {
     :not_found => true
   }
 }
-
-// A token in one of the sources.
-data Start { source: Size, token: Size }
 
 // Returns a verdict for each sample.
 pub fn trace_samples(

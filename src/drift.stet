@@ -1,0 +1,99 @@
+// Guesses where a sample that has no full match came from.
+//
+// Runs that follow each other in both the sample and a source are chained, and the chain with the
+// most tokens wins. The longest matching start wouldn't do, because an edit in the first line would
+// leave only a few tokens, which match all over the place.
+import parallel
+import ./codes { Code }
+import ./document { Document, Start }
+import ./rolling { Width }
+import ./runs { Run, Seeds }
+
+// After any one edit, a sample of more than twice the width still has a whole window. A narrower
+// one hits far more often, so it's only for the samples that need it.
+const wide: Width = 8
+const narrow: Width = 4
+
+// How many earlier runs may come just before a run in its chain. This keeps chaining linear.
+const look_back = 64
+
+// Returns where each sample most likely begins, or none if no place has half of its tokens.
+pub fn likeliest_starts(samples: [[Code]], sources: [Document]) -> List<Start?> {
+  wide_seeds = Seeds(wide, samples.filter(sample => not is_short(sample)), sources)
+  narrow_seeds = Seeds(narrow, samples.filter(sample => is_short(sample)), sources)
+  parallel.map(samples, sample => {
+    seeds = if is_short(sample) { narrow_seeds } else { wide_seeds }
+    likeliest_start(sample, seeds.runs(sample, sources), sources)
+  })
+}
+
+fn is_short(sample: [Code]) -> Bool { sample.size <= 2 * wide }
+
+data Chain { first: Run, score: Int }
+
+fn likeliest_start(sample: [Code], found: [Run], sources: [Document]) -> Start? {
+  max_shift = max(sample.size, 256)
+  chain = try best_chain(found, max_shift)
+  (token, head_score) =
+    place_head(sample, chain.first, sources[chain.first.source].codes, max_shift)
+  if 2 * (chain.score + head_score) < sample.size { return none }
+  Start { source: chain.first.source, token }
+}
+
+// What it costs that `shift` tokens were added or removed. It grows as the chance of an accidental
+// match within that distance does, so one large insertion is cheaper than many small ones.
+fn shift_cost(shift: Int) -> Int { u64(shift.abs()).bit_width() }
+
+// Of chains that tie, this returns the first.
+fn best_chain(found: [Run], max_shift: Size) -> Chain? {
+  var ending_at = List<Chain>()
+  for i, run in found {
+    var best = Chain { first: run, score: run.score }
+    for j in max(i - look_back, 0)..i {
+      gain = gain_after(found[j], run, max_shift) else continue
+      score = ending_at[j].score + gain
+      if score > best.score { best = Chain { first: ending_at[j].first, score } }
+    }
+
+    ending_at.push(best)
+  }
+
+  ending_at.min_by(chain => -chain.score)
+}
+
+// Returns what `run` adds to a chain that ends with `earlier`, or none if it can't follow that.
+fn gain_after(earlier: Run, run: Run, max_shift: Size) -> Int? {
+  shift = run.diagonal() - earlier.diagonal()
+  if earlier.source != run.source or shift.abs() > max_shift { return none }
+
+  advance = min(run.in_sample - earlier.in_sample, run.in_source - earlier.in_source)
+  overlap = max(earlier.size - advance, 0)
+  if advance <= 0 or overlap >= run.size { return none }
+  run.score - overlap - shift_cost(shift)
+}
+
+// The sample's first tokens may be too few or too common to be a run. This returns the place for
+// them, before the chain's first run, that has the best score, and that score.
+fn place_head(sample: [Code], first: Run, source: [Code], max_shift: Size) -> (Size, Int) {
+  head = sample[..min(first.in_sample, rolling.max_width)]
+  var best = max(first.diagonal(), 0), best_score = 0
+  for start in max(first.diagonal() - max_shift, 0)..min(
+    first.diagonal() + max_shift,
+    first.in_source,
+  ) {
+    score =
+      matching_size(head, source[start..first.in_source]) - shift_cost(start - first.diagonal())
+    if score > best_score { (best, best_score) = (start, score) }
+  }
+
+  (best, best_score)
+}
+
+fn matching_size(sample: [Code], source: [Code]) -> Size {
+  size = min(sample.size, source.size)
+  for at in 0..size {
+    if codes.within(source[at], at) != sample[at] { return at }
+  }
+
+  size
+}

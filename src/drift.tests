@@ -1,0 +1,57 @@
+import ./helpers { document_of }
+
+fn start_of(sample: Str, sources: [Text]) -> Start? {
+  likeliest_starts([document_of(sample).codes], sources.map(text => document_of(text)))[0]
+}
+
+// Returns tokens that are like no others.
+fn numbers(from: Int, to: Int) -> Text { List.filled_by(to - from, i => " {from + i} ").join("") }
+
+test "an edit at any token leaves the origin where it is" {
+  size = each(9, 16, 17, 40)
+  edit_kind = each("insert", "remove", "replace")
+  for at in 1..size - 1 {
+    middle = match edit_kind {
+      "insert" => "! {at}"
+      "remove" => ""
+      else => "!"
+    }
+
+    source = numbers(100, 110) + numbers(0, at) + middle + numbers(at + 1, size) + numbers(110, 120)
+    start = start_of(numbers(0, size), ["0 1", source])
+
+    // One token that has moved is no more than chance would give.
+    token = if at > 1 or edit_kind == "replace" {
+      10
+    } else if edit_kind == "insert" {
+      11
+    } else {
+      9
+    }
+
+    expect start == Start { source: 1, token }
+  }
+}
+
+test "the place with the most tokens beats the one with the longest start" {
+  long_start = numbers(0, 25)
+  edited = numbers(0, 3) + "!" + numbers(4, 20) + "! !" + numbers(21, 40)
+  expect start_of(numbers(0, 40), [long_start, edited]) == Start { source: 1, token: 0 }
+}
+
+test "a start is found on the far side of a large insertion" {
+  source = "!" + numbers(0, 12) + numbers(100, 300) + numbers(12, 40)
+  expect start_of(numbers(0, 40), [source]) == Start { source: 0, token: 1 }
+}
+
+test "a sample may begin before its source does, or end after it" {
+  expect start_of(numbers(0, 40), [numbers(10, 40)]) == Start { source: 0, token: 0 }
+  expect start_of(numbers(0, 40), [numbers(0, 30)]) == Start { source: 0, token: 0 }
+}
+
+test "less than half isn't an origin, even if the rest is elsewhere or out of order" {
+  expect start_of(numbers(0, 40), [numbers(0, 20)]) is not none
+  expect start_of(numbers(0, 40), [numbers(0, 19), numbers(19, 38)]) is none
+  expect start_of(numbers(0, 40), [numbers(19, 38) + numbers(0, 19)]) is none
+  expect start_of("1 2 3", ["1 2 4"]) is none
+}

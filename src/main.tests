@@ -42,6 +42,45 @@ test "a renamed sample is traced to its source" with scenarios {
   ]))
 }
 
+test "a sample is out of date once its source has moved on" with scenarios {
+  with_tool(() => {
+    write_file("cart.py", cart.replace("x.price", "x.price * x.count"))
+    write_file("sample", friendly + "\nreturn amount * (1 + tax)")
+    expect_report("-k kw -c # sample --in cart.py", 1, [
+      "sample:1: out of date",
+      "  comes from cart.py:2:5",
+      "    with amount -> t, item -> x, items -> xs",
+      "  drifts after 14 of 22 tokens",
+      "    sample:4:1 has return",
+      "    cart.py:4:22 has *",
+      "1 sample: 1 out of date",
+    ])
+  })
+}
+
+test "a drift in a name says what the name stood for" with scenarios {
+  with_tool(() => {
+    write_file("cart.py", cart.replace("x.price", "xs.price"))
+    expect run_command("-k kw -c # sample --in cart.py").stdout.contains(
+      "sample:3:15 has item\n    cart.py:4:14 has xs\n    but item already stands for x\n"
+    )
+  })
+}
+
+test "a drift at the end of a source, with a character that's unsafe to print" with scenarios {
+  with_tool(() => {
+    write_file("sample", "return t * (1 + r) \"\u{1b}\"")
+    expect_report("-k kw sample --in cart.py", 1, [
+      "sample:1: out of date",
+      "  comes from cart.py:5:5",
+      "  drifts after 8 of 9 tokens",
+      "    sample:1:20 has \"\u{fffd}\"",
+      "    cart.py ends",
+      "1 sample: 1 out of date",
+    ])
+  })
+}
+
 test "each sample gets a verdict, and one that's not found fails the run" with scenarios {
   with_tool(() => {
     write_file("keyword", "while x")

@@ -1,7 +1,7 @@
 // Words the verdicts. Places are written as FILE:LINE:COLUMN, which editors can jump to.
 import printf
 import ./document { Document, Place }
-import ./tracing { Origin, Verdict }
+import ./tracing { Drift, Origin, Token, Verdict }
 
 // Lists at most `max_matches` of a sample's matches.
 pub fn describe(
@@ -17,6 +17,7 @@ pub fn describe(
       for origin in listed { add_origin(edit out, "matches", origin, sources) }
       if listed.size < origins.size { out.add("  and {origins.size - listed.size} more\n") }
     }
+    :out_of_date(drift) => add_drift(edit out, drift, sample, sources)
     :not_found | :empty => {}
   }
 
@@ -32,9 +33,10 @@ pub fn summarize(verdicts: [Verdict]) -> Text {
 }
 
 table label(verdict: Verdict) -> Str {
-  :up_to_date(_) => "up to date"
-  :not_found     => "not found"
-  :empty         => "empty"
+  :up_to_date(_)  => "up to date"
+  :out_of_date(_) => "out of date"
+  :not_found      => "not found"
+  :empty          => "empty"
 }
 
 fn add_origin(edit out: Text, verb: Str, origin: Origin, sources: [Document]) {
@@ -42,6 +44,26 @@ fn add_origin(edit out: Text, verb: Str, origin: Origin, sources: [Document]) {
   if origin.renames.is_empty() { return }
   pairs = origin.renames.map(rename => "{rename.from} -> {rename.to}")
   out.add("    with {pairs.join(", ")}\n")
+}
+
+fn add_drift(edit out: Text, drift: Drift, sample: Document, sources: [Document]) {
+  source = sources[drift.origin.source]
+  add_origin(edit out, "comes from", drift.origin, sources)
+  out.add("  drifts after {drift.matched} of {sample.codes.size} tokens\n")
+  out.add("    {quote(sample, drift.in_sample)}\n")
+  if drift.in_source is some(token) {
+    out.add("    {quote(source, token)}\n")
+  } else {
+    out.add("    {printf.replace_control_chars(source.file)} ends\n")
+  }
+
+  if drift.clash is some(pair) {
+    out.add("    but {pair.from} already stands for {pair.to}\n")
+  }
+}
+
+fn quote(document: Document, token: Token) -> Text {
+  "{location(document, token.place)} has {printf.replace_control_chars(token.spelling)}"
 }
 
 fn location(document: Document, place: Place) -> Text {

@@ -1,24 +1,38 @@
 // Gives each sample its verdict, from what the searches propose and src/renaming.stet confirms.
 import parallel
 import ./document { Document, Language, Place, Start }
+import ./drift
 import ./renaming { Agreement }
 import ./search { Searcher }
 
-// A name in the sample, and the different one that the source has for it.
+// A name in the sample, and the one that the source has for it.
 pub data Rename { from: Text, to: Text }
 
-// Where a sample begins in `sources[source]`. `renames` covers the tokens that match from there.
+// Where a sample begins in `sources[source]`. `renames` has the names that differ, in the tokens
+// that match from there.
 pub data Origin { source: Size, place: Place, renames: List<Rename> }
+
+pub data Token { spelling: Text, place: Place }
+
+// The first token at which a sample and its origin part.
+pub data Drift {
+  origin: Origin,
+  matched: Size,  // This many tokens come before it.
+  in_sample: Token,
+  in_source: Token?,  // This is none if the source has ended.
+  clash: Rename?,     // If both are names, this is the first pair that has one of them.
+}
 
 pub type Verdict =
   | up_to_date(List<Origin>)  // Those with the fewest renames come first, as the likeliest.
+  | out_of_date(Drift)
   | not_found
   | empty
 
 pub fn Verdict.needs_attention(self) -> Bool {
   match self {
     :up_to_date(_) | :empty => false
-    :not_found => true
+    :out_of_date(_) | :not_found => true
   }
 }
 
@@ -28,6 +42,22 @@ pub fn trace_samples(
   sources: [Document],
   language: Language,
 ) -> List<Verdict> {
+  var verdicts = find_matches(samples, sources, language), unmatched = List<Size>()
+  for index, verdict in verdicts {
+    if verdict is :not_found { unmatched.push(index) }
+  }
+
+  starts = drift.likeliest_starts(unmatched.map(index => samples[index].codes[..]), sources)
+  for i, index in unmatched {
+    start = starts[i] else continue
+    verdicts[index] = :out_of_date(Drift(samples[index], start, sources, language))
+  }
+
+  verdicts
+}
+
+// A sample with no full match is `:not_found`, so far.
+fn find_matches(samples: [Document], sources: [Document], language: Language) -> List<Verdict> {
   searcher = Searcher(samples)
   var starts = List.filled(samples.size, List<Start>())
   for source, candidates in parallel.map(sources, each => searcher.candidates(each.codes)) {
@@ -64,9 +94,7 @@ fn Origin.new(
 ) -> Origin {
   var renames = List<Rename>()
   for from, to in agreement.names {
-    if from != to {
-      renames.push(Rename { from: from.utf8_lossy(), to: to.utf8_lossy() })
-    }
+    if from != to { renames.push(Rename(from, to)) }
   }
 
   Origin {
@@ -74,4 +102,41 @@ fn Origin.new(
     place: sources[start.source].place(start.token, language),
     renames,
   }
+}
+
+fn Drift.new(sample: Document, start: Start, sources: [Document], language: Language) -> Drift {
+  source = sources[start.source]
+  here = sample.spellings(0, sample.codes.size, language)
+  there = source.spellings(start.token, here.size, language)
+  agreement = renaming.agree(here, there, language.keywords)
+  at = agreement.size
+  if at == here.size { panic("the search finds every full match") }
+
+  var found = Drift {
+    origin: Origin(start, agreement, sources, language),
+    matched: at,
+    in_sample: Token { spelling: here[at].utf8_lossy(), place: sample.place(at, language) },
+    in_source: none,
+    clash: none,
+  }
+
+  other = there.get(at) else return found
+  found.in_source = Token {
+    spelling: other.utf8_lossy(),
+    place: source.place(start.token + at, language),
+  }
+
+  if language.keywords.is_name(here[at]) and language.keywords.is_name(other) {
+    for from, to in agreement.names {
+      if from != here[at] and to != other { continue }
+      found.clash = Rename(from, to)
+      break
+    }
+  }
+
+  found
+}
+
+fn Rename.new(from: [u8], to: [u8]) -> Rename {
+  Rename { from: from.utf8_lossy(), to: to.utf8_lossy() }
 }

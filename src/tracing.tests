@@ -1,3 +1,4 @@
+import random
 import ./codes
 import ./helpers { Word, document_of, is_renaming, spelled, tiny_language }
 
@@ -23,7 +24,7 @@ test "the matches are just those of the spec, and each renaming works" (
 
   match verdicts([spelled(sample)], sources.map(source => spelled(source)))[0] {
     :empty => expect sample.is_empty()
-    :not_found => expect expected.is_empty()
+    :out_of_date(_) | :not_found => expect expected.is_empty()
     :up_to_date(origins) => {
       expect origins.map(origin => (Int(origin.source), origin.place.line - 1)).sorted() == expected
       for origin in origins {
@@ -47,4 +48,72 @@ test "a match doesn't run from one file into the next" {
 test "two literals with one hash aren't a match" {
   expect codes.of_fixed("40189") == codes.of_fixed("797186")
   expect verdicts(["40189"], ["797186"]) == [:not_found]
+}
+
+type Edit = insert(u8, Word) | remove(u8) | replace(u8, Word)
+
+fn edited(words: [Word], edits: [Edit]) -> List<Word> {
+  var out = copy words
+  for each_edit in edits {
+    match each_edit {
+      :insert(at, word) => out.insert(Int(at) % (out.size + 1), word)
+      :remove(at) => if not out.is_empty() { _ = out.remove(Int(at) % out.size) }
+      :replace(at, word) => if not out.is_empty() { out[Int(at) % out.size] = word }
+    }
+  }
+
+  out
+}
+
+fn random_words(seed: u16, size: Size) -> List<Word> {
+  var rng = random.new(seed)
+  List.filled_by(size, _ => Word.all[rng.below(Word.all.size)])
+}
+
+test "the drift is the first token that no renaming gets past" (seed: u16, edits: List<Edit>) {
+  sample = random_words(seed, 6 + Int(seed) % 60)
+  source = edited(sample, edits)
+  has_match = List
+    .filled_by(max(source.size - sample.size + 1, 0), start => start)
+    .any(start => is_renaming(sample, source[start..][..sample.size]))
+  verdict = verdicts([spelled(sample)], [spelled(source)])[0]
+  expect (verdict is :up_to_date(_)) == has_match
+  if edits.size == 1 and sample.size > 8 { expect verdict is not :not_found }
+
+  :out_of_date(found) = verdict else return
+  there = source[found.origin.place.line - 1..]
+  at = found.matched
+  expect is_renaming(sample[..at], there[..at])
+  expect renamed(sample[..at], found.origin.renames).join("\n") == spelled(there[..at])
+  expect found.in_sample.spelling == sample[at].text and found.in_sample.place.line == at + 1
+  if found.in_source is some(token) {
+    expect not is_renaming(sample[..at + 1], there[..at + 1])
+    expect token.spelling == there[at].text and token.place.line == found.origin.place.line + at
+  } else {
+    expect there.size == at
+  }
+}
+
+// Returns the lines of a verdict's origins, and where it drifts.
+fn outline(verdict: Verdict) -> Text {
+  match verdict {
+    :up_to_date(origins) => "{origins.map(origin => origin.place.line).sorted()}"
+    :out_of_date(found) => "{found.origin.place.line} for {found.matched}"
+    :not_found => "not found"
+    :empty => "empty"
+  }
+}
+
+test "friendlier names change no verdict and no place" (seed: u16, edits: List<Edit>) {
+  sample = random_words(seed, Int(seed) % 60)
+  source = spelled(edited(sample, edits) + edited(sample, edits.reversed()))
+  friendly = sample.map(word => if word.is_name { "my_{word.text}" } else { word.text }).join(" ")
+  found = verdicts([spelled(sample), friendly], [source])
+  expect outline(found[0]) == outline(found[1])
+}
+
+test "a near match isn't reported while there's a full one" {
+  sources: List<Text> = ["a + b + 1 + c + a + 2", "\nx + y + 1 + z + x + 3"]
+  expect outline(verdicts(["a + b + 1 + c + a + 3"], sources)[0]) == "[2]"
+  expect outline(verdicts(["a + b + 1 + c + a + 3"], sources[..1])[0]) == "1 for 10"
 }

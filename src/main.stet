@@ -8,6 +8,7 @@ import system
 import ./document { Document, Language }
 import ./keywords { Keywords }
 import ./lexer { Lexicon, Mark, Syntax }
+import ./markdown
 import ./report
 import ./tracing
 
@@ -18,6 +19,7 @@ data Options {
   comment: List<Mark>,                    // ignore from MARK to the end of the line
   block_comment: List<(Mark, Mark)>,      // ignore from OPEN to CLOSE
   quotes: Quotes = lexer.default_quotes,  // the characters that open and close a string
+  lang: List<Text>,                       // in Markdown, only check the blocks marked LANG
   show: Count?,                           // list at most N matches for each sample
   operands: List<Operand>,
 }
@@ -27,7 +29,7 @@ type Count = Int where it >= 1, "has to be at least 1"
 
 // With a word between the samples and the sources, a shell's wildcards work for both.
 type Operand =
-  | file(cli.File)  // a sample, or after --in, a source
+  | file(cli.File)  // a sample or a Markdown manual, or after --in, a source
   | sources_follow  // the files after this are the sources
 
 Options is cli.Cli {
@@ -35,6 +37,7 @@ Options is cli.Cli {
   comment as "-c --comment MARK",
   block_comment as "-b --block-comment OPEN CLOSE",
   quotes as "--quotes CHARS",
+  lang as "-l --lang LANG",
   show as "--show N"
 }
 
@@ -42,7 +45,7 @@ Operand is cli.Cli { file as "FILE", sources_follow as "--in" }
 
 data Files { samples: List<cli.File> = [], sources: List<cli.File> = [] }
 
-type Refusal = no_files | sample_is_source(Text)
+type Refusal = no_files | no_samples | sample_is_source(Text)
 
 fn Files.new(operands: [Operand]) -> Files {
   var files = Files {}, in_sources = false
@@ -81,7 +84,29 @@ fn read_language(options: Options) -> Language {
   Language { lexicon: Lexicon(syntax), keywords: Keywords.parse(io.read(options.keywords.path())) }
 }
 
-fn read_documents(files: [cli.File], language: Language) -> List<Document> {
+// Each code block of a manual is a sample, and any other file is one as a whole.
+fn read_samples(files: [cli.File], langs: [Text], language: Language) -> List<Document> {
+  var samples = List<Document>()
+  for file in files {
+    text = io.read(file.path())
+    if not markdown.is_manual(file.text()) {
+      samples.push(Document(file.text(), text, language))
+      continue
+    }
+
+    for block in markdown.code_blocks(text) {
+      if langs.is_empty() or langs.any(lang => lang.equals_no_case_ascii(block.language)) {
+        samples.push(Document(file.text(), block.text, language, block.first_line))
+      }
+    }
+  }
+
+  // Otherwise a mistyped --lang would pass, with nothing checked.
+  if samples.is_empty() { fail Refusal.no_samples }
+  samples
+}
+
+fn read_sources(files: [cli.File], language: Language) -> List<Document> {
   cores.map(files, file => Document(file.text(), io.read(file.path()), language))
 }
 
@@ -91,8 +116,8 @@ fn run(options: Options) -> u8 {
   files = Files(options.operands)
   refuse_overlap(files)
   language = read_language(options)
-  samples = read_documents(files.samples, language)
-  sources = read_documents(files.sources, language)
+  samples = read_samples(files.samples, options.lang, language)
+  sources = read_sources(files.sources, language)
   verdicts = tracing.trace_samples(samples, sources, language)
   io.with_stdout(add => {
     for i, verdict in verdicts {
@@ -110,6 +135,7 @@ fn run(options: Options) -> u8 {
 fn Refusal.message(self) -> Text {
   match self {
     :no_files => "expected SAMPLE... --in SOURCE..."
+    :no_samples => "the manuals have no code blocks to check"
     :sample_is_source(file) => "{file} is both a sample and a source, so it would match itself"
   }
 }

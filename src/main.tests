@@ -96,6 +96,24 @@ test "each sample gets a verdict, and one that's not found fails the run" with s
   })
 }
 
+test "each code block of a manual is a sample, and --lang chooses among them" with scenarios {
+  with_tool(() => {
+    write_file("guide.md", "Run:\n```sh\n./cart\n```\n> ```Python\n> return sum * (2 + r)\n> ```\n")
+    expect run_command("-k kw guide.md --in cart.py").stdout.starts_with("guide.md:3: not found\n")
+    expect_report("-k kw -l py -l python guide.md --in cart.py", 1, [
+      "guide.md:6: out of date",
+      "  comes from cart.py:5:5",
+      "    with sum -> t",
+      "  drifts after 4 of 8 tokens",
+      "    guide.md:6:17 has 2",
+      "    cart.py:5:17 has 1",
+      "1 sample: 1 out of date",
+    ])
+
+    expect_refusal("-k kw -l c guide.md --in cart.py", "the manuals have no code blocks to check")
+  })
+}
+
 test "every match is listed, unless --show limits them" with scenarios {
   with_tool(() => {
     write_file("sample", "a.b")

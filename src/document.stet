@@ -104,6 +104,16 @@ pub fn Document.place(self, index: Size, language: Language) -> Place {
   @checkpoints[index / checkpoint_gap].moved_to(token.start, @text)
 }
 
+// Returns whether each of `count` tokens from `first` on is the first on its line.
+pub fn Document.line_starts(self, first: Size, count: Size, language: Language) -> List<Bool> {
+  var previous_end: Size? = if first == 0 { none } else { @tokens(first - 1, 1, language)[0].end }
+  @tokens(first, count, language).map(token => {
+    begins_line = if previous_end is some(end) { @text[end..token.start].has('\n') } else { true }
+    previous_end = token.end
+    begins_line
+  })
+}
+
 fn Document.tokens(self, first: Size, count: Size, language: Language) -> List<Token> {
   var found = List<Token>(), to_skip = first % checkpoint_gap
   if count == 0 or first >= @codes.size { return found }

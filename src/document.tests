@@ -42,6 +42,7 @@ test "every token's spelling and place can be had again" {
   for i in 0..200 {
     place = file.place(i, language)
     expect (place.line, place.column) == (10 + i / per_line, 1 + 5 * (i % per_line))
+    expect file.line_starts(i, 1, language) == [i % per_line == 0]
     spellings = file.spellings(i, 70, language)
     expect spellings.size == min(70, 200 - i)
     for j, spelling in spellings { expect spelling == "é{(i + j).zero_pad(3)}".bytes }

@@ -5,7 +5,7 @@
 // leave only a few tokens, which match all over the place.
 import parallel
 import ./codes { Code }
-import ./document { Document, Start }
+import ./document { Document, Language, Start }
 import ./rolling { Width }
 import ./runs { Run, Seeds }
 
@@ -17,13 +17,20 @@ const narrow: Width = 4
 // How many earlier runs may come just before a run in its chain. This keeps chaining linear.
 const look_back = 64
 
+// Writers copy whole lines, so a match at the beginning of one is worth this many more tokens.
+const line_start_bonus = 4
+
 // Returns where each sample most likely begins, or none if no place has half of its tokens.
-pub fn likeliest_starts(samples: [[Code]], sources: [Document]) -> List<Start?> {
+pub fn likeliest_starts(
+  samples: [[Code]],
+  sources: [Document],
+  language: Language,
+) -> List<Start?> {
   wide_seeds = Seeds(wide, samples.filter(sample => not is_short(sample)), sources)
   narrow_seeds = Seeds(narrow, samples.filter(sample => is_short(sample)), sources)
   parallel.map(samples, sample => {
     seeds = if is_short(sample) { narrow_seeds } else { wide_seeds }
-    likeliest_start(sample, seeds.runs(sample, sources), sources)
+    likeliest_start(sample, seeds.runs(sample, sources), sources, language)
   })
 }
 
@@ -31,26 +38,32 @@ fn is_short(sample: [Code]) -> Bool { sample.size <= 2 * wide }
 
 data Chain { first: Run, score: Int }
 
-fn likeliest_start(sample: [Code], found: [Run], sources: [Document]) -> Start? {
-  max_shift = max(sample.size, 256)
-  chain = try best_chain(found, max_shift)
-  (token, head_score) =
-    place_head(sample, chain.first, sources[chain.first.source].codes, max_shift)
+fn likeliest_start(
+  sample: [Code],
+  found: [Run],
+  sources: [Document],
+  language: Language,
+) -> Start? {
+  chain = try best_chain(found, max_shift(sample))
+  (token, head_score) = place_head(sample, chain.first, sources[chain.first.source], language)
   if 2 * (chain.score + head_score) < sample.size { return none }
   Start { source: chain.first.source, token }
 }
+
+// The most tokens that one edit is taken to have added or removed.
+fn max_shift(sample: [Code]) -> Size { max(sample.size, 256) }
 
 // What it costs that `shift` tokens were added or removed. It grows as the chance of an accidental
 // match within that distance does, so one large insertion is cheaper than many small ones.
 fn shift_cost(shift: Int) -> Int { u64(shift.abs()).bit_width() }
 
 // Of chains that tie, this returns the first.
-fn best_chain(found: [Run], max_shift: Size) -> Chain? {
+fn best_chain(found: [Run], limit: Size) -> Chain? {
   var ending_at = List<Chain>()
   for i, run in found {
     var best = Chain { first: run, score: run.score }
     for j in max(i - look_back, 0)..i {
-      gain = gain_after(found[j], run, max_shift) else continue
+      gain = gain_after(found[j], run, limit) else continue
       score = ending_at[j].score + gain
       if score > best.score { best = Chain { first: ending_at[j].first, score } }
     }
@@ -62,9 +75,9 @@ fn best_chain(found: [Run], max_shift: Size) -> Chain? {
 }
 
 // Returns what `run` adds to a chain that ends with `earlier`, or none if it can't follow that.
-fn gain_after(earlier: Run, run: Run, max_shift: Size) -> Int? {
+fn gain_after(earlier: Run, run: Run, limit: Size) -> Int? {
   shift = run.diagonal() - earlier.diagonal()
-  if earlier.source != run.source or shift.abs() > max_shift { return none }
+  if earlier.source != run.source or shift.abs() > limit { return none }
 
   advance = min(run.in_sample - earlier.in_sample, run.in_source - earlier.in_source)
   overlap = max(earlier.size - advance, 0)
@@ -72,21 +85,32 @@ fn gain_after(earlier: Run, run: Run, max_shift: Size) -> Int? {
   run.score - overlap - shift_cost(shift)
 }
 
-// The sample's first tokens may be too few or too common to be a run. This returns the place for
-// them, before the chain's first run, that has the best score, and that score.
-fn place_head(sample: [Code], first: Run, source: [Code], max_shift: Size) -> (Size, Int) {
+// The sample's first tokens may be too few or too common to be a run. This returns the best place
+// for them, up to the chain's first run, and what they add to the chain's score there.
+fn place_head(sample: [Code], first: Run, source: Document, language: Language) -> (Size, Int) {
+  if first.in_sample == 0 { return (first.in_source, 0) }
+
   head = sample[..min(first.in_sample, rolling.max_width)]
-  var best = max(first.diagonal(), 0), best_score = 0
-  for start in max(first.diagonal() - max_shift, 0)..min(
-    first.diagonal() + max_shift,
-    first.in_source,
-  ) {
-    score =
-      matching_size(head, source[start..first.in_source]) - shift_cost(start - first.diagonal())
-    if score > best_score { (best, best_score) = (start, score) }
+  earliest = max(first.diagonal() - max_shift(sample), 0)
+  line_starts = source.line_starts(earliest, first.in_source + 1 - earliest, language)
+  var best = (first.in_source, 0), best_rank = (Int.min_value(), false), lines_back = 0
+  for i, begins_line in reverse line_starts {
+    start = earliest + i
+    matched = matching_size(head, source.codes[start..first.in_source])
+    score = matched - shift_cost(start - first.diagonal())
+
+    // The function above often begins much the same way, so going back by lines has a cost too.
+    var rank = score - shift_cost(lines_back)
+    if begins_line and matched > 0 { rank += line_start_bonus }
+    if (rank, matched > 0) > best_rank {
+      best = (start, max(score, 0))
+      best_rank = (rank, matched > 0)
+    }
+
+    if begins_line { lines_back += 1 }
   }
 
-  (best, best_score)
+  best
 }
 
 fn matching_size(sample: [Code], source: [Code]) -> Size {

@@ -1,7 +1,11 @@
-import ./helpers { document_of }
+import ./helpers { document_of, tiny_language }
 
 fn start_of(sample: Str, sources: [Text]) -> Start? {
-  likeliest_starts([document_of(sample).codes], sources.map(text => document_of(text)))[0]
+  likeliest_starts(
+    [document_of(sample).codes],
+    sources.map(text => document_of(text)),
+    tiny_language(),
+  )[0]
 }
 
 // Returns tokens that are like no others.
@@ -19,17 +23,7 @@ test "an edit at any token leaves the origin where it is" {
 
     source = numbers(100, 110) + numbers(0, at) + middle + numbers(at + 1, size) + numbers(110, 120)
     start = start_of(numbers(0, size), ["0 1", source])
-
-    // One token that has moved is no more than chance would give.
-    token = if at > 1 or edit_kind == "replace" {
-      10
-    } else if edit_kind == "insert" {
-      11
-    } else {
-      9
-    }
-
-    expect start == Start { source: 1, token }
+    expect start == Start { source: 1, token: 10 }
   }
 }
 
@@ -37,6 +31,18 @@ test "the place with the most tokens beats the one with the longest start" {
   long_start = numbers(0, 25)
   edited = numbers(0, 3) + "!" + numbers(4, 20) + "! !" + numbers(21, 40)
   expect start_of(numbers(0, 40), [long_start, edited]) == Start { source: 1, token: 0 }
+}
+
+test "a sample that has an extra parameter still begins at its function" {
+  body = ") " + numbers(0, 30)
+  source = "a + b + c + d\nif f (x {body}"
+  expect start_of("if f (extra . kind, x {body}", [source]) == Start { source: 0, token: 7 }
+}
+
+test "the function above isn't the origin just for beginning like the sample" {
+  body = ") " + numbers(0, 30)
+  source = "if g (a . b)\n{"!\n".repeat(4)}if f (x {body}"
+  expect start_of("if f (extra . kind, x {body}", [source]) == Start { source: 0, token: 11 }
 }
 
 test "a start is found on the far side of a large insertion" {

@@ -47,7 +47,8 @@ pub fn trace_samples(
     if verdict is :not_found { unmatched.push(index) }
   }
 
-  starts = drift.likeliest_starts(unmatched.map(index => samples[index].codes[..]), sources)
+  starts =
+    drift.likeliest_starts(unmatched.map(index => samples[index].codes[..]), sources, language)
   for i, index in unmatched {
     start = starts[i] else continue
     verdicts[index] = :out_of_date(Drift(samples[index], start, sources, language))

@@ -14,8 +14,8 @@ import ./runs { Run, Seeds }
 const wide: Width = 8
 const narrow: Width = 4
 
-// How many earlier runs may come just before a run in its chain. This keeps chaining linear.
-const look_back = 64
+// Only the best few chains within reach can be continued, which keeps chaining linear.
+const max_open_chains = 32
 
 // Writers copy whole lines, so a match at the beginning of one is worth this many more tokens.
 const line_start_bonus = 4
@@ -36,7 +36,7 @@ pub fn likeliest_starts(
 
 fn is_short(sample: [Code]) -> Bool { sample.size <= 2 * wide }
 
-data Chain { first: Run, score: Int }
+data Chain { first: Run, last: Run, score: Int }
 
 fn likeliest_start(
   sample: [Code],
@@ -59,25 +59,33 @@ fn shift_cost(shift: Int) -> Int { u64(shift.abs()).bit_width() }
 
 // Of chains that tie, this returns the first.
 fn best_chain(found: [Run], limit: Size) -> Chain? {
-  var ending_at = List<Chain>()
-  for i, run in found {
-    var best = Chain { first: run, score: run.score }
-    for j in max(i - look_back, 0)..i {
-      gain = gain_after(found[j], run, limit) else continue
-      score = ending_at[j].score + gain
-      if score > best.score { best = Chain { first: ending_at[j].first, score } }
+  var best: Chain? = none, open = List<Chain>()
+  for run in found {
+    open.retain(chain => is_within_reach(chain.last, run, limit))
+    var longest = Chain { first: run, last: run, score: run.score }
+    for chain in open {
+      score = chain.score + (gain_after(chain.last, run, limit) else continue)
+      if score > longest.score { longest = Chain { first: chain.first, last: run, score } }
     }
 
-    ending_at.push(best)
+    if longest.score > (best?.score else 0) { best = longest }
+    open.push(longest)
+    if open.size > max_open_chains and open.find_min_by(chain => chain.score) is some(weakest) {
+      _ = open.remove(weakest)
+    }
   }
 
-  ending_at.min_by(chain => -chain.score)
+  best
+}
+
+fn is_within_reach(earlier: Run, run: Run, limit: Size) -> Bool {
+  earlier.source == run.source and run.in_source <= earlier.in_source + earlier.size + limit
 }
 
 // Returns what `run` adds to a chain that ends with `earlier`, or none if it can't follow that.
 fn gain_after(earlier: Run, run: Run, limit: Size) -> Int? {
   shift = run.diagonal() - earlier.diagonal()
-  if earlier.source != run.source or shift.abs() > limit { return none }
+  if shift.abs() > limit { return none }
 
   advance = min(run.in_sample - earlier.in_sample, run.in_source - earlier.in_source)
   overlap = max(earlier.size - advance, 0)

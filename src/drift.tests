@@ -50,6 +50,15 @@ test "a start is found on the far side of a large insertion" {
   expect start_of(numbers(0, 40), [source]) == Start { source: 0, token: 1 }
 }
 
+test "a long sample's chain isn't lost among the chance runs of its boilerplate" {
+  var parts = List<Text>()
+  for part in 0..5 {
+    parts.push(List.filled_by(50, i => "{part * 50 + i} a = b + c (d, e);").join(" "))
+  }
+
+  expect start_of(parts.join(" "), ["! " + parts.join(" ! ")]) == Start { source: 0, token: 1 }
+}
+
 test "a sample may begin before its source does, or end after it" {
   expect start_of(numbers(0, 40), [numbers(10, 40)]) == Start { source: 0, token: 0 }
   expect start_of(numbers(0, 40), [numbers(0, 30)]) == Start { source: 0, token: 0 }

@@ -29,7 +29,7 @@ pub fn summarize(verdicts: [Verdict]) -> Text {
   var counts = Map<Str, Int>()
   for verdict in verdicts { counts.increment(label(verdict)) }
   parts = counts.map((words, count) => "{count} {words}")
-  "{verdicts.size.with_noun("sample", "samples")}: {parts.join(", ")}\n"
+  "{verdicts.size} {if verdicts.size == 1 { "sample" } else { "samples" }}: {parts.join(", ")}\n"
 }
 
 table label(verdict: Verdict) -> Str {

@@ -11,3 +11,26 @@
 4. My sample is never called out of date, or not found, while it fully matches somewhere.
 5. The drift that I'm shown is the first: all before it matches the origin, and no renaming gets past it.
 6. Giving my sample friendlier names never changes its verdict, or where it's traced to.
+
+## Other rules
+Tokens
+- A word begins with a letter or `_`, and goes on with those, digits and accents. Letters outside ASCII count, and case matters. Every word that isn't a keyword is a name, even a field's or a function's, and scopes aren't known.
+- A number is a digit and the word characters after it. Any other character is a token of its own, so `a += b` matches `a + = b`. So is a byte that isn't UTF-8.
+- Spaces, line breaks and indentation are ignored, even in Python.
+- A string ends on its own line, and `\` escapes its quote. It has to match exactly, even if it interpolates a name. The inside of a longer string is read as code.
+- No comments are ignored unless `-c` or `-b` says so. Block comments don't nest, and a comment's mark isn't seen inside a word.
+- A quote or a block comment that's never closed is read as ordinary symbols.
+- Every word in the keyword file is a keyword, whatever is between them.
+
+Samples and sources
+- A manual's name ends in .md, .markdown or .mdx, in any case. Its blocks may be in lists and quotations. Indented code with no fence isn't a sample. `--lang` ignores case.
+- A sample with no tokens is "empty", and doesn't fail the run. A run with no samples at all is refused.
+- A sample is one unbroken stretch of one file. A `...` that stands for left-out code is a drift.
+- Sources are files, and a folder is refused. So is a file that's both a sample and a source, since it would match itself.
+- If any file can't be read, there are no verdicts.
+
+Reports
+- Samples are reported in the order given. Matches may overlap, and are listed by fewest renamed names, and then in the order of the sources. Names that are the same on both sides aren't listed.
+- A sample is out of date if about half of its tokens line up with one place, in order, in stretches of at least 8 tokens, or 4 if it has at most 16. Of places that tie, the first is its origin. A stretch that's only made of boilerplate with over 256 earlier occurrences can be missed.
+- A drift's renamings are those of the tokens before it.
+- Lines and columns count from 1, and a column is a character. Control characters are printed as U+FFFD.

@@ -17,6 +17,7 @@ pub fn Keywords.parse(list: [u8]) -> Keywords {
 // Returns true if the token with this spelling may be renamed.
 pub fn Keywords.is_name(self, spelling: [u8]) -> Bool {
   claim if @words.has(spelling) { not result }
+  claim if not @words.has(spelling) { result == lexer.is_word(spelling) }
 
   lexer.is_word(spelling) and not @words.has(spelling)
 }

@@ -1,0 +1,110 @@
+// Compares the whole report with the plain version's, on real and generated code.
+import random { Rng }
+import server/scenarios { run_command, write_file }
+import ./keywords { Keywords }
+import ./lexer { Lexicon, Syntax }
+import ./main
+import ./plain
+
+const keyword_list = "fn if else for in return var a_keyword_that_is_very_long für"
+const syntax = Syntax { line_comments: ["//"], block_comments: [("/*", "*/")] }
+
+// Returns the names of the files, with spaces between them.
+fn write_all(prefix: Str, texts: [List<u8>]) -> Text {
+  names = List.filled_by(texts.size, i => "{prefix}{i}")
+  for i, text in texts { write_file("./{names[i]}", text) }
+  names.join(" ")
+}
+
+fn expect_plain_report(samples: [List<u8>], sources: [List<u8>]) {
+  expected = plain.report(samples, sources, Lexicon(syntax), Keywords.parse(keyword_list))
+  scenarios.run(main.main, autostart: false, files: [("kw", keyword_list)], () => {
+    command =
+      "-k kw -c // -b /* */ {write_all("sample", samples)} --in {write_all("source", sources)}"
+    lines = run_command(command).stdout.lines().map(line => "{line}\n")
+    expect lines[..lines.size - 1].join("") == expected
+  })
+}
+
+// Returns up to `max_lines` lines of a source, often renamed, and often with lines changed.
+fn excerpt(source: [u8], max_lines: Size, edit rng: Rng) -> List<u8> {
+  lines = source.split('\n').list()
+  var kept = copy lines[rng.below(lines.size)..].first_items(1 + rng.below(max_lines))
+  for _ in 0..rng.below(3) {
+    at = rng.below(kept.size)
+    other = lines[rng.below(lines.size)]
+    match rng.below(3) {
+      0 => kept[at] = other
+      1 => kept.insert(at, other)
+      else => kept[at] = []
+    }
+  }
+
+  text = kept.map(line => copy line).join(['\n'])
+  if rng.below(3) == 0 { text } else { text.replace("t", "t2") }
+}
+
+const lexer_code: [u8] = embed "lexer.stet"
+const markdown_code: [u8] = embed "markdown.stet"
+
+test "real code" with scenarios {
+  var rng = random.new(each(0..4))
+  sources = [copy lexer_code, copy markdown_code]
+  samples = List.filled_by(10, i => excerpt(sources[i % 2], if i < 4 { 2 } else { 40 }, edit rng))
+  expect_plain_report(samples, sources)
+}
+
+// `N` is a name and `L` a literal.
+const shapes: List<Text> = [
+  "N = N + L",
+  "N . N ( N , N )",
+  "if N < L \{ return N }",
+  "L , L , L , L ,",
+  "für N in N /* N\nN */ N // N",
+  "a_keyword_that_is_very_long N ≤ N / ' L",
+]
+
+// `variety` is how many names and literals there are, so the fewer, the more the code repeats.
+fn generated_code(line_count: Size, variety: Size, edit rng: Rng) -> List<u8> {
+  var text = ""
+  for _ in 0..line_count {
+    for word in shapes[rng.below(min(variety, shapes.size))].split(' ') {
+      n = rng.below(variety)
+      match word {
+        "N" => text.add("{["t", "été", "a_name_that_is_very_long"][n % 3]}{n} ")
+        "L" => text.add(if n % 2 == 0 { "{n} " } else { "\"{"text ".repeat(n % 5)}{n}\" " })
+        else => text.add("{word} ")
+      }
+    }
+
+    text.push('\n')
+  }
+
+  text.into_bytes()
+}
+
+test "generated code" (seed: u32) with scenarios {
+  var rng = random.new(seed)
+  variety = [1, 2, 4, 12, 60, 300][rng.below(6)]
+  sources = List.filled_by(1 + rng.below(3), _ => generated_code(rng.below(60), variety, edit rng))
+  samples = List.filled_by(1 + rng.below(4), i => {
+    excerpt(sources[i % sources.size], [1, 3, 40][rng.below(3)], edit rng)
+  })
+
+  expect_plain_report(samples, sources)
+}
+
+test "boilerplate that has more places than are seeds" with scenarios {
+  var rng = random.new(each(0..3))
+  sources = List.filled_by(6, _ => generated_code(120, 2, edit rng))
+  samples = List.filled_by(4, i => excerpt(sources[5 - i], 8, edit rng) + copy "!".bytes)
+  expect_plain_report(samples, sources)
+}
+
+test "more literals than are common, and names whose uses are far apart" with scenarios {
+  var rng = random.new(each(0..3))
+  source = generated_code(150, 300, edit rng)
+  near_copies = [source.replace("t3 ", "t6 "), source.replace("8 ", "4 "), source]
+  samples = List.filled_by(6, _ => excerpt(source, 150, edit rng))
+  expect_plain_report(samples, near_copies)
+}

@@ -1,0 +1,256 @@
+// The plain version of the tool, which the fast one is compared with. It keeps every token, tries
+// every place, and chains every run. It shares only the plain lexer and the proved comparison.
+import ./keywords { Keywords }
+import ./lexer { Lexicon }
+import ./renaming { Agreement }
+
+// A name's code is the distance back to its previous use, or 0. Any other token's is negative.
+data Token { spelling: List<u8>, line: Int, column: Int, begins_line: Bool, code: Int }
+
+data File { name: Text, tokens: List<Token>, encoded: List<Int> }
+
+fn File.new(
+  name: Str,
+  text: [u8],
+  lexicon: Lexicon,
+  keywords: Keywords,
+  edit fixed: Map<List<u8>, Int>,
+) -> File {
+  var tokens = List<Token>(), last_use = Map<List<u8>, Int>(), line = 1, column = 1
+  var at = if text.starts_with("\u{feff}") { 3 } else { 0 }
+  lexicon.each_token(text, at, token => {
+    for byte in text[at..token.start] {
+      if byte is not 0x80..=0xbf { column += 1 }
+      if byte == '\n' { (line, column) = (line + 1, 1) }
+    }
+
+    at = token.start
+    spelling = copy text[token.start..token.end]
+    var code = tokens.size - (last_use.get(spelling) else tokens.size)
+    if keywords.is_name(spelling) {
+      last_use[spelling] = tokens.size
+    } else {
+      unused = -1 - fixed.size
+      code = fixed.get_or_insert(spelling, unused)
+    }
+
+    tokens.push(Token { spelling, line, column, begins_line: tokens.last()?.line != line, code })
+    true
+  })
+
+  File { name, encoded: tokens.map(token => token.code), tokens }
+}
+
+fn File.spellings(self) -> List<[u8]> { @tokens.map(token => token.spelling[..]) }
+
+fn File.location(self, at: Int) -> Text { "{@name}:{@tokens[at].line}:{@tokens[at].column}" }
+
+fn File.quote(self, at: Int) -> Text {
+  "    {@location(at)} has {@tokens[at].spelling.utf8_lossy()}\n"
+}
+
+// Returns the report, without its last line, for files named sample0, source0 and so on.
+pub fn report(
+  samples: [List<u8>],
+  sources: [List<u8>],
+  lexicon: Lexicon,
+  keywords: Keywords,
+) -> Text {
+  var fixed = Map<List<u8>, Int>(), files = List<File>(), out = ""
+  for i, text in sources {
+    files.push(File("source{i}", text, lexicon, keywords, edit fixed))
+  }
+
+  seeds = [Seeds(4, files), Seeds(8, files)]
+  for i, text in samples {
+    sample = File("sample{i}", text, lexicon, keywords, edit fixed)
+    out.add("sample{i}:1: {verdict(sample, files, seeds[Int(sample.tokens.size > 16)], keywords)}")
+  }
+
+  out
+}
+
+fn verdict(sample: File, sources: [File], seeds: Seeds, keywords: Keywords) -> Text {
+  here = sample.spellings()
+  if here.is_empty() { return "empty\n" }
+
+  var matches = List<(Int, Text)>()
+  for source in sources {
+    there = source.spellings()
+    for start in 0..there.size {
+      agreement = renaming.agree(here, there[start..], keywords)
+      if agreement.size < here.size { continue }
+      rename_count = agreement.names.count((from, to) => from != to)
+      matches.push((rename_count, "  matches {source.location(start)}\n{renames(agreement)}"))
+    }
+  }
+
+  matches.sort_by(found => found.0)
+  if not matches.is_empty() {
+    return "up to date\n{matches.map(found => found.1).join("")}"
+  }
+
+  (source, start) = likeliest_start(sample.encoded, sources, seeds) else return "not found\n"
+  "out of date\n{describe_drift(sample, sources[source], start, keywords)}"
+}
+
+fn renames(agreement: Agreement) -> Text {
+  var pairs = List<Text>()
+  for from, to in agreement.names {
+    if from != to { pairs.push("{from.utf8_lossy()} -> {to.utf8_lossy()}") }
+  }
+
+  if pairs.is_empty() { "" } else { "    with {pairs.join(", ")}\n" }
+}
+
+fn describe_drift(sample: File, source: File, start: Int, keywords: Keywords) -> Text {
+  (here, all) = (sample.spellings(), source.spellings())
+  there = all[start..]
+  agreement = renaming.agree(here, there, keywords)
+  at = agreement.size
+  var out = "  comes from {source.location(start)}\n{renames(agreement)}"
+  out.add("  drifts after {at} of {here.size} tokens\n{sample.quote(at)}")
+  if at == there.size { return "{out}    {source.name} ends\n" }
+
+  out.add(source.quote(start + at))
+  for from, to in agreement.names {
+    are_names = keywords.is_name(here[at]) and keywords.is_name(there[at])
+    if are_names and (from == here[at] or to == there[at]) {
+      return "{out}    but {from.utf8_lossy()} already stands for {to.utf8_lossy()}\n"
+    }
+  }
+
+  out
+}
+
+fn within(code: Int, reach: Int) -> Int {
+  if code > reach { 0 } else { code }
+}
+
+// The first 256 places of each window, as a source and a token in it.
+data Seeds { width: Int, places: Map<List<Int>, List<(Int, Int)>> }
+
+fn window(encoded: [Int], start: Int, width: Int) -> List<Int> {
+  List.filled_by(width, i => within(encoded[start + i], i))
+}
+
+fn Seeds.new(width: Int, sources: [File]) -> Seeds {
+  var places = Map<List<Int>, List<(Int, Int)>>()
+  for index, source in sources {
+    for start in 0..=source.encoded.size - width {
+      edit found = places.get_or_insert(window(source.encoded, start, width), [])
+      if found.size < 256 { found.push((index, start)) }
+    }
+  }
+
+  Seeds { width, places }
+}
+
+data Run { source: Int, in_source: Int, in_sample: Int, size: Int, score: Int }
+
+fn Run.diagonal(self) -> Int { @in_source - @in_sample }
+
+fn Seeds.runs(self, sample: [Int], sources: [File]) -> List<Run> {
+  var runs = List<Run>(), uses = Map<List<Int>, Int>(), reached = Map<(Int, Int), Int>()
+  for in_sample in 0..=sample.size - @width {
+    key = window(sample, in_sample, @width)
+    uses.increment(key)
+    if uses[key] > 4 { continue }
+    for (source, token) in @places.get(key) else continue {
+      edit end = reached.get_or_insert((source, token - in_sample), 0)
+      if in_sample < end { continue }
+      run = extend(sample, in_sample, sources[source].encoded, source, token - in_sample)
+      end = run.in_sample + run.size
+      runs.push(run)
+    }
+  }
+
+  runs.sorted_by(run => (run.source, run.in_source, run.in_sample))
+}
+
+fn extend(sample: [Int], seed: Int, there: [Int], source: Int, shift: Int) -> Run {
+  var start = seed
+  while min(start, start + shift) > 0 and are_alike(sample[start - 1], there[start + shift - 1]) {
+    start -= 1
+  }
+
+  var run = Run { source, in_source: start + shift, in_sample: start, size: 0, score: 0 }
+  for at in start..min(sample.size, there.size - shift) {
+    if not are_alike(sample[at], there[at + shift]) { break }
+    run.score += Int(within(sample[at], run.size) == within(there[at + shift], run.size))
+    run.size += 1
+  }
+
+  run
+}
+
+fn are_alike(a: Int, b: Int) -> Bool { a == b or (a >= 0 and b >= 0) }
+
+data Chain { first: Run, last: Run, score: Int }
+
+fn likeliest_start(sample: [Int], sources: [File], seeds: Seeds) -> (Int, Int)? {
+  limit = max(sample.size, 256)
+  chain = try best_chain(seeds.runs(sample, sources), limit)
+  (token, head_score) = place_head(sample, chain.first, sources[chain.first.source], limit)
+  if 2 * (chain.score + head_score) < sample.size { return none }
+  (chain.first.source, token)
+}
+
+fn shift_cost(shift: Int) -> Int { u64(shift.abs()).bit_width() }
+
+fn best_chain(runs: [Run], limit: Int) -> Chain? {
+  var best: Chain? = none, open = List<Chain>()
+  for run in runs {
+    open.retain(chain => {
+      chain.last.source == run.source
+        and run.in_source <= chain.last.in_source + chain.last.size + limit
+    })
+
+    var longest = Chain { first: run, last: run, score: run.score }
+    for chain in open {
+      score = chain.score + (gain_after(chain.last, run, limit) else continue)
+      if score > longest.score { longest = Chain { first: chain.first, last: run, score } }
+    }
+
+    if longest.score > (best?.score else 0) { best = longest }
+    open.push(longest)
+    if open.size > 32 and open.find_min_by(chain => chain.score) is some(weakest) {
+      _ = open.remove(weakest)
+    }
+  }
+
+  best
+}
+
+fn gain_after(earlier: Run, run: Run, limit: Int) -> Int? {
+  shift = run.diagonal() - earlier.diagonal()
+  advance = min(run.in_sample - earlier.in_sample, run.in_source - earlier.in_source)
+  overlap = max(earlier.size - advance, 0)
+  if shift.abs() > limit or advance <= 0 or overlap >= run.size { return none }
+  run.score - overlap - shift_cost(shift)
+}
+
+fn place_head(sample: [Int], first: Run, source: File, limit: Int) -> (Int, Int) {
+  if first.in_sample == 0 { return (first.in_source, 0) }
+
+  var best = (first.in_source, 0), best_rank = (Int.min_value(), false), lines_back = 0
+  for start in reverse max(first.diagonal() - limit, 0)..first.in_source + 1 {
+    most = min(min(first.in_sample, 32), first.in_source - start)
+    var matched = 0
+    while matched < most and within(source.encoded[start + matched], matched) == sample[matched] {
+      matched += 1
+    }
+
+    score = matched - shift_cost(start - first.diagonal())
+    begins_line = source.tokens[start].begins_line
+    rank = score - shift_cost(lines_back) + 4 * Int(begins_line and matched > 0)
+    if (rank, matched > 0) > best_rank {
+      best = (start, max(score, 0))
+      best_rank = (rank, matched > 0)
+    }
+
+    if begins_line { lines_back += 1 }
+  }
+
+  best
+}

@@ -3,6 +3,7 @@
 // A token is a word, a number, a string or any other single character. Only a block comment can
 // carry over from one line to the next, so lines that are copied out of a file are split as they
 // were inside it.
+import hint
 import unicode
 
 // An empty mark would begin a comment everywhere, and the lexer would never advance.
@@ -26,7 +27,7 @@ type Lead = space | letter | digit | symbol | needs_care
 const ascii_word = ascii_set_where(c => c.is_letter() or c.is_digit() or c == '_')
 
 // A Syntax, with a table that lets most bytes skip the tests for comments and strings.
-pub type Lexicon { syntax: Syntax, leads: [Lead; 256] }
+pub type Lexicon { pub readonly syntax: Syntax, leads: [Lead; 256] }
 
 pub fn Lexicon.new(take syntax: Syntax) -> Lexicon {
   var leads = [Lead.needs_care; 256]
@@ -51,6 +52,11 @@ pub fn is_word(spelling: [u8]) -> Bool {
   first = spelling.first() else return false
   if first < 128 { return ascii_lead(first) is :letter }
   spelling.decode_char(0) is some((char, _)) and unicode.is_letter(char)
+}
+
+// Returns the offset after any byte-order mark.
+pub fn text_start(text: [u8]) -> Size {
+  if text.starts_with("\u{feff}") { 3 } else { 0 }
 }
 
 // Calls `visit` with each token from byte `start` on, until it returns false.
@@ -81,9 +87,19 @@ pub inline fn Lexicon.each_token(self, text: [u8], start: Size, visit: fn(Token)
   }
 }
 
+// Returns true if a comment, a string or a character outside ASCII may begin with this byte.
+pub fn Lexicon.needs_care(self, byte: u8) -> Bool { @leads[byte] is :needs_care }
+
+// Returns where the token, comment or space at `at` ends, and whether it's a token.
+pub fn Lexicon.step(self, text: [u8], at: Size, edit unclosed: Unclosed) -> (Size, Bool) {
+  hint.no_inline()
+  if ignored_end(@syntax, text, at, edit unclosed) is some(end) { return (end, false) }
+  (careful_token(@syntax, text, at, edit unclosed).end, true)
+}
+
 // A quote or a comment that's never closed is read as ordinary symbols. This remembers those that
 // were met, since looking for the end of each later one again would take quadratic time.
-type Unclosed {
+pub data Unclosed {
   comment_ends: List<Text> = [],  // These aren't anywhere in the rest of the text.
   quotes: List<u8> = [],          // These aren't closed before `line_end`.
   line_end: Size = 0,
@@ -144,7 +160,8 @@ fn string_end(text: [u8], start: Size, edit unclosed: Unclosed) -> Size? {
   none
 }
 
-inline fn word_end(text: [u8], start: Size) -> Size {
+// Returns where the word or number that has reached `start` ends.
+pub inline fn word_end(text: [u8], start: Size) -> Size {
   var at = text.skip(start, ascii_word)
   while at < text.size and text[at] >= 128 {
     (char, size) = text.decode_char(at) else break

@@ -1,0 +1,182 @@
+// Finds where each token of a text starts, 64 bytes at a time. The tokens are those of
+// src/lexer.stet, which still reads whatever needs care, such as comments and strings.
+import masks
+import ./lexer { Lexicon, Syntax, Unclosed }
+
+// The lead of any word, or of a number, a string or another token that isn't printable ASCII.
+// Other words lead with their own letters, and other numbers with their own digits.
+const word_lead: u8 = '_'
+const literal_lead: u8 = '0'
+
+const block_size = 64
+
+// A set of ASCII bytes. Item `low` has bit `high` if the byte with those halves is in the set.
+type ByteSet = [u8; 16]
+
+const high_bits: [u8; 16] = [1, 2, 4, 8, 16, 32, 64, 128, 0, 0, 0, 0, 0, 0, 0, 0]
+
+fn byte_set(has: fn(u8) -> Bool) -> ByteSet {
+  var set = [u8(0); 16]
+  for byte in 0..128 {
+    if has(u8(byte)) { set[byte & 15] |= high_bits[byte >> 4] }
+  }
+
+  set
+}
+
+inline fn is_in(set: ByteSet, byte: u8) -> Bool { set[byte & 15] & high_bits[byte >> 4] != 0 }
+
+const word_bytes = byte_set(byte => byte.is_letter() or byte.is_digit() or byte == '_')
+
+// A quick way past the usual comment or string that begins with a certain byte. A comment's mark
+// is compared as a number, with the bits of `mask` in the next eight bytes.
+type Shortcut = no_shortcut | line_comment(mark: u64, mask: u64) | string
+
+fn shortcut_for(byte: u8, syntax: Syntax) -> Shortcut {
+  if syntax.line_comments.first_where(mark => mark[0] == byte) is some(mark) {
+    may_be_block =
+      syntax.block_comments.any(((open, _)) => open.starts_with(mark) or mark.starts_with(open))
+    if may_be_block or mark.size >= 8 or mark.has('\n') { return :no_shortcut }
+    return :line_comment(mark.bytes.load_le64_padded(), (u64(1) << (8 * mark.size)) - 1)
+  }
+
+  is_quote = syntax.quotes.bytes.has(byte) and byte is '!'..='~' and not is_in(word_bytes, byte)
+  if is_quote and not syntax.block_comments.any(((open, _)) => open[0] == byte) { return :string }
+
+  :no_shortcut
+}
+
+// Returns what `Lexicon.step` would, or none if that takes more than a look at the next two blocks.
+inline fn Shortcut.step(self, text: [u8], at: Size) -> (Size, Bool)? {
+  if at + 2 * block_size >= text.size { return none }
+
+  ahead = text[at..at + 2 * block_size + 1]
+  match self {
+    :no_shortcut => none
+    :line_comment(mark, mask) => {
+      if ahead.load_le64(0) & mask != mark { return none }
+      near = masks.bitmask_x64(k => ahead[k] == '\n').trailing_zeros()
+      far = masks.bitmask_x64(k => ahead[block_size + k] == '\n').trailing_zeros()
+      size = near + far * (near / block_size)
+      if size == 2 * block_size { none } else { (at + size, false) }
+    }
+    :string => {
+      quote = ahead[0]
+      stops = masks.bitmask_x64(k => {
+        (ahead[k + 1] == quote) | (ahead[k + 1] == '\\') | (ahead[k + 1] == '\n')
+      })
+
+      last = stops.trailing_zeros() + 1
+      if ahead[last] == quote and quote != '\\' { (at + last + 1, true) } else { none }
+    }
+  }
+}
+
+// Holds the tokens of the last text that it split, and reuses its memory for the next.
+pub type Splitter {
+  lexicon: Lexicon,
+  spaces: ByteSet,
+  ordinary: ByteSet,  // What begins with one of these is a space, a word, a number or a symbol.
+  shortcuts: List<Shortcut>,
+  pub readonly count: Size = 0,
+  all_starts: List<Size> = [],  // These two have room for a whole block after `count`.
+  all_leads: List<u8> = [],
+  pub readonly literal_ends: List<Size> = [],  // These are for the literals that aren't numbers.
+}
+
+pub fn Splitter.new(take lexicon: Lexicon) -> Splitter {
+  spaces = byte_set(byte => byte is ' ' | '\t'..='\r' and not lexicon.needs_care(byte))
+  ordinary = byte_set(byte => byte is ' '..='~' | '\t'..='\r' and not lexicon.needs_care(byte))
+  shortcuts = List.filled_by(256, byte => shortcut_for(u8(byte), lexicon.syntax))
+  Splitter { lexicon, spaces, ordinary, shortcuts }
+}
+
+// The offset of each token.
+pub fn Splitter.starts(self) -> [Size] { @all_starts[..@count] }
+
+// A byte for each token. It's a letter or `_` for a word, and a digit for a literal. Any other
+// token is that one byte.
+pub fn Splitter.leads(self) -> [u8] { @all_leads[..@count] }
+
+pub simd fn Splitter.split(edit self, text: [u8]) {
+  (spaces, ordinary) = (@spaces, @ordinary)
+  var at: Size = lexer.text_start(text), count: Size = 0, unclosed = Unclosed {}
+  var in_word: u64 = 0  // This is 1 if the byte before `at` is part of a word or a number.
+  @literal_ends.clear()
+  while at < text.size {
+    if count + block_size >= @all_starts.size { @grow() }
+    if at + block_size < text.size {
+      // With one more byte, an empty mask's first bit is an index too.
+      block = text[at..at + block_size + 1]
+      words = masks.bitmask_x64(k => is_in(word_bytes, block[k]))
+      after_word = (words <<% 1) | in_word
+      firsts = ~(masks.bitmask_x64(k => is_in(spaces, block[k])) | (words & after_word))
+      careful = firsts & ~masks.bitmask_x64(k => is_in(ordinary, block[k]))
+      easy = firsts & ~careful & (careful -% 1)
+      list_tokens(
+        easy,
+        block,
+        at,
+        edit @all_starts[count..count + block_size],
+        edit @all_leads[count..count + block_size],
+      )
+      count += easy.count_ones()
+      if careful == 0 {
+        in_word = words >> 63
+        at += block_size
+        continue
+      }
+
+      in_word = (after_word >> (careful.trailing_zeros() & 63)) & 1
+      at += careful.trailing_zeros()
+    }
+
+    if in_word == 1 {
+      in_word = 0
+      at = lexer.word_end(text, at)
+      if at == text.size { break }
+    }
+
+    (end, is_token) =
+      @shortcuts[text[at]].step(text, at) else @lexicon.step(text, at, edit unclosed)
+    if is_token {
+      @all_starts[count] = at
+      @all_leads[count] = @lead_of(text[at..end], end)
+      count += 1
+    }
+
+    at = end
+  }
+
+  @count = count
+}
+
+// Writes a token for each bit of `firsts`, and perhaps some junk after them.
+inline fn list_tokens(firsts: u64, block: [u8], at: Size, edit starts: [Size], edit leads: [u8]) {
+  require block.size == block_size + 1, starts.size == block_size, leads.size == block_size
+  require at + block_size < 1 << 56
+
+  var left = firsts
+  for group in 0..block_size by 8 {
+    for k in 0..8 {
+      offset = masks.first_set_bit(left)
+      starts[group + k] = at + offset
+      leads[group + k] = block[offset]
+      left = masks.clear_first_set_bit(left)
+    }
+
+    if left == 0 { break }
+  }
+}
+
+inline fn Splitter.lead_of(edit self, spelling: [u8], end: Size) -> u8 {
+  if spelling.size == 1 and spelling[0] is '!'..='~' { return spelling[0] }
+  if lexer.is_word(spelling) { return word_lead }
+  if not spelling[0].is_digit() { @literal_ends.push(end) }
+  literal_lead
+}
+
+fn Splitter.grow(edit self) {
+  @all_starts.grow_by(1024, 0)
+  @all_leads.grow_by(1024, 0)
+}

@@ -1,0 +1,88 @@
+import random
+import ./lexer { Syntax }
+
+fn expect_plain_tokens(text: [u8], syntax: Syntax) {
+  var splitter = Splitter(Lexicon(syntax)), literal_ends = List<Size>(), count = 0
+  splitter.split("what's \"left\" of another text")
+  splitter.split(text)
+  Lexicon(syntax).each_token(text, lexer.text_start(text), token => {
+    spelling = text[token.start..token.end]
+    lead = splitter.leads()[count]
+    expect splitter.starts()[count] == token.start
+    expect (lead.is_letter() or lead == '_') == token.is_word
+    if not token.is_word and not lead.is_digit() { expect spelling == [lead] and ' ' < lead < 127 }
+    if lead.is_digit() and not spelling[0].is_digit() { literal_ends.push(token.end) }
+    count += 1
+    true
+  })
+
+  expect splitter.count == count and splitter.literal_ends == literal_ends
+}
+
+// Marks may begin with a letter, a digit, a space or a character outside ASCII.
+const syntaxes: List<Syntax> = [
+  Syntax {},
+  Syntax { line_comments: ["//"], block_comments: [("/*", "*/")] },
+  Syntax { line_comments: ["--"], block_comments: [("--[[", "]]")], quotes: "" },
+  Syntax { line_comments: ["REM", " #", "≤"], block_comments: [("1", "a")], quotes: "a \n/" },
+  Syntax { line_comments: ["/"], block_comments: [("\n", "REM"), ("\"", "\"")], quotes: "'\u{1}" },
+]
+
+const pieces: List<Text> = [
+  "a",
+  "a",
+  "a_long_name_of_several_parts",
+  "1",
+  "0x1F",
+  "REM",
+  " ",
+  " ",
+  "\t",
+  "\n",
+  "\r\n",
+  "+",
+  "((((((((((((((((",
+  "\"",
+  "'",
+  "\\",
+  "/",
+  "*",
+  "/*",
+  "*/",
+  "--",
+  "[[",
+  "]]",
+  "#",
+  "é",
+  "\u{301}",
+  "≤",
+  "\u{a0}",
+  "\u{feff}",
+  "\u{1}",
+  "\u{7f}",
+]
+
+test "the tokens are the plain lexer's" (seed: u32) {
+  var rng = random.new(seed), text = List<u8>()
+  chosen = List.filled_by(2 + rng.below(20), _ => rng.below(pieces.size))
+  for _ in 0..rng.below(300) {
+    text.extend(pieces[chosen[rng.below(chosen.size)]])
+    if rng.below(100) == 0 { text.push(u8(rng.below(256))) }
+  }
+
+  for syntax in syntaxes { expect_plain_tokens(text, syntax) }
+}
+
+test "each byte, at each edge of a block" {
+  before = each(0, 62, 63, 64)
+  filler = each("a", "+")
+  for byte in 0..256 {
+    expect_plain_tokens(concat([filler.repeat(before), [u8(byte)], "b c".repeat(30)]), syntaxes[1])
+  }
+}
+
+const real_code: [u8] = embed "lexer.stet"
+
+test "real code" {
+  for syntax in syntaxes { expect_plain_tokens(real_code, syntax) }
+}

@@ -3,10 +3,10 @@
 // Only its text and one code for each token are kept. The few tokens that get reported are read
 // again from the nearest checkpoint, which saves keeping the position of each of millions.
 import ./codes { Code }
-import ./keywords { Keywords }
-import ./lexer { Lexicon, Token }
-
-pub data Language { lexicon: Lexicon, keywords: Keywords }
+import ./dictionary { Dictionary, Language }
+import ./encoder { Encoder }
+import ./lexer { Token }
+import ./packed { Packed }
 
 // Lines and columns count from 1, and a column is a character.
 pub data Place { offset: Size, line: Size, column: Size }
@@ -20,6 +20,7 @@ pub type Document {
   pub readonly file: Text,
   pub readonly first_line: Size,
   pub readonly codes: List<Code>,
+  pub readonly packed: Packed,
   text: List<u8>,
   checkpoints: List<Place>,  // These are the places of tokens 0, 64, 128 and so on.
 }
@@ -28,55 +29,26 @@ pub type Document {
 pub fn Document.new(
   take file: Text,
   take text: List<u8>,
-  language: Language,
+  dictionary: Dictionary,
+  edit encoder: Encoder,
   first_line: Size = 1,
 ) -> Document {
-  start = if text.starts_with("\u{feff}") { 3 } else { 0 }
-  (encoded, checkpoints) =
-    encode(text, Place { offset: start, line: first_line, column: 1 }, language)
-  Document { file, first_line, codes: encoded, text, checkpoints }
-}
+  encoder.encode(text, dictionary)
+  var checkpoints = List<Place>()
+  var place = Place { offset: lexer.text_start(text), line: first_line, column: 1 }
+  for at in 0..encoder.tokens.count by checkpoint_gap {
+    place = place.moved_to(encoder.tokens.starts()[at], text)
+    checkpoints.push(place)
+  }
 
-// What's known of a word, so that each use of it takes one lookup.
-type Seen = keyword(Code) | name(last_use: Size)
-
-fn encode(text: [u8], start: Place, language: Language) -> (List<Code>, List<Place>) {
-  var encoded = List<Code>(), checkpoints = List<Place>(), place = start
-  var words = Map<[u8], Seen>()
-  language.lexicon.each_token(text, start.offset, token => {
-    at = encoded.size
-    if at % checkpoint_gap == 0 {
-      place = place.moved_to(token.start, text)
-      checkpoints.push(place)
-    }
-
-    spelling = text[token.start..token.end]
-    if not token.is_word {
-      encoded.push(codes.of_fixed(spelling))
-      return true
-    }
-
-    // A new name starts as if it was last used here, which gives it a distance of 0.
-    edit word = words.get_or_insert_by(spelling, () => {
-      if language.keywords.is_name(spelling) {
-        :name(at)
-      } else {
-        :keyword(codes.of_fixed(spelling))
-      }
-    })
-
-    match word {
-      :keyword(code) => encoded.push(code)
-      :name(last_use) => {
-        encoded.push(codes.of_name(at - last_use))
-        word = :name(at)
-      }
-    }
-
-    true
-  })
-
-  (encoded, checkpoints)
+  Document {
+    file,
+    first_line,
+    codes: copy encoder.codes(),
+    packed: Packed(encoder.codes()),
+    text,
+    checkpoints,
+  }
 }
 
 fn Place.moved_to(self, offset: Size, text: [u8]) -> Place {

@@ -1,8 +1,8 @@
 import ./helpers { Word, document_of, is_renaming, spelled, tiny_language }
 
 test "a name becomes the distance back to its previous use" {
-  plus = codes.of_fixed("+")
-  keyword = codes.of_fixed("if")
+  plus = codes.of_fixed('+')
+  keyword = helpers.tiny_dictionary.code_of("if")
   expect document_of("if a + b # a\n+ a a if b").codes
     == [keyword, 0, plus, 0, plus, 4, 1, keyword, 5]
   expect document_of("# nothing").codes.is_empty()
@@ -38,7 +38,7 @@ test "every token's spelling and place can be had again" {
   }
 
   language = tiny_language()
-  file = Document("file", text.into_bytes(), language, first_line: 10)
+  file = document_of(text, first_line: 10)
   for i in 0..200 {
     place = file.place(i, language)
     expect (place.line, place.column) == (10 + i / per_line, 1 + 5 * (i % per_line))

@@ -5,7 +5,8 @@
 // leave only a few tokens, which match all over the place.
 import parallel
 import ./codes { Code }
-import ./document { Document, Language, Start }
+import ./dictionary { Language }
+import ./document { Document, Start }
 import ./rolling { Width }
 import ./runs { Run, Seeds }
 
@@ -16,6 +17,9 @@ const narrow: Width = 4
 
 // Only the best few chains within reach can be continued, which keeps chaining linear.
 const max_open_chains = 32
+
+// Only this many of the tokens before a chain are looked for.
+const max_head_size = 32
 
 // Writers copy whole lines, so a match at the beginning of one is worth this many more tokens.
 const line_start_bonus = 4
@@ -98,7 +102,7 @@ fn gain_after(earlier: Run, run: Run, limit: Size) -> Int? {
 fn place_head(sample: [Code], first: Run, source: Document, language: Language) -> (Size, Int) {
   if first.in_sample == 0 { return (first.in_source, 0) }
 
-  head = sample[..min(first.in_sample, rolling.max_width)]
+  head = sample[..min(first.in_sample, max_head_size)]
   earliest = max(first.diagonal() - max_shift(sample), 0)
   line_starts = source.line_starts(earliest, first.in_source + 1 - earliest, language)
   var best = (first.in_source, 0), best_rank = (Int.min_value(), false), lines_back = 0

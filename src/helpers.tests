@@ -1,5 +1,7 @@
 // A tiny language, in which generated samples and sources often match.
-import ./document { Document, Language }
+import ./dictionary { Dictionary, Language }
+import ./document { Document }
+import ./encoder { Encoder }
 import ./keywords { Keywords }
 import ./lexer { Lexicon, Syntax }
 
@@ -18,8 +20,13 @@ pub fn tiny_language() -> Language {
   Language { lexicon: Lexicon(Syntax { line_comments: ["#"] }), keywords: Keywords.parse("if do") }
 }
 
-pub fn document_of(text: Str, file: Str = "file") -> Document {
-  Document(file, copy text.bytes, tiny_language())
+// It's as if a sample had the keywords, and the numbers up to 400.
+pub const tiny_dictionary =
+  Dictionary(["if do {List.filled_by(400, n => "{n}").join(" ")}".bytes], tiny_language())
+
+pub fn document_of(text: Str, first_line: Size = 1) -> Document {
+  var encoder = Encoder(tiny_dictionary)
+  Document("file", copy text.bytes, tiny_dictionary, edit encoder, first_line)
 }
 
 // Each word is on a line of its own, so a line number tells a token's position.

@@ -54,6 +54,11 @@ pub fn is_word(spelling: [u8]) -> Bool {
   spelling.decode_char(0) is some((char, _)) and unicode.is_letter(char)
 }
 
+// Returns true if `spelling`, which is one token, is a printable ASCII symbol.
+pub inline fn is_symbol(spelling: [u8]) -> Bool {
+  spelling is [byte] and byte is '!'..='~' and not ascii_word.has(byte)
+}
+
 // Returns the offset after any byte-order mark.
 pub fn text_start(text: [u8]) -> Size {
   if text.starts_with("\u{feff}") { 3 } else { 0 }
@@ -161,7 +166,7 @@ fn string_end(text: [u8], start: Size, edit unclosed: Unclosed) -> Size? {
 }
 
 // Returns where the word or number that has reached `start` ends.
-pub inline fn word_end(text: [u8], start: Size) -> Size {
+pub fn word_end(text: [u8], start: Size) -> Size {
   var at = text.skip(start, ascii_word)
   while at < text.size and text[at] >= 128 {
     (char, size) = text.decode_char(at) else break

@@ -5,7 +5,9 @@ import cli
 import cores
 import io
 import system
-import ./document { Document, Language }
+import ./dictionary { Dictionary, Language }
+import ./document { Document }
+import ./encoder { Encoder }
 import ./keywords { Keywords }
 import ./lexer { Lexicon, Mark, Syntax }
 import ./markdown
@@ -84,19 +86,21 @@ fn read_language(options: Options) -> Language {
   Language { lexicon: Lexicon(syntax), keywords: Keywords.parse(io.read(options.keywords.path())) }
 }
 
+data Excerpt { file: Text, first_line: Size, text: List<u8> }
+
 // Each code block of a manual is a sample, and any other file is one as a whole.
-fn read_samples(files: [cli.File], langs: [Text], language: Language) -> List<Document> {
-  var samples = List<Document>()
+fn read_samples(files: [cli.File], langs: [Text]) -> List<Excerpt> {
+  var samples = List<Excerpt>()
   for file in files {
     text = io.read(file.path())
     if not markdown.is_manual(file.text()) {
-      samples.push(Document(file.text(), text, language))
+      samples.push(Excerpt { file: file.text(), first_line: 1, text })
       continue
     }
 
     for block in markdown.code_blocks(text) {
       if langs.is_empty() or langs.any(lang => lang.equals_no_case_ascii(block.language)) {
-        samples.push(Document(file.text(), block.text, language, block.first_line))
+        samples.push(Excerpt { file: file.text(), first_line: block.first_line, text: block.text })
       }
     }
   }
@@ -106,8 +110,15 @@ fn read_samples(files: [cli.File], langs: [Text], language: Language) -> List<Do
   samples
 }
 
-fn read_sources(files: [cli.File], language: Language) -> List<Document> {
-  cores.map(files, file => Document(file.text(), io.read(file.path()), language))
+fn read_sources(files: [cli.File], dictionary: Dictionary) -> List<Document> {
+  var sources = List<Document>()
+  batches = cores.map(files.chunks(files.size.ceil_div(256)).list(), batch => {
+    var encoder = Encoder(dictionary)
+    batch.map(file => Document(file.text(), io.read(file.path()), dictionary, edit encoder))
+  })
+
+  for batch in take batches { sources.append(batch) }
+  sources
 }
 
 // Returns the exit code. Any file that can't be read fails the run before there's a verdict, since
@@ -116,8 +127,12 @@ fn run(options: Options) -> u8 {
   files = Files(options.operands)
   refuse_overlap(files)
   language = read_language(options)
-  samples = read_samples(files.samples, options.lang, language)
-  sources = read_sources(files.sources, language)
+  excerpts = read_samples(files.samples, options.lang)
+  dictionary = Dictionary(excerpts.map(each => each.text[..]), language)
+  var encoder = Encoder(dictionary)
+  samples =
+    excerpts.map(each => Document(each.file, each.text, dictionary, edit encoder, each.first_line))
+  sources = read_sources(files.sources, dictionary)
   verdicts = tracing.trace_samples(samples, sources, language)
   io.with_stdout(add => {
     for i, verdict in verdicts {

@@ -1,83 +1,95 @@
-// A rolling hash of a window of codes, which ignores everything outside the window.
+// A rolling hash of the last eight tokens, which ignores everything outside that window.
 //
-// The hash is a polynomial, modulo 2^64, of the codes that the window's tokens would have alone.
-// So when a name leaves the window, the code of its next use has to drop to 0. A token works out
-// that correction as it enters, and files it under the position whose leaving will call for it.
-import ./codes { Code }
+// Before it's multiplied by a constant, the hash has a byte for each token, and each new token
+// shifts the oldest out. A name adds its distance to the byte of its previous use, and not to its
+// own. So when that use leaves the window it takes the distance with it, which is the correction
+// that makes the later use look like a first one.
+//
+// Two windows have one hash just when they have the same packed bytes, cut off from what's before.
+import ./packed { first_name }
 
-pub const max_width = 32
+pub const max_width = 8
 
 pub type Width = Int where 1 <= it <= max_width
 
-const base: u64 = 0x9e37_79b9_7f4a_7c15
+const multiplier: u64 = 0x9e37_79b9_7f4a_7c15
 
-// This multiplies last, so that even the last code reaches the top bits, which WindowSet uses.
-pub fn hash_of(window: [Code]) -> u64 {
+const steps: [u64; 256] = {
+  var all = [u64(0); 256]
+  for byte in 0..256 {
+    distance = byte - Int(first_name)
+    link = if 0 < distance < max_width { u64(distance) << (8 * distance) } else { 0 }
+    all[byte] = (u64(min(byte, Int(first_name))) + link) *% multiplier
+  }
+
+  all
+}
+
+inline fn roll(hash: u64, byte: u8) -> u64 { (hash <<% 8) +% steps[byte] }
+
+// A narrower window's hash is what's left once the older tokens are shifted out.
+inline fn narrowed(hash: u64, width: Width) -> u64 { hash <<% (64 - 8 * width) }
+
+// Calls `visit` with the start and the hash of each window, in constant time for each.
+pub inline fn each_window(bytes: [u8], width: Width, visit: fn(Size, u64)) {
   var hash: u64 = 0
-  for i, code in window { hash = (hash +% u64(codes.within(code, i))) *% base }
+  for at, byte in bytes {
+    hash = roll(hash, byte)
+    if at + 1 >= width { visit(at + 1 - width, narrowed(hash, width)) }
+  }
+}
+
+// A bit for each hash that's wanted, which spares most windows a lookup.
+pub type Filter { words: List<u64>, shift: Int where 0 < it <= 58 }
+
+const bits_per_hash = 32
+
+pub fn Filter.new(capacity: Size) -> Filter {
+  index_bits = u64(max(capacity, 64) * bits_per_hash).bit_width()
+  Filter { words: List.filled((1 << index_bits) / 64, 0), shift: 64 - index_bits }
+}
+
+pub inline fn Filter.add(edit self, hash: u64) {
+  bit = hash >> @shift
+  @words[Int(bit / 64)] |= u64(1) << Int(bit % 64)
+}
+
+const batch_size = 1024
+
+// Calls `visit` with the start and the hash of each window that was added, and of a few others.
+pub inline fn Filter.each_hit(self, bytes: [u8], width: Width, visit: fn(Size, u64)) {
+  if bytes.size < width { return }
+
+  var hash: u64 = 0, hits = Hits {}
+  for byte in bytes[..width - 1] { hash = roll(hash, byte) }
+  for first in 0..bytes.size - width + 1 by batch_size {
+    ends = bytes[first + width - 1..].first_items(batch_size)
+    hash = @scan(ends, width, hash, edit hits)
+    for place in hits.places[..hits.count] { visit(first + place, hits.hashes[place]) }
+  }
+}
+
+// The hashes of a batch of windows, and the places in it of those that passed the filter.
+data Hits {
+  hashes: [u64; batch_size] = [0; batch_size],
+  places: [u16; batch_size] = [0; batch_size],
+  count: Size = 0,
+}
+
+// Rolls on from `start` over the bytes that end a batch of windows, and returns the last hash.
+simd fn Filter.scan(self, ends: [u8], width: Width, start: u64, edit hits: Hits) -> u64 {
+  require ends.size <= batch_size
+
+  var hash = start, count: Size = 0
+  for place, byte in ends {
+    hash = roll(hash, byte)
+    window = narrowed(hash, width)
+    bit = window >> @shift
+    hits.hashes[place] = window
+    hits.places[count] = u16(place)
+    count += Int((@words[Int(bit / 64)] >> Int(bit % 64)) & 1)
+  }
+
+  hits.count = count
   hash
-}
-
-// Calls `visit` with the start and the `hash_of` of each window, in constant time for each.
-pub inline fn each_window(encoded: [Code], width: Width, visit: fn(Size, u64)) {
-  // A token's weight as it's corrected, by its distance from the one that's leaving.
-  var weights = [u64(0); max_width], weight: u64 = 1
-  for distance in reverse 0..width {
-    weight *%= base
-    weights[distance] = weight
-  }
-
-  // A ring, by position, of what to subtract as each token leaves.
-  var corrections = [u64(0); max_width], hash: u64 = 0
-  for at, code in encoded {
-    leaving = (at - width) & (max_width - 1)
-    hash -%= corrections[leaving]
-    corrections[leaving] = 0
-
-    // A name's value goes when its previous use leaves, and any other token's when it leaves
-    // itself.
-    value = codes.within(code, width - 1)
-    distance = if codes.is_name(value) { Int(value) } else { 0 }
-    corrections[(at - distance) & (max_width - 1)] = u64(value) *% weights[distance]
-    hash = (hash +% u64(value)) *% base
-    if at + 1 >= width { visit(at + 1 - width, hash) }
-  }
-}
-
-// The windows of one width to look for. Each distinct hash has a slot, numbered from 0.
-pub type WindowSet {
-  pub readonly width: Width,
-  hashes: Set<u64>,
-  filter: List<u64>,  // One bit, chosen by a hash's top bits, spares most windows a lookup.
-  shift: Int,
-}
-
-const filter_bits_per_hash = 64
-
-pub fn WindowSet.new(width: Width, hashes: [u64]) -> WindowSet {
-  index_bits = u64(max(hashes.size, 64) * filter_bits_per_hash).bit_width()
-  shift = 64 - index_bits
-  var filter = List.filled((1 << index_bits) / 64, u64(0))
-  for hash in hashes {
-    bit = Int(hash >> shift)
-    filter[bit / 64] |= u64(1) << (bit % 64)
-  }
-
-  WindowSet { width, hashes: Set.of(hashes), filter, shift }
-}
-
-pub fn WindowSet.slot_count(self) -> Size { @hashes.size }
-
-pub fn WindowSet.slot(self, hash: u64) -> Size {
-  @hashes.position(hash) else panic("the hash is one that the set was made from")
-}
-
-// Calls `visit` with the start and the slot of each window whose hash is in the set, in order.
-pub inline fn WindowSet.each_hit(self, encoded: [Code], visit: fn(Size, Size)) {
-  each_window(encoded, @width, (start, hash) => {
-    bit = hash >> @shift
-    if (@filter[Int(bit / 64)] >> Int(bit % 64)) & 1 == 1 and @hashes.position(hash) is some(slot) {
-      visit(start, slot)
-    }
-  })
 }

@@ -1,44 +1,70 @@
 import random
-import ./helpers { Word, document_of, spelled }
+import ./helpers { Word, document_of, is_renaming, spelled }
 
-fn rolled(encoded: [Code], width: Width) -> List<(Size, u64)> {
+fn bytes_of(text: Str) -> List<u8> { copy document_of(text).packed.bytes() }
+
+fn rolled(bytes: [u8], width: Width) -> List<(Size, u64)> {
   var hashes = List<(Size, u64)>()
-  each_window(encoded, width, (start, hash) => hashes.push((start, hash)))
+  each_window(bytes, width, (start, hash) => hashes.push((start, hash)))
   hashes
 }
 
+// Returns the hash of a text that's one window.
+fn hash_of(text: Str) -> u64 {
+  bytes = bytes_of(text)
+  rolled(bytes, bytes.size)[0].1
+}
+
 test "each window has the hash that its text has alone" (words: List<Word>, width: Width) {
-  hashes = rolled(document_of(spelled(words)).codes, width)
+  hashes = rolled(bytes_of(spelled(words)), width)
   expect hashes.size == max(words.size - width + 1, 0)
   for i, (start, hash) in hashes {
-    expect start == i and hash == hash_of(document_of(spelled(words[i..i + width])).codes)
+    expect start == i and hash == hash_of(spelled(words[i..i + width]))
   }
+}
+
+fn mixed_words(count: Size) -> List<Text> {
+  var rng = random.new(1)
+  List.filled_by(count, _ => if rng.below(4) == 0 { "+" } else { "n{rng.below(20)}" })
 }
 
 // Four names are seldom far apart, so this has enough to put uses on both sides of every width.
 test "rolling matches hashing afresh, at every width and distance" {
-  var rng = random.new(1), text = ""
-  for _ in 0..2000 {
-    text.add(if rng.below(4) == 0 { "+ " } else { "n{rng.below(20)} " })
+  words = mixed_words(2000)
+  width = each(1..=max_width)
+  for (start, hash) in rolled(bytes_of(words.join(" ")), width) {
+    expect hash == hash_of(words[start..start + width].join(" "))
   }
+}
 
-  encoded = document_of(text).codes
-  for width in 1..=max_width {
-    for (start, hash) in rolled(encoded, width) {
-      expect hash == hash_of(encoded[start..start + width])
+test "windows have one hash just when there's a renaming" (words: List<Word>, width: Width) {
+  hashes = rolled(bytes_of(spelled(words)), width)
+  for (i, hash) in hashes {
+    for (j, other) in hashes {
+      expect (hash == other) == is_renaming(words[i..i + width], words[j..j + width])
     }
   }
 }
 
-test "a set finds its windows under any names" {
-  hashes = ["x + x", "x + y", "y + y"].map(text => hash_of(document_of(text).codes))
-  windows = WindowSet(3, hashes)
-  expect windows.slot_count() == 2 and hashes.map(hash => windows.slot(hash)) == [0, 1, 0]
+fn hits_of(filter: Filter, bytes: [u8], width: Width) -> List<(Size, u64)> {
+  var hits = List<(Size, u64)>()
+  filter.each_hit(bytes, width, (start, hash) => hits.push((start, hash)))
+  hits
+}
 
-  var hits = List<(Size, Size)>()
-  windows.each_hit(
-    document_of("a + b + b + if + a").codes,
-    (start, slot) => hits.push((start, slot)),
-  )
-  expect hits == [(0, 1), (2, 0)]
+test "a filter finds its windows under any names" {
+  (same, different) = (hash_of("x + x"), hash_of("x + y"))
+  expect hash_of("y + y") == same and same != different
+
+  var filter = Filter(2)
+  for hash in [same, different] { filter.add(hash) }
+  expect hits_of(filter, bytes_of("a + b + b + if + a"), 3) == [(0, different), (2, same)]
+}
+
+test "a filter misses no window at the edge of a batch" {
+  width = each(1, 4, 8)
+  bytes = bytes_of(mixed_words(2 * batch_size + each(0, 3, 7, 8)).join(" "))
+  var filter = Filter(bytes.size)
+  for (_, hash) in rolled(bytes, width) { filter.add(hash) }
+  expect hits_of(filter, bytes, width) == rolled(bytes, width)
 }

@@ -4,7 +4,8 @@
 // extended both ways for as long as the tokens are alike.
 import ./codes { Code }
 import ./document { Document, Start }
-import ./rolling { Width, WindowSet }
+import ./packed { Packed }
+import ./rolling { Filter, Width }
 
 // `size` tokens from `in_sample` on are like those from `in_source` on. The score counts the ones
 // whose codes agree too.
@@ -19,42 +20,58 @@ const max_places_in_sources = 256
 const max_places_in_sample = 4
 
 // Where the windows of some samples are in the sources.
-pub type Seeds { windows: WindowSet, hits_by_slot: List<List<Start>> }
+pub type Seeds { width: Width, hits_by_key: Map<u64, List<Start>> }
 
-pub fn Seeds.new(width: Width, samples: [[Code]], sources: [Document]) -> Seeds {
-  var hashes = List<u64>()
-  for sample in samples {
-    rolling.each_window(sample, width, (_, hash) => hashes.push(hash))
+// Returns a hash that also tells apart the rare literals that share a packed byte.
+inline fn window_key(text: Packed, start: Size, width: Width, hash: u64) -> u64 {
+  var key = hash
+  for at in start..start + width {
+    if text.bytes()[at] < packed.rare_bytes {
+      key = (key ^ u64(text.code(at))).rotate_left(32) *% 0xd6e8_feb8_6659_fd93
+    }
   }
 
-  windows = WindowSet(width, hashes)
-  var hits_by_slot = List.filled(windows.slot_count(), List<Start>())
-  if hashes.is_empty() { return Seeds { windows, hits_by_slot } }
+  key
+}
+
+pub fn Seeds.new(width: Width, samples: [[Code]], sources: [Document]) -> Seeds {
+  var hits_by_key = Map<u64, List<Start>>(), filter = Filter(samples.sum(sample => sample.size))
+  for sample in samples {
+    text = Packed(sample)
+    rolling.each_window(text.bytes(), width, (start, hash) => {
+      filter.add(hash)
+      hits_by_key[window_key(text, start, width, hash)] = []
+    })
+  }
+
+  if hits_by_key.is_empty() { return Seeds { width, hits_by_key } }
   for source, each in sources {
-    windows.each_hit(each.codes, (start, slot) => {
-      edit hits = hits_by_slot[slot]
+    filter.each_hit(each.packed.bytes(), width, (start, hash) => {
+      edit hits = hits_by_key.get(window_key(each.packed, start, width, hash)) else return
       if hits.size < max_places_in_sources { hits.push(Start { source, token: start }) }
     })
   }
 
-  Seeds { windows, hits_by_slot }
+  Seeds { width, hits_by_key }
 }
 
 // Returns the runs of one of the samples, in the order that they have in the sources.
 pub fn Seeds.runs(self, sample: [Code], sources: [Document]) -> List<Run> {
-  var runs = List<Run>(), places = Map<Size, Int>()
+  var runs = List<Run>(), places = Map<u64, Int>()
 
   // How far into the sample the last run reached, for each way to lay the sample over a source.
   var reached = Map<(Size, Int), Size>()
-  @windows.each_hit(sample, (in_sample, slot) => {
-    places.increment(slot)
-    if places[slot] > max_places_in_sample { return }
-    for hit in @hits_by_slot[slot] {
+  text = Packed(sample)
+  rolling.each_window(text.bytes(), @width, (in_sample, hash) => {
+    key = window_key(text, in_sample, @width, hash)
+    places.increment(key)
+    if places[key] > max_places_in_sample { return }
+    for hit in @hits_by_key[key] {
       edit end = reached.get_or_insert((hit.source, hit.token - in_sample), 0)
       if in_sample < end { continue }
       run = extend(sample, in_sample, sources[hit.source].codes, hit)
       end = run.in_sample + run.size
-      if run.size >= @windows.width { runs.push(run) }
+      if run.size >= @width { runs.push(run) }
     }
   })
 

@@ -1,54 +1,110 @@
 // Finds every place in a source whose codes are those of a whole sample.
 //
-// A sample's first tokens are its anchor, and one pass of the rolling hash looks for all the
-// anchors of one width. From a hit, the codes are compared as in Knuth-Morris-Pratt, so that a
-// long table of zeros doesn't make the search start over at each of its items.
+// A sample's rarest window is its anchor, and one pass of the rolling hash looks for all the
+// anchors of one width. At a hit, the codes are compared outright. A long sample's are compared as
+// in Knuth-Morris-Pratt, so that a table of zeros doesn't make the search start over at each item.
+import parallel
 import ./codes { Code }
-import ./document { Document }
-import ./rolling { Width, WindowSet }
+import ./packed { Packed }
+import ./rolling { Filter, Width }
+import ./slots { Slots }
 
-pub data Candidate { sample: Size, start: Size }
+pub data Match { sample: Size, start: Size }
 
-// If the first n codes have matched and the next doesn't, the last `fallback[n]` still do.
-type Pattern { codes: [Code], fallback: List<Size> }
+// Up to this many codes are compared afresh at each hit.
+const max_short_size = 256
 
-type Anchors { windows: WindowSet, samples_by_slot: List<List<Size>> }
+// If the first n codes of a long sample have matched and the next doesn't, the last `fallback[n]`
+// still do.
+type Pattern { codes: List<Code>, fallback: List<Size> }
+
+// The window that begins `offset` tokens into a sample.
+data Anchor { sample: Size, offset: Size }
+
+type Anchors { width: Width, filter: Filter, by_hash: Slots<Anchor> }
 
 pub type Searcher { patterns: List<Pattern>, anchors: List<Anchors> }
 
+// With these, four passes are enough for any mix of samples.
+const widths: [Width; 4] = [8, 4, 2, 1]
+
 // A sample that has no tokens isn't looked for.
-pub fn Searcher.new(samples: [Document]) -> Searcher {
-  var by_width = Map<Width, List<Size>>()
-  for index, sample in samples {
-    if sample.codes.is_empty() { continue }
-    by_width.get_or_insert(anchor_width(sample.codes.size), []).push(index)
+pub fn Searcher.new(samples: [Packed]) -> Searcher {
+  tallies = parallel.map(widths[..2], width => Tally(width, samples))
+  chosen = parallel.map(samples, sample => {
+    width = try widths.first_where(width => width <= sample.size)
+    some((width, rarest_window(sample.bytes(), width, tallies)))
+  })
+
+  var anchors = List<Anchors>()
+  for width in widths {
+    var pairs = List<(u64, Anchor)>()
+    for sample, choice in chosen {
+      if choice is some((its_width, (offset, hash))) and its_width == width {
+        pairs.push((hash, Anchor { sample, offset }))
+      }
+    }
+
+    if not pairs.is_empty() { anchors.push(Anchors(width, pairs)) }
   }
 
   Searcher {
-    patterns: samples.map(sample => Pattern(sample.codes)),
-    anchors: by_width.map((width, indexes) => Anchors(width, indexes, samples)),
+    patterns: parallel.map(samples, sample => Pattern(sample.unpack(0, sample.size))),
+    anchors,
   }
 }
 
-// Widths are powers of two, so that six passes are enough for any mix of samples.
-fn anchor_width(size: Size) -> Width {
-  require size > 0
-
-  min(1 << (u64(size).bit_width() - 1), rolling.max_width)
+fn Anchors.new(width: Width, pairs: [(u64, Anchor)]) -> Anchors {
+  var filter = Filter(2 * pairs.size)
+  for (hash, _) in pairs { filter.add(hash) }
+  Anchors { width, filter, by_hash: Slots<Anchor>.new(pairs) }
 }
 
-fn Anchors.new(width: Width, indexes: [Size], samples: [Document]) -> Anchors {
-  hashes = indexes.map(index => rolling.hash_of(samples[index].codes[..width]))
-  windows = WindowSet(width, hashes)
-  var samples_by_slot = List.filled(windows.slot_count(), List<Size>())
-  for i, hash in hashes { samples_by_slot[windows.slot(hash)].push(indexes[i]) }
-  Anchors { windows, samples_by_slot }
+// Roughly how often each window is in the samples, which is a guide to how often it's in the
+// sources.
+type Tally { width: Width, counts: List<u8>, shift: Int }
+
+fn Tally.new(width: Width, samples: [Packed]) -> Tally {
+  index_bits = u64(samples.sum(sample => sample.size) + 1).bit_width()
+  var counts = List.filled(1 << index_bits, u8(0))
+  for sample in samples {
+    rolling.each_window(sample.bytes(), width, (_, hash) => {
+      edit count = counts[Int(hash >> (64 - index_bits))]
+      count = count.saturating_add(1)
+    })
+  }
+
+  Tally { width, counts, shift: 64 - index_bits }
 }
 
-fn Pattern.new(encoded: [Code]) -> Pattern {
-  var pattern = Pattern { codes: encoded, fallback: List.filled(encoded.size + 1, 0) }
-  for n in 1..encoded.size {
-    pattern.fallback[n + 1] = pattern.step(pattern.fallback[n], encoded[n])
+inline fn Tally.count(self, hash: u64) -> Int { @counts[Int(hash >> @shift)] }
+
+// Returns the window's start and its hash. Of those that are as rare, the one with the rarest end
+// wins.
+fn rarest_window(bytes: [u8], width: Width, tallies: [Tally]) -> (Size, u64) {
+  var best: (Size, u64) = (0, 0), least = Int.max_value()
+  rolling.each_window(bytes, width, (start, hash) => {
+    var cost = 0
+    for tally in tallies {
+      if tally.width <= width {
+        cost = 256 * cost + tally.count(hash <<% (8 * (width - tally.width)))
+      }
+    }
+
+    if cost < least { (best, least) = ((start, hash), cost) }
+  })
+
+  best
+}
+
+fn Pattern.new(take encoded: List<Code>) -> Pattern {
+  size = encoded.size
+  var pattern = Pattern { codes: encoded, fallback: [] }
+  if size <= max_short_size { return pattern }
+
+  pattern.fallback = List.filled(size + 1, 0)
+  for n in 1..size {
+    pattern.fallback[n + 1] = pattern.step(pattern.fallback[n], pattern.codes[n])
   }
 
   pattern
@@ -65,17 +121,25 @@ inline fn Pattern.step(self, matched_before: Size, code: Code) -> Size {
   matched + 1
 }
 
-// Each sample's candidates are in order, and may overlap.
-pub fn Searcher.candidates(self, source: [Code]) -> List<Candidate> {
-  var found = List<Candidate>(), first_unsettled = Map<Size, Size>()
+// `bytes` is `source`, packed. Each sample's matches are in order, and may overlap.
+pub simd fn Searcher.matches(self, source: [Code], bytes: [u8]) -> List<Match> {
+  var found = List<Match>(), first_unsettled = Map<Size, Size>()
   for anchors in @anchors {
-    anchors.windows.each_hit(source, (hit, slot) => {
-      for sample in anchors.samples_by_slot[slot] {
+    anchors.filter.each_hit(bytes, anchors.width, (hit, hash) => {
+      for anchor in anchors.by_hash.items_at(anchors.by_hash.position(hash)) {
+        (sample, start) = (anchor.sample, hit - anchor.offset)
+        pattern = @patterns[sample]
+        size = pattern.codes.size
+        if start < 0 or start + size > source.size { continue }
+        if not starts_with(source[start..], pattern.codes.first_items(max_short_size)) { continue }
+        if size <= max_short_size {
+          found.push(Match { sample, start })
+          continue
+        }
+
         edit unsettled = first_unsettled.get_or_insert(sample, 0)
-        if hit < unsettled { continue }
-        unsettled = @patterns[sample].follow(source, hit, anchors.windows.width, start => {
-          found.push(Candidate { sample, start })
-        })
+        if start < unsettled { continue }
+        unsettled = pattern.follow(source, start, at => found.push(Match { sample, start: at }))
       }
     })
   }
@@ -83,9 +147,34 @@ pub fn Searcher.candidates(self, source: [Code]) -> List<Candidate> {
   found
 }
 
-// Calls `found` with each match from `hit` on, until less than an anchor is left matching, and the
-// hash can take over again. Returns the first start that it hasn't settled.
-fn Pattern.follow(self, source: [Code], hit: Size, width: Width, found: fn(Size)) -> Size {
+const row_size = 8
+
+inline fn starts_with(source: [Code], sample: [Code]) -> Bool {
+  require sample.size <= source.size, sample.size <= max_short_size
+
+  if sample.size < row_size {
+    return every i in 0..sample.size { codes.within(source[i], i) == sample[i] }
+  }
+
+  for step in 0..sample.size by row_size {
+    first = min(step, sample.size - row_size)
+    var difference: u32 = 0
+    for k in 0..row_size {
+      // As signed numbers, the codes of fixed tokens are below any reach.
+      code = source[first + k]
+      cut = if i32.wrap(code) > i32(first) + i32(k) { 0 } else { code }
+      difference |= cut ^ sample[first + k]
+    }
+
+    if difference != 0 { return false }
+  }
+
+  true
+}
+
+// Calls `found` with each match from `hit` on, until so little is left matching that the hash can
+// take over again. Returns the first start that it hasn't settled.
+fn Pattern.follow(self, source: [Code], hit: Size, found: fn(Size)) -> Size {
   var matched: Size = 0
   for at in hit..source.size {
     matched = @step(matched, source[at])
@@ -95,7 +184,7 @@ fn Pattern.follow(self, source: [Code], hit: Size, width: Width, found: fn(Size)
     }
 
     start = at + 1 - matched
-    if start > hit and matched < width { return start }
+    if start > hit and matched < max_short_size / 2 { return start }
   }
 
   source.size

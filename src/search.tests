@@ -1,11 +1,15 @@
 import random
 import ./helpers { Word, document_of, is_renaming, spelled }
 
+fn matches_of(samples: [Text], source: Str) -> List<Match> {
+  there = document_of(source)
+  Searcher(samples.map(text => document_of(text).packed)).matches(there.codes, there.packed.bytes())
+}
+
 fn starts_by_search(samples: [List<Word>], source: [Word]) -> List<List<Size>> {
-  documents = samples.map(sample => document_of(spelled(sample)))
   var starts = List.filled(samples.size, List<Size>())
-  for candidate in Searcher(documents).candidates(document_of(spelled(source)).codes) {
-    starts[candidate.sample].push(candidate.start)
+  for found in matches_of(samples.map(sample => spelled(sample)), spelled(source)) {
+    starts[found.sample].push(found.start)
   }
 
   starts
@@ -57,8 +61,27 @@ test "long samples that overlap themselves, in sources that nearly repeat" {
   expect_all_found(samples, source)
 }
 
+test "samples on either side of the longest that's compared outright" {
+  var rng = random.new(each(0..8))
+  period = List.filled_by(1 + rng.below(5), _ => Word.all[rng.below(Word.all.size)])
+  var source = List.filled_by(900, i => period[i % period.size])
+  for _ in 0..2 {
+    source[rng.below(source.size)] = Word.all[rng.below(Word.all.size)]
+  }
+
+  there = document_of(spelled(source)).codes
+  for size in [max_short_size, max_short_size + 1, 330] {
+    sample = source[rng.below(source.size - size)..][..size]
+    here = document_of(spelled(sample)).codes
+    expect starts_by_search([copy sample], source)[0]
+      == List
+        .filled_by(source.size - size + 1, start => start)
+        .filter(start => every i in 0..size { codes.within(there[start + i], i) == here[i] })
+  }
+}
+
 test "a long table of zeros takes linear time" {
-  sample = document_of("0,".repeat(20_000) + "1")
-  source = document_of("0,".repeat(100_000) + "1")
-  expect Searcher([sample]).candidates(source.codes) == [Candidate { sample: 0, start: 160_000 }]
+  expect matches_of(["0,".repeat(20_000) + "1"], "0,".repeat(100_000) + "1")
+    == [Match { sample: 0, start: 160_000 }]
+  expect matches_of(["0,".repeat(20_000)], "0,".repeat(25_000)).size == 5001
 }

@@ -28,6 +28,21 @@ inline fn is_in(set: ByteSet, byte: u8) -> Bool { set[byte & 15] & high_bits[byt
 
 const word_bytes = byte_set(byte => byte.is_letter() or byte.is_digit() or byte == '_')
 
+pub inline fn is_word_byte(byte: u8) -> Bool { is_in(word_bytes, byte) }
+
+// Returns the word or number that begins at `start`.
+pub inline fn word_at(text: [u8], start: Size) -> [u8] {
+  var end = start
+  if start + block_size < text.size {
+    ahead = text[start..start + block_size + 1]
+    size = masks.bitmask_x64(k => not is_word_byte(ahead[k])).trailing_zeros()
+    if size < block_size and ahead[size] < 128 { return ahead[..size] }
+    end += size
+  }
+
+  text[start..lexer.word_end(text, end)]
+}
+
 // A quick way past the usual comment or string that begins with a certain byte. A comment's mark
 // is compared as a number, with the bits of `mask` in the next eight bytes.
 type Shortcut = no_shortcut | line_comment(mark: u64, mask: u64) | string
@@ -98,6 +113,11 @@ pub fn Splitter.starts(self) -> [Size] { @all_starts[..@count] }
 // token is that one byte.
 pub fn Splitter.leads(self) -> [u8] { @all_leads[..@count] }
 
+// Returns 64 leads from `first` on, with spaces after the last.
+pub inline fn Splitter.leads_from(self, first: Size) -> [u8] {
+  @all_leads[first..first + block_size]
+}
+
 pub simd fn Splitter.split(edit self, text: [u8]) {
   (spaces, ordinary) = (@spaces, @ordinary)
   var at: Size = lexer.text_start(text), count: Size = 0, unclosed = Unclosed {}
@@ -148,6 +168,8 @@ pub simd fn Splitter.split(edit self, text: [u8]) {
     at = end
   }
 
+  if count + block_size >= @all_starts.size { @grow() }
+  @all_leads[count..count + block_size].fill(' ')
   @count = count
 }
 

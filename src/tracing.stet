@@ -1,6 +1,7 @@
 // Gives each sample its verdict, from what the searches propose and src/renaming.stet confirms.
 import parallel
-import ./document { Document, Language, Place, Start }
+import ./dictionary { Language }
+import ./document { Document, Place, Start }
 import ./drift
 import ./renaming { Agreement }
 import ./search { Searcher }
@@ -59,9 +60,12 @@ pub fn trace_samples(
 
 // A sample with no full match is `:not_found`, so far.
 fn find_matches(samples: [Document], sources: [Document], language: Language) -> List<Verdict> {
-  searcher = Searcher(samples)
+  searcher = Searcher(samples.map(sample => sample.packed))
   var starts = List.filled(samples.size, List<Start>())
-  for source, candidates in parallel.map(sources, each => searcher.candidates(each.codes)) {
+  for source, candidates in parallel.map(
+    sources,
+    each => searcher.matches(each.codes, each.packed.bytes()),
+  ) {
     for candidate in candidates {
       starts[candidate.sample].push(Start { source, token: candidate.start })
     }

@@ -1,10 +1,15 @@
 import random
-import ./codes
-import ./helpers { Word, document_of, is_renaming, spelled, tiny_language }
+import ./dictionary { Dictionary }
+import ./encoder { Encoder }
+import ./fingerprint { Fingerprint }
+import ./helpers { Word, is_renaming, spelled, tiny_language }
 
 fn verdicts(samples: [Text], sources: [Text]) -> List<Verdict> {
-  sample_documents = samples.map(text => document_of(text))
-  trace_samples(sample_documents, sources.map(text => document_of(text)), tiny_language())
+  dictionary = Dictionary(samples.map(text => text.bytes), tiny_language())
+  var encoder = Encoder(dictionary)
+  here = samples.map(text => Document("file", copy text.bytes, dictionary, edit encoder))
+  there = sources.map(text => Document("file", copy text.bytes, dictionary, edit encoder))
+  trace_samples(here, there, tiny_language())
 }
 
 fn renamed(words: [Word], renames: [Rename]) -> List<Text> {
@@ -45,9 +50,10 @@ test "a match doesn't run from one file into the next" {
   expect verdicts(["a + b"], ["a +", "b"]) == [:not_found]
 }
 
-test "two literals with one hash aren't a match" {
-  expect codes.of_fixed("40189") == codes.of_fixed("797186")
-  expect verdicts(["40189"], ["797186"]) == [:not_found]
+test "two literals with one fingerprint aren't a match" {
+  (one, other) = ("1".repeat(40), "1".repeat(10) + "2" + "1".repeat(29))
+  expect Fingerprint.of(one) == Fingerprint.of(other)
+  expect verdicts([one], [other]) == [:not_found]
 }
 
 type Edit = insert(u8, Word) | remove(u8) | replace(u8, Word)

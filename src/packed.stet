@@ -1,0 +1,115 @@
+// A text's codes in about a byte each, so that those of a whole project can be kept.
+//
+// | Byte       | Token                                                              |
+// | 0 to 15    | a rare keyword or literal, whose id leaves this remainder (*wide*) |
+// | 16 to 127  | any other keyword, literal or symbol, with this id                 |
+// | 128 to 254 | a name, at a distance of 0 to 126                                  |
+// | 255        | a name at a greater distance (*wide*)                              |
+//
+// What a wide byte leaves out is in a list of its own.
+import masks
+import ./codes { Code }
+import ./dictionary { first_rare_id }
+
+pub const first_name: u8 = 128
+pub const far_name: u8 = 255
+pub const rare_bytes = 16
+
+// There are this many bytes before and after the codes, so that a read can run over either end.
+pub const margin = 8
+
+// The wide bytes are counted before each group of this many tokens.
+const group_size = 256
+
+pub type Packed {
+  pub readonly size: Size,
+  pub readonly padded: List<u8>,  // The margins have the byte of `codes.unknown`.
+  wide_before: List<Size>,
+  low_halves: List<u16>,
+  high_halves: List<u16>,  // This is empty if they're all 0.
+}
+
+inline fn byte_of(code: Code) -> u8 {
+  id = code & ~codes.fixed_bit
+  fixed = if id < first_rare_id { id } else { id % rare_bytes }
+  u8.wrap(if codes.is_name(code) { min(code, 127) + 128 } else { fixed })
+}
+
+inline fn is_wide(byte: u8) -> Bool { byte +% 1 <= rare_bytes }
+
+pub simd fn Packed.new(encoded: [Code]) -> Packed {
+  size = encoded.size
+  var padded = List.filled(size + 2 * margin, byte_of(codes.unknown))
+  edit bytes = padded[margin..margin + size]
+  for i, code in encoded { bytes[i] = byte_of(code) }
+
+  var wide_before = List.filled(size.ceil_div(group_size), Size(0)), wide_count: Size = 0
+  for group, edit before in wide_before {
+    before = wide_count
+    wide_count += count_wide(bytes.chunk_up_to(group, group_size))
+  }
+
+  var low_halves = List.filled(wide_count, u16(0)), all_bits: u32 = 0
+  each_wide(bytes, encoded, (n, value) => {
+    low_halves[n] = u16.wrap(value)
+    all_bits |= value
+  })
+
+  var high_halves = List<u16>()
+  if all_bits > 0xffff {
+    each_wide(bytes, encoded, (_, value) => high_halves.push(u16(value >> 16)))
+  }
+
+  Packed { size, padded, wide_before, low_halves, high_halves }
+}
+
+// Returns a bit for each wide byte of the first 64.
+inline fn wide_bits(bytes: [u8]) -> u64 {
+  if bytes.size >= 64 { return masks.bitmask_x64(k => is_wide(bytes[k])) }
+
+  var last = [first_name; 64]
+  last[..bytes.size].copy_from(bytes)
+  masks.bitmask_x64(k => is_wide(last[k]))
+}
+
+inline fn count_wide(bytes: [u8]) -> Size {
+  var count: Size = 0
+  for first in 0..bytes.size by 64 { count += wide_bits(bytes[first..]).count_ones() }
+  count
+}
+
+// Numbers the wide tokens from 0, and calls `visit` with each one's distance or id.
+inline fn each_wide(bytes: [u8], encoded: [Code], visit: fn(Size, u32)) {
+  var n: Size = 0
+  for first in 0..bytes.size by 64 {
+    var left = wide_bits(bytes[first..])
+    while left != 0 {
+      visit(n, encoded[first + masks.first_set_bit(left)] & ~codes.fixed_bit)
+      left = masks.clear_first_set_bit(left)
+      n += 1
+    }
+  }
+}
+
+pub inline fn Packed.bytes(self) -> [u8] { @padded[margin..margin + @size] }
+
+pub inline fn Packed.code(self, at: Size) -> Code {
+  byte = @bytes()[at]
+  if is_wide(byte) { return @wide_code(at) }
+  if byte >= first_name { u32(byte - first_name) } else { codes.of_fixed(u32(byte)) }
+}
+
+simd fn Packed.wide_code(self, at: Size) -> Code {
+  bytes = @bytes()
+  first = at - at % 64
+  in_block = wide_bits(bytes[first..]) & ((u64(1) << (at % 64)) - 1)
+  n = @wide_before[at / group_size]
+    + count_wide(bytes[at - at % group_size..first])
+    + in_block.count_ones()
+  value = u32(@low_halves[n]) | (u32(@high_halves.get(n) else 0) << 16)
+  if bytes[at] == far_name { value } else { codes.of_fixed(value) }
+}
+
+pub fn Packed.unpack(self, start: Size, end: Size) -> List<Code> {
+  List.filled_by(end - start, i => @code(start + i))
+}

@@ -6,9 +6,11 @@
 import parallel
 import ./codes { Code }
 import ./dictionary { Language }
-import ./document { Document, Start }
+import ./document { Document }
+import ./packed { Packed }
 import ./rolling { Width }
-import ./runs { Run, Seeds }
+import ./runs { Run, Sample, max_shift }
+import ./seeds { Hit, Seeds }
 
 // After any one edit, a sample of more than twice the width still has a whole window. A narrower
 // one hits far more often, so it's only for the samples that need it.
@@ -24,45 +26,109 @@ const max_head_size = 32
 // Writers copy whole lines, so a match at the beginning of one is worth this many more tokens.
 const line_start_bonus = 4
 
-// Returns where each sample most likely begins, or none if no place has half of its tokens.
-pub fn likeliest_starts(
-  samples: [[Code]],
-  sources: [Document],
-  language: Language,
-) -> List<Start?> {
-  wide_seeds = Seeds(wide, samples.filter(sample => not is_short(sample)), sources)
-  narrow_seeds = Seeds(narrow, samples.filter(sample => is_short(sample)), sources)
-  parallel.map(samples, sample => {
-    seeds = if is_short(sample) { narrow_seeds } else { wide_seeds }
-    likeliest_start(sample, seeds.runs(sample, sources), sources, language)
-  })
+// A sample's best chain, which begins with `first`.
+pub data Lead { source: Size, first: Run, score: Int }
+
+// Returns each sample's lead, unless it's too weak for any head to make it an origin.
+pub fn best_leads(samples: [Packed], sources: [Packed]) -> List<Lead?> {
+  var leads = List<Lead?>.filled(samples.size, none)
+  for width in [wide, narrow] {
+    indexes = List.filled_by(samples.size, i => i).filter(i => width_for(samples[i]) == width)
+    found = leads_at_width(width, indexes.map(i => samples[i]), sources)
+    for i, index in indexes { leads[index] = found[i] }
+  }
+
+  leads
 }
 
-fn is_short(sample: [Code]) -> Bool { sample.size <= 2 * wide }
+fn width_for(sample: Packed) -> Width {
+  if sample.size <= 2 * wide { narrow } else { wide }
+}
+
+const parts_per_wave = 16
+
+// Which places are seeds depends on all the sources before them. So the sources are searched in
+// waves, each on all cores, and each wave is spared the windows and scores that are already
+// settled.
+fn leads_at_width(width: Width, encoded: [Packed], sources: [Packed]) -> List<Lead?> {
+  var seeds = Seeds(width, encoded), leads = List<Lead?>.filled(encoded.size, none)
+  samples = encoded.map(each => Sample(each))
+  var least_scores = encoded.map(each => each.size.ceil_div(2) - max_head_size)
+  for wave in parts_of(sources).chunks(parts_per_wave) {
+    if seeds.is_exhausted() { break }
+
+    var hits = parallel.map(wave, ((start, end)) => seeds.find(sources[start..end]))
+    for edit part in hits {
+      for edit in_source in part { seeds.admit(edit in_source) }
+    }
+
+    seeds.drop_full_windows()
+    improved = parallel.filled_by(wave.size, i => {
+      (start, end) = wave[i]
+      better_leads(samples, least_scores, seeds, sources[start..end], hits[i])
+    })
+
+    for i, part in improved {
+      for (sample, lead) in part {
+        if lead.score < least_scores[sample] { continue }
+        leads[sample] = Lead { ..lead, source: wave[i].0 + lead.source }
+        least_scores[sample] = lead.score + 1
+      }
+    }
+  }
+
+  leads
+}
+
+// Cuts the sources into ranges, which grow as the seeds get fewer.
+fn parts_of(sources: [Packed]) -> List<(Size, Size)> {
+  var parts = List<(Size, Size)>(), start: Size = 0, before = 0, size = 0
+  for i, source in sources {
+    size += source.size
+    if size < (before / 32).clamp(20_000, 400_000) and i + 1 < sources.size { continue }
+    parts.push((start, i + 1))
+    (start, before, size) = (i + 1, before + size, 0)
+  }
+
+  parts
+}
+
+// Returns samples with leads in these sources, each better than that sample's last.
+fn better_leads(
+  samples: [Sample],
+  least_scores: [Int],
+  seeds: Seeds,
+  sources: [Packed],
+  hits: [List<Hit>],
+) -> List<(Size, Lead)> {
+  var leads = List<(Size, Lead)>(), least = copy least_scores
+  runs.each_cluster(samples, least_scores, seeds, sources, hits, (sample, source, found) => {
+    chain = best_chain(found, max_shift(samples[sample].codes.size))
+    if chain is some(best) and best.score >= least[sample] {
+      leads.push((sample, Lead { source, first: best.first, score: best.score }))
+      least[sample] = best.score + 1
+    }
+
+    least[sample]
+  })
+
+  leads
+}
+
+// Returns the token of `source` where the sample begins, or none if too little of it is there.
+pub fn origin(sample: [Code], lead: Lead, source: Document, language: Language) -> Size? {
+  (token, head_score) = place_head(sample, lead.first, source, language)
+  if 2 * (lead.score + head_score) < sample.size { none } else { token }
+}
 
 data Chain { first: Run, last: Run, score: Int }
-
-fn likeliest_start(
-  sample: [Code],
-  found: [Run],
-  sources: [Document],
-  language: Language,
-) -> Start? {
-  chain = try best_chain(found, max_shift(sample))
-  (token, head_score) = place_head(sample, chain.first, sources[chain.first.source], language)
-  if 2 * (chain.score + head_score) < sample.size { return none }
-  Start { source: chain.first.source, token }
-}
-
-// The most tokens that one edit is taken to have added or removed.
-fn max_shift(sample: [Code]) -> Size { max(sample.size, 256) }
 
 // What it costs that `shift` tokens were added or removed. It grows as the chance of an accidental
 // match within that distance does, so one large insertion is cheaper than many small ones.
 fn shift_cost(shift: Int) -> Int { u64(shift.abs()).bit_width() }
 
 // Of chains that tie, this returns the first.
-fn best_chain(found: [Run], limit: Size) -> Chain? {
+simd fn best_chain(found: [Run], limit: Size) -> Chain? {
   var best: Chain? = none, open = List<Chain>()
   for run in found {
     open.retain(chain => is_within_reach(chain.last, run, limit))
@@ -83,7 +149,7 @@ fn best_chain(found: [Run], limit: Size) -> Chain? {
 }
 
 fn is_within_reach(earlier: Run, run: Run, limit: Size) -> Bool {
-  earlier.source == run.source and run.in_source <= earlier.in_source + earlier.size + limit
+  run.in_source <= earlier.in_source + earlier.size + limit
 }
 
 // Returns what `run` adds to a chain that ends with `earlier`, or none if it can't follow that.
@@ -103,7 +169,7 @@ fn place_head(sample: [Code], first: Run, source: Document, language: Language) 
   if first.in_sample == 0 { return (first.in_source, 0) }
 
   head = sample[..min(first.in_sample, max_head_size)]
-  earliest = max(first.diagonal() - max_shift(sample), 0)
+  earliest = max(first.diagonal() - max_shift(sample.size), 0)
   line_starts = source.line_starts(earliest, first.in_source + 1 - earliest, language)
   var best = (first.in_source, 0), best_rank = (Int.min_value(), false), lines_back = 0
   for i, begins_line in reverse line_starts {

@@ -1,11 +1,13 @@
+import ./document { Start }
 import ./helpers { document_of, tiny_language }
 
-fn start_of(sample: Str, sources: [Text]) -> Start? {
-  likeliest_starts(
-    [document_of(sample).codes],
-    sources.map(text => document_of(text)),
-    tiny_language(),
-  )[0]
+fn start_of(text: Str, texts: [Text]) -> Start? {
+  (sample, sources) = (document_of(text), texts.map(each => document_of(each)))
+  lead = try best_leads([sample.packed], sources.map(source => source.packed))[0]
+  Start {
+    source: lead.source,
+    token: try origin(sample.codes, lead, sources[lead.source], tiny_language()),
+  }
 }
 
 // Returns tokens that are like no others.

@@ -16,7 +16,7 @@ pub const far_name: u8 = 255
 pub const rare_bytes = 16
 
 // There are this many bytes before and after the codes, so that a read can run over either end.
-pub const margin = 8
+pub const margin = 16
 
 // The wide bytes are counted before each group of this many tokens.
 const group_size = 256
@@ -108,6 +108,27 @@ simd fn Packed.wide_code(self, at: Size) -> Code {
     + in_block.count_ones()
   value = u32(@low_halves[n]) | (u32(@high_halves.get(n) else 0) << 16)
   if bytes[at] == far_name { value } else { codes.of_fixed(value) }
+}
+
+// Eight packed bytes with every name as `first_name`, which is their *outline*.
+pub inline fn outline_of(bytes: u64) -> u64 {
+  names = bytes & top_bits
+  bytes & ~(names - (names >> 7))
+}
+
+// Has the top bit of each of eight packed bytes that's a rare keyword or literal.
+pub inline fn rare_bits(bytes: u64) -> u64 {
+  ~(((bytes & middle_bits) + middle_bits) | bytes) & top_bits
+}
+
+const middle_bits: u64 = 0x7070_7070_7070_7070
+const top_bits: u64 = 0x8080_8080_8080_8080
+
+// The outline of all the bytes, with margins that are like nothing in a source, even its margins.
+pub fn Packed.sample_outline(self) -> List<u8> {
+  var outline = List.filled(@padded.size, far_name)
+  for i, byte in @bytes() { outline[margin + i] = min(byte, first_name) }
+  outline
 }
 
 pub fn Packed.unpack(self, start: Size, end: Size) -> List<Code> {

@@ -30,6 +30,12 @@ inline fn roll(hash: u64, byte: u8) -> u64 { (hash <<% 8) +% steps[byte] }
 // A narrower window's hash is what's left once the older tokens are shifted out.
 inline fn narrowed(hash: u64, width: Width) -> u64 { hash <<% (64 - 8 * width) }
 
+pub fn hash_of(window: [u8]) -> u64 {
+  var hash: u64 = 0
+  for byte in window { hash = roll(hash, byte) }
+  narrowed(hash, window.size)
+}
+
 // Calls `visit` with the start and the hash of each window, in constant time for each.
 pub inline fn each_window(bytes: [u8], width: Width, visit: fn(Size, u64)) {
   var hash: u64 = 0
@@ -53,6 +59,8 @@ pub inline fn Filter.add(edit self, hash: u64) {
   bit = hash >> @shift
   @words[Int(bit / 64)] |= u64(1) << Int(bit % 64)
 }
+
+pub fn Filter.clear(edit self) { @words.fill(0) }
 
 const batch_size = 1024
 

@@ -9,17 +9,13 @@ fn rolled(bytes: [u8], width: Width) -> List<(Size, u64)> {
   hashes
 }
 
-// Returns the hash of a text that's one window.
-fn hash_of(text: Str) -> u64 {
-  bytes = bytes_of(text)
-  rolled(bytes, bytes.size)[0].1
-}
+fn text_hash(text: Str) -> u64 { hash_of(bytes_of(text)) }
 
 test "each window has the hash that its text has alone" (words: List<Word>, width: Width) {
   hashes = rolled(bytes_of(spelled(words)), width)
   expect hashes.size == max(words.size - width + 1, 0)
   for i, (start, hash) in hashes {
-    expect start == i and hash == hash_of(spelled(words[i..i + width]))
+    expect start == i and hash == text_hash(spelled(words[i..i + width]))
   }
 }
 
@@ -33,7 +29,7 @@ test "rolling matches hashing afresh, at every width and distance" {
   words = mixed_words(2000)
   width = each(1..=max_width)
   for (start, hash) in rolled(bytes_of(words.join(" ")), width) {
-    expect hash == hash_of(words[start..start + width].join(" "))
+    expect hash == text_hash(words[start..start + width].join(" "))
   }
 }
 
@@ -53,8 +49,8 @@ fn hits_of(filter: Filter, bytes: [u8], width: Width) -> List<(Size, u64)> {
 }
 
 test "a filter finds its windows under any names" {
-  (same, different) = (hash_of("x + x"), hash_of("x + y"))
-  expect hash_of("y + y") == same and same != different
+  (same, different) = (text_hash("x + x"), text_hash("x + y"))
+  expect text_hash("y + y") == same and same != different
 
   var filter = Filter(2)
   for hash in [same, different] { filter.add(hash) }

@@ -4,7 +4,7 @@ import ./fingerprint { Shift }
 // The items that have one hash are those from `start` to `end`. A slot that's free has none.
 pub data Slot { hash: u64 = 0, start: u32 = 0, end: u32 = 0 }
 
-pub type Slots<T> { pub readonly all: List<Slot>, items: List<T>, shift: Shift }
+pub type Slots<T> { pub readonly all: List<Slot>, pub readonly items: List<T>, shift: Shift }
 
 // The items of each hash stay in their order.
 pub fn Slots.new<T: Plain>(pairs: [(u64, T)]) -> Slots<T> {

@@ -48,11 +48,12 @@ pub fn trace_samples(
     if verdict is :not_found { unmatched.push(index) }
   }
 
-  starts =
-    drift.likeliest_starts(unmatched.map(index => samples[index].codes[..]), sources, language)
+  leads = drift.best_leads(unmatched.map(i => samples[i].packed), sources.map(each => each.packed))
   for i, index in unmatched {
-    start = starts[i] else continue
-    verdicts[index] = :out_of_date(Drift(samples[index], start, sources, language))
+    lead = leads[i] else continue
+    token = drift.origin(samples[index].codes, lead, sources[lead.source], language) else continue
+    verdicts[index] =
+      :out_of_date(Drift(samples[index], Start { source: lead.source, token }, sources, language))
   }
 
   verdicts

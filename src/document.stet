@@ -1,98 +1,85 @@
-// A sample or a source file, ready to be searched.
-//
-// Only its text and one code for each token are kept. The few tokens that get reported are read
-// again from the nearest checkpoint, which saves keeping the position of each of millions.
-import ./codes { Code }
-import ./dictionary { Dictionary, Language }
-import ./encoder { Encoder }
-import ./lexer { Token }
-import ./packed { Packed }
+// The text of a sample or a source, for the few of its tokens that get reported.
+import masks
+import ./lexer { Lexicon }
 
 // Lines and columns count from 1, and a column is a character.
-pub data Place { offset: Size, line: Size, column: Size }
+pub data Place { line: Size, column: Size }
 
-// Where a sample, or a part of one, begins: a token in one of the sources.
-pub data Start { source: Size, token: Size }
-
-const checkpoint_gap = 64
+const block_size = 64
+const checkpoint_gap = 2 * block_size
 
 pub type Document {
-  pub readonly file: Text,
-  pub readonly first_line: Size,
-  pub readonly codes: List<Code>,
-  pub readonly packed: Packed,
-  text: List<u8>,
-  checkpoints: List<Place>,  // These are the places of tokens 0, 64, 128 and so on.
+  pub readonly text: [u8],
+  pub readonly starts: [Size],  // This has the offset of each token.
+  checkpoints: List<Place>,     // These are the places of bytes 0, 128 and so on, as far as needed.
 }
 
 // `first_line` is the line of the file on which `text` begins.
-pub fn Document.new(
-  take file: Text,
-  take text: List<u8>,
-  dictionary: Dictionary,
-  edit encoder: Encoder,
-  first_line: Size = 1,
-) -> Document {
-  encoder.encode(text, dictionary)
-  var checkpoints = List<Place>()
-  var place = Place { offset: lexer.text_start(text), line: first_line, column: 1 }
-  for at in 0..encoder.tokens.count by checkpoint_gap {
-    place = place.moved_to(encoder.tokens.starts()[at], text)
-    checkpoints.push(place)
+pub fn Document.new(text: [u8], starts: [Size], first_line: Size = 1) -> Document {
+  // A byte-order mark takes no column.
+  column = if lexer.text_start(text) == 0 { 1 } else { 0 }
+  Document { text, starts, checkpoints: [Place { line: first_line, column }] }
+}
+
+pub simd fn Document.place(edit self, token: Size) -> Place {
+  offset = @starts[token]
+  var place = @checkpoints[@checkpoints.size - 1]
+  for end in @checkpoints.size * checkpoint_gap..=offset by checkpoint_gap {
+    place = place.after_gap(@text[end - checkpoint_gap..end], checkpoint_gap)
+    @checkpoints.push(place)
   }
 
-  Document {
-    file,
-    first_line,
-    codes: copy encoder.codes(),
-    packed: Packed(encoder.codes()),
-    text,
-    checkpoints,
+  (from, passed) = (@checkpoints[offset / checkpoint_gap], offset % checkpoint_gap)
+  rest = @text[offset - passed..]
+  if rest.size >= checkpoint_gap { return from.after_gap(rest[..checkpoint_gap], passed) }
+
+  var last = [u8(0); checkpoint_gap]
+  last[..rest.size].copy_from(rest)
+  from.after_gap(last, passed)
+}
+
+// Returns the place that's `count` bytes on.
+inline fn Place.after_gap(self, text: [u8], count: Size) -> Place {
+  require text.size == checkpoint_gap, count <= checkpoint_gap
+
+  @after(text[..block_size], min(count, block_size))
+    .after(text[block_size..], max(count - block_size, 0))
+}
+
+inline fn Place.after(self, block: [u8], count: Size) -> Place {
+  require block.size == block_size, count <= block_size
+
+  newlines = masks.bitmask_x64(k => block[k] == '\n') & first_bits(count)
+  characters = masks.bitmask_x64(k => block[k] & 0xc0 != 0x80) & first_bits(count)
+  on_last_line = (characters & ~first_bits(newlines.bit_width())).count_ones()
+  Place {
+    line: @line + newlines.count_ones(),
+    column: on_last_line + 1 + (@column - 1) * Int(newlines == 0),
   }
 }
 
-fn Place.moved_to(self, offset: Size, text: [u8]) -> Place {
-  passed = text[@offset..offset]
-  newline = passed.find_last('\n')
-    else return Place { offset, line: @line, column: @column + char_count(passed) }
+inline fn first_bits(count: Int) -> u64 {
+  require 0 <= count <= 64
 
-  line = @line + passed.count(byte => byte == '\n')
-  Place { offset, line, column: 1 + char_count(passed[newline + 1..]) }
+  ((u64(1) << (count / 2)) <<% (count - count / 2)) -% 1
 }
-
-fn char_count(text: [u8]) -> Size { text.count(byte => byte is not 0x80..=0xbf) }
 
 // Returns the spellings of `count` tokens from `first` on, or fewer if the document ends.
-pub fn Document.spellings(self, first: Size, count: Size, language: Language) -> List<[u8]> {
+pub fn Document.spellings(self, first: Size, count: Size, lexicon: Lexicon) -> List<[u8]> {
   from self
 
-  @tokens(first, count, language).map(token => @text[token.start..token.end])
+  List.filled_by(max(min(count, @starts.size - first), 0), i => @spelling(first + i, lexicon))
 }
 
-pub fn Document.place(self, index: Size, language: Language) -> Place {
-  require index < @codes.size
+fn Document.spelling(self, token: Size, lexicon: Lexicon) -> [u8] {
+  from self
 
-  token = @tokens(index, 1, language)[0]
-  @checkpoints[index / checkpoint_gap].moved_to(token.start, @text)
+  // With the next token out of sight, a quote that's never closed isn't followed again.
+  rest = @text[@starts[token]..@starts.get(token + 1) else @text.size]
+  rest[..lexicon.token_size(rest)]
 }
 
-// Returns whether each of `count` tokens from `first` on is the first on its line.
-pub fn Document.line_starts(self, first: Size, count: Size, language: Language) -> List<Bool> {
-  var previous_end: Size? = if first == 0 { none } else { @tokens(first - 1, 1, language)[0].end }
-  @tokens(first, count, language).map(token => {
-    begins_line = if previous_end is some(end) { @text[end..token.start].has('\n') } else { true }
-    previous_end = token.end
-    begins_line
-  })
-}
-
-fn Document.tokens(self, first: Size, count: Size, language: Language) -> List<Token> {
-  var found = List<Token>(), to_skip = first % checkpoint_gap
-  if count == 0 or first >= @codes.size { return found }
-  language.lexicon.each_token(@text, @checkpoints[first / checkpoint_gap].offset, token => {
-    if to_skip > 0 { to_skip -= 1 } else { found.push(token) }
-    found.size < count
-  })
-
-  found
+// Returns true if the token is the first on its line.
+pub inline fn Document.begins_line(self, token: Size) -> Bool {
+  token == 0 or @text[@starts[token - 1]..@starts[token]].has('\n')
 }

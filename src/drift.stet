@@ -5,7 +5,6 @@
 // leave only a few tokens, which match all over the place.
 import parallel
 import ./codes { Code }
-import ./dictionary { Language }
 import ./document { Document }
 import ./packed { Packed }
 import ./rolling { Width }
@@ -116,8 +115,8 @@ fn better_leads(
 }
 
 // Returns the token of `source` where the sample begins, or none if too little of it is there.
-pub fn origin(sample: [Code], lead: Lead, source: Document, language: Language) -> Size? {
-  (token, head_score) = place_head(sample, lead.first, source, language)
+pub fn origin(sample: Packed, lead: Lead, source: Packed, text: Document) -> Size? {
+  (token, head_score) = place_head(sample, lead.first, source, text)
   if 2 * (lead.score + head_score) < sample.size { none } else { token }
 }
 
@@ -165,16 +164,16 @@ fn gain_after(earlier: Run, run: Run, limit: Size) -> Int? {
 
 // The sample's first tokens may be too few or too common to be a run. This returns the best place
 // for them, up to the chain's first run, and what they add to the chain's score there.
-fn place_head(sample: [Code], first: Run, source: Document, language: Language) -> (Size, Int) {
+fn place_head(sample: Packed, first: Run, source: Packed, text: Document) -> (Size, Int) {
   if first.in_sample == 0 { return (first.in_source, 0) }
 
-  head = sample[..min(first.in_sample, max_head_size)]
+  head = sample.unpack(0, min(first.in_sample, max_head_size))
   earliest = max(first.diagonal() - max_shift(sample.size), 0)
-  line_starts = source.line_starts(earliest, first.in_source + 1 - earliest, language)
+  before = source.unpack(earliest, first.in_source)
   var best = (first.in_source, 0), best_rank = (Int.min_value(), false), lines_back = 0
-  for i, begins_line in reverse line_starts {
-    start = earliest + i
-    matched = matching_size(head, source.codes[start..first.in_source])
+  for start in reverse earliest..first.in_source + 1 {
+    begins_line = text.begins_line(start)
+    matched = matching_size(head, before[start - earliest..])
     score = matched - shift_cost(start - first.diagonal())
 
     // The function above often begins much the same way, so going back by lines has a cost too.

@@ -1,12 +1,14 @@
-import ./document { Start }
-import ./helpers { document_of, tiny_language }
+import ./helpers { encoded_of }
+
+data Start { source: Size, token: Size }
 
 fn start_of(text: Str, texts: [Text]) -> Start? {
-  (sample, sources) = (document_of(text), texts.map(each => document_of(each)))
-  lead = try best_leads([sample.packed], sources.map(source => source.packed))[0]
+  (sample, sources) = (encoded_of(text).packed, texts.map(each => encoded_of(each)))
+  lead = try best_leads([sample], sources.map(source => source.packed))[0]
+  found = sources[lead.source]
   Start {
     source: lead.source,
-    token: try origin(sample.codes, lead, sources[lead.source], tiny_language()),
+    token: try origin(sample, lead, found.packed, Document(found.text, found.starts)),
   }
 }
 

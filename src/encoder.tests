@@ -1,5 +1,6 @@
 import random { Rng }
 import ./dictionary { Language }
+import ./helpers { Word, encoded_of, is_renaming, spelled }
 import ./keywords { Keywords }
 import ./lexer { Lexicon, Syntax }
 
@@ -58,5 +59,35 @@ test "each token's code is as it's defined" (seed: u32) {
         expect code == codes.unknown
       }
     }
+  }
+}
+
+test "a name becomes the distance back to its previous use" {
+  plus = codes.of_fixed('+')
+  keyword = helpers.tiny_dictionary.code_of("if")
+  expect encoded_of("if a + b # a\n+ a a if b").codes
+    == [keyword, 0, plus, 0, plus, 4, 1, keyword, 5]
+  expect encoded_of("# nothing").codes.is_empty()
+}
+
+test "codes are equal just when there's a renaming" {
+  words: List<Word> = [:a, :b, :c, :keyword, :plus]
+  var runs = List<List<Word>>()
+  for n in 0..125 { runs.push([words[n % 5], words[n / 5 % 5], words[n / 25]]) }
+  encoded = runs.map(run => encoded_of(spelled(run)).codes)
+  for i, sample in runs {
+    for j, source in runs {
+      expect (encoded[i] == encoded[j]) == is_renaming(sample, source)
+    }
+  }
+}
+
+test "a run's codes, cut off from what's before it, are those it has alone" (
+  before: List<Word>,
+  run: List<Word>,
+) {
+  whole = encoded_of(spelled(before + run)).codes
+  for i, code in encoded_of(spelled(run)).codes {
+    expect codes.within(whole[before.size + i], i) == code
   }
 }

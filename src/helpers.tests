@@ -1,9 +1,10 @@
 // A tiny language, in which generated samples and sources often match.
+import ./codes { Code }
 import ./dictionary { Dictionary, Language }
-import ./document { Document }
 import ./encoder { Encoder }
 import ./keywords { Keywords }
 import ./lexer { Lexicon, Syntax }
+import ./packed { Packed }
 
 pub table Word  | text: Str | is_name: Bool {
   a             | "a"       | true
@@ -24,9 +25,17 @@ pub fn tiny_language() -> Language {
 pub const tiny_dictionary =
   Dictionary(["if do {List.filled_by(400, n => "{n}").join(" ")}".bytes], tiny_language())
 
-pub fn document_of(text: Str, first_line: Size = 1) -> Document {
+pub data Encoded { text: List<u8>, starts: List<Size>, codes: List<Code>, packed: Packed }
+
+pub fn encoded_of(text: Str) -> Encoded {
   var encoder = Encoder(tiny_dictionary)
-  Document("file", copy text.bytes, tiny_dictionary, edit encoder, first_line)
+  encoder.encode(text, tiny_dictionary)
+  Encoded {
+    text: text.bytes,
+    starts: encoder.tokens.starts(),
+    codes: encoder.codes(),
+    packed: Packed(encoder.codes()),
+  }
 }
 
 // Each word is on a line of its own, so a line number tells a token's position.

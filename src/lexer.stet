@@ -102,6 +102,12 @@ pub fn Lexicon.step(self, text: [u8], at: Size, edit unclosed: Unclosed) -> (Siz
   (careful_token(@syntax, text, at, edit unclosed).end, true)
 }
 
+// Returns the size of the token that `text` begins with.
+pub fn Lexicon.token_size(self, text: [u8]) -> Size {
+  var unclosed = Unclosed {}
+  careful_token(@syntax, text, 0, edit unclosed).end
+}
+
 // A quote or a comment that's never closed is read as ordinary symbols. This remembers those that
 // were met, since looking for the end of each later one again would take quadratic time.
 pub data Unclosed {

@@ -1,18 +1,17 @@
 // samplefind --keywords FILE SAMPLE... --in SOURCE...
 //
-// Reads the files, has src/tracing.stet trace the samples, and prints the verdicts.
+// Reads the files, has src/sources.stet trace the samples, and prints the verdicts.
 import cli
 import cores
 import io
 import system
-import ./dictionary { Dictionary, Language }
-import ./document { Document }
-import ./encoder { Encoder }
+import ./dictionary { Language }
 import ./keywords { Keywords }
 import ./lexer { Lexicon, Mark, Syntax }
 import ./markdown
-import ./report
-import ./tracing
+import ./report { Report }
+import ./sources { FileId, SampleIsSource, Traced }
+import ./tracing { Sample, Tracer }
 
 // Traces documentation samples to their source, whatever their variables have been renamed to:
 // samplefind --keywords FILE SAMPLE... --in SOURCE...
@@ -47,7 +46,7 @@ Operand is cli.Cli { file as "FILE", sources_follow as "--in" }
 
 data Files { samples: List<cli.File> = [], sources: List<cli.File> = [] }
 
-type Refusal = no_files | no_samples | sample_is_source(Text)
+type Refusal = no_files | no_samples
 
 fn Files.new(operands: [Operand]) -> Files {
   var files = Files {}, in_sources = false
@@ -62,18 +61,13 @@ fn Files.new(operands: [Operand]) -> Files {
   files
 }
 
-// A sample that's also a source would match itself, and so would never be out of date.
-fn refuse_overlap(files: Files) {
-  var samples = Set<(Int, Int)>()
-  for file in files.samples {
-    if io.stat(file.path()) is some(stat) { samples.add((stat.device, stat.inode)) }
-  }
+fn sample_ids(files: Files) -> Set<FileId> {
+  stats = files.samples.filter_map(file => io.stat(file.path()))
+  ids = Set.of(stats.map(stat => (stat.device, stat.inode)))
 
-  for file in files.sources {
-    if io.stat(file.path()) is some(stat) and samples.has((stat.device, stat.inode)) {
-      fail Refusal.sample_is_source(file.text())
-    }
-  }
+  // Reading a pipe may wait forever, so then this can't be left until the sources are read.
+  if stats.any(stat => stat.kind is not :file) { sources.refuse_samples(files.sources, ids) }
+  ids
 }
 
 fn read_language(options: Options) -> Language {
@@ -86,23 +80,10 @@ fn read_language(options: Options) -> Language {
   Language { lexicon: Lexicon(syntax), keywords: Keywords.parse(io.read(options.keywords.path())) }
 }
 
-data Excerpt { file: Text, first_line: Size, text: List<u8> }
-
-// Each code block of a manual is a sample, and any other file is one as a whole.
-fn read_samples(files: [cli.File], langs: [Text]) -> List<Excerpt> {
-  var samples = List<Excerpt>()
-  for file in files {
-    text = io.read(file.path())
-    if not markdown.is_manual(file.text()) {
-      samples.push(Excerpt { file: file.text(), first_line: 1, text })
-      continue
-    }
-
-    for block in markdown.code_blocks(text) {
-      if langs.is_empty() or langs.any(lang => lang.equals_no_case_ascii(block.language)) {
-        samples.push(Excerpt { file: file.text(), first_line: block.first_line, text: block.text })
-      }
-    }
+fn read_samples(files: [cli.File], langs: [Text]) -> List<Sample> {
+  var samples = List<Sample>()
+  for more in take cores.map(files, file => samples_in(file.text(), io.read(file.path()), langs)) {
+    samples.append(more)
   }
 
   // Otherwise a mistyped --lang would pass, with nothing checked.
@@ -110,48 +91,68 @@ fn read_samples(files: [cli.File], langs: [Text]) -> List<Excerpt> {
   samples
 }
 
-fn read_sources(files: [cli.File], dictionary: Dictionary) -> List<Document> {
-  var sources = List<Document>()
-  batches = cores.map(files.chunks(files.size.ceil_div(256)).list(), batch => {
-    var encoder = Encoder(dictionary)
-    batch.map(file => Document(file.text(), io.read(file.path()), dictionary, edit encoder))
-  })
+// Each code block of a manual is a sample, and any other file is one as a whole.
+fn samples_in(file: Str, take text: List<u8>, langs: [Text]) -> List<Sample> {
+  if not markdown.is_manual(file) { return [Sample { file, first_line: 1, text }] }
 
-  for batch in take batches { sources.append(batch) }
-  sources
-}
-
-// Returns the exit code. Any file that can't be read fails the run before there's a verdict, since
-// it might have held a sample's match.
-fn run(options: Options) -> u8 {
-  files = Files(options.operands)
-  refuse_overlap(files)
-  language = read_language(options)
-  excerpts = read_samples(files.samples, options.lang)
-  dictionary = Dictionary(excerpts.map(each => each.text[..]), language)
-  var encoder = Encoder(dictionary)
-  samples =
-    excerpts.map(each => Document(each.file, each.text, dictionary, edit encoder, each.first_line))
-  sources = read_sources(files.sources, dictionary)
-  verdicts = tracing.trace_samples(samples, sources, language)
-  io.with_stdout(add => {
-    for i, verdict in verdicts {
-      add(report.describe(samples[i], verdict, sources, options.show))
+  var samples = List<Sample>()
+  for block in take markdown.code_blocks(text) {
+    if langs.is_empty() or langs.any(lang => lang.equals_no_case_ascii(block.language)) {
+      samples.push(Sample { file, first_line: block.first_line, text: take block.text })
     }
-
-    add(report.summarize(verdicts))
-  }) catch e {
-    return complain(3, "the report is incomplete: {e}")
   }
 
-  if verdicts.any(verdict => verdict.needs_attention()) { 1 } else { 0 }
+  samples
+}
+
+// Returns the exit code.
+fn run(options: Options) -> u8 {
+  files = Files(options.operands)
+  ids = sample_ids(files)
+  (tracer, traced) = read_and_trace(options, files, ids) catch e {
+    // This mistake is reported before any other, though it's only looked for as files are read.
+    sources.refuse_samples(files.sources, ids)
+    fail e
+  }
+
+  names = files.sources.map(file => report.printable(file.text()))
+  print(Report {
+    tracer,
+    verdicts: traced.verdicts,
+    matches: traced.matches,
+    sources: names,
+    max_matches: options.show,
+  }) catch e {
+    // A reader that has gone, as `head` does, ends the tool quietly, as it would a C program.
+    return if e.reason is :closed { 141 } else { complain(3, "the report is incomplete: {e}") }
+  }
+
+  if traced.verdicts.any(verdict => verdict.needs_attention()) { 1 } else { 0 }
+}
+
+fn read_and_trace(options: Options, files: Files, ids: Set<FileId>) -> (Tracer, Traced) {
+  language = read_language(options)
+  tracer = Tracer(read_samples(files.samples, options.lang), language)
+  traced = sources.trace(tracer, files.sources, ids)
+  (tracer, traced)
+}
+
+fn print(whole: Report) {
+  _ = cores.fold(
+    whole.pieces(),
+    :in_order,
+    (),
+    ((start, end)) => whole.describe(start, end),
+    (edit _, take text) => io.write_stdout(text),
+  )
+
+  io.write_stdout(report.summarize(whole.verdicts))
 }
 
 fn Refusal.message(self) -> Text {
   match self {
     :no_files => "expected SAMPLE... --in SOURCE..."
     :no_samples => "the manuals have no code blocks to check"
-    :sample_is_source(file) => "{file} is both a sample and a source, so it would match itself"
   }
 }
 
@@ -164,6 +165,8 @@ fn main() -> u8 {
   run(options) catch e {
     match e {
       Refusal(refusal) => complain(2, refusal.message())
+      SampleIsSource(both) =>
+        complain(2, "{both.file} is both a sample and a source, so it would match itself")
       io.Error(error) => complain(2, "{error}")
     }
   }

@@ -1,7 +1,7 @@
 import random
-import ./helpers { Word, document_of, is_renaming, spelled }
+import ./helpers { Word, encoded_of, is_renaming, spelled }
 
-fn bytes_of(text: Str) -> List<u8> { copy document_of(text).packed.bytes() }
+fn bytes_of(text: Str) -> List<u8> { copy encoded_of(text).packed.bytes() }
 
 fn rolled(bytes: [u8], width: Width) -> List<(Size, u64)> {
   var hashes = List<(Size, u64)>()

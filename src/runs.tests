@@ -1,9 +1,9 @@
-import ./helpers { document_of }
+import ./helpers { encoded_of }
 
 // Returns each run with its source.
 fn runs_of(sample: Str, texts: [Text], least_score: Int = 0) -> List<(Size, Run)> {
-  encoded = document_of(sample).packed
-  sources = texts.map(text => document_of(text).packed)
+  encoded = encoded_of(sample).packed
+  sources = texts.map(text => encoded_of(text).packed)
   var windows = Seeds(4, [encoded]), hits = windows.find(sources), found = List<(Size, Run)>()
   for edit in_source in hits { windows.admit(edit in_source) }
   each_cluster([Sample(encoded)], [least_score], windows, sources, hits, (_, source, runs) => {
@@ -45,7 +45,7 @@ test "a cluster is only dropped if it covers too little" {
 }
 
 test "a run stops at a rare literal that only has the same byte" {
-  expect document_of("200").packed.bytes() == document_of("216").packed.bytes()
+  expect encoded_of("200").packed.bytes() == encoded_of("216").packed.bytes()
   expect runs_of("216 300 1 2 3 4 300 200", ["200 300 1 2 3 4 300 216"])
     == [(0, Run { in_source: 1, in_sample: 1, size: 6, score: 6 })]
 }

@@ -1,9 +1,9 @@
 import random
-import ./helpers { Word, document_of, is_renaming, spelled }
+import ./helpers { Word, encoded_of, is_renaming, spelled }
 
 fn matches_of(samples: [Text], source: Str) -> List<Match> {
-  there = document_of(source)
-  Searcher(samples.map(text => document_of(text).packed)).matches(there.codes, there.packed.bytes())
+  there = encoded_of(source)
+  Searcher(samples.map(text => encoded_of(text).packed)).matches(there.codes, there.packed.bytes())
 }
 
 fn starts_by_search(samples: [List<Word>], source: [Word]) -> List<List<Size>> {
@@ -69,10 +69,10 @@ test "samples on either side of the longest that's compared outright" {
     source[rng.below(source.size)] = Word.all[rng.below(Word.all.size)]
   }
 
-  there = document_of(spelled(source)).codes
+  there = encoded_of(spelled(source)).codes
   for size in [max_short_size, max_short_size + 1, 330] {
     sample = source[rng.below(source.size - size)..][..size]
-    here = document_of(spelled(sample)).codes
+    here = encoded_of(spelled(sample)).codes
     expect starts_by_search([copy sample], source)[0]
       == List
         .filled_by(source.size - size + 1, start => start)

@@ -1,16 +1,25 @@
-// Gives each sample its verdict, from what the searches propose and src/renaming.stet confirms.
+// The steps that give each sample its verdict. Every source is scanned once, for full matches, and
+// only its packed codes are kept. Those give a lead for each sample that had none, and then just
+// the sources with leads are needed again.
 import parallel
-import ./dictionary { Language }
-import ./document { Document, Place, Start }
-import ./drift
-import ./renaming { Agreement }
+import ./dictionary { Dictionary, Language }
+import ./document { Document, Place }
+import ./drift { Lead }
+import ./encoder { Encoder }
+import ./matches { Log, Matches, Name }
+import ./packed { Packed }
+import ./renaming
 import ./search { Searcher }
+import ./splitter { Splitter }
+
+// `first_line` is the line of the file on which `text` begins.
+pub data Sample { file: Text, first_line: Size, text: List<u8> }
 
 // A name in the sample, and the one that the source has for it.
 pub data Rename { from: Text, to: Text }
 
-// Where a sample begins in `sources[source]`. `renames` has the names that differ, in the tokens
-// that match from there.
+// Where a sample begins in a source. `renames` has the names that differ, in the tokens that match
+// from there.
 pub data Origin { source: Size, place: Place, renames: List<Rename> }
 
 pub data Token { spelling: Text, place: Place }
@@ -24,123 +33,162 @@ pub data Drift {
   clash: Rename?,     // If both are names, this is the first pair that has one of them.
 }
 
-pub type Verdict =
-  | up_to_date(List<Origin>)  // Those with the fewest renames come first, as the likeliest.
-  | out_of_date(Drift)
-  | not_found
-  | empty
+pub type Verdict = up_to_date | out_of_date(Drift) | not_found | empty
 
 pub fn Verdict.needs_attention(self) -> Bool {
   match self {
-    :up_to_date(_) | :empty => false
+    :up_to_date | :empty => false
     :out_of_date(_) | :not_found => true
   }
 }
 
-// Returns a verdict for each sample.
-pub fn trace_samples(
-  samples: [Document],
-  sources: [Document],
-  language: Language,
-) -> List<Verdict> {
-  var verdicts = find_matches(samples, sources, language), unmatched = List<Size>()
-  for index, verdict in verdicts {
-    if verdict is :not_found { unmatched.push(index) }
-  }
-
-  leads = drift.best_leads(unmatched.map(i => samples[i].packed), sources.map(each => each.packed))
-  for i, index in unmatched {
-    lead = leads[i] else continue
-    token = drift.origin(samples[index].codes, lead, sources[lead.source], language) else continue
-    verdicts[index] =
-      :out_of_date(Drift(samples[index], Start { source: lead.source, token }, sources, language))
-  }
-
-  verdicts
+// The samples, ready to be looked for.
+pub type Tracer {
+  pub readonly samples: List<Sample>,
+  pub readonly codes: List<Packed>,
+  pub readonly names: List<List<Name>>,
+  dictionary: Dictionary,
+  searcher: Searcher,
 }
+
+pub fn Tracer.new(take samples: List<Sample>, take language: Language) -> Tracer {
+  dictionary = Dictionary(samples.map(sample => sample.text[..]), language)
+  parts = parallel.map(samples.chunks(max(samples.size / 16, 64)).list(), part => {
+    var encoder = Encoder(dictionary)
+    part.map(sample => {
+      encoder.encode(sample.text, dictionary)
+      (Packed(encoder.codes()), names_in(sample.text, encoder))
+    })
+  })
+
+  var encoded = List<Packed>(), names = List<List<Name>>()
+  for part in take parts {
+    for (its_codes, its_names) in take part {
+      encoded.push(its_codes)
+      names.push(its_names)
+    }
+  }
+
+  searcher = Searcher(encoded)
+  Tracer { samples, codes: encoded, names, dictionary, searcher }
+}
+
+simd fn names_in(text: [u8], encoder: Encoder) -> List<Name> {
+  var names = List<Name>()
+  for token, code in encoder.codes() {
+    if code != 0 { continue }
+    names.push(Name { spelling: splitter.word_at(text, encoder.tokens.starts()[token]), token })
+  }
+
+  names
+}
+
+// Scans sources on one core.
+pub type Scanner { encoder: Encoder, log: Log }
+
+pub fn Scanner.new(tracer: Tracer) -> Scanner {
+  Scanner { encoder: Encoder(tracer.dictionary), log: Log(tracer.samples.size) }
+}
+
+// Logs the full matches in a source, and returns its codes.
+pub fn Scanner.scan(edit self, source: Size, text: [u8], tracer: Tracer) -> Packed {
+  @encoder.encode(text, tracer.dictionary)
+  encoded = Packed(@encoder.codes())
+  var document = Document(text, @encoder.tokens.starts())
+  for found in tracer.searcher.matches(@encoder.codes(), encoded.bytes()) {
+    @log.add(found.sample, tracer.names[found.sample], source, edit document, found.start)
+  }
+
+  encoded
+}
+
+pub fn Scanner.into_log(take self) -> Log { take @log }
 
 // A sample with no full match is `:not_found`, so far.
-fn find_matches(samples: [Document], sources: [Document], language: Language) -> List<Verdict> {
-  searcher = Searcher(samples.map(sample => sample.packed))
-  var starts = List.filled(samples.size, List<Start>())
-  for source, candidates in parallel.map(
-    sources,
-    each => searcher.matches(each.codes, each.packed.bytes()),
-  ) {
-    for candidate in candidates {
-      starts[candidate.sample].push(Start { source, token: candidate.start })
-    }
-  }
-
-  parallel.filled_by(samples.size, i => confirm(samples[i], starts[i], sources, language))
+pub fn Tracer.first_verdicts(self, found: Matches) -> List<Verdict> {
+  List.filled_by(@samples.size, i => {
+    if @codes[i].size == 0 { :empty } else if found.count(i) > 0 { :up_to_date } else { :not_found }
+  })
 }
 
-fn confirm(sample: Document, starts: [Start], sources: [Document], language: Language) -> Verdict {
-  if sample.codes.is_empty() { return :empty }
+// The samples whose leads are in one source.
+pub data Leads { source: Size, by_sample: List<(Size, Lead)> }
 
-  spellings = sample.spellings(0, sample.codes.size, language)
-  var origins = List<Origin>()
-  for start in starts {
-    there = sources[start.source].spellings(start.token, spellings.size, language)
-    agreement = renaming.agree(spellings, there, language.keywords)
-    if agreement.size == spellings.size {
-      origins.push(Origin(start, agreement, sources, language))
-    }
+// Returns the leads of the samples that aren't found so far, in the order of the sources.
+pub fn Tracer.leads(self, verdicts: [Verdict], sources: [Packed]) -> List<Leads> {
+  unmatched = List.filled_by(verdicts.size, i => i).filter(i => verdicts[i] is :not_found)
+  var found = List<(Size, Lead)>()
+  for i, lead in drift.best_leads(unmatched.map(index => @codes[index]), sources) {
+    found.push((unmatched[i], lead else continue))
   }
 
-  origins.sort_by(origin => origin.renames.size)
-  if origins.is_empty() { :not_found } else { :up_to_date(origins) }
+  found.sort_by_int(((_, lead)) => lead.source)
+  found
+    .chunks_by(((_, lead)) => lead.source)
+    .map(group => Leads { source: group[0].1.source, by_sample: group })
 }
 
-fn Origin.new(
-  start: Start,
-  agreement: Agreement,
-  sources: [Document],
+pub fn Tracer.splitter(self) -> Splitter { Splitter(@dictionary.language.lexicon) }
+
+// Returns the samples whose leads are good enough, with their drifts. `text` and `encoded` are the
+// source's. If they don't go together, this returns none.
+pub fn Tracer.follow(
+  self,
+  leads: Leads,
+  text: [u8],
+  encoded: Packed,
+  edit tokens: Splitter,
+) -> List<(Size, Drift)>? {
+  tokens.split(text)
+  if tokens.count != encoded.size { return none }
+
+  var source = Document(text, tokens.starts()), sample_tokens = @splitter()
+  leads.by_sample.filter_map(((index, lead)) => {
+    start = try drift.origin(@codes[index], lead, encoded, source)
+    sample = @samples[index]
+    sample_tokens.split(sample.text)
+    var document = Document(sample.text, sample_tokens.starts(), sample.first_line)
+    some((index, Drift(edit document, edit source, leads.source, start, @dictionary.language)))
+  })
+}
+
+fn Drift.new(
+  edit sample: Document,
+  edit source: Document,
+  source_index: Size,
+  start: Size,
   language: Language,
-) -> Origin {
-  var renames = List<Rename>()
-  for from, to in agreement.names {
-    if from != to { renames.push(Rename(from, to)) }
-  }
+) -> Drift {
+  from constants
 
-  Origin {
-    source: start.source,
-    place: sources[start.source].place(start.token, language),
-    renames,
-  }
-}
-
-fn Drift.new(sample: Document, start: Start, sources: [Document], language: Language) -> Drift {
-  source = sources[start.source]
-  here = sample.spellings(0, sample.codes.size, language)
-  there = source.spellings(start.token, here.size, language)
+  here = sample.spellings(0, sample.starts.size, language.lexicon)
+  there = source.spellings(start, here.size, language.lexicon)
   agreement = renaming.agree(here, there, language.keywords)
   at = agreement.size
   if at == here.size { panic("the search finds every full match") }
 
-  var found = Drift {
-    origin: Origin(start, agreement, sources, language),
-    matched: at,
-    in_sample: Token { spelling: here[at].utf8_lossy(), place: sample.place(at, language) },
-    in_source: none,
-    clash: none,
-  }
-
-  other = there.get(at) else return found
-  found.in_source = Token {
-    spelling: other.utf8_lossy(),
-    place: source.place(start.token + at, language),
-  }
-
-  if language.keywords.is_name(here[at]) and language.keywords.is_name(other) {
-    for from, to in agreement.names {
-      if from != here[at] and to != other { continue }
-      found.clash = Rename(from, to)
-      break
+  var renames = List<Rename>(), clash: Rename? = none
+  other = there.get(at)
+  are_names =
+    other is some(word) and language.keywords.is_name(here[at]) and language.keywords.is_name(word)
+  for from, to in agreement.names {
+    if from != to { renames.push(Rename(from, to)) }
+    if are_names and clash is none and (from == here[at] or to == there[at]) {
+      clash = Rename(from, to)
     }
   }
 
-  found
+  (spelling, other_spelling) = (here[at].utf8_lossy(), other.map(word => word.utf8_lossy()))
+  Drift {
+    origin: Origin { source: source_index, place: source.place(start), renames },
+    matched: at,
+    in_sample: Token { spelling, place: sample.place(at) },
+    in_source: other_spelling.map(text => Token {
+      spelling: text,
+      place: source.place(start + at),
+    }),
+    clash,
+  }
 }
 
 fn Rename.new(from: [u8], to: [u8]) -> Rename {

@@ -1,15 +1,42 @@
 import random
-import ./dictionary { Dictionary }
-import ./encoder { Encoder }
 import ./fingerprint { Fingerprint }
 import ./helpers { Word, is_renaming, spelled, tiny_language }
 
-fn verdicts(samples: [Text], sources: [Text]) -> List<Verdict> {
-  dictionary = Dictionary(samples.map(text => text.bytes), tiny_language())
-  var encoder = Encoder(dictionary)
-  here = samples.map(text => Document("file", copy text.bytes, dictionary, edit encoder))
-  there = sources.map(text => Document("file", copy text.bytes, dictionary, edit encoder))
-  trace_samples(here, there, tiny_language())
+// A verdict, with its matches.
+type Finding = up_to_date(List<Origin>) | out_of_date(Drift) | not_found | empty
+
+// The sources are shared between two scanners.
+fn verdicts(samples: [Text], sources: [Text]) -> List<Finding> {
+  tracer = Tracer(
+    samples.map(text => Sample { file: "file", first_line: 1, text: text.bytes }),
+    tiny_language(),
+  )
+  var scanners = List.filled_by(2, _ => Scanner(tracer)), tokens = tracer.splitter()
+  encoded = List.filled_by(sources.size, i => scanners[i % 2].scan(i, sources[i], tracer))
+  found = Matches { logs: scanners.map(scanner => scanner.log) }
+  var all = tracer.first_verdicts(found)
+  for leads in tracer.leads(all, encoded) {
+    drifts = tracer.follow(leads, sources[leads.source], encoded[leads.source], edit tokens)
+    for (sample, drifted) in drifts else panic("the source is the same") {
+      all[sample] = :out_of_date(drifted)
+    }
+  }
+
+  List.filled_by(all.size, i => match all[i] {
+    :up_to_date => :up_to_date(origins_of(found, i, tracer.names[i]))
+    :out_of_date(drifted) => :out_of_date(drifted)
+    :not_found => :not_found
+    :empty => :empty
+  })
+}
+
+fn origins_of(found: Matches, sample: Size, names: [Name]) -> List<Origin> {
+  found.of(sample).map(one => {
+    var renames = List<Rename>()
+    found.each_rename(one, names, (from, to) => renames.push(Rename(from, to)))
+    expect renames.size == one.renamed
+    Origin { source: one.source, place: found.place(one), renames }
+  })
 }
 
 fn renamed(words: [Word], renames: [Rename]) -> List<Text> {
@@ -101,7 +128,7 @@ test "the drift is the first token that no renaming gets past" (seed: u16, edits
 }
 
 // Returns the lines of a verdict's origins, and where it drifts.
-fn outline(verdict: Verdict) -> Text {
+fn outline(verdict: Finding) -> Text {
   match verdict {
     :up_to_date(origins) => "{origins.map(origin => origin.place.line).sorted()}"
     :out_of_date(found) => "{found.origin.place.line} for {found.matched}"
@@ -122,4 +149,14 @@ test "a near match isn't reported while there's a full one" {
   sources: List<Text> = ["a + b + 1 + c + a + 2", "\nx + y + 1 + z + x + 3"]
   expect outline(verdicts(["a + b + 1 + c + a + 3"], sources)[0]) == "[2]"
   expect outline(verdicts(["a + b + 1 + c + a + 3"], sources[..1])[0]) == "1 for 10"
+}
+
+test "a lead isn't followed into a text that isn't the one that was scanned" {
+  tracer =
+    Tracer([Sample { file: "file", first_line: 1, text: "1 2 3 4 5".bytes }], tiny_language())
+  var scanner = Scanner(tracer), tokens = tracer.splitter()
+  encoded = scanner.scan(0, "1 2 3 4 6", tracer)
+  leads = tracer.leads([:not_found], [encoded])[0]
+  expect tracer.follow(leads, "1 2 3 4 6", encoded, edit tokens)?.size == 1
+  expect tracer.follow(leads, "1 2", encoded, edit tokens) is none
 }

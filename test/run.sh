@@ -35,5 +35,25 @@ ln -s sample link
 expect_exit 2 "$PROGRAM" -k keywords sample --in link
 expect_text err 'both a sample and a source'
 
+# A pipe can't be read again to show a drift.
+echo 'if (count > limit) return limit + 1;' > stale
+mkfifo pipe
+cat source.c > pipe &
+expect_exit 1 "$PROGRAM" -k keywords stale --in other pipe
+expect_text out 'pipe:1:24 has ;'
+
+expect_exit 2 "$PROGRAM" -k keywords pipe --in pipe
+expect_text err 'both a sample and a source'
+
+mkdir folder
+expect_exit 2 "$PROGRAM" -k keywords sample --in source.c folder
+expect_text err 'folder'
+
+# If several things are wrong, it's always the same one that's reported.
+expect_exit 2 "$PROGRAM" -k keywords sample --in missing folder
+expect_text err 'no such file or folder'
+expect_exit 2 "$PROGRAM" -k missing sample --in folder link
+expect_text err 'both a sample and a source'
+
 expect_exit 0 "$PROGRAM" --help
 expect_text out usage

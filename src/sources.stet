@@ -1,0 +1,104 @@
+// Reads the source files on all cores, and has src/tracing.stet trace the samples in them.
+import cli
+import io
+import ./matches { Log, Matches }
+import ./packed { Packed }
+import ./tracing { Scanner, Tracer, Verdict }
+import ./workers { share_out }
+
+// A file's device and inode.
+pub type FileId = (Int, Int)
+
+pub type SampleIsSource { pub file: Text }
+
+pub data Traced { verdicts: List<Verdict>, matches: Matches }
+
+// How to get a source's text again. That of a pipe has to be kept.
+type Recall = reread(io.Stat) | kept(List<u8>)
+
+// Any file that can't be read fails this, since it might have held a sample's match.
+pub fn trace(tracer: Tracer, files: [cli.File], sample_ids: Set<FileId>) -> Traced {
+  scans = share_out(
+    files.size,
+    () => Scan { scanner: Scanner(tracer) },
+    (edit scan, index) => {
+      (size, recall) = read_source(files[index], sample_ids, edit scan.buffer)
+      (scan.scanner.scan(index, scan.buffer[..size], tracer), recall)
+    },
+    scan => scan.scanner.into_log(),
+  )
+
+  var encoded = List<Packed>(), recalls = List<Recall>()
+  for (its_codes, recall) in take scans.results {
+    encoded.push(its_codes)
+    recalls.push(recall)
+  }
+
+  found = Matches { logs: take scans.leftovers }
+  var verdicts = tracer.first_verdicts(found)
+  leads = tracer.leads(verdicts, encoded)
+  followed = share_out(
+    leads.size,
+    () => (tracer.splitter(), List<u8>()),
+    (edit state, i) => {
+      (file, index) = (files[leads[i].source], leads[i].source)
+      text = match recalls[index] {
+        :kept(kept) => kept[..]
+        :reread(stat) => {
+          (size, recall) = read_source(file, sample_ids, edit state.1)
+          if recall != :reread(stat) { fail io.error(file.path(), :changed) }
+          state.1[..size]
+        }
+      }
+
+      tracer.follow(leads[i], text, encoded[index], edit state.0)
+        else fail io.error(file.path(), :changed)
+    },
+    _ => (),
+  )
+
+  for drifts in take followed.results {
+    for (sample, drift) in take drifts { verdicts[sample] = :out_of_date(drift) }
+  }
+
+  Traced { verdicts, matches: found }
+}
+
+// A sample that's also a source would match itself, and so would never be out of date.
+pub fn refuse_samples(files: [cli.File], sample_ids: Set<FileId>) {
+  for file in files {
+    if io.stat(file.path()) is some(stat) and sample_ids.has((stat.device, stat.inode)) {
+      fail SampleIsSource { file: file.text() }
+    }
+  }
+}
+
+data Scan { scanner: Scanner, buffer: List<u8> = [] }
+
+// Reads a file into the start of `buffer`, and returns its size.
+fn read_source(source: cli.File, sample_ids: Set<FileId>, edit buffer: List<u8>) -> (Size, Recall) {
+  // Some files that can't be opened can still be read whole. If not, that says why.
+  file = io.open(source.path()) catch _ {
+    refuse_samples([source], sample_ids)
+    return keep(io.read(source.path()), edit buffer)
+  }
+
+  stat = file.stat()
+  if sample_ids.has((stat.device, stat.inode)) { fail SampleIsSource { file: source.text() } }
+  if stat.kind is :pipe { return keep(file.read_all(), edit buffer) }
+
+  // The files in /proc say that they're empty.
+  if stat.kind is :file and stat.size > 0 {
+    buffer.grow_to(stat.size, 0)
+    size = file.read_at(0, edit buffer[..stat.size])
+    if size == stat.size and file.stat() == stat { return (size, :reread(stat)) }
+  }
+
+  keep(io.read(source.path()), edit buffer)
+}
+
+fn keep(take text: List<u8>, edit buffer: List<u8>) -> (Size, Recall) {
+  buffer.grow_to(text.size, 0)
+  buffer[..text.size].copy_from(text)
+  (text.size, :kept(text))
+}

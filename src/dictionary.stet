@@ -15,8 +15,9 @@ pub type Dictionary {
   pub readonly language: Language,
   pub readonly horizon: Size,  // No sample has two uses of a name that are further apart than this.
   by_spelling: Map<List<u8>, Code>,
-  entries: List<Entry>,  // This has the same codes by their fingerprints, with linear probing.
-  shift: Shift,
+  entries: List<Entry>,  // After a free one, these are the same codes, with the commonest first.
+  slots: List<u32>,  // This is a table of the entries by their fingerprints, with linear probing.
+  pub readonly shift: Shift,
 }
 
 // The ids from here on don't fit in a byte.
@@ -42,7 +43,8 @@ pub fn Dictionary.new(samples: [[u8]], take language: Language) -> Dictionary {
     language,
     horizon: min(census.longest, Int(codes.fixed_bit) - 1),
     by_spelling: Map(),
-    entries: List.filled(1 << index_bits, Entry {}),
+    entries: [Entry {}],
+    slots: List.filled(1 << index_bits, 0),
     shift: 64 - index_bits,
   }
 
@@ -50,8 +52,9 @@ pub fn Dictionary.new(samples: [[u8]], take language: Language) -> Dictionary {
     id = if rank < common_ids.size { u32(common_ids[rank]) } else { u32(first_rare_id + rank) }
     code = codes.of_fixed(id)
     print = Fingerprint.of(entry.key)
-    at = dictionary.position(print)
-    dictionary.entries[at] = Entry { print, code }
+    at = dictionary.probe(Int(print.hash() >> dictionary.shift), print)
+    dictionary.slots[at] = u32(dictionary.entries.size)
+    dictionary.entries.push(Entry { print, code })
     dictionary.by_spelling[entry.key] = code
   }
 
@@ -81,23 +84,31 @@ fn Census.add_all(edit self, other: Census) {
   @longest = max(@longest, other.longest)
 }
 
-// Returns the entry that has this fingerprint, or else a free one.
-inline fn Dictionary.position(self, print: Fingerprint) -> Size {
-  var at = Int(print.hash() >> @shift)
-  while min(@entries[at].print.difference(print), u64(@entries[at].code ^ codes.unknown)) != 0 {
-    at = (at + 1) & (@entries.size - 1)
+// Returns the first slot from `first` on that has this fingerprint, or is free.
+inline fn Dictionary.probe(self, first: Size, print: Fingerprint) -> Size {
+  var at = first
+  while min(@entries[@slots[at]].print.difference(print), u64(@slots[at])) != 0 {
+    at = (at + 1) & (@slots.size - 1)
   }
 
   at
 }
 
-pub inline fn Dictionary.code_of_exact(self, print: Fingerprint) -> Code {
-  @entries[@position(print)].code
+// Starts to load what `code_from` will need for these slots, which may be out of range.
+pub inline fn Dictionary.prefetch(self, slots: [u64]) {
+  for slot in slots {
+    @entries.prefetch(Int(@slots[Int.wrap(slot) & (@slots.size - 1)]))
+  }
+}
+
+// `slot` is the fingerprint's hash, shifted by `shift`.
+pub inline fn Dictionary.code_from(self, slot: Size, print: Fingerprint) -> Code {
+  @entries[@slots[@probe(slot, print)]].code
 }
 
 pub inline fn Dictionary.code_of(self, spelling: [u8]) -> Code {
   print = Fingerprint.of(spelling)
-  code = @code_of_exact(print)
+  code = @code_from(Int(print.hash() >> @shift), print)
   if print.is_exact() or code == codes.unknown { return code }
   @by_spelling.get(spelling) else codes.unknown
 }

@@ -1,9 +1,9 @@
 // Turns each token of a text into its code.
 import hint
-import masks
+import ./batch { Batch }
 import ./codes { Code }
 import ./dictionary { Dictionary }
-import ./fingerprint { Fingerprint, Shift, short_limit }
+import ./fingerprint { Fingerprint, Shift }
 import ./splitter { Splitter }
 
 // The latest word to hash to one place in a table, and the time of its last use. Time counts
@@ -19,12 +19,13 @@ pub type Encoder {
   all_codes: List<Code> = [],
   buckets: List<Bucket>,
   shift: Shift,
+  batch: Batch = Batch(),
   start_time: Size = 0,  // This is the time of the text's first token.
 }
 
 // It's only for use with this dictionary.
 pub fn Encoder.new(dictionary: Dictionary) -> Encoder {
-  index_bits = u64(8 * dictionary.horizon).bit_width().clamp(6, 14)
+  index_bits = u64(8 * dictionary.horizon).bit_width().clamp(6, 13)
   var buckets = List.filled(1 << index_bits, Bucket {})
   for keyword in dictionary.language.keywords.words {
     print = Fingerprint.of(keyword)
@@ -43,55 +44,42 @@ pub fn Encoder.encode(edit self, text: [u8], dictionary: Dictionary) {
   @tokens.split(text)
   @all_codes.grow_to(@tokens.count, 0)
   edit out = @all_codes[..@tokens.count]
-  encode_fixed(text, @tokens, dictionary, edit out)
-  encode_words(text, @tokens, dictionary, edit @buckets, @shift, @start_time, edit out)
-}
-
-// Calls `visit` with the index of each token whose lead is wanted.
-inline fn each_with_lead(tokens: Splitter, is_wanted: fn(u8) -> Bool, visit: fn(Size)) {
-  for first in 0..tokens.count by 64 {
-    leads = tokens.leads_from(first)
-    var left = masks.bitmask_x64(k => is_wanted(leads[k]))
-    while left != 0 {
-      visit(first + masks.first_set_bit(left))
-      left = masks.clear_first_set_bit(left)
-    }
-  }
-}
-
-// Returns the fingerprint of the word or number at `start`, if it's short and all ASCII.
-inline fn quick_print(text: [u8], start: Size) -> Fingerprint? {
-  if start + short_limit > text.size { return none }
-
-  ahead = text[start..start + short_limit]
-  size = masks.bitmask_x16(k => not splitter.is_word_byte(ahead[k])).trailing_zeros()
-  if size == short_limit or ahead[size] >= 128 { return none }
-  Fingerprint.of_start(ahead, size)
+  encode_fixed(text, @tokens, dictionary, edit @batch, edit out)
+  encode_words(text, @tokens, dictionary, edit @buckets, @shift, @start_time, edit @batch, edit out)
 }
 
 // This also writes junk for the words.
-simd fn encode_fixed(text: [u8], tokens: Splitter, dictionary: Dictionary, edit out: [Code]) {
+simd fn encode_fixed(
+  text: [u8],
+  tokens: Splitter,
+  dictionary: Dictionary,
+  edit literals: Batch,
+  edit out: [Code],
+) {
   require out.size == tokens.count
 
-  (starts, leads) = (tokens.starts(), tokens.leads())
-  for i, lead in leads { out[i] = codes.of_fixed(u32(lead)) }
+  for i, lead in tokens.leads() { out[i] = codes.of_fixed(u32(lead)) }
 
   var others = 0
-  each_with_lead(
-    tokens,
-    lead => lead -% '0' < 10,
-    i => {
-      start = starts[i]
-      if not text[start].is_digit() {
-        out[i] = dictionary.code_of(text[start..tokens.literal_ends[others]])
-        others += 1
-      } else if quick_print(text, start) is some(print) {
-        out[i] = dictionary.code_of_exact(print)
-      } else {
-        out[i] = dictionary.code_of(splitter.word_at(text, start))
+  for first in 0..out.size by batch.span {
+    literals.fill(text, tokens, first, dictionary.shift, lead => lead -% '0' < 10)
+    dictionary.prefetch(literals.slots[..literals.count])
+    for i in 0..literals.count {
+      token = first + literals.places[i]
+      if literals.slots[i] != batch.no_slot {
+        out[token] = dictionary.code_from(Int(literals.slots[i]), literals.print(i))
+        continue
       }
-    },
-  )
+
+      start = tokens.starts()[token]
+      if text[start].is_digit() {
+        out[token] = dictionary.code_of(splitter.word_at(text, start))
+      } else {
+        out[token] = dictionary.code_of(text[start..tokens.literal_ends[others]])
+        others += 1
+      }
+    }
+  }
 }
 
 simd fn encode_words(
@@ -101,39 +89,58 @@ simd fn encode_words(
   edit buckets: [Bucket],
   shift: Shift,
   start_time: Size,
+  edit words: Batch,
   edit out: [Code],
 ) {
   require out.size == tokens.count
 
   (starts, horizon) = (tokens.starts(), dictionary.horizon)
   var overflow = Overflow { text, starts, start_time, dictionary, times: Map() }
-  each_with_lead(
-    tokens,
-    lead => ((lead | 0x20) -% 'a' < 26) | (lead == '_'),
-    i => {
-      now = start_time + i
-      print = quick_print(text, starts[i]) else {
-        spelling = splitter.word_at(text, starts[i])
-        long_print = Fingerprint.of(spelling)
-        out[i] =
-          overflow.code_of(spelling, long_print, now, edit buckets[Int(long_print.hash() >> shift)])
-        return
-      }
+  for first in 0..out.size by batch.span {
+    words.fill(text, tokens, first, shift, lead => ((lead | 0x20) -% 'a' < 26) | (lead == '_'))
+    edit span = out[first..].first_items(batch.span)
+    for slot in words.slots[..words.count] { buckets.prefetch(Int.wrap(slot)) }
 
-      // Whether a word is new, a known name or a keyword can't be predicted, so that takes no
-      // branch.
+    var i: Size = 0
+    loop {
+      i = encode_usual_words(words, i, edit buckets, start_time + first, horizon, edit span)
+      if i >= words.count { break }
+
+      token = first + words.places[i]
+      spelling = splitter.word_at(text, starts[token])
+      print = Fingerprint.of(spelling)
       edit bucket = buckets[Int(print.hash() >> shift)]
-      (time, is_recent) = (bucket.time, bucket.time >= now - horizon)
-      recent_mask = u64.wrap(-Int(is_recent))
-      if bucket.print.difference(print) & recent_mask != 0 {
-        out[i] = overflow.code_of(splitter.word_at(text, starts[i]), print, now, edit bucket)
-        return
-      }
+      span[token - first] = overflow.code_of(spelling, print, start_time + token, edit bucket)
+      i += 1
+    }
+  }
+}
 
-      out[i] = u32.wrap(u64.wrap(if time > now { time } else { now -% time }) & recent_mask)
-      bucket = Bucket { print, time: max(time, now) }
-    },
-  )
+// Goes on from word `from`, and returns the first that's long or that has to share its bucket.
+// Whether a word is new, a known name or a keyword can't be predicted, so that takes no branch.
+simd fn encode_usual_words(
+  words: Batch,
+  from: Size,
+  edit buckets: [Bucket],
+  first_time: Size,
+  horizon: Size,
+  edit out: [Code],
+) -> Size {
+  hint.no_inline()
+  for i in from..words.count {
+    if words.slots[i] >= u64(buckets.size) { return i }
+
+    edit bucket = buckets[Int(words.slots[i])]
+    (print, time, now) = (words.print(i), bucket.time, first_time + words.places[i])
+    is_recent = u64.wrap((now -% time -% horizon -% 1) >> 63)
+    if bucket.print.difference(print) & is_recent != 0 { return i }
+
+    out[words.places[i]] =
+      u32.wrap(u64.wrap(if time > now { time } else { now -% time }) & is_recent)
+    bucket = Bucket { print, time: max(time, now) }
+  }
+
+  words.count
 }
 
 // Has the times of the recent names that their buckets don't hold.

@@ -6,6 +6,8 @@
 // that makes the later use look like a first one.
 //
 // Two windows have one hash just when they have the same packed bytes, cut off from what's before.
+import hint
+import masks
 import ./packed { first_name }
 
 pub const max_width = 8
@@ -73,31 +75,56 @@ pub inline fn Filter.each_hit(self, bytes: [u8], width: Width, visit: fn(Size, u
   for first in 0..bytes.size - width + 1 by batch_size {
     ends = bytes[first + width - 1..].first_items(batch_size)
     hash = @scan(ends, width, hash, edit hits)
-    for place in hits.places[..hits.count] { visit(first + place, hits.hashes[place]) }
+    for group in 0..ends.size.ceil_div(64) {
+      var left = hits.passed[group]
+      while left != 0 {
+        place = 64 * group + masks.first_set_bit(left)
+        visit(first + place, hits.hashes[place])
+        left = masks.clear_first_set_bit(left)
+      }
+    }
   }
 }
 
-// The hashes of a batch of windows, and the places in it of those that passed the filter.
+// The hashes of a batch of windows, and a bit for each that passed the filter.
 data Hits {
   hashes: [u64; batch_size] = [0; batch_size],
-  places: [u16; batch_size] = [0; batch_size],
-  count: Size = 0,
+  passed: [u64; batch_size / 64] = [0; batch_size / 64],
 }
 
 // Rolls on from `start` over the bytes that end a batch of windows, and returns the last hash.
 simd fn Filter.scan(self, ends: [u8], width: Width, start: u64, edit hits: Hits) -> u64 {
   require ends.size <= batch_size
 
-  var hash = start, count: Size = 0
-  for place, byte in ends {
-    hash = roll(hash, byte)
-    window = narrowed(hash, width)
-    bit = window >> @shift
-    hits.hashes[place] = window
-    hits.places[count] = u16(place)
-    count += Int((@words[Int(bit / 64)] >> Int(bit % 64)) & 1)
+  hint.no_inline()
+  (words, shift) = (@words[..], @shift)
+  var hash = start
+  for group in 0..ends.size.ceil_div(64) {
+    var passed: u64 = 0
+    row = ends[64 * group..].first_items(64)
+    edit hashes = hits.hashes[64 * group..][..64]
+    if row.size == 64 {
+      for first in 0..64 by 8 {
+        for k in 0..8 {
+          hash = roll(hash, row[first + k])
+          hashes[first + k] = narrowed(hash, width)
+          passed = passed +% passed +% has_bit(words, narrowed(hash, width) >> shift)
+        }
+      }
+
+      passed = passed.reverse_bits()
+    } else {
+      for k, byte in row {
+        hash = roll(hash, byte)
+        hashes[k] = narrowed(hash, width)
+        passed |= has_bit(words, narrowed(hash, width) >> shift) << k
+      }
+    }
+
+    hits.passed[group] = passed
   }
 
-  hits.count = count
   hash
 }
+
+inline fn has_bit(words: [u64], bit: u64) -> u64 { (words[Int(bit / 64)] >> Int(bit % 64)) & 1 }

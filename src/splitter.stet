@@ -28,14 +28,17 @@ inline fn is_in(set: ByteSet, byte: u8) -> Bool { set[byte & 15] & high_bits[byt
 
 const word_bytes = byte_set(byte => byte.is_letter() or byte.is_digit() or byte == '_')
 
-pub inline fn is_word_byte(byte: u8) -> Bool { is_in(word_bytes, byte) }
+const word_ends = byte_set(byte => not is_in(word_bytes, byte))
+
+// A byte outside ASCII may end a word too.
+pub inline fn ends_word(byte: u8) -> Bool { is_in(word_ends, byte) }
 
 // Returns the word or number that begins at `start`.
 pub inline fn word_at(text: [u8], start: Size) -> [u8] {
   var end = start
   if start + block_size < text.size {
     ahead = text[start..start + block_size + 1]
-    size = masks.bitmask_x64(k => not is_word_byte(ahead[k])).trailing_zeros()
+    size = masks.bitmask_x64(k => not is_in(word_bytes, ahead[k])).trailing_zeros()
     if size < block_size and ahead[size] < 128 { return ahead[..size] }
     end += size
   }

@@ -116,6 +116,12 @@ pub inline fn outline_of(bytes: u64) -> u64 {
   bytes & ~(names - (names >> 7))
 }
 
+// Returns the outlines of the eight tokens before a window, and of the eight after it.
+pub inline fn Packed.outlines_around(self, start: Size, width: Size) -> (u64, u64) {
+  around = @padded[margin + start - 8..][..width + 16]
+  (outline_of(around.load_le64(0)), outline_of(around.load_le64(width + 8)))
+}
+
 // Has the top bit of each of eight packed bytes that's a rare keyword or literal.
 pub inline fn rare_bits(bytes: u64) -> u64 {
   ~(((bytes & middle_bits) + middle_bits) | bytes) & top_bits

@@ -41,26 +41,3 @@ test "windows have one hash just when there's a renaming" (words: List<Word>, wi
     }
   }
 }
-
-fn hits_of(filter: Filter, bytes: [u8], width: Width) -> List<(Size, u64)> {
-  var hits = List<(Size, u64)>()
-  filter.each_hit(bytes, width, (start, hash) => hits.push((start, hash)))
-  hits
-}
-
-test "a filter finds its windows under any names" {
-  (same, different) = (text_hash("x + x"), text_hash("x + y"))
-  expect text_hash("y + y") == same and same != different
-
-  var filter = Filter(2)
-  for hash in [same, different] { filter.add(hash) }
-  expect hits_of(filter, bytes_of("a + b + b + if + a"), 3) == [(0, different), (2, same)]
-}
-
-test "a filter misses no window at the edge of a batch" {
-  width = each(1, 4, 8)
-  bytes = bytes_of(mixed_words(2 * batch_size + each(0, 3, 7, 8)).join(" "))
-  var filter = Filter(bytes.size)
-  for (_, hash) in rolled(bytes, width) { filter.add(hash) }
-  expect hits_of(filter, bytes, width) == rolled(bytes, width)
-}

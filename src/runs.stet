@@ -140,8 +140,7 @@ simd fn Gatherer.add(edit self, source_index: Size, hits: [Hit]) {
   var count = @seed_count
   for hit in hits {
     time = start_time + hit.token
-    before = packed.outline_of(source.padded.load_le64(margin + hit.token - 8))
-    after = packed.outline_of(source.padded.load_le64(margin + hit.token + width))
+    (before, after) = source.outlines_around(hit.token, width)
     for use in @uses[Int(hit.first_use)..Int(hit.end_use)] {
       (back, on) =
         ((use.before ^ before).leading_zeros() / 8, (use.after ^ after).trailing_zeros() / 8)

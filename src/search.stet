@@ -5,8 +5,9 @@
 // in Knuth-Morris-Pratt, so that a table of zeros doesn't make the search start over at each item.
 import parallel
 import ./codes { Code }
+import ./filter { Filter, Sweep, Window }
 import ./packed { Packed }
-import ./rolling { Filter, Width }
+import ./rolling { Width }
 import ./slots { Slots }
 
 pub data Match { sample: Size, start: Size }
@@ -18,10 +19,18 @@ const max_short_size = 256
 // still do.
 type Pattern { codes: List<Code>, fallback: List<Size> }
 
-// The window that begins `offset` tokens into a sample.
-data Anchor { sample: Size, offset: Size }
+// The window that begins `offset` tokens into a sample. It has the outlines of up to eight tokens
+// on either side, with masks for how many there are, which spare most hits a look at the sample.
+data Anchor {
+  sample: Size,
+  offset: Size,
+  before: u64,
+  before_mask: u64,
+  after: u64,
+  after_mask: u64,
+}
 
-type Anchors { width: Width, filter: Filter, by_hash: Slots<Anchor> }
+type Anchors { filter: Filter, by_hash: Slots<Anchor> }
 
 pub type Searcher { patterns: List<Pattern>, anchors: List<Anchors> }
 
@@ -31,33 +40,40 @@ const widths: [Width; 4] = [8, 4, 2, 1]
 // A sample that has no tokens isn't looked for.
 pub fn Searcher.new(samples: [Packed]) -> Searcher {
   tallies = parallel.map(widths[..2], width => Tally(width, samples))
-  chosen = parallel.map(samples, sample => {
-    width = try widths.first_where(width => width <= sample.size)
-    some((width, rarest_window(sample.bytes(), width, tallies)))
+  offsets = parallel.map(samples, sample => {
+    rarest_window(sample.bytes(), anchor_width(sample) else return 0, tallies)
   })
-
-  var anchors = List<Anchors>()
-  for width in widths {
-    var pairs = List<(u64, Anchor)>()
-    for sample, choice in chosen {
-      if choice is some((its_width, (offset, hash))) and its_width == width {
-        pairs.push((hash, Anchor { sample, offset }))
-      }
-    }
-
-    if not pairs.is_empty() { anchors.push(Anchors(width, pairs)) }
-  }
 
   Searcher {
     patterns: parallel.map(samples, sample => Pattern(sample.unpack(0, sample.size))),
-    anchors,
+    anchors: widths.filter_map(width => Anchors(width, samples, offsets)),
   }
 }
 
-fn Anchors.new(width: Width, pairs: [(u64, Anchor)]) -> Anchors {
-  var filter = Filter(2 * pairs.size)
-  for (hash, _) in pairs { filter.add(hash) }
-  Anchors { width, filter, by_hash: Slots<Anchor>.new(pairs) }
+fn anchor_width(sample: Packed) -> Width? { widths.first_where(width => width <= sample.size) }
+
+// Returns none if no sample's anchor has this width.
+fn Anchors.new(width: Width, samples: [Packed], offsets: [Size]) -> Anchors? {
+  var windows = List<Window>(), pairs = List<(u64, Anchor)>()
+  for index, sample in samples {
+    if anchor_width(sample) != width { continue }
+    offset = offsets[index]
+    window = Window.of(sample.bytes()[offset..][..width])
+    (before, after) = sample.outlines_around(offset, width)
+    before_mask = ~first_bytes(8 - min(offset, 8))
+    after_mask = first_bytes(min(sample.size - offset - width, 8))
+    windows.push(window)
+    pairs.push(
+      (window.hash, Anchor { sample: index, offset, before, before_mask, after, after_mask })
+    )
+  }
+
+  if windows.is_empty() { return none }
+  Anchors { filter: Filter(width, windows), by_hash: Slots<Anchor>.new(pairs) }
+}
+
+fn first_bytes(count: Int) -> u64 {
+  if count == 8 { u64.max_value() } else { (u64(1) << (8 * count)) - 1 }
 }
 
 // Roughly how often each window is in the samples, which is a guide to how often it's in the
@@ -79,10 +95,10 @@ fn Tally.new(width: Width, samples: [Packed]) -> Tally {
 
 inline fn Tally.count(self, hash: u64) -> Int { @counts[Int(hash >> @shift)] }
 
-// Returns the window's start and its hash. Of those that are as rare, the one with the rarest end
+// Returns the window's start. Of those that are as rare, the one with the rarest end
 // wins.
-fn rarest_window(bytes: [u8], width: Width, tallies: [Tally]) -> (Size, u64) {
-  var best: (Size, u64) = (0, 0), least = Int.max_value()
+fn rarest_window(bytes: [u8], width: Width, tallies: [Tally]) -> Size {
+  var best: Size = 0, least = Int.max_value()
   rolling.each_window(bytes, width, (start, hash) => {
     var cost = 0
     for tally in tallies {
@@ -91,7 +107,7 @@ fn rarest_window(bytes: [u8], width: Width, tallies: [Tally]) -> (Size, u64) {
       }
     }
 
-    if cost < least { (best, least) = ((start, hash), cost) }
+    if cost < least { (best, least) = (start, cost) }
   })
 
   best
@@ -122,18 +138,35 @@ inline fn Pattern.step(self, matched_before: Size, code: Code) -> Size {
 }
 
 // `bytes` is `source`, packed. Each sample's matches are in order, and may overlap.
-pub simd fn Searcher.matches(self, source: [Code], bytes: [u8]) -> List<Match> {
-  var found = List<Match>(), first_unsettled = Map<Size, Size>()
+pub simd fn Searcher.matches(
+  self,
+  source: [Code],
+  bytes: Packed,
+  edit sweep: Sweep,
+) -> List<Match> {
+  var found = List<Match>(), first_unsettled = Map<Size, Size>(), candidates = List<Match>()
   for anchors in @anchors {
-    anchors.filter.each_hit(bytes, anchors.width, (hit, hash) => {
-      for anchor in anchors.by_hash.items_at(anchors.by_hash.position(hash)) {
-        (sample, start) = (anchor.sample, hit - anchor.offset)
+    anchors.filter.each_batch(bytes.bytes(), edit sweep, batch => {
+      for hit in batch { anchors.by_hash.prefetch(hit.hash) }
+      for hit in batch {
+        (before, after) = bytes.outlines_around(hit.start, anchors.filter.width)
+        for anchor in anchors.by_hash.items_at(anchors.by_hash.position(hit.hash)) {
+          unlike = ((anchor.before ^ before) & anchor.before_mask)
+            | ((anchor.after ^ after) & anchor.after_mask)
+          if unlike != 0 or hit.start < anchor.offset { continue }
+          @patterns.prefetch(anchor.sample)
+          candidates.push(Match { sample: anchor.sample, start: hit.start - anchor.offset })
+        }
+      }
+
+      for candidate in candidates { @patterns[candidate.sample].codes.prefetch(0) }
+      for candidate in candidates {
+        (sample, start) = (candidate.sample, candidate.start)
         pattern = @patterns[sample]
-        size = pattern.codes.size
-        if start < 0 or start + size > source.size { continue }
+        if start + pattern.codes.size > source.size { continue }
         if not starts_with(source[start..], pattern.codes.first_items(max_short_size)) { continue }
-        if size <= max_short_size {
-          found.push(Match { sample, start })
+        if pattern.codes.size <= max_short_size {
+          found.push(candidate)
           continue
         }
 
@@ -141,6 +174,8 @@ pub simd fn Searcher.matches(self, source: [Code], bytes: [u8]) -> List<Match> {
         if start < unsettled { continue }
         unsettled = pattern.follow(source, start, at => found.push(Match { sample, start: at }))
       }
+
+      candidates.clear()
     })
   }
 

@@ -3,7 +3,9 @@ import ./helpers { Word, encoded_of, is_renaming, spelled }
 
 fn matches_of(samples: [Text], source: Str) -> List<Match> {
   there = encoded_of(source)
-  Searcher(samples.map(text => encoded_of(text).packed)).matches(there.codes, there.packed.bytes())
+  var sweep = Sweep()
+  Searcher(samples.map(text => encoded_of(text).packed))
+    .matches(there.codes, there.packed, edit sweep)
 }
 
 fn starts_by_search(samples: [List<Word>], source: [Word]) -> List<List<Size>> {

@@ -1,7 +1,8 @@
 // Finds the short windows that the sources share with the samples that have no full match.
 import parallel
+import ./filter { Filter, Sweep, Window }
 import ./packed { Packed }
-import ./rolling { Filter, Width }
+import ./rolling { Width }
 import ./slots { Slots }
 
 // Boilerplate is everywhere and says little about an origin, so only a window's first few places
@@ -18,31 +19,23 @@ pub data Hit { token: Size, first_use: u32, end_use: u32 }
 pub type Seeds {
   pub readonly width: Width,
   pub readonly uses: Slots<Use>,
-  windows: List<(u64, u32)>,  // The hash and the first use of each that has room for more places.
-  filter: Filter,             // This has those hashes.
-  places: List<u16>,          // How many places each window has had, by its first use.
+  windows: List<Window>,  // These have room for more places.
+  first_uses: List<u32>,  // This has the first use of each of them.
+  filter: Filter,
+  places: List<u16>,  // How many places each window has had, by its first use.
 }
 
 pub fn Seeds.new(width: Width, samples: [Packed]) -> Seeds {
   by_sample = parallel.filled_by(samples.size, index => uses_in(samples[index], u32(index), width))
   uses = Slots<Use>.new(by_sample.flatten())
-  var windows = List<(u64, u32)>()
-  for slot in uses.all {
-    if slot.end == 0 { continue }
-    use = uses.items[slot.start]
-    windows.push((rolling.hash_of(samples[use.sample].bytes()[use.at..][..width]), slot.start))
-  }
+  first_uses = uses.all.filter_map(slot => if slot.end == 0 { none } else { slot.start })
+  windows = parallel.map(first_uses, first => {
+    use = uses.items[first]
+    Window.of(samples[use.sample].bytes()[use.at..][..width])
+  })
 
-  var seeds = Seeds {
-    width,
-    uses,
-    windows,
-    filter: Filter(windows.size),
-    places: List.filled(uses.items.size, 0),
-  }
-
-  seeds.drop_full_windows()
-  seeds
+  places = List.filled(uses.items.size, u16(0))
+  Seeds { width, uses, filter: Filter(width, windows), windows, first_uses, places }
 }
 
 // Returns the first few uses of each of a sample's windows, with its key.
@@ -81,38 +74,63 @@ pub fn Seeds.is_exhausted(self) -> Bool { @windows.is_empty() }
 // Returns each source's hits, in order. They include any that `admit` would keep, even if it's
 // given some earlier sources' hits first.
 pub simd fn Seeds.find(self, sources: [Packed]) -> List<List<Hit>> {
-  var places = copy @places
+  var places = copy @places, sweep = Sweep(), keys = List<u64>(), found = List<Hit>()
   sources.map(source => {
-    var hits = List<Hit>()
-    @filter.each_hit(source.bytes(), @width, (token, hash) => {
-      slot = @uses.all[@uses.position(window_key(source, token, @width, hash))]
-      if slot.end != 0 and places[slot.start] < max_places_in_sources {
-        places[slot.start] += 1
-        hits.push(Hit { token, first_use: slot.start, end_use: slot.end })
+    found.clear()
+    @filter.each_batch(source.bytes(), edit sweep, batch => {
+      keys.clear()
+      for hit in batch {
+        key = window_key(source, hit.start, @width, hit.hash)
+        @uses.prefetch(key)
+        keys.push(key)
       }
+
+      var count = found.size
+      first = count
+      found.grow_by(batch.size, Hit { token: 0, first_use: 0, end_use: 0 })
+      for i, key in keys {
+        slot = @uses.all[@uses.position(key)]
+        places.prefetch(Int(slot.start))
+        found[count] = Hit { token: batch[i].start, first_use: slot.start, end_use: slot.end }
+        count += Int(slot.end != 0)
+      }
+
+      found.truncate(first + keep_first_places(edit found[first..count], edit places))
     })
 
-    hits
+    copy found
   })
 }
 
-// Keeps the hits that are among their windows' first places. Call it for each source in turn.
-pub fn Seeds.admit(edit self, edit hits: List<Hit>) {
+// Moves the hits that have room to the front, and returns how many they are.
+inline fn keep_first_places(edit hits: [Hit], edit places: [u16]) -> Size {
   var count: Size = 0
   for i in 0..hits.size {
     hit = hits[i]
-    has_room = @places[hit.first_use] < max_places_in_sources
-    @places[hit.first_use] += u16(has_room)
+    has_room = places[hit.first_use] < max_places_in_sources
+    places[hit.first_use] += u16(has_room)
     hits[count] = hit
     count += Int(has_room)
   }
 
+  count
+}
+
+// Keeps the hits that are among their windows' first places. Call it for each source in turn.
+pub fn Seeds.admit(edit self, edit hits: List<Hit>) {
+  count = keep_first_places(edit hits, edit @places)
   hits.truncate(count)
 }
 
 // Stops looking for the windows that have all their places, which are most of the hits.
 pub fn Seeds.drop_full_windows(edit self) {
-  @windows.retain(((_, first_use)) => @places[first_use] < max_places_in_sources)
-  @filter.clear()
-  for (hash, _) in @windows { @filter.add(hash) }
+  var count: Size = 0
+  for i in 0..@windows.size {
+    (@windows[count], @first_uses[count]) = (@windows[i], @first_uses[i])
+    count += Int(@places[@first_uses[count]] < max_places_in_sources)
+  }
+
+  @windows.truncate(count)
+  @first_uses.truncate(count)
+  @filter = Filter(@width, @windows)
 }

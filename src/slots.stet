@@ -43,6 +43,8 @@ pub inline fn Slots.position<T>(self, hash: u64) -> Size {
   at
 }
 
+pub inline fn Slots.prefetch<T>(self, hash: u64) { @all.prefetch(Int(hash >> @shift)) }
+
 pub inline fn Slots.items_at<T>(self, position: Size) -> [T] {
   @items[Int(@all[position].start)..Int(@all[position].end)]
 }

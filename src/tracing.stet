@@ -6,6 +6,7 @@ import ./dictionary { Dictionary, Language }
 import ./document { Document, Place }
 import ./drift { Lead }
 import ./encoder { Encoder }
+import ./filter { Sweep }
 import ./matches { Log, Matches, Name }
 import ./packed { Packed }
 import ./renaming
@@ -84,7 +85,7 @@ simd fn names_in(text: [u8], encoder: Encoder) -> List<Name> {
 }
 
 // Scans sources on one core.
-pub type Scanner { encoder: Encoder, log: Log }
+pub type Scanner { encoder: Encoder, log: Log, sweep: Sweep = Sweep() }
 
 pub fn Scanner.new(tracer: Tracer) -> Scanner {
   Scanner { encoder: Encoder(tracer.dictionary), log: Log(tracer.samples.size) }
@@ -95,7 +96,7 @@ pub fn Scanner.scan(edit self, source: Size, text: [u8], tracer: Tracer) -> Pack
   @encoder.encode(text, tracer.dictionary)
   encoded = Packed(@encoder.codes())
   var document = Document(text, @encoder.tokens.starts())
-  for found in tracer.searcher.matches(@encoder.codes(), encoded.bytes()) {
+  for found in tracer.searcher.matches(@encoder.codes(), encoded, edit @sweep) {
     @log.add(found.sample, tracer.names[found.sample], source, edit document, found.start)
   }
 

@@ -4,6 +4,7 @@
 // most tokens wins. The longest matching start wouldn't do, because an edit in the first line would
 // leave only a few tokens, which match all over the place.
 import parallel
+import ./chain { best_chain, shift_cost }
 import ./codes { Code }
 import ./document { Document }
 import ./packed { Packed }
@@ -15,9 +16,6 @@ import ./seeds { Hit, Seeds }
 // one hits far more often, so it's only for the samples that need it.
 const wide: Width = 8
 const narrow: Width = 4
-
-// Only the best few chains within reach can be continued, which keeps chaining linear.
-const max_open_chains = 32
 
 // Only this many of the tokens before a chain are looked for.
 const max_head_size = 32
@@ -102,8 +100,8 @@ fn better_leads(
 ) -> List<(Size, Lead)> {
   var leads = List<(Size, Lead)>(), least = copy least_scores
   runs.each_cluster(samples, least_scores, seeds, sources, hits, (sample, source, found) => {
-    chain = best_chain(found, max_shift(samples[sample].codes.size))
-    if chain is some(best) and best.score >= least[sample] {
+    if best_chain(found, max_shift(samples[sample].codes.size)) is some(best)
+        and best.score >= least[sample] {
       leads.push((sample, Lead { source, first: best.first, score: best.score }))
       least[sample] = best.score + 1
     }
@@ -118,48 +116,6 @@ fn better_leads(
 pub fn origin(sample: Packed, lead: Lead, source: Packed, text: Document) -> Size? {
   (token, head_score) = place_head(sample, lead.first, source, text)
   if 2 * (lead.score + head_score) < sample.size { none } else { token }
-}
-
-data Chain { first: Run, last: Run, score: Int }
-
-// What it costs that `shift` tokens were added or removed. It grows as the chance of an accidental
-// match within that distance does, so one large insertion is cheaper than many small ones.
-fn shift_cost(shift: Int) -> Int { u64(shift.abs()).bit_width() }
-
-// Of chains that tie, this returns the first.
-simd fn best_chain(found: [Run], limit: Size) -> Chain? {
-  var best: Chain? = none, open = List<Chain>()
-  for run in found {
-    open.retain(chain => is_within_reach(chain.last, run, limit))
-    var longest = Chain { first: run, last: run, score: run.score }
-    for chain in open {
-      score = chain.score + (gain_after(chain.last, run, limit) else continue)
-      if score > longest.score { longest = Chain { first: chain.first, last: run, score } }
-    }
-
-    if longest.score > (best?.score else 0) { best = longest }
-    open.push(longest)
-    if open.size > max_open_chains and open.find_min_by(chain => chain.score) is some(weakest) {
-      _ = open.remove(weakest)
-    }
-  }
-
-  best
-}
-
-fn is_within_reach(earlier: Run, run: Run, limit: Size) -> Bool {
-  run.in_source <= earlier.in_source + earlier.size + limit
-}
-
-// Returns what `run` adds to a chain that ends with `earlier`, or none if it can't follow that.
-fn gain_after(earlier: Run, run: Run, limit: Size) -> Int? {
-  shift = run.diagonal() - earlier.diagonal()
-  if shift.abs() > limit { return none }
-
-  advance = min(run.in_sample - earlier.in_sample, run.in_source - earlier.in_source)
-  overlap = max(earlier.size - advance, 0)
-  if advance <= 0 or overlap >= run.size { return none }
-  run.score - overlap - shift_cost(shift)
 }
 
 // The sample's first tokens may be too few or too common to be a run. This returns the best place

@@ -146,7 +146,7 @@ fn Seeds.new(width: Int, sources: [File]) -> Seeds {
   Seeds { width, places }
 }
 
-data Run { source: Int, in_source: Int, in_sample: Int, size: Int, score: Int }
+pub data Run { source: Int, in_source: Int, in_sample: Int, size: Int, score: Int }
 
 fn Run.diagonal(self) -> Int { @in_source - @in_sample }
 
@@ -186,7 +186,7 @@ fn extend(sample: [Int], seed: Int, there: [Int], source: Int, shift: Int) -> Ru
 
 fn are_alike(a: Int, b: Int) -> Bool { a == b or (a >= 0 and b >= 0) }
 
-data Chain { first: Run, last: Run, score: Int }
+pub data Chain { first: Run, last: Run, score: Int }
 
 fn likeliest_start(sample: [Int], sources: [File], seeds: Seeds) -> (Int, Int)? {
   limit = max(sample.size, 256)
@@ -198,7 +198,7 @@ fn likeliest_start(sample: [Int], sources: [File], seeds: Seeds) -> (Int, Int)? 
 
 fn shift_cost(shift: Int) -> Int { u64(shift.abs()).bit_width() }
 
-fn best_chain(runs: [Run], limit: Int) -> Chain? {
+pub fn best_chain(runs: [Run], limit: Int) -> Chain? {
   var best: Chain? = none, open = List<Chain>()
   for run in runs {
     open.retain(chain => {

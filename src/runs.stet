@@ -5,10 +5,10 @@
 //
 // Nearly all seeds are chance likenesses. So they're first gathered in *clusters*, which are too
 // far apart for a chain to cross, and a cluster is dropped if it covers too little of its sample.
+import hint
 import masks
 import ./codes
 import ./packed { Packed, margin }
-import ./rolling { Width }
 import ./seeds { Hit, Seeds, Use }
 
 // `size` tokens from `in_sample` on are like those from `in_source` on. The score counts the ones
@@ -30,20 +30,24 @@ pub fn Sample.new(take encoded: Packed) -> Sample {
 // A sample's latest seeds. Time counts tokens, and jumps past any deadline between sources.
 data Cluster {
   deadline: Size = 0,  // No seed after this time can have a run that's within reach of these.
-  patience: Size,      // This is the time from a seed to its deadline.
   covered: u64 = 0,    // Each bit is for a 64th of the sample, and is set if a run may touch that.
   scale: u64,          // This turns a token into the number of its bit, with 56 bits of fraction.
+  patience: u32,       // This is the time from a seed to its deadline.
   needed: u32,         // With fewer bits than this, no chain could reach the least score.
-  last_seed: u32 = 0,
+
+  // The seeds are those from `start` to `end` in a pool, with room for more up to `limit`.
+  start: Size = 0,
+  end: Size = 0,
+  limit: Size = 0,
 }
 
-// `previous` is the seed before it in its cluster, or 0.
-data Seed { time: Size, at: u32, previous: u32 }
+// The time wraps, and is counted back from its cluster's deadline.
+data Seed { time: u32 = 0, at: u32 = 0 }
 
 fn Cluster.new(sample_size: Size, least_score: Int) -> Cluster {
   Cluster {
     // A run ends within a sample's size of its seed, and begins within one too.
-    patience: 2 * sample_size + max_shift(sample_size),
+    patience: u32(2 * sample_size + max_shift(sample_size)),
     scale: (u64(1) << 56).ceil_div(u64(tokens_per_bit(sample_size))),
     needed: bits_needed(sample_size, least_score),
   }
@@ -72,137 +76,143 @@ pub inline fn each_cluster(
   hits: [List<Hit>],
   visit: fn(Size, Size, [Run]) -> Int,
 ) {
-  var gatherer = Gatherer(samples, least_scores, seeds, sources, hits), runs = List<Run>()
+  var gatherer = Gatherer(samples, least_scores, sources)
   for source in 0..=sources.size {
-    if source < sources.size { gatherer.add(source, hits[source]) } else { gatherer.close_all() }
-    for (sample, cluster) in gatherer.closed {
-      edit needed = gatherer.clusters[sample].needed
-      if cluster.covered.count_ones() < needed { continue }
-      its_source = list_runs(
-        samples[sample],
-        cluster,
-        gatherer.seeds,
-        sources,
-        gatherer.start_times,
-        edit runs,
-      )
-      needed = bits_needed(samples[sample].codes.size, visit(sample, its_source, runs))
+    if source < sources.size {
+      gatherer.add(source, hits[source], seeds)
+    } else {
+      gatherer.close_all()
+    }
+
+    for closed in gatherer.closed {
+      least_score = visit(closed.sample, closed.source, gatherer.runs[closed.start..closed.end])
+      gatherer.clusters[closed.sample].needed =
+        bits_needed(samples[closed.sample].codes.size, least_score)
     }
 
     gatherer.closed.clear()
+    gatherer.runs.clear()
   }
 }
 
 data Gatherer {
   samples: [Sample],
   sources: [Packed],
-  uses: [Use],
-  width: Width,
   start_times: List<Size>,
   clusters: List<Cluster>,
-  closed: List<(Size, Cluster)> = [],
-  seeds: List<Seed>,
-  seed_count: Size = 1,
-  long_runs: LongRuns,
+  pool: List<Seed> = [],
+  closed: List<Closed> = [],
+  runs: List<Run> = [],
+
+  // When each long run ends, by its sample and the time at which that would begin. With these, a
+  // long run isn't followed again for each of its seeds.
+  long_runs: Map<(u32, Int), Int> = Map(),
+  last_long_run: Int = 0,
 }
 
-fn Gatherer.new(
-  samples: [Sample],
-  least_scores: [Int],
-  seeds: Seeds,
-  sources: [Packed],
-  hits: [List<Hit>],
-) -> Gatherer {
+// A cluster that's worth chaining, whose runs are those from `start` to `end`.
+data Closed { sample: Size, source: Size, start: Size, end: Size }
+
+fn Gatherer.new(samples: [Sample], least_scores: [Int], sources: [Packed]) -> Gatherer {
   clusters = List.filled_by(samples.size, i => Cluster(samples[i].codes.size, least_scores[i]))
-  gap = 1 + (clusters.max_by(cluster => cluster.patience)?.patience else 0)
+  gap = 1 + Int(clusters.max_by(cluster => cluster.patience)?.patience else 0)
   var time = 0
   start_times = sources.map(source => {
     time += gap + source.size
     Size(time - source.size)
   })
 
-  seed_count = hits.sum(some_hits => some_hits.sum(hit => Int(hit.end_use - hit.first_use)))
-  Gatherer {
-    samples,
-    sources,
-    uses: seeds.uses.items,
-    width: seeds.width,
-    start_times,
-    clusters,
-    seeds: List.filled(seed_count + 1, Seed { time: 0, at: 0, previous: 0 }),
-    long_runs: LongRuns { latest: List.filled(samples.size, LatestRun {}) },
+  Gatherer { samples, sources, start_times, clusters }
+}
+
+// The uses of a hit this far ahead are fetched early.
+const lookahead = 12
+
+simd fn Gatherer.add(edit self, source_index: Size, hits: [Hit], seeds: Seeds) {
+  (source, start_time) = (@sources[source_index], @start_times[source_index])
+  (uses, width) = (seeds.uses.items[..], seeds.width)
+  var previous = Hit { token: source.size, first_use: 0, end_use: 0 }
+  for i, hit in hits {
+    if hits.get(i + lookahead) is some(later) {
+      seeds.prefetch(later)
+      source.padded.prefetch(later.token + margin)
+    }
+
+    (before, after) = source.outlines_around(hit.token, width)
+    seeds.each_new_use(hit, previous, index => {
+      use = uses[index]
+      back = (use.before ^ before).leading_zeros() / 8
+      on = (use.after ^ after).trailing_zeros() / 8
+      var start = Int(use.at) - back, end = Int(use.at) + width + on
+      if (back | on) >= 8 {
+        (start, end) = @extend_once(use, source, hit.token, start_time + hit.token) else return
+      }
+
+      @add_seed(use, start_time + hit.token, start, end)
+    })
+
+    previous = hit
   }
 }
 
 // Whether a seed is the first of a cluster can't be predicted, so that takes no branch.
-simd fn Gatherer.add(edit self, source_index: Size, hits: [Hit]) {
-  (source, start_time, width) = (@sources[source_index], @start_times[source_index], @width)
-  var count = @seed_count
-  for hit in hits {
-    time = start_time + hit.token
-    (before, after) = source.outlines_around(hit.token, width)
-    for use in @uses[Int(hit.first_use)..Int(hit.end_use)] {
-      (back, on) =
-        ((use.before ^ before).leading_zeros() / 8, (use.after ^ after).trailing_zeros() / 8)
-      var start = Int(use.at) - back, end = Int(use.at) + width + on
-      if (back | on) >= 8 {
-        (start, end) =
-          @long_runs.extend(@samples[use.sample], use, source, hit.token, time) else continue
-      }
-
-      edit cluster = @clusters[use.sample]
-      goes_on = u64.wrap(-Int(time <= cluster.deadline))
-      if (cluster.covered & ~goes_on).count_ones() >= cluster.needed {
-        @closed.push((use.sample, cluster))
-      }
-
-      @seeds[count] = Seed { time, at: use.at, previous: cluster.last_seed & u32.wrap(goes_on) }
-      cluster.covered = (cluster.covered & goes_on) | cluster.bits(start, end - 1)
-      cluster.deadline = time + cluster.patience
-      cluster.last_seed = u32(count)
-      count += 1
-    }
+inline fn Gatherer.add_seed(edit self, use: Use, time: Size, start: Int, end: Int) {
+  was = @clusters[use.sample]
+  goes_on = (time -% was.deadline -% 1) >> 63
+  if ((was.covered & u64.wrap(~goes_on)).count_ones() >= was.needed) | (was.end == was.limit) {
+    hint.cold_path()
+    @make_room(use.sample, time)
   }
 
-  @seed_count = count
+  edit cluster = @clusters[use.sample]
+  at = cluster.start + ((cluster.end - cluster.start) & goes_on)
+  @pool[at] = Seed { time: u32.wrap(time), at: use.at }
+  cluster.end = at + 1
+  cluster.covered = (cluster.covered & u64.wrap(goes_on)) | cluster.bits(start, end - 1)
+  cluster.deadline = time + cluster.patience
+}
+
+fn Gatherer.make_room(edit self, sample: Size, time: Size) {
+  hint.no_inline()
+  if time > @clusters[sample].deadline { @close(sample) }
+
+  edit cluster = @clusters[sample]
+  if cluster.end < cluster.limit { return }
+  (start, count) = (@pool.size, cluster.end - cluster.start)
+  @pool.grow_by(max(2 * count, 8), Seed {})
+  @pool.copy_items(cluster.start, start, count)
+  (cluster.start, cluster.end, cluster.limit) = (start, start + count, @pool.size)
 }
 
 fn Gatherer.close_all(edit self) {
-  for sample, cluster in @clusters {
-    if cluster.covered.count_ones() >= cluster.needed { @closed.push((sample, cluster)) }
-  }
+  for sample in 0..@clusters.size { @close(sample) }
 }
 
-// Remembers runs, so that one isn't followed again for each of its seeds. A run is known by the
-// time at which its sample would begin.
-data LongRuns { latest: List<LatestRun>, very_long_ends: Map<(u32, Int), Int> = Map() }
+inline fn Gatherer.close(edit self, sample: Size) {
+  if @clusters[sample].covered.count_ones() >= @clusters[sample].needed { @list_runs(sample) }
+}
 
-data LatestRun { diagonal: Int = 0, end_time: Int = 0, very_long_end_time: Int = 0 }
+const long_run_size = 128
 
-const very_long = 128
-
-// Returns where a seed's run begins and ends in the sample, or none if that's been returned before.
-inline fn LongRuns.extend(
+// Returns where a seed's run begins and ends in the sample, or none if it's a long one that's been
+// returned before.
+simd fn Gatherer.extend_once(
   edit self,
-  sample: Sample,
   use: Use,
   source: Packed,
   token: Size,
   time: Size,
 ) -> (Int, Int)? {
+  hint.no_inline()
   diagonal = time - use.at
-  edit latest = @latest[use.sample]
-  if diagonal == latest.diagonal and time < latest.end_time { return none }
-  if time < latest.very_long_end_time
-      and time < (@very_long_ends.get((use.sample, diagonal)) else 0) {
+  if time < @last_long_run and time < (@long_runs.get((use.sample, diagonal)) else 0) {
     return none
   }
 
-  (start, end) = extend(sample, use.at, source, token)
-  (latest.diagonal, latest.end_time) = (diagonal, diagonal + end)
-  if end - start >= very_long {
-    @very_long_ends[(use.sample, diagonal)] = diagonal + end
-    latest.very_long_end_time = max(latest.very_long_end_time, diagonal + end)
+  (start, end) = extend(@samples[use.sample], use.at, source, token)
+  if end - start >= long_run_size {
+    @long_runs[(use.sample, diagonal)] = diagonal + end
+    @last_long_run = max(@last_long_run, diagonal + end)
   }
 
   (start, end)
@@ -245,29 +255,16 @@ inline fn is_same_rare(sample: Sample, source: Packed, at: Int, shift: Int) -> B
     and sample.codes.code(at) == source.code(at + shift)
 }
 
-// Puts a cluster's runs in `runs`, and returns their source.
-simd fn list_runs(
-  sample: Sample,
-  cluster: Cluster,
-  seeds: [Seed],
-  sources: [Packed],
-  start_times: [Size],
-  edit runs: List<Run>,
-) -> Size {
-  index = start_times.partition_point(time => time <= seeds[cluster.last_seed].time) - 1
-  source = sources[index]
-  runs.clear()
-  var next = cluster.last_seed
-  while next != 0 {
-    seed = seeds[next]
-    next = seed.previous
-    token = seed.time - start_times[index]
-    if runs.last() is some(last)
-        and last.diagonal() == token - seed.at
-        and last.in_sample <= seed.at {
-      continue
-    }
-
+// Adds a sample's cluster to those that are closed.
+simd fn Gatherer.list_runs(edit self, index: Size) {
+  hint.no_inline()
+  (sample, cluster) = (@samples[index], @clusters[index])
+  var time = cluster.deadline - cluster.patience
+  source_index = @start_times.partition_point(start => start <= time) - 1
+  (source, first) = (@sources[source_index], @runs.size)
+  for seed in reverse @pool[cluster.start..cluster.end] {
+    time -= u32.wrap(time) -% seed.time
+    token = time - @start_times[source_index]
     (start, end) = extend(sample, seed.at, source, token)
     var run = Run {
       in_source: start + token - seed.at,
@@ -277,13 +274,25 @@ simd fn list_runs(
     }
 
     run.score = score(run, sample.codes, source)
-    runs.push(run)
+    @runs.push(run)
   }
 
+  edit runs = @runs[first..]
   runs.reverse()
-  runs.sort_with((a, b) => (a.in_source, a.in_sample) < (b.in_source, b.in_sample))
-  runs.dedup()
-  index
+  runs.sort_with(
+    (a, b) => (a.in_source < b.in_source)
+      | ((a.in_source == b.in_source) & (a.in_sample < b.in_sample))
+  )
+
+  var count: Size = 1
+  for i in 1..runs.size {
+    runs[count] = runs[i]
+    (run, last) = (runs[count], runs[count - 1])
+    count += Int((run.in_source != last.in_source) | (run.in_sample != last.in_sample))
+  }
+
+  @runs.truncate(first + count)
+  @closed.push(Closed { sample: index, source: source_index, start: first, end: first + count })
 }
 
 // For this many tokens into a run, a packed byte says whether a name's previous use is in the run.

@@ -1,4 +1,5 @@
 // Finds the short windows that the sources share with the samples that have no full match.
+import masks
 import parallel
 import ./filter { Filter, Sweep, Window }
 import ./packed { Packed }
@@ -19,11 +20,19 @@ pub data Hit { token: Size, first_use: u32, end_use: u32 }
 pub type Seeds {
   pub readonly width: Width,
   pub readonly uses: Slots<Use>,
+
+  // For each use, the first use of the window that's one token earlier in its sample, or `no_use`
+  // if that isn't a use. A row of padding follows.
+  earlier: List<u32>,
+
   windows: List<Window>,  // These have room for more places.
   first_uses: List<u32>,  // This has the first use of each of them.
   filter: Filter,
   places: List<u16>,  // How many places each window has had, by its first use.
 }
+
+const no_use = u32.max_value()
+const row_size = 32
 
 pub fn Seeds.new(width: Width, samples: [Packed]) -> Seeds {
   by_sample = parallel.filled_by(samples.size, index => uses_in(samples[index], u32(index), width))
@@ -34,8 +43,18 @@ pub fn Seeds.new(width: Width, samples: [Packed]) -> Seeds {
     Window.of(samples[use.sample].bytes()[use.at..][..width])
   })
 
+  // Each window of each sample has the first use of its slot, if it's a use itself.
+  var firsts = samples.map(sample => List.filled(sample.size + 1, no_use))
+  for slot in uses.all {
+    for use in uses.items[Int(slot.start)..Int(slot.end)] {
+      firsts[use.sample][use.at + 1] = slot.start
+    }
+  }
+
+  var earlier = uses.items.map(use => firsts[use.sample][use.at])
+  earlier.grow_by(row_size, no_use)
   places = List.filled(uses.items.size, u16(0))
-  Seeds { width, uses, filter: Filter(width, windows), windows, first_uses, places }
+  Seeds { width, uses, filter: Filter(width, windows), earlier, windows, first_uses, places }
 }
 
 // Returns the first few uses of each of a sample's windows, with its key.
@@ -69,13 +88,39 @@ inline fn window_key(text: Packed, start: Size, width: Width, hash: u64) -> u64 
   key
 }
 
+// Calls `visit` with the index of each use of a hit, apart from those that only continue a seed of
+// the hit before it, and so are in the same run.
+pub inline fn Seeds.each_new_use(self, hit: Hit, previous: Hit, visit: fn(Size)) {
+  continued = if previous.token + 1 == hit.token { previous.first_use } else { no_use - 1 }
+  for first in Int(hit.first_use)..Int(hit.end_use) by row_size {
+    row = @earlier[first..][..row_size]
+    in_slot = (u64(1) << min(Int(hit.end_use) - first, row_size)) - 1
+    var left = u64(masks.bitmask_x32(k => row[k] != continued)) & in_slot
+    while left != 0 {
+      visit(first + masks.first_set_bit(left))
+      left = masks.clear_first_set_bit(left)
+    }
+  }
+}
+
+pub inline fn Seeds.prefetch(self, hit: Hit) {
+  @earlier.prefetch(hit.first_use)
+  @earlier.prefetch(Int(hit.first_use) + row_size - 1)
+  @uses.items.prefetch(hit.first_use)
+}
+
 pub fn Seeds.is_exhausted(self) -> Bool { @windows.is_empty() }
 
 // Returns each source's hits, in order. They include any that `admit` would keep, even if it's
 // given some earlier sources' hits first.
 pub simd fn Seeds.find(self, sources: [Packed]) -> List<List<Hit>> {
   var places = copy @places, sweep = Sweep(), keys = List<u64>(), found = List<Hit>()
-  sources.map(source => {
+  List.filled_by(sources.size, index => {
+    source = sources[index]
+    if sources.get(index + 1) is some(next) {
+      for at in 0..min(next.size, 1024) by 64 { next.padded.prefetch(at) }
+    }
+
     found.clear()
     @filter.each_batch(source.bytes(), edit sweep, batch => {
       keys.clear()

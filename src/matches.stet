@@ -1,111 +1,174 @@
 // The places where samples fully match, with their renamings, until it's time to report them.
 //
-// There can be millions, so each is a few bytes in a log: how far back its sample's previous match
-// is, its source, line and column, how many names are renamed, and a number for each of the
-// sample's names. That's 0 if the source has the same name, and otherwise stands for the source's.
+// There can be millions, so each is a few numbers in a log. First there's one for each of the
+// sample's names, which is 0 if the source has the same name, and otherwise stands for the
+// source's. Then come how far back the sample's previous match is, the source, how many names are
+// renamed, the line, the column, and how far back the names are.
+import masks
+import ./codes { Code }
 import ./document { Document, Place }
-import ./fingerprint { Fingerprint }
 import ./splitter
 
-// A name of a sample, and the token that first uses it.
-pub data Name { spelling: List<u8>, token: Size }
+// Spellings are compared and copied this many bytes at a time, so lists of them end with padding.
+pub const row_size = 32
+
+// A sample's names, in the order of their first uses.
+pub type Names { text: List<u8>, all: List<Name> }
+
+data Name { token: Size, size: Size }
+
+pub simd fn Names.new(text: [u8], starts: [Size], encoded: [Code]) -> Names {
+  var names = Names { text: [], all: [] }
+  for token, code in encoded {
+    if code != 0 { continue }
+    spelling = splitter.word_at(text, starts[token])
+    names.text.extend(spelling)
+    names.all.push(Name { token, size: spelling.size })
+  }
+
+  names.text.grow_by(row_size, 0)
+  names.text.shrink_to_fit()
+  names.all.shrink_to_fit()
+  names
+}
+
+// Numbers and bytes, with junk after them. A number's low three bits say how many more bytes it
+// has.
+type Buffer { bytes: List<u8> = [0], size: Size = 1 }
+
+inline fn Buffer.make_room(edit self, count: Size) {
+  if @bytes.size < @size + count + row_size { @bytes.grow_by(count + 4096, 0) }
+}
+
+inline fn put(edit bytes: [u8], edit at: Size, n: Size) {
+  more = (u64(n).bit_width() + 2) / 8
+  bytes.store_le64(at, (u64(n) << 3) | u64(more))
+  at += 1 + more
+}
+
+inline fn next(bytes: [u8], edit at: Size) -> Size {
+  word = bytes.load_le64(at)
+  more = Int(word & 7)
+  at += 1 + more
+  Int((word & (u64.max_value() >> (56 - 8 * more))) >> 3)
+}
 
 // One core's matches.
 pub type Log {
-  bytes: List<u8> = [0],
-  latest: List<Size>,  // This has where each sample's last match is in `bytes`, or 0.
-  counts: List<Size>,
-  names: Names = Names {},
-  numbers: List<Size> = [],
+  records: Buffer = Buffer {},
+  samples: List<Tally>,
+
+  // Each of the sources' names is a size and a spelling here, and its number is where that begins.
+  // One that has left the cache is added again.
+  names: Buffer = Buffer {},
+  cache: List<Size> = [],
 }
 
-pub fn Log.new(sample_count: Size) -> Log {
-  Log { latest: List.filled(sample_count, 0), counts: List.filled(sample_count, 0) }
+// `latest` is where a sample's last match is in the records, or 0.
+data Tally { latest: Size = 0, count: Size = 0 }
+
+const cache_bits = 13
+
+pub fn Log.new(sample_count: Size) -> Log { Log { samples: List.filled(sample_count, Tally {}) } }
+
+// Starts to load what `add` will need.
+pub inline fn Log.prefetch(self, sample: Size, names: Names) {
+  @samples.prefetch(sample)
+  names.text.prefetch(0)
+  names.all.prefetch(0)
 }
 
 // A sample's matches in one source have to be added in order, and to one log.
 pub simd fn Log.add(
   edit self,
   sample: Size,
-  names: [Name],
+  names: Names,
   source: Size,
   edit document: Document,
   start: Size,
 ) {
-  var renamed = 0
-  @numbers.clear()
-  for name in names {
-    spelling = splitter.word_at(document.text, document.starts[start + name.token])
-    is_renamed = spelling != name.spelling[..]
-    @numbers.push(if is_renamed { @names.number_for(spelling) } else { 0 })
-    renamed += Int(is_renamed)
+  @cache.grow_to(1 << cache_bits, 0)
+  @records.make_room(8 * (names.all.size + 6))
+  place = document.place(start)
+  (text, starts) = (document.text, document.starts[start..])
+
+  // How many names are renamed isn't known yet, so that comes after their numbers.
+  var at = @records.size, renamed: Size = 0, name_start: Size = 0
+  for name in names.all {
+    there = text[starts[name.token]..]
+    size = splitter.word_at(there, 0).size
+    var number: Size = 0
+    if not is_same(there, size, names.text[name_start..], name.size) {
+      number = number_for(edit @names, edit @cache, there, size)
+      renamed += 1
+    }
+
+    put(edit @records.bytes, edit at, number)
+    name_start += name.size
   }
 
-  (at, place) = (@bytes.size, document.place(start))
-  for n in [at - @latest[sample], source, renamed, place.line, place.column] { put(edit @bytes, n) }
-  for n in @numbers { put(edit @bytes, n) }
-  @latest[sample] = at
-  @counts[sample] += 1
+  edit tally = @samples[sample]
+  record = at
+  put(edit @records.bytes, edit at, record - tally.latest)
+  put(edit @records.bytes, edit at, source)
+  put(edit @records.bytes, edit at, renamed)
+  names_back = at - @records.size
+  put(edit @records.bytes, edit at, place.line)
+  put(edit @records.bytes, edit at, place.column)
+  put(edit @records.bytes, edit at, names_back)
+  tally = Tally { latest: record, count: tally.count + 1 }
+  @records.size = at
 }
 
-// Writes seven bits to a byte, with the top bit set if more follow.
-inline fn put(edit bytes: List<u8>, n: Size) {
-  var left = n
-  while left >= 128 {
-    bytes.push(u8(left % 128 + 128))
-    left /= 128
+// Compares `one[..size]` with `other[..other_size]`.
+inline fn is_same(one: [u8], size: Size, other: [u8], other_size: Size) -> Bool {
+  if size > row_size or one.size < row_size or other.size < row_size {
+    return one[..size] == other[..other_size]
   }
 
-  bytes.push(u8(left))
+  (masks.bitmask_x32(k => one[k] != other[k]).trailing_zeros() >= size) & (size == other_size)
 }
 
-inline fn next(bytes: [u8], edit at: Size) -> Size {
-  var n: Size = 0, shift = 0
-  loop {
-    byte = bytes[at]
-    at += 1
-    n += Int(byte % 128) << shift
-    if byte < 128 { return n }
-    shift += 7
-  }
-}
-
-// The sources' names, numbered from 1. One that has left the cache gets another number.
-type Names { text: List<u8> = [], ends: List<Size> = [0], cache: List<Size> = [] }
-
-const cache_bits = 13
-
-inline fn Names.spelling(self, number: Size) -> [u8] { @text[@ends[number - 1]..@ends[number]] }
-
-inline fn Names.number_for(edit self, spelling: [u8]) -> Size {
-  if @cache.is_empty() { @cache.grow_to(1 << cache_bits, 0) }
-  slot = Int(Fingerprint.of(spelling).hash() >> (64 - cache_bits))
-  if @cache[slot] == 0 or @spelling(@cache[slot]) != spelling {
-    @cache[slot] = @ends.size
-    @text.extend(spelling)
-    @ends.push(@text.size)
+// Returns the number of the name `text[..size]`.
+inline fn number_for(edit names: Buffer, edit cache: [Size], text: [u8], size: Size) -> Size {
+  var key: u64 = 0
+  if text.size >= 8 {
+    ends = text.load_le64(0) +% text.load_le64(max(size - 8, 0)).rotate_left(1) *% u64(size > 8)
+    key = ends <<% (64 - 8 * size.clamp(1, 8))
   }
 
-  @cache[slot]
+  edit number = cache[Int(((key ^ (key >> 32)) *% 0x9e37_79b9_7f4a_7c15) >> (64 - cache_bits))]
+  if number != 0 {
+    var at = number
+    known_size = next(names.bytes, edit at)
+    if is_same(text, size, names.bytes[at..], known_size) { return number }
+  }
+
+  names.make_room(8 + size)
+  number = names.size
+  put(edit names.bytes, edit names.size, size)
+  names.bytes[names.size..][..size].copy_from(text[..size])
+  names.size += size
+  number
 }
 
 pub data Matches { logs: List<Log> }
 
 pub type Match { pub readonly source: Size, pub readonly renamed: Size, log: Size, place_at: Size }
 
-pub fn Matches.count(self, sample: Size) -> Size { @logs.sum(log => log.counts[sample]) }
+pub fn Matches.count(self, sample: Size) -> Size { @logs.sum(log => log.samples[sample].count) }
 
 // Those with the fewest renames come first, as the likeliest, and then they're in order.
 pub fn Matches.of(self, sample: Size) -> List<Match> {
   var found = List<Match>(), sources_end = 0
   found.reserve(@count(sample))
   for index, log in @logs {
-    var record = log.latest[sample]
+    var record = log.samples[sample].latest
     while record != 0 {
       var at = record
-      record -= next(log.bytes, edit at)
-      source = next(log.bytes, edit at)
-      renamed = next(log.bytes, edit at)
+      record -= next(log.records.bytes, edit at)
+      source = next(log.records.bytes, edit at)
+      renamed = next(log.records.bytes, edit at)
       found.push(Match { source, renamed, log: index, place_at: at })
       sources_end = max(sources_end, source + 1)
     }
@@ -116,19 +179,37 @@ pub fn Matches.of(self, sample: Size) -> List<Match> {
   found
 }
 
-pub inline fn Matches.place(self, found: Match) -> Place {
-  var at = found.place_at
-  line = next(@logs[found.log].bytes, edit at)
-  Place { line, column: next(@logs[found.log].bytes, edit at) }
+pub inline fn Matches.prefetch(self, found: Match) {
+  @logs[found.log].records.bytes.prefetch(found.place_at)
+  @logs[found.log].records.bytes.prefetch(found.place_at - 48)
 }
 
-// Calls `visit` with each of the sample's `names` that's renamed, and the source's name for it.
-pub inline fn Matches.each_rename(self, found: Match, names: [Name], visit: fn([u8], [u8])) {
-  log = @logs[found.log]
+pub inline fn Matches.place(self, found: Match) -> Place {
   var at = found.place_at
-  for _ in 0..2 { _ = next(log.bytes, edit at) }
-  for name in names {
-    number = next(log.bytes, edit at)
-    if number != 0 { visit(name.spelling, log.names.spelling(number)) }
+  line = next(@logs[found.log].records.bytes, edit at)
+  Place { line, column: next(@logs[found.log].records.bytes, edit at) }
+}
+
+// A name is `padded[..size]`, and at least a row of bytes follows its start.
+pub data Spelling { padded: [u8], size: Size }
+
+// Calls `visit` with each of the sample's `names` that's renamed, and the source's name for it.
+pub inline fn Matches.each_rename(self, found: Match, names: Names, visit: fn(Spelling, Spelling)) {
+  log = @logs[found.log]
+  var at = found.place_at, name_start: Size = 0
+  for _ in 0..2 { _ = next(log.records.bytes, edit at) }
+  back = next(log.records.bytes, edit at)
+  at = found.place_at - back
+  for name in names.all {
+    var number = next(log.records.bytes, edit at)
+    if number != 0 {
+      size = next(log.names.bytes, edit number)
+      visit(
+        Spelling { padded: names.text[name_start..], size: name.size },
+        Spelling { padded: log.names.bytes[number..], size },
+      )
+    }
+
+    name_start += name.size
   }
 }

@@ -1,7 +1,7 @@
 // Words the verdicts. Places are written as FILE:LINE:COLUMN, which editors can jump to.
 import printf
 import ./document { Place }
-import ./matches { Matches }
+import ./matches { Matches, Spelling, row_size }
 import ./tracing { Drift, Token, Tracer, Verdict }
 
 pub data Report {
@@ -34,19 +34,20 @@ pub fn Report.pieces(self) -> List<(Size, Size)> {
 }
 
 pub fn Report.describe(self, start: Size, end: Size) -> List<u8> {
-  var out = List<u8>()
+  var out = Output {}
   for index in start..end {
     (sample, verdict) = (@tracer.samples[index], @verdicts[index])
     file = printable(sample.file)
-    out.extend("{file}:{sample.first_line}: {label(verdict)}\n")
+    out.add("{file}:{sample.first_line}: {label(verdict)}\n")
     match verdict {
       :up_to_date => @add_matches(edit out, index)
-      :out_of_date(drift) => out.extend(@describe_drift(drift, file, @tracer.codes[index].size))
+      :out_of_date(drift) => out.add(@describe_drift(drift, file, @tracer.codes[index].size))
       :not_found | :empty => {}
     }
   }
 
-  out
+  out.bytes.truncate(out.size)
+  take out.bytes
 }
 
 // Returns a line such as "3 samples: 2 up to date, 1 not found".
@@ -64,33 +65,67 @@ table label(verdict: Verdict) -> Str {
   :empty          => "empty"
 }
 
-fn Report.add_matches(self, edit out: List<u8>, sample: Size) {
-  all = @matches.of(sample)
-  listed = all.first_items(@max_matches else all.size)
-  for found in listed {
-    place = @matches.place(found)
-    out.extend("  matches ")
-    out.extend(@sources[found.source])
-    out.push(':')
-    out.extend_number(place.line, 10)
-    out.push(':')
-    out.extend_number(place.column, 10)
-    if found.renamed > 0 {
-      out.extend("\n    with ")
-      @matches.each_rename(found, @tracer.names[sample], (from, to) => {
-        out.extend(from)
-        out.extend(" -> ")
-        out.extend(to)
-        out.extend(", ")
-      })
+// Text that's added to a row at a time, and so has junk after it.
+data Output { bytes: List<u8> = [], size: Size = 0 }
 
-      out.truncate(out.size - 2)
-    }
+inline fn Output.room(edit self, count: Size) -> edit [u8] {
+  if @bytes.size < @size + count { @bytes.grow_by(count + 4096, 0) }
+  @bytes[@size..@size + count]
+}
 
-    out.push('\n')
+inline fn Output.add(edit self, text: [u8]) {
+  @room(text.size).copy_from(text)
+  @size += text.size
+}
+
+inline fn Output.add_name(edit self, name: Spelling) {
+  if name.size > row_size { return @add(name.padded[..name.size]) }
+  @room(row_size).copy_from(name.padded[..row_size])
+  @size += name.size
+}
+
+inline fn Output.add_number(edit self, n: Size) {
+  edit digits = @room(u64(n | 1).ilog10() + 1)
+  var left = n
+  for edit digit in reverse digits {
+    digit = u8('0' + left % 10)
+    left /= 10
   }
 
-  if listed.size < all.size { out.extend("  and {all.size - listed.size} more\n") }
+  @size += u64(n | 1).ilog10() + 1
+}
+
+// The record of a match this far ahead is fetched early.
+const lookahead = 8
+
+simd fn Report.add_matches(self, edit out: Output, sample: Size) {
+  all = @matches.of(sample)
+  listed = all.first_items(@max_matches else all.size)
+  for i, found in listed {
+    if listed.get(i + lookahead) is some(later) { @matches.prefetch(later) }
+    place = @matches.place(found)
+    out.add("  matches ")
+    out.add(@sources[found.source])
+    out.add(":")
+    out.add_number(place.line)
+    out.add(":")
+    out.add_number(place.column)
+    if found.renamed > 0 {
+      out.add("\n    with ")
+      @matches.each_rename(found, @tracer.names[sample], (from, to) => {
+        out.add_name(from)
+        out.add(" -> ")
+        out.add_name(to)
+        out.add(", ")
+      })
+
+      out.size -= 2
+    }
+
+    out.add("\n")
+  }
+
+  if listed.size < all.size { out.add("  and {all.size - listed.size} more\n") }
 }
 
 fn Report.describe_drift(self, drift: Drift, file: Str, token_count: Size) -> Text {

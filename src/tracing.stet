@@ -7,7 +7,7 @@ import ./document { Document, Place }
 import ./drift { Lead }
 import ./encoder { Encoder }
 import ./filter { Sweep }
-import ./matches { Log, Matches, Name }
+import ./matches { Log, Matches, Names }
 import ./packed { Packed }
 import ./renaming
 import ./search { Searcher }
@@ -47,7 +47,7 @@ pub fn Verdict.needs_attention(self) -> Bool {
 pub type Tracer {
   pub readonly samples: List<Sample>,
   pub readonly codes: List<Packed>,
-  pub readonly names: List<List<Name>>,
+  pub readonly names: List<Names>,
   dictionary: Dictionary,
   searcher: Searcher,
 }
@@ -58,11 +58,11 @@ pub fn Tracer.new(take samples: List<Sample>, take language: Language) -> Tracer
     var encoder = Encoder(dictionary)
     part.map(sample => {
       encoder.encode(sample.text, dictionary)
-      (Packed(encoder.codes()), names_in(sample.text, encoder))
+      (Packed(encoder.codes()), Names(sample.text, encoder.tokens.starts(), encoder.codes()))
     })
   })
 
-  var encoded = List<Packed>(), names = List<List<Name>>()
+  var encoded = List<Packed>(), names = List<Names>()
   for part in take parts {
     for (its_codes, its_names) in take part {
       encoded.push(its_codes)
@@ -72,16 +72,6 @@ pub fn Tracer.new(take samples: List<Sample>, take language: Language) -> Tracer
 
   searcher = Searcher(encoded)
   Tracer { samples, codes: encoded, names, dictionary, searcher }
-}
-
-simd fn names_in(text: [u8], encoder: Encoder) -> List<Name> {
-  var names = List<Name>()
-  for token, code in encoder.codes() {
-    if code != 0 { continue }
-    names.push(Name { spelling: splitter.word_at(text, encoder.tokens.starts()[token]), token })
-  }
-
-  names
 }
 
 // Scans sources on one core.
@@ -96,7 +86,9 @@ pub fn Scanner.scan(edit self, source: Size, text: [u8], tracer: Tracer) -> Pack
   @encoder.encode(text, tracer.dictionary)
   encoded = Packed(@encoder.codes())
   var document = Document(text, @encoder.tokens.starts())
-  for found in tracer.searcher.matches(@encoder.codes(), encoded, edit @sweep) {
+  all = tracer.searcher.matches(@encoder.codes(), encoded, edit @sweep)
+  for found in all.first_items(64) { @log.prefetch(found.sample, tracer.names[found.sample]) }
+  for found in all {
     @log.add(found.sample, tracer.names[found.sample], source, edit document, found.start)
   }
 

@@ -30,10 +30,13 @@ fn verdicts(samples: [Text], sources: [Text]) -> List<Finding> {
   })
 }
 
-fn origins_of(found: Matches, sample: Size, names: [Name]) -> List<Origin> {
+fn origins_of(found: Matches, sample: Size, names: Names) -> List<Origin> {
   found.of(sample).map(one => {
     var renames = List<Rename>()
-    found.each_rename(one, names, (from, to) => renames.push(Rename(from, to)))
+    found.each_rename(one, names, (from, to) => {
+      renames.push(Rename(from.padded[..from.size], to.padded[..to.size]))
+    })
+
     expect renames.size == one.renamed
     Origin { source: one.source, place: found.place(one), renames }
   })

@@ -4,7 +4,7 @@ data Start { source: Size, token: Size }
 
 fn start_of(text: Str, texts: [Text]) -> Start? {
   (sample, sources) = (encoded_of(text).packed, texts.map(each => encoded_of(each)))
-  lead = try best_leads([sample], sources.map(source => source.packed))[0]
+  lead = try leads.best_leads([sample], sources.map(source => source.packed), 1)[0]
   found = sources[lead.source]
   Start {
     source: lead.source,

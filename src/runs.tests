@@ -4,8 +4,10 @@ import ./helpers { encoded_of }
 fn runs_of(sample: Str, texts: [Text], least_score: Int = 0) -> List<(Size, Run)> {
   encoded = encoded_of(sample).packed
   sources = texts.map(text => encoded_of(text).packed)
-  var windows = Seeds(4, [encoded]), hits = windows.find(sources), found = List<(Size, Run)>()
-  for edit in_source in hits { windows.admit(edit in_source) }
+  windows = Seeds(4, [encoded])
+  var places = windows.no_places(), found = List<(Size, Run)>()
+  var hits = windows.find(windows.wanted(places), sources)
+  for edit in_source in hits { places.admit(edit in_source) }
   each_cluster([Sample(encoded)], [least_score], windows, sources, hits, (_, source, runs) => {
     for run in runs { found.push((source, run)) }
     least_score

@@ -25,11 +25,15 @@ pub type Seeds {
   // if that isn't a use. A row of padding follows.
   earlier: List<u32>,
 
-  windows: List<Window>,  // These have room for more places.
-  first_uses: List<u32>,  // This has the first use of each of them.
-  filter: Filter,
-  places: List<u16>,  // How many places each window has had, by its first use.
+  windows: List<Window>,
+  first_uses: List<u32>,  // This has the first use of each window.
 }
+
+// How many places each window has had, by its first use.
+pub type Places { counts: List<u16> }
+
+// The windows that have room for more places. The others would be most of the hits.
+pub type Wanted { filter: Filter, places: Places, count: Size }
 
 const no_use = u32.max_value()
 const row_size = 32
@@ -53,9 +57,22 @@ pub fn Seeds.new(width: Width, samples: [Packed]) -> Seeds {
 
   var earlier = uses.items.map(use => firsts[use.sample][use.at])
   earlier.grow_by(row_size, no_use)
-  places = List.filled(uses.items.size, u16(0))
-  Seeds { width, uses, filter: Filter(width, windows), earlier, windows, first_uses, places }
+  Seeds { width, uses, earlier, windows, first_uses }
 }
+
+pub fn Seeds.no_places(self) -> Places { Places { counts: List.filled(@uses.items.size, 0) } }
+
+pub fn Seeds.wanted(self, take places: Places) -> Wanted {
+  var windows = List<Window>()
+  windows.reserve(@windows.size)
+  for i, window in @windows {
+    if places.counts[@first_uses[i]] < max_places_in_sources { windows.push(window) }
+  }
+
+  Wanted { filter: Filter(@width, windows), places, count: windows.size }
+}
+
+pub fn Wanted.is_empty(self) -> Bool { @count == 0 }
 
 // Returns the first few uses of each of a sample's windows, with its key.
 fn uses_in(sample: Packed, index: u32, width: Width) -> List<(u64, Use)> {
@@ -109,12 +126,10 @@ pub inline fn Seeds.prefetch(self, hit: Hit) {
   @uses.items.prefetch(hit.first_use)
 }
 
-pub fn Seeds.is_exhausted(self) -> Bool { @windows.is_empty() }
-
 // Returns each source's hits, in order. They include any that `admit` would keep, even if it's
 // given some earlier sources' hits first.
-pub simd fn Seeds.find(self, sources: [Packed]) -> List<List<Hit>> {
-  var places = copy @places, sweep = Sweep(), keys = List<u64>(), found = List<Hit>()
+pub simd fn Seeds.find(self, wanted: Wanted, sources: [Packed]) -> List<List<Hit>> {
+  var places = copy wanted.places.counts, sweep = Sweep(), keys = List<u64>(), found = List<Hit>()
   List.filled_by(sources.size, index => {
     source = sources[index]
     if sources.get(index + 1) is some(next) {
@@ -122,7 +137,7 @@ pub simd fn Seeds.find(self, sources: [Packed]) -> List<List<Hit>> {
     }
 
     found.clear()
-    @filter.each_batch(source.bytes(), edit sweep, batch => {
+    wanted.filter.each_batch(source.bytes(), edit sweep, batch => {
       keys.clear()
       for hit in batch {
         key = window_key(source, hit.start, @width, hit.hash)
@@ -162,20 +177,7 @@ inline fn keep_first_places(edit hits: [Hit], edit places: [u16]) -> Size {
 }
 
 // Keeps the hits that are among their windows' first places. Call it for each source in turn.
-pub fn Seeds.admit(edit self, edit hits: List<Hit>) {
-  count = keep_first_places(edit hits, edit @places)
+pub fn Places.admit(edit self, edit hits: List<Hit>) {
+  count = keep_first_places(edit hits, edit @counts)
   hits.truncate(count)
-}
-
-// Stops looking for the windows that have all their places, which are most of the hits.
-pub fn Seeds.drop_full_windows(edit self) {
-  var count: Size = 0
-  for i in 0..@windows.size {
-    (@windows[count], @first_uses[count]) = (@windows[i], @first_uses[i])
-    count += Int(@places[@first_uses[count]] < max_places_in_sources)
-  }
-
-  @windows.truncate(count)
-  @first_uses.truncate(count)
-  @filter = Filter(@width, @windows)
 }

@@ -6,6 +6,9 @@ pub data Slot { hash: u64 = 0, start: u32 = 0, end: u32 = 0 }
 
 pub type Slots<T> { pub readonly all: List<Slot>, pub readonly items: List<T>, shift: Shift }
 
+// What the pair this far ahead will need is fetched early.
+const lookahead = 16
+
 // The items of each hash stay in their order.
 pub fn Slots.new<T: Plain>(pairs: [(u64, T)]) -> Slots<T> {
   index_bits = u64(pairs.size + pairs.size / 4 + 1).bit_width()
@@ -15,9 +18,10 @@ pub fn Slots.new<T: Plain>(pairs: [(u64, T)]) -> Slots<T> {
     shift: 64 - index_bits,
   }
 
-  positions = pairs.map(((hash, _)) => {
-    at = slots.position(hash)
-    slots.all[at] = Slot { hash, end: slots.all[at].end + 1 }
+  positions = List.filled_by(pairs.size, i => {
+    if pairs.get(i + lookahead) is some((later, _)) { slots.prefetch(later) }
+    at = slots.position(pairs[i].0)
+    slots.all[at] = Slot { hash: pairs[i].0, end: slots.all[at].end + 1 }
     at
   })
 
@@ -29,6 +33,11 @@ pub fn Slots.new<T: Plain>(pairs: [(u64, T)]) -> Slots<T> {
   }
 
   for i, at in reverse positions {
+    if i >= 2 * lookahead {
+      slots.all.prefetch(positions[i - 2 * lookahead])
+      slots.items.prefetch(Int(slots.all[positions[i - lookahead]].start) - 1)
+    }
+
     slots.all[at].start -= 1
     slots.items[slots.all[at].start] = pairs[i].1
   }

@@ -1,5 +1,6 @@
 // Reads the source files on all cores, and has src/tracing.stet trace the samples in them.
 import cli
+import cores
 import io
 import ./matches { Log, Matches }
 import ./packed { Packed }
@@ -36,7 +37,7 @@ pub fn trace(tracer: Tracer, files: [cli.File], sample_ids: Set<FileId>) -> Trac
 
   found = Matches { logs: take scans.leftovers }
   var verdicts = tracer.first_verdicts(found)
-  leads = tracer.leads(verdicts, encoded)
+  leads = tracer.leads(verdicts, encoded, cores.count())
   followed = share_out(
     leads.size,
     () => (tracer.splitter(), List<u8>()),

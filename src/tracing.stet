@@ -4,9 +4,10 @@
 import parallel
 import ./dictionary { Dictionary, Language }
 import ./document { Document, Place }
-import ./drift { Lead }
+import ./drift
 import ./encoder { Encoder }
 import ./filter { Sweep }
+import ./leads { Lead, best_leads }
 import ./matches { Log, Matches, Names }
 import ./packed { Packed }
 import ./renaming
@@ -108,10 +109,10 @@ pub fn Tracer.first_verdicts(self, found: Matches) -> List<Verdict> {
 pub data Leads { source: Size, by_sample: List<(Size, Lead)> }
 
 // Returns the leads of the samples that aren't found so far, in the order of the sources.
-pub fn Tracer.leads(self, verdicts: [Verdict], sources: [Packed]) -> List<Leads> {
+pub fn Tracer.leads(self, verdicts: [Verdict], sources: [Packed], core_count: Size) -> List<Leads> {
   unmatched = List.filled_by(verdicts.size, i => i).filter(i => verdicts[i] is :not_found)
   var found = List<(Size, Lead)>()
-  for i, lead in drift.best_leads(unmatched.map(index => @codes[index]), sources) {
+  for i, lead in best_leads(unmatched.map(index => @codes[index]), sources, core_count) {
     found.push((unmatched[i], lead else continue))
   }
 

@@ -15,7 +15,7 @@ fn verdicts(samples: [Text], sources: [Text]) -> List<Finding> {
   encoded = List.filled_by(sources.size, i => scanners[i % 2].scan(i, sources[i], tracer))
   found = Matches { logs: scanners.map(scanner => scanner.log) }
   var all = tracer.first_verdicts(found)
-  for leads in tracer.leads(all, encoded) {
+  for leads in tracer.leads(all, encoded, 2) {
     drifts = tracer.follow(leads, sources[leads.source], encoded[leads.source], edit tokens)
     for (sample, drifted) in drifts else panic("the source is the same") {
       all[sample] = :out_of_date(drifted)
@@ -159,7 +159,7 @@ test "a lead isn't followed into a text that isn't the one that was scanned" {
     Tracer([Sample { file: "file", first_line: 1, text: "1 2 3 4 5".bytes }], tiny_language())
   var scanner = Scanner(tracer), tokens = tracer.splitter()
   encoded = scanner.scan(0, "1 2 3 4 6", tracer)
-  leads = tracer.leads([:not_found], [encoded])[0]
+  leads = tracer.leads([:not_found], [encoded], 2)[0]
   expect tracer.follow(leads, "1 2 3 4 6", encoded, edit tokens)?.size == 1
   expect tracer.follow(leads, "1 2", encoded, edit tokens) is none
 }

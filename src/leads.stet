@@ -7,8 +7,8 @@ import parallel
 import ./chain { best_chain }
 import ./packed { Packed }
 import ./rolling { Width }
-import ./runs { Run, Sample, max_shift }
-import ./seeds { Hit, Places, Seeds, Wanted }
+import ./runs { Run, max_shift }
+import ./seeds { Hit, Places, Sample, Seeds, Wanted }
 
 // After any one edit, a sample of more than twice the width still has a whole window. A narrower
 // one hits far more often, so it's only for the samples that need it.
@@ -49,12 +49,8 @@ fn width_for(sample: Packed) -> Width {
 data Search { seeds: Seeds, samples: List<Sample>, sources: [Packed], parts: List<(Size, Size)> }
 
 fn Search.new(width: Width, encoded: [Packed], sources: [Packed]) -> Search {
-  Search {
-    seeds: Seeds(width, encoded),
-    samples: encoded.map(each => Sample(each)),
-    sources,
-    parts: parts_of(sources),
-  }
+  samples = encoded.map(each => Sample(each))
+  Search { seeds: Seeds(width, samples), samples, sources, parts: parts_of(sources) }
 }
 
 // Cuts the sources into ranges, which grow as the seeds get fewer.

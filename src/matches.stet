@@ -160,15 +160,21 @@ pub fn Matches.count(self, sample: Size) -> Size { @logs.sum(log => log.samples[
 
 // Those with the fewest renames come first, as the likeliest, and then they're in order.
 pub fn Matches.of(self, sample: Size) -> List<Match> {
+  count = @count(sample)
   var found = List<Match>(), sources_end = 0
-  found.reserve(@count(sample))
-  for index, log in @logs {
-    var record = log.samples[sample].latest
-    while record != 0 {
+  found.reserve(count)
+
+  // The logs are followed side by side, since each step waits for memory.
+  var records = @logs.map(log => log.samples[sample].latest)
+  while found.size < count {
+    for index, edit record in records {
+      if record == 0 { continue }
+      bytes = @logs[index].records.bytes
       var at = record
-      record -= next(log.records.bytes, edit at)
-      source = next(log.records.bytes, edit at)
-      renamed = next(log.records.bytes, edit at)
+      record -= next(bytes, edit at)
+      bytes.prefetch(record)
+      source = next(bytes, edit at)
+      renamed = next(bytes, edit at)
       found.push(Match { source, renamed, log: index, place_at: at })
       sources_end = max(sources_end, source + 1)
     }

@@ -9,7 +9,7 @@ import hint
 import masks
 import ./codes
 import ./packed { Packed, margin }
-import ./seeds { Hit, Seeds, Use }
+import ./seeds { Hit, Sample, Seeds, Use }
 
 // `size` tokens from `in_sample` on are like those from `in_source` on. The score counts the ones
 // whose codes agree too.
@@ -20,12 +20,6 @@ pub inline fn Run.diagonal(self) -> Int { @in_source - @in_sample }
 
 // The most tokens that one edit is taken to have added or removed.
 pub fn max_shift(sample_size: Size) -> Size { max(sample_size, 256) }
-
-pub data Sample { codes: Packed, outline: List<u8> }
-
-pub fn Sample.new(take encoded: Packed) -> Sample {
-  Sample { outline: encoded.sample_outline(), codes: encoded }
-}
 
 // A sample's latest seeds. Time counts tokens, and jumps past any deadline between sources.
 data Cluster {
@@ -130,7 +124,7 @@ const lookahead = 12
 
 simd fn Gatherer.add(edit self, source_index: Size, hits: [Hit], seeds: Seeds) {
   (source, start_time) = (@sources[source_index], @start_times[source_index])
-  (uses, width) = (seeds.uses.items[..], seeds.width)
+  (uses, width) = (seeds.uses[..], seeds.width)
   var previous = Hit { token: source.size, first_use: 0, end_use: 0 }
   for i, hit in hits {
     if hits.get(i + lookahead) is some(later) {

@@ -4,7 +4,7 @@ import ./helpers { encoded_of }
 fn runs_of(sample: Str, texts: [Text], least_score: Int = 0) -> List<(Size, Run)> {
   encoded = encoded_of(sample).packed
   sources = texts.map(text => encoded_of(text).packed)
-  windows = Seeds(4, [encoded])
+  windows = Seeds(4, [Sample(encoded)])
   var places = windows.no_places(), found = List<(Size, Run)>()
   var hits = windows.find(windows.wanted(places), sources)
   for edit in_source in hits { places.admit(edit in_source) }

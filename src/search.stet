@@ -30,7 +30,7 @@ data Anchor {
   after_mask: u64,
 }
 
-type Anchors { filter: Filter, by_hash: Slots<Anchor> }
+type Anchors { filter: Filter, by_hash: Slots, all: List<Anchor> }
 
 pub type Searcher { patterns: List<Pattern>, anchors: List<Anchors> }
 
@@ -54,7 +54,7 @@ fn anchor_width(sample: Packed) -> Width? { widths.first_where(width => width <=
 
 // Returns none if no sample's anchor has this width.
 fn Anchors.new(width: Width, samples: [Packed], offsets: [Size]) -> Anchors? {
-  var windows = List<Window>(), pairs = List<(u64, Anchor)>()
+  var windows = List<Window>(), all = List<Anchor>()
   for index, sample in samples {
     if anchor_width(sample) != width { continue }
     offset = offsets[index]
@@ -63,13 +63,12 @@ fn Anchors.new(width: Width, samples: [Packed], offsets: [Size]) -> Anchors? {
     before_mask = ~first_bytes(8 - min(offset, 8))
     after_mask = first_bytes(min(sample.size - offset - width, 8))
     windows.push(window)
-    pairs.push(
-      (window.hash, Anchor { sample: index, offset, before, before_mask, after, after_mask })
-    )
+    all.push(Anchor { sample: index, offset, before, before_mask, after, after_mask })
   }
 
   if windows.is_empty() { return none }
-  Anchors { filter: Filter(width, windows), by_hash: Slots<Anchor>.new(pairs) }
+  (by_hash, order) = slots.group(windows, window => window.hash)
+  Anchors { filter: Filter(width, windows), by_hash, all: order.map(i => all[i]) }
 }
 
 fn first_bytes(count: Int) -> u64 {
@@ -150,7 +149,8 @@ pub simd fn Searcher.matches(
       for hit in batch { anchors.by_hash.prefetch(hit.hash) }
       for hit in batch {
         (before, after) = bytes.outlines_around(hit.start, anchors.filter.width)
-        for anchor in anchors.by_hash.items_at(anchors.by_hash.position(hit.hash)) {
+        slot = anchors.by_hash.get(hit.hash)
+        for anchor in anchors.all[Int(slot.start)..Int(slot.end)] {
           unlike = ((anchor.before ^ before) & anchor.before_mask)
             | ((anchor.after ^ after) & anchor.after_mask)
           if unlike != 0 or hit.start < anchor.offset { continue }

@@ -11,6 +11,12 @@ import ./slots { Slots }
 pub const max_places_in_sources = 256
 const max_places_in_sample = 4
 
+pub data Sample { codes: Packed, outline: List<u8> }
+
+pub fn Sample.new(take encoded: Packed) -> Sample {
+  Sample { outline: encoded.sample_outline(), codes: encoded }
+}
+
 // A window's place in a sample, with the outlines of the eight tokens on either side of it.
 pub data Use { before: u64, after: u64, sample: u32, at: u32 }
 
@@ -19,7 +25,8 @@ pub data Hit { token: Size, first_use: u32, end_use: u32 }
 
 pub type Seeds {
   pub readonly width: Width,
-  pub readonly uses: Slots<Use>,
+  pub readonly uses: List<Use>,  // Those of each window are together.
+  by_key: Slots,
 
   // For each use, the first use of the window that's one token earlier in its sample, or `no_use`
   // if that isn't a use. A row of padding follows.
@@ -38,29 +45,36 @@ pub type Wanted { filter: Filter, places: Places, count: Size }
 const no_use = u32.max_value()
 const row_size = 32
 
-pub fn Seeds.new(width: Width, samples: [Packed]) -> Seeds {
-  by_sample = parallel.filled_by(samples.size, index => uses_in(samples[index], u32(index), width))
-  uses = Slots<Use>.new(by_sample.flatten())
-  first_uses = uses.all.filter_map(slot => if slot.end == 0 { none } else { slot.start })
-  windows = parallel.map(first_uses, first => {
-    use = uses.items[first]
-    Window.of(samples[use.sample].bytes()[use.at..][..width])
+pub fn Seeds.new(width: Width, samples: [Sample]) -> Seeds {
+  spots = parallel.filled_by(samples.size, i => spots_in(samples[i].codes, u32(i), width)).flatten()
+  (by_key, order) = slots.group(spots, spot => spot.key)
+  uses = parallel.map(order, i => {
+    (spot, outline) = (spots[i], samples[spots[i].sample].outline)
+    before = outline.load_le64(packed.margin + spot.at - 8)
+    after = outline.load_le64(packed.margin + spot.at + width)
+    Use { before, after, sample: spot.sample, at: spot.at }
   })
 
-  // Each window of each sample has the first use of its slot, if it's a use itself.
-  var firsts = samples.map(sample => List.filled(sample.size + 1, no_use))
-  for slot in uses.all {
-    for use in uses.items[Int(slot.start)..Int(slot.end)] {
-      firsts[use.sample][use.at + 1] = slot.start
-    }
+  var first_uses = List<u32>(), first_by_spot = List.filled(spots.size, no_use)
+  for slot in by_key.all {
+    if slot.end != 0 { first_uses.push(slot.start) }
+    for i in order[Int(slot.start)..Int(slot.end)] { first_by_spot[i] = slot.start }
   }
 
-  var earlier = uses.items.map(use => firsts[use.sample][use.at])
-  earlier.grow_by(row_size, no_use)
-  Seeds { width, uses, earlier, windows, first_uses }
+  earlier = parallel.filled_by(uses.size + row_size, n => {
+    i = Int(order.get(n) else return no_use)
+    is_next = spots[i].at > 0 and spots[i - 1].at + 1 == spots[i].at
+    if is_next { first_by_spot[i - 1] } else { no_use }
+  })
+
+  windows = parallel.map(first_uses, first => {
+    Window.of(samples[uses[first].sample].codes.bytes()[uses[first].at..][..width])
+  })
+
+  Seeds { width, uses, by_key, earlier, windows, first_uses }
 }
 
-pub fn Seeds.no_places(self) -> Places { Places { counts: List.filled(@uses.items.size, 0) } }
+pub fn Seeds.no_places(self) -> Places { Places { counts: List.filled(@uses.size, 0) } }
 
 pub fn Seeds.wanted(self, take places: Places) -> Wanted {
   var windows = List<Window>()
@@ -74,22 +88,20 @@ pub fn Seeds.wanted(self, take places: Places) -> Wanted {
 
 pub fn Wanted.is_empty(self) -> Bool { @count == 0 }
 
-// Returns the first few uses of each of a sample's windows, with its key.
-fn uses_in(sample: Packed, index: u32, width: Width) -> List<(u64, Use)> {
-  outline = sample.sample_outline()
-  var uses = List<(u64, Use)>(), counts = Map<u64, Int>()
+data Spot { key: u64, sample: u32, at: u32 }
+
+// Returns the first few places of each of a sample's windows.
+fn spots_in(sample: Packed, index: u32, width: Width) -> List<Spot> {
+  var spots = List<Spot>(), counts = Map<u64, Int>()
+  spots.reserve_exact(sample.size)
   rolling.each_window(sample.bytes(), width, (at, hash) => {
     key = window_key(sample, at, width, hash)
     edit count = counts.get_or_insert(key, 0)
     count += 1
-    if count > max_places_in_sample { return }
-
-    before = outline.load_le64(packed.margin + at - 8)
-    after = outline.load_le64(packed.margin + at + width)
-    uses.push((key, Use { before, after, sample: index, at: u32(at) }))
+    if count <= max_places_in_sample { spots.push(Spot { key, sample: index, at: u32(at) }) }
   })
 
-  uses
+  spots
 }
 
 // Returns a hash that also tells apart the rare literals that share a packed byte.
@@ -123,7 +135,7 @@ pub inline fn Seeds.each_new_use(self, hit: Hit, previous: Hit, visit: fn(Size))
 pub inline fn Seeds.prefetch(self, hit: Hit) {
   @earlier.prefetch(hit.first_use)
   @earlier.prefetch(Int(hit.first_use) + row_size - 1)
-  @uses.items.prefetch(hit.first_use)
+  @uses.prefetch(hit.first_use)
 }
 
 // Returns each source's hits, in order. They include any that `admit` would keep, even if it's
@@ -141,7 +153,7 @@ pub simd fn Seeds.find(self, wanted: Wanted, sources: [Packed]) -> List<List<Hit
       keys.clear()
       for hit in batch {
         key = window_key(source, hit.start, @width, hit.hash)
-        @uses.prefetch(key)
+        @by_key.prefetch(key)
         keys.push(key)
       }
 
@@ -149,7 +161,7 @@ pub simd fn Seeds.find(self, wanted: Wanted, sources: [Packed]) -> List<List<Hit
       first = count
       found.grow_by(batch.size, Hit { token: 0, first_use: 0, end_use: 0 })
       for i, key in keys {
-        slot = @uses.all[@uses.position(key)]
+        slot = @by_key.get(key)
         places.prefetch(Int(slot.start))
         found[count] = Hit { token: batch[i].start, first_use: slot.start, end_use: slot.end }
         count += Int(slot.end != 0)

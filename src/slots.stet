@@ -1,67 +1,57 @@
-// Lists of items by a hash, for tables that are built once and then read millions of times.
+// Groups items by a hash, for tables that are built once and then read millions of times.
 import ./fingerprint { Shift }
 
 // The items that have one hash are those from `start` to `end`. A slot that's free has none.
 pub data Slot { hash: u64 = 0, start: u32 = 0, end: u32 = 0 }
 
-pub type Slots<T> { pub readonly all: List<Slot>, pub readonly items: List<T>, shift: Shift }
+pub type Slots { pub readonly all: List<Slot>, shift: Shift }
 
-// What the pair this far ahead will need is fetched early.
+// What the item this far ahead will need is fetched early.
 const lookahead = 16
 
-// The items of each hash stay in their order.
-pub fn Slots.new<T: Plain>(pairs: [(u64, T)]) -> Slots<T> {
-  index_bits = u64(pairs.size + pairs.size / 4 + 1).bit_width()
-  var slots = Slots<T> {
-    all: List.filled(1 << index_bits, Slot {}),
-    items: pairs.map(pair => pair.1),
-    shift: 64 - index_bits,
-  }
-
-  positions = List.filled_by(pairs.size, i => {
-    if pairs.get(i + lookahead) is some((later, _)) { slots.prefetch(later) }
-    at = slots.position(pairs[i].0)
-    slots.all[at] = Slot { hash: pairs[i].0, end: slots.all[at].end + 1 }
+// Returns the slots, and the order to put the items in. Those of each hash keep the order they had.
+pub inline fn group<T>(items: [T], hash_of: fn(T) -> u64) -> (Slots, List<u32>) {
+  index_bits = u64(items.size + items.size / 4 + 1).bit_width()
+  var slots = Slots { all: List.filled(1 << index_bits, Slot {}), shift: 64 - index_bits }
+  positions = List.filled_by(items.size, i => {
+    if items.get(i + lookahead) is some(later) { slots.prefetch(hash_of(later)) }
+    at = slots.position(hash_of(items[i]))
+    slots.all[at] = Slot { hash: hash_of(items[i]), end: slots.all[at].end + 1 }
     at
   })
 
-  var total: u32 = 0
+  var total: u32 = 0, order = List.filled(items.size, u32(0))
   for edit slot in slots.all {
-    if slot.end == 0 { continue }
     total += slot.end
-    (slot.start, slot.end) = (total, total)
+    end = total * u32(slot.end != 0)
+    (slot.start, slot.end) = (end, end)
   }
 
   for i, at in reverse positions {
-    if i >= 2 * lookahead {
-      slots.all.prefetch(positions[i - 2 * lookahead])
-      slots.items.prefetch(Int(slots.all[positions[i - lookahead]].start) - 1)
-    }
-
+    if i >= lookahead { slots.all.prefetch(positions[i - lookahead]) }
     slots.all[at].start -= 1
-    slots.items[slots.all[at].start] = pairs[i].1
+    order[slots.all[at].start] = u32(i)
   }
 
-  slots
+  (slots, order)
 }
 
 // Returns the position of the slot that has this hash, or else of a free one.
-pub inline fn Slots.position<T>(self, hash: u64) -> Size {
+inline fn Slots.position(self, hash: u64) -> Size {
   var at = Int(hash >> @shift)
   while min(@all[at].hash ^ hash, u64(@all[at].end)) != 0 { at = (at + 1) & (@all.size - 1) }
   at
 }
 
-pub inline fn Slots.prefetch<T>(self, hash: u64) { @all.prefetch(Int(hash >> @shift)) }
+pub inline fn Slots.get(self, hash: u64) -> Slot { @all[@position(hash)] }
 
-pub inline fn Slots.items_at<T>(self, position: Size) -> [T] {
-  @items[Int(@all[position].start)..Int(@all[position].end)]
-}
+pub inline fn Slots.prefetch(self, hash: u64) { @all.prefetch(Int(hash >> @shift)) }
 
-test "each hash has its own items, in order" (pairs: List<(u8, Int)>) {
-  slots = Slots<Int>.new(pairs.map(((key, item)) => (u64(key % 16) << 58, item)))
+test "each hash has its own items, in order" (items: List<u8>) {
+  (slots, order) = group(items, item => u64(item % 16) << 58)
   for key in 0..17 {
-    expect slots.items_at(slots.position(u64(key) << 58))
-      == pairs.filter(pair => pair.0 % 16 == key).map(pair => pair.1)
+    slot = slots.get(u64(key) << 58)
+    expect order[Int(slot.start)..Int(slot.end)].map(i => items[i])
+      == items.filter(item => item % 16 == key)
   }
 }

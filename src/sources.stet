@@ -2,8 +2,9 @@
 import cli
 import cores
 import io
-import ./matches { Log, Matches }
+import ./matches { Matches }
 import ./packed { Packed }
+import ./search { Searcher }
 import ./tracing { Scanner, Tracer, Verdict }
 import ./workers { share_out }
 
@@ -19,23 +20,7 @@ type Recall = reread(io.Stat) | kept(List<u8>)
 
 // Any file that can't be read fails this, since it might have held a sample's match.
 pub fn trace(tracer: Tracer, files: [cli.File], sample_ids: Set<FileId>) -> Traced {
-  scans = share_out(
-    files.size,
-    () => Scan { scanner: Scanner(tracer) },
-    (edit scan, index) => {
-      (size, recall) = read_source(files[index], sample_ids, edit scan.buffer)
-      (scan.scanner.scan(index, scan.buffer[..size], tracer), recall)
-    },
-    scan => scan.scanner.into_log(),
-  )
-
-  var encoded = List<Packed>(), recalls = List<Recall>()
-  for (its_codes, recall) in take scans.results {
-    encoded.push(its_codes)
-    recalls.push(recall)
-  }
-
-  found = Matches { logs: take scans.leftovers }
+  (found, encoded, recalls) = scan_all(tracer, files, sample_ids)
   var verdicts = tracer.first_verdicts(found)
   leads = tracer.leads(verdicts, encoded, cores.count())
   followed = share_out(
@@ -63,6 +48,34 @@ pub fn trace(tracer: Tracer, files: [cli.File], sample_ids: Set<FileId>) -> Trac
   }
 
   Traced { verdicts, matches: found }
+}
+
+// Returns the matches, and each source's codes and how to read it again.
+fn scan_all(
+  tracer: Tracer,
+  files: [cli.File],
+  sample_ids: Set<FileId>,
+) -> (Matches, List<Packed>, List<Recall>) {
+  searcher = Searcher(tracer.codes)
+  scans = share_out(
+    files.size,
+    () => Scan { scanner: Scanner(tracer) },
+    (edit scan, index) => {
+      (size, recall) = read_source(files[index], sample_ids, edit scan.buffer)
+      (scan.scanner.scan(index, scan.buffer[..size], tracer, searcher), recall)
+    },
+    scan => scan.scanner.into_log(),
+  )
+
+  var encoded = List<Packed>(), recalls = List<Recall>()
+  encoded.reserve_exact(files.size)
+  recalls.reserve_exact(files.size)
+  for (its_codes, recall) in take scans.results {
+    encoded.push(its_codes)
+    recalls.push(recall)
+  }
+
+  (Matches { logs: take scans.leftovers }, encoded, recalls)
 }
 
 // A sample that's also a source would match itself, and so would never be out of date.

@@ -50,7 +50,6 @@ pub type Tracer {
   pub readonly codes: List<Packed>,
   pub readonly names: List<Names>,
   dictionary: Dictionary,
-  searcher: Searcher,
 }
 
 pub fn Tracer.new(take samples: List<Sample>, take language: Language) -> Tracer {
@@ -71,8 +70,7 @@ pub fn Tracer.new(take samples: List<Sample>, take language: Language) -> Tracer
     }
   }
 
-  searcher = Searcher(encoded)
-  Tracer { samples, codes: encoded, names, dictionary, searcher }
+  Tracer { samples, codes: encoded, names, dictionary }
 }
 
 // Scans sources on one core.
@@ -83,11 +81,17 @@ pub fn Scanner.new(tracer: Tracer) -> Scanner {
 }
 
 // Logs the full matches in a source, and returns its codes.
-pub fn Scanner.scan(edit self, source: Size, text: [u8], tracer: Tracer) -> Packed {
+pub fn Scanner.scan(
+  edit self,
+  source: Size,
+  text: [u8],
+  tracer: Tracer,
+  searcher: Searcher,
+) -> Packed {
   @encoder.encode(text, tracer.dictionary)
   encoded = Packed(@encoder.codes())
   var document = Document(text, @encoder.tokens.starts())
-  all = tracer.searcher.matches(@encoder.codes(), encoded, edit @sweep)
+  all = searcher.matches(@encoder.codes(), encoded, edit @sweep)
   for found in all.first_items(64) { @log.prefetch(found.sample, tracer.names[found.sample]) }
   for found in all {
     @log.add(found.sample, tracer.names[found.sample], source, edit document, found.start)

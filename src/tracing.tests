@@ -11,8 +11,9 @@ fn verdicts(samples: [Text], sources: [Text]) -> List<Finding> {
     samples.map(text => Sample { file: "file", first_line: 1, text: text.bytes }),
     tiny_language(),
   )
+  searcher = Searcher(tracer.codes)
   var scanners = List.filled_by(2, _ => Scanner(tracer)), tokens = tracer.splitter()
-  encoded = List.filled_by(sources.size, i => scanners[i % 2].scan(i, sources[i], tracer))
+  encoded = List.filled_by(sources.size, i => scanners[i % 2].scan(i, sources[i], tracer, searcher))
   found = Matches { logs: scanners.map(scanner => scanner.log) }
   var all = tracer.first_verdicts(found)
   for leads in tracer.leads(all, encoded, 2) {
@@ -158,7 +159,7 @@ test "a lead isn't followed into a text that isn't the one that was scanned" {
   tracer =
     Tracer([Sample { file: "file", first_line: 1, text: "1 2 3 4 5".bytes }], tiny_language())
   var scanner = Scanner(tracer), tokens = tracer.splitter()
-  encoded = scanner.scan(0, "1 2 3 4 6", tracer)
+  encoded = scanner.scan(0, "1 2 3 4 6", tracer, Searcher(tracer.codes))
   leads = tracer.leads([:not_found], [encoded], 2)[0]
   expect tracer.follow(leads, "1 2 3 4 6", encoded, edit tokens)?.size == 1
   expect tracer.follow(leads, "1 2", encoded, edit tokens) is none

@@ -1,6 +1,7 @@
 // The text of a sample or a source, for the few of its tokens that get reported.
 import masks
 import ./lexer { Lexicon }
+import ./splitter { Splitter }
 
 // Lines and columns count from 1, and a column is a character.
 pub data Place { line: Size, column: Size }
@@ -10,19 +11,17 @@ const checkpoint_gap = 2 * block_size
 
 pub type Document {
   pub readonly text: [u8],
-  pub readonly starts: [Size],  // This has the offset of each token.
-  checkpoints: List<Place>,     // These are the places of bytes 0, 128 and so on, as far as needed.
+  checkpoints: List<Place>,  // These are the places of bytes 0, 128 and so on, as far as needed.
 }
 
 // `first_line` is the line of the file on which `text` begins.
-pub fn Document.new(text: [u8], starts: [Size], first_line: Size = 1) -> Document {
+pub fn Document.new(text: [u8], first_line: Size = 1) -> Document {
   // A byte-order mark takes no column.
   column = if lexer.text_start(text) == 0 { 1 } else { 0 }
-  Document { text, starts, checkpoints: [Place { line: first_line, column }] }
+  Document { text, checkpoints: [Place { line: first_line, column }] }
 }
 
-pub simd fn Document.place(edit self, token: Size) -> Place {
-  offset = @starts[token]
+pub simd fn Document.place(edit self, offset: Size) -> Place {
   var place = @checkpoints[@checkpoints.size - 1]
   for end in @checkpoints.size * checkpoint_gap..=offset by checkpoint_gap {
     place = place.after_gap(@text[end - checkpoint_gap..end], checkpoint_gap)
@@ -64,22 +63,25 @@ inline fn first_bits(count: Int) -> u64 {
   ((u64(1) << (count / 2)) <<% (count - count / 2)) -% 1
 }
 
-// Returns the spellings of `count` tokens from `first` on, or fewer if the document ends.
-pub fn Document.spellings(self, first: Size, count: Size, lexicon: Lexicon) -> List<[u8]> {
+// Returns the spellings of `count` tokens from `first` on, or fewer if `tokens` holds no more.
+pub fn Document.spellings(
+  self,
+  tokens: Splitter,
+  first: Size,
+  count: Size,
+  lexicon: Lexicon,
+) -> List<[u8]> {
   from self
 
-  List.filled_by(max(min(count, @starts.size - first), 0), i => @spelling(first + i, lexicon))
+  starts = tokens.starts()[first - tokens.first..]
+  List.filled_by(min(count, starts.size), i => {
+    // With the next token out of sight, a quote that's never closed isn't followed again.
+    rest = @text[starts[i]..starts.get(i + 1) else @text.size]
+    rest[..lexicon.token_size(rest)]
+  })
 }
 
-fn Document.spelling(self, token: Size, lexicon: Lexicon) -> [u8] {
-  from self
-
-  // With the next token out of sight, a quote that's never closed isn't followed again.
-  rest = @text[@starts[token]..@starts.get(token + 1) else @text.size]
-  rest[..lexicon.token_size(rest)]
-}
-
-// Returns true if the token is the first on its line.
-pub inline fn Document.begins_line(self, token: Size) -> Bool {
-  token == 0 or @text[@starts[token - 1]..@starts[token]].has('\n')
+// Returns true if the token is the first on its line. `tokens` has to hold the one before it too.
+pub inline fn Document.begins_line(self, tokens: Splitter, token: Size) -> Bool {
+  token == 0 or @text[tokens.start(token - 1)..tokens.start(token)].has('\n')
 }

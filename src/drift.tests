@@ -1,15 +1,15 @@
-import ./helpers { encoded_of }
+import ./document { Document }
+import ./helpers { encoded_of, tokens_of }
 
 data Start { source: Size, token: Size }
 
 fn start_of(text: Str, texts: [Text]) -> Start? {
   (sample, sources) = (encoded_of(text).packed, texts.map(each => encoded_of(each)))
   lead = try leads.best_leads([sample], sources.map(source => source.packed), 1)[0]
-  found = sources[lead.source]
-  Start {
-    source: lead.source,
-    token: try origin(sample, lead, found.packed, Document(found.text, found.starts)),
-  }
+  (document, tokens) = (Document(texts[lead.source]), tokens_of(texts[lead.source]))
+  token =
+    try origin(sample, lead, sources[lead.source].packed, at => document.begins_line(tokens, at))
+  Start { source: lead.source, token }
 }
 
 // Returns tokens that are like no others.

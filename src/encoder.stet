@@ -13,14 +13,14 @@ data Bucket { print: Fingerprint = Fingerprint {}, time: Int = 0 }
 // A keyword's bucket has this time plus its code, and so is never taken over.
 const keyword_time = 1 << 62
 
-// Holds the tokens and codes of the last text that it encoded, and reuses its memory for the next.
+// Reuses its memory for one text after another.
 pub type Encoder {
-  pub readonly tokens: Splitter,
+  tokens: Splitter,
   all_codes: List<Code> = [],
   buckets: List<Bucket>,
   shift: Shift,
   batch: Batch = Batch(),
-  start_time: Size = 0,  // This is the time of the text's first token.
+  start_time: Size = 0,  // This is the time of the first token that `tokens` holds.
 }
 
 // It's only for use with this dictionary.
@@ -36,32 +36,57 @@ pub fn Encoder.new(dictionary: Dictionary) -> Encoder {
   Encoder { tokens: Splitter(dictionary.language.lexicon), buckets, shift: 64 - index_bits }
 }
 
-// A use that's further back than the dictionary's horizon counts as none.
-pub fn Encoder.codes(self) -> [Code] { @all_codes[..@tokens.count] }
+// Calls `visit` with one stretch of a text after another: its tokens, their codes, and how many of
+// them were in the stretch before. Those are a horizon's worth, so each match is whole in the
+// stretch where it ends. At least `step` more are new, except at the end. A use that's further back
+// than the horizon counts as none.
+pub inline fn Encoder.each_stretch(
+  edit self,
+  text: [u8],
+  dictionary: Dictionary,
+  step: Size,
+  visit: fn(Splitter, [Code], Size),
+) {
+  require step > 0
 
-pub fn Encoder.encode(edit self, text: [u8], dictionary: Dictionary) {
+  var overflow = Map<[u8], Int>()
   @start_time += @tokens.count + dictionary.horizon + 1
-  @tokens.split(text)
-  @all_codes.grow_to(@tokens.count, 0)
-  edit out = @all_codes[..@tokens.count]
-  encode_fixed(text, @tokens, dictionary, edit @batch, edit out)
-  encode_words(text, @tokens, dictionary, edit @buckets, @shift, @start_time, edit @batch, edit out)
+  @tokens.begin(text)
+  loop {
+    known = @tokens.count
+    @tokens.split_more(text, step)
+    @all_codes.grow_to(@tokens.count, 0)
+    edit out = @all_codes[..@tokens.count]
+    encode_fixed(text, @tokens, known, dictionary, edit @batch, edit out)
+    words = Words { tokens: @tokens, start_time: @start_time, dictionary, shift: @shift }
+    words.encode(text, known, edit @buckets, edit overflow, edit @batch, edit out)
+    visit(@tokens, out, known)
+    if not @tokens.has_more(text) { return }
+
+    dropped = max(@tokens.count - dictionary.horizon, 0)
+    @tokens.drop_first(dropped)
+    @all_codes.copy_items(dropped, 0, @tokens.count)
+    @start_time += dropped
+    overflow.retain((_, time) => time >= @start_time)
+  }
 }
 
-// This also writes junk for the words.
+// Encodes the symbols and literals after the `known` tokens, and writes junk for the words.
 simd fn encode_fixed(
   text: [u8],
   tokens: Splitter,
+  known: Size,
   dictionary: Dictionary,
   edit literals: Batch,
   edit out: [Code],
 ) {
   require out.size == tokens.count
 
-  for i, lead in tokens.leads() { out[i] = codes.of_fixed(u32(lead)) }
+  edit new = out[known..]
+  for i, lead in tokens.leads()[known..][..new.size] { new[i] = codes.of_fixed(u32(lead)) }
 
   var others = 0
-  for first in 0..out.size by batch.span {
+  for first in known..out.size by batch.span {
     literals.fill(text, tokens, first, dictionary.shift, lead => lead -% '0' < 10)
     dictionary.prefetch(literals.slots[..literals.count])
     for i in 0..literals.count {
@@ -82,35 +107,40 @@ simd fn encode_fixed(
   }
 }
 
-simd fn encode_words(
+// What it takes to encode a stretch's words, apart from the text and what that changes.
+data Words { tokens: read Splitter, start_time: Size, dictionary: read Dictionary, shift: Shift }
+
+// `overflow` has the times of the recent names that their buckets don't hold.
+simd fn Words.encode(
+  self,
   text: [u8],
-  tokens: Splitter,
-  dictionary: Dictionary,
+  known: Size,
   edit buckets: [Bucket],
-  shift: Shift,
-  start_time: Size,
+  edit overflow: Map<[u8], Int>,
   edit words: Batch,
   edit out: [Code],
 ) {
-  require out.size == tokens.count
+  from text
 
-  (starts, horizon) = (tokens.starts(), dictionary.horizon)
-  var overflow = Overflow { text, starts, start_time, dictionary, times: Map() }
-  for first in 0..out.size by batch.span {
-    words.fill(text, tokens, first, shift, lead => ((lead | 0x20) -% 'a' < 26) | (lead == '_'))
-    edit span = out[first..].first_items(batch.span)
+  for first in known..out.size by batch.span {
+    words.fill(text, @tokens, first, @shift, lead => ((lead | 0x20) -% 'a' < 26) | (lead == '_'))
     for slot in words.slots[..words.count] { buckets.prefetch(Int.wrap(slot)) }
 
+    edit span = out[first..].first_items(batch.span)
     var i: Size = 0
     loop {
-      i = encode_usual_words(words, i, edit buckets, start_time + first, horizon, edit span)
+      i = encode_usual_words(
+        words,
+        i,
+        edit buckets,
+        @start_time + first,
+        @dictionary.horizon,
+        edit span,
+      )
       if i >= words.count { break }
 
-      token = first + words.places[i]
-      spelling = splitter.word_at(text, starts[token])
-      print = Fingerprint.of(spelling)
-      edit bucket = buckets[Int(print.hash() >> shift)]
-      span[token - first] = overflow.code_of(spelling, print, start_time + token, edit bucket)
+      span[words.places[i]] =
+        @code_of(text, @start_time + first + words.places[i], edit buckets, edit overflow)
       i += 1
     }
   }
@@ -143,59 +173,38 @@ simd fn encode_usual_words(
   words.count
 }
 
-// Has the times of the recent names that their buckets don't hold.
-data Overflow {
-  text: [u8],
-  starts: [Size],
-  start_time: Size,
-  dictionary: read Dictionary,
-  times: Map<[u8], Int>,
+inline fn Words.spelling_at(self, text: [u8], time: Int) -> [u8] {
+  from text
+
+  splitter.word_at(text, @tokens.starts()[time - @start_time])
 }
 
 // Returns the code of any word, and notes that it was used.
-inline fn Overflow.code_of(
-  edit self,
-  spelling: [u8],
-  print: Fingerprint,
+inline fn Words.code_of(
+  self,
+  text: [u8],
   now: Int,
-  edit bucket: Bucket,
+  edit buckets: [Bucket],
+  edit overflow: Map<[u8], Int>,
 ) -> Code {
-  time = bucket.time
-  if time < now - @dictionary.horizon {
-    bucket = Bucket { print, time: now }
-    return 0
-  }
+  from text
 
-  is_same = time < now
-    and bucket.print == print
-    and @text[@starts[time - @start_time]..].starts_with(spelling)
-  if not is_same {
-    return @share(@starts[now - @start_time], spelling.size, print, now, edit bucket)
-  }
-
-  bucket.time = now
-  u32(now - time)
-}
-
-// This is for a word whose bucket has a keyword, or another recent name.
-fn Overflow.share(
-  edit self,
-  start: Size,
-  size: Size,
-  print: Fingerprint,
-  now: Int,
-  edit bucket: Bucket,
-) -> Code {
-  hint.no_inline()
-  spelling = @text[start..start + size]
-  time = @times.get(spelling) else 0
-  if bucket.time >= keyword_time {
+  (spelling, earliest) = (@spelling_at(text, now), now - @dictionary.horizon)
+  print = Fingerprint.of(spelling)
+  edit bucket = buckets[Int(print.hash() >> @shift)]
+  var time = bucket.time
+  if time >= keyword_time {
     if @dictionary.language.keywords.words.has(spelling) { return @dictionary.code_of(spelling) }
-    @times[spelling] = now
+    time = overflow.get(spelling) else 0
+    overflow[spelling] = now
   } else {
-    @times[splitter.word_at(@text, @starts[bucket.time - @start_time])] = bucket.time
+    if time >= earliest and (bucket.print != print or @spelling_at(text, time) != spelling) {
+      overflow[@spelling_at(text, time)] = time
+      time = overflow.get(spelling) else 0
+    }
+
     bucket = Bucket { print, time: now }
   }
 
-  if time < now - @dictionary.horizon { 0 } else { u32(now - time) }
+  if time < earliest { 0 } else { u32(now - time) }
 }

@@ -43,10 +43,16 @@ test "each token's code is as it's defined" (seed: u32) {
 
   var encoder = Encoder(dictionary), owners = Map<Code, List<u8>>(), fixed = Map<List<u8>, Code>()
   for text in [sample, any_text(variety, edit rng), any_text(variety, edit rng)] {
-    encoder.encode(text, dictionary)
+    var encoded = List<Code>()
+    encoder.each_stretch(text, dictionary, 1 + rng.below(400), (tokens, stretch, kept) => {
+      expect stretch[..kept] == encoded.last_items(dictionary.horizon)
+      expect tokens.first + kept == encoded.size
+      encoded.extend(stretch[kept..])
+    })
+
     spellings = spellings_of(text)
-    expect encoder.codes().size == spellings.size
-    for i, code in encoder.codes() {
+    expect encoded.size == spellings.size
+    for i, code in encoded {
       spelling = spellings[i]
       if keywords.is_name(spelling) {
         distance = i - (spellings[..i].find_last(spelling) else i)

@@ -5,6 +5,7 @@ import ./encoder { Encoder }
 import ./keywords { Keywords }
 import ./lexer { Lexicon, Syntax }
 import ./packed { Packed }
+import ./splitter { Splitter }
 
 pub table Word  | text: Str | is_name: Bool {
   a             | "a"       | true
@@ -25,17 +26,23 @@ pub fn tiny_language() -> Language {
 pub const tiny_dictionary =
   Dictionary(["if do {List.filled_by(400, n => "{n}").join(" ")}".bytes], tiny_language())
 
-pub data Encoded { text: List<u8>, starts: List<Size>, codes: List<Code>, packed: Packed }
+pub data Encoded { codes: List<Code>, packed: Packed }
 
 pub fn encoded_of(text: Str) -> Encoded {
-  var encoder = Encoder(tiny_dictionary)
-  encoder.encode(text, tiny_dictionary)
-  Encoded {
-    text: text.bytes,
-    starts: encoder.tokens.starts(),
-    codes: encoder.codes(),
-    packed: Packed(encoder.codes()),
-  }
+  var encoder = Encoder(tiny_dictionary), all = List<Code>()
+  encoder.each_stretch(
+    text,
+    tiny_dictionary,
+    1000,
+    (_, stretch, known) => all.extend(stretch[known..]),
+  )
+  Encoded { packed: Packed.of(all), codes: all }
+}
+
+pub fn tokens_of(text: Str) -> Splitter {
+  var tokens = Splitter(tiny_language().lexicon)
+  tokens.split(text)
+  tokens
 }
 
 // Each word is on a line of its own, so a line number tells a token's position.

@@ -78,19 +78,20 @@ pub inline fn Log.prefetch(self, sample: Size, names: Names) {
   names.all.prefetch(0)
 }
 
-// A sample's matches in one source have to be added in order, and to one log.
+// `starts` has the offsets of the match's tokens. A sample's matches in one source have to be added
+// in order, and to one log.
 pub simd fn Log.add(
   edit self,
   sample: Size,
   names: Names,
   source: Size,
   edit document: Document,
-  start: Size,
+  starts: [Size],
 ) {
   @cache.grow_to(1 << cache_bits, 0)
   @records.make_room(8 * (names.all.size + 6))
-  place = document.place(start)
-  (text, starts) = (document.text, document.starts[start..])
+  place = document.place(starts[0])
+  text = document.text
 
   // How many names are renamed isn't known yet, so that comes after their numbers.
   var at = @records.size, renamed: Size = 0, name_start: Size = 0

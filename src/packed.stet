@@ -26,7 +26,7 @@ pub type Packed {
   pub readonly padded: List<u8>,  // The margins have the byte of `codes.unknown`.
   wide_before: List<Size>,
   low_halves: List<u16>,
-  high_halves: List<u16>,  // This is empty if they're all 0.
+  high_halves: List<u16>,  // Those after its end are 0, as they nearly always all are.
 }
 
 inline fn byte_of(code: Code) -> u8 {
@@ -37,30 +37,55 @@ inline fn byte_of(code: Code) -> u8 {
 
 inline fn is_wide(byte: u8) -> Bool { byte +% 1 <= rare_bytes }
 
-pub simd fn Packed.new(encoded: [Code]) -> Packed {
-  size = encoded.size
-  var padded = List.filled(size + 2 * margin, byte_of(codes.unknown))
-  edit bytes = padded[margin..margin + size]
+// It has no margins until something is appended, even if that's nothing.
+pub fn Packed.new() -> Packed {
+  Packed { size: 0, padded: [], wide_before: [], low_halves: [], high_halves: [] }
+}
+
+pub fn Packed.of(encoded: [Code]) -> Packed {
+  var all = Packed()
+  all.append(encoded)
+  all
+}
+
+pub simd fn Packed.append(edit self, encoded: [Code]) {
+  start = @size
+  @size += encoded.size
+  grow(edit @padded, @size + 2 * margin, byte_of(codes.unknown))
+  edit bytes = @padded[margin + start..][..encoded.size]
   for i, code in encoded { bytes[i] = byte_of(code) }
 
-  var wide_before = List.filled(size.ceil_div(group_size), Size(0)), wide_count: Size = 0
-  for group, edit before in wide_before {
-    before = wide_count
-    wide_count += count_wide(bytes.chunk_up_to(group, group_size))
+  first_group = @wide_before.size
+  grow(edit @wide_before, @size.ceil_div(group_size), 0)
+  for group in max(first_group, 1)..@wide_before.size {
+    @wide_before[group] =
+      @wide_before[group - 1] + count_wide(@bytes().chunk(group - 1, group_size))
   }
 
-  var low_halves = List.filled(wide_count, u16(0)), all_bits: u32 = 0
-  each_wide(bytes, encoded, (n, value) => {
+  (first_wide, added) = (@low_halves.size, @padded[margin + start..][..encoded.size])
+  grow(edit @low_halves, first_wide + count_wide(added), 0)
+  var all_bits: u32 = 0
+  edit low_halves = @low_halves[first_wide..]
+  each_wide(added, encoded, (n, value) => {
     low_halves[n] = u16.wrap(value)
     all_bits |= value
   })
 
-  var high_halves = List<u16>()
   if all_bits > 0xffff {
-    each_wide(bytes, encoded, (_, value) => high_halves.push(u16(value >> 16)))
+    @high_halves.grow_to(first_wide, 0)
+    each_wide(added, encoded, (_, value) => @high_halves.push(u16(value >> 16)))
   }
+}
 
-  Packed { size, padded, wide_before, low_halves, high_halves }
+// Most texts are appended all at once, and so never have room to spare.
+inline fn grow<T: Plain>(edit items: List<T>, size: Size, filler: T) {
+  if items.is_empty() { items.reserve_exact(size) }
+  items.grow_to(size, filler)
+}
+
+pub fn Packed.shrink_to_fit(edit self) {
+  @padded.shrink_to_fit()
+  @low_halves.shrink_to_fit()
 }
 
 // Returns a bit for each wide byte of the first 64.

@@ -136,19 +136,21 @@ inline fn Pattern.step(self, matched_before: Size, code: Code) -> Size {
   matched + 1
 }
 
-// `bytes` is `source`, packed. Each sample's matches are in order, and may overlap.
+// `source` is the stretch that `bytes` ends with. Each sample's matches in it are in order, and may
+// overlap.
 pub simd fn Searcher.matches(
   self,
   source: [Code],
   bytes: Packed,
   edit sweep: Sweep,
 ) -> List<Match> {
+  first = bytes.size - source.size
   var found = List<Match>(), first_unsettled = Map<Size, Size>(), candidates = List<Match>()
   for anchors in @anchors {
-    anchors.filter.each_batch(bytes.bytes(), edit sweep, batch => {
+    anchors.filter.each_batch(bytes.bytes()[first..], edit sweep, batch => {
       for hit in batch { anchors.by_hash.prefetch(hit.hash) }
       for hit in batch {
-        (before, after) = bytes.outlines_around(hit.start, anchors.filter.width)
+        (before, after) = bytes.outlines_around(first + hit.start, anchors.filter.width)
         slot = anchors.by_hash.get(hit.hash)
         for anchor in anchors.all[Int(slot.start)..Int(slot.end)] {
           unlike = ((anchor.before ^ before) & anchor.before_mask)

@@ -103,7 +103,7 @@ fn read_source(source: cli.File, sample_ids: Set<FileId>, edit buffer: List<u8>)
 
   // The files in /proc say that they're empty.
   if stat.kind is :file and stat.size > 0 {
-    buffer.grow_to(stat.size, 0)
+    if buffer.size < stat.size { buffer = List.filled(stat.size + min(stat.size, 1 << 16), 0) }
     size = file.read_at(0, edit buffer[..stat.size])
     if size == stat.size and file.stat() == stat { return (size, :reread(stat)) }
   }

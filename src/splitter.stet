@@ -90,16 +90,26 @@ inline fn Shortcut.step(self, text: [u8], at: Size) -> (Size, Bool)? {
   }
 }
 
-// Holds the tokens of the last text that it split, and reuses its memory for the next.
+// Goes through a text, and holds a stretch of its tokens, so that a large one doesn't take a lot
+// more memory than it has bytes. That memory is reused for the next text.
 pub type Splitter {
   lexicon: Lexicon,
   spaces: ByteSet,
   ordinary: ByteSet,  // What begins with one of these is a space, a word, a number or a symbol.
   shortcuts: List<Shortcut>,
+
+  // It holds `count` tokens, after the `first` that it has dropped.
+  pub readonly first: Size = 0,
   pub readonly count: Size = 0,
   all_starts: List<Size> = [],  // These two have room for a whole block after `count`.
   all_leads: List<u8> = [],
-  pub readonly literal_ends: List<Size> = [],  // These are for the literals that aren't numbers.
+
+  // Where each literal that isn't a number ends, among the tokens that were split last.
+  pub readonly literal_ends: List<Size> = [],
+
+  at: Size = 0,
+  in_word: u64 = 0,  // This is 1 if the byte before `at` is part of a word or a number.
+  unclosed: Unclosed = Unclosed {},
 }
 
 pub fn Splitter.new(take lexicon: Lexicon) -> Splitter {
@@ -109,8 +119,11 @@ pub fn Splitter.new(take lexicon: Lexicon) -> Splitter {
   Splitter { lexicon, spaces, ordinary, shortcuts }
 }
 
-// The offset of each token.
+// The offset of each token that it holds.
 pub fn Splitter.starts(self) -> [Size] { @all_starts[..@count] }
+
+// The offset of a token, by its number in the whole text.
+pub inline fn Splitter.start(self, token: Size) -> Size { @starts()[token - @first] }
 
 // A byte for each token. It's a letter or `_` for a word, and a digit for a literal. Any other
 // token is that one byte.
@@ -121,12 +134,45 @@ pub inline fn Splitter.leads_from(self, first: Size) -> [u8] {
   @all_leads[first..first + block_size]
 }
 
-pub simd fn Splitter.split(edit self, text: [u8]) {
-  (spaces, ordinary) = (@spaces, @ordinary)
-  var at: Size = lexer.text_start(text), count: Size = 0, unclosed = Unclosed {}
-  var in_word: u64 = 0  // This is 1 if the byte before `at` is part of a word or a number.
+pub fn Splitter.begin(edit self, text: [u8]) {
+  (@first, @count, @at, @in_word, @unclosed) = (0, 0, lexer.text_start(text), 0, Unclosed {})
+}
+
+pub fn Splitter.has_more(self, text: [u8]) -> Bool { @at < text.size }
+
+// Holds all of a text's tokens.
+pub fn Splitter.split(edit self, text: [u8]) {
+  @begin(text)
+  @split_more(text, text.size)
+}
+
+// Goes on until it holds the tokens from `start` to `end`, as far as the text has them. It may drop
+// those before `start`.
+pub fn Splitter.advance(edit self, text: [u8], start: Size, end: Size) {
+  require start >= @first
+
+  while @first + @count < end and @has_more(text) {
+    @drop_first(min(start - @first, @count))
+    @split_more(text, 4096)
+  }
+}
+
+pub fn Splitter.drop_first(edit self, count: Size) {
+  require count <= @count
+
+  if count == 0 { return }
+  @first += count
+  @count -= count
+  @all_starts.copy_items(count, 0, @count)
+  @all_leads.copy_items(count, 0, @count)
+}
+
+// Adds at least this many tokens, unless the text ends first.
+pub simd fn Splitter.split_more(edit self, text: [u8], wanted: Size) {
+  (spaces, ordinary, enough) = (@spaces, @ordinary, @count + wanted)
+  var at = @at, count = @count, in_word = @in_word
   @literal_ends.clear()
-  while at < text.size {
+  while at < text.size and count < enough {
     if count + block_size >= @all_starts.size { @grow() }
     if at + block_size < text.size {
       // With one more byte, an empty mask's first bit is an index too.
@@ -161,7 +207,7 @@ pub simd fn Splitter.split(edit self, text: [u8]) {
     }
 
     (end, is_token) =
-      @shortcuts[text[at]].step(text, at) else @lexicon.step(text, at, edit unclosed)
+      @shortcuts[text[at]].step(text, at) else @lexicon.step(text, at, edit @unclosed)
     if is_token {
       @all_starts[count] = at
       @all_leads[count] = @lead_of(text[at..end], end)
@@ -173,7 +219,7 @@ pub simd fn Splitter.split(edit self, text: [u8]) {
 
   if count + block_size >= @all_starts.size { @grow() }
   @all_leads[count..count + block_size].fill(' ')
-  @count = count
+  (@at, @count, @in_word) = (at, count, in_word)
 }
 
 // Writes a token for each bit of `firsts`, and perhaps some junk after them.

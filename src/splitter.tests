@@ -73,6 +73,21 @@ test "the tokens are the plain lexer's" (seed: u32) {
   for syntax in syntaxes { expect_plain_tokens(text, syntax) }
 }
 
+test "a stretch at a time gives the same tokens" {
+  text = concat([real_code, "/* ' ", real_code]).repeat(4)
+  var whole = Splitter(Lexicon(syntaxes[1])), sliding = Splitter(Lexicon(syntaxes[1]))
+  whole.split(text)
+  sliding.begin(text)
+  for start in 0..whole.count by each(300, 4096, 5000) {
+    end = min(start + 500, whole.count)
+    sliding.advance(text, start, end)
+    expect sliding.starts()[start - sliding.first..end - sliding.first]
+      == whole.starts()[start..end]
+  }
+
+  expect sliding.first > 0
+}
+
 test "each byte, at each edge of a block" {
   before = each(0, 62, 63, 64)
   filler = each("a", "+")

@@ -57,8 +57,13 @@ pub fn Tracer.new(take samples: List<Sample>, take language: Language) -> Tracer
   parts = parallel.map(samples.chunks(max(samples.size / 16, 64)).list(), part => {
     var encoder = Encoder(dictionary)
     part.map(sample => {
-      encoder.encode(sample.text, dictionary)
-      (Packed(encoder.codes()), Names(sample.text, encoder.tokens.starts(), encoder.codes()))
+      var its_codes = Packed(), names: Names? = none
+      encoder.each_stretch(sample.text, dictionary, sample.text.size + 1, (tokens, all, _) => {
+        its_codes.append(all)
+        names = Names(sample.text, tokens.starts(), all)
+      })
+
+      (its_codes, names else panic("a text has a stretch"))
     })
   })
 
@@ -74,10 +79,12 @@ pub fn Tracer.new(take samples: List<Sample>, take language: Language) -> Tracer
 }
 
 // Scans sources on one core.
-pub type Scanner { encoder: Encoder, log: Log, sweep: Sweep = Sweep() }
+pub type Scanner { encoder: Encoder, step: Size, log: Log, sweep: Sweep = Sweep() }
 
 pub fn Scanner.new(tracer: Tracer) -> Scanner {
-  Scanner { encoder: Encoder(tracer.dictionary), log: Log(tracer.samples.size) }
+  // A stretch should stay in the cache, but be long enough that little of it is searched twice.
+  step = max(4 * tracer.dictionary.horizon, 8192)
+  Scanner { encoder: Encoder(tracer.dictionary), step, log: Log(tracer.samples.size) }
 }
 
 // Logs the full matches in a source, and returns its codes.
@@ -88,15 +95,24 @@ pub fn Scanner.scan(
   tracer: Tracer,
   searcher: Searcher,
 ) -> Packed {
-  @encoder.encode(text, tracer.dictionary)
-  encoded = Packed(@encoder.codes())
-  var document = Document(text, @encoder.tokens.starts())
-  all = searcher.matches(@encoder.codes(), encoded, edit @sweep)
-  for found in all.first_items(64) { @log.prefetch(found.sample, tracer.names[found.sample]) }
-  for found in all {
-    @log.add(found.sample, tracer.names[found.sample], source, edit document, found.start)
-  }
+  var encoded = Packed(), document = Document(text)
+  @encoder.each_stretch(text, tracer.dictionary, @step, (tokens, stretch, known) => {
+    encoded.append(stretch[known..])
+    all = searcher.matches(stretch, encoded, edit @sweep)
+    for found in all.first_items(64) { @log.prefetch(found.sample, tracer.names[found.sample]) }
+    for found in all {
+      if found.start < known and found.start + tracer.codes[found.sample].size <= known { continue }
+      @log.add(
+        found.sample,
+        tracer.names[found.sample],
+        source,
+        edit document,
+        tokens.starts()[found.start..],
+      )
+    }
+  })
 
+  if encoded.size > @step { encoded.shrink_to_fit() }
   encoded
 }
 
@@ -129,7 +145,7 @@ pub fn Tracer.leads(self, verdicts: [Verdict], sources: [Packed], core_count: Si
 pub fn Tracer.splitter(self) -> Splitter { Splitter(@dictionary.language.lexicon) }
 
 // Returns the samples whose leads are good enough, with their drifts. `text` and `encoded` are the
-// source's. If they don't go together, this returns none.
+// source's. If the text turns out too short for its codes, this returns none.
 pub fn Tracer.follow(
   self,
   leads: Leads,
@@ -137,30 +153,42 @@ pub fn Tracer.follow(
   encoded: Packed,
   edit tokens: Splitter,
 ) -> List<(Size, Drift)>? {
-  tokens.split(text)
-  if tokens.count != encoded.size { return none }
+  var source = Document(text), sample_tokens = @splitter(), drifts = List<(Size, Drift)>()
+  tokens.begin(text)
+  for (index, lead) in leads.by_sample.sorted_by(
+    ((i, lead)) => drift.earliest_start(@codes[i], lead.first)
+  ) {
+    (sample, its_codes) = (@samples[index], @codes[index])
+    end = min(lead.first.in_source + its_codes.size, encoded.size)
+    tokens.advance(text, max(drift.earliest_start(its_codes, lead.first) - 1, 0), end)
+    if tokens.first + tokens.count < end { return none }
 
-  var source = Document(text, tokens.starts()), sample_tokens = @splitter()
-  leads.by_sample.filter_map(((index, lead)) => {
-    start = try drift.origin(@codes[index], lead, encoded, source)
-    sample = @samples[index]
+    start = drift.origin(its_codes, lead, encoded, token => source.begins_line(tokens, token))
+      else continue
     sample_tokens.split(sample.text)
-    var document = Document(sample.text, sample_tokens.starts(), sample.first_line)
-    some((index, Drift(edit document, edit source, leads.source, start, @dictionary.language)))
-  })
+    drifts.push(
+      (index, @drift_from(sample, sample_tokens, leads.source, edit source, tokens, start))
+    )
+  }
+
+  drifts
 }
 
-fn Drift.new(
-  edit sample: Document,
-  edit source: Document,
+fn Tracer.drift_from(
+  self,
+  sample: Sample,
+  sample_tokens: Splitter,
   source_index: Size,
+  edit source: Document,
+  tokens: Splitter,
   start: Size,
-  language: Language,
 ) -> Drift {
   from constants
 
-  here = sample.spellings(0, sample.starts.size, language.lexicon)
-  there = source.spellings(start, here.size, language.lexicon)
+  language = @dictionary.language
+  var document = Document(sample.text, sample.first_line)
+  here = document.spellings(sample_tokens, 0, sample_tokens.count, language.lexicon)
+  there = source.spellings(tokens, start, here.size, language.lexicon)
   agreement = renaming.agree(here, there, language.keywords)
   at = agreement.size
   if at == here.size { panic("the search finds every full match") }
@@ -178,12 +206,12 @@ fn Drift.new(
 
   (spelling, other_spelling) = (here[at].utf8_lossy(), other.map(word => word.utf8_lossy()))
   Drift {
-    origin: Origin { source: source_index, place: source.place(start), renames },
+    origin: Origin { source: source_index, place: source.place(tokens.start(start)), renames },
     matched: at,
-    in_sample: Token { spelling, place: sample.place(at) },
+    in_sample: Token { spelling, place: document.place(sample_tokens.start(at)) },
     in_source: other_spelling.map(text => Token {
       spelling: text,
-      place: source.place(start + at),
+      place: source.place(tokens.start(start + at)),
     }),
     clash,
   }

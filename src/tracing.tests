@@ -5,15 +5,17 @@ import ./helpers { Word, is_renaming, spelled, tiny_language }
 // A verdict, with its matches.
 type Finding = up_to_date(List<Origin>) | out_of_date(Drift) | not_found | empty
 
-// The sources are shared between two scanners.
+// The sources are shared between two scanners, one of which takes tiny steps.
 fn verdicts(samples: [Text], sources: [Text]) -> List<Finding> {
   tracer = Tracer(
     samples.map(text => Sample { file: "file", first_line: 1, text: text.bytes }),
     tiny_language(),
   )
   searcher = Searcher(tracer.codes)
-  var scanners = List.filled_by(2, _ => Scanner(tracer)), tokens = tracer.splitter()
-  encoded = List.filled_by(sources.size, i => scanners[i % 2].scan(i, sources[i], tracer, searcher))
+  var scanners = [Scanner(tracer), Scanner { ..Scanner(tracer), step: 3 }]
+  var tokens = tracer.splitter()
+  encoded =
+    List.filled_by(sources.size, i => scanners[(i + 1) % 2].scan(i, sources[i], tracer, searcher))
   found = Matches { logs: scanners.map(scanner => scanner.log) }
   var all = tracer.first_verdicts(found)
   for leads in tracer.leads(all, encoded, 2) {

@@ -1,5 +1,4 @@
 // The fingerprints of a few hundred words or numbers, worked out side by side.
-import hint
 import masks
 import ./fingerprint { Fingerprint, Shift, short_limit }
 import ./splitter { Splitter }
@@ -65,12 +64,10 @@ pub inline fn Batch.fill(
 }
 
 fn last_bytes(rest: [u8]) -> (u64, u64) {
-  hint.no_inline()
   (rest.first_items(8).load_le64_padded(), rest[min(rest.size, 8)..].load_le64_padded())
 }
 
 simd fn Batch.cut_to_size(edit self, shift: Shift) {
-  hint.no_inline()
   for first in 0..@count by row_size {
     // Bytes outside ASCII are kept, since they may be part of the word.
     edit low_row = @low_bytes[8 * first..][..8 * row_size]

@@ -1,5 +1,4 @@
 // Turns each token of a text into its code.
-import hint
 import ./batch { Batch }
 import ./codes { Code }
 import ./dictionary { Dictionary }
@@ -156,7 +155,6 @@ simd fn encode_usual_words(
   horizon: Size,
   edit out: [Code],
 ) -> Size {
-  hint.no_inline()
   for i in from..words.count {
     if words.slots[i] >= u64(buckets.size) { return i }
 

@@ -1,5 +1,4 @@
 // Finds the windows of a source that may be among some wanted ones.
-import hint
 import masks
 import ./packed { first_name }
 import ./rolling { Width, narrowed, roll }
@@ -23,7 +22,7 @@ pub type Filter {
 
 pub fn Filter.new(width: Width, windows: [Window]) -> Filter {
   // A large filter lets more through, so as to stay in the cache.
-  bits_per_window = if windows.size < 16_384 { 64 } else { 16 }
+  bits_per_window = if windows.size < 16_384 { 64 } else { 32 }
   index_bits = u64(max(windows.size, 64) * bits_per_window).bit_width()
   var words = List.filled((1 << index_bits) / 64, u64(0))
   for window in windows {
@@ -65,7 +64,6 @@ pub inline fn Filter.each_batch(self, bytes: [u8], edit sweep: Sweep, visit: fn(
 
 // Puts the hits that start from `first` to `end` in `sweep`, and returns how many there are.
 simd fn Filter.scan(self, bytes: [u8], first: Size, end: Size, edit sweep: Sweep) -> Size {
-  hint.no_inline()
   (words, shift, width) = (@words[..], @shift, @width)
   var at = first, count: Size = 0
   if @sieve is some(sieve) { (at, count) = @sift(sieve, bytes, first, end, edit sweep) }
@@ -170,7 +168,6 @@ simd fn Filter.sift(
   end: Size,
   edit sweep: Sweep,
 ) -> (Size, Size) {
-  hint.no_inline()
   (x_set, y_set, z_set) = (sieve.sets[0], sieve.sets[1], sieve.sets[2])
   var at = first, count: Size = 0
   while at + 64 <= end and at + 64 + max_sieve_width <= bytes.size {

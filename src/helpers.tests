@@ -26,6 +26,12 @@ pub fn tiny_language() -> Language {
 pub const tiny_dictionary =
   Dictionary(["if do {List.filled_by(400, n => "{n}").join(" ")}".bytes], tiny_language())
 
+pub fn packed_of(encoded: [Code]) -> Packed {
+  var all = Packed()
+  all.append(encoded)
+  all
+}
+
 pub data Encoded { codes: List<Code>, packed: Packed }
 
 pub fn encoded_of(text: Str) -> Encoded {
@@ -36,7 +42,7 @@ pub fn encoded_of(text: Str) -> Encoded {
     1000,
     (_, stretch, known) => all.extend(stretch[known..]),
   )
-  Encoded { packed: Packed.of(all), codes: all }
+  Encoded { packed: packed_of(all), codes: all }
 }
 
 pub fn tokens_of(text: Str) -> Splitter {

@@ -3,7 +3,6 @@
 // A token is a word, a number, a string or any other single character. Only a block comment can
 // carry over from one line to the next, so lines that are copied out of a file are split as they
 // were inside it.
-import hint
 import unicode
 
 // An empty mark would begin a comment everywhere, and the lexer would never advance.
@@ -97,7 +96,6 @@ pub fn Lexicon.needs_care(self, byte: u8) -> Bool { @leads[byte] is :needs_care 
 
 // Returns where the token, comment or space at `at` ends, and whether it's a token.
 pub fn Lexicon.step(self, text: [u8], at: Size, edit unclosed: Unclosed) -> (Size, Bool) {
-  hint.no_inline()
   if ignored_end(@syntax, text, at, edit unclosed) is some(end) { return (end, false) }
   (careful_token(@syntax, text, at, edit unclosed).end, true)
 }

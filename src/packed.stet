@@ -37,15 +37,9 @@ inline fn byte_of(code: Code) -> u8 {
 
 inline fn is_wide(byte: u8) -> Bool { byte +% 1 <= rare_bytes }
 
-// It has no margins until something is appended, even if that's nothing.
+// It has no margins before the first call of `append`.
 pub fn Packed.new() -> Packed {
   Packed { size: 0, padded: [], wide_before: [], low_halves: [], high_halves: [] }
-}
-
-pub fn Packed.of(encoded: [Code]) -> Packed {
-  var all = Packed()
-  all.append(encoded)
-  all
 }
 
 pub simd fn Packed.append(edit self, encoded: [Code]) {

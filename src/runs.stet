@@ -5,7 +5,6 @@
 //
 // Nearly all seeds are chance likenesses. So they're first gathered in *clusters*, which are too
 // far apart for a chain to cross, and a cluster is dropped if it covers too little of its sample.
-import hint
 import masks
 import ./codes
 import ./packed { Packed, margin }
@@ -154,7 +153,6 @@ inline fn Gatherer.add_seed(edit self, use: Use, time: Size, start: Int, end: In
   was = @clusters[use.sample]
   goes_on = (time -% was.deadline -% 1) >> 63
   if ((was.covered & u64.wrap(~goes_on)).count_ones() >= was.needed) | (was.end == was.limit) {
-    hint.cold_path()
     @make_room(use.sample, time)
   }
 
@@ -167,7 +165,6 @@ inline fn Gatherer.add_seed(edit self, use: Use, time: Size, start: Int, end: In
 }
 
 fn Gatherer.make_room(edit self, sample: Size, time: Size) {
-  hint.no_inline()
   if time > @clusters[sample].deadline { @close(sample) }
 
   edit cluster = @clusters[sample]
@@ -197,7 +194,6 @@ simd fn Gatherer.extend_once(
   token: Size,
   time: Size,
 ) -> (Int, Int)? {
-  hint.no_inline()
   diagonal = time - use.at
   if time < @last_long_run and time < (@long_runs.get((use.sample, diagonal)) else 0) {
     return none
@@ -251,7 +247,6 @@ inline fn is_same_rare(sample: Sample, source: Packed, at: Int, shift: Int) -> B
 
 // Adds a sample's cluster to those that are closed.
 simd fn Gatherer.list_runs(edit self, index: Size) {
-  hint.no_inline()
   (sample, cluster) = (@samples[index], @clusters[index])
   var time = cluster.deadline - cluster.patience
   source_index = @start_times.partition_point(start => start <= time) - 1

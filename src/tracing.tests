@@ -110,6 +110,14 @@ fn random_words(seed: u16, size: Size) -> List<Word> {
 }
 
 test "the drift is the first token that no renaming gets past" (seed: u16, edits: List<Edit>) {
+  expect_first_drift(seed, edits)
+}
+
+test "the drift is at the end of a source that has lost its last token" {
+  expect_first_drift(34, [:remove(39)])
+}
+
+fn expect_first_drift(seed: u16, edits: [Edit]) {
   sample = random_words(seed, 6 + Int(seed) % 60)
   source = edited(sample, edits)
   has_match = List

@@ -42,6 +42,12 @@ cat source.c > pipe &
 expect_exit 1 "$PROGRAM" -k keywords stale --in other pipe
 expect_text out 'pipe:1:24 has ;'
 
+# One core opens the pipe after it has read the file, which then changes before it's read again.
+cp source.c changing.c
+{ echo '// more' >> changing.c; } > pipe &
+expect_exit 2 env STET_CORES=1 "$PROGRAM" -k keywords stale --in changing.c pipe
+expect_text err 'changing.c'
+
 expect_exit 2 "$PROGRAM" -k keywords pipe --in pipe
 expect_text err 'both a sample and a source'
 

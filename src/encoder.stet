@@ -24,7 +24,10 @@ pub type Encoder {
 
 // It's only for use with this dictionary.
 pub fn Encoder.new(dictionary: Dictionary) -> Encoder {
-  index_bits = u64(8 * dictionary.horizon).bit_width().clamp(6, 13)
+  // Names should seldom share a bucket with each other or a keyword, but it has to stay in the
+  // cache.
+  wanted = max(8 * dictionary.horizon, 32 * dictionary.language.keywords.words.size)
+  index_bits = u64(wanted).bit_width().clamp(6, 13)
   var buckets = List.filled(1 << index_bits, Bucket {})
   for keyword in dictionary.language.keywords.words {
     print = Fingerprint.of(keyword)

@@ -1,8 +1,7 @@
-// Guesses where a sample that has no full match came from.
+// Guesses where a sample that has no full match begins, from its lead.
 //
-// Runs that follow each other in both the sample and a source are chained, and the chain with the
-// most tokens wins. The longest matching start wouldn't do, because an edit in the first line would
-// leave only a few tokens, which match all over the place.
+// The lead is the chain of runs with the most tokens. The longest matching start wouldn't do,
+// because an edit in the first line would leave only a few tokens, which match all over the place.
 import ./chain { shift_cost }
 import ./codes { Code }
 import ./leads { Lead, max_head_size }

@@ -1,7 +1,7 @@
 // Decides how far a sample agrees with a place in the source, by the tokens' own spellings.
 //
-// The searches only propose places. All that's reported about a place comes from here, so no hash
-// collision can lead to a false match.
+// The search for an origin only proposes a place. The drift and the renaming that are reported for
+// it come from here. The tests compare each full match with this too.
 import ./keywords { Keywords }
 
 // `names` takes each name in the first `size` tokens of a sample to its name in the source. They're

@@ -20,6 +20,13 @@ pub fn agree(sample: [[u8]], source: [[u8]], keywords: Keywords) -> Agreement {
   // It only takes names to names, so never a keyword.
   claim every from, to in result.names { keywords.is_name(from) and keywords.is_name(to) }
 
+  // It has an entry for each name in the tokens that agree, and for no other.
+  claim every from, _ in result.names {
+    any i in 0..result.size { sample[i] == from }
+  }
+
+  claim every i in 0..result.size { result.names.has(sample[i]) == keywords.is_name(sample[i]) }
+
   // It's one-to-one: no two things in the sample are one in the source, or the other way around.
   claim every i in 0..result.size {
     every j in 0..result.size { (sample[i] == sample[j]) == (source[i] == source[j]) }
@@ -37,6 +44,7 @@ pub fn agree(sample: [[u8]], source: [[u8]], keywords: Keywords) -> Agreement {
     invariant every name, first in in_sample { first < at and sample[first] == name }
     invariant every name, first in in_source { first < at and source[first] == name }
     invariant every from, to in names { keywords.is_name(from) and keywords.is_name(to) }
+    invariant every from, _ in names { in_sample.has(from) }
     invariant every i in 0..at {
       if keywords.is_name(sample[i]) {
         keywords.is_name(source[i])

@@ -22,3 +22,7 @@ test "only names are renamed" {
     expect compare(sample, source) == "0"
   }
 }
+
+test "the names from the drift on aren't in the renaming" {
+  expect compare("a + b c", "x - y z") == "1 a>x"
+}

@@ -22,7 +22,21 @@ pub inline fn of_fixed(id: u32) -> Code {
 
 // Returns the code that a token would have if only the `reach` tokens before it existed.
 pub inline fn within(code: Code, reach: Size) -> Code {
+  claim result == cut(code, reach)
+
   if is_name(code) & (code > reach) { 0 } else { code }
+}
+
+pub spec fn cut(code: Code, reach: Int) -> Code {
+  if reach < code < fixed_bit { 0 } else { code }
+}
+
+// Whether the first `size` codes of a sample are those from `start` on, cut off from what's before.
+pub spec fn appears(sample: [Code], size: Int, source: [Code], start: Int) -> Bool {
+  0 <= size <= sample.size
+    and 0 <= start
+    and start + size <= source.size
+    and every i in 0..size { cut(source[start + i], i) == sample[i] }
 }
 
 expect within(4, 4) == 4 and within(4, 3) == 0 and within(of_fixed('+'), 0) == of_fixed('+')

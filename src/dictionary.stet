@@ -5,6 +5,8 @@ import ./codes { Code }
 import ./fingerprint { Fingerprint, Shift }
 import ./keywords { Keywords }
 import ./lexer { Lexicon }
+import ./matching { Scheme }
+import ./slots as probing { is_passed }
 
 pub data Language { lexicon: Lexicon, keywords: Keywords }
 
@@ -19,6 +21,41 @@ pub type Dictionary {
   slots: List<u32>,  // This is a table of the entries by their fingerprints, with linear probing.
   pub readonly shift: Shift,
 }
+  claim Scheme { fixed: @by_spelling, horizon: @horizon }.is_sound()
+  claim @horizon < codes.fixed_bit
+
+  // The table has the same codes as `by_spelling`, and a probe finds each.
+  claim probing.wraps(@slots.size)
+  claim lists(@entries, @by_spelling)
+  claim every spelling, _ in @by_spelling {
+    is_stored(@slots, @entries, @shift, Fingerprint.of(spelling))
+  }
+
+pub spec fn Dictionary.scheme(self) -> Scheme { Scheme { fixed: @by_spelling, horizon: @horizon } }
+
+spec fn lists(entries: [Entry], by_spelling: Map<List<u8>, Code>) -> Bool {
+  entries.size > 0
+    and entries[0].code == codes.unknown
+    and every n in 1..entries.size { is_listed(entries[n], by_spelling) }
+}
+
+spec fn is_listed(entry: Entry, by_spelling: Map<List<u8>, Code>) -> Bool {
+  any spelling, code in by_spelling {
+    entry.print == Fingerprint.of(spelling) and entry.code == code
+  }
+}
+
+spec fn has_print(entries: [Entry], slot: u32, print: Fingerprint) -> Bool {
+  0 < slot < entries.size and entries[slot].print == print
+}
+
+spec fn is_stored(slots: [u32], entries: [Entry], shift: Shift, print: Fingerprint) -> Bool {
+  any end in 0..slots.size {
+    has_print(entries, slots[end], print) and every at in 0..slots.size {
+      if is_passed(print.home(shift), at, end) { slots[at] != 0 }
+    }
+  }
+}
 
 // The ids from here on don't fit in a byte.
 pub const first_rare_id = 128
@@ -29,6 +66,8 @@ const common_ids = List
   .filter(id => id >= 16 and id != ' ' and not lexer.is_symbol([id]))
 
 pub fn Dictionary.new(samples: [[u8]], take language: Language) -> Dictionary {
+  claim identical(result.language, old language)
+
   census = parallel.fold(
     samples.size,
     16,
@@ -49,16 +88,49 @@ pub fn Dictionary.new(samples: [[u8]], take language: Language) -> Dictionary {
   }
 
   for rank, entry in ranked {
-    id = if rank < common_ids.size { u32(common_ids[rank]) } else { u32(first_rare_id + rank) }
-    code = codes.of_fixed(id)
-    print = Fingerprint.of(entry.key)
-    at = dictionary.probe(Int(print.hash() >> dictionary.shift), print)
-    dictionary.slots[at] = u32(dictionary.entries.size)
-    dictionary.entries.push(Entry { print, code })
-    dictionary.by_spelling[entry.key] = code
+    invariant every _, code in dictionary.by_spelling { code < codes.fixed_bit + id_of(rank) }
+    invariant every later in rank..ranked.size { not dictionary.by_spelling.has(ranked[later].key) }
+    invariant identical(dictionary.language, old language)
+
+    proof ids_are_spare(rank)
+    dictionary.add(entry.key, codes.fixed_bit + u32(id_of(rank)))
   }
 
   dictionary
+}
+
+fn id_of(rank: Size) -> Int {
+  if rank < common_ids.size { Int(common_ids[rank]) } else { first_rare_id + rank }
+}
+
+proof fn ids_are_spare(rank: Size) {
+  require rank < 1 << 48
+  claim id_of(rank) < id_of(rank + 1)
+  claim id_of(rank) != ' ' and not matching.is_symbol(id_of(rank))
+}
+
+fn Dictionary.add(edit self, spelling: [u8], code: Code) {
+  proved require not @by_spelling.has(spelling), matching.is_spare(code)
+  proved require every _, other in @by_spelling { other != code }
+  claim @by_spelling.get(spelling) == code
+  claim every other: List<u8> {
+    other == spelling or @by_spelling.get(other) == (old @by_spelling).get(other)
+  }
+
+  print = Fingerprint.of(spelling)
+  at = @probe(Int(print.hash() >> @shift), print)
+  @slots[at] = u32(@entries.size)
+  @entries.push(Entry { print, code })
+  @by_spelling[spelling] = code
+  prove is_stored(@slots, @entries, @shift, print) by {
+    prove has_print(@entries, @slots[at], print)
+  }
+
+  prove every other: Fingerprint {
+    if is_stored(old @slots, old @entries, @shift, other) {
+      is_stored(@slots, @entries, @shift, other)
+    }
+  }
 }
 
 // How often each keyword and literal is used, and the most tokens in one sample.
@@ -86,8 +158,23 @@ fn Census.add_all(edit self, other: Census) {
 
 // Returns the first slot from `first` on that has this fingerprint, or is free.
 inline fn Dictionary.probe(self, first: Size, print: Fingerprint) -> Size {
+  claim first < @slots.size and result < @slots.size
+  claim @slots[result] == 0 or has_print(@entries, @slots[result], print)
+  claim every passed in 0..@slots.size {
+    if is_passed(first, passed, result) {
+      @slots[passed] != 0 and not has_print(@entries, @slots[passed], print)
+    }
+  }
+
   var at = first
   while min(@entries[@slots[at]].print.difference(print), u64(@slots[at])) != 0 {
+    invariant at == first or first < @slots.size
+    invariant every passed in 0..@slots.size {
+      if is_passed(first, passed, at) {
+        @slots[passed] != 0 and not has_print(@entries, @slots[passed], print)
+      }
+    }
+
     at = (at + 1) & (@slots.size - 1)
   }
 
@@ -103,12 +190,44 @@ pub inline fn Dictionary.prefetch(self, slots: [u64]) {
 
 // `slot` is the fingerprint's hash, shifted by `shift`.
 pub inline fn Dictionary.code_from(self, slot: Size, print: Fingerprint) -> Code {
+  claim if slot == print.home(@shift) { @answers(print, result) }
+
   @entries[@slots[@probe(slot, print)]].code
 }
 
+// Whether the table may give this code for a fingerprint.
+pub spec fn Dictionary.answers(self, print: Fingerprint, code: Code) -> Bool {
+  opaque
+  if code == codes.unknown {
+    not is_stored(@slots, @entries, @shift, print)
+  } else {
+    is_listed(Entry { print, code }, @by_spelling)
+  }
+}
+
+// The table's answer is the spelling's own code, unless it's for a fingerprint that others share.
+pub proof fn answer_is_right(dictionary: Dictionary, spelling: [u8], code: Code) {
+  require dictionary.answers(Fingerprint.of(spelling), code)
+  claim if Fingerprint.of(spelling).is_exact() or code == codes.unknown {
+    code == dictionary.scheme().code_of(spelling)
+  }
+
+  unfold dictionary.answers(Fingerprint.of(spelling), code)
+  prove every other, _ in dictionary.by_spelling {
+    if Fingerprint.of(spelling).is_exact() and Fingerprint.of(other) == Fingerprint.of(spelling) {
+      other == spelling
+    }
+  } by {
+    fingerprint.tells_apart(spelling, other)
+  }
+}
+
 pub inline fn Dictionary.code_of(self, spelling: [u8]) -> Code {
+  claim result == @scheme().code_of(spelling)
+
   print = Fingerprint.of(spelling)
   code = @code_from(Int(print.hash() >> @shift), print)
+  proof answer_is_right(self, spelling, code)
   if print.is_exact() or code == codes.unknown { return code }
   @by_spelling.get(spelling) else codes.unknown
 }

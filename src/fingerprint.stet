@@ -12,6 +12,10 @@ pub type Shift = Int where 0 < it < 64
 const long_mark: u64 = 0xff << 56
 
 pub inline fn Fingerprint.of(spelling: [u8]) -> Fingerprint {
+  claim never panics
+  claim result.is_exact() == is_short(spelling)
+  claim if is_short(spelling) { result.spells(spelling) }
+
   size = spelling.size
   if size >= short_limit {
     middle = spelling.load_le64(size / 2 - 4) *% 0x9e37_79b9_7f4a_7c15
@@ -34,12 +38,87 @@ pub inline fn Fingerprint.is_exact(self) -> Bool { @high < long_mark }
 
 // This is 0 if they're equal, and takes no branch.
 pub inline fn Fingerprint.difference(self, other: Fingerprint) -> u64 {
+  claim (result == 0) == (self == other)
+
   (@low ^ other.low) | (@high ^ other.high)
 }
 
 // A table should use the top bits.
 pub inline fn Fingerprint.hash(self) -> u64 {
   (@low +% @high.rotate_left(23)) *% 0x9e37_79b9_7f4a_7c15
+}
+
+// Where a table looks for it first.
+pub spec fn Fingerprint.home(self, shift: Shift) -> Int {
+  opaque
+
+  claim result >= 0
+
+  Int(@hash() >> shift)
+}
+
+pub spec fn is_short(spelling: [u8]) -> Bool {
+  spelling.size < short_limit and (spelling.size == 0 or spelling[spelling.size - 1] != 0)
+}
+
+pub spec fn byte_in(word: u64, k: Int) -> u8 {
+  require 0 <= k < 8
+
+  u8.wrap(word >> (8 * k))
+}
+
+pub spec fn Fingerprint.byte(self, k: Int) -> u8 {
+  require 0 <= k < short_limit
+
+  if k < 8 { byte_in(@low, k) } else { byte_in(@high, k - 8) }
+}
+
+// Whether its bytes are those of a short spelling, and then zeros.
+pub spec fn Fingerprint.spells(self, spelling: [u8]) -> Bool {
+  opaque
+  is_short(spelling) and every k in 0..short_limit { @byte(k) == (spelling.get(k) else 0) }
+}
+
+// An exact fingerprint belongs to one spelling.
+pub proof fn tells_apart(one: [u8], other: [u8]) {
+  claim if Fingerprint.of(one).is_exact() and Fingerprint.of(one) == Fingerprint.of(other) {
+    one == other
+  }
+
+  print = Fingerprint.of(one)
+  if print.is_exact() and print == Fingerprint.of(other) {
+    unfold print.spells(one)
+    unfold print.spells(other)
+    prove every k in 0..short_limit { (one.get(k) else 0) == (other.get(k) else 0) } by {
+      prove print.byte(k) == (one.get(k) else 0)
+    }
+
+    prove one.size == other.size
+  }
+}
+
+// A short spelling's bytes are its fingerprint, however they were put together.
+pub proof fn is_print_of(print: Fingerprint, spelling: [u8]) {
+  require print.spells(spelling)
+  claim spelling.size < short_limit and print == Fingerprint.of(spelling) and print.is_exact()
+
+  unfold print.spells(spelling)
+  other = Fingerprint.of(spelling)
+  unfold other.spells(spelling)
+  prove every k in 0..8 { byte_in(print.low, k) == byte_in(other.low, k) } by {
+    prove print.byte(k) == other.byte(k)
+  }
+
+  prove every k in 0..8 { byte_in(print.high, k) == byte_in(other.high, k) } by {
+    prove print.byte(k + 8) == other.byte(k + 8)
+  }
+
+  same_bytes(print.low, other.low)
+  same_bytes(print.high, other.high)
+}
+
+proof fn same_bytes(one: u64, other: u64) {
+  claim if every k in 0..8 { byte_in(one, k) == byte_in(other, k) } { one == other } by bits
 }
 
 test "an exact fingerprint belongs to one spelling" {

@@ -6,7 +6,7 @@ import ./codes { Code }
 // Keywords, numbers and strings are all `fixed`, and a `symbol` is one printable ASCII byte.
 pub spec type Kind = name | fixed | symbol
 
-pub spec data Token { kind: Kind, spelling: List<u8> }
+pub spec data Token { kind: Kind, spelling: List<u8> } where spelling.size <= 1 << 48
 
 // Whether a one-to-one renaming, of names alone, turns `sample` into the tokens from `start` on.
 pub spec fn is_match(sample: [Token], source: [Token], start: Int) -> Bool {
@@ -28,6 +28,8 @@ pub spec fn fits(sample: [Token], source: [Token], start: Int, i: Int) -> Bool {
 
 // What codes depend on: those of the fixed tokens, and how far back a name's use is remembered.
 pub spec data Scheme { fixed: Map<List<u8>, Code>, horizon: Int }
+
+pub spec fn Scheme.code_of(self, spelling: [u8]) -> Code { @fixed.get(spelling) else codes.unknown }
 
 pub spec fn is_symbol(byte: Int) -> Bool {
   '!' <= byte <= '~'
@@ -62,7 +64,7 @@ pub spec fn Scheme.gives(self, tokens: [Token], at: Int, code: Code) -> Bool {
   opaque
   0 <= at < tokens.size and match tokens[at].kind {
     :name => code < codes.fixed_bit and is_distance(tokens, at, @horizon, code)
-    :fixed => code == (@fixed.get(tokens[at].spelling) else codes.unknown)
+    :fixed => code == @code_of(tokens[at].spelling)
     :symbol => tokens[at].spelling is [byte] and is_symbol(byte) and code == codes.fixed_bit + byte
   }
 }

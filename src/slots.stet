@@ -43,6 +43,25 @@ inline fn Slots.position(self, hash: u64) -> Size {
   at
 }
 
+// Whether a probe that begins at `first`, and may wrap around, passes `at` before it gets to `end`.
+pub spec fn is_passed(first: Int, at: Int, end: Int) -> Bool {
+  if first <= end { first <= at < end } else { first <= at or at < end }
+}
+
+// Whether masking takes each position of a table to the next, and the last to the first.
+pub spec fn wraps(size: Int) -> Bool {
+  0 < size <= 1 << 56 and every at in 0..size {
+    (at + 1) & (size - 1) == if at + 1 == size { 0 } else { at + 1 }
+  }
+}
+
+pub proof fn power_of_two_wraps(bits: Int) {
+  require 0 <= bits <= 64, 1 << bits <= 1 << 56
+  claim wraps(1 << bits)
+
+  cases bits
+}
+
 pub inline fn Slots.get(self, hash: u64) -> Slot { @all[@position(hash)] }
 
 pub inline fn Slots.prefetch(self, hash: u64) { @all.prefetch(Int(hash >> @shift)) }

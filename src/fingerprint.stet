@@ -67,6 +67,11 @@ pub spec fn byte_in(word: u64, k: Int) -> u8 {
   u8.wrap(word >> (8 * k))
 }
 
+pub proof fn loaded_bytes(bytes: [u8], at: Int) {
+  require 0 <= at, at + 8 <= bytes.size
+  claim every k in 0..8 { byte_in(bytes.load_le64(at), k) == bytes[at + k] }
+}
+
 pub spec fn Fingerprint.byte(self, k: Int) -> u8 {
   require 0 <= k < short_limit
 

@@ -171,15 +171,42 @@ fn string_end(text: [u8], start: Size, edit unclosed: Unclosed) -> Size? {
 
 // Returns where the word or number that has reached `start` ends.
 pub fn word_end(text: [u8], start: Size) -> Size {
+  claim start <= text.size and result == end_of_word(text, start)
+
   var at = text.skip(start, ascii_word)
+  proof word_goes_on(text, start, at)
   while at < text.size and text[at] >= 128 {
+    invariant at <= text.size and end_of_word(text, at) == end_of_word(text, start)
+
     (char, size) = text.decode_char(at) else break
     if not continues_word(char) { break }
+    proof word_goes_on(text, at + size, text.skip(at + size, ascii_word))
     at = text.skip(at + size, ascii_word)
   }
 
   at
 }
+
+pub spec fn end_of_word(text: [u8], at: Int) -> Int {
+  require 0 <= at <= text.size <= 1 << 48
+  decreases text.size - at
+  claim at <= result <= text.size
+
+  if at == text.size { return at }
+  if text[at] < 128 {
+    return if is_word_byte(text[at]) { end_of_word(text, at + 1) } else { at }
+  }
+
+  (char, size) = text.decode_char(at) else return at
+  if continues_word(char) { end_of_word(text, at + size) } else { at }
+}
+
+pub proof fn word_goes_on(text: [u8], start: Int, at: Int) {
+  require 0 <= start <= at <= text.size <= 1 << 48, every i in start..at { is_word_byte(text[i]) }
+  claim end_of_word(text, start) == end_of_word(text, at)
+}
+
+pub spec fn is_word_byte(byte: u8) -> Bool { byte is 'a'..='z' | 'A'..='Z' | '0'..='9' | '_' }
 
 fn continues_word(char: Char) -> Bool {
   unicode.is_letter(char)

@@ -1,7 +1,7 @@
 // Finds where each token of a text starts, 64 bytes at a time. The tokens are those of
 // src/lexer.stet, which still reads whatever needs care, such as comments and strings.
 import masks
-import ./lexer { Lexicon, Syntax, Unclosed }
+import ./lexer { Lexicon, Syntax, Unclosed, is_word_byte }
 
 // The lead of any word, or of a number, a string or another token that isn't printable ASCII.
 // Other words lead with their own letters, and other numbers with their own digits.
@@ -16,12 +16,33 @@ type ByteSet = [u8; 16]
 const high_bits: [u8; 16] = [1, 2, 4, 8, 16, 32, 64, 128, 0, 0, 0, 0, 0, 0, 0, 0]
 
 fn byte_set(has: fn(u8) -> Bool) -> ByteSet {
+  claim every byte: u8 { is_in(result, byte) == (byte < 128 and has(byte)) }
+
   var set = [u8(0); 16]
   for byte in 0..128 {
-    if has(u8(byte)) { set[byte & 15] |= high_bits[byte >> 4] }
+    invariant every other: u8 { is_in(set, other) == (other < byte and has(other)) }
+
+    if has(u8(byte)) { add_to(edit set, u8(byte)) }
   }
 
   set
+}
+
+fn add_to(edit set: ByteSet, byte: u8) {
+  require byte < 128
+  claim every other: u8 {
+    is_in(set, other) == (is_in(old set, other) or other == byte)
+  } by {
+    bit_is_added((old set)[byte & 15], byte, other)
+  }
+
+  set[byte & 15] |= high_bits[byte >> 4]
+}
+
+proof fn bit_is_added(item: u8, byte: u8, other: u8) {
+  claim ((item | high_bits[byte >> 4]) & high_bits[other >> 4] != 0)
+    == (item & high_bits[other >> 4] != 0 or (byte < 128 and byte >> 4 == other >> 4))
+  claim (byte & 15 == other & 15 and byte >> 4 == other >> 4) == (byte == other)
 }
 
 inline fn is_in(set: ByteSet, byte: u8) -> Bool { set[byte & 15] & high_bits[byte >> 4] != 0 }
@@ -31,14 +52,36 @@ const word_bytes = byte_set(byte => byte.is_letter() or byte.is_digit() or byte 
 const word_ends = byte_set(byte => not is_in(word_bytes, byte))
 
 // A byte outside ASCII may end a word too.
-pub inline fn ends_word(byte: u8) -> Bool { is_in(word_ends, byte) }
+pub inline fn ends_word(byte: u8) -> Bool {
+  claim result == (byte < 128 and not is_word_byte(byte))
+
+  is_in(word_ends, byte)
+}
+
+// The word or number that the plain lexer reads at `start`.
+pub spec fn word(text: [u8], start: Int) -> [u8] {
+  opaque
+
+  claim result.size <= 1 << 48
+
+  if 0 <= start <= text.size <= 1 << 48 { text[start..lexer.end_of_word(text, start)] } else { [] }
+}
 
 // Returns the word or number that begins at `start`.
 pub inline fn word_at(text: [u8], start: Size) -> [u8] {
+  claim result == word(text, start)
+
+  proof unfold word(text, start)
+  prove every byte: u8 { is_in(word_bytes, byte) == is_word_byte(byte) }
   var end = start
   if start + block_size < text.size {
     ahead = text[start..start + block_size + 1]
     size = masks.bitmask_x64(k => not is_in(word_bytes, ahead[k])).trailing_zeros()
+    prove every i in start..start + size { is_word_byte(text[i]) } by {
+      prove is_in(word_bytes, ahead[i - start])
+    }
+
+    proof lexer.word_goes_on(text, start, start + size)
     if size < block_size and ahead[size] < 128 { return ahead[..size] }
     end += size
   }
@@ -111,6 +154,9 @@ pub type Splitter {
   in_word: u64 = 0,  // This is 1 if the byte before `at` is part of a word or a number.
   unclosed: Unclosed = Unclosed {},
 }
+  claim every byte: u8 {
+    if is_in(@ordinary, byte) and not is_in(@spaces, byte) { byte is '!'..='~' }
+  }
 
 pub fn Splitter.new(take lexicon: Lexicon) -> Splitter {
   spaces = byte_set(byte => byte is ' ' | '\t'..='\r' and not lexicon.needs_care(byte))
@@ -132,6 +178,17 @@ pub fn Splitter.leads(self) -> [u8] { @all_leads[..@count] }
 // Returns 64 leads from `first` on, with spaces after the last.
 pub inline fn Splitter.leads_from(self, first: Size) -> [u8] {
   @all_leads[first..first + block_size]
+}
+
+pub spec fn Splitter.start_of(self, i: Int) -> Int { @all_starts.get(i) else 0 }
+
+pub spec fn Splitter.lead(self, i: Int) -> u8 { @all_leads.get(i) else ' ' }
+
+// A lead is printable, and a token that leads with a digit doesn't begin as a word does.
+pub spec fn is_lead(lead: u8, text: [u8], start: Int) -> Bool {
+  0 <= start < text.size
+    and lead is '!'..='~'
+    and if lead.is_digit() and is_word_byte(text[start]) { text[start].is_digit() }
 }
 
 pub fn Splitter.begin(edit self, text: [u8]) {
@@ -169,10 +226,20 @@ pub fn Splitter.drop_first(edit self, count: Size) {
 
 // Adds at least this many tokens, unless the text ends first.
 pub simd fn Splitter.split_more(edit self, text: [u8], wanted: Size) {
+  claim @first == old @first and @count >= old @count
+  claim every i in 0..old @count { @start_of(i) == (old self).start_of(i) }
+  claim every i in old @count..@count { is_lead(@lead(i), text, @start_of(i)) }
+
   (spaces, ordinary, enough) = (@spaces, @ordinary, @count + wanted)
   var at = @at, count = @count, in_word = @in_word
   @literal_ends.clear()
   while at < text.size and count < enough {
+    invariant count >= @count
+    invariant every i in 0..@count { @start_of(i) == (old self).start_of(i) }
+    invariant every i in @count..count {
+      i < min(@all_starts.size, @all_leads.size) and is_lead(@lead(i), text, @start_of(i))
+    }
+
     if count + block_size >= @all_starts.size { @grow() }
     if at + block_size < text.size {
       // With one more byte, an empty mask's first bit is an index too.
@@ -189,6 +256,21 @@ pub simd fn Splitter.split_more(edit self, text: [u8], wanted: Size) {
         edit @all_starts[count..count + block_size],
         edit @all_leads[count..count + block_size],
       )
+      prove every k in 0..64 {
+        if has_bit(easy, k) { is_in(ordinary, block[k]) and not is_in(spaces, block[k]) }
+      }
+
+      prove every n in 0..easy.count_ones() {
+        has_bit(easy, @all_starts[count + n] - at)
+          and @all_leads[count + n] == block[@all_starts[count + n] - at]
+      }
+
+      prove every i in count..count + easy.count_ones() {
+        is_lead(@lead(i), text, @start_of(i))
+      } by {
+        prove has_bit(easy, @all_starts[count + (i - count)] - at)
+      }
+
       count += easy.count_ones()
       if careful == 0 {
         in_word = words >> 63
@@ -211,6 +293,7 @@ pub simd fn Splitter.split_more(edit self, text: [u8], wanted: Size) {
     if is_token {
       @all_starts[count] = at
       @all_leads[count] = @lead_of(text[at..end], end)
+      prove is_lead(@lead(count), text, @start_of(count))
       count += 1
     }
 
@@ -226,10 +309,18 @@ pub simd fn Splitter.split_more(edit self, text: [u8], wanted: Size) {
 inline fn list_tokens(firsts: u64, block: [u8], at: Size, edit starts: [Size], edit leads: [u8]) {
   require block.size == block_size + 1, starts.size == block_size, leads.size == block_size
   require at + block_size < 1 << 56
+  claim every n in 0..firsts.count_ones() {
+    has_bit(firsts, starts[n] - at) and leads[n] == block[starts[n] - at]
+  }
 
   var left = firsts
   for group in 0..block_size by 8 {
+    invariant are_listed(firsts, left, group, block, at, starts, leads)
+
     for k in 0..8 {
+      invariant are_listed(firsts, left, group + k, block, at, starts, leads)
+
+      prove masks.clear_first_set_bit(left).count_ones() == max(left.count_ones() - 1, 0) by bits
       offset = masks.first_set_bit(left)
       starts[group + k] = at + offset
       leads[group + k] = block[offset]
@@ -240,7 +331,32 @@ inline fn list_tokens(firsts: u64, block: [u8], at: Size, edit starts: [Size], e
   }
 }
 
+// Whether the first `count` tokens are written, and `left` has the bits of the others.
+spec fn are_listed(
+  firsts: u64,
+  left: u64,
+  count: Int,
+  block: [u8],
+  at: Int,
+  starts: [Size],
+  leads: [u8],
+) -> Bool {
+  require block.size > block_size, starts.size == block_size, leads.size == block_size
+
+  left.count_ones() == max(firsts.count_ones() - count, 0)
+    and (every k in 0..64 {
+      if has_bit(left, k) { has_bit(firsts, k) }
+    })
+    and every n in 0..min(count, firsts.count_ones()) {
+      has_bit(firsts, starts[n] - at) and leads[n] == block[starts[n] - at]
+    }
+}
+
 inline fn Splitter.lead_of(edit self, spelling: [u8], end: Size) -> u8 {
+  claim result is '!'..='~'
+  claim spelling.size > 0
+    and if result.is_digit() and is_word_byte(spelling[0]) { spelling[0].is_digit() }
+
   if spelling.size == 1 and spelling[0] is '!'..='~' { return spelling[0] }
   if lexer.is_word(spelling) { return word_lead }
   if not spelling[0].is_digit() { @literal_ends.push(end) }
@@ -248,6 +364,8 @@ inline fn Splitter.lead_of(edit self, spelling: [u8], end: Size) -> u8 {
 }
 
 fn Splitter.grow(edit self) {
+  claim (old @all_starts).is_prefix_of(@all_starts) and (old @all_leads).is_prefix_of(@all_leads)
+
   @all_starts.grow_by(1024, 0)
   @all_leads.grow_by(1024, 0)
 }

@@ -206,14 +206,14 @@ pub spec fn Dictionary.answers(self, print: Fingerprint, code: Code) -> Bool {
 }
 
 // The table's answer is the spelling's own code, unless it's for a fingerprint that others share.
-pub proof fn answer_is_right(dictionary: Dictionary, spelling: [u8], code: Code) {
-  require dictionary.answers(Fingerprint.of(spelling), code)
+pub proof fn Dictionary.answer_is_right(self, spelling: [u8], code: Code) {
+  require @answers(Fingerprint.of(spelling), code)
   claim if Fingerprint.of(spelling).is_exact() or code == codes.unknown {
-    code == dictionary.scheme().code_of(spelling)
+    code == @scheme().code_of(spelling)
   }
 
-  unfold dictionary.answers(Fingerprint.of(spelling), code)
-  prove every other, _ in dictionary.by_spelling {
+  unfold @answers(Fingerprint.of(spelling), code)
+  prove every other, _ in @by_spelling {
     if Fingerprint.of(spelling).is_exact() and Fingerprint.of(other) == Fingerprint.of(spelling) {
       other == spelling
     }
@@ -227,7 +227,7 @@ pub inline fn Dictionary.code_of(self, spelling: [u8]) -> Code {
 
   print = Fingerprint.of(spelling)
   code = @code_from(Int(print.hash() >> @shift), print)
-  proof answer_is_right(self, spelling, code)
+  proof @answer_is_right(spelling, code)
   if print.is_exact() or code == codes.unknown { return code }
   @by_spelling.get(spelling) else codes.unknown
 }

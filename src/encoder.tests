@@ -43,12 +43,15 @@ test "each token's code is as it's defined" (seed: u32) {
 
   var encoder = Encoder(dictionary), owners = Map<Code, List<u8>>(), fixed = Map<List<u8>, Code>()
   for text in [sample, any_text(variety, edit rng), any_text(variety, edit rng)] {
-    var encoded = List<Code>()
-    encoder.each_stretch(text, dictionary, 1 + rng.below(400), (tokens, stretch, kept) => {
+    var encoded = List<Code>(), progress = encoder.begin(text, dictionary)
+    step = 1 + rng.below(400)
+    while encoder.tokens.has_more(text) {
+      kept = encoder.advance(text, dictionary, step, edit progress)
+      stretch = encoder.codes()
       expect stretch[..kept] == encoded.last_items(dictionary.horizon)
-      expect tokens.first + kept == encoded.size
+      expect encoder.tokens.first + kept == encoded.size
       encoded.extend(stretch[kept..])
-    })
+    }
 
     spellings = spellings_of(text)
     expect encoded.size == spellings.size

@@ -36,12 +36,12 @@ pub data Encoded { codes: List<Code>, packed: Packed }
 
 pub fn encoded_of(text: Str) -> Encoded {
   var encoder = Encoder(tiny_dictionary), all = List<Code>()
-  encoder.each_stretch(
-    text,
-    tiny_dictionary,
-    1000,
-    (_, stretch, known) => all.extend(stretch[known..]),
-  )
+  var progress = encoder.begin(text, tiny_dictionary)
+  while encoder.tokens.has_more(text) {
+    known = encoder.advance(text, tiny_dictionary, 1000, edit progress)
+    all.extend(encoder.codes()[known..])
+  }
+
   Encoded { packed: packed_of(all), codes: all }
 }
 

@@ -216,6 +216,8 @@ pub fn Splitter.advance(edit self, text: [u8], start: Size, end: Size) {
 
 pub fn Splitter.drop_first(edit self, count: Size) {
   require count <= @count
+  claim @first == old @first + count and @count == old @count - count
+  claim every i in 0..@count { @start_of(i) == (old self).start_of(count + i) }
 
   if count == 0 { return }
   @first += count

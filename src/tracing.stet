@@ -57,13 +57,12 @@ pub fn Tracer.new(take samples: List<Sample>, take language: Language) -> Tracer
   parts = parallel.map(samples.chunks(max(samples.size / 16, 64)).list(), part => {
     var encoder = Encoder(dictionary)
     part.map(sample => {
-      var its_codes = Packed(), names: Names? = none
-      encoder.each_stretch(sample.text, dictionary, sample.text.size + 1, (tokens, all, _) => {
-        its_codes.append(all)
-        names = Names(sample.text, tokens.starts(), all)
-      })
+      invariant encoder.is_for(dictionary)
 
-      (its_codes, names else panic("a text has a stretch"))
+      var its_codes = Packed(), progress = encoder.begin(sample.text, dictionary)
+      _ = encoder.advance(sample.text, dictionary, sample.text.size + 1, edit progress)
+      its_codes.append(encoder.codes())
+      (its_codes, Names(sample.text, encoder.tokens.starts(), encoder.codes()))
     })
   })
 
@@ -82,10 +81,14 @@ pub fn Tracer.new(take samples: List<Sample>, take language: Language) -> Tracer
 pub type Scanner { encoder: Encoder, step: Size, log: Log, sweep: Sweep = Sweep() }
 
 pub fn Scanner.new(tracer: Tracer) -> Scanner {
+  claim result.is_for(tracer)
+
   // A stretch should stay in the cache, but be long enough that little of it is searched twice.
   step = max(4 * tracer.dictionary.horizon, 8192)
   Scanner { encoder: Encoder(tracer.dictionary), step, log: Log(tracer.samples.size) }
 }
+
+pub spec fn Scanner.is_for(self, tracer: Tracer) -> Bool { @encoder.is_for(tracer.dictionary) }
 
 // Logs the full matches in a source, and returns its codes.
 pub fn Scanner.scan(
@@ -95,8 +98,16 @@ pub fn Scanner.scan(
   tracer: Tracer,
   searcher: Searcher,
 ) -> Packed {
+  proved require @is_for(tracer)
+  claim @is_for(tracer)
+
   var encoded = Packed(), document = Document(text)
-  @encoder.each_stretch(text, tracer.dictionary, @step, (tokens, stretch, known) => {
+  var progress = @encoder.begin(text, tracer.dictionary)
+  loop {
+    invariant @encoder.is_at(progress, text, tracer.dictionary)
+
+    known = @encoder.advance(text, tracer.dictionary, @step, edit progress)
+    (tokens, stretch) = (@encoder.tokens, @encoder.codes())
     encoded.append(stretch[known..])
     all = searcher.matches(stretch, encoded, edit @sweep)
     for found in all.first_items(64) { @log.prefetch(found.sample, tracer.names[found.sample]) }
@@ -110,7 +121,9 @@ pub fn Scanner.scan(
         tokens.starts()[found.start..],
       )
     }
-  })
+
+    if not tokens.has_more(text) { break }
+  }
 
   if encoded.size > @step { encoded.shrink_to_fit() }
   encoded

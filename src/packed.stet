@@ -7,6 +7,8 @@
 // | 255        | a name at a greater distance (*wide*)                              |
 //
 // What a wide byte leaves out is in a list of its own.
+part proofs/packed
+
 import masks
 import ./codes { Code }
 import ./dictionary { first_rare_id }
@@ -27,9 +29,15 @@ pub type Packed {
   wide_before: List<Size>,
   low_halves: List<u16>,
   high_halves: List<u16>,  // Those after its end are 0, as they nearly always all are.
+  pub readonly all: ProofOnly<List<Code>> = proof_only([]),
 }
+  claim @all.size == @size and (@padded.size == @size + 2 * margin or @padded.size + @size == 0)
+  claim every at, code in @all { @padded[margin + at] == byte_of(code) }
+  claim @wide_before.size == @size.ceil_div(group_size)
+  claim every group, count in @wide_before { count == wides(@all, group * group_size) }
+  claim has_wides(@all, @low_halves, @high_halves)
 
-inline fn byte_of(code: Code) -> u8 {
+pub inline fn byte_of(code: Code) -> u8 {
   id = code & ~codes.fixed_bit
   fixed = if id < first_rare_id { id } else { id % rare_bytes }
   u8.wrap(if codes.is_name(code) { min(code, 127) + 128 } else { fixed })
@@ -39,36 +47,79 @@ inline fn is_wide(byte: u8) -> Bool { byte +% 1 <= rare_bytes }
 
 // It has no margins before the first call of `append`.
 pub fn Packed.new() -> Packed {
+  claim result.all.is_empty()
+
   Packed { size: 0, padded: [], wide_before: [], low_halves: [], high_halves: [] }
 }
 
 pub simd fn Packed.append(edit self, encoded: [Code]) {
+  claim @all == old @all + encoded
+
   start = @size
   @size += encoded.size
+  @all = proof_only(@all + encoded)
   grow(edit @padded, @size + 2 * margin, byte_of(codes.unknown))
-  edit bytes = @padded[margin + start..][..encoded.size]
-  for i, code in encoded { bytes[i] = byte_of(code) }
+  edit added = @padded[margin + start..][..encoded.size]
+  for i, code in encoded { added[i] = byte_of(code) }
 
-  first_group = @wide_before.size
-  grow(edit @wide_before, @size.ceil_div(group_size), 0)
-  for group in max(first_group, 1)..@wide_before.size {
-    @wide_before[group] =
-      @wide_before[group - 1] + count_wide(@bytes().chunk(group - 1, group_size))
+  bytes = @padded[margin..margin + @size]
+  prove are_bytes(bytes, @all, 0)
+  count_groups(bytes, @all, edit @wide_before)
+  add_wides(bytes[start..], encoded, proof_only(old @all), edit @low_halves, edit @high_halves)
+}
+
+inline fn count_groups(bytes: [u8], all: ProofOnly<List<Code>>, edit wide_before: List<Size>) {
+  proved require are_bytes(bytes, all, 0), wide_before.size <= bytes.size.ceil_div(group_size)
+  proved require every group, count in wide_before { count == wides(all, group * group_size) }
+  claim wide_before.size == bytes.size.ceil_div(group_size)
+  claim every group, count in wide_before { count == wides(all, group * group_size) }
+
+  first_group = wide_before.size
+  grow(edit wide_before, bytes.size.ceil_div(group_size), 0)
+  for group in max(first_group, 1)..wide_before.size {
+    invariant every done in 0..min(group, wide_before.size) {
+      wide_before[done] == wides(all, done * group_size)
+    }
+
+    first = (group - 1) * group_size
+    wide_before[group] =
+      wide_before[group - 1] + count_wide(bytes[first..][..group_size], all, proof_only(first))
+  }
+}
+
+inline fn add_wides(
+  added: [u8],
+  encoded: [Code],
+  earlier: ProofOnly<List<Code>>,
+  edit low_halves: List<u16>,
+  edit high_halves: List<u16>,
+) {
+  proved require added.size == encoded.size,
+    are_bytes(added, encoded, 0),
+    has_wides(earlier, low_halves, high_halves)
+  claim has_wides(earlier + encoded, low_halves, high_halves)
+
+  proof unfold has_wides(earlier, low_halves, high_halves)
+  first_wide = low_halves.size
+  grow(edit low_halves, first_wide + count_wide(added, proof_only(encoded), proof_only(0)), 0)
+  if put_halves(added, encoded, 0, edit low_halves[first_wide..]) {
+    high_halves.grow_to(low_halves.size, 0)
+    _ = put_halves(added, encoded, 16, edit high_halves[first_wide..])
   }
 
-  (first_wide, added) = (@low_halves.size, @padded[margin + start..][..encoded.size])
-  grow(edit @low_halves, first_wide + count_wide(added), 0)
-  var all_bits: u32 = 0
-  edit low_halves = @low_halves[first_wide..]
-  each_wide(added, encoded, (n, value) => {
-    low_halves[n] = u16.wrap(value)
-    all_bits |= value
-  })
-
-  if all_bits > 0xffff {
-    @high_halves.grow_to(first_wide, 0)
-    each_wide(added, encoded, (_, value) => @high_halves.push(u16(value >> 16)))
+  proof wides_add_up(earlier, encoded)
+  prove every at, code in earlier + encoded {
+    has_halves(code, wides(earlier + encoded, at), low_halves, high_halves)
+  } by {
+    if at < earlier.size {
+      prove has_halves(code, wides(earlier, at), old low_halves, old high_halves)
+    } else {
+      prove code == encoded[at - earlier.size]
+      prove wides(earlier + encoded, at) == first_wide + wides(encoded, at - earlier.size)
+    }
   }
+
+  proof unfold has_wides(earlier + encoded, low_halves, high_halves)
 }
 
 // Most texts are appended all at once, and so never have room to spare.
@@ -84,6 +135,8 @@ pub fn Packed.shrink_to_fit(edit self) {
 
 // Returns a bit for each wide byte of the first 64.
 inline fn wide_bits(bytes: [u8]) -> u64 {
+  claim marks_wide(result, bytes)
+
   if bytes.size >= 64 { return masks.bitmask_x64(k => is_wide(bytes[k])) }
 
   var last = [first_name; 64]
@@ -91,40 +144,101 @@ inline fn wide_bits(bytes: [u8]) -> u64 {
   masks.bitmask_x64(k => is_wide(last[k]))
 }
 
-inline fn count_wide(bytes: [u8]) -> Size {
+// `bytes` are those of `all` from `start` on.
+inline fn count_wide(bytes: [u8], all: ProofOnly<List<Code>>, start: ProofOnly<Int>) -> Size {
+  proved require are_bytes(bytes, all, start)
+  claim result == wides(all, start + bytes.size) - wides(all, start)
+
   var count: Size = 0
-  for first in 0..bytes.size by 64 { count += wide_bits(bytes[first..]).count_ones() }
+  for first in 0..bytes.size by 64 {
+    invariant count == wides(all, start + min(first, bytes.size)) - wides(all, start)
+
+    bits = wide_bits(bytes[first..])
+    proof bits_count_wides(bits, bytes[first..], all, start + first, min(bytes.size - first, 64))
+    proof no_higher_bits(bits, min(bytes.size - first, 64))
+    count += bits.count_ones()
+  }
+
   count
 }
 
-// Numbers the wide tokens from 0, and calls `visit` with each one's distance or id.
-inline fn each_wide(bytes: [u8], encoded: [Code], visit: fn(Size, u32)) {
-  var n: Size = 0
+// Writes 16 bits of each wide token's distance or id. Returns true if any has more than 16.
+inline fn put_halves(bytes: [u8], encoded: [Code], shift: Int, edit halves: [u16]) -> Bool {
+  require 0 <= shift <= 16
+  proved require bytes.size == encoded.size, are_bytes(bytes, encoded, 0)
+  claim are_put(encoded, encoded.size, shift, halves, result)
+
+  var n: Size = 0, largest: u32 = 0
   for first in 0..bytes.size by 64 {
+    invariant n <= halves.size
+      and n == wides(encoded, first)
+      and are_put(encoded, first, shift, halves[..n], largest > 0xffff)
+
     var left = wide_bits(bytes[first..])
+    spec var next = first
     while left != 0 {
-      visit(n, encoded[first + masks.first_set_bit(left)] & ~codes.fixed_bit)
+      invariant first <= next <= first + 64
+      invariant every k in 0..64 {
+        has_bit(left, k) == (first + k >= next and is_wide_at(encoded, first + k))
+      }
+
+      invariant n <= halves.size
+        and n == wides(encoded, next)
+        and are_put(encoded, next, shift, halves[..n], largest > 0xffff)
+
+      at = first + masks.first_set_bit(left)
+      prove every other in next..at { not is_wide_at(encoded, other) } by {
+        prove not has_bit(left, other - first)
+      }
+
+      proof no_more_wides(encoded, next, at)
+      value = value_of(encoded[at])
+      halves[n] = u16.wrap(value >> shift)
+      largest = max(largest, value)
       left = masks.clear_first_set_bit(left)
       n += 1
+      spec next = at + 1
     }
+
+    prove every other in next..first + 64 { not is_wide_at(encoded, other) } by {
+      prove not has_bit(left, other - first)
+    }
+
+    proof no_more_wides(encoded, next, first + 64)
   }
+
+  largest > 0xffff
 }
+
+inline fn value_of(code: Code) -> u32 { code & ~codes.fixed_bit }
 
 pub inline fn Packed.bytes(self) -> [u8] { @padded[margin..margin + @size] }
 
 pub inline fn Packed.code(self, at: Size) -> Code {
+  claim at < @size and result == @all[at]
+
   byte = @bytes()[at]
   if is_wide(byte) { return @wide_code(at) }
   if byte >= first_name { u32(byte - first_name) } else { codes.of_fixed(u32(byte)) }
 }
 
 simd fn Packed.wide_code(self, at: Size) -> Code {
+  proved require is_wide_at(@all, at)
+  claim result == @all[at]
+
   bytes = @bytes()
   first = at - at % 64
-  in_block = wide_bits(bytes[first..]) & ((u64(1) << (at % 64)) - 1)
+  bits = wide_bits(bytes[first..])
+  in_block = bits & ((u64(1) << (at % 64)) - 1)
+  group_start = at - at % group_size
   n = @wide_before[at / group_size]
-    + count_wide(bytes[at - at % group_size..first])
+    + count_wide(bytes[group_start..first], @all, proof_only(group_start))
     + in_block.count_ones()
+  prove n == wides(@all, at) by { bits_count_wides(bits, bytes[first..], @all, first, at % 64) }
+  prove has_halves(@all[at], n, @low_halves, @high_halves) by {
+    unfold has_wides(@all, @low_halves, @high_halves)
+  }
+
   value = u32(@low_halves[n]) | (u32(@high_halves.get(n) else 0) << 16)
   if bytes[at] == far_name { value } else { codes.of_fixed(value) }
 }
@@ -157,5 +271,7 @@ pub fn Packed.sample_outline(self) -> List<u8> {
 }
 
 pub fn Packed.unpack(self, start: Size, end: Size) -> List<Code> {
+  claim if end <= @size { start <= end and result == @all[start..end] }
+
   List.filled_by(end - start, i => @code(start + i))
 }

@@ -1,23 +1,14 @@
 // Finds every place in a source whose codes are those of a whole sample.
 //
 // A sample's rarest window is its anchor, and one pass of the rolling hash looks for all the
-// anchors of one width. At a hit, the codes are compared outright. A long sample's are compared as
-// in Knuth-Morris-Pratt, so that a table of zeros doesn't make the search start over at each item.
+// anchors of one width. At a hit, src/pattern.stet compares the codes.
 import parallel
 import ./codes { Code }
 import ./filter { Filter, Sweep, Window }
 import ./packed { Packed }
+import ./pattern { Match, Pattern, max_short_size }
 import ./rolling { Width }
 import ./slots { Slots }
-
-pub data Match { sample: Size, start: Size }
-
-// Up to this many codes are compared afresh at each hit.
-const max_short_size = 256
-
-// If the first n codes of a long sample have matched and the next doesn't, the last `fallback[n]`
-// still do.
-type Pattern { codes: List<Code>, fallback: List<Size> }
 
 // The window that begins `offset` tokens into a sample. It has the outlines of up to eight tokens
 // on either side, with masks for how many there are, which spare most hits a look at the sample.
@@ -39,6 +30,8 @@ const widths: [Width; 4] = [8, 4, 2, 1]
 
 // A sample that has no tokens isn't looked for.
 pub fn Searcher.new(samples: [Packed]) -> Searcher {
+  claim result.is_for(samples)
+
   tallies = parallel.map(widths[..2], width => Tally(width, samples))
   offsets = parallel.map(samples, sample => {
     rarest_window(sample.bytes(), anchor_width(sample) else return 0, tallies)
@@ -48,6 +41,17 @@ pub fn Searcher.new(samples: [Packed]) -> Searcher {
     patterns: parallel.map(samples, sample => Pattern(sample.unpack(0, sample.size))),
     anchors: widths.filter_map(width => Anchors(width, samples, offsets)),
   }
+}
+
+pub spec fn Searcher.is_for(self, samples: [Packed]) -> Bool {
+  @patterns.size == samples.size and every i, sample in samples { @patterns[i].codes == sample.all }
+}
+
+// Whether the source has a sample's codes from `start` on.
+pub spec fn Searcher.is_at(self, sample: Int, source: [Code], start: Int) -> Bool {
+  0 <= sample < @patterns.size
+    and @patterns[sample].codes.size > 0
+    and @patterns[sample].is_at(source, start)
 }
 
 fn anchor_width(sample: Packed) -> Width? { widths.first_where(width => width <= sample.size) }
@@ -112,30 +116,6 @@ fn rarest_window(bytes: [u8], width: Width, tallies: [Tally]) -> Size {
   best
 }
 
-fn Pattern.new(take encoded: List<Code>) -> Pattern {
-  size = encoded.size
-  var pattern = Pattern { codes: encoded, fallback: [] }
-  if size <= max_short_size { return pattern }
-
-  pattern.fallback = List.filled(size + 1, 0)
-  for n in 1..size {
-    pattern.fallback[n + 1] = pattern.step(pattern.fallback[n], pattern.codes[n])
-  }
-
-  pattern
-}
-
-// Returns how many codes match after `code`, given how many did before it.
-inline fn Pattern.step(self, matched_before: Size, code: Code) -> Size {
-  var matched = matched_before
-  while codes.within(code, matched) != @codes[matched] {
-    if matched == 0 { return 0 }
-    matched = @fallback[matched]
-  }
-
-  matched + 1
-}
-
 // `source` is the stretch that `bytes` ends with. Each sample's matches in it are in order, and may
 // overlap.
 pub simd fn Searcher.matches(
@@ -163,18 +143,16 @@ pub simd fn Searcher.matches(
 
       for candidate in candidates { @patterns[candidate.sample].codes.prefetch(0) }
       for candidate in candidates {
-        (sample, start) = (candidate.sample, candidate.start)
-        pattern = @patterns[sample]
-        if start + pattern.codes.size > source.size { continue }
-        if not starts_with(source[start..], pattern.codes.first_items(max_short_size)) { continue }
-        if pattern.codes.size <= max_short_size {
+        sample = @patterns[candidate.sample]
+        if not sample.may_be_at(source, candidate.start) { continue }
+        if sample.codes.size <= max_short_size {
           found.push(candidate)
           continue
         }
 
-        edit unsettled = first_unsettled.get_or_insert(sample, 0)
-        if start < unsettled { continue }
-        unsettled = pattern.follow(source, start, at => found.push(Match { sample, start: at }))
+        edit unsettled = first_unsettled.get_or_insert(candidate.sample, 0)
+        if candidate.start < unsettled { continue }
+        unsettled = sample.follow(source, candidate, edit found)
       }
 
       candidates.clear()
@@ -182,47 +160,4 @@ pub simd fn Searcher.matches(
   }
 
   found
-}
-
-const row_size = 8
-
-inline fn starts_with(source: [Code], sample: [Code]) -> Bool {
-  require sample.size <= source.size, sample.size <= max_short_size
-
-  if sample.size < row_size {
-    return every i in 0..sample.size { codes.within(source[i], i) == sample[i] }
-  }
-
-  for step in 0..sample.size by row_size {
-    first = min(step, sample.size - row_size)
-    var difference: u32 = 0
-    for k in 0..row_size {
-      // As signed numbers, the codes of fixed tokens are below any reach.
-      code = source[first + k]
-      cut = if i32.wrap(code) > i32(first) + i32(k) { 0 } else { code }
-      difference |= cut ^ sample[first + k]
-    }
-
-    if difference != 0 { return false }
-  }
-
-  true
-}
-
-// Calls `found` with each match from `hit` on, until so little is left matching that the hash can
-// take over again. Returns the first start that it hasn't settled.
-fn Pattern.follow(self, source: [Code], hit: Size, found: fn(Size)) -> Size {
-  var matched: Size = 0
-  for at in hit..source.size {
-    matched = @step(matched, source[at])
-    if matched == @codes.size {
-      found(at + 1 - matched)
-      matched = @fallback[matched]
-    }
-
-    start = at + 1 - matched
-    if start > hit and matched < max_short_size / 2 { return start }
-  }
-
-  source.size
 }

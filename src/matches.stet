@@ -5,32 +5,9 @@
 // source's. Then come how far back the sample's previous match is, the source, how many names are
 // renamed, the line, the column, and how far back the names are.
 import masks
-import ./codes { Code }
 import ./document { Document, Place }
+import ./naming { Names, row_size }
 import ./splitter
-
-// Spellings are compared and copied this many bytes at a time, so lists of them end with padding.
-pub const row_size = 32
-
-// A sample's names, in the order of their first uses.
-pub type Names { text: List<u8>, all: List<Name> }
-
-data Name { token: Size, size: Size }
-
-pub simd fn Names.new(text: [u8], starts: [Size], encoded: [Code]) -> Names {
-  var names = Names { text: [], all: [] }
-  for token, code in encoded {
-    if code != 0 { continue }
-    spelling = splitter.word_at(text, starts[token])
-    names.text.extend(spelling)
-    names.all.push(Name { token, size: spelling.size })
-  }
-
-  names.text.grow_by(row_size, 0)
-  names.text.shrink_to_fit()
-  names.all.shrink_to_fit()
-  names
-}
 
 // Numbers and bytes, with junk after them. A number's low three bits say how many more bytes it
 // has.

@@ -26,6 +26,20 @@ pub spec fn fits(sample: [Token], source: [Token], start: Int, i: Int) -> Bool {
     and every j in 0..i { (sample[j] == here) == (source[start + j] == there) }
 }
 
+pub spec fn is_first_use(tokens: [Token], at: Int) -> Bool {
+  opaque
+
+  claim if result { 0 <= at < tokens.size and tokens[at].kind is :name }
+
+  0 <= at < tokens.size
+    and tokens[at].kind is :name
+    and every i in 0..at { tokens[i] != tokens[at] }
+}
+
+pub spec fn has_no_first_use(tokens: [Token], start: Int, end: Int) -> Bool {
+  start <= end and every at in start..end { not is_first_use(tokens, at) }
+}
+
 // What codes depend on: those of the fixed tokens, and how far back a name's use is remembered.
 pub spec data Scheme { fixed: Map<List<u8>, Code>, horizon: Int }
 
@@ -81,6 +95,14 @@ pub spec fn Scheme.encodes_fully(self, sample: [Token], encoded: [Code]) -> Bool
   @encodes(sample, 0, encoded)
     and encoded.size <= @horizon
     and every code in encoded { code != codes.unknown }
+}
+
+pub proof fn zero_is_first_use(scheme: Scheme, sample: [Token], encoded: [Code]) {
+  require scheme.is_sound(), scheme.encodes_fully(sample, encoded)
+  claim every at, code in encoded { (code == 0) == is_first_use(sample, at) } by {
+    unfold scheme.gives(sample, at, code)
+    unfold is_first_use(sample, at)
+  }
 }
 
 // A sample matches just where the source has its codes. `there` is any stretch that it ends with.

@@ -1,7 +1,8 @@
 // Words the verdicts. Places are written as FILE:LINE:COLUMN, which editors can jump to.
 import printf
 import ./document { Place }
-import ./matches { Matches, Spelling, row_size }
+import ./matches { Matches, Spelling }
+import ./naming { row_size }
 import ./tracing { Drift, Token, Tracer, Verdict }
 
 pub data Report {

@@ -2,13 +2,16 @@
 // only its packed codes are kept. Those give a lead for each sample that had none, and then just
 // the sources with leads are needed again.
 import parallel
+import ./codes
 import ./dictionary { Dictionary, Language }
 import ./document { Document, Place }
 import ./drift
 import ./encoder { Encoder }
 import ./filter { Sweep }
 import ./leads { Lead, best_leads }
-import ./matches { Log, Matches, Names }
+import ./matches { Log, Matches }
+import ./matching
+import ./naming { Names }
 import ./packed { Packed }
 import ./renaming
 import ./search { Searcher }
@@ -51,30 +54,70 @@ pub type Tracer {
   pub readonly names: List<Names>,
   dictionary: Dictionary,
 }
+  claim @codes.size == @names.size
+  claim every i, names in @names { is_encoded(names, @codes[i], @dictionary) }
+
+// Whether the codes stand for the sample's tokens, and leave nothing out.
+spec fn is_encoded(names: Names, encoded: Packed, dictionary: Dictionary) -> Bool {
+  opaque
+  dictionary.scheme().encodes_fully(names.tokens, encoded.all)
+}
 
 pub fn Tracer.new(take samples: List<Sample>, take language: Language) -> Tracer {
   dictionary = Dictionary(samples.map(sample => sample.text[..]), language)
-  parts = parallel.map(samples.chunks(max(samples.size / 16, 64)).list(), part => {
-    var encoder = Encoder(dictionary)
-    part.map(sample => {
-      invariant encoder.is_for(dictionary)
-
-      var its_codes = Packed(), progress = encoder.begin(sample.text, dictionary)
-      _ = encoder.advance(sample.text, dictionary, sample.text.size + 1, edit progress)
-      its_codes.append(encoder.codes())
-      (its_codes, Names(sample.text, encoder.tokens.starts(), encoder.codes()))
-    })
-  })
+  parts = parallel.map(
+    samples.chunks(max(samples.size / 16, 64)).list(),
+    part => encode_all(part, dictionary),
+  )
 
   var encoded = List<Packed>(), names = List<Names>()
   for part in take parts {
+    invariant encoded.size == names.size
+      and every i, each in names { is_encoded(each, encoded[i], dictionary) }
+
     for (its_codes, its_names) in take part {
+      invariant encoded.size == names.size
+        and every i, each in names { is_encoded(each, encoded[i], dictionary) }
+
       encoded.push(its_codes)
       names.push(its_names)
     }
   }
 
   Tracer { samples, codes: encoded, names, dictionary }
+}
+
+fn encode_all(samples: [Sample], dictionary: Dictionary) -> List<(Packed, Names)> {
+  claim every (its_codes, names) in result { is_encoded(names, its_codes, dictionary) }
+
+  var encoder = Encoder(dictionary), all = List<(Packed, Names)>()
+  for sample in samples {
+    invariant encoder.is_for(dictionary)
+    invariant every (its_codes, names) in all { is_encoded(names, its_codes, dictionary) }
+
+    all.push(encode_sample(sample.text, dictionary, edit encoder))
+  }
+
+  all
+}
+
+fn encode_sample(text: [u8], dictionary: Dictionary, edit encoder: Encoder) -> (Packed, Names) {
+  proved require encoder.is_for(dictionary)
+  claim encoder.is_for(dictionary) and is_encoded(result.1, result.0, dictionary)
+
+  var progress = encoder.begin(text, dictionary)
+  _ = encoder.advance(text, dictionary, text.size + 1, edit progress)
+  all = encoder.codes()
+
+  // The dictionary was made with the plain lexer, which is only tested to agree with the splitter.
+  if all.size > dictionary.horizon or all.has(codes.unknown) or encoder.tokens.has_more(text) {
+    panic("the dictionary covers every sample in full")
+  }
+
+  var its_codes = Packed()
+  its_codes.append(all)
+  proof matching.zero_is_first_use(dictionary.scheme(), progress.seen, all)
+  (its_codes, Names(text, encoder.tokens.starts(), all, progress.seen))
 }
 
 // Scans sources on one core.

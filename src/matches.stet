@@ -5,30 +5,10 @@
 // source's. Then come how far back the sample's previous match is, the source, how many names are
 // renamed, the line, the column, and how far back the names are.
 import masks
+import ./buffer { Buffer, next, put }
 import ./document { Document, Place }
 import ./naming { Names, row_size }
 import ./splitter
-
-// Numbers and bytes, with junk after them. A number's low three bits say how many more bytes it
-// has.
-type Buffer { bytes: List<u8> = [0], size: Size = 1 }
-
-inline fn Buffer.make_room(edit self, count: Size) {
-  if @bytes.size < @size + count + row_size { @bytes.grow_by(count + 4096, 0) }
-}
-
-inline fn put(edit bytes: [u8], edit at: Size, n: Size) {
-  more = (u64(n).bit_width() + 2) / 8
-  bytes.store_le64(at, (u64(n) << 3) | u64(more))
-  at += 1 + more
-}
-
-inline fn next(bytes: [u8], edit at: Size) -> Size {
-  word = bytes.load_le64(at)
-  more = Int(word & 7)
-  at += 1 + more
-  Int((word & (u64.max_value() >> (56 - 8 * more))) >> 3)
-}
 
 // One core's matches.
 pub type Log {

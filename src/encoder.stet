@@ -187,6 +187,9 @@ pub spec fn token_at(
   keywords: Keywords,
 ) -> Token {
   opaque
+
+  claim if result.kind is :name { not keywords.words.has(result.spelling) }
+
   (lead, start) = (tokens.lead(i), tokens.start_of(i))
   word = splitter.word(text, start)
   if leads_word(lead) {

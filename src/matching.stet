@@ -40,6 +40,94 @@ pub spec fn has_no_first_use(tokens: [Token], start: Int, end: Int) -> Bool {
   start <= end and every at in start..end { not is_first_use(tokens, at) }
 }
 
+pub spec data Pair { from: Token, to: Token }
+
+// What's shown for a match with the tokens `there`: each name that's first used before `end` and
+// that differs there, in order.
+pub spec fn shown(sample: [Token], there: [Token], end: Int) -> [Pair] {
+  decreases max(end, 0)
+
+  if end <= 0 { return [] }
+  at = end - 1
+  differs = is_first_use(sample, at) and at < there.size and sample[at] != there[at]
+  shown(sample, there, at) + if differs { [Pair { from: sample[at], to: there[at] }] } else { [] }
+}
+
+pub spec fn renamed(token: Token, pairs: [Pair]) -> Token {
+  pairs.first_where(pair => pair.from == token)?.to else token
+}
+
+// Rules 1 and 2 of NOTES.md.
+pub proof fn shown_renaming_works(sample: [Token], there: [Token]) {
+  spec pairs = shown(sample, there, sample.size)
+
+  require is_match(sample, there, 0)
+
+  // It turns the sample into the source, token for token.
+  claim sample.size <= there.size and every i, token in sample { renamed(token, pairs) == there[i] }
+
+  // No two of the sample's tokens become one, counting those that it leaves as they are.
+  claim every one in sample {
+    every other in sample { one == other or renamed(one, pairs) != renamed(other, pairs) }
+  }
+
+  // It only takes names to names.
+  claim every pair in pairs { pair.from.kind is :name and pair.to.kind is :name }
+
+  unfold is_match(sample, there, 0)
+  what_is_shown(sample, there, sample.size)
+  prove every i in 0..sample.size {
+    every j in 0..sample.size { (sample[i] == sample[j]) == (there[i] == there[j]) }
+  }
+
+  prove every i, token in sample { renamed(token, pairs) == there[i] } by {
+    first = sample.find_where(other => other == token) else 0
+    prove fits(sample, there, 0, i)
+    unfold is_first_use(sample, first)
+    if token != there[i] {
+      prove pairs.has(Pair { from: sample[first], to: there[first] })
+    }
+  }
+}
+
+proof fn what_is_shown(sample: [Token], there: [Token], end: Int) {
+  require 0 <= end <= sample.size <= there.size
+  decreases end
+  claim every pair in shown(sample, there, end) {
+    pair.from != pair.to and any i in 0..end { pair.from == sample[i] and pair.to == there[i] }
+  }
+
+  claim every i in 0..end {
+    if is_first_use(sample, i) and sample[i] != there[i] {
+      shown(sample, there, end).has(Pair { from: sample[i], to: there[i] })
+    }
+  }
+
+  if end > 0 { what_is_shown(sample, there, end - 1) }
+}
+
+pub proof fn no_more_shown(sample: [Token], there: [Token], start: Int, end: Int) {
+  require has_no_first_use(sample, start, end)
+  claim shown(sample, there, end) == shown(sample, there, start)
+}
+
+// Friendlier names don't change where a sample matches.
+pub proof fn names_dont_matter(sample: [Token], friendly: [Token], source: [Token], start: Int) {
+  require sample.size == friendly.size, is_match(sample, friendly, 0)
+  claim is_match(sample, source, start) == is_match(friendly, source, start)
+
+  unfold is_match(sample, friendly, 0)
+  unfold is_match(sample, source, start)
+  unfold is_match(friendly, source, start)
+  if 0 <= start <= source.size - sample.size {
+    prove every i in 0..sample.size {
+      fits(sample, source, start, i) == fits(friendly, source, start, i)
+    } by {
+      prove fits(sample, friendly, 0, i)
+    }
+  }
+}
+
 // What codes depend on: those of the fixed tokens, and how far back a name's use is remembered.
 pub spec data Scheme { fixed: Map<List<u8>, Code>, horizon: Int }
 

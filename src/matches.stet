@@ -4,14 +4,18 @@
 // sample's names, which is 0 if the source has the same name, and otherwise stands for the
 // source's. Then come how far back the sample's previous match is, the source, how many names are
 // renamed, the line, the column, and how far back the names are.
+part proofs/matches
+
 import masks
-import ./buffer { Buffer, next, put }
-import ./document { Document, Place }
+import ./buffer { Buffer, has_number, next, number_stays, put, size_of }
+import ./document { Place }
+import ./matching { Pair, Token, shown }
 import ./naming { Names, row_size }
 import ./splitter
 
 // One core's matches.
 pub type Log {
+  pub readonly sought: Frozen<List<Names>>,
   records: Buffer = Buffer {},
   samples: List<Tally>,
 
@@ -19,67 +23,233 @@ pub type Log {
   // One that has left the cache is added again.
   names: Buffer = Buffer {},
   cache: List<Size> = [],
+  kept: ProofOnly<List<Kept>>,
 }
+  claim @samples.size == @sought.size and @kept.size == @sought.size
+  claim 0 < @records.size <= @records.bytes.size and is_cache(@cache, @names)
+  claim every sample, kept in @kept { kept.is_linked(@samples[sample]) }
+
+  // It only has true matches, and its bytes say what each was added with.
+  claim every sample, kept in @kept {
+    every record in kept.all {
+      matching.is_match(@sought.value[sample].tokens, record.entry.there, 0)
+        and record.is_in(@records.written(), @names.written(), @sought.value[sample])
+    }
+  }
 
 // `latest` is where a sample's last match is in the records, or 0.
 data Tally { latest: Size = 0, count: Size = 0 }
 
 const cache_bits = 13
 
-pub fn Log.new(sample_count: Size) -> Log { Log { samples: List.filled(sample_count, Tally {}) } }
+// A match, from token `start` of a source, which has the tokens `there`.
+pub spec data Entry { source: Size, start: Int, place: Place, there: List<Token> }
 
-// Starts to load what `add` will need.
-pub inline fn Log.prefetch(self, sample: Size, names: Names) {
-  @samples.prefetch(sample)
-  names.text.prefetch(0)
-  names.all.prefetch(0)
+pub fn Log.new(take sought: Frozen<List<Names>>) -> Log {
+  claim identical(result.sought, old sought)
+  claim every sample in 0..result.sought.size { result.entries(sample).is_empty() }
+
+  samples = List.filled(sought.size, Tally {})
+  Log { sought, kept: proof_only(samples.map(_ => Kept {})), samples }
 }
 
-// `starts` has the offsets of the match's tokens. A sample's matches in one source have to be added
-// in order, and to one log.
+// The matches that were added for a sample.
+pub spec fn Log.entries(self, sample: Int) -> [Entry] {
+  if 0 <= sample < @kept.size { @kept[sample].all.map(record => record.entry) } else { [] }
+}
+
+// Starts to load what `add` will need.
+pub inline fn Log.prefetch(self, sample: Size) {
+  @samples.prefetch(sample)
+  @sought.value[sample].text.prefetch(0)
+  @sought.value[sample].all.prefetch(0)
+}
+
+// `starts` has the offsets of the match's tokens, which are `there`. A sample's matches in one
+// source have to be added in order, and to one log.
 pub simd fn Log.add(
   edit self,
   sample: Size,
-  names: Names,
   source: Size,
-  edit document: Document,
+  place: Place,
+  text: [u8],
   starts: [Size],
+  entry: ProofOnly<Entry>,
 ) {
+  proved require sample < @sought.size,
+    matching.is_match(@sought.value[sample].tokens, entry.there, 0)
+  proved require entry.source == source,
+    entry.place == place,
+    naming.are_words(text, starts, entry.there)
+  claim every other in 0..@sought.size {
+    @entries(other) == (old self).entries(other) + if other == sample { [entry] } else { [] }
+  }
+
+  names = @sought.value[sample]
   @cache.grow_to(1 << cache_bits, 0)
   @records.make_room(8 * (names.all.size + 6))
-  place = document.place(starts[0])
-  text = document.text
 
   // How many names are renamed isn't known yet, so that comes after their numbers.
-  var at = @records.size, renamed: Size = 0, name_start: Size = 0
-  for name in names.all {
-    there = text[starts[name.token]..]
-    size = splitter.word_at(there, 0).size
+  var at = @records.size
+  (renamed, cells) = put_names(
+    names,
+    text,
+    starts,
+    proof_only(entry.there),
+    edit @records.bytes,
+    edit at,
+    edit @names,
+    edit @cache,
+  )
+  spec with_names = @records.bytes[..at]
+
+  edit tally = @samples[sample]
+  head = at
+  put_three(edit @records.bytes, edit at, head - tally.latest, source, renamed)
+  spec with_head = @records.bytes[..at]
+  place_at = at
+  put_three(edit @records.bytes, edit at, place.line, place.column, place_at - @records.size)
+  spec record = Record {
+    entry,
+    cells,
+    head,
+    back: head - tally.latest,
+    renamed,
+    place_at,
+    names_back: place_at - @records.size,
+  }
+
+  tally = Tally { latest: head, count: tally.count + 1 }
+  @records.size = at
+  @kept = proof_only(@kept.with_item_at(sample, Kept { all: @kept[sample].all + [record] }))
+
+  proof {
+    (records, spellings) = (@records.written(), @names.written())
+    cells_stay(
+      cells,
+      (old @records).size,
+      names,
+      entry.there,
+      with_names,
+      spellings,
+      records,
+      spellings,
+    )
+    three_stay(with_head, records, head, record.back, source, renamed)
+    unfold record.is_in(records, spellings, names)
+    prove record.is_in(records, spellings, names)
+    prove (old @records).written().is_prefix_of(records)
+    prove every other, kept in old @kept {
+      every earlier in kept.all { earlier.is_in(records, spellings, @sought.value[other]) }
+    } by {
+      record_stays(
+        earlier,
+        @sought.value[other],
+        (old @records).written(),
+        (old @names).written(),
+        records,
+        spellings,
+      )
+    }
+  }
+}
+
+// Writes a number for each name, and returns how many are renamed.
+inline fn put_names(
+  names: Names,
+  text: [u8],
+  starts: [Size],
+  there: ProofOnly<List<Token>>,
+  edit bytes: [u8],
+  edit at: Size,
+  edit spellings: Buffer,
+  edit cache: [Size],
+) -> (Size, ProofOnly<List<Cell>>) {
+  proved require matching.is_match(names.tokens, there, 0), naming.are_words(text, starts, there)
+  proved require at <= bytes.size, is_cache(cache, spellings)
+  claim old at <= at <= bytes.size and (old bytes)[..old at].is_prefix_of(bytes[..at])
+  claim is_cache(cache, spellings) and (old spellings).written().is_prefix_of(spellings.written())
+  claim are_cells(result.1, old at, names, there, bytes[..at], spellings.written())
+  claim result.1.size == names.all.size
+    and result.0 == shown(names.tokens, there, names.tokens.size).size
+
+  proof unfold matching.is_match(names.tokens, there, 0)
+  var renamed: Size = 0, cells: ProofOnly<List<Cell>> = proof_only([])
+  for i, name in names.all {
+    invariant old at <= at <= bytes.size and (old bytes)[..old at].is_prefix_of(bytes[..at])
+    invariant is_cache(cache, spellings)
+      and (old spellings).written().is_prefix_of(spellings.written())
+    invariant cells.size == i and at == end_of(cells, i, old at)
+    invariant are_cells(cells, old at, names, there, bytes[..at], spellings.written())
+    invariant renamed == shown(names.tokens, there, naming.after(names.all, i)).size
+
+    spec (cell_at, bytes_before, spellings_before) = (at, bytes[..at], spellings.written())
+    prove matching.fits(names.tokens, there, 0, name.token)
+    proof matching.no_more_shown(names.tokens, there, naming.after(names.all, i), name.token)
+    rest = text[starts[name.token]..]
+    size = splitter.word_at(text, starts[name.token]).size
+    prove size <= rest.size and rest[..size] == there[name.token].spelling by {
+      unfold splitter.word(text, starts[name.token])
+    }
+
     var number: Size = 0
-    if not is_same(there, size, names.text[name_start..], name.size) {
-      number = number_for(edit @names, edit @cache, there, size)
+    if not is_same(rest, size, names.text[name.start..], name.size) {
+      number = number_for(edit spellings, edit cache, rest, size)
       renamed += 1
     }
 
-    put(edit @records.bytes, edit at, number)
-    name_start += name.size
+    put(edit bytes, edit at, number)
+    proof cells_stay(
+      cells,
+      old at,
+      names,
+      there,
+      bytes_before,
+      spellings_before,
+      bytes[..at],
+      spellings.written(),
+    )
+    proof one_more_cell(
+      cells,
+      Cell { at: cell_at, number },
+      old at,
+      names,
+      there,
+      bytes[..at],
+      spellings.written(),
+    )
+    cells = proof_only(cells + [Cell { at: cell_at, number }])
   }
 
-  edit tally = @samples[sample]
-  record = at
-  put(edit @records.bytes, edit at, record - tally.latest)
-  put(edit @records.bytes, edit at, source)
-  put(edit @records.bytes, edit at, renamed)
-  names_back = at - @records.size
-  put(edit @records.bytes, edit at, place.line)
-  put(edit @records.bytes, edit at, place.column)
-  put(edit @records.bytes, edit at, names_back)
-  tally = Tally { latest: record, count: tally.count + 1 }
-  @records.size = at
+  proof matching.no_more_shown(
+    names.tokens,
+    there,
+    naming.after(names.all, names.all.size),
+    names.tokens.size,
+  )
+  (renamed, cells)
+}
+
+inline fn put_three(edit bytes: [u8], edit at: Size, first: Size, second: Size, third: Size) {
+  claim at == old at + size_of(first) + size_of(second) + size_of(third) and at <= bytes.size
+  claim has_three(bytes[..at], old at, first, second, third)
+  claim (old bytes)[..old at].is_prefix_of(bytes[..at])
+
+  put(edit bytes, edit at, first)
+  spec with_first = bytes[..at]
+  put(edit bytes, edit at, second)
+  spec with_second = bytes[..at]
+  put(edit bytes, edit at, third)
+  proof number_stays(with_first, bytes[..at], old at, first)
+  proof number_stays(with_second, bytes[..at], with_first.size, second)
 }
 
 // Compares `one[..size]` with `other[..other_size]`.
 inline fn is_same(one: [u8], size: Size, other: [u8], other_size: Size) -> Bool {
+  claim if size <= one.size and other_size <= other.size {
+    result == (one[..size] == other[..other_size])
+  }
+
   if size > row_size or one.size < row_size or other.size < row_size {
     return one[..size] == other[..other_size]
   }
@@ -89,6 +259,10 @@ inline fn is_same(one: [u8], size: Size, other: [u8], other_size: Size) -> Bool 
 
 // Returns the number of the name `text[..size]`.
 inline fn number_for(edit names: Buffer, edit cache: [Size], text: [u8], size: Size) -> Size {
+  proved require size <= text.size, is_cache(cache, names)
+  claim is_cache(cache, names) and (old names).written().is_prefix_of(names.written())
+  claim result > 0 and has_spelling(names.written(), result, text[..size])
+
   var key: u64 = 0
   if text.size >= 8 {
     ends = text.load_le64(0) +% text.load_le64(max(size - 8, 0)).rotate_left(1) *% u64(size > 8)
@@ -97,6 +271,7 @@ inline fn number_for(edit names: Buffer, edit cache: [Size], text: [u8], size: S
 
   edit number = cache[Int(((key ^ (key >> 32)) *% 0x9e37_79b9_7f4a_7c15) >> (64 - cache_bits))]
   if number != 0 {
+    proof cache_is_read(names, number)
     var at = number
     known_size = next(names.bytes, edit at)
     if is_same(text, size, names.bytes[at..], known_size) { return number }
@@ -105,42 +280,152 @@ inline fn number_for(edit names: Buffer, edit cache: [Size], text: [u8], size: S
   names.make_room(8 + size)
   number = names.size
   put(edit names.bytes, edit names.size, size)
+  spec with_size = names.written()
   names.bytes[names.size..][..size].copy_from(text[..size])
   names.size += size
+  proof number_stays(with_size, names.written(), number, size)
+  prove (old names).written().is_prefix_of(names.written())
+  prove is_spelling(names.written(), number)
+  prove every known in old cache { known == 0 or is_spelling(names.written(), known) } by {
+    if known != 0 {
+      spelling_stays((old names).written(), names.written(), known)
+    }
+  }
+
   number
 }
 
 pub data Matches { logs: List<Log> }
 
-pub type Match { pub readonly source: Size, pub readonly renamed: Size, log: Size, place_at: Size }
+pub type Match {
+  pub readonly source: Size,
+  pub readonly renamed: Size,
+  place_at: Size,
+  log: u32,
+  record: ProofOnly<Record>,
+}
+  claim @source == @record.entry.source
+    and @renamed == @record.renamed
+    and @place_at == @record.place_at
 
-pub fn Matches.count(self, sample: Size) -> Size { @logs.sum(log => log.samples[sample].count) }
+pub spec fn Match.entry(self) -> Entry { @record.entry }
+
+// Whether `found` is one of the matches that were added for a sample.
+pub spec fn Matches.has(self, sample: Int, found: Match) -> Bool {
+  found.log < @logs.size
+    and 0 <= sample < @logs[found.log].kept.size
+    and @logs[found.log].kept[sample].all.has(found.record)
+}
+
+// The tokens of the sample that was matched.
+pub spec fn Matches.here(self, sample: Int, found: Match) -> [Token] {
+  require @has(sample, found)
+  claim matching.is_match(result, found.entry().there, 0)
+
+  @logs[found.log].sought.value[sample].tokens
+}
+
+// The renaming to show, which `matching.shown_renaming_works` is about.
+pub spec fn Matches.pairs(self, sample: Int, found: Match) -> [Pair] {
+  require @has(sample, found)
+
+  shown(@here(sample, found), found.entry().there, @here(sample, found).size)
+}
+
+pub fn Matches.count(self, sample: Size) -> Size {
+  claim result == @logs.sum(log => log.entries(sample).size)
+  claim (result > 0) == any log in @logs { log.entries(sample).size > 0 }
+
+  @logs.sum(log => log.samples[sample].count)
+}
 
 // Those with the fewest renames come first, as the likeliest, and then they're in order.
 pub fn Matches.of(self, sample: Size) -> List<Match> {
+  // They're just those that were added.
+  claim every found in result { @has(sample, found) }
+  claim every log in @logs {
+    every entry in log.entries(sample) {
+      any found in result { found.entry() == entry }
+    }
+  }
+
+  claim result.size == @logs.sum(log => log.entries(sample).size)
+
+  (unsorted, sources_end) = @newest_first(sample)
+  var found = take unsorted
+  spec before = found
+  found.reverse()
+  prove every one in before { found.has(one) }
+  found.sort_by_int(each => each.renamed * sources_end + each.source)
+  prove every one in before { found.has(one) }
+  found
+}
+
+// Also returns a number that's above all their sources.
+inline fn Matches.newest_first(self, sample: Size) -> (List<Match>, Int) {
+  claim every found in result.0 { @has(sample, found) }
+  claim every log in @logs {
+    every entry in log.entries(sample) {
+      any found in result.0 { found.entry() == entry }
+    }
+  }
+
+  claim result.0.size == @logs.sum(log => log.entries(sample).size)
+
   count = @count(sample)
   var found = List<Match>(), sources_end = 0
   found.reserve(count)
 
   // The logs are followed side by side, since each step waits for memory.
-  var records = @logs.map(log => log.samples[sample].latest)
+  var heads = @logs.map(log => log.samples[sample].latest)
+  spec var left = @logs.map(log => log.entries(sample).size)
   while found.size < count {
-    for index, edit record in records {
-      if record == 0 { continue }
-      bytes = @logs[index].records.bytes
-      var at = record
-      record -= next(bytes, edit at)
-      bytes.prefetch(record)
-      source = next(bytes, edit at)
-      renamed = next(bytes, edit at)
-      found.push(Match { source, renamed, log: index, place_at: at })
-      sources_end = max(sources_end, source + 1)
+    invariant found.size + left.sum() == count and @are_left(sample, left, heads, found)
+
+    for index in 0..heads.size {
+      invariant found.size + left.sum() == count and @are_left(sample, left, heads, found)
+
+      if heads[index] == 0 { continue }
+      (one, previous) = @logs[index].match_at(
+        heads[index],
+        u32(index),
+        proof_only(sample),
+        proof_only(left[index] - 1),
+      )
+      sources_end = max(sources_end, one.source + 1)
+      heads[index] = previous
+      found.push(one)
+      spec left = left.with_item_at(index, left[index] - 1)
     }
   }
 
-  found.reverse()
-  found.sort_by_int(each => each.renamed * sources_end + each.source)
-  found
+  prove every n in left { n == 0 }
+  (found, sources_end)
+}
+
+// Returns a sample's match number `n`, which is at `head`, and where the one before it is.
+inline fn Log.match_at(
+  self,
+  head: Size,
+  log: u32,
+  sample: ProofOnly<Int>,
+  n: ProofOnly<Int>,
+) -> (Match, Size) {
+  proved require 0 <= sample < @kept.size,
+    0 <= n < @kept[sample].all.size,
+    head == @kept[sample].latest(n + 1)
+  claim result.0.log == log
+    and result.0.record == @kept[sample].all[n]
+    and result.1 == @kept[sample].latest(n)
+
+  spec record = @kept[sample].all[n]
+  proof @can_read(sample, record)
+  var at = head
+  previous = head - next(@records.bytes, edit at)
+  @records.bytes.prefetch(previous)
+  source = next(@records.bytes, edit at)
+  renamed = next(@records.bytes, edit at)
+  (Match { source, renamed, place_at: at, log, record: proof_only(record) }, previous)
 }
 
 pub inline fn Matches.prefetch(self, found: Match) {
@@ -148,32 +433,101 @@ pub inline fn Matches.prefetch(self, found: Match) {
   @logs[found.log].records.bytes.prefetch(found.place_at - 48)
 }
 
-pub inline fn Matches.place(self, found: Match) -> Place {
+pub inline fn Matches.place(self, sample: Size, found: Match) -> Place {
+  proved require @has(sample, found)
+  claim result == found.entry().place
+
+  proof @logs[found.log].can_read(sample, found.record)
   var at = found.place_at
   line = next(@logs[found.log].records.bytes, edit at)
   Place { line, column: next(@logs[found.log].records.bytes, edit at) }
 }
 
+pub inline fn Matches.renames(self, sample: Size, found: Match) -> Renames {
+  from self
+  proved require @has(sample, found)
+  claim result.all() == @pairs(sample, found) and result.done().is_empty()
+  claim found.renamed == @pairs(sample, found).size
+
+  log = @logs[found.log]
+  proof log.can_read(sample, found.record)
+  var at = found.place_at
+  _line = next(log.records.bytes, edit at)
+  _column = next(log.records.bytes, edit at)
+  back = next(log.records.bytes, edit at)
+  Renames {
+    records: log.records.bytes,
+    spellings: log.names.bytes,
+    names: log.sought.value[sample],
+    at: found.place_at - back,
+    record: found.record,
+  }
+}
+
 // A name is `padded[..size]`, and at least a row of bytes follows its start.
 pub data Spelling { padded: [u8], size: Size }
 
-// Calls `visit` with each of the sample's `names` that's renamed, and the source's name for it.
-pub inline fn Matches.each_rename(self, found: Match, names: Names, visit: fn(Spelling, Spelling)) {
-  log = @logs[found.log]
-  var at = found.place_at, name_start: Size = 0
-  for _ in 0..2 { _ = next(log.records.bytes, edit at) }
-  back = next(log.records.bytes, edit at)
-  at = found.place_at - back
-  for name in names.all {
-    var number = next(log.records.bytes, edit at)
-    if number != 0 {
-      size = next(log.names.bytes, edit number)
-      visit(
-        Spelling { padded: names.text[name_start..], size: name.size },
-        Spelling { padded: log.names.bytes[number..], size },
-      )
+pub spec fn Spelling.is_of(self, token: Token) -> Bool {
+  @size <= @padded.size and @padded[..@size] == token.spelling
+}
+
+// Goes through a match's names. It has passed `count` of them, and the next one's number is at
+// `at`.
+pub type Renames {
+  records: [u8],
+  spellings: [u8],
+  names: read Names,
+  count: Size = 0,
+  at: Size,
+  record: ProofOnly<Record>,
+}
+  claim @count <= @names.all.size and @record.cells.size == @names.all.size
+  claim @at == end_of(@record.cells, @count, @record.first())
+  claim are_cells(@record.cells, @record.first(), @names, @record.entry.there, @records, @spellings)
+
+pub spec fn Renames.all(self) -> [Pair] {
+  shown(@names.tokens, @record.entry.there, @names.tokens.size)
+}
+
+pub spec fn Renames.done(self) -> [Pair] {
+  shown(@names.tokens, @record.entry.there, naming.after(@names.all, @count))
+}
+
+// Returns the sample's next name that's renamed, and the source's name for it.
+pub inline fn Renames.next(edit self) -> (Spelling, Spelling)? {
+  claim @all() == (old self).all()
+  claim if result is some((from, to)) {
+    @done().last() is some(pair)
+      and @done() == (old self).done() + [pair]
+      and from.is_of(pair.from)
+      and to.is_of(pair.to)
+  } else {
+    @done() == (old self).done() and @done() == @all()
+  }
+
+  spec (here, there) = (@names.tokens, @record.entry.there)
+  while @count < @names.all.size {
+    invariant @count <= @names.all.size and @at == end_of(@record.cells, @count, @record.first())
+    invariant shown(here, there, naming.after(@names.all, @count)) == (old self).done()
+
+    name = @names.all[@count]
+    proof matching.no_more_shown(here, there, naming.after(@names.all, @count), name.token)
+    prove @record.cells[@count].at == @at
+        and is_cell(@record.cells[@count], name.token, here, there, @records, @spellings) by {
+      unfold are_cells(@record.cells, @record.first(), @names, there, @records, @spellings)
     }
 
-    name_start += name.size
+    var number = next(@records, edit @at)
+    @count += 1
+    if number == 0 { continue }
+
+    size = next(@spellings, edit number)
+    return (
+      Spelling { padded: @names.text[name.start..], size: name.size },
+      Spelling { padded: @spellings[number..], size },
+    )
   }
+
+  proof matching.no_more_shown(here, there, naming.after(@names.all, @count), here.size)
+  none
 }

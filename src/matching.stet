@@ -40,6 +40,20 @@ pub spec fn has_no_first_use(tokens: [Token], start: Int, end: Int) -> Bool {
   start <= end and every at in start..end { not is_first_use(tokens, at) }
 }
 
+// Whether a sample matches depends only on the tokens that it covers.
+pub proof fn match_is_local(sample: [Token], source: [Token], start: Int) {
+  claim is_match(sample, source, start)
+    == (0 <= start <= source.size - sample.size
+      and is_match(sample, source[start..start + sample.size], 0))
+
+  unfold is_match(sample, source, start)
+  if 0 <= start <= source.size - sample.size {
+    there = source[start..start + sample.size]
+    unfold is_match(sample, there, 0)
+    prove every i in 0..sample.size { fits(sample, source, start, i) == fits(sample, there, 0, i) }
+  }
+}
+
 pub spec data Pair { from: Token, to: Token }
 
 // What's shown for a match with the tokens `there`: each name that's first used before `end` and

@@ -104,7 +104,7 @@ simd fn Report.add_matches(self, edit out: Output, sample: Size) {
   listed = all.first_items(@max_matches else all.size)
   for i, found in listed {
     if listed.get(i + lookahead) is some(later) { @matches.prefetch(later) }
-    place = @matches.place(found)
+    place = @matches.place(sample, found)
     out.add("  matches ")
     out.add(@sources[found.source])
     out.add(":")
@@ -113,12 +113,13 @@ simd fn Report.add_matches(self, edit out: Output, sample: Size) {
     out.add_number(place.column)
     if found.renamed > 0 {
       out.add("\n    with ")
-      @matches.each_rename(found, @tracer.names[sample], (from, to) => {
+      var renames = @matches.renames(sample, found)
+      while renames.next() is some((from, to)) {
         out.add_name(from)
         out.add(" -> ")
         out.add_name(to)
         out.add(", ")
-      })
+      }
 
       out.size -= 2
     }

@@ -49,9 +49,11 @@ pub spec fn Searcher.is_for(self, samples: [Packed]) -> Bool {
 
 // Whether the source has a sample's codes from `start` on.
 pub spec fn Searcher.is_at(self, sample: Int, source: [Code], start: Int) -> Bool {
-  0 <= sample < @patterns.size
-    and @patterns[sample].codes.size > 0
-    and @patterns[sample].is_at(source, start)
+  0 <= sample < @patterns.size and @patterns[sample].is_at(source, start)
+}
+
+pub spec fn Searcher.are_true(self, found: [Match], source: [Code]) -> Bool {
+  every one in found { @is_at(one.sample, source, one.start) }
 }
 
 fn anchor_width(sample: Packed) -> Width? { widths.first_where(width => width <= sample.size) }
@@ -124,6 +126,8 @@ pub simd fn Searcher.matches(
   bytes: Packed,
   edit sweep: Sweep,
 ) -> List<Match> {
+  claim @are_true(result, source)
+
   first = bytes.size - source.size
   var found = List<Match>(), first_unsettled = Map<Size, Size>(), candidates = List<Match>()
   for anchors in @anchors {
@@ -141,23 +145,39 @@ pub simd fn Searcher.matches(
         }
       }
 
-      for candidate in candidates { @patterns[candidate.sample].codes.prefetch(0) }
-      for candidate in candidates {
-        sample = @patterns[candidate.sample]
-        if not sample.may_be_at(source, candidate.start) { continue }
-        if sample.codes.size <= max_short_size {
-          found.push(candidate)
-          continue
-        }
-
-        edit unsettled = first_unsettled.get_or_insert(candidate.sample, 0)
-        if candidate.start < unsettled { continue }
-        unsettled = sample.follow(source, candidate, edit found)
-      }
-
+      @confirm(candidates, source, edit first_unsettled, edit found)
       candidates.clear()
     })
   }
 
   found
+}
+
+// Adds the candidates that are matches. A long sample's matches before `first_unsettled` have been
+// added already.
+inline fn Searcher.confirm(
+  self,
+  candidates: [Match],
+  source: [Code],
+  edit first_unsettled: Map<Size, Size>,
+  edit found: List<Match>,
+) {
+  proved require @are_true(found, source)
+  claim @are_true(found, source)
+
+  for candidate in candidates { @patterns[candidate.sample].codes.prefetch(0) }
+  for candidate in candidates {
+    invariant @are_true(found, source)
+
+    sample = @patterns[candidate.sample]
+    if not sample.may_be_at(source, candidate.start) { continue }
+    if sample.codes.size <= max_short_size {
+      found.push(candidate)
+      continue
+    }
+
+    edit unsettled = first_unsettled.get_or_insert(candidate.sample, 0)
+    if candidate.start < unsettled { continue }
+    unsettled = sample.follow(source, candidate, edit found)
+  }
 }

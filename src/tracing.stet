@@ -2,14 +2,14 @@
 // only its packed codes are kept. Those give a lead for each sample that had none, and then just
 // the sources with leads are needed again.
 import parallel
-import ./codes
+import ./codes { Code }
 import ./dictionary { Dictionary, Language }
 import ./document { Document, Place }
 import ./drift
 import ./encoder { Encoder }
 import ./filter { Sweep }
 import ./leads { Lead, best_leads }
-import ./matches { Log, Matches }
+import ./matches { Entry, Log, Matches }
 import ./matching
 import ./naming { Names }
 import ./packed { Packed }
@@ -51,11 +51,11 @@ pub fn Verdict.needs_attention(self) -> Bool {
 pub type Tracer {
   pub readonly samples: List<Sample>,
   pub readonly codes: List<Packed>,
-  pub readonly names: List<Names>,
+  pub readonly names: Frozen<List<Names>>,
   dictionary: Dictionary,
 }
   claim @codes.size == @names.size
-  claim every i, names in @names { is_encoded(names, @codes[i], @dictionary) }
+  claim every i, names in @names.value { is_encoded(names, @codes[i], @dictionary) }
 
 // Whether the codes stand for the sample's tokens, and leave nothing out.
 spec fn is_encoded(names: Names, encoded: Packed, dictionary: Dictionary) -> Bool {
@@ -84,7 +84,7 @@ pub fn Tracer.new(take samples: List<Sample>, take language: Language) -> Tracer
     }
   }
 
-  Tracer { samples, codes: encoded, names, dictionary }
+  Tracer { samples, codes: encoded, names: Frozen.of(names), dictionary }
 }
 
 fn encode_all(samples: [Sample], dictionary: Dictionary) -> List<(Packed, Names)> {
@@ -128,10 +128,12 @@ pub fn Scanner.new(tracer: Tracer) -> Scanner {
 
   // A stretch should stay in the cache, but be long enough that little of it is searched twice.
   step = max(4 * tracer.dictionary.horizon, 8192)
-  Scanner { encoder: Encoder(tracer.dictionary), step, log: Log(tracer.samples.size) }
+  Scanner { encoder: Encoder(tracer.dictionary), step, log: Log(tracer.names) }
 }
 
-pub spec fn Scanner.is_for(self, tracer: Tracer) -> Bool { @encoder.is_for(tracer.dictionary) }
+pub spec fn Scanner.is_for(self, tracer: Tracer) -> Bool {
+  @encoder.is_for(tracer.dictionary) and identical(@log.sought, tracer.names)
+}
 
 // Logs the full matches in a source, and returns its codes.
 pub fn Scanner.scan(
@@ -141,27 +143,39 @@ pub fn Scanner.scan(
   tracer: Tracer,
   searcher: Searcher,
 ) -> Packed {
-  proved require @is_for(tracer)
+  proved require @is_for(tracer), searcher.is_for(tracer.codes)
   claim @is_for(tracer)
 
   var encoded = Packed(), document = Document(text)
   var progress = @encoder.begin(text, tracer.dictionary)
   loop {
     invariant @encoder.is_at(progress, text, tracer.dictionary)
+      and identical(@log.sought, tracer.names)
 
     known = @encoder.advance(text, tracer.dictionary, @step, edit progress)
     (tokens, stretch) = (@encoder.tokens, @encoder.codes())
     encoded.append(stretch[known..])
     all = searcher.matches(stretch, encoded, edit @sweep)
-    for found in all.first_items(64) { @log.prefetch(found.sample, tracer.names[found.sample]) }
+    for found in all.first_items(64) { @log.prefetch(found.sample) }
     for found in all {
+      invariant identical(@log.sought, tracer.names)
+
       if found.start < known and found.start + tracer.codes[found.sample].size <= known { continue }
+      starts = tokens.starts()[found.start..]
+      place = document.place(starts[0])
+      spec start = tokens.first + found.start
+      proof tracer.codes_decide(
+        searcher, found.sample, progress.seen, tokens.first, stretch, found.start,
+      )
+      proof matching.match_is_local(tracer.tokens(found.sample), progress.seen, start)
+      spec there = progress.seen[start..start + tracer.tokens(found.sample).size]
       @log.add(
         found.sample,
-        tracer.names[found.sample],
         source,
-        edit document,
-        tokens.starts()[found.start..],
+        place,
+        text,
+        starts,
+        proof_only(Entry { source, start, place, there }),
       )
     }
 
@@ -170,6 +184,38 @@ pub fn Scanner.scan(
 
   if encoded.size > @step { encoded.shrink_to_fit() }
   encoded
+}
+
+pub spec fn Tracer.tokens(self, sample: Int) -> [matching.Token] {
+  if 0 <= sample < @names.size { @names.value[sample].tokens } else { [] }
+}
+
+// What the searcher finds in a stretch is just what matches there.
+proof fn Tracer.codes_decide(
+  self,
+  searcher: Searcher,
+  sample: Int,
+  seen: [matching.Token],
+  first: Int,
+  stretch: [Code],
+  start: Int,
+) {
+  require searcher.is_for(@codes), 0 <= sample < @codes.size, start >= 0
+  require @dictionary.scheme().encodes(seen, first, stretch)
+  claim searcher.is_at(sample, stretch, start)
+    == matching.is_match(@tokens(sample), seen, first + start)
+  claim @tokens(sample).size == @codes[sample].size
+
+  unfold is_encoded(@names.value[sample], @codes[sample], @dictionary)
+  matching.codes_decide(
+    @dictionary.scheme(),
+    @tokens(sample),
+    @codes[sample].all,
+    seen,
+    first,
+    stretch,
+    start,
+  )
 }
 
 pub fn Scanner.into_log(take self) -> Log { take @log }

@@ -26,22 +26,22 @@ fn verdicts(samples: [Text], sources: [Text]) -> List<Finding> {
   }
 
   List.filled_by(all.size, i => match all[i] {
-    :up_to_date => :up_to_date(origins_of(found, i, tracer.names[i]))
+    :up_to_date => :up_to_date(origins_of(found, i))
     :out_of_date(drifted) => :out_of_date(drifted)
     :not_found => :not_found
     :empty => :empty
   })
 }
 
-fn origins_of(found: Matches, sample: Size, names: Names) -> List<Origin> {
+fn origins_of(found: Matches, sample: Size) -> List<Origin> {
   found.of(sample).map(one => {
-    var renames = List<Rename>()
-    found.each_rename(one, names, (from, to) => {
+    var renames = List<Rename>(), rest = found.renames(sample, one)
+    while rest.next() is some((from, to)) {
       renames.push(Rename(from.padded[..from.size], to.padded[..to.size]))
-    })
+    }
 
     expect renames.size == one.renamed
-    Origin { source: one.source, place: found.place(one), renames }
+    Origin { source: one.source, place: found.place(sample, one), renames }
   })
 }
 

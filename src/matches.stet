@@ -328,6 +328,7 @@ pub spec fn Matches.here(self, sample: Int, found: Match) -> [Token] {
 // The renaming to show, which `matching.shown_renaming_works` is about.
 pub spec fn Matches.pairs(self, sample: Int, found: Match) -> [Pair] {
   require @has(sample, found)
+  claim result.size == found.renamed by { @logs[found.log].can_read(sample, found.record) }
 
   shown(@here(sample, found), found.entry().there, @here(sample, found).size)
 }
@@ -447,7 +448,6 @@ pub inline fn Matches.renames(self, sample: Size, found: Match) -> Renames {
   from self
   proved require @has(sample, found)
   claim result.all() == @pairs(sample, found) and result.done().is_empty()
-  claim found.renamed == @pairs(sample, found).size
 
   log = @logs[found.log]
   proof log.can_read(sample, found.record)

@@ -1,7 +1,8 @@
 // Words the verdicts. Places are written as FILE:LINE:COLUMN, which editors can jump to.
 import printf
 import ./document { Place }
-import ./matches { Matches, Spelling }
+import ./matches { Match, Matches, Renames, Spelling }
+import ./matching { Pair }
 import ./naming { row_size }
 import ./tracing { Drift, Token, Tracer, Verdict }
 
@@ -69,65 +70,157 @@ table label(verdict: Verdict) -> Str {
 // Text that's added to a row at a time, and so has junk after it.
 data Output { bytes: List<u8> = [], size: Size = 0 }
 
+// Whether this is `before`, with `more` after its text.
+spec fn Output.extends(self, before: Output, more: [u8]) -> Bool {
+  if before.size <= before.bytes.size {
+    @size <= @bytes.size and @bytes[..@size] == before.bytes[..before.size] + more
+  }
+}
+
 inline fn Output.room(edit self, count: Size) -> edit [u8] {
   if @bytes.size < @size + count { @bytes.grow_by(count + 4096, 0) }
   @bytes[@size..@size + count]
 }
 
 inline fn Output.add(edit self, text: [u8]) {
+  claim @extends(old self, text)
+
   @room(text.size).copy_from(text)
   @size += text.size
 }
 
 inline fn Output.add_name(edit self, name: Spelling) {
+  proved require name.size <= name.padded.size
+  claim @extends(old self, name.padded[..name.size])
+
   if name.size > row_size { return @add(name.padded[..name.size]) }
   @room(row_size).copy_from(name.padded[..row_size])
   @size += name.size
 }
 
 inline fn Output.add_number(edit self, n: Size) {
-  edit digits = @room(u64(n | 1).ilog10() + 1)
+  claim @extends(old self, digits_of(n, digit_count(n)))
+
+  write_digits(edit @room(digit_count(n)), n)
+  @size += digit_count(n)
+}
+
+inline fn digit_count(n: Size) -> Int { u64(n | 1).ilog10() + 1 }
+
+inline fn write_digits(edit digits: [u8], n: Size) {
+  claim digits == digits_of(n, digits.size)
+
   var left = n
-  for edit digit in reverse digits {
-    digit = u8('0' + left % 10)
+  for at in reverse 0..digits.size {
+    invariant digits_of(left, at) + digits[at..] == digits_of(n, digits.size)
+
+    digits[at] = u8('0' + left % 10)
     left /= 10
   }
+}
 
-  @size += u64(n | 1).ilog10() + 1
+spec fn digits_of(n: Size, count: Int) -> [u8] {
+  decreases max(count, 0)
+
+  if count <= 0 { [] } else { digits_of(n / 10, count - 1) + [u8('0' + n % 10)] }
 }
 
 // The record of a match this far ahead is fetched early.
 const lookahead = 8
 
 simd fn Report.add_matches(self, edit out: Output, sample: Size) {
+  spec matched = @matches.of(sample)
+  spec count = min(@max_matches else matched.size, matched.size)
+  claim count >= 0
+    and out.extends(old out, @lines(sample, matched[..count]) + more_line(matched.size - count))
+
   all = @matches.of(sample)
   listed = all.first_items(@max_matches else all.size)
   for i, found in listed {
+    invariant out.extends(old out, @lines(sample, all[..i]))
+
     if listed.get(i + lookahead) is some(later) { @matches.prefetch(later) }
-    place = @matches.place(sample, found)
-    out.add("  matches ")
-    out.add(@sources[found.source])
-    out.add(":")
-    out.add_number(place.line)
-    out.add(":")
-    out.add_number(place.column)
-    if found.renamed > 0 {
-      out.add("\n    with ")
-      var renames = @matches.renames(sample, found)
-      while renames.next() is some((from, to)) {
-        out.add_name(from)
-        out.add(" -> ")
-        out.add_name(to)
-        out.add(", ")
-      }
-
-      out.size -= 2
-    }
-
-    out.add("\n")
+    @add_match(edit out, sample, found)
   }
 
-  if listed.size < all.size { out.add("  and {all.size - listed.size} more\n") }
+  out.add(more_line(all.size - listed.size))
+}
+
+fn more_line(count: Size) -> Text {
+  if count == 0 { "" } else { "  and {count} more\n" }
+}
+
+inline fn Report.add_match(self, edit out: Output, sample: Size, found: Match) {
+  proved require @matches.has(sample, found)
+  claim out.extends(old out, @line(sample, found))
+
+  out.add_location(@sources[found.source], @matches.place(sample, found))
+  if found.renamed > 0 { out.add_renames(@matches.renames(sample, found)) }
+  out.add("\n")
+}
+
+inline fn Output.add_location(edit self, file: Str, place: Place) {
+  claim @extends(old self, location_text(file, place))
+
+  @add("  matches ")
+  @add(file)
+  @add(":")
+  @add_number(place.line)
+  @add(":")
+  @add_number(place.column)
+}
+
+inline fn Output.add_renames(edit self, take renames: Renames) {
+  proved require renames.done().is_empty(), not renames.all().is_empty()
+  claim @extends(old self, renames_text((old renames).all()))
+
+  @add("\n    with ")
+  while renames.next() is some((from, to)) {
+    invariant renames.all() == (old renames).all()
+    invariant @extends(old self, renames_text(renames.done()) + separator(renames.done()))
+
+    @add_name(from)
+    @add(" -> ")
+    @add_name(to)
+    @add(", ")
+  }
+
+  @size -= 2
+}
+
+spec fn Report.lines(self, sample: Size, listed: [Match]) -> [u8] {
+  last = listed.last() else return []
+  @lines(sample, listed[..listed.size - 1]) + @line(sample, last)
+}
+
+// What's printed for a match: the source and the place that were logged, and its renaming.
+spec fn Report.line(self, sample: Size, found: Match) -> [u8] {
+  opaque
+  entry = found.entry()
+  if not @matches.has(sample, found) or entry.source >= @sources.size { return [] }
+  location_text(@sources[entry.source], entry.place)
+    + renames_text(@matches.pairs(sample, found))
+    + "\n"
+}
+
+spec fn location_text(file: [u8], place: Place) -> [u8] {
+  (line, column) = (place.line, place.column)
+  "  matches "
+    + file
+    + ":"
+    + digits_of(line, digit_count(line))
+    + ":"
+    + digits_of(column, digit_count(column))
+}
+
+spec fn renames_text(pairs: [Pair]) -> [u8] {
+  last = pairs.last() else return []
+  earlier = pairs[..pairs.size - 1]
+  renames_text(earlier) + separator(earlier) + last.from.spelling + " -> " + last.to.spelling
+}
+
+spec fn separator(earlier: [Pair]) -> [u8] {
+  if earlier.is_empty() { "\n    with " } else { ", " }
 }
 
 fn Report.describe_drift(self, drift: Drift, file: Str, token_count: Size) -> Text {

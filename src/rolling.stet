@@ -31,8 +31,16 @@ pub inline fn roll(hash: u64, byte: u8) -> u64 { (hash <<% 8) +% steps[byte] }
 pub inline fn narrowed(hash: u64, width: Width) -> u64 { hash <<% (64 - 8 * width) }
 
 pub inline fn hash_of(window: [u8]) -> u64 {
+  claim result == window_hash(window, 0, window.size)
+
   var hash: u64 = 0
-  for byte in window { hash = roll(hash, byte) }
+  for at, byte in window {
+    invariant has_rolled(hash, window, 0, at)
+
+    proof rolls_on(hash, window, 0, at)
+    hash = roll(hash, byte)
+  }
+
   narrowed(hash, window.size)
 }
 
@@ -42,5 +50,70 @@ pub inline fn each_window(bytes: [u8], width: Width, visit: fn(Size, u64)) {
   for at, byte in bytes {
     hash = roll(hash, byte)
     if at + 1 >= width { visit(at + 1 - width, narrowed(hash, width)) }
+  }
+}
+
+// The byte that a token would have if only the `reach` tokens before it existed.
+pub spec fn cut(byte: u8, reach: Int) -> u8 {
+  if byte > first_name + reach { first_name } else { byte }
+}
+
+// A window's hash, worked out afresh from its bytes, once they're cut off from what's before.
+pub spec fn window_hash(bytes: [u8], start: Int, width: Int) -> u64 {
+  decreases max(width, 0)
+
+  if not 1 <= width <= max_width { return 0 }
+  last = cut(bytes.get(start + width - 1) else 0, width - 1)
+  window_hash(bytes, start, width - 1) +% narrowed(steps[last], width)
+}
+
+// Whether `hash` holds that of every window in `bytes[first..end]` that reaches its end.
+pub spec fn has_rolled(hash: u64, bytes: [u8], first: Int, end: Int) -> Bool {
+  every width in 1..min(end - first, max_width) + 1 {
+    narrowed(hash, width) == window_hash(bytes, end - width, width)
+  }
+}
+
+// Rolling gives the same hashes as starting afresh, whatever uses have left the window.
+pub proof fn rolls_on(hash: u64, bytes: [u8], first: Int, end: Int) {
+  require 0 <= end < bytes.size, has_rolled(hash, bytes, first, end)
+  claim has_rolled(roll(hash, bytes[end]), bytes, first, end + 1)
+
+  prove every width in 1..min(end + 1 - first, max_width) + 1 {
+    narrowed(roll(hash, bytes[end]), width) == window_hash(bytes, end + 1 - width, width)
+  } by {
+    far_use_is_shifted_out(bytes[end], width)
+    narrowing_adds(hash, steps[bytes[end]], width)
+    if width > 1 {
+      prove narrowed(hash, width - 1) == window_hash(bytes, end + 1 - width, width - 1)
+    }
+  }
+}
+
+proof fn far_use_is_shifted_out(byte: u8, width: Width) {
+  claim narrowed(steps[byte], width) == narrowed(steps[cut(byte, width - 1)], width) by bits
+}
+
+proof fn narrowing_adds(hash: u64, step: u64, width: Width) {
+  claim narrowed((hash <<% 8) +% step, width)
+    == (if width == 1 { 0 } else { narrowed(hash, width - 1) }) +% narrowed(step, width)
+
+  cases width
+}
+
+pub proof fn same_bytes_same_hash(
+  one: [u8],
+  start: Int,
+  other: [u8],
+  other_start: Int,
+  width: Int,
+) {
+  require 0 <= width, 0 <= start <= one.size - width, 0 <= other_start <= other.size - width
+  require every i in 0..width { cut(one[start + i], i) == cut(other[other_start + i], i) }
+  decreases width
+  claim window_hash(one, start, width) == window_hash(other, other_start, width)
+
+  if width > 0 {
+    same_bytes_same_hash(one, start, other, other_start, width - 1)
   }
 }

@@ -1,0 +1,90 @@
+// Why a filter's bits and its sieve let every wanted window through.
+part of filter
+
+// Whether it ignores the bytes that are past the end of a window.
+spec fn Sieve.is_for(self, width: Int) -> Bool {
+  width >= 1 and every i in width..max_sieve_width { @kept[i] == 0 }
+}
+
+spec fn Sieve.has(self, head: [u8; max_sieve_width]) -> Bool {
+  @passes(head[0], head[1], head[2], head[3])
+}
+
+spec fn Sieve.passes(self, a: u8, b: u8, c: u8, d: u8) -> Bool {
+  (x, y, z) = mix(@kept, a, b, c, d)
+  is_in(@sets[0], x) and is_in(@sets[1], y) and is_in(@sets[2], z)
+}
+
+proof fn Filter.lets_through(self, bytes: [u8], start: Int) {
+  claim if @wants(bytes, start) { is_set(@words, window_hash(bytes, start, @width) >> @shift) }
+
+  unfold @wants(bytes, start)
+}
+
+proof fn Filter.sieve_lets_through(self, sieve: Sieve, bytes: [u8], start: Int) {
+  require @sieve == sieve, 0 <= start <= bytes.size - max_sieve_width
+  claim if @wants(bytes, start) {
+    sieve.passes(bytes[start], bytes[start + 1], bytes[start + 2], bytes[start + 3])
+  }
+
+  unfold @wants(bytes, start)
+  if @wanted.first_where(window => window.is_at(bytes, start, @width)) is some(window) {
+    head = window.head
+    prove mix(sieve.kept, head[0], head[1], head[2], head[3])
+      == mix(sieve.kept, bytes[start], bytes[start + 1], bytes[start + 2], bytes[start + 3])
+  }
+}
+
+// Whether `passed` has a bit for each wanted window of the row at `at` from `next` on, and for none
+// before that.
+spec fn Filter.has_rest(self, passed: u64, bytes: [u8], at: Int, next: Int) -> Bool {
+  at <= next <= at + 64 and every k in 0..64 {
+    if at + k < next {
+      not has_bit(passed, k)
+    } else {
+      has_bit(passed, k) or not @wants(bytes, at + k)
+    }
+  }
+}
+
+proof fn Filter.skips(self, hits: [Hit], bytes: [u8], first: Int, next: Int, end: Int) {
+  require @are_hits(hits, bytes, first, next),
+    next <= end,
+    every start in next..end { not @wants(bytes, start) }
+  claim @are_hits(hits, bytes, first, end)
+
+  unfold @are_hits(hits, bytes, first, next)
+  unfold @are_hits(hits, bytes, first, end)
+}
+
+proof fn Filter.skips_to_bit(
+  self,
+  hits: [Hit],
+  bytes: [u8],
+  first: Int,
+  passed: u64,
+  at: Int,
+  next: Int,
+) {
+  spec end = at + masks.first_set_bit(passed)
+
+  require @are_hits(hits, bytes, first, next), @has_rest(passed, bytes, at, next)
+
+  claim @are_hits(hits, bytes, first, end)
+  claim passed == 0 or @has_rest(masks.clear_first_set_bit(passed), bytes, at, end + 1)
+
+  prove every start in next..end { not @wants(bytes, start) } by {
+    prove not has_bit(passed, start - at)
+  }
+
+  @skips(hits, bytes, first, next, end)
+}
+
+proof fn Filter.adds_hit(self, hits: [Hit], more: [Hit], bytes: [u8], first: Int, start: Size) {
+  require @are_hits(hits, bytes, first, start)
+  require more == hits + [Hit { start, hash: window_hash(bytes, start, @width) }]
+  claim @are_hits(more, bytes, first, start + 1)
+
+  unfold @are_hits(hits, bytes, first, start)
+  unfold @are_hits(more, bytes, first, start + 1)
+}

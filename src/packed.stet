@@ -12,6 +12,7 @@ part proofs/packed
 import masks
 import ./codes { Code }
 import ./dictionary { first_rare_id }
+import ./fingerprint { byte_in, loaded_bytes }
 
 pub const first_name: u8 = 128
 pub const far_name: u8 = 255
@@ -212,7 +213,13 @@ inline fn put_halves(bytes: [u8], encoded: [Code], shift: Int, edit halves: [u16
 
 inline fn value_of(code: Code) -> u32 { code & ~codes.fixed_bit }
 
-pub inline fn Packed.bytes(self) -> [u8] { @padded[margin..margin + @size] }
+pub inline fn Packed.bytes(self) -> [u8] {
+  claim result == bytes_of(@all)
+
+  @padded[margin..margin + @size]
+}
+
+pub spec fn bytes_of(all: [Code]) -> [u8] { all.map(code => byte_of(code)) }
 
 pub inline fn Packed.code(self, at: Size) -> Code {
   claim at < @size and result == @all[at]
@@ -245,14 +252,27 @@ simd fn Packed.wide_code(self, at: Size) -> Code {
 
 // Eight packed bytes with every name as `first_name`, which is their *outline*.
 pub inline fn outline_of(bytes: u64) -> u64 {
+  claim every k in 0..8 { byte_in(result, k) == min(byte_in(bytes, k), first_name) } by bits
+
   names = bytes & top_bits
   bytes & ~(names - (names >> 7))
 }
 
 // Returns the outlines of the eight tokens before a window, and of the eight after it.
 pub inline fn Packed.outlines_around(self, start: Size, width: Size) -> (u64, u64) {
+  claim is_outline(result.0, @all, start - 8) and is_outline(result.1, @all, start + width)
+
   around = @padded[margin + start - 8..][..width + 16]
+  proof loaded_bytes(around, 0)
+  proof loaded_bytes(around, width + 8)
   (outline_of(around.load_le64(0)), outline_of(around.load_le64(width + 8)))
+}
+
+// Whether this is the outline of the eight tokens from `start` on, as far as they exist.
+pub spec fn is_outline(outline: u64, all: [Code], start: Int) -> Bool {
+  every k in 0..8 {
+    if all.get(start + k) is some(code) { byte_in(outline, k) == min(byte_of(code), first_name) }
+  }
 }
 
 // Has the top bit of each of eight packed bytes that's a rare keyword or literal.

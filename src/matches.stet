@@ -24,6 +24,7 @@ pub type Log {
   names: Buffer = Buffer {},
   cache: List<Size> = [],
   kept: ProofOnly<List<Kept>>,
+  pub readonly scanned: ProofOnly<List<Source>> = proof_only([]),
 }
   claim @samples.size == @sought.size and @kept.size == @sought.size
   claim 0 < @records.size <= @records.bytes.size and is_cache(@cache, @names)
@@ -37,6 +38,13 @@ pub type Log {
     }
   }
 
+  // It has every match in the sources that were scanned.
+  claim every source in @scanned {
+    every sample, kept in @kept {
+      has_all(kept.entries(), @sought.value[sample].tokens, source)
+    }
+  }
+
 // `latest` is where a sample's last match is in the records, or 0.
 data Tally { latest: Size = 0, count: Size = 0 }
 
@@ -45,8 +53,21 @@ const cache_bits = 13
 // A match, from token `start` of a source, which has the tokens `there`.
 pub spec data Entry { source: Size, start: Int, place: Place, there: List<Token> }
 
+pub spec data Source { index: Size, tokens: List<Token> }
+
+pub spec fn has_entry(entries: [Entry], source: Int, start: Int) -> Bool {
+  any entry in entries { entry.source == source and entry.start == start }
+}
+
+// Whether there's an entry for each place where a sample matches. An empty one isn't looked for.
+pub spec fn has_all(entries: [Entry], sample: [Token], source: Source) -> Bool {
+  sample.is_empty() or every start in 0..source.tokens.size {
+    if matching.is_match(sample, source.tokens, start) { has_entry(entries, source.index, start) }
+  }
+}
+
 pub fn Log.new(take sought: Frozen<List<Names>>) -> Log {
-  claim identical(result.sought, old sought)
+  claim identical(result.sought, old sought) and result.scanned.is_empty()
   claim every sample in 0..result.sought.size { result.entries(sample).is_empty() }
 
   samples = List.filled(sought.size, Tally {})
@@ -55,7 +76,19 @@ pub fn Log.new(take sought: Frozen<List<Names>>) -> Log {
 
 // The matches that were added for a sample.
 pub spec fn Log.entries(self, sample: Int) -> [Entry] {
-  if 0 <= sample < @kept.size { @kept[sample].all.map(record => record.entry) } else { [] }
+  if 0 <= sample < @kept.size { @kept[sample].entries() } else { [] }
+}
+
+// Notes, for the proofs alone, that all of a source's matches have been added.
+pub inline fn Log.finish(edit self, source: ProofOnly<Source>) {
+  proved require every sample, names in @sought.value {
+    has_all(@entries(sample), names.tokens, source)
+  }
+
+  claim @scanned == old @scanned + [source]
+  claim every sample in 0..@sought.size { @entries(sample) == (old self).entries(sample) }
+
+  @scanned = proof_only(@scanned + [source])
 }
 
 // Starts to load what `add` will need.
@@ -138,6 +171,7 @@ pub simd fn Log.add(
     three_stay(with_head, records, head, record.back, source, renamed)
     unfold record.is_in(records, spellings, names)
     prove record.is_in(records, spellings, names)
+    prove every other, kept in old @kept { kept.entries().is_prefix_of(@kept[other].entries()) }
     prove (old @records).written().is_prefix_of(records)
     prove every other, kept in old @kept {
       every earlier in kept.all { earlier.is_in(records, spellings, @sought.value[other]) }

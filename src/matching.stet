@@ -199,6 +199,32 @@ pub spec fn Scheme.encodes_fully(self, sample: [Token], encoded: [Code]) -> Bool
     and every code in encoded { code != codes.unknown }
 }
 
+// A stretch begins with the codes that its `known` tokens already had.
+pub proof fn stretches_join(
+  scheme: Scheme,
+  before: [Token],
+  encoded: [Code],
+  seen: [Token],
+  stretch: [Code],
+  known: Int,
+) {
+  require scheme.encodes(before, 0, encoded), before.is_prefix_of(seen), 0 <= known
+  require scheme.encodes(seen, before.size - known, stretch)
+  claim scheme.encodes(seen, 0, encoded + stretch[known..])
+  claim stretch == (encoded + stretch[known..])[before.size - known..]
+
+  prove every at, code in encoded { scheme.gives(seen, at, code) } by {
+    unfold scheme.gives(before, at, code)
+    unfold scheme.gives(seen, at, code)
+  }
+
+  first = before.size - known
+  prove every i in 0..known { stretch[i] == encoded[first + i] } by {
+    unfold scheme.gives(seen, first + i, stretch[i])
+    unfold scheme.gives(seen, first + i, encoded[first + i])
+  }
+}
+
 pub proof fn zero_is_first_use(scheme: Scheme, sample: [Token], encoded: [Code]) {
   require scheme.is_sound(), scheme.encodes_fully(sample, encoded)
   claim every at, code in encoded { (code == 0) == is_first_use(sample, at) } by {

@@ -1,6 +1,8 @@
 // The steps that give each sample its verdict. Every source is scanned once, for full matches, and
 // only its packed codes are kept. Those give a lead for each sample that had none, and then just
 // the sources with leads are needed again.
+part proofs/tracing
+
 import parallel
 import ./codes { Code }
 import ./dictionary { Dictionary, Language }
@@ -9,10 +11,11 @@ import ./drift
 import ./encoder { Encoder }
 import ./filter { Sweep }
 import ./leads { Lead, best_leads }
-import ./matches { Entry, Log, Matches }
+import ./matches { Entry, Log, Matches, Source }
 import ./matching
 import ./naming { Names }
 import ./packed { Packed }
+import ./pattern
 import ./renaming
 import ./search { Searcher }
 import ./splitter { Splitter }
@@ -146,76 +149,118 @@ pub fn Scanner.scan(
   proved require @is_for(tracer), searcher.is_for(tracer.codes)
   claim @is_for(tracer)
 
+  // It goes through the whole text. The log then vouches that it has all the matches in those
+  // tokens, and has gained nothing else.
+  claim not @encoder.tokens.has_more(text)
+  claim @log.scanned.last() is some(whole)
+    and @log.scanned == old @log.scanned + [whole]
+    and whole.index == source
+    and tracer.dictionary.scheme().encodes(whole.tokens, 0, result.all)
+    and has_gained(@log, old @log, whole)
+
   var encoded = Packed(), document = Document(text)
   var progress = @encoder.begin(text, tracer.dictionary)
   loop {
-    invariant @encoder.is_at(progress, text, tracer.dictionary)
-      and identical(@log.sought, tracer.names)
+    spec so_far = Source { index: source, tokens: progress.seen }
 
+    invariant @encoder.is_at(progress, text, tracer.dictionary)
+    invariant identical(@log.sought, tracer.names) and @log.scanned == old @log.scanned
+    invariant tracer.dictionary.scheme().encodes(progress.seen, 0, encoded.all)
+    invariant is_complete(@log, so_far) and has_gained(@log, old @log, so_far)
+
+    spec (before, log_before, codes_before) =
+      (Source { index: source, tokens: progress.seen }, @log, encoded.all)
     known = @encoder.advance(text, tracer.dictionary, @step, edit progress)
     (tokens, stretch) = (@encoder.tokens, @encoder.codes())
     encoded.append(stretch[known..])
+    proof matching.stretches_join(
+      tracer.dictionary.scheme(),
+      before.tokens,
+      codes_before,
+      progress.seen,
+      stretch,
+      known,
+    )
     all = searcher.matches(stretch, encoded, edit @sweep)
-    for found in all.first_items(64) { @log.prefetch(found.sample) }
-    for found in all {
-      invariant identical(@log.sought, tracer.names)
 
-      if found.start < known and found.start + tracer.codes[found.sample].size <= known { continue }
-      starts = tokens.starts()[found.start..]
-      place = document.place(starts[0])
-      spec start = tokens.first + found.start
-      proof tracer.codes_decide(
-        searcher, found.sample, progress.seen, tokens.first, stretch, found.start,
-      )
-      proof matching.match_is_local(tracer.tokens(found.sample), progress.seen, start)
-      spec there = progress.seen[start..start + tracer.tokens(found.sample).size]
-      @log.add(
-        found.sample,
-        source,
-        place,
-        text,
-        starts,
-        proof_only(Entry { source, start, place, there }),
-      )
-    }
-
+    spec now = Source { index: source, tokens: progress.seen }
+    proof tracer.search_is_exact(searcher, progress.seen, tokens.first, stretch, all)
+    tracer.log_new(all, tokens, known, source, proof_only(now), edit document, edit @log)
+    proof tracer.carries_over(all, tokens.first, old @log, log_before, before, @log, now)
     if not tokens.has_more(text) { break }
   }
 
+  @log.finish(proof_only(Source { index: source, tokens: progress.seen }))
   if encoded.size > @step { encoded.shrink_to_fit() }
   encoded
 }
 
-pub spec fn Tracer.tokens(self, sample: Int) -> [matching.Token] {
-  if 0 <= sample < @names.size { @names.value[sample].tokens } else { [] }
+// Logs a stretch's matches, apart from those that end in its `known` tokens.
+inline fn Tracer.log_new(
+  self,
+  all: [pattern.Match],
+  tokens: Splitter,
+  known: Size,
+  index: Size,
+  source: ProofOnly<Source>,
+  edit document: Document,
+  edit log: Log,
+) {
+  proved require identical(log.sought, @names), source.index == index
+  proved require encoder.has_names(document.text, tokens, source.tokens)
+  proved require @are_matches(all, source.tokens, tokens.first)
+  claim identical(log.sought, @names)
+    and log.scanned == old log.scanned
+    and document.text == old document.text
+  claim has_gained(log, old log, source)
+  claim @are_logged(all, tokens.first, tokens.first + known, index, log)
+
+  for found in all.first_items(64) { log.prefetch(found.sample) }
+  for i, found in all {
+    invariant identical(log.sought, @names) and log.scanned == old log.scanned
+    invariant has_gained(log, old log, source)
+    invariant @are_logged(all[..i], tokens.first, tokens.first + known, index, log)
+
+    if found.start < known and found.start + @codes[found.sample].size <= known { continue }
+    starts = tokens.starts()[found.start..]
+    place = document.place(starts[0])
+    spec start = tokens.first + found.start
+    proof matching.match_is_local(@tokens(found.sample), source.tokens, start)
+    spec there = source.tokens[start..start + @tokens(found.sample).size]
+    log.add(
+      found.sample,
+      index,
+      place,
+      document.text,
+      starts,
+      proof_only(Entry { source: index, start, place, there }),
+    )
+  }
 }
 
-// What the searcher finds in a stretch is just what matches there.
-proof fn Tracer.codes_decide(
-  self,
-  searcher: Searcher,
-  sample: Int,
-  seen: [matching.Token],
-  first: Int,
-  stretch: [Code],
-  start: Int,
-) {
-  require searcher.is_for(@codes), 0 <= sample < @codes.size, start >= 0
-  require @dictionary.scheme().encodes(seen, first, stretch)
-  claim searcher.is_at(sample, stretch, start)
-    == matching.is_match(@tokens(sample), seen, first + start)
-  claim @tokens(sample).size == @codes[sample].size
+// Whether `log` has the entries of `before`, and then only ones with the tokens of this source.
+pub spec fn has_gained(log: Log, before: Log, source: Source) -> Bool {
+  every sample in 0..log.sought.size {
+    are_gained(log.entries(sample), before.entries(sample), source)
+  }
+}
 
-  unfold is_encoded(@names.value[sample], @codes[sample], @dictionary)
-  matching.codes_decide(
-    @dictionary.scheme(),
-    @tokens(sample),
-    @codes[sample].all,
-    seen,
-    first,
-    stretch,
-    start,
-  )
+spec fn are_gained(entries: [Entry], before: [Entry], source: Source) -> Bool {
+  before.is_prefix_of(entries)
+    and every i in before.size..entries.size { is_from(entries[i], source) }
+}
+
+spec fn is_from(entry: Entry, source: Source) -> Bool {
+  opaque
+  end = entry.start + entry.there.size
+  entry.source == source.index
+    and 0 <= entry.start
+    and end <= source.tokens.size
+    and entry.there == source.tokens[entry.start..end]
+}
+
+pub spec fn Tracer.tokens(self, sample: Int) -> [matching.Token] {
+  if 0 <= sample < @names.size { @names.value[sample].tokens } else { [] }
 }
 
 pub fn Scanner.into_log(take self) -> Log { take @log }

@@ -20,6 +20,8 @@ spec fn Record.first(self) -> Int { @place_at - @names_back }
 // One sample's records.
 spec data Kept { all: List<Record> = [] }
 
+spec fn Kept.entries(self) -> [Entry] { @all.map(record => record.entry) }
+
 // Where the last of the first `count` records is, or 0.
 spec fn Kept.latest(self, count: Int) -> Int {
   if 0 < count <= @all.size { @all[count - 1].head } else { 0 }

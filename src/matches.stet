@@ -79,6 +79,13 @@ pub spec fn Log.entries(self, sample: Int) -> [Entry] {
   if 0 <= sample < @kept.size { @kept[sample].entries() } else { [] }
 }
 
+// Whether these tokens match nowhere in the sources that were scanned.
+pub spec fn Log.rules_out(self, tokens: [Token]) -> Bool {
+  every source in @scanned {
+    every start in 0..source.tokens.size { not matching.is_match(tokens, source.tokens, start) }
+  }
+}
+
 // Notes, for the proofs alone, that all of a source's matches have been added.
 pub inline fn Log.finish(edit self, source: ProofOnly<Source>) {
   proved require every sample, names in @sought.value {

@@ -5,7 +5,7 @@ import io
 import ./matches { Matches }
 import ./packed { Packed }
 import ./search { Searcher }
-import ./tracing { Scanner, Tracer, Verdict }
+import ./tracing { Drift, Scanner, Tracer, Verdict }
 import ./workers { share_out }
 
 // A file's device and inode.
@@ -20,9 +20,13 @@ type Recall = reread(io.Stat) | kept(List<u8>)
 
 // Any file that can't be read fails this, since it might have held a sample's match.
 pub fn trace(tracer: Tracer, files: [cli.File], sample_ids: Set<FileId>) -> Traced {
+  claim if succeeds {
+    result.verdicts.size == tracer.samples.size
+      and every i, verdict in result.verdicts { tracer.is_fair(verdict, i, result.matches) }
+  }
+
   (found, encoded, recalls) = scan_all(tracer, files, sample_ids)
-  var verdicts = tracer.first_verdicts(found)
-  leads = tracer.leads(verdicts, encoded, cores.count())
+  leads = tracer.leads(tracer.verdicts(found, Map()), encoded, cores.count())
   followed = share_out(
     leads.size,
     () => (tracer.splitter(), List<u8>()),
@@ -43,11 +47,12 @@ pub fn trace(tracer: Tracer, files: [cli.File], sample_ids: Set<FileId>) -> Trac
     _ => (),
   )
 
-  for drifts in take followed.results {
-    for (sample, drift) in take drifts { verdicts[sample] = :out_of_date(drift) }
+  var drifts = Map<Size, Drift>()
+  for in_one_source in take followed.results {
+    for (sample, drift) in take in_one_source { drifts[sample] = drift }
   }
 
-  Traced { verdicts, matches: found }
+  Traced { verdicts: tracer.verdicts(found, drifts), matches: found }
 }
 
 // Returns the matches, and each source's codes and how to read it again.

@@ -265,11 +265,42 @@ pub spec fn Tracer.tokens(self, sample: Int) -> [matching.Token] {
 
 pub fn Scanner.into_log(take self) -> Log { take @log }
 
-// A sample with no full match is `:not_found`, so far.
-pub fn Tracer.first_verdicts(self, found: Matches) -> List<Verdict> {
-  List.filled_by(@samples.size, i => {
-    if @codes[i].size == 0 { :empty } else if found.count(i) > 0 { :up_to_date } else { :not_found }
-  })
+// A sample with no full match is out of date if `drifts` has one for it.
+pub fn Tracer.verdicts(self, found: Matches, drifts: Map<Size, Drift>) -> List<Verdict> {
+  claim result.size == @samples.size
+  claim every i, verdict in result { @is_fair(verdict, i, found) }
+  claim every i, verdict in result {
+    match verdict {
+      :out_of_date(drifted) => drifts.get(i) == drifted
+      :not_found => not drifts.has(i)
+      :up_to_date | :empty => true
+    }
+  }
+
+  List.filled_by(@samples.size, i => @verdict(i, found, drifts))
+}
+
+fn Tracer.verdict(self, sample: Size, found: Matches, drifts: Map<Size, Drift>) -> Verdict {
+  claim @is_fair(result, sample, found)
+
+  if @codes[sample].size == 0 { return :empty }
+  if found.count(sample) > 0 { return :up_to_date }
+  :out_of_date(drifts.get(sample) else return :not_found)
+}
+
+// Whether a sample is empty just if it has no tokens, is up to date only with a match to show, and
+// otherwise matches nowhere in the sources that were scanned.
+pub spec fn Tracer.is_fair(self, verdict: Verdict, sample: Int, found: Matches) -> Bool {
+  tokens = @tokens(sample)
+  (verdict is :empty) == tokens.is_empty()
+    and (if verdict is :up_to_date {
+      any log in found.logs { log.entries(sample).size > 0 }
+    })
+    and if verdict is :out_of_date(_) | :not_found {
+      every log in found.logs {
+        if identical(log.sought, @names) { log.rules_out(tokens) }
+      }
+    }
 }
 
 // The samples whose leads are in one source.

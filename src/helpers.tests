@@ -1,4 +1,5 @@
 // A tiny language, in which generated samples and sources often match.
+import random
 import ./codes { Code }
 import ./dictionary { Dictionary, Language }
 import ./encoder { Encoder }
@@ -65,4 +66,58 @@ pub fn is_renaming(sample: [Word], source: [Word]) -> Bool {
   }
 
   true
+}
+
+// Marks may begin with a letter, a digit, a space or a character outside ASCII.
+pub const syntaxes: List<Syntax> = [
+  Syntax {},
+  Syntax { line_comments: ["//"], block_comments: [("/*", "*/")] },
+  Syntax { line_comments: ["--"], block_comments: [("--[[", "]]")], quotes: "" },
+  Syntax { line_comments: ["REM", " #", "≤"], block_comments: [("1", "a")], quotes: "a \n/" },
+  Syntax { line_comments: ["/"], block_comments: [("\n", "REM"), ("\"", "\"")], quotes: "'\u{1}" },
+]
+
+const pieces: List<Text> = [
+  "a",
+  "a",
+  "a_long_name_of_several_parts",
+  "1",
+  "0x1F",
+  "REM",
+  " ",
+  " ",
+  "\t",
+  "\n",
+  "\r\n",
+  "+",
+  "((((((((((((((((",
+  "\"",
+  "'",
+  "\\",
+  "/",
+  "*",
+  "/*",
+  "*/",
+  "--",
+  "[[",
+  "]]",
+  "#",
+  "é",
+  "\u{301}",
+  "≤",
+  "\u{a0}",
+  "\u{feff}",
+  "\u{1}",
+  "\u{7f}",
+]
+
+pub fn odd_text(seed: u32) -> List<u8> {
+  var rng = random.new(seed), text = List<u8>()
+  chosen = List.filled_by(2 + rng.below(20), _ => rng.below(pieces.size))
+  for _ in 0..rng.below(300) {
+    text.extend(pieces[chosen[rng.below(chosen.size)]])
+    if rng.below(100) == 0 { text.push(u8(rng.below(256))) }
+  }
+
+  text
 }

@@ -1,4 +1,4 @@
-import random
+import ./helpers { odd_text, syntaxes }
 import ./lexer { Syntax }
 
 fn expect_plain_tokens(text: [u8], syntax: Syntax) {
@@ -12,6 +12,9 @@ fn expect_plain_tokens(text: [u8], syntax: Syntax) {
     expect (lead.is_letter() or lead == '_') == token.is_word
     if not token.is_word and not lead.is_digit() { expect spelling == [lead] and ' ' < lead < 127 }
     if lead.is_digit() and not spelling[0].is_digit() { literal_ends.push(token.end) }
+    if token.is_word or spelling[0].is_digit() { expect word_at(text, token.start) == spelling }
+    expect lexer.is_word(spelling) == token.is_word
+    expect lexer.is_symbol(spelling) == (not token.is_word and not lead.is_digit())
     count += 1
     true
   })
@@ -19,58 +22,8 @@ fn expect_plain_tokens(text: [u8], syntax: Syntax) {
   expect splitter.count == count and splitter.literal_ends == literal_ends
 }
 
-// Marks may begin with a letter, a digit, a space or a character outside ASCII.
-const syntaxes: List<Syntax> = [
-  Syntax {},
-  Syntax { line_comments: ["//"], block_comments: [("/*", "*/")] },
-  Syntax { line_comments: ["--"], block_comments: [("--[[", "]]")], quotes: "" },
-  Syntax { line_comments: ["REM", " #", "≤"], block_comments: [("1", "a")], quotes: "a \n/" },
-  Syntax { line_comments: ["/"], block_comments: [("\n", "REM"), ("\"", "\"")], quotes: "'\u{1}" },
-]
-
-const pieces: List<Text> = [
-  "a",
-  "a",
-  "a_long_name_of_several_parts",
-  "1",
-  "0x1F",
-  "REM",
-  " ",
-  " ",
-  "\t",
-  "\n",
-  "\r\n",
-  "+",
-  "((((((((((((((((",
-  "\"",
-  "'",
-  "\\",
-  "/",
-  "*",
-  "/*",
-  "*/",
-  "--",
-  "[[",
-  "]]",
-  "#",
-  "é",
-  "\u{301}",
-  "≤",
-  "\u{a0}",
-  "\u{feff}",
-  "\u{1}",
-  "\u{7f}",
-]
-
 test "the tokens are the plain lexer's" (seed: u32) {
-  var rng = random.new(seed), text = List<u8>()
-  chosen = List.filled_by(2 + rng.below(20), _ => rng.below(pieces.size))
-  for _ in 0..rng.below(300) {
-    text.extend(pieces[chosen[rng.below(chosen.size)]])
-    if rng.below(100) == 0 { text.push(u8(rng.below(256))) }
-  }
-
-  for syntax in syntaxes { expect_plain_tokens(text, syntax) }
+  for syntax in syntaxes { expect_plain_tokens(odd_text(seed), syntax) }
 }
 
 test "a stretch at a time gives the same tokens" {

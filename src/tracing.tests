@@ -1,6 +1,8 @@
 import random
 import ./fingerprint { Fingerprint }
-import ./helpers { Word, is_renaming, spelled, tiny_language }
+import ./helpers { Word, is_renaming, odd_text, spelled, syntaxes, tiny_language }
+import ./keywords { Keywords }
+import ./lexer { Lexicon }
 
 // A verdict, with its matches.
 type Finding = up_to_date(List<Origin>) | out_of_date(Drift) | not_found | empty
@@ -72,6 +74,33 @@ test "the matches are just those of the spec, and each renaming works" (
       }
     }
   }
+}
+
+// The proofs begin at the splitter's tokens, and the dictionary at the plain lexer's.
+test "any text matches itself once, under any syntax, a few tokens at a time" (seed: u32) {
+  text = odd_text(seed)
+  for syntax in syntaxes {
+    language = Language { lexicon: Lexicon(syntax), keywords: Keywords.parse("aa é REM") }
+    tracer = Tracer([Sample { file: "file", first_line: 1, text }], language)
+    var scanner = Scanner { ..Scanner(tracer), step: 1 }
+    _ = scanner.scan(0, text, tracer, Searcher(tracer.codes))
+    renamed_counts = Matches { logs: [scanner.log] }.of(0).map(found => found.renamed)
+    expect renamed_counts == if tracer.codes[0].size == 0 { [] } else { [0] }
+  }
+}
+
+test "a long sample's overlapping matches are each listed once, across stretches" {
+  sample = "a\n+\n".repeat(pattern.max_short_size / 2 + 1)
+  source = "{"b\n+\n".repeat(400)}1\n{"c\n+\n".repeat(200)}"
+  :up_to_date(origins) = verdicts([sample], [source])[0] else panic("no match")
+  expect origins.map(origin => Int(origin.place.line))
+    == List.filled_by(272, i => 1 + 2 * i) + List.filled_by(72, i => 802 + 2 * i)
+}
+
+test "samples keep their order when they're encoded in several parts" {
+  samples = List.filled_by(200, i => "a + {i}")
+  found = verdicts(samples, [samples.join("\n")])
+  expect found.map(verdict => outline(verdict)) == List.filled_by(200, i => "[{i + 1}]")
 }
 
 test "the match with the fewest renames comes first" {

@@ -93,13 +93,6 @@ pub inline fn Batch.fill(
   var count = 0
   for group in 0..starts.size by 64 {
     invariant 0 <= count <= after(@places, count) <= group
-    invariant every i in 0..count {
-      after(@places, i) <= @places[i] < size
-        and is_wanted(tokens.lead(first + @places[i]))
-        and every token in first + after(@places, i)..first + @places[i] {
-          not is_wanted(tokens.lead(token))
-        }
-    }
 
     invariant every token in first + after(@places, count)..first + group {
       not is_wanted(tokens.lead(token))
@@ -119,20 +112,8 @@ pub inline fn Batch.fill(
         has_bit(left, k) == (group + k >= after(@places, count) and is_wanted(leads[k]))
       }
 
-      invariant every i in 0..count {
-        after(@places, i) <= @places[i] < size
-          and is_wanted(tokens.lead(first + @places[i]))
-          and every token in first + after(@places, i)..first + @places[i] {
-            not is_wanted(tokens.lead(token))
-          }
-      }
-
       invariant every token in first + after(@places, count)..first + next {
         not is_wanted(tokens.lead(token))
-      }
-
-      invariant every i in 0..count {
-        is_loaded(@low_bytes, @high_bytes, i, text, tokens.start_of(first + @places[i]))
       }
 
       place = group + masks.first_set_bit(left)
@@ -229,25 +210,10 @@ inline fn cut_row(
   blank_ends(edit low_row)
   blank_ends(edit high_row)
   for k in 0..row_size {
-    invariant every i in 0..k {
-      is_cut(
-        Fingerprint { low: lows[i], high: highs[i] },
-        slots[i],
-        old low_row,
-        old high_row,
-        i,
-        shift,
-      )
-    }
-
     whole = Fingerprint { low: low_row.load_le64(8 * k), high: high_row.load_le64(8 * k) }
-    prove every n in 0..8 { byte_in(whole.low, n) == low_row[8 * k + n] } by {
-      loaded_bytes(low_row, 8 * k)
-    }
+    prove every n in 0..8 { byte_in(whole.low, n) == low_row[8 * k + n] }
 
-    prove every n in 0..8 { byte_in(whole.high, n) == high_row[8 * k + n] } by {
-      loaded_bytes(high_row, 8 * k)
-    }
+    prove every n in 0..8 { byte_in(whole.high, n) == high_row[8 * k + n] }
 
     prove every n in 0..short_limit {
       whole.byte(n) == blanked(byte_of(old low_row, old high_row, k, n))

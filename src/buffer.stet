@@ -65,8 +65,6 @@ proof fn reads_back(bytes: [u8], at: Int, n: Size) {
   require has_number(bytes, at, n), at + 8 <= bytes.size
   claim number_in(bytes.load_le64(at)) == n and 1 + Int(bytes.load_le64(at) & 7) == size_of(n)
 
-  unfold has_number(bytes, at, n)
-  unfold size_of(n)
   loaded_bytes(bytes, at)
   word_has_number(n)
   ignores_junk(bytes.load_le64(at), word_of(n), more_bytes(n))
@@ -87,9 +85,6 @@ proof fn word_has_number(n: Size) {
 pub proof fn number_stays(bytes: [u8], longer: [u8], at: Int, n: Size) {
   require has_number(bytes, at, n), bytes.is_prefix_of(longer)
   claim has_number(longer, at, n)
-
-  unfold has_number(bytes, at, n)
-  unfold has_number(longer, at, n)
 }
 
 test "numbers of every size come back" {

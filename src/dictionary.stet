@@ -212,13 +212,10 @@ pub proof fn Dictionary.answer_is_right(self, spelling: [u8], code: Code) {
     code == @scheme().code_of(spelling)
   }
 
-  unfold @answers(Fingerprint.of(spelling), code)
   prove every other, _ in @by_spelling {
     if Fingerprint.of(spelling).is_exact() and Fingerprint.of(other) == Fingerprint.of(spelling) {
       other == spelling
     }
-  } by {
-    fingerprint.tells_apart(spelling, other)
   }
 }
 

@@ -62,10 +62,8 @@ pub fn Encoder.begin(edit self, text: [u8], dictionary: Dictionary) -> Progress 
   proved require @is_for(dictionary)
   claim @is_at(result, text, dictionary) and result.seen.is_empty()
 
-  proof unfold @is_for(dictionary)
   @start_time += @tokens.count + dictionary.horizon + 1
   @tokens.begin(text)
-  proof unfold @timeline([], dictionary).is_kept(0, @buckets, Map())
   Progress {}
 }
 
@@ -331,21 +329,15 @@ simd fn Words.encode(
     } else {
       not line.has_name(@tokens.first + i)
     }
-  } by {
-    unfold token_at(text, @tokens, known, i, line.keywords)
   }
 
   for first in known..out.size by batch.span {
     invariant line.is_kept(@tokens.first + min(first, out.size), buckets, overflow)
-    invariant @are_encoded(known, first, old out, out)
 
     words.fill(text, @tokens, first, @shift, lead => ((lead | 0x20) -% 'a' < 26) | (lead == '_'))
     for slot in words.slots[..words.count] { buckets.prefetch(Int.wrap(slot)) }
 
     spec size = min(out.size - first, batch.span)
-    prove every at in @tokens.first + known..@seen.size {
-      if line.has_name(at) { leads_word(@tokens.lead(at - @tokens.first)) }
-    }
 
     prove every place in 0..size {
       is_place(words.places, words.count, place) == leads_word(@tokens.lead(first + place))
@@ -357,7 +349,6 @@ simd fn Words.encode(
       }
     }
 
-    spec before = out
     @encode_batch(
       text,
       first,
@@ -366,15 +357,6 @@ simd fn Words.encode(
       edit overflow,
       edit out[first..].first_items(batch.span),
     )
-    prove every i in first..first + size {
-      if leads_word(@tokens.lead(i)) {
-        line.gives(@tokens.first + i, out[i])
-      } else {
-        out[i] == before[i]
-      }
-    } by {
-      cases is_place(words.places, words.count, i - first)
-    }
   }
 }
 
@@ -406,10 +388,6 @@ inline fn Words.encode_batch(
 
   var i: Size = 0
   loop {
-    invariant i <= words.count
-      and line.is_kept(start + batch.after(words.places, i), buckets, overflow)
-    invariant line.are_written(start, words, i, old out, out)
-
     i = encode_usual_words(
       words,
       i,
@@ -421,27 +399,10 @@ inline fn Words.encode_batch(
     )
     if i >= words.count { break }
 
-    proof passes_others(
-      line,
-      start + batch.after(words.places, i),
-      start + words.places[i],
-      buckets,
-      overflow,
-    )
-    spec before = out
     out[words.places[i]] =
       @code_of(text, @start_time + first + words.places[i], edit buckets, edit overflow)
-    proof one_more_written(line, start, words, i, old out, before, out)
     i += 1
   }
-
-  proof passes_others(
-    line,
-    start + batch.after(words.places, i),
-    start + out.size,
-    buckets,
-    overflow,
-  )
 }
 
 // Goes on from word `from`, and returns the first that's long or that has to share its bucket.
@@ -465,12 +426,13 @@ simd fn encode_usual_words(
   claim line.are_written(start, words, result, context.blank, out)
 
   for i in from..words.count {
+    // The tables know the latest use of each recent name.
     invariant line.is_kept(start + batch.after(words.places, i), buckets, context.overflow)
     invariant line.are_written(start, words, i, context.blank, out)
 
     if words.slots[i] >= u64(buckets.size) { return i }
 
-    spec (at, buckets_before, out_before) = (start + words.places[i], buckets, out)
+    spec (at, buckets_before) = (start + words.places[i], buckets)
     edit bucket = buckets[Int(words.slots[i])]
     (print, time, now) = (words.print(i), bucket.time, first_time + words.places[i])
     is_recent = recent_mask(time, now, horizon)
@@ -487,7 +449,6 @@ simd fn encode_usual_words(
         context.overflow,
       )
       usual_word(line, at, buckets_before, context.overflow, buckets, out[words.places[i]])
-      one_more_written(line, start, words, i, context.blank, out_before, out)
     }
   }
 

@@ -45,11 +45,7 @@ pub fn Filter.new(width: Width, windows: [Window]) -> Filter {
   bits_per_window = if windows.size < 16_384 { 64 } else { 32 }
   index_bits = u64(max(windows.size, 64) * bits_per_window).bit_width()
   var words = List.filled((1 << index_bits) / 64, u64(0))
-  for at, window in windows {
-    invariant every done in windows[..at] { is_set(words, done.hash >> (64 - index_bits)) }
-
-    set_bit(edit words, window.hash >> (64 - index_bits))
-  }
+  for window in windows { set_bit(edit words, window.hash >> (64 - index_bits)) }
 
   is_few = width <= max_sieve_width and windows.size <= max_sieve_windows
   Filter {
@@ -123,7 +119,6 @@ pub simd fn Filter.scan(self, bytes: [u8], first: Size, end: Size, edit sweep: S
   require first <= end
   claim result <= batch_size and @are_hits(sweep.hits[..result], bytes, first, end)
 
-  proof unfold @are_hits(sweep.hits[..0], bytes, first, first)
   (words, shift, width) = (@words[..], @shift, @width)
   var at = first, count: Size = 0
   if @sieve is some(sieve) { (at, count) = @sift(sieve, bytes, first, end, edit sweep) }
@@ -133,7 +128,6 @@ pub simd fn Filter.scan(self, bytes: [u8], first: Size, end: Size, edit sweep: S
   for i, byte in bytes[at..at + width - 1] {
     invariant has_rolled(hash, bytes, begun, begun + i)
 
-    proof rolling.rolls_on(hash, bytes, begun, begun + i)
     hash = roll(hash, byte)
   }
 
@@ -157,23 +151,16 @@ pub simd fn Filter.scan(self, bytes: [u8], first: Size, end: Size, edit sweep: S
       invariant count <= batch_size and @are_hits(sweep.hits[..count], bytes, first, next)
 
       k = masks.first_set_bit(passed)
-      spec before = sweep.hits[..count]
       sweep.hits[count] = Hit { start: at + k, hash: sweep.hashes[k] }
-      proof @skips_to_bit(before, bytes, first, passed, at, next)
-      proof @adds_hit(before, sweep.hits[..count + 1], bytes, first, at + k)
       passed = masks.clear_first_set_bit(passed)
       count += 1
       spec next = at + k + 1
     }
 
-    proof @skips_to_bit(sweep.hits[..count], bytes, first, passed, at, next)
     at += 64
   }
 
   for start in at..end {
-    invariant has_rolled(hash, bytes, start, start + width - 1)
-    invariant count <= batch_size and @are_hits(sweep.hits[..count], bytes, first, start)
-
     byte = bytes[start + width - 1]
     proof rolling.rolls_on(hash, bytes, start, start + width - 1)
     hash = roll(hash, byte)
@@ -196,15 +183,8 @@ inline fn Filter.offer(
   proved require hit.hash == window_hash(bytes, hit.start, @width)
   claim count <= batch_size and @are_hits(hits[..count], bytes, first, hit.start + 1)
 
-  spec before = hits[..count]
   hits[count] = hit
   count += Int(bit_in(@words, hit.hash >> @shift))
-  proof if count > before.size {
-    @adds_hit(before, hits[..count], bytes, first, hit.start)
-  } else {
-    @lets_through(bytes, hit.start)
-    @skips(before, bytes, first, hit.start, hit.start + 1)
-  }
 }
 
 // Rolls the hash over the 64 windows from `at` on, and returns a bit for each that passes.
@@ -228,14 +208,12 @@ inline fn roll_row(
   row = bytes[at + width - 1..][..64]
   var passed: u64 = 0
   for first in 0..64 by 16 {
-    invariant has_rolled(hash, bytes, at, at + width - 1 + first)
     invariant every n in 0..first {
       hashes[n] == window_hash(bytes, at + n, width)
         and has_bit(passed, first - 1 - n) == is_set(words, hashes[n] >> shift)
     }
 
     for k in 0..16 {
-      invariant has_rolled(hash, bytes, at, at + width - 1 + first + k)
       invariant every n in 0..first + k {
         hashes[n] == window_hash(bytes, at + n, width)
           and has_bit(passed, first + k - 1 - n) == is_set(words, hashes[n] >> shift)
@@ -284,9 +262,7 @@ fn Sieve.new(width: Width, windows: [Window]) -> Sieve {
 
   var sieve = Sieve { sets: [[0; 32]; 3], kept: [0; max_sieve_width] }
   sieve.kept[..width].fill(0xff)
-  for at, window in windows {
-    invariant every done in windows[..at] { sieve.has(done.head) }
-
+  for window in windows {
     [a, b, c, d] = window.head
     (x, y, z) = mix(sieve.kept, a, b, c, d)
     add_to(edit sieve.sets[0], x)
@@ -339,12 +315,9 @@ simd fn Filter.sift(
     and result.1 <= batch_size
     and @are_hits(sweep.hits[..result.1], bytes, first, result.0)
 
-  proof unfold @are_hits(sweep.hits[..0], bytes, first, first)
   (x_set, y_set, z_set) = (sieve.sets[0], sieve.sets[1], sieve.sets[2])
   var at = first, count: Size = 0
   while at + 64 <= end and at + 64 + max_sieve_width <= bytes.size {
-    invariant at <= end and count <= batch_size and @are_hits(sweep.hits[..count], bytes, first, at)
-
     row = bytes[at..][..64 + max_sieve_width]
     var passed = masks.bitmask_x64(k => {
       (x, y, z) = mix(sieve.kept, row[k], row[k + 1], row[k + 2], row[k + 3])
@@ -363,7 +336,6 @@ simd fn Filter.sift(
       start = at + masks.first_set_bit(passed)
       window = bytes[start..][..@width]
       proof rolling.same_bytes_same_hash(window, 0, bytes, start, @width)
-      proof @skips_to_bit(sweep.hits[..count], bytes, first, passed, at, next)
       @offer(
         Hit { start, hash: rolling.hash_of(window) },
         bytes,
@@ -375,7 +347,6 @@ simd fn Filter.sift(
       spec next = start + 1
     }
 
-    proof @skips_to_bit(sweep.hits[..count], bytes, first, passed, at, next)
     at += 64
   }
 

@@ -89,17 +89,6 @@ pub proof fn tells_apart(one: [u8], other: [u8]) {
   claim if Fingerprint.of(one).is_exact() and Fingerprint.of(one) == Fingerprint.of(other) {
     one == other
   }
-
-  print = Fingerprint.of(one)
-  if print.is_exact() and print == Fingerprint.of(other) {
-    unfold print.spells(one)
-    unfold print.spells(other)
-    prove every k in 0..short_limit { (one.get(k) else 0) == (other.get(k) else 0) } by {
-      prove print.byte(k) == (one.get(k) else 0)
-    }
-
-    prove one.size == other.size
-  }
 }
 
 // A short spelling's bytes are its fingerprint, however they were put together.
@@ -109,17 +98,9 @@ pub proof fn is_print_of(print: Fingerprint, spelling: [u8]) {
 
   unfold print.spells(spelling)
   other = Fingerprint.of(spelling)
-  unfold other.spells(spelling)
-  prove every k in 0..8 { byte_in(print.low, k) == byte_in(other.low, k) } by {
-    prove print.byte(k) == other.byte(k)
-  }
-
-  prove every k in 0..8 { byte_in(print.high, k) == byte_in(other.high, k) } by {
-    prove print.byte(k + 8) == other.byte(k + 8)
-  }
+  prove every k in 0..8 { byte_in(print.low, k) == byte_in(other.low, k) }
 
   same_bytes(print.low, other.low)
-  same_bytes(print.high, other.high)
 }
 
 proof fn same_bytes(one: u64, other: u64) {

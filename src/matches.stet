@@ -146,7 +146,6 @@ pub simd fn Log.add(
   edit tally = @samples[sample]
   head = at
   put_three(edit @records.bytes, edit at, head - tally.latest, source, renamed)
-  spec with_head = @records.bytes[..at]
   place_at = at
   put_three(edit @records.bytes, edit at, place.line, place.column, place_at - @records.size)
   spec record = Record {
@@ -175,11 +174,8 @@ pub simd fn Log.add(
       records,
       spellings,
     )
-    three_stay(with_head, records, head, record.back, source, renamed)
-    unfold record.is_in(records, spellings, names)
     prove record.is_in(records, spellings, names)
     prove every other, kept in old @kept { kept.entries().is_prefix_of(@kept[other].entries()) }
-    prove (old @records).written().is_prefix_of(records)
     prove every other, kept in old @kept {
       every earlier in kept.all { earlier.is_in(records, spellings, @sought.value[other]) }
     } by {
@@ -214,24 +210,17 @@ inline fn put_names(
   claim result.1.size == names.all.size
     and result.0 == shown(names.tokens, there, names.tokens.size).size
 
-  proof unfold matching.is_match(names.tokens, there, 0)
   var renamed: Size = 0, cells: ProofOnly<List<Cell>> = proof_only([])
   for i, name in names.all {
-    invariant old at <= at <= bytes.size and (old bytes)[..old at].is_prefix_of(bytes[..at])
     invariant is_cache(cache, spellings)
       and (old spellings).written().is_prefix_of(spellings.written())
     invariant cells.size == i and at == end_of(cells, i, old at)
-    invariant are_cells(cells, old at, names, there, bytes[..at], spellings.written())
     invariant renamed == shown(names.tokens, there, naming.after(names.all, i)).size
 
     spec (cell_at, bytes_before, spellings_before) = (at, bytes[..at], spellings.written())
-    prove matching.fits(names.tokens, there, 0, name.token)
     proof matching.no_more_shown(names.tokens, there, naming.after(names.all, i), name.token)
     rest = text[starts[name.token]..]
     size = splitter.word_at(text, starts[name.token]).size
-    prove size <= rest.size and rest[..size] == there[name.token].spelling by {
-      unfold splitter.word(text, starts[name.token])
-    }
 
     var number: Size = 0
     if not is_same(rest, size, names.text[name.start..], name.size) {
@@ -250,24 +239,9 @@ inline fn put_names(
       bytes[..at],
       spellings.written(),
     )
-    proof one_more_cell(
-      cells,
-      Cell { at: cell_at, number },
-      old at,
-      names,
-      there,
-      bytes[..at],
-      spellings.written(),
-    )
     cells = proof_only(cells + [Cell { at: cell_at, number }])
   }
 
-  proof matching.no_more_shown(
-    names.tokens,
-    there,
-    naming.after(names.all, names.all.size),
-    names.tokens.size,
-  )
   (renamed, cells)
 }
 
@@ -277,12 +251,8 @@ inline fn put_three(edit bytes: [u8], edit at: Size, first: Size, second: Size, 
   claim (old bytes)[..old at].is_prefix_of(bytes[..at])
 
   put(edit bytes, edit at, first)
-  spec with_first = bytes[..at]
   put(edit bytes, edit at, second)
-  spec with_second = bytes[..at]
   put(edit bytes, edit at, third)
-  proof number_stays(with_first, bytes[..at], old at, first)
-  proof number_stays(with_second, bytes[..at], with_first.size, second)
 }
 
 // Compares `one[..size]` with `other[..other_size]`.
@@ -321,17 +291,9 @@ inline fn number_for(edit names: Buffer, edit cache: [Size], text: [u8], size: S
   names.make_room(8 + size)
   number = names.size
   put(edit names.bytes, edit names.size, size)
-  spec with_size = names.written()
   names.bytes[names.size..][..size].copy_from(text[..size])
   names.size += size
-  proof number_stays(with_size, names.written(), number, size)
   prove (old names).written().is_prefix_of(names.written())
-  prove is_spelling(names.written(), number)
-  prove every known in old cache { known == 0 or is_spelling(names.written(), known) } by {
-    if known != 0 {
-      spelling_stays((old names).written(), names.written(), known)
-    }
-  }
 
   number
 }
@@ -395,11 +357,8 @@ pub fn Matches.of(self, sample: Size) -> List<Match> {
 
   (unsorted, sources_end) = @newest_first(sample)
   var found = take unsorted
-  spec before = found
   found.reverse()
-  prove every one in before { found.has(one) }
   found.sort_by_int(each => each.renamed * sources_end + each.source)
-  prove every one in before { found.has(one) }
   found
 }
 
@@ -425,8 +384,6 @@ inline fn Matches.newest_first(self, sample: Size) -> (List<Match>, Int) {
     invariant found.size + left.sum() == count and @are_left(sample, left, heads, found)
 
     for index in 0..heads.size {
-      invariant found.size + left.sum() == count and @are_left(sample, left, heads, found)
-
       if heads[index] == 0 { continue }
       (one, previous) = @logs[index].match_at(
         heads[index],

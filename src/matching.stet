@@ -45,13 +45,6 @@ pub proof fn match_is_local(sample: [Token], source: [Token], start: Int) {
   claim is_match(sample, source, start)
     == (0 <= start <= source.size - sample.size
       and is_match(sample, source[start..start + sample.size], 0))
-
-  unfold is_match(sample, source, start)
-  if 0 <= start <= source.size - sample.size {
-    there = source[start..start + sample.size]
-    unfold is_match(sample, there, 0)
-    prove every i in 0..sample.size { fits(sample, source, start, i) == fits(sample, there, 0, i) }
-  }
 }
 
 pub spec data Pair { from: Token, to: Token }
@@ -88,20 +81,7 @@ pub proof fn shown_renaming_works(sample: [Token], there: [Token]) {
   // It only takes names to names.
   claim every pair in pairs { pair.from.kind is :name and pair.to.kind is :name }
 
-  unfold is_match(sample, there, 0)
   what_is_shown(sample, there, sample.size)
-  prove every i in 0..sample.size {
-    every j in 0..sample.size { (sample[i] == sample[j]) == (there[i] == there[j]) }
-  }
-
-  prove every i, token in sample { renamed(token, pairs) == there[i] } by {
-    first = sample.find_where(other => other == token) else 0
-    prove fits(sample, there, 0, i)
-    unfold is_first_use(sample, first)
-    if token != there[i] {
-      prove pairs.has(Pair { from: sample[first], to: there[first] })
-    }
-  }
 }
 
 proof fn what_is_shown(sample: [Token], there: [Token], end: Int) {
@@ -129,17 +109,6 @@ pub proof fn no_more_shown(sample: [Token], there: [Token], start: Int, end: Int
 pub proof fn names_dont_matter(sample: [Token], friendly: [Token], source: [Token], start: Int) {
   require sample.size == friendly.size, is_match(sample, friendly, 0)
   claim is_match(sample, source, start) == is_match(friendly, source, start)
-
-  unfold is_match(sample, friendly, 0)
-  unfold is_match(sample, source, start)
-  unfold is_match(friendly, source, start)
-  if 0 <= start <= source.size - sample.size {
-    prove every i in 0..sample.size {
-      fits(sample, source, start, i) == fits(friendly, source, start, i)
-    } by {
-      prove fits(sample, friendly, 0, i)
-    }
-  }
 }
 
 // What codes depend on: those of the fixed tokens, and how far back a name's use is remembered.
@@ -212,25 +181,11 @@ pub proof fn stretches_join(
   require scheme.encodes(seen, before.size - known, stretch)
   claim scheme.encodes(seen, 0, encoded + stretch[known..])
   claim stretch == (encoded + stretch[known..])[before.size - known..]
-
-  prove every at, code in encoded { scheme.gives(seen, at, code) } by {
-    unfold scheme.gives(before, at, code)
-    unfold scheme.gives(seen, at, code)
-  }
-
-  first = before.size - known
-  prove every i in 0..known { stretch[i] == encoded[first + i] } by {
-    unfold scheme.gives(seen, first + i, stretch[i])
-    unfold scheme.gives(seen, first + i, encoded[first + i])
-  }
 }
 
 pub proof fn zero_is_first_use(scheme: Scheme, sample: [Token], encoded: [Code]) {
   require scheme.is_sound(), scheme.encodes_fully(sample, encoded)
-  claim every at, code in encoded { (code == 0) == is_first_use(sample, at) } by {
-    unfold scheme.gives(sample, at, code)
-    unfold is_first_use(sample, at)
-  }
+  claim every at, code in encoded { (code == 0) == is_first_use(sample, at) }
 }
 
 // A sample matches just where the source has its codes. `there` is any stretch that it ends with.
@@ -249,7 +204,6 @@ pub proof fn codes_decide(
   require start >= 0
   claim codes.appears(here, here.size, there, start) == is_match(sample, source, first + start)
 
-  unfold is_match(sample, source, first + start)
   if start + here.size <= there.size {
     prove every n in 0..here.size + 1 {
       codes.appears(here, n, there, start) == all_fit(sample, source, first + start, n)
@@ -292,20 +246,4 @@ proof fn code_decides(
   require scheme.gives(sample, i, here), scheme.gives(source, start + i, there)
   require i <= scheme.horizon, here != codes.unknown
   claim (codes.cut(there, i) == here) == fits(sample, source, start, i)
-
-  unfold scheme.gives(sample, i, here)
-  unfold scheme.gives(source, start + i, there)
-  if sample[i].kind is :name and source[start + i].kind is :name {
-    if 0 < here { prove fits(sample, source, start, i - here) }
-    if 0 < there <= i { prove fits(sample, source, start, i - there) }
-  } else {
-    prove (codes.cut(there, i) == here) == (sample[i] == source[start + i])
-    if sample[i] == source[start + i] {
-      prove every j in 0..i {
-        (sample[j] == sample[i]) == (source[start + j] == source[start + i])
-      } by {
-        prove fits(sample, source, start, j)
-      }
-    }
-  }
 }

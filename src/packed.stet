@@ -64,7 +64,6 @@ pub simd fn Packed.append(edit self, encoded: [Code]) {
   for i, code in encoded { added[i] = byte_of(code) }
 
   bytes = @padded[margin..margin + @size]
-  prove are_bytes(bytes, @all, 0)
   count_groups(bytes, @all, edit @wide_before)
   add_wides(bytes[start..], encoded, proof_only(old @all), edit @low_halves, edit @high_halves)
 }
@@ -100,7 +99,6 @@ inline fn add_wides(
     has_wides(earlier, low_halves, high_halves)
   claim has_wides(earlier + encoded, low_halves, high_halves)
 
-  proof unfold has_wides(earlier, low_halves, high_halves)
   first_wide = low_halves.size
   grow(edit low_halves, first_wide + count_wide(added, proof_only(encoded), proof_only(0)), 0)
   if put_halves(added, encoded, 0, edit low_halves[first_wide..]) {
@@ -109,18 +107,6 @@ inline fn add_wides(
   }
 
   proof wides_add_up(earlier, encoded)
-  prove every at, code in earlier + encoded {
-    has_halves(code, wides(earlier + encoded, at), low_halves, high_halves)
-  } by {
-    if at < earlier.size {
-      prove has_halves(code, wides(earlier, at), old low_halves, old high_halves)
-    } else {
-      prove code == encoded[at - earlier.size]
-      prove wides(earlier + encoded, at) == first_wide + wides(encoded, at - earlier.size)
-    }
-  }
-
-  proof unfold has_wides(earlier + encoded, low_halves, high_halves)
 }
 
 // Most texts are appended all at once, and so never have room to spare.
@@ -152,8 +138,6 @@ inline fn count_wide(bytes: [u8], all: ProofOnly<List<Code>>, start: ProofOnly<I
 
   var count: Size = 0
   for first in 0..bytes.size by 64 {
-    invariant count == wides(all, start + min(first, bytes.size)) - wides(all, start)
-
     bits = wide_bits(bytes[first..])
     proof bits_count_wides(bits, bytes[first..], all, start + first, min(bytes.size - first, 64))
     proof no_higher_bits(bits, min(bytes.size - first, 64))
@@ -188,9 +172,6 @@ inline fn put_halves(bytes: [u8], encoded: [Code], shift: Int, edit halves: [u16
         and are_put(encoded, next, shift, halves[..n], largest > 0xffff)
 
       at = first + masks.first_set_bit(left)
-      prove every other in next..at { not is_wide_at(encoded, other) } by {
-        prove not has_bit(left, other - first)
-      }
 
       proof no_more_wides(encoded, next, at)
       value = value_of(encoded[at])
@@ -201,11 +182,7 @@ inline fn put_halves(bytes: [u8], encoded: [Code], shift: Int, edit halves: [u16
       spec next = at + 1
     }
 
-    prove every other in next..first + 64 { not is_wide_at(encoded, other) } by {
-      prove not has_bit(left, other - first)
-    }
-
-    proof no_more_wides(encoded, next, first + 64)
+    prove every other in next..first + 64 { not is_wide_at(encoded, other) }
   }
 
   largest > 0xffff
@@ -242,9 +219,7 @@ simd fn Packed.wide_code(self, at: Size) -> Code {
     + count_wide(bytes[group_start..first], @all, proof_only(group_start))
     + in_block.count_ones()
   prove n == wides(@all, at) by { bits_count_wides(bits, bytes[first..], @all, first, at % 64) }
-  prove has_halves(@all[at], n, @low_halves, @high_halves) by {
-    unfold has_wides(@all, @low_halves, @high_halves)
-  }
+  prove has_halves(@all[at], n, @low_halves, @high_halves)
 
   value = u32(@low_halves[n]) | (u32(@high_halves.get(n) else 0) << 16)
   if bytes[at] == far_name { value } else { codes.of_fixed(value) }
@@ -263,8 +238,6 @@ pub inline fn Packed.outlines_around(self, start: Size, width: Size) -> (u64, u6
   claim is_outline(result.0, @all, start - 8) and is_outline(result.1, @all, start + width)
 
   around = @padded[margin + start - 8..][..width + 16]
-  proof loaded_bytes(around, 0)
-  proof loaded_bytes(around, width + 8)
   (outline_of(around.load_le64(0)), outline_of(around.load_le64(width + 8)))
 }
 

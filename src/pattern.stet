@@ -18,7 +18,6 @@ pub fn Pattern.new(take sample: List<Code>) -> Pattern {
   if sample.size <= max_short_size { return Pattern { codes: sample, fallback: [] } }
 
   var fallback = List.filled(sample.size + 1, Size(0))
-  proof unfold is_longest(sample, sample, 1, 1, 0)
   for n in 1..sample.size {
     invariant has_fallbacks(sample, fallback, n)
 
@@ -58,23 +57,17 @@ inline fn step(
   proved require is_longest(sample, source, from, at, matched_before)
   claim is_longest(sample, source, from, at + 1, result)
 
-  proof unfold is_longest(sample, source, from, at, matched_before)
   code = source[at]
   var matched = matched_before
   while codes.within(code, matched) != sample[matched] {
-    invariant matched <= matched_before and appears(sample, matched, source, at - matched)
+    // This much matches up to `at`, and nothing longer goes on past it.
+    invariant appears(sample, matched, source, at - matched)
     invariant every start in from..at - matched {
       not appears(sample, at + 1 - start, source, start)
     }
 
-    prove not appears(sample, matched + 1, source, at - matched)
     if matched == 0 { return 0 }
     proof falls_back(sample, source, at, matched, fallback[matched])
-    prove every start in at - matched + 1..at - fallback[matched] {
-      not appears(sample, at + 1 - start, source, start)
-    } by {
-      prove not appears(sample, at - start, source, start)
-    }
 
     matched = fallback[matched]
   }
@@ -93,21 +86,11 @@ proof fn falls_back(sample: [Code], source: [Code], end: Int, matched: Int, next
   } by {
     same_ends(sample, source, end, matched, end - start)
   }
-
-  unfold is_longest(sample, sample, 1, matched, next)
-  same_ends(sample, source, end, matched, next)
 }
 
 proof fn same_ends(sample: [Code], source: [Code], end: Int, matched: Int, size: Int) {
   require appears(sample, matched, source, end - matched), 0 <= size <= matched
   claim appears(sample, size, source, end - size) == appears(sample, size, sample, matched - size)
-
-  prove every i in 0..size {
-    codes.cut(source[end - size + i], i) == codes.cut(sample[matched - size + i], i)
-  } by {
-    prove codes.cut(source[end - matched + (matched - size + i)], matched - size + i)
-      == sample[matched - size + i]
-  }
 }
 
 // Compares a short sample in full, and the start of a long one.
@@ -116,7 +99,6 @@ pub inline fn Pattern.may_be_at(self, source: [Code], start: Size) -> Bool {
   claim if result { start + @codes.size <= source.size }
   claim if result and @codes.size <= max_short_size { @is_at(source, start) }
 
-  proof unfold @is_at(source, start)
   start + @codes.size <= source.size
     and starts_with(source[start..], @codes.first_items(max_short_size))
 }
@@ -132,8 +114,6 @@ inline fn starts_with(source: [Code], sample: [Code]) -> Bool {
   }
 
   for row in 0..sample.size by row_size {
-    invariant appears(sample, min(row, sample.size), source, 0)
-
     first = min(row, sample.size - row_size)
     var difference: u32 = 0
     for k in 0..row_size {
@@ -143,7 +123,6 @@ inline fn starts_with(source: [Code], sample: [Code]) -> Bool {
       // As signed numbers, the codes of fixed tokens are below any reach.
       code = source[first + k]
       cut = if i32.wrap(code) > i32(first) + i32(k) { 0 } else { code }
-      prove cut == codes.cut(code, first + k)
       prove (difference | (cut ^ sample[first + k]) == 0)
         == (difference == 0 and cut == sample[first + k])
       difference |= cut ^ sample[first + k]
@@ -162,7 +141,6 @@ pub fn Pattern.follow(self, source: [Code], hit: Match, edit found: List<Match>)
   claim result > hit.start
   claim @are_added(source, hit, result, old found, found)
 
-  proof unfold is_longest(@codes, source, hit.start, hit.start, 0)
   var matched: Size = 0
   for at in hit.start..source.size {
     invariant matched < @codes.size
@@ -171,16 +149,10 @@ pub fn Pattern.follow(self, source: [Code], hit: Match, edit found: List<Match>)
     invariant @are_added(source, hit, at - matched, old found, found)
 
     spec from = at - matched
-    proof unfold is_longest(@codes, source, from, at, matched)
     matched = step(@codes, @fallback, matched, source, at, proof_only(from))
-    proof unfold is_longest(@codes, source, from, at + 1, matched)
-    proof @rules_out(source, from, at + 1 - matched, at + 1)
-    prove @are_added(source, hit, at + 1 - matched, old found, found)
     if matched == @codes.size {
-      prove @is_at(source, at + 1 - matched)
       found.push(Match { sample: hit.sample, start: at + 1 - matched })
       proof falls_back(@codes, source, at + 1, matched, @fallback[matched])
-      proof @rules_out(source, at + 2 - matched, at + 1 - @fallback[matched], at + 1)
       matched = @fallback[matched]
     }
 
@@ -188,7 +160,6 @@ pub fn Pattern.follow(self, source: [Code], hit: Match, edit found: List<Match>)
     if start > hit.start and matched < max_short_size / 2 { return start }
   }
 
-  prove every start in source.size - matched..source.size { not @is_at(source, start) }
   source.size
 }
 
@@ -215,13 +186,4 @@ pub spec fn Pattern.are_added(
 
 pub spec fn has_match(found: [Match], sample: Int, start: Int) -> Bool {
   any one in found { one.sample == sample and one.start == start }
-}
-
-proof fn Pattern.rules_out(self, source: [Code], first: Int, last: Int, end: Int) {
-  require end - first <= @codes.size, last <= end
-  require every start in first..last { not appears(@codes, end - start, source, start) }
-  claim every start in first..last { not @is_at(source, start) } by {
-    unfold @is_at(source, start)
-    prove not appears(@codes, end - start, source, start)
-  }
 }

@@ -44,7 +44,6 @@ pub fn agree(sample: [[u8]], source: [[u8]], keywords: Keywords) -> Agreement {
     invariant every name, first in in_sample { first < at and sample[first] == name }
     invariant every name, first in in_source { first < at and source[first] == name }
     invariant every from, to in names { keywords.is_name(from) and keywords.is_name(to) }
-    invariant every from, _ in names { in_sample.has(from) }
     invariant every i in 0..at {
       if keywords.is_name(sample[i]) {
         keywords.is_name(source[i])

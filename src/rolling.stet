@@ -35,8 +35,6 @@ pub inline fn hash_of(window: [u8]) -> u64 {
 
   var hash: u64 = 0
   for at, byte in window {
-    invariant has_rolled(hash, window, 0, at)
-
     proof rolls_on(hash, window, 0, at)
     hash = roll(hash, byte)
   }
@@ -83,22 +81,11 @@ pub proof fn rolls_on(hash: u64, bytes: [u8], first: Int, end: Int) {
     narrowed(roll(hash, bytes[end]), width) == window_hash(bytes, end + 1 - width, width)
   } by {
     far_use_is_shifted_out(bytes[end], width)
-    narrowing_adds(hash, steps[bytes[end]], width)
-    if width > 1 {
-      prove narrowed(hash, width - 1) == window_hash(bytes, end + 1 - width, width - 1)
-    }
   }
 }
 
 proof fn far_use_is_shifted_out(byte: u8, width: Width) {
   claim narrowed(steps[byte], width) == narrowed(steps[cut(byte, width - 1)], width) by bits
-}
-
-proof fn narrowing_adds(hash: u64, step: u64, width: Width) {
-  claim narrowed((hash <<% 8) +% step, width)
-    == (if width == 1 { 0 } else { narrowed(hash, width - 1) }) +% narrowed(step, width)
-
-  cases width
 }
 
 pub proof fn same_bytes_same_hash(

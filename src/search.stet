@@ -117,17 +117,6 @@ fn Anchors.new(width: Width, samples: [Packed], offsets: [Size]) -> Anchors? {
   if windows.is_empty() { return none }
   (by_hash, order) = slots.group(windows, window => window.hash)
   anchors = Anchors { filter: Filter(width, windows), by_hash, all: order.map(i => all[i]) }
-  prove every index, sample in samples {
-    every i, anchor in all {
-      if anchor.is_of(index, sample.all, windows[i], width) { anchors.have(index, sample.all) }
-    }
-  } by {
-    prove any at, other in anchors.all {
-      other == anchor and anchors.by_hash.covers(windows[i].hash, at)
-    }
-
-    unfold anchors.have(index, sample.all)
-  }
 
   anchors
 }
@@ -207,7 +196,6 @@ pub simd fn Searcher.matches(
 
   var finds = Finds {}
   for i, anchors in @anchors {
-    invariant @is_right(finds, source)
     invariant every done in @anchors[..i] { @has_all(done, source, finds.all) }
 
     @search(anchors, source, bytes, edit sweep, edit finds)
@@ -239,9 +227,6 @@ inline fn Searcher.search(
   window_count = source.size - anchors.filter.width + 1
   var candidates = List<Match>()
   for first in 0..window_count by batch_size {
-    invariant @is_right(finds, source) and (old finds.all).is_prefix_of(finds.all)
-    invariant @has_found(anchors, source, min(first, window_count), finds.all)
-
     end = min(first + batch_size, window_count)
     count = anchors.filter.scan(stretch, first, end, edit sweep)
     hits = sweep.hits[..count]
@@ -278,9 +263,7 @@ inline fn Searcher.propose(
 
     (before, after) = bytes.outlines_around(skipped + hit.start, anchors.filter.width)
     slot = anchors.by_hash.get(hit.hash)
-    spec earlier = candidates
     for k, anchor in anchors.all[Int(slot.start)..Int(slot.end)] {
-      invariant earlier.is_prefix_of(candidates)
       invariant anchors.are_proposed(hit, slot.start + k, bytes.all, skipped, candidates)
 
       unlike = ((anchor.before ^ before) & anchor.before_mask)

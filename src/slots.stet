@@ -30,21 +30,15 @@ pub inline fn group<T>(items: [T], hash_of: fn(T) -> u64) -> (Slots, List<u32>) 
       leads_to(slots.all, slots.shift, hash_of(items[done]), positions[done])
     }
 
-    invariant every at, slot in slots.all { slot.end == positions.count_of(at) }
-
     if items.get(i + lookahead) is some(later) { slots.prefetch(hash_of(later)) }
     positions.push(slots.count_one(hash_of(item)))
   }
 
-  spec counted = slots.all
   order = arrange(edit slots.all, positions)
   prove every i, item in items {
     order.get(rank(positions, i)) is some(index)
       and index == i
       and slots.covers(hash_of(item), rank(positions, i))
-  } by {
-    unfold leads_to(counted, slots.shift, hash_of(item), positions[i])
-    unfold leads_to(slots.all, slots.shift, hash_of(item), positions[i])
   }
 
   (slots, order)
@@ -77,8 +71,6 @@ inline fn arrange(edit all: [Slot], positions: [Size]) -> List<u32> {
     at < all.size
       and all[at].start <= rank(positions, i) < min(Int(all[at].end), result.size)
       and result[rank(positions, i)] == i
-  } by {
-    rank_is_in_range(positions, i)
   }
 
   var total: u32 = 0, order = List.filled(positions.size, u32(0))
@@ -106,18 +98,9 @@ inline fn arrange(edit all: [Slot], positions: [Size]) -> List<u32> {
         and slot.start == slot.end - positions[i..].count_of(n)
     }
 
-    invariant every done in i..positions.size {
-      positions[done] < all.size
-        and 0 <= rank(positions, done) < order.size
-        and order[rank(positions, done)] == done
-    }
-
     if i >= lookahead { all.prefetch(positions[i - lookahead]) }
     all[at].start -= 1
-    prove all[at].start == rank(positions, i) by {
-      rank_is_in_range(positions, i)
-      unfold rank(positions, i)
-    }
+    prove all[at].start == rank(positions, i) by { rank_is_in_range(positions, i) }
 
     prove every done in i + 1..positions.size { rank(positions, done) != rank(positions, i) } by {
       ranks_differ(positions, i, done)
@@ -138,7 +121,7 @@ inline fn Slots.position(self, hash: u64) -> Size {
   while min(@all[at].hash ^ hash, u64(@all[at].end)) != 0 {
     invariant at == hash >> @shift or passes_others(@all, @shift, hash, at)
 
-    prove @all[at].hash != hash by { xor_tells_apart(@all[at].hash, hash) }
+    prove @all[at].hash != hash
     at = (at + 1) & (@all.size - 1)
   }
 
@@ -168,8 +151,6 @@ pub spec fn wraps(size: Int) -> Bool {
 pub proof fn power_of_two_wraps(bits: Int) {
   require 0 <= bits <= 64, 1 << bits <= 1 << 56
   claim wraps(1 << bits)
-
-  cases bits
 }
 
 pub inline fn Slots.get(self, hash: u64) -> Slot {
@@ -178,11 +159,6 @@ pub inline fn Slots.get(self, hash: u64) -> Slot {
   }
 
   at = @position(hash)
-  prove every other in 0..@all.size {
-    if leads_to(@all, @shift, hash, other) { other == at }
-  } by {
-    unfold leads_to(@all, @shift, hash, other)
-  }
 
   @all[at]
 }

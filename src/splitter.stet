@@ -20,8 +20,6 @@ fn byte_set(has: fn(u8) -> Bool) -> ByteSet {
 
   var set = [u8(0); 16]
   for byte in 0..128 {
-    invariant every other: u8 { is_in(set, other) == (other < byte and has(other)) }
-
     if has(u8(byte)) { add_to(edit set, u8(byte)) }
   }
 
@@ -71,15 +69,10 @@ pub spec fn word(text: [u8], start: Int) -> [u8] {
 pub inline fn word_at(text: [u8], start: Size) -> [u8] {
   claim result == word(text, start)
 
-  proof unfold word(text, start)
-  prove every byte: u8 { is_in(word_bytes, byte) == is_word_byte(byte) }
   var end = start
   if start + block_size < text.size {
     ahead = text[start..start + block_size + 1]
     size = masks.bitmask_x64(k => not is_in(word_bytes, ahead[k])).trailing_zeros()
-    prove every i in start..start + size { is_word_byte(text[i]) } by {
-      prove is_in(word_bytes, ahead[i - start])
-    }
 
     proof lexer.word_goes_on(text, start, start + size)
     if size < block_size and ahead[size] < 128 { return ahead[..size] }

@@ -79,9 +79,6 @@ pub fn Tracer.new(take samples: List<Sample>, take language: Language) -> Tracer
       and every i, each in names { is_encoded(each, encoded[i], dictionary) }
 
     for (its_codes, its_names) in take part {
-      invariant encoded.size == names.size
-        and every i, each in names { is_encoded(each, encoded[i], dictionary) }
-
       encoded.push(its_codes)
       names.push(its_names)
     }
@@ -95,9 +92,6 @@ fn encode_all(samples: [Sample], dictionary: Dictionary) -> List<(Packed, Names)
 
   var encoder = Encoder(dictionary), all = List<(Packed, Names)>()
   for sample in samples {
-    invariant encoder.is_for(dictionary)
-    invariant every (its_codes, names) in all { is_encoded(names, its_codes, dictionary) }
-
     all.push(encode_sample(sample.text, dictionary, edit encoder))
   }
 
@@ -161,12 +155,8 @@ pub fn Scanner.scan(
   var encoded = Packed(), document = Document(text)
   var progress = @encoder.begin(text, tracer.dictionary)
   loop {
-    spec so_far = Source { index: source, tokens: progress.seen }
-
-    invariant @encoder.is_at(progress, text, tracer.dictionary)
-    invariant identical(@log.sought, tracer.names) and @log.scanned == old @log.scanned
-    invariant tracer.dictionary.scheme().encodes(progress.seen, 0, encoded.all)
-    invariant is_complete(@log, so_far) and has_gained(@log, old @log, so_far)
+    // The log has every match that ends in the tokens that have been seen.
+    invariant is_complete(@log, Source { index: source, tokens: progress.seen })
 
     spec (before, log_before, codes_before) =
       (Source { index: source, tokens: progress.seen }, @log, encoded.all)

@@ -60,17 +60,8 @@ proof fn cut_is_print(
       start + k < text.size and print.byte(k) == text[start + k] and is_word_byte(print.byte(k))
     }
 
-    prove print.byte(size - 1) != 0 and print.byte(size) == blanked(text.get(start + size) else 0)
-    prove every at in start..start + size { is_word_byte(text[at]) } by {
-      prove print.byte(at - start) == text[at]
-    }
-
     lexer.word_goes_on(text, start, start + size)
-    prove splitter.word(text, start) == text[start..start + size] by {
-      unfold splitter.word(text, start)
-    }
 
-    unfold print.spells(splitter.word(text, start))
     fingerprint.is_print_of(print, splitter.word(text, start))
   }
 }

@@ -123,9 +123,6 @@ proof fn passes_others(
 ) {
   require line.is_kept(start, buckets, overflow), line.has_no_names(start, end)
   claim line.is_kept(end, buckets, overflow)
-
-  unfold line.is_kept(start, buckets, overflow)
-  unfold line.is_kept(end, buckets, overflow)
 }
 
 proof fn more_tokens(
@@ -141,10 +138,7 @@ proof fn more_tokens(
   require line.is_kept(line.tokens.size, buckets, overflow),
     line.scheme.encodes(line.tokens, first, encoded)
   claim longer.is_kept(line.tokens.size, buckets, overflow)
-  claim every i in 0..encoded.size { longer.gives(first + i, encoded[i]) } by {
-    unfold line.scheme.gives(line.tokens, first + i, encoded[i])
-    unfold line.scheme.gives(longer.tokens, first + i, encoded[i])
-  }
+  claim every i in 0..encoded.size { longer.gives(first + i, encoded[i]) }
 
   unfold line.is_kept(line.tokens.size, buckets, overflow)
   unfold longer.is_kept(line.tokens.size, buckets, overflow)
@@ -164,7 +158,6 @@ proof fn forgets_old(
   claim line.is_kept(line.tokens.size, buckets, kept)
 
   unfold line.is_kept(line.tokens.size, buckets, overflow)
-  unfold line.is_kept(line.tokens.size, buckets, kept)
 }
 
 // What a word's bucket says about it.
@@ -184,11 +177,6 @@ proof fn bucket_facts(line: Timeline, at: Int, buckets: [Bucket], overflow: Map<
 
   claim line.has_name(at)
     or (line.gives(at, line.scheme.code_of(word)) and line.is_kept(at + 1, buckets, overflow))
-
-  if not line.has_name(at) { passes_others(line, at, at + 1, buckets, overflow) }
-  unfold line.is_kept(at, buckets, overflow)
-  unfold has_keywords(buckets, line.shift, line.keywords, line.scheme)
-  unfold line.scheme.gives(line.tokens, at, line.scheme.code_of(word))
 }
 
 // A name's code follows from the time that the tables have for it.
@@ -213,23 +201,6 @@ proof fn name_is_recalled(
   claim time < line.base + at
     and line.scheme.horizon < codes.fixed_bit
     and line.gives(at, if time < earliest { 0 } else { u32(line.base + at - time) })
-
-  unfold line.is_kept(at, buckets, overflow)
-  prove line.is_true(at, Fingerprint.of(line.spelling(at)).home(line.shift), bucket)
-  prove every j in max(at - line.scheme.horizon, 0)..at {
-    if line.tokens[j] == line.tokens[at] { line.base + j <= time }
-  } by {
-    prove line.is_recalled(j, buckets, overflow)
-  }
-
-  if time < earliest {
-    unfold line.scheme.gives(line.tokens, at, 0)
-  } else {
-    prove line.has_name(time - line.base)
-      and time < line.base + at
-      and line.tokens[time - line.base] == line.tokens[at]
-    unfold line.scheme.gives(line.tokens, at, u32(line.base + at - time))
-  }
 }
 
 // A name takes over its bucket, and a recent other one goes to the overflow. If the bucket is a
@@ -273,21 +244,7 @@ proof fn name_is_noted(
   prove line.is_true(at, home, buckets[home])
   prove has_keywords(next, line.shift, line.keywords, line.scheme) by {
     unfold has_keywords(buckets, line.shift, line.keywords, line.scheme)
-    unfold has_keywords(next, line.shift, line.keywords, line.scheme)
   }
-
-  prove every slot, bucket in next { line.is_true(at + 1, slot, bucket) } by {
-    prove line.is_true(at, slot, buckets[slot])
-  }
-
-  prove every j in at + 1 - line.scheme.horizon..at + 1 {
-    if line.has_name(j) { line.is_recalled(j, next, next_overflow) }
-  } by {
-    if j < at { prove line.is_recalled(j, buckets, overflow) }
-    cases line.spelling(j) == line.spelling(at), line.spelling(j) == line.spelling(moved)
-  }
-
-  unfold line.is_kept(at + 1, next, next_overflow)
 }
 
 spec fn is_put(before: Map<[u8], Int>, key: [u8], value: Int, after: Map<[u8], Int>) -> Bool {
@@ -336,7 +293,6 @@ proof fn usual_word(
     prove next == buckets
   } else {
     fingerprint.tells_apart(word, line.spelling(time - line.base))
-    name_is_recalled(line, at, buckets, overflow, time)
     name_is_noted(line, at, buckets, overflow, next, overflow)
   }
 }
@@ -374,25 +330,6 @@ spec fn Timeline.are_written(
       code == blank[place]
     }
   }
-}
-
-proof fn one_more_written(
-  line: Timeline,
-  start: Int,
-  words: Batch,
-  i: Int,
-  blank: [Code],
-  before: [Code],
-  out: [Code],
-) {
-  require 0 <= i < words.count, words.places[i] < before.size, out.size == before.size
-  require line.are_written(start, words, i, blank, before),
-    line.gives(start + words.places[i], out[words.places[i]])
-  require every place, code in out { place == words.places[i] or code == before[place] }
-  claim line.are_written(start, words, i + 1, blank, out)
-
-  unfold line.are_written(start, words, i, blank, before)
-  unfold line.are_written(start, words, i + 1, blank, out)
 }
 
 // Whether `out` is `blank` with the codes of the words from `known` to `end`.

@@ -17,8 +17,6 @@ spec fn Sieve.passes(self, a: u8, b: u8, c: u8, d: u8) -> Bool {
 
 proof fn Filter.lets_through(self, bytes: [u8], start: Int) {
   claim if @wants(bytes, start) { is_set(@words, window_hash(bytes, start, @width) >> @shift) }
-
-  unfold @wants(bytes, start)
 }
 
 proof fn Filter.sieve_lets_through(self, sieve: Sieve, bytes: [u8], start: Int) {
@@ -27,7 +25,6 @@ proof fn Filter.sieve_lets_through(self, sieve: Sieve, bytes: [u8], start: Int) 
     sieve.passes(bytes[start], bytes[start + 1], bytes[start + 2], bytes[start + 3])
   }
 
-  unfold @wants(bytes, start)
   if @wanted.first_where(window => window.is_at(bytes, start, @width)) is some(window) {
     head = window.head
     prove mix(sieve.kept, head[0], head[1], head[2], head[3])
@@ -45,46 +42,4 @@ spec fn Filter.has_rest(self, passed: u64, bytes: [u8], at: Int, next: Int) -> B
       has_bit(passed, k) or not @wants(bytes, at + k)
     }
   }
-}
-
-proof fn Filter.skips(self, hits: [Hit], bytes: [u8], first: Int, next: Int, end: Int) {
-  require @are_hits(hits, bytes, first, next),
-    next <= end,
-    every start in next..end { not @wants(bytes, start) }
-  claim @are_hits(hits, bytes, first, end)
-
-  unfold @are_hits(hits, bytes, first, next)
-  unfold @are_hits(hits, bytes, first, end)
-}
-
-proof fn Filter.skips_to_bit(
-  self,
-  hits: [Hit],
-  bytes: [u8],
-  first: Int,
-  passed: u64,
-  at: Int,
-  next: Int,
-) {
-  spec end = at + masks.first_set_bit(passed)
-
-  require @are_hits(hits, bytes, first, next), @has_rest(passed, bytes, at, next)
-
-  claim @are_hits(hits, bytes, first, end)
-  claim passed == 0 or @has_rest(masks.clear_first_set_bit(passed), bytes, at, end + 1)
-
-  prove every start in next..end { not @wants(bytes, start) } by {
-    prove not has_bit(passed, start - at)
-  }
-
-  @skips(hits, bytes, first, next, end)
-}
-
-proof fn Filter.adds_hit(self, hits: [Hit], more: [Hit], bytes: [u8], first: Int, start: Size) {
-  require @are_hits(hits, bytes, first, start)
-  require more == hits + [Hit { start, hash: window_hash(bytes, start, @width) }]
-  claim @are_hits(more, bytes, first, start + 1)
-
-  unfold @are_hits(hits, bytes, first, start)
-  unfold @are_hits(more, bytes, first, start + 1)
 }

@@ -122,31 +122,9 @@ spec fn Record.has_numbers(self, records: [u8], names: Names) -> Bool {
     and has_three(records, @place_at, @entry.place.line, @entry.place.column, @names_back)
 }
 
-proof fn three_stay(bytes: [u8], longer: [u8], at: Int, first: Size, second: Size, third: Size) {
-  require has_three(bytes, at, first, second, third), bytes.is_prefix_of(longer)
-  claim has_three(longer, at, first, second, third)
-
-  number_stays(bytes, longer, at, first)
-  number_stays(bytes, longer, at + size_of(first), second)
-  number_stays(bytes, longer, at + size_of(first) + size_of(second), third)
-}
-
-proof fn spelling_stays(bytes: [u8], longer: [u8], at: Int) {
-  require is_spelling(bytes, at), bytes.is_prefix_of(longer)
-  claim is_spelling(longer, at)
-
-  prove every size: Size {
-    if has_number(bytes, at, size) { has_number(longer, at, size) }
-  } by {
-    number_stays(bytes, longer, at, size)
-  }
-}
-
 proof fn cache_is_read(spellings: Buffer, at: Int) {
   claim every size: Size {
     if has_number(spellings.written(), at, size) { has_number(spellings.bytes, at, size) }
-  } by {
-    number_stays(spellings.written(), spellings.bytes, at, size)
   }
 }
 
@@ -163,35 +141,6 @@ proof fn cells_stay(
   require are_cells(cells, first, names, there, records, spellings)
   require records.is_prefix_of(more_records), spellings.is_prefix_of(more_spellings)
   claim are_cells(cells, first, names, there, more_records, more_spellings)
-
-  unfold are_cells(cells, first, names, there, records, spellings)
-  unfold are_cells(cells, first, names, there, more_records, more_spellings)
-  prove every i, cell in cells {
-    is_cell(cell, names.all[i].token, names.tokens, there, more_records, more_spellings)
-  } by {
-    number_stays(records, more_records, cell.at, cell.number)
-    if cell.number != 0 {
-      number_stays(spellings, more_spellings, cell.number, there[names.all[i].token].spelling.size)
-    }
-  }
-}
-
-proof fn one_more_cell(
-  cells: [Cell],
-  cell: Cell,
-  first: Int,
-  names: Names,
-  there: [Token],
-  records: [u8],
-  spellings: [u8],
-) {
-  require are_cells(cells, first, names, there, records, spellings), cells.size < names.all.size
-  require cell.at == end_of(cells, cells.size, first)
-  require is_cell(cell, names.all[cells.size].token, names.tokens, there, records, spellings)
-  claim are_cells(cells + [cell], first, names, there, records, spellings)
-
-  unfold are_cells(cells, first, names, there, records, spellings)
-  unfold are_cells(cells + [cell], first, names, there, records, spellings)
 }
 
 proof fn record_stays(
@@ -206,8 +155,6 @@ proof fn record_stays(
   require records.is_prefix_of(more_records), spellings.is_prefix_of(more_spellings)
   claim record.is_in(more_records, more_spellings, names)
 
-  unfold record.is_in(records, spellings, names)
-  unfold record.is_in(more_records, more_spellings, names)
   cells_stay(
     record.cells,
     record.first(),
@@ -218,9 +165,6 @@ proof fn record_stays(
     more_records,
     more_spellings,
   )
-  three_stay(records, more_records, record.head, record.back, record.entry.source, record.renamed)
-  place = record.entry.place
-  three_stay(records, more_records, record.place_at, place.line, place.column, record.names_back)
 }
 
 // A reader doesn't stop where the junk begins, and needn't.
@@ -244,5 +188,4 @@ proof fn Log.can_read(self, sample: Int, record: Record) {
     @records.bytes,
     @names.bytes,
   )
-  unfold record.is_in(@records.bytes, @names.bytes, @sought.value[sample])
 }

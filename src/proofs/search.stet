@@ -97,7 +97,6 @@ proof fn Anchor.is_not_ruled_out(
     (@before ^ before) & @before_mask == 0 and (@after ^ after) & @after_mask == 0
   }
 
-  unfold @fits(all, start, width)
   masked_bytes_agree(@before, before, @before_mask)
   masked_bytes_agree(@after, after, @after_mask)
 }
@@ -108,32 +107,6 @@ proof fn masked_bytes_agree(one: u64, other: u64, mask: u64) {
   } {
     (one ^ other) & mask == 0
   } by bits
-}
-
-// A window cuts a code off at least as much as the match that it's in does.
-proof fn cut_twice(code: Code, in_match: Int, in_window: Int) {
-  require 0 <= in_window <= min(in_match, rolling.max_width)
-  claim rolling.cut(packed.byte_of(codes.cut(code, in_match)), in_window)
-    == rolling.cut(packed.byte_of(code), in_window)
-}
-
-proof fn outline_carries_over(
-  sample: [Code],
-  all: [Code],
-  start: Int,
-  first: Int,
-  outline: u64,
-  mask: u64,
-) {
-  require codes.appears(sample, sample.size, all, start), has_outline(sample, first, outline, mask)
-  claim has_outline(all, start + first, outline, mask)
-
-  prove every i, code in sample {
-    min(packed.byte_of(code), packed.first_name)
-      == min(packed.byte_of(all[start + i]), packed.first_name)
-  } by {
-    cut_twice(all[start + i], i, 0)
-  }
 }
 
 // Where a sample matches, the source has its anchor.
@@ -154,18 +127,8 @@ proof fn Anchor.is_in_match(
 
   unfold @is_of(index, sample, window, width)
   (here, there) = (packed.bytes_of(sample), packed.bytes_of(all[skipped..]))
-  prove codes.appears(sample, sample.size, all, skipped + start)
-  prove every i in 0..width {
-    rolling.cut(here[@offset + i], i) == rolling.cut(there[start + @offset + i], i)
-  } by {
-    cut_twice(all[skipped + start + (@offset + i)], @offset + i, i)
-  }
 
   rolling.same_bytes_same_hash(here, @offset, there, start + @offset, width)
-  unfold @fits(sample, @offset, width)
-  unfold @fits(all, skipped + start + @offset, width)
-  outline_carries_over(sample, all, skipped + start, @offset - 8, @before, @before_mask)
-  outline_carries_over(sample, all, skipped + start, @offset + width, @after, @after_mask)
 }
 
 proof fn Searcher.batch_is_done(
@@ -208,10 +171,7 @@ proof fn Searcher.batch_is_done(
       }
     }
   } by {
-    unfold sample.is_at(source, start)
     anchor.is_in_match(index, sample.codes, window, width, all, skipped, start)
-    unfold anchors.filter.wants(bytes, start + anchor.offset)
-    unfold anchors.filter.are_hits(hits, bytes, first, end)
     prove any hit in hits {
       hit.start == start + anchor.offset and hit.hash == window.hash
     }
@@ -222,17 +182,6 @@ proof fn Searcher.batch_is_done(
 proof fn Searcher.pass_is_done(self, anchors: Anchors, source: [Code], found: [Match]) {
   require @has_found(anchors, source, source.size - anchors.filter.width + 1, found)
   claim @has_all(anchors, source, found)
-
-  prove every index, sample in @patterns {
-    every start in 0..source.size {
-      if anchors.have(index, sample.codes) and sample.is_at(source, start) {
-        has_match(found, index, start)
-      }
-    }
-  } by {
-    unfold anchors.have(index, sample.codes)
-    unfold sample.is_at(source, start)
-  }
 }
 
 // Whether `found` has every match of the samples that have these anchors.

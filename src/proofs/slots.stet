@@ -43,8 +43,6 @@ proof fn rank_is_in_range(positions: [Size], i: Int) {
   claim count_below(positions, positions[i])
     <= rank(positions, i)
     < count_below(positions, positions[i] + 1)
-
-  unfold rank(positions, i)
 }
 
 proof fn counts_grow(positions: [Size], at: Size, later: Size) {
@@ -61,14 +59,8 @@ proof fn ranks_differ(positions: [Size], i: Int, later: Int) {
 
   (one, other) = (positions[i], positions[later])
   if one == other {
-    unfold rank(positions, i)
     unfold rank(positions, later)
-    prove positions[i..].count_of(one) > positions[i + 1..].count_of(one)
   } else {
-    rank_is_in_range(positions, i)
-    rank_is_in_range(positions, later)
     counts_grow(positions, min(one, other) + 1, max(one, other))
   }
 }
-
-proof fn xor_tells_apart(one: u64, other: u64) { claim (one ^ other == 0) == (one == other) }

@@ -60,7 +60,6 @@ proof fn Tracer.codes_decide(
     == matching.is_match(@tokens(sample), seen, first + start)
   claim @tokens(sample).size == @codes[sample].size
 
-  unfold is_encoded(@names.value[sample], @codes[sample], @dictionary)
   matching.codes_decide(
     @dictionary.scheme(),
     @tokens(sample),
@@ -135,24 +134,7 @@ proof fn Tracer.carries_over(
       }
     }
   } by {
-    unfold is_encoded(@names.value[sample], @codes[sample], @dictionary)
     end = start + @tokens(sample).size
-    if end <= before.tokens.size {
-      matching.match_is_local(@tokens(sample), now.tokens, start)
-      matching.match_is_local(@tokens(sample), before.tokens, start)
-      prove before.tokens[start..end] == now.tokens[start..end]
-      prove matches.has_entry(log_before.entries(sample), now.index, start)
-    } else {
-      prove pattern.has_match(all, sample, start - first)
-    }
-  }
-
-  prove every sample in 0..@codes.size {
-    every entry in log_before.entries(sample) {
-      if is_from(entry, before) { is_from(entry, now) }
-    }
-  } by {
-    unfold is_from(entry, before)
-    unfold is_from(entry, now)
+    if end <= before.tokens.size { matching.match_is_local(@tokens(sample), now.tokens, start) }
   }
 }

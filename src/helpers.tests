@@ -68,13 +68,14 @@ pub fn is_renaming(sample: [Word], source: [Word]) -> Bool {
   true
 }
 
-// Marks may begin with a letter, a digit, a space or a character outside ASCII.
+// Marks may begin with a letter, a digit, a space, a line break or a character outside ASCII.
 pub const syntaxes: List<Syntax> = [
   Syntax {},
   Syntax { line_comments: ["//"], block_comments: [("/*", "*/")] },
   Syntax { line_comments: ["--"], block_comments: [("--[[", "]]")], quotes: "" },
   Syntax { line_comments: ["REM", " #", "≤"], block_comments: [("1", "a")], quotes: "a \n/" },
   Syntax { line_comments: ["/"], block_comments: [("\n", "REM"), ("\"", "\"")], quotes: "'\u{1}" },
+  Syntax { line_comments: ["\n#", "\na"], quotes: "\\" },
 ]
 
 const pieces: List<Text> = [

@@ -96,6 +96,9 @@ pub fn Lexicon.needs_care(self, byte: u8) -> Bool { @leads[byte] is :needs_care 
 
 // Returns where the token, comment or space at `at` ends, and whether it's a token.
 pub fn Lexicon.step(self, text: [u8], at: Size, edit unclosed: Unclosed) -> (Size, Bool) {
+  // It always advances, whatever the marks and the quotes are.
+  claim at < result.0 <= text.size
+
   if ignored_end(@syntax, text, at, edit unclosed) is some(end) { return (end, false) }
   (careful_token(@syntax, text, at, edit unclosed).end, true)
 }
@@ -116,6 +119,8 @@ pub data Unclosed {
 
 // If a comment or a space begins at `at`, returns where it ends.
 fn ignored_end(syntax: Syntax, text: [u8], at: Size, edit unclosed: Unclosed) -> Size? {
+  claim if result is some(end) { at < end <= text.size }
+
   rest = text[at..]
 
   // Block comments come first, because one may begin like a line comment, as Lua's `--[[` does.
@@ -128,7 +133,11 @@ fn ignored_end(syntax: Syntax, text: [u8], at: Size, edit unclosed: Unclosed) ->
     unclosed.comment_ends.push(close)
   }
 
-  if syntax.line_comments.any(mark => rest.starts_with(mark)) { return at + rest.find_or_end('\n') }
+  // The mark itself may begin with a line break.
+  if syntax.line_comments.any(mark => rest.starts_with(mark)) {
+    return at + 1 + rest[1..].find_or_end('\n')
+  }
+
   (char, size) = try text.decode_char(at)
   if char.is_space() or char == '\u{feff}' { at + size } else { none }
 }

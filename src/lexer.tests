@@ -39,6 +39,11 @@ test "comments are left out" {
   expect split("REM a\nRED", Syntax { line_comments: ["REM "] }) == "RED"
 }
 
+test "a comment's mark may begin with a line break" {
+  expect split("a\n# b\n# c\nd # e", Syntax { line_comments: ["\n#"] }) == "a|d|#|e"
+  expect split("a\nb\n", Syntax { line_comments: ["\n"] }) == "a"
+}
+
 test "text outside ASCII" {
   expect split("\u{feff}größe\u{a0}≤ 名前 e\u{301}x “a”") == "größe|≤|名前|e\u{301}x|“|a|”"
   expect is_word("名前") and not is_word("≤")

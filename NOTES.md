@@ -18,7 +18,7 @@ Tokens
 - A number is a digit and the word characters after it. Any other character is a token of its own, so `a += b` matches `a + = b`. So is a byte that isn't UTF-8.
 - Spaces, line breaks and indentation are ignored, even in Python.
 - A string ends on its own line, and `\` escapes its quote. It has to match exactly, even if it interpolates a name. The inside of a longer string is read as code.
-- No comments are ignored unless `-c` or `-b` says so. Block comments don't nest, and a comment's mark isn't seen inside a word.
+- No comments are ignored unless `-c` or `-b` says so. Block comments don't nest, and a comment's mark isn't seen inside a word. A `-c` mark that begins with a line break ignores the line after that break.
 - A quote or a block comment that's never closed is read as ordinary symbols.
 - Every word in the keyword file is a keyword, whatever is between them.
 

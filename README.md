@@ -31,23 +31,36 @@ The samples come before `--in`, and the source files after it. Each fenced code 
 `-c`, `-b` and `-l` can be repeated. The exit code is 0 if every sample is up to date, 1 if any is out of date or not found, 2 for a wrong command line or a file that can't be read, and 3 if the report couldn't be written.
 
 ## How it works
-Each source is read once and split into tokens (src/splitter.stet). Each name becomes the distance back to its previous use, which renaming doesn't change, and any other token becomes an id (src/encoder.stet). A hash rolls over those codes, correcting for uses that leave its window (src/rolling.stet), to find each sample's rarest few tokens, and there the sample's codes are compared in full (src/search.stet). Only about a byte of each token is kept (src/packed.stet).
+Each source is read once and split into tokens (src/splitter.stet). Each name becomes the distance back to its previous use, which renaming doesn't change, and any other token becomes an id (src/encoder.stet). A hash rolls over those codes, correcting for uses that leave its window (src/rolling.stet), to find each sample's rarest few tokens (src/search.stet), and there the sample's codes are compared in full (src/pattern.stet). Only about a byte of each token is kept (src/packed.stet).
 
 For a sample with no full match, the hash then finds its surviving pieces (src/seeds.stet, src/runs.stet), and the best chain of them leads to its origin (src/leads.stet, src/drift.stet). That source is read again, and the drift is decided on the tokens' real spellings (src/renaming.stet).
 
 On four cores, 8,000 samples against four copies of Go's source (64 million tokens, in 31,000 files) take about 1 s and 210 MB, with a report of 600,000 matches. bench/make_load.py writes that load. One file is searched by one core, and is held in memory meanwhile: one of 270 MB took 2.2 s and 380 MB.
 
 ## What's proved, and what's tested
-**Proved,** of the comparison that every drift goes through, for any two lists of tokens:
-- Its renaming makes the tokens identical as far as it says that they agree, and is one-to-one.
+The proofs are about the code that runs, and hold for any run that finishes without a panic. They begin at the tokens that the splitter finds (`token_at` in src/encoder.stet). `is_match` in src/matching.stet says what a match is, with no mention of codes or hashes.
+
+**Proved, of full matches:**
+- Each match that's listed is real. The renaming that's printed with it turns the sample into those tokens of that source, and is one-to-one, counting the names that stay the same (`Log`, `Report.add_matches`, `shown_renaming_works`).
+- It only takes names to names, so a keyword, a number, a string or a symbol is never renamed, and nothing is renamed to one.
+- Scanning a source finds every place where a sample that has tokens matches, however long either is (`Scanner.scan`). That covers the dictionary, the encoder, the rolling hash and its correction, the filter, the fallback for long samples and the carry from one stretch to the next. All of those matches are listed, or past `--show`, counted.
+- A sample is out of date or not found only if it matches nowhere in the sources that were scanned for it. It's up to date only if it has a match, and empty just if it has no tokens (`Tracer.is_fair`, `sources.trace`).
+- Giving a sample friendlier names doesn't change where it fully matches (`names_dont_matter`).
+
+**Proved, of the comparison that every drift goes through,** for any two lists of tokens (`renaming.agree`):
+- Its renaming makes the tokens identical as far as it says that they agree, is one-to-one, and has just the names in those tokens.
 - It only renames words, and never from or to a keyword.
 - It stops short only at a token that no such renaming could get past, and it never panics.
 
 **Only tested:**
-- That each full match has a one-to-one renaming that leaves the keywords alone. Matches are decided by their codes, and don't go through the proved comparison.
-- That every full match is found, and so that a sample is only out of date when it has none. The search is compared with trying every place, on all small cases and on generated and repetitive ones.
-- Splitting text into tokens, telling which are words, reading Markdown and the keyword list, handing the right tokens to the comparison, and the places and renamings as they're printed.
-- The origin of a sample that's out of date. It's a best guess: a near copy of the real origin can win, and in a large source, so can a chance likeness to a short sample.
-- That the whole report is that of a plain version (src/plain.tests), which tries the proved comparison at every place. They're compared on real and generated code.
+- Splitting text into tokens, telling which are words, and reading Markdown and the keyword list. Of the rules for comments and strings, it's only proved that each step advances.
+- That every source is read and scanned for all the samples, and that every core's matches are gathered.
+- That each sample's results are printed under its own name, and each source's under its own.
+- Lines and columns, the order of the matches, that none is listed twice, the verdicts' wording and the exit code.
+- The origin of a sample that's out of date, and so whether it's that or not found. It's a best guess: a near copy of the real origin can win, and in a large source, so can a chance likeness to a short sample.
+- Handing a drift's tokens to the comparison, and printing its answer.
+- That the whole report is that of a plain version (src/plain.tests), which tries `renaming.agree` at every place. They're compared on real and generated code.
 
-**Checked on every run:** a sample that's called out of date doesn't fully match at the origin that's shown.
+**Checked on every run,** which stops with a panic otherwise:
+- Each sample was read to its end, and the dictionary has its keywords and literals and allows for its length. The proofs of full matches rely on this check.
+- A sample that's called out of date doesn't fully match at the origin that's shown.

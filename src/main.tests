@@ -114,6 +114,25 @@ test "each code block of a manual is a sample, and --lang chooses among them" wi
   })
 }
 
+test "a stale sample fails the run, whatever comes before it in the manual" with scenarios {
+  before = each(
+    "<!-- ```python\nold = 1\n``` -->",
+    "- Build it:\n  ```sh\n  make\n- Run it.",
+    "A block begins with:\n\n    ```",
+    "**~~~ New in 2.0 ~~~**",
+    "- Build it:\n\n\t```sh\n\tmake\n     ```",
+    "```make\nhelp:\n\t```\n```",
+  )
+
+  with_tool(() => {
+    (fresh, stale) = ("```python\nreturn t * (1 + r)\n```", "```python\nreturn t * (2 + r)\n```")
+    write_file("guide.md", "{fresh}\n\n{before}\n\n{stale}\n")
+    result = run_command("-k kw -l python guide.md --in cart.py")
+    expect result.stdout.lines().last() == "2 samples: 1 up to date, 1 out of date"
+    expect result.exit_code == 1
+  })
+}
+
 test "every match is listed, unless --show limits them" with scenarios {
   with_tool(() => {
     write_file("sample", "a.b")

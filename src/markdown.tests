@@ -1,3 +1,5 @@
+import random { Rng }
+
 fn blocks_of(lines: [Str]) -> List<Text> {
   code_blocks(lines.join("\n"))
     .map(block => "{block.first_line} {block.language}:{block.text.utf8_lossy()}")
@@ -29,6 +31,103 @@ test "a block's lines are the manual's" (picks: List<u8>) {
     for i, line in block.text.lines() {
       expect line.replace(">", " ") == lines[block.first_line - 1 + i].bytes.replace(">", " ")
     }
+  }
+}
+
+// A line of a generated manual, and what its writer means by it.
+data Written { text: Text, role: Role = :other }
+type Role = opens(language: Text) | code(Text) | other
+
+const prose: List<Text> = [
+  "Words.",
+  "# A title",
+  "_ _ _",
+  "**~~~ New ~~~**",
+  "1.5 ~~~",
+  "-``` x",
+  "``` a ``` is inline",
+  "<!-- A note. -->",
+  "<!-- ```py\nold\n``` -->",
+  "<!--\n```py\n\nold\n```\n-->",
+  "\{/* ```py\nold\n``` */}",
+]
+
+const code: List<Text> = ["a", "  b", "``", "``` a", "    `````", "    ~~~~", "- c", "> d", "<!--"]
+
+fn written_block(is_closed: Bool, edit rng: Rng) -> List<Written> {
+  (marks, language) = (["```", "````", "~~~"][rng.below(3)], ["", "py"][rng.below(2)])
+  var lines: List<Written> = [Written { text: "{marks}{language}", role: :opens(language) }]
+  for _ in 0..rng.below(4) {
+    text = code[rng.below(code.size)]
+    lines.push(Written { text, role: :code(text.trim()) })
+  }
+
+  if is_closed {
+    lines.push(Written { text: "{" ".repeat(rng.below(4))}{marks}" })
+  }
+
+  lines
+}
+
+// What goes before the first line of a list item, a quotation or an indented note, and the others.
+const margins: List<(Text, Text)> = [
+  ("- ", "  "),
+  ("*   ", "    "),
+  ("1. ", "   "),
+  (" 10) ", "     "),
+  (":   ", "    "),
+  ("> ", "> "),
+  ("    ", "    "),
+]
+
+// Its last block may be left open.
+fn written_section(depth: Size, edit rng: Rng) -> List<Written> {
+  var lines = List<Written>()
+  for _ in 0..rng.below(4) {
+    match rng.below(if depth == 0 { 2 } else { 3 }) {
+      0 => for text in prose[rng.below(prose.size)].split('\n') { lines.push(Written { text }) }
+      1 => lines.append(written_block(true, edit rng))
+      else => {
+        (first, later) = margins[rng.below(margins.size)]
+        lines.append([Written { text: "Like this:" }, Written { text: "" }])
+        for _ in 0..if first.trim() is "" | ">" { 1 } else { 1 + rng.below(2) } {
+          for i, line in written_section(depth - 1, edit rng) {
+            lines.push(Written { ..line, text: "{if i == 0 { first } else { later }}{line.text}" })
+          }
+        }
+      }
+    }
+
+    lines.push(Written { text: "" })
+  }
+
+  lines + written_block(rng.below(2) == 0, edit rng)
+}
+
+test "the blocks are just those that the writer put in, however they're nested" (seed: u32) {
+  var rng = random.new(seed)
+  for _ in 0..10 {
+    var manual = "", expected = List<Text>(), found = List<Text>()
+    for i, line in written_section(3, edit rng) {
+      has_tab = line.text.starts_with("    ") and rng.below(2) == 0
+      manual.add(if has_tab { "\t{line.text[4..]}\n" } else { "{line.text}\n" })
+      match line.role {
+        :opens(language) => expected.push("from {i + 2}: {language}")
+        :code(text) => expected.push("{i + 1}: {text}")
+        :other => {}
+      }
+    }
+
+    for block in code_blocks(manual) {
+      found.push("from {block.first_line}: {block.language}")
+      for i, line in block.text.lines() {
+        if not line.trim().is_empty() {
+          found.push("{block.first_line + i}: {line.trim().utf8_lossy()}")
+        }
+      }
+    }
+
+    expect (manual, found) == (manual, expected)
   }
 }
 

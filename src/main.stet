@@ -93,10 +93,10 @@ fn read_samples(files: [cli.File], langs: [Text]) -> List<Sample> {
 
 // Each code block of a manual is a sample, and any other file is one as a whole.
 fn samples_in(file: Str, take text: List<u8>, langs: [Text]) -> List<Sample> {
-  if not markdown.is_manual(file) { return [Sample { file, first_line: 1, text }] }
+  dialect = markdown.dialect_of(file) else return [Sample { file, first_line: 1, text }]
 
   var samples = List<Sample>()
-  for block in take markdown.code_blocks(text) {
+  for block in take markdown.code_blocks(text, dialect) {
     if langs.is_empty() or langs.any(lang => lang.equals_no_case_ascii(block.language)) {
       samples.push(Sample { file, first_line: block.first_line, text: take block.text })
     }

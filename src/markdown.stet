@@ -1,70 +1,197 @@
 // Takes the fenced code blocks out of a Markdown manual, even those in lists and quotations.
+//
+// One fence that's misread puts all the later ones out of step, so this follows CommonMark's rules
+// for what each line is inside. It also looks for fences in indented text, where MkDocs has them.
 
 // `language` is the first word after the opening fence. `text` has the file's lines and columns.
 pub data Block { language: Text, first_line: Size, text: List<u8> }
 
-data Fence { mark: u8, size: Size, indent: Size, quote_depth: Size }
+// In MDX, indentation only matters to lists.
+pub type Dialect = common | mdx
 
-const blank = ascii_set(" \t")
-const margin = ascii_set(" \t>-+*.)0123456789")  // Lists and quotations put these before a fence.
-const language_end = ascii_set(" \t,\{")
-
-pub fn is_manual(file: Str) -> Bool {
-  [".md", ".markdown", ".mdx"].any(suffix => file.ends_with_no_case_ascii(suffix))
+// Returns none if the file isn't a manual.
+pub fn dialect_of(file: Str) -> Dialect? {
+  if file.ends_with_no_case_ascii(".mdx") { return :mdx }
+  if [".md", ".markdown"].any(end => file.ends_with_no_case_ascii(end)) { :common } else { none }
 }
 
-pub fn code_blocks(manual: [u8]) -> List<Block> {
-  lines = (manual.strip_prefix("\u{feff}") else manual).lines()
-  var blocks = List<Block>(), at = 0
-  while at < lines.size {
-    opening = opening_fence(lines[at])
-    at += 1
-    (fence, info) = opening else continue
-    language = info[..info.find_in_or_end(language_end)].utf8_lossy()
-    var block = Block { language, first_line: at + 1, text: [] }
+pub fn code_blocks(manual: [u8], dialect: Dialect = :common) -> List<Block> {
+  var reader = Reader { dialect }
+  for i, line in (manual.strip_prefix("\u{feff}") else manual).lines() { reader.add(line, i + 1) }
+  take reader.blocks
+}
 
-    // A block that's never closed ends with its quotation, or else with the file.
-    while at < lines.size {
-      line = without_quote_marks(lines[at], fence.quote_depth) else break
-      at += 1
-      if fence.is_closed_by(line) { break }
-      block.text.append(line)
-      block.text.push('\n')
+// A list item is `indented`, and so is any text that's indented by a tab's width.
+type Container = quotation | indented(width: Size)
+
+// What the innermost container has open. It ends with that container, if not before.
+type Leaf = nothing | paragraph | fenced(Fence) | comment(end: Text)
+
+data Fence { mark: u8, size: Size }
+
+data Reader {
+  dialect: Dialect,
+  containers: List<Container> = [],
+  leaf: Leaf = :nothing,
+  blocks: List<Block> = [],
+}
+
+const tab_width = 4
+const language_end = ascii_set(" ,\{")
+const digits = ascii_set("0123456789")
+
+// Each line is compared with every container, so without a limit that could take quadratic time.
+const max_depth = 100
+
+fn Reader.add(edit self, line: [u8], number: Size) {
+  spaced = without_tabs(line)
+  (depth, rest) = @continued(spaced)
+  match if depth == @containers.size { @leaf } else { :nothing } {
+    :fenced(fence) => if fence.is_closed_by(rest) and not @is_indented(rest) {
+      @leaf = :nothing
+    } else {
+      @add_code(line)
     }
+    :comment(end) => if rest.contains(end) { @leaf = :nothing }
+    :nothing | :paragraph => @add_text(rest, depth, number)
+  }
+}
 
-    blocks.push(block)
+// Returns how many of the containers a line goes on with, and what follows their margins.
+fn Reader.continued(self, line: [u8]) -> (Size, [u8]) {
+  from line
+
+  var rest = line
+  for depth, container in @containers {
+    match container {
+      :quotation => rest = rest[(@quote_size(rest) else return (depth, rest))..]
+      :indented(width) => {
+        margin = rest.first_items(width)
+        if indent(margin) < margin.size { return (depth, rest) }
+        rest = rest[margin.size..]
+      }
+    }
   }
 
-  blocks
+  (@containers.size, rest)
 }
 
-// Returns the fence, and what follows it on the line.
-fn opening_fence(line: [u8]) -> (Fence, [u8])? {
-  indent = line.skip(0, margin)
-  mark = try line.get(indent)
-  size = run_size(line[indent..], mark)
-  info = line[indent + size..].trim()
-  is_inline_code = mark == '`' and info.has('`')
-  if mark is not '`' | '~' or size < 3 or is_inline_code { return none }
-  (Fence { mark, size, indent, quote_depth: line[..indent].count(byte => byte == '>') }, info)
+// The quote marks become spaces, which keeps the columns.
+fn Reader.add_code(edit self, line: [u8]) {
+  edit block = @blocks[@blocks.size - 1]
+  var marks = @containers.count(container => container is :quotation)
+  for byte in line {
+    is_mark = byte == '>' and marks > 0
+    marks -= Int(is_mark)
+    block.text.push(if is_mark { ' ' } else { byte })
+  }
+
+  block.text.push('\n')
 }
 
-// A fence that's indented by four more than the opening one is part of the code.
-fn Fence.is_closed_by(self, line: [u8]) -> Bool {
-  marks = line.trim()
-  marks.size >= @size and run_size(marks, @mark) == marks.size and line.skip(0, blank) < @indent + 4
+// Adds a line that's outside any block or comment, from the margin of `depth` containers on.
+fn Reader.add_text(edit self, text: [u8], depth: Size, number: Size) {
+  var rest = text, opened = List<Container>()
+  var interrupts = @leaf is :paragraph and depth == @containers.size
+  while depth + opened.size < max_depth and @opening(rest, interrupts) is some((container, size)) {
+    opened.push(container)
+    (rest, interrupts) = (rest[size..], false)
+  }
+
+  // A paragraph's later lines may leave out their margins.
+  leaf = leaf_of(rest.trim(), interrupts)
+  if leaf is :paragraph and @leaf is :paragraph and opened.is_empty() { return }
+
+  if leaf is :fenced(fence) {
+    language = language_of(rest.trim()[fence.size..].trim())
+    @blocks.push(Block { language, first_line: number + 1, text: [] })
+  }
+
+  @containers.truncate(depth)
+  @containers.append(opened)
+  @leaf = leaf
 }
+
+// Returns the container that `text` begins, and the size of its margin. `interrupts` is true just
+// below a paragraph, where a list can only begin at 1, and with some text.
+fn Reader.opening(self, text: [u8], interrupts: Bool) -> (Container, Size)? {
+  start = indent(text)
+  if start == text.size or (is_rule(text) and not @is_indented(text)) { return none }
+  if @is_indented(text) { return (:indented(tab_width), tab_width) }
+  if @quote_size(text) is some(size) { return (:quotation, size) }
+
+  end = start + try marker_size(text[start..])
+  (gap, is_empty) = (indent(text[end..]), text[end..].trim().is_empty())
+  is_later_item = text[start].is_digit() and text[start..end - 1] != "1"
+  if (gap == 0 and not is_empty) or (interrupts and (is_empty or is_later_item)) { return none }
+  width = end + if is_empty or @is_indented(text[end + 1..]) { 1 } else { gap }
+  (:indented(width), min(width, text.size))
+}
+
+fn Reader.is_indented(self, text: [u8]) -> Bool {
+  @dialect is :common and indent(text) >= tab_width
+}
+
+fn Reader.quote_size(self, text: [u8]) -> Size? {
+  at = indent(text)
+  if text.get(at) != '>' or @is_indented(text) { return none }
+  if text.get(at + 1) == ' ' { at + 2 } else { at + 1 }
+}
+
+// A colon begins an item of a list of definitions.
+fn marker_size(text: [u8]) -> Size? {
+  at = text.skip(0, digits)
+  last = try text.get(at)
+  is_marker = if at == 0 { last is '-' | '+' | '*' | ':' } else { last is '.' | ')' }
+  if is_marker { at + 1 } else { none }
+}
+
+// Returns what a line leaves open, given its text with no margins.
+fn leaf_of(text: [u8], interrupts: Bool) -> Leaf {
+  mark = text.first() else return :nothing
+  size = run_size(text, mark)
+  if size >= 3 and (mark == '~' or (mark == '`' and not text[size..].has('`'))) {
+    return :fenced(Fence { mark, size })
+  }
+
+  for (start, end) in [("<!--", "-->"), ("\{/*", "*/")] {
+    if text.starts_with(start) {
+      return if text.contains(end) { :nothing } else { :comment(end) }
+    }
+  }
+
+  is_heading = mark == '#' and text.get(size) is none | some(' ')
+  is_underline = interrupts and mark is '=' | '-' and size == text.size
+  if is_heading or is_underline or is_rule(text) { :nothing } else { :paragraph }
+}
+
+fn language_of(info: [u8]) -> Text { info[..info.find_in_or_end(language_end)].utf8_lossy() }
+
+fn Fence.is_closed_by(self, text: [u8]) -> Bool {
+  marks = text.trim()
+  marks.size >= @size and run_size(marks, @mark) == marks.size
+}
+
+fn is_rule(text: [u8]) -> Bool {
+  mark = text.trim().first() else return false
+  mark is '*' | '-' | '_'
+    and text.all(byte => byte == mark or byte == ' ')
+    and text.count(byte => byte == mark) >= 3
+}
+
+fn indent(text: [u8]) -> Size { run_size(text, ' ') }
 
 fn run_size(text: [u8], mark: u8) -> Size { text.find_where(byte => byte != mark) else text.size }
 
-// Turns the first `depth` quote marks into spaces, or returns none if the line has fewer.
-fn without_quote_marks(line: [u8], depth: Size) -> List<u8>? {
-  var out = copy line, at = 0
-  for _ in 0..depth {
-    at = out.skip(at, blank)
-    if out.get(at) != '>' { return none }
-    out[at] = ' '
+fn without_tabs(line: [u8]) -> List<u8> {
+  var spaced = List<u8>()
+  for byte in line {
+    if byte == '\t' {
+      spaced.grow_by(tab_width - spaced.size % tab_width, ' ')
+    } else {
+      spaced.push(byte)
+    }
   }
 
-  out
+  spaced
 }

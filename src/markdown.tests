@@ -1,7 +1,7 @@
 import random { Rng }
 
-fn blocks_of(lines: [Str]) -> List<Text> {
-  code_blocks(lines.join("\n"))
+fn blocks_of(lines: [Str], dialect: Dialect = :common) -> List<Text> {
+  code_blocks(lines.join("\n"), dialect)
     .map(block => "{block.first_line} {block.language}:{block.text.utf8_lossy()}")
 }
 
@@ -22,6 +22,23 @@ test "a block in a list or a quotation keeps its columns" {
   expect blocks_of(["1. ```c", "   a", "   ```"]) == ["2 c:   a\n"]
   expect blocks_of(["> ```", "> > a", ">", "> ```"]) == ["2 :  > a\n \n"]
   expect blocks_of(["> ```", "> a", "```", "b", "```"]) == ["2 :  a\n", "4 :b\n"]
+}
+
+test "what is and isn't inside a list item" {
+  expect blocks_of(["- > 1. ```", "  >    a", "  > b"]) == ["2 :       a\n"]
+  expect blocks_of(["- Words", "that go on", "  ```", "a"]) == ["4 :"]
+  expect blocks_of(["# Title", "2. ```", "   a", "b"]) == ["3 :   a\n"]
+  expect blocks_of(["Up to", "2. Then", "   ```", "a", "```"]) == ["4 :a\n"]
+  expect blocks_of(["* * *", "  ```", "a", "```"]) == ["3 :a\n"]
+}
+
+test "in MDX, a block's lines and fences may have any indentation" {
+  lines = ["<Tab>", "      ```js", "a", "    ```", "</Tab>", "```", "b", "     ```"]
+  expect blocks_of(lines, :mdx) == ["3 js:a\n", "7 :b\n"]
+}
+
+test "deep nesting takes linear time" {
+  expect code_blocks("{"- ".repeat(5000)}a{"\n".repeat(5000)}```").size == 1
 }
 
 test "a block's lines are the manual's" (picks: List<u8>) {
@@ -131,4 +148,5 @@ test "the blocks are just those that the writer put in, however they're nested" 
   }
 }
 
-expect is_manual("docs/README.MD") and not is_manual("cmd")
+expect dialect_of("docs/README.MD") == :common and dialect_of("a.mdx") == :mdx
+expect dialect_of("cmd") is none

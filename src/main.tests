@@ -114,6 +114,14 @@ test "each code block of a manual is a sample, and --lang chooses among them" wi
   })
 }
 
+test "--lang checks a block whose language is in braces" with scenarios {
+  with_tool(() => {
+    write_file("guide.md", "```python\n(1 + r)\n```\n```\{.python}\nreturn t * (2 + r)\n```\n")
+    expect run_command("-k kw -l python guide.md --in cart.py").stdout.lines().last()
+      == "2 samples: 1 up to date, 1 out of date"
+  })
+}
+
 test "a stale sample fails the run, whatever comes before it in the manual" with scenarios {
   before = each(
     "<!-- ```python\nold = 1\n``` -->",

@@ -12,6 +12,13 @@ test "each fenced block, with its language and its first line" {
   expect blocks_of(["``` a ``` is inline", "`` b", "---", ""]).is_empty()
 }
 
+test "a block's language is the same however it's marked" {
+  language = each("r", "python", "c++", "c#", "objective-c", "vb.net")
+  (before, after) = each(("", ""), (" ", " "), ("\{", "}"), ("\{.", "}"), (" \{ .", " }"))
+  more = each("", " title=a.py", "\ttitle", ",no_run", "\{1,3}", ":a.py", " .numberLines")
+  expect blocks_of(["```{before}{language}{more}{after}", "```"]) == ["2 {language}:"]
+}
+
 test "only a fence of the same kind, as long and not indented further, closes a block" {
   expect blocks_of(["````", "```", "~~~~", "    ````", "```` a", "`````", "b"])
     == ["2 :```\n~~~~\n    ````\n```` a\n"]

@@ -25,7 +25,7 @@ Tokens
 Samples and sources
 - A manual's name ends in .md, .markdown or .mdx, in any case. Its blocks may be in lists, quotations and indented text, and one that's never closed ends with those. In .mdx, indented text doesn't end a block.
 - Indented code with no fence isn't a sample. Nor is a block in a comment that begins a line, with `<!--` or `{/*`.
-- `--lang` ignores case.
+- A block's language is the first word after its fence, as in `py title=a`, `py:a.py`, `{py}` or `{.py}`. `--lang` ignores case.
 - A sample with no tokens is "empty", and doesn't fail the run. A run with no samples at all is refused.
 - A sample is one unbroken stretch of one file. A `...` that stands for left-out code is a drift.
 - Sources are files, and a folder is refused. So is a file that's both a sample and a source, since it would match itself.

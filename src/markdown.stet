@@ -37,7 +37,8 @@ data Reader {
 }
 
 const tab_width = 4
-const language_end = ascii_set(" ,\{")
+const before_language = ascii_set(" \{.")
+const after_language = ascii_set(" ,:\{}")
 const digits = ascii_set("0123456789")
 
 // Each line is compared with every container, so without a limit that could take quadratic time.
@@ -103,7 +104,7 @@ fn Reader.add_text(edit self, text: [u8], depth: Size, number: Size) {
   if leaf is :paragraph and @leaf is :paragraph and opened.is_empty() { return }
 
   if leaf is :fenced(fence) {
-    language = language_of(rest.trim()[fence.size..].trim())
+    language = language_of(rest.trim()[fence.size..])
     @blocks.push(Block { language, first_line: number + 1, text: [] })
   }
 
@@ -165,7 +166,10 @@ fn leaf_of(text: [u8], interrupts: Bool) -> Leaf {
   if is_heading or is_underline or is_rule(text) { :nothing } else { :paragraph }
 }
 
-fn language_of(info: [u8]) -> Text { info[..info.find_in_or_end(language_end)].utf8_lossy() }
+fn language_of(info: [u8]) -> Text {
+  rest = info[info.skip(0, before_language)..]
+  rest[..rest.find_in_or_end(after_language)].utf8_lossy()
+}
 
 fn Fence.is_closed_by(self, text: [u8]) -> Bool {
   marks = text.trim()

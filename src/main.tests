@@ -176,6 +176,22 @@ test "--quotes says what a string is" with scenarios {
   })
 }
 
+const go_options = "-k kw -c // -b /* */"
+
+test "a comment's mark in a string of several lines hides no code" with scenarios {
+  with_tool(() => {
+    request = "send(`GET /\nAccept: */*\n`)\n"
+    write_file("serve.go", "{request}total = n * 2\n{request}")
+    write_file("sample", "sum = count * 2")
+    expect_report("{go_options} sample --in serve.go", 0, [
+      "sample:1: up to date",
+      "  matches serve.go:4:1",
+      "    with sum -> total, count -> n",
+      "1 sample: 1 up to date",
+    ])
+  })
+}
+
 test "there's no verdict if a file can't be read" with scenarios {
   with_tool(() => {
     arguments =

@@ -1,4 +1,5 @@
 // These tests run the real main on a simulated machine.
+import random
 import server/scenarios { CommandResult, run_command, start_command, write_file }
 
 const cart = """
@@ -190,6 +191,43 @@ test "a comment's mark in a string of several lines hides no code" with scenario
       "1 sample: 1 up to date",
     ])
   })
+}
+
+// How a language's long strings are written, and what just that language allows in them.
+data LongStrings { options: Text, open: Text, close: Text, extra: Text }
+
+const long_strings: List<LongStrings> = [
+  LongStrings { options: go_options, open: "`", close: "`", extra: "\\" },
+]
+
+test "whatever is in strings and comments, all the code is searched, and no comment is" (seed: u32)
+    with scenarios {
+  var rng = random.new(seed)
+  for style in long_strings {
+    pieces = ["a ", "\n", "/* ", "*/ ", "// ", "' ", style.extra]
+    var source = "", expected = List<Text>()
+    for _ in 0..20 {
+      junk = List.filled_by(rng.below(6), _ => pieces[rng.below(pieces.size)]).join("")
+      match rng.below(4) {
+        0 => source.add("{style.open}{junk}{style.close} ")
+        1 => source.add("/* x = 7 {style.open}{junk.replace("*/", "")} */ ")
+        2 => source.add("// x = 7 {style.open}{junk.replace("\n", "")}\n")
+        else => {
+          lines = source.split('\n').list()
+          expected.push("  matches source:{lines.size}:{lines[lines.size - 1].size + 1}")
+          source.add("x = 7 ")
+        }
+      }
+    }
+
+    with_tool(() => {
+      write_file("source", source)
+      write_file("sample", "x = 7")
+      report = run_command("{style.options} sample --in source").stdout
+      expect report.lines().filter(line => line.starts_with("  matches")).join("\n")
+        == expected.join("\n")
+    })
+  }
 }
 
 test "there's no verdict if a file can't be read" with scenarios {

@@ -17,7 +17,8 @@ Tokens
 - A word begins with a letter or `_`, and goes on with those, digits and accents. Letters outside ASCII count, and case matters. Every word that isn't a keyword is a name, even a field's or a function's, and scopes aren't known.
 - A number is a digit and the word characters after it. Any other character is a token of its own, so `a += b` matches `a + = b`. So is a byte that isn't UTF-8.
 - Spaces, line breaks and indentation are ignored, even in Python.
-- A string ends on its own line, and `\` escapes its quote. It has to match exactly, even if it interpolates a name. The inside of a longer string is read as code.
+- A string ends on its own line, and `\` escapes its quote. It has to match exactly, even if it interpolates a name. The inside of a longer string is read as code, so its words can be renamed.
+- No comment begins in a `--long-string` or a `--raw-string`, and no quote in one reaches past its end. One that's never closed runs to the end of the file or the sample. So code that's copied out of one, such as a template, only matches if it has no comments.
 - No comments are ignored unless `-c` or `-b` says so. Block comments don't nest, and a comment's mark isn't seen inside a word. A `-c` mark that begins with a line break ignores the line after that break.
 - A quote or a block comment that's never closed is read as ordinary symbols.
 - Every word in the keyword file is a keyword, whatever is between them.

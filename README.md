@@ -25,10 +25,12 @@ The samples come before `--in`, and the source files after it. Each fenced code 
 | `-c MARK` | Ignores comments from MARK to the end of the line. Write one that begins with a dash as `--comment=--` |
 | `-b OPEN CLOSE` | Ignores block comments, as in `-b '/*' '*/'` |
 | `--quotes CHARS` | Sets the characters that strings are quoted with: ``"'` `` by default. For Rust, use `--quotes '"'` |
+| `--long-string OPEN CLOSE` | Names a string that may have several lines, so that a `/*` in it doesn't hide the code after it. For JavaScript, use ``--long-string '`' '`'`` |
+| `--raw-string OPEN CLOSE` | Does the same for one in which `\` escapes nothing. For Go, use ``--raw-string '`' '`'`` |
 | `-l LANG` | Checks only the Markdown blocks that are marked LANG |
 | `--show N` | Lists at most N matches for each sample, and counts the rest |
 
-`-c`, `-b` and `-l` can be repeated. The exit code is 0 if every sample is up to date, 1 if any is out of date or not found, 2 for a wrong command line or a file that can't be read, and 3 if the report couldn't be written.
+`-c`, `-b`, `-l` and the two string options can be repeated. The exit code is 0 if every sample is up to date, 1 if any is out of date or not found, 2 for a wrong command line or a file that can't be read, and 3 if the report couldn't be written.
 
 ## How it works
 Each source is read once and split into tokens (src/splitter.stet). Each name becomes the distance back to its previous use, which renaming doesn't change, and any other token becomes an id (src/encoder.stet). A hash rolls over those codes, correcting for uses that leave its window (src/rolling.stet), to find each sample's rarest few tokens (src/search.stet), and there the sample's codes are compared in full (src/pattern.stet). Only about a byte of each token is kept (src/packed.stet).

@@ -73,11 +73,12 @@ pub fn Document.spellings(
 ) -> List<[u8]> {
   from self
 
-  starts = tokens.starts()[first - tokens.first..]
+  (starts, leads) =
+    (tokens.starts()[first - tokens.first..], tokens.leads()[first - tokens.first..])
   List.filled_by(min(count, starts.size), i => {
-    // With the next token out of sight, a quote that's never closed isn't followed again.
+    // Read by itself, the quote that closes a long string might seem to open another.
     rest = @text[starts[i]..starts.get(i + 1) else @text.size]
-    rest[..lexicon.token_size(rest)]
+    rest[..if lexer.is_symbol([leads[i]]) { 1 } else { lexicon.token_size(rest) }]
   })
 }
 

@@ -1,4 +1,4 @@
-import ./helpers { tiny_language, tokens_of }
+import ./helpers { odd_text, syntaxes, tiny_language, tokens_of }
 
 test "every token's spelling and place can be had again" {
   per_line = each(1, 7, 64, 300)
@@ -21,4 +21,20 @@ test "every token's spelling and place can be had again" {
   }
 
   expect file.spellings(tokens, 200, 1, lexicon).is_empty()
+}
+
+test "the spellings are the plain lexer's, under any syntax" (seed: u32) {
+  text = odd_text(seed)
+  for syntax in syntaxes {
+    lexicon = Lexicon(syntax)
+    var tokens = Splitter(lexicon), expected = List<List<u8>>()
+    tokens.split(text)
+    lexicon.each_token(text, lexer.text_start(text), token => {
+      expected.push(copy text[token.start..token.end])
+      true
+    })
+
+    expect Document(text).spellings(tokens, 0, tokens.count, lexicon).map(one => copy one)
+      == expected
+  }
 }

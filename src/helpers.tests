@@ -4,7 +4,7 @@ import ./codes { Code }
 import ./dictionary { Dictionary, Language }
 import ./encoder { Encoder }
 import ./keywords { Keywords }
-import ./lexer { Lexicon, Syntax }
+import ./lexer { Lexicon, LongString, Syntax }
 import ./packed { Packed }
 import ./splitter { Splitter }
 
@@ -76,6 +76,16 @@ pub const syntaxes: List<Syntax> = [
   Syntax { line_comments: ["REM", " #", "≤"], block_comments: [("1", "a")], quotes: "a \n/" },
   Syntax { line_comments: ["/"], block_comments: [("\n", "REM"), ("\"", "\"")], quotes: "'\u{1}" },
   Syntax { line_comments: ["\n#", "\na"], quotes: "\\" },
+  Syntax {
+    line_comments: ["#"],
+    block_comments: [("/*", "*/")],
+    quotes: "\"'",
+    long_strings: [
+      LongString { open: "\"", close: "\"", has_escapes: true },
+      LongString { open: "[[", close: "]]", has_escapes: false },
+      LongString { open: "REM", close: "a", has_escapes: false },
+    ],
+  },
 ]
 
 const pieces: List<Text> = [

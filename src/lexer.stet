@@ -1,8 +1,8 @@
 // Splits text into tokens, without knowing its language.
 //
-// A token is a word, a number, a string or any other single character. Only a block comment can
-// carry over from one line to the next, so lines that are copied out of a file are split as they
-// were inside it.
+// A token is a word, a number, a string or any other single character. Only a block comment or a
+// long string can carry over from one line to the next, so other lines that are copied out of a
+// file are split as they were inside it.
 import unicode
 
 // An empty mark would begin a comment everywhere, and the lexer would never advance.
@@ -13,7 +13,12 @@ pub data Syntax {
   line_comments: List<Mark> = [],
   block_comments: List<(Mark, Mark)> = [],
   quotes: Text = default_quotes,
+  long_strings: List<LongString> = [],
 }
+
+// A string that may have several lines. A manual may indent those, so it isn't one token. It's
+// split as code is, except that no comment begins in it, and no shorter string runs past its end.
+pub data LongString { open: Mark, close: Mark, has_escapes: Bool }
 
 pub const default_quotes = "\"'`"
 
@@ -29,10 +34,14 @@ const ascii_word = ascii_set_where(c => c.is_letter() or c.is_digit() or c == '_
 pub type Lexicon { pub readonly syntax: Syntax, leads: [Lead; 256] }
 
 pub fn Lexicon.new(take syntax: Syntax) -> Lexicon {
+  // One mark may begin like another, as three quotes do like one.
+  syntax.long_strings.sort_by(string => -string.open.size)
+
   var leads = [Lead.needs_care; 256]
   for byte in 0..128 { leads[byte] = ascii_lead(u8(byte)) }
   for mark in syntax.line_comments { leads[mark[0]] = :needs_care }
   for (open, _) in syntax.block_comments { leads[open[0]] = :needs_care }
+  for string in syntax.long_strings { leads[string.open[0]] = :needs_care }
   for quote in syntax.quotes.bytes { leads[quote] = :needs_care }
   Lexicon { syntax, leads }
 }
@@ -77,12 +86,13 @@ pub inline fn Lexicon.each_token(self, text: [u8], start: Size, visit: fn(Token)
       :digit => token.end = word_end(text, at)
       :symbol => {}
       :needs_care => {
-        if ignored_end(@syntax, text, at, edit unclosed) is some(end) {
+        (end, is_token) = @step(text, at, edit unclosed)
+        if not is_token {
           at = end
           continue
         }
 
-        token = careful_token(@syntax, text, at, edit unclosed)
+        token = Token { start: at, end, is_word: is_word(text[at..]) }
       }
     }
 
@@ -99,14 +109,22 @@ pub fn Lexicon.step(self, text: [u8], at: Size, edit unclosed: Unclosed) -> (Siz
   // It always advances, whatever the marks and the quotes are.
   claim at < result.0 <= text.size
 
-  if ignored_end(@syntax, text, at, edit unclosed) is some(end) { return (end, false) }
-  (careful_token(@syntax, text, at, edit unclosed).end, true)
+  if not unclosed.is_in_long_string(at) {
+    if comment_end(@syntax, text, at, edit unclosed) is some(end) { return (end, false) }
+    unclosed.long_string_end = at + long_string_size(@syntax, text[at..])
+  }
+
+  if text.decode_char(at) is some((char, size)) and (char.is_space() or char == '\u{feff}') {
+    return (at + size, false)
+  }
+
+  (token_end(@syntax, text, at, edit unclosed), true)
 }
 
 // Returns the size of the token that `text` begins with.
 pub fn Lexicon.token_size(self, text: [u8]) -> Size {
   var unclosed = Unclosed {}
-  careful_token(@syntax, text, 0, edit unclosed).end
+  token_end(@syntax, text, 0, edit unclosed)
 }
 
 // A quote or a comment that's never closed is read as ordinary symbols. This remembers those that
@@ -115,10 +133,13 @@ pub data Unclosed {
   comment_ends: List<Text> = [],  // These aren't anywhere in the rest of the text.
   quotes: List<u8> = [],          // These aren't closed before `line_end`.
   line_end: Size = 0,
+  long_string_end: Size = 0,  // Until here, a long string is open.
 }
 
-// If a comment or a space begins at `at`, returns where it ends.
-fn ignored_end(syntax: Syntax, text: [u8], at: Size, edit unclosed: Unclosed) -> Size? {
+pub inline fn Unclosed.is_in_long_string(self, at: Size) -> Bool { at < @long_string_end }
+
+// If a comment begins at `at`, returns where it ends.
+fn comment_end(syntax: Syntax, text: [u8], at: Size, edit unclosed: Unclosed) -> Size? {
   claim if result is some(end) { at < end <= text.size }
 
   rest = text[at..]
@@ -138,26 +159,33 @@ fn ignored_end(syntax: Syntax, text: [u8], at: Size, edit unclosed: Unclosed) ->
     return at + 1 + rest[1..].find_or_end('\n')
   }
 
-  (char, size) = try text.decode_char(at)
-  if char.is_space() or char == '\u{feff}' { at + size } else { none }
+  none
 }
 
-fn careful_token(syntax: Syntax, text: [u8], at: Size, edit unclosed: Unclosed) -> Token {
-  if is_word(text[at..]) {
-    return Token { start: at, end: word_end(text, at), is_word: true }
+// Returns 0 if `text` doesn't begin with a long string. One that's never closed takes all of it, so
+// a sample may end in the middle of one.
+fn long_string_size(syntax: Syntax, text: [u8]) -> Size {
+  string = syntax.long_strings.first_where(each => text.starts_with(each.open)) else return 0
+  var at = string.open.size
+  while at < text.size {
+    if text[at..].starts_with(string.close) { return at + string.close.size }
+    at += if string.has_escapes and text[at] == '\\' { 2 } else { 1 }
   }
 
-  end = if text[at].is_digit() {
+  text.size
+}
+
+fn token_end(syntax: Syntax, text: [u8], at: Size, edit unclosed: Unclosed) -> Size {
+  if is_word(text[at..]) or text[at].is_digit() {
     word_end(text, at)
   } else if text[at] < 128 and syntax.quotes.bytes.has(text[at]) {
-    string_end(text, at, edit unclosed) else (at + 1)
+    within = if unclosed.is_in_long_string(at) { text[..unclosed.long_string_end] } else { text }
+    string_end(within, at, edit unclosed) else (at + 1)
   } else if text.decode_char(at) is some((_, size)) {
     at + size
   } else {
     at + 1  // A byte that isn't UTF-8 is a symbol of its own.
   }
-
-  Token { start: at, end, is_word: false }
 }
 
 // Returns the end of the string that opens at `start`, if it's closed on the same line.

@@ -44,6 +44,18 @@ test "a comment's mark may begin with a line break" {
   expect split("a\nb\n", Syntax { line_comments: ["\n"] }) == "a"
 }
 
+test "a long string is split as code is, but has no comments, and closes its own quotes" {
+  go = Syntax { ..c_like, long_strings: [LongString { open: "`", close: "`", has_escapes: false }] }
+  expect split("`a /*\n// b` + c + `\n'd e'` // f */", go) == "`|a|/|*|/|/|b|`|+|c|+|`|'d e'|`"
+  expect split("`a b` `\\` `c` // `\nd // e", go) == "`a b`|`|\\|`|`c`|d"
+  expect split("`a\n// b", go) == "`|a|/|/|b"
+}
+
+test "the longest mark opens a long string" {
+  long_strings = ["'", "'''"].map(mark => LongString { open: mark, close: mark, has_escapes: true })
+  expect split("'''\n' // a\n''' // b", Syntax { ..c_like, long_strings }).ends_with("a|''|'")
+}
+
 test "text outside ASCII" {
   expect split("\u{feff}größe\u{a0}≤ 名前 e\u{301}x “a”") == "größe|≤|名前|e\u{301}x|“|a|”"
   expect is_word("名前") and not is_word("≤")

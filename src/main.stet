@@ -7,7 +7,7 @@ import io
 import system
 import ./dictionary { Language }
 import ./keywords { Keywords }
-import ./lexer { Lexicon, Mark, Syntax }
+import ./lexer { Lexicon, LongString, Mark, Syntax }
 import ./markdown
 import ./report { Report }
 import ./sources { FileId, SampleIsSource, Traced }
@@ -20,12 +20,14 @@ data Options {
   comment: List<Mark>,                    // ignore from MARK to the end of the line
   block_comment: List<(Mark, Mark)>,      // ignore from OPEN to CLOSE
   quotes: Quotes = lexer.default_quotes,  // the characters that open and close a string
+  long_string: List<(Mark, Mark)>,        // a string that may have several lines
+  raw_string: List<(Mark, Mark)>,         // the same, where a backslash escapes nothing
   lang: List<Text>,                       // in Markdown, only check the blocks marked LANG
   show: Count?,                           // list at most N matches for each sample
   operands: List<Operand>,
 }
 
-type Quotes = Text where it.is_ascii(), "has to be ASCII"
+type Quotes = Text where it.is_ascii() and not it.has_controls(), "has to be printable ASCII"
 type Count = Int where it >= 1, "has to be at least 1"
 
 // With a word between the samples and the sources, a shell's wildcards work for both.
@@ -38,6 +40,8 @@ Options is cli.Cli {
   comment as "-c --comment MARK",
   block_comment as "-b --block-comment OPEN CLOSE",
   quotes as "--quotes CHARS",
+  long_string as "--long-string OPEN CLOSE",
+  raw_string as "--raw-string OPEN CLOSE",
   lang as "-l --lang LANG",
   show as "--show N"
 }
@@ -75,6 +79,11 @@ fn read_language(options: Options) -> Language {
     line_comments: options.comment,
     block_comments: options.block_comment,
     quotes: options.quotes,
+    long_strings: options.long_string.map(((open, close)) => LongString {
+      open,
+      close,
+      has_escapes: true,
+    }) + options.raw_string.map(((open, close)) => LongString { open, close, has_escapes: false }),
   }
 
   Language { lexicon: Lexicon(syntax), keywords: Keywords.parse(io.read(options.keywords.path())) }

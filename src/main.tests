@@ -177,7 +177,7 @@ test "--quotes says what a string is" with scenarios {
   })
 }
 
-const go_options = "-k kw -c // -b /* */"
+const go_options = "-k kw -c // -b /* */ --raw-string ` `"
 
 test "a comment's mark in a string of several lines hides no code" with scenarios {
   with_tool(() => {
@@ -198,6 +198,18 @@ data LongStrings { options: Text, open: Text, close: Text, extra: Text }
 
 const long_strings: List<LongStrings> = [
   LongStrings { options: go_options, open: "`", close: "`", extra: "\\" },
+  LongStrings {
+    options: "-k kw -c // -b /* */ --long-string ` `",
+    open: "`",
+    close: "`",
+    extra: "\\`",
+  },
+  LongStrings {
+    options: "-k kw -c // -b /* */ --raw-string 'R\"(' ')\"'",
+    open: "R\"(",
+    close: ")\"",
+    extra: "\"",
+  },
 ]
 
 test "whatever is in strings and comments, all the code is searched, and no comment is" (seed: u32)
@@ -247,7 +259,7 @@ test "command lines that are refused" with scenarios {
       "./sample is both a sample and a source, so it would match itself",
     )
 
-    for option in ["--comment=", "--show 0", "--quotes é"] {
+    for option in ["--comment=", "--show 0", "--quotes é", "--quotes \u{1}"] {
       expect run_command("-k kw {option} sample --in cart.py").exit_code == 2
     }
 

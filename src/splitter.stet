@@ -94,6 +94,8 @@ fn shortcut_for(byte: u8, syntax: Syntax) -> Shortcut {
     return :line_comment(mark.bytes.load_le64_padded(), (u64(1) << (8 * mark.size)) - 1)
   }
 
+  if syntax.long_strings.any(string => string.open[0] == byte) { return :no_shortcut }
+
   is_quote = syntax.quotes.bytes.has(byte) and byte is '!'..='~' and not is_in(word_bytes, byte)
   if is_quote and not syntax.block_comments.any(((open, _)) => open[0] == byte) { return :string }
 
@@ -283,8 +285,8 @@ pub simd fn Splitter.split_more(edit self, text: [u8], wanted: Size) {
       if at == text.size { break }
     }
 
-    (end, is_token) =
-      @shortcuts[text[at]].step(text, at) else @lexicon.step(text, at, edit @unclosed)
+    quick = if @unclosed.is_in_long_string(at) { none } else { @shortcuts[text[at]].step(text, at) }
+    (end, is_token) = quick else @lexicon.step(text, at, edit @unclosed)
     if is_token {
       @all_starts[count] = at
       @all_leads[count] = @lead_of(text[at..end], end)

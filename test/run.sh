@@ -48,6 +48,15 @@ cp source.c changing.c
 expect_exit 2 env STET_CORES=1 "$PROGRAM" -k keywords stale --in changing.c pipe
 expect_text err 'changing.c'
 
+# The same goes for a change that keeps the file's size and time, as `cp -p` may.
+for changed in 'if (n < max) return max + 1;' 'if (n > max) return max + 1;'; do
+  echo 'if (n > max) return max + 2;' > changing.c
+  touch -r source.c changing.c
+  { echo "$changed" > changing.c; touch -r source.c changing.c; } > pipe &
+  expect_exit 2 env STET_CORES=1 "$PROGRAM" -k keywords stale --in changing.c pipe
+  expect_text err 'changing.c'
+done
+
 expect_exit 2 "$PROGRAM" -k keywords pipe --in pipe
 expect_text err 'both a sample and a source'
 

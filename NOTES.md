@@ -30,7 +30,7 @@ Samples and sources
 - A sample with no tokens is "empty", and doesn't fail the run. A run with no samples at all is refused.
 - A sample is one unbroken stretch of one file. A `...` that stands for left-out code is a drift.
 - Sources are files, and a folder is refused. So is a file that's both a sample and a source, since it would match itself.
-- If any file can't be read, there are no verdicts. A source is read again to show a drift in it, and if it has changed by then, that's the same as not being readable.
+- If any file can't be read, there are no verdicts. A source is read again to show a drift in it, and if its text has changed by then, that's the same as not being readable.
 
 Reports
 - Samples are reported in the order given. Matches may overlap, and are listed by fewest renamed names, and then in the order of the sources. Names that are the same on both sides aren't listed.

@@ -2,6 +2,7 @@
 import cli
 import cores
 import io
+import xxh
 import ./matches { Matches }
 import ./packed { Packed }
 import ./search { Searcher }
@@ -15,8 +16,9 @@ pub type SampleIsSource { pub file: Text }
 
 pub data Traced { verdicts: List<Verdict>, matches: Matches }
 
-// How to get a source's text again. That of a pipe has to be kept.
-type Recall = reread(io.Stat) | kept(List<u8>)
+// How to get a source's text again. That of a pipe has to be kept. A file may change and keep its
+// size and time, so it takes a checksum to tell.
+type Recall = reread(checksum: u64) | kept(List<u8>)
 
 // Any file that can't be read fails this, since it might have held a sample's match.
 pub fn trace(tracer: Tracer, files: [cli.File], sample_ids: Set<FileId>) -> Traced {
@@ -34,9 +36,9 @@ pub fn trace(tracer: Tracer, files: [cli.File], sample_ids: Set<FileId>) -> Trac
       (file, index) = (files[leads[i].source], leads[i].source)
       text = match recalls[index] {
         :kept(kept) => kept[..]
-        :reread(stat) => {
+        :reread(checksum) => {
           (size, recall) = read_source(file, sample_ids, edit state.1)
-          if recall != :reread(stat) { fail io.error(file.path(), :changed) }
+          if recall != :reread(checksum) { fail io.error(file.path(), :changed) }
           state.1[..size]
         }
       }
@@ -110,7 +112,9 @@ fn read_source(source: cli.File, sample_ids: Set<FileId>, edit buffer: List<u8>)
   if stat.kind is :file and stat.size > 0 {
     if buffer.size < stat.size { buffer = List.filled(stat.size + min(stat.size, 1 << 16), 0) }
     size = file.read_at(0, edit buffer[..stat.size])
-    if size == stat.size and file.stat() == stat { return (size, :reread(stat)) }
+    if size == stat.size and file.stat() == stat {
+      return (size, :reread(xxh.xxh64(buffer[..size])))
+    }
   }
 
   keep(io.read(source.path()), edit buffer)

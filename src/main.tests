@@ -242,6 +242,24 @@ test "whatever is in strings and comments, all the code is searched, and no comm
   }
 }
 
+fn utf16(text: Str, is_big_endian: Bool = false) -> List<u8> {
+  var bytes = List<u8>()
+  for unit in "\u{feff}{text}".to_utf16() {
+    if is_big_endian { bytes.put_be16(unit) } else { bytes.put_le16(unit) }
+  }
+
+  bytes
+}
+
+test "a keyword isn't renamed because its list is in UTF-16" with scenarios {
+  with_tool(() => {
+    write_file("kw", utf16("while return"))
+    write_file("sample", "while t")
+    write_file("source", "return t")
+    expect_report("-k kw sample --in source", 1, ["sample:1: not found", "1 sample: 1 not found"])
+  })
+}
+
 test "there's no verdict if a file can't be read" with scenarios {
   with_tool(() => {
     arguments =

@@ -260,6 +260,27 @@ test "a keyword isn't renamed because its list is in UTF-16" with scenarios {
   })
 }
 
+test "the report is the same however any file is saved" with scenarios {
+  files: List<(Text, Text)> = [
+    ("kw", "for in return"),
+    ("sample", "é = 0\nwhile x in xs:\n  é += x.price"),
+    ("guide.md", "```\n\"😀\" + x\n```\n```\nreturn t * (2 + r)\n```\n"),
+    ("cart.py", "{cart}\n\"😀\" + größe"),
+  ]
+
+  (name, text) = files[each(0..files.size)]
+  windows = text.replace("\n", "\r\n")
+  forms = [concat(["\u{feff}", windows]), utf16(windows), utf16(text, is_big_endian: true)]
+  saved = forms[each(0..forms.size)]
+  with_tool(() => {
+    for (file, plain) in files { write_file("./{file}", plain) }
+    expected = run_command("-k kw -c # sample guide.md --in cart.py")
+    expect expected.stdout.ends_with("3 samples: 2 out of date, 1 up to date\n")
+    write_file("./{name}", saved)
+    expect run_command("-k kw -c # sample guide.md --in cart.py") == expected
+  })
+}
+
 test "there's no verdict if a file can't be read" with scenarios {
   with_tool(() => {
     arguments =

@@ -24,6 +24,7 @@ Tokens
 - Every word in the keyword file is a keyword, whatever is between them.
 
 Samples and sources
+- A file is read as UTF-16 if it begins with that byte-order mark, and otherwise as UTF-8. Lines end with LF or CR LF, and not with CR alone.
 - A manual's name ends in .md, .markdown or .mdx, in any case. Its blocks may be in lists, quotations and indented text, and one that's never closed ends with those. In .mdx, indented text doesn't end a block.
 - Indented code with no fence isn't a sample. Nor is a block in a comment that begins a line, with `<!--` or `{/*`.
 - A block's language is the first word after its fence, as in `py title=a`, `py:a.py`, `{py}` or `{.py}`. `--lang` ignores case.

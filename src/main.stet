@@ -6,6 +6,7 @@ import cores
 import io
 import system
 import ./dictionary { Language }
+import ./encoding
 import ./keywords { Keywords }
 import ./lexer { Lexicon, LongString, Mark, Syntax }
 import ./markdown
@@ -74,6 +75,8 @@ fn sample_ids(files: Files) -> Set<FileId> {
   ids
 }
 
+fn read_file(file: cli.File) -> List<u8> { encoding.to_utf8(io.read(file.path())) }
+
 fn read_language(options: Options) -> Language {
   syntax = Syntax {
     line_comments: options.comment,
@@ -86,12 +89,12 @@ fn read_language(options: Options) -> Language {
     }) + options.raw_string.map(((open, close)) => LongString { open, close, has_escapes: false }),
   }
 
-  Language { lexicon: Lexicon(syntax), keywords: Keywords.parse(io.read(options.keywords.path())) }
+  Language { lexicon: Lexicon(syntax), keywords: Keywords.parse(read_file(options.keywords)) }
 }
 
 fn read_samples(files: [cli.File], langs: [Text]) -> List<Sample> {
   var samples = List<Sample>()
-  for more in take cores.map(files, file => samples_in(file.text(), io.read(file.path()), langs)) {
+  for more in take cores.map(files, file => samples_in(file.text(), read_file(file), langs)) {
     samples.append(more)
   }
 

@@ -3,6 +3,7 @@ import cli
 import cores
 import io
 import xxh
+import ./encoding
 import ./matches { Matches }
 import ./packed { Packed }
 import ./search { Searcher }
@@ -16,8 +17,8 @@ pub type SampleIsSource { pub file: Text }
 
 pub data Traced { verdicts: List<Verdict>, matches: Matches }
 
-// How to get a source's text again. That of a pipe has to be kept. A file may change and keep its
-// size and time, so it takes a checksum to tell.
+// How to get a source's text again. That of a pipe, or of UTF-16, is kept. A file may change and
+// keep its size and time, so it takes a checksum to tell.
 type Recall = reread(checksum: u64) | kept(List<u8>)
 
 // Any file that can't be read fails this, since it might have held a sample's match.
@@ -113,6 +114,7 @@ fn read_source(source: cli.File, sample_ids: Set<FileId>, edit buffer: List<u8>)
     if buffer.size < stat.size { buffer = List.filled(stat.size + min(stat.size, 1 << 16), 0) }
     size = file.read_at(0, edit buffer[..stat.size])
     if size == stat.size and file.stat() == stat {
+      if encoding.is_utf16(buffer[..size]) { return keep(copy buffer[..size], edit buffer) }
       return (size, :reread(xxh.xxh64(buffer[..size])))
     }
   }
@@ -120,7 +122,8 @@ fn read_source(source: cli.File, sample_ids: Set<FileId>, edit buffer: List<u8>)
   keep(io.read(source.path()), edit buffer)
 }
 
-fn keep(take text: List<u8>, edit buffer: List<u8>) -> (Size, Recall) {
+fn keep(take contents: List<u8>, edit buffer: List<u8>) -> (Size, Recall) {
+  text = encoding.to_utf8(contents)
   buffer.grow_to(text.size, 0)
   buffer[..text.size].copy_from(text)
   (text.size, :kept(text))

@@ -281,6 +281,14 @@ test "the report is the same however any file is saved" with scenarios {
   })
 }
 
+test "a byte that isn't UTF-8 takes a column" with scenarios {
+  with_tool(() => {
+    write_file("source", concat(["\"", [0xb0, 0xe9], "\"; return t"]))  // This is "°é" in Latin-1.
+    write_file("sample", "return t")
+    expect run_command("-k kw sample --in source").stdout.contains("source:1:7\n")
+  })
+}
+
 test "there's no verdict if a file can't be read" with scenarios {
   with_tool(() => {
     arguments =

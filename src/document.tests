@@ -1,3 +1,4 @@
+import random
 import ./helpers { odd_text, syntaxes, tiny_language, tokens_of }
 
 test "every token's spelling and place can be had again" {
@@ -37,4 +38,31 @@ test "the spellings are the plain lexer's, under any syntax" (seed: u32) {
     expect Document(text).spellings(tokens, 0, tokens.count, lexicon).map(one => copy one)
       == expected
   }
+}
+
+test "each character takes one column, whatever its bytes are" (seed: u32) {
+  var rng = random.new(seed), text = List<u8>(), expected = List<(Size, Place)>()
+  var (line, column) = (1, 1)
+  for _ in 0..300 {
+    whole = ["a", "é", "≤", "😀"][rng.below(4)].bytes
+    piece = match rng.below(40) {
+      0 => copy "\n".bytes
+      1..=4 => concat([" ", [u8(0x80 + rng.below(128))]])
+      5..=8 => concat([" ", whole[..rng.below(whole.size)]])
+      else => copy whole
+    }
+
+    // Each byte of a broken character counts as one.
+    for at in 0..if piece[0] == ' ' { piece.size } else { 1 } {
+      expected.push((text.size + at, Place { line, column }))
+      column += 1
+    }
+
+    if piece[0] == '\n' { (line, column) = (line + 1, 1) }
+    text.append(piece)
+  }
+
+  var file = Document(text)
+  rng.shuffle(edit expected)
+  for (offset, place) in expected { expect file.place(offset) == place }
 }

@@ -37,4 +37,4 @@ Reports
 - Samples are reported in the order given. Matches may overlap, and are listed by fewest renamed names, and then in the order of the sources. Names that are the same on both sides aren't listed.
 - A sample is out of date if about half of its tokens line up with one place, in order, in stretches of at least 8 tokens, or 4 if it has at most 16. Of places that tie, the first is its origin. A stretch that's only made of boilerplate with over 256 earlier occurrences can be missed.
 - A drift's renamings are those of the tokens before it.
-- Lines and columns count from 1, and a column is a character. Control characters are printed as U+FFFD.
+- Lines and columns count from 1, and a column is a character, or a byte that isn't UTF-8. Control characters are printed as U+FFFD.

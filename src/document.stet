@@ -3,7 +3,7 @@ import masks
 import ./lexer { Lexicon }
 import ./splitter { Splitter }
 
-// Lines and columns count from 1, and a column is a character.
+// Lines and columns count from 1, and a column is a character, or a byte that isn't UTF-8.
 pub data Place { line: Size, column: Size }
 
 const block_size = 64
@@ -24,36 +24,51 @@ pub fn Document.new(text: [u8], first_line: Size = 1) -> Document {
 pub simd fn Document.place(edit self, offset: Size) -> Place {
   var place = @checkpoints[@checkpoints.size - 1]
   for end in @checkpoints.size * checkpoint_gap..=offset by checkpoint_gap {
-    place = place.after_gap(@text[end - checkpoint_gap..end], checkpoint_gap)
+    place =
+      @after_gap(place, end - checkpoint_gap, @text[end - checkpoint_gap..end], checkpoint_gap)
     @checkpoints.push(place)
   }
 
   (from, passed) = (@checkpoints[offset / checkpoint_gap], offset % checkpoint_gap)
-  rest = @text[offset - passed..]
-  if rest.size >= checkpoint_gap { return from.after_gap(rest[..checkpoint_gap], passed) }
+  (start, rest) = (offset - passed, @text[offset - passed..])
+  if rest.size >= checkpoint_gap {
+    return @after_gap(from, start, rest[..checkpoint_gap], passed)
+  }
 
   var last = [u8(0); checkpoint_gap]
   last[..rest.size].copy_from(rest)
-  from.after_gap(last, passed)
+  @after_gap(from, start, last, passed)
 }
 
-// Returns the place that's `count` bytes on.
-inline fn Place.after_gap(self, text: [u8], count: Size) -> Place {
-  require text.size == checkpoint_gap, count <= checkpoint_gap
+// Returns the place that's `count` bytes after `from`. That's at byte `start`, where `gap` begins.
+inline fn Document.after_gap(self, from: Place, start: Size, gap: [u8], count: Size) -> Place {
+  require gap.size == checkpoint_gap, count <= checkpoint_gap
 
-  @after(text[..block_size], min(count, block_size))
-    .after(text[block_size..], max(count - block_size, 0))
+  middle = @after(from, start, gap[..block_size], min(count, block_size))
+  @after(middle, start + block_size, gap[block_size..], max(count - block_size, 0))
 }
 
-inline fn Place.after(self, block: [u8], count: Size) -> Place {
+inline fn Document.after(self, from: Place, start: Size, block: [u8], count: Size) -> Place {
   require block.size == block_size, count <= block_size
 
   newlines = masks.bitmask_x64(k => block[k] == '\n') & first_bits(count)
-  characters = masks.bitmask_x64(k => block[k] & 0xc0 != 0x80) & first_bits(count)
-  on_last_line = (characters & ~first_bits(newlines.bit_width())).count_ones()
+  last_line = first_bits(count) & ~first_bits(newlines.bit_width())
+  var characters = last_line.count_ones()
+  var trailing = masks.bitmask_x64(k => block[k] & 0xc0 == 0x80) & last_line
+  while trailing != 0 {
+    characters -= Int(is_inside_character(@text, start + masks.first_set_bit(trailing)))
+    trailing = masks.clear_first_set_bit(trailing)
+  }
+
   Place {
-    line: @line + newlines.count_ones(),
-    column: on_last_line + 1 + (@column - 1) * Int(newlines == 0),
+    line: from.line + newlines.count_ones(),
+    column: characters + 1 + (from.column - 1) * Int(newlines == 0),
+  }
+}
+
+fn is_inside_character(text: [u8], at: Size) -> Bool {
+  any back in 1..4 {
+    text.decode_char(at - back) is some((_, size)) and size > back
   }
 }
 

@@ -19,12 +19,11 @@ fn File.new(
   var tokens = List<Token>(), last_use = Map<List<u8>, Int>(), line = 1, column = 1
   var at = if text.starts_with("\u{feff}") { 3 } else { 0 }
   lexicon.each_token(text, at, token => {
-    for byte in text[at..token.start] {
-      if byte is not 0x80..=0xbf { column += 1 }
-      if byte == '\n' { (line, column) = (line + 1, 1) }
+    while at < token.start {
+      (line, column) = if text[at] == '\n' { (line + 1, 1) } else { (line, column + 1) }
+      at += if text.decode_char(at) is some((_, size)) { size } else { 1 }
     }
 
-    at = token.start
     spelling = copy text[token.start..token.end]
     var code = tokens.size - (last_use.get(spelling) else tokens.size)
     if keywords.is_name(spelling) {

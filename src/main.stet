@@ -145,7 +145,7 @@ fn run(options: Options) -> u8 {
 fn read_and_trace(options: Options, files: Files, ids: Set<FileId>) -> (Tracer, Traced) {
   language = read_language(options)
   tracer = Tracer(read_samples(files.samples, options.lang), language)
-  traced = sources.trace(tracer, files.sources, ids)
+  traced = sources.trace(tracer, files.sources, ids, options.show)
   (tracer, traced)
 }
 

@@ -16,6 +16,7 @@ import ./splitter
 // One core's matches.
 pub type Log {
   pub readonly sought: Frozen<List<Names>>,
+  pub readonly max_listed: Int?,  // The report will list at most this many for each sample.
   records: Buffer = Buffer {},
   samples: List<Tally>,
 
@@ -66,12 +67,12 @@ pub spec fn has_all(entries: [Entry], sample: [Token], source: Source) -> Bool {
   }
 }
 
-pub fn Log.new(take sought: Frozen<List<Names>>) -> Log {
+pub fn Log.new(take sought: Frozen<List<Names>>, max_listed: Int?) -> Log {
   claim identical(result.sought, old sought) and result.scanned.is_empty()
   claim every sample in 0..result.sought.size { result.entries(sample).is_empty() }
 
   samples = List.filled(sought.size, Tally {})
-  Log { sought, kept: proof_only(samples.map(_ => Kept {})), samples }
+  Log { sought, max_listed, kept: proof_only(samples.map(_ => Kept {})), samples }
 }
 
 // The matches that were added for a sample.

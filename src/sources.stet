@@ -22,13 +22,18 @@ pub data Traced { verdicts: List<Verdict>, matches: Matches }
 type Recall = reread(checksum: u64) | kept(List<u8>)
 
 // Any file that can't be read fails this, since it might have held a sample's match.
-pub fn trace(tracer: Tracer, files: [cli.File], sample_ids: Set<FileId>) -> Traced {
+pub fn trace(
+  tracer: Tracer,
+  files: [cli.File],
+  sample_ids: Set<FileId>,
+  max_listed: Int?,
+) -> Traced {
   claim if succeeds {
     result.verdicts.size == tracer.samples.size
       and every i, verdict in result.verdicts { tracer.is_fair(verdict, i, result.matches) }
   }
 
-  (found, encoded, recalls) = scan_all(tracer, files, sample_ids)
+  (found, encoded, recalls) = scan_all(tracer, files, sample_ids, max_listed)
   leads = tracer.leads(tracer.verdicts(found, Map()), encoded, cores.count())
   followed = share_out(
     leads.size,
@@ -63,11 +68,12 @@ fn scan_all(
   tracer: Tracer,
   files: [cli.File],
   sample_ids: Set<FileId>,
+  max_listed: Int?,
 ) -> (Matches, List<Packed>, List<Recall>) {
   searcher = Searcher(tracer.codes)
   scans = share_out(
     files.size,
-    () => Scan { scanner: Scanner(tracer) },
+    () => Scan { scanner: Scanner(tracer, max_listed) },
     (edit scan, index) => {
       (size, recall) = read_source(files[index], sample_ids, edit scan.buffer)
       (scan.scanner.scan(index, scan.buffer[..size], tracer, searcher), recall)

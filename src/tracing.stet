@@ -120,12 +120,12 @@ fn encode_sample(text: [u8], dictionary: Dictionary, edit encoder: Encoder) -> (
 // Scans sources on one core.
 pub type Scanner { encoder: Encoder, step: Size, log: Log, sweep: Sweep = Sweep() }
 
-pub fn Scanner.new(tracer: Tracer) -> Scanner {
+pub fn Scanner.new(tracer: Tracer, max_listed: Int? = none) -> Scanner {
   claim result.is_for(tracer)
 
   // A stretch should stay in the cache, but be long enough that little of it is searched twice.
   step = max(4 * tracer.dictionary.horizon, 8192)
-  Scanner { encoder: Encoder(tracer.dictionary), step, log: Log(tracer.names) }
+  Scanner { encoder: Encoder(tracer.dictionary), step, log: Log(tracer.names, max_listed) }
 }
 
 pub spec fn Scanner.is_for(self, tracer: Tracer) -> Bool {

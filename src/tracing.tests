@@ -109,6 +109,20 @@ test "the match with the fewest renames comes first" {
   expect origins.map(origin => origin.source) == [2, 1, 3, 0]
 }
 
+// The sources are dealt to two scanners in turn.
+fn matches_of(sample: Text, sources: [Text], max_listed: Int?) -> Matches {
+  tracer = Tracer([Sample { file: "file", first_line: 1, text: sample.bytes }], tiny_language())
+  searcher = Searcher(tracer.codes)
+  var scanners = [Scanner(tracer, max_listed), Scanner(tracer, max_listed)]
+  for i, source in sources { _ = scanners[i % 2].scan(i, source, tracer, searcher) }
+  Matches { logs: scanners.map(scanner => scanner.log) }
+}
+
+test "matches that won't be listed are counted, and not kept" {
+  found = matches_of("make", ["x ".repeat(1000)], 1)
+  expect (found.count(0), found.of(0).size) == (1000, 1)
+}
+
 test "a match doesn't run from one file into the next" {
   expect verdicts(["a + b"], ["a +", "b"]) == [:not_found]
 }

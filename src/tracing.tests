@@ -123,6 +123,20 @@ test "matches that won't be listed are counted, and not kept" {
   expect (found.count(0), found.of(0).size) == (1000, 1)
 }
 
+test "a limit changes no count and no match that's listed, and bounds what's kept" (seed: u16) {
+  sample = spelled([Word.a, :b, :c][..1 + Int(seed) % 3])
+  sources = List.filled_by(5, i => spelled(random_words(seed +% u16(i), 200)))
+  whole = matches_of(sample, sources, none)
+  for limit in [1, 2, 7, 50, 1000] {
+    found = matches_of(sample, sources, limit)
+    expect found.count(0) == whole.of(0).size
+    expect origins_of(found, 0).first_items(limit) == origins_of(whole, 0).first_items(limit)
+
+    // Each of two scanners may need some with each number of renamed names, from 0 to 3.
+    expect found.of(0).size <= 2 * 4 * limit
+  }
+}
+
 test "a match doesn't run from one file into the next" {
   expect verdicts(["a + b"], ["a +", "b"]) == [:not_found]
 }

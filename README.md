@@ -28,7 +28,7 @@ The samples come before `--in`, and the source files after it. Each fenced code 
 | `--long-string OPEN CLOSE` | Names a string that may have several lines, so that a `/*` in it doesn't hide the code after it. For JavaScript, use ``--long-string '`' '`'`` |
 | `--raw-string OPEN CLOSE` | Does the same for one in which `\` escapes nothing. For Go, use ``--raw-string '`' '`'`` |
 | `-l LANG` | Checks only the Markdown blocks that are marked LANG |
-| `--show N` | Lists at most N matches for each sample, and counts the rest |
+| `--show N` | Lists at most N matches for each sample, and counts the rest. Without it, every match is held in memory, and a sample of a word or two can have millions |
 
 `-c`, `-b`, `-l` and the two string options can be repeated. The exit code is 0 if every sample is up to date, 1 if any is out of date or not found, 2 for a wrong command line or a file that can't be read, and 3 if the report couldn't be written.
 
@@ -45,7 +45,7 @@ The proofs are about the code that runs, and hold for any run that finishes with
 **Proved, of full matches:**
 - Each match that's listed is real. The renaming that's printed with it turns the sample into those tokens of that source, and is one-to-one, counting the names that stay the same (`Log`, `Report.add_matches`, `shown_renaming_works`).
 - It only takes names to names, so a keyword, a number, a string or a symbol is never renamed, and nothing is renamed to one.
-- Scanning a source finds every place where a sample that has tokens matches, however long either is (`Scanner.scan`). That covers the dictionary, the encoder, the rolling hash and its correction, the filter, the fallback for long samples and the carry from one stretch to the next. All of those matches are listed, or past `--show`, counted.
+- Scanning a source finds every place where a sample that has tokens matches, however long either is (`Scanner.scan`). That covers the dictionary, the encoder, the rolling hash and its correction, the filter, the fallback for long samples and the carry from one stretch to the next. All of those matches are listed, or with `--show N`, N of them are and the rest are counted.
 - A sample is out of date or not found only if it matches nowhere in the sources that were scanned for it. It's up to date only if it has a match, and empty just if it has no tokens (`Tracer.is_fair`, `sources.trace`).
 - Giving a sample friendlier names doesn't change where it fully matches (`names_dont_matter`).
 
@@ -56,9 +56,9 @@ The proofs are about the code that runs, and hold for any run that finishes with
 
 **Only tested:**
 - Splitting text into tokens, telling which are words, and reading Markdown and the keyword list. Of the rules for comments and strings, it's only proved that each step advances.
-- That every source is read and scanned for all the samples, and that every core's matches are gathered.
+- That every source is read and scanned for all the samples, and that every core is given the same `--show` and has its matches gathered.
 - That each sample's results are printed under its own name, and each source's under its own.
-- Lines and columns, the order of the matches, that none is listed twice, the verdicts' wording and the exit code.
+- Lines and columns, the order of the matches and so which of them `--show` lists, that none is listed twice, the verdicts' wording and the exit code.
 - The origin of a sample that's out of date, and so whether it's that or not found. It's a best guess: a near copy of the real origin can win, and in a large source, so can a chance likeness to a short sample.
 - Handing a drift's tokens to the comparison, and printing its answer.
 - That the whole report is that of a plain version (src/plain.tests), which tries `renaming.agree` at every place. They're compared on real and generated code.

@@ -4,6 +4,8 @@
 // sample's names, which is 0 if the source has the same name, and otherwise stands for the
 // source's. Then come how far back the sample's previous match is, the source, how many names are
 // renamed, the line, the column, and how far back the names are.
+//
+// If the report has a limit, a match that can't be among those listed is only counted.
 part proofs/matches
 
 import masks
@@ -20,6 +22,9 @@ pub type Log {
   records: Buffer = Buffer {},
   samples: List<Tally>,
 
+  // With a limit, this counts each sample's records by how many names they rename.
+  by_renamed: List<List<Size>>,
+
   // Each of the sources' names is a size and a spelling here, and its number is where that begins.
   // One that has left the cache is added again.
   names: Buffer = Buffer {},
@@ -29,9 +34,17 @@ pub type Log {
 }
   claim @samples.size == @sought.size and @kept.size == @sought.size
   claim 0 < @records.size <= @records.bytes.size and is_cache(@cache, @names)
-  claim every sample, kept in @kept { kept.is_linked(@samples[sample]) }
+  claim every sample, kept in @kept {
+    kept.is_linked(@samples[sample]) and kept.has_enough(@max_listed)
+  }
 
   // It only has true matches, and its bytes say what each was added with.
+  claim every sample, kept in @kept {
+    every entry in kept.entries {
+      matching.is_match(@sought.value[sample].tokens, entry.there, 0)
+    }
+  }
+
   claim every sample, kept in @kept {
     every record in kept.all {
       matching.is_match(@sought.value[sample].tokens, record.entry.there, 0)
@@ -41,13 +54,12 @@ pub type Log {
 
   // It has every match in the sources that were scanned.
   claim every source in @scanned {
-    every sample, kept in @kept {
-      has_all(kept.entries(), @sought.value[sample].tokens, source)
-    }
+    every sample, kept in @kept { has_all(kept.entries, @sought.value[sample].tokens, source) }
   }
 
-// `latest` is where a sample's last match is in the records, or 0.
-data Tally { latest: Size = 0, count: Size = 0 }
+// Of a sample's `count` matches, `recorded` are in the records. The last is at `latest`, or
+// that's 0.
+data Tally { latest: Size = 0, recorded: Size = 0, count: Size = 0 }
 
 const cache_bits = 13
 
@@ -72,12 +84,18 @@ pub fn Log.new(take sought: Frozen<List<Names>>, max_listed: Int?) -> Log {
   claim every sample in 0..result.sought.size { result.entries(sample).is_empty() }
 
   samples = List.filled(sought.size, Tally {})
-  Log { sought, max_listed, kept: proof_only(samples.map(_ => Kept {})), samples }
+  by_renamed = samples.map(_ => List<Size>())
+  Log { sought, max_listed, by_renamed, kept: proof_only(samples.map(_ => Kept {})), samples }
 }
 
 // The matches that were added for a sample.
 pub spec fn Log.entries(self, sample: Int) -> [Entry] {
-  if 0 <= sample < @kept.size { @kept[sample].entries() } else { [] }
+  if 0 <= sample < @kept.size { @kept[sample].entries } else { [] }
+}
+
+// Those of them that can be listed.
+pub spec fn Log.recorded(self, sample: Int) -> [Entry] {
+  if 0 <= sample < @kept.size { @kept[sample].recorded() } else { [] }
 }
 
 // Whether these tokens match nowhere in the sources that were scanned.
@@ -107,7 +125,7 @@ pub inline fn Log.prefetch(self, sample: Size) {
 }
 
 // `starts` has the offsets of the match's tokens, which are `there`. A sample's matches in one
-// source have to be added in order, and to one log.
+// source have to be added in order, and to one log, which has to get its sources in order too.
 pub simd fn Log.add(
   edit self,
   sample: Size,
@@ -124,6 +142,14 @@ pub simd fn Log.add(
     naming.are_words(text, starts, entry.there)
   claim every other in 0..@sought.size {
     @entries(other) == (old self).entries(other) + if other == sample { [entry] } else { [] }
+  }
+
+  if @is_outranked(sample, text, starts) {
+    @samples[sample].count += 1
+    @kept = proof_only(
+      @kept.with_item_at(sample, Kept { ..@kept[sample], entries: @kept[sample].entries + [entry] })
+    )
+    return
   }
 
   names = @sought.value[sample]
@@ -159,9 +185,18 @@ pub simd fn Log.add(
     names_back: place_at - @records.size,
   }
 
-  tally = Tally { latest: head, count: tally.count + 1 }
+  tally = Tally { latest: head, recorded: tally.recorded + 1, count: tally.count + 1 }
   @records.size = at
-  @kept = proof_only(@kept.with_item_at(sample, Kept { all: @kept[sample].all + [record] }))
+  @kept = proof_only(
+    @kept.with_item_at(sample, Kept {
+      all: @kept[sample].all + [record],
+      entries: @kept[sample].entries + [entry],
+    })
+  )
+  if @max_listed is not none {
+    @by_renamed[sample].grow_to(renamed + 1, 0)
+    @by_renamed[sample][renamed] += 1
+  }
 
   proof {
     (records, spellings) = (@records.written(), @names.written())
@@ -176,7 +211,7 @@ pub simd fn Log.add(
       spellings,
     )
     prove record.is_in(records, spellings, names)
-    prove every other, kept in old @kept { kept.entries().is_prefix_of(@kept[other].entries()) }
+    prove every other, kept in old @kept { kept.entries.is_prefix_of(@kept[other].entries) }
     prove every other, kept in old @kept {
       every earlier in kept.all { earlier.is_in(records, spellings, @sought.value[other]) }
     } by {
@@ -190,6 +225,23 @@ pub simd fn Log.add(
       )
     }
   }
+}
+
+// Returns true if the report's limit is reached by records that would be listed before a match.
+inline fn Log.is_outranked(self, sample: Size, text: [u8], starts: [Size]) -> Bool {
+  claim if result {
+    @max_listed is some(limit) and @samples[sample].recorded >= limit
+  }
+
+  limit = @max_listed else return false
+  if @samples[sample].recorded < limit { return false }
+
+  names = @sought.value[sample]
+  renamed = names.all.count(name => {
+    splitter.word_at(text, starts[name.token]) != names.text[name.start..][..name.size]
+  })
+
+  @by_renamed[sample].first_items(renamed + 1).sum() >= limit
 }
 
 // Writes a number for each name, and returns how many are renamed.
@@ -338,23 +390,40 @@ pub spec fn Matches.pairs(self, sample: Int, found: Match) -> [Pair] {
 }
 
 pub fn Matches.count(self, sample: Size) -> Size {
-  claim result == @logs.sum(log => log.entries(sample).size)
+  claim result == @total(sample)
   claim (result > 0) == any log in @logs { log.entries(sample).size > 0 }
 
   @logs.sum(log => log.samples[sample].count)
 }
 
+// The number of a sample's matches, whether or not they were recorded.
+pub spec fn Matches.total(self, sample: Int) -> Int { @logs.sum(log => log.entries(sample).size) }
+
+// With no limit every match is recorded, and with one there are enough to list.
+pub proof fn Matches.has_enough(self, sample: Int, max_listed: Int?) {
+  spec recorded = @logs.sum(log => log.recorded(sample).size)
+
+  claim recorded <= @total(sample)
+  claim every log in @logs {
+    if log.max_listed is none { log.recorded(sample) == log.entries(sample) }
+  }
+
+  claim if @logs.all(log => log.max_listed == max_listed) {
+    recorded == @total(sample) or (max_listed is some(limit) and recorded >= limit)
+  }
+}
+
 // Those with the fewest renames come first, as the likeliest, and then they're in order.
 pub fn Matches.of(self, sample: Size) -> List<Match> {
-  // They're just those that were added.
+  // They're just those that were recorded.
   claim every found in result { @has(sample, found) }
   claim every log in @logs {
-    every entry in log.entries(sample) {
+    every entry in log.recorded(sample) {
       any found in result { found.entry() == entry }
     }
   }
 
-  claim result.size == @logs.sum(log => log.entries(sample).size)
+  claim result.size == @logs.sum(log => log.recorded(sample).size)
 
   (unsorted, sources_end) = @newest_first(sample)
   var found = take unsorted
@@ -367,20 +436,20 @@ pub fn Matches.of(self, sample: Size) -> List<Match> {
 inline fn Matches.newest_first(self, sample: Size) -> (List<Match>, Int) {
   claim every found in result.0 { @has(sample, found) }
   claim every log in @logs {
-    every entry in log.entries(sample) {
+    every entry in log.recorded(sample) {
       any found in result.0 { found.entry() == entry }
     }
   }
 
-  claim result.0.size == @logs.sum(log => log.entries(sample).size)
+  claim result.0.size == @logs.sum(log => log.recorded(sample).size)
 
-  count = @count(sample)
+  count = @logs.sum(log => log.samples[sample].recorded)
   var found = List<Match>(), sources_end = 0
   found.reserve(count)
 
   // The logs are followed side by side, since each step waits for memory.
   var heads = @logs.map(log => log.samples[sample].latest)
-  spec var left = @logs.map(log => log.entries(sample).size)
+  spec var left = @logs.map(log => log.recorded(sample).size)
   while found.size < count {
     invariant found.size + left.sum() == count and @are_left(sample, left, heads, found)
 

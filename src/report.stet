@@ -130,10 +130,17 @@ const lookahead = 8
 
 simd fn Report.add_matches(self, edit out: Output, sample: Size) {
   spec matched = @matches.of(sample)
+  spec total = @matches.total(sample)
   spec count = min(@max_matches else matched.size, matched.size)
   claim count >= 0
-    and out.extends(old out, @lines(sample, matched[..count]) + more_line(matched.size - count))
+    and out.extends(old out, @lines(sample, matched[..count]) + more_line(total - count))
 
+  // If the logs had the same limit, only that keeps a match from being listed.
+  claim if @matches.logs.all(log => log.max_listed == @max_matches) {
+    count == min(@max_matches else total, total)
+  }
+
+  proof @matches.has_enough(sample, @max_matches)
   all = @matches.of(sample)
   listed = all.first_items(@max_matches else all.size)
   for i, found in listed {
@@ -143,7 +150,7 @@ simd fn Report.add_matches(self, edit out: Output, sample: Size) {
     @add_match(edit out, sample, found)
   }
 
-  out.add(more_line(all.size - listed.size))
+  out.add(more_line(@matches.count(sample) - listed.size))
 }
 
 fn more_line(count: Size) -> Text {

@@ -17,10 +17,16 @@ spec data Record {
 
 spec fn Record.first(self) -> Int { @place_at - @names_back }
 
-// One sample's records.
-spec data Kept { all: List<Record> = [] }
+// One sample's records, and the entries of all its matches.
+spec data Kept { all: List<Record> = [], entries: List<Entry> = [] }
 
-spec fn Kept.entries(self) -> [Entry] { @all.map(record => record.entry) }
+spec fn Kept.recorded(self) -> [Entry] { @all.map(record => record.entry) }
+
+spec fn Kept.has_enough(self, max_listed: Int?) -> Bool {
+  (every record in @all { @entries.has(record.entry) })
+    and (@recorded() == @entries
+      or (max_listed is some(limit) and limit <= @all.size < @entries.size))
+}
 
 // Where the last of the first `count` records is, or 0.
 spec fn Kept.latest(self, count: Int) -> Int {
@@ -28,7 +34,8 @@ spec fn Kept.latest(self, count: Int) -> Int {
 }
 
 spec fn Kept.is_linked(self, tally: Tally) -> Bool {
-  tally.count == @all.size
+  tally.count == @entries.size
+    and tally.recorded == @all.size
     and tally.latest == @latest(@all.size)
     and every n, record in @all { record.head > 0 and record.head - record.back == @latest(n) }
 }

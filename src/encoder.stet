@@ -426,7 +426,7 @@ simd fn encode_usual_words(
   claim line.are_written(start, words, result, context.blank, out)
 
   for i in from..words.count {
-    // The tables know the latest use of each recent name.
+    // The tables know the latest use of each recent name, and the earlier words have their codes.
     invariant line.is_kept(start + batch.after(words.places, i), buckets, context.overflow)
     invariant line.are_written(start, words, i, context.blank, out)
 

@@ -132,6 +132,7 @@ pub simd fn Filter.scan(self, bytes: [u8], first: Size, end: Size, edit sweep: S
   }
 
   while at + 64 <= end {
+    // The hash has rolled up to here, and every wanted window so far is a hit.
     invariant begun <= at <= end and has_rolled(hash, bytes, at, at + width - 1)
     invariant count <= batch_size and @are_hits(sweep.hits[..count], bytes, first, at)
 
@@ -141,9 +142,7 @@ pub simd fn Filter.scan(self, bytes: [u8], first: Size, end: Size, edit sweep: S
       roll_row(bytes, at, width, words, shift, edit hash, edit sweep.hashes)
     }
 
-    prove every k in 0..64 { has_bit(passed, k) or not @wants(bytes, at + k) } by {
-      @lets_through(bytes, at + k)
-    }
+    prove every k in 0..64 { has_bit(passed, k) or not @wants(bytes, at + k) }
 
     spec var next = at
     while passed != 0 {

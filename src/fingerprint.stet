@@ -98,7 +98,6 @@ pub proof fn is_print_of(print: Fingerprint, spelling: [u8]) {
 
   unfold print.spells(spelling)
   other = Fingerprint.of(spelling)
-  prove every k in 0..8 { byte_in(print.low, k) == byte_in(other.low, k) }
 
   same_bytes(print.low, other.low)
 }

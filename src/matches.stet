@@ -211,7 +211,6 @@ pub simd fn Log.add(
       spellings,
     )
     prove record.is_in(records, spellings, names)
-    prove every other, kept in old @kept { kept.entries.is_prefix_of(@kept[other].entries) }
     prove every other, kept in old @kept {
       every earlier in kept.all { earlier.is_in(records, spellings, @sought.value[other]) }
     } by {
@@ -265,8 +264,6 @@ inline fn put_names(
 
   var renamed: Size = 0, cells: ProofOnly<List<Cell>> = proof_only([])
   for i, name in names.all {
-    invariant is_cache(cache, spellings)
-      and (old spellings).written().is_prefix_of(spellings.written())
     invariant cells.size == i and at == end_of(cells, i, old at)
     invariant renamed == shown(names.tokens, there, naming.after(names.all, i)).size
 
@@ -346,7 +343,6 @@ inline fn number_for(edit names: Buffer, edit cache: [Size], text: [u8], size: S
   put(edit names.bytes, edit names.size, size)
   names.bytes[names.size..][..size].copy_from(text[..size])
   names.size += size
-  prove (old names).written().is_prefix_of(names.written())
 
   number
 }

@@ -181,8 +181,6 @@ inline fn put_halves(bytes: [u8], encoded: [Code], shift: Int, edit halves: [u16
       n += 1
       spec next = at + 1
     }
-
-    prove every other in next..first + 64 { not is_wide_at(encoded, other) }
   }
 
   largest > 0xffff

@@ -21,10 +21,10 @@ pub inline fn group<T>(items: [T], hash_of: fn(T) -> u64) -> (Slots, List<u32>) 
 
   index_bits = u64(items.size + items.size / 4 + 1).bit_width()
   var slots = Slots { all: List.filled(1 << index_bits, Slot {}), shift: 64 - index_bits }
-  proof power_of_two_wraps(index_bits)
   var positions = List<Size>()
   positions.reserve_exact(items.size)
   for i, item in items {
+    // A probe for each earlier item's hash still ends at that item's slot.
     invariant positions.size == i and slots.all.size == 1 << index_bits
     invariant every done in 0..i {
       leads_to(slots.all, slots.shift, hash_of(items[done]), positions[done])
@@ -75,6 +75,7 @@ inline fn arrange(edit all: [Slot], positions: [Size]) -> List<u32> {
 
   var total: u32 = 0, order = List.filled(positions.size, u32(0))
   for at, edit slot in all {
+    // Each earlier slot is empty, at the end of its group. The later ones still have their counts.
     invariant total == count_below(positions, at)
     invariant every n, other in all {
       if n < at {
@@ -100,7 +101,7 @@ inline fn arrange(edit all: [Slot], positions: [Size]) -> List<u32> {
 
     if i >= lookahead { all.prefetch(positions[i - lookahead]) }
     all[at].start -= 1
-    prove all[at].start == rank(positions, i) by { rank_is_in_range(positions, i) }
+    prove all[at].start == rank(positions, i)
 
     prove every done in i + 1..positions.size { rank(positions, done) != rank(positions, i) } by {
       ranks_differ(positions, i, done)

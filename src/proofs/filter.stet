@@ -15,10 +15,6 @@ spec fn Sieve.passes(self, a: u8, b: u8, c: u8, d: u8) -> Bool {
   is_in(@sets[0], x) and is_in(@sets[1], y) and is_in(@sets[2], z)
 }
 
-proof fn Filter.lets_through(self, bytes: [u8], start: Int) {
-  claim if @wants(bytes, start) { is_set(@words, window_hash(bytes, start, @width) >> @shift) }
-}
-
 proof fn Filter.sieve_lets_through(self, sieve: Sieve, bytes: [u8], start: Int) {
   require @sieve == sieve, 0 <= start <= bytes.size - max_sieve_width
   claim if @wants(bytes, start) {

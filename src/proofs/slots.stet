@@ -38,13 +38,6 @@ spec fn rank(positions: [Size], i: Int) -> Int {
   count_below(positions, at + 1) - positions[i..].count_of(at)
 }
 
-proof fn rank_is_in_range(positions: [Size], i: Int) {
-  require 0 <= i < positions.size
-  claim count_below(positions, positions[i])
-    <= rank(positions, i)
-    < count_below(positions, positions[i] + 1)
-}
-
 proof fn counts_grow(positions: [Size], at: Size, later: Size) {
   require at <= later
   decreases later

@@ -44,7 +44,7 @@ The proofs are about the code that runs, and hold for any run that finishes with
 
 **Proved, of full matches:**
 - Each match that's listed is real. The renaming that's printed with it turns the sample into those tokens of that source, and is one-to-one, counting the names that stay the same (`Log`, `Report.add_matches`, `shown_renaming_works`).
-- It only takes names to names, so a keyword, a number, a string or a symbol is never renamed, and nothing is renamed to one.
+- It only takes names to names, so a keyword, a number, a one-line string or a symbol is never renamed, and nothing is renamed to one. The words in a longer string count as names.
 - Scanning a source finds every place where a sample that has tokens matches, however long either is (`Scanner.scan`). That covers the dictionary, the encoder, the rolling hash and its correction, the filter, the fallback for long samples and the carry from one stretch to the next. All of those matches are listed, or with `--show N`, N of them are and the rest are counted.
 - A sample is out of date or not found only if it matches nowhere in the sources that were scanned for it. It's up to date only if it has a match, and empty just if it has no tokens (`Tracer.is_fair`, `sources.trace`).
 - Giving a sample friendlier names doesn't change where it fully matches (`names_dont_matter`).
@@ -55,11 +55,11 @@ The proofs are about the code that runs, and hold for any run that finishes with
 - It stops short only at a token that no such renaming could get past, and it never panics.
 
 **Only tested:**
-- Splitting text into tokens, telling which are words, and reading Markdown and the keyword list. Of the rules for comments and strings, it's only proved that each step advances.
+- Splitting text into tokens, telling which are words, and reading Markdown, UTF-16 and the keyword list. Code that's mistaken for a comment isn't searched. Of the rules for comments and strings, it's only proved that each step advances.
 - That every source is read and scanned for all the samples, and that every core is given the same `--show` and has its matches gathered.
 - That each sample's results are printed under its own name, and each source's under its own.
 - Lines and columns, the order of the matches and so which of them `--show` lists, that none is listed twice, the verdicts' wording and the exit code.
-- The origin of a sample that's out of date, and so whether it's that or not found. It's a best guess: a near copy of the real origin can win, and in a large source, so can a chance likeness to a short sample.
+- The origin of a sample that's out of date, and so whether it's that or not found. It's a best guess: a near copy of the real origin can win, even one that fits less well, and in a large source, so can a chance likeness to a short sample.
 - Handing a drift's tokens to the comparison, and printing its answer.
 - That the whole report is that of a plain version (src/plain.tests), which tries `renaming.agree` at every place. They're compared on real and generated code.
 

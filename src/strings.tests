@@ -1,4 +1,5 @@
 // Runs the real main on code whose strings have words, which aren't variables.
+import random
 import server/scenarios { CommandResult, run_command, write_file }
 import ./main
 
@@ -85,4 +86,86 @@ test "a raw string may be indented and wrapped differently" with scenarios {
     "    with key -> id",
     "1 sample: 1 up to date",
   ]))
+}
+
+// Pieces of code in one language. `$` stands for a variable, and `%` for a word of a string.
+data Style { options: Text, shapes: List<Text> }
+
+const styles: List<Style> = [
+  Style {
+    options: "-c # {triple_quotes} --long-string \"'''\" \"'''\"",
+    shapes: [
+      "$ = $ + 1\n",
+      "\"\"\"%, in\n  % # %\n%\"\"\"$\n",
+      "$('''\n% \\''' %\n\"\"\" %\n''', $)",
+      "$ # \"\"\"\n",
+    ],
+  },
+  Style {
+    options: "-c // -b /* */ --raw-string ` `",
+    shapes: ["$ := $\n", "`%\n% /* % \\`$ ", "$(`\n{"% ".repeat(40)}\n`, $)", "$ /* ` */ '`' "],
+  },
+  Style {
+    options: "--raw-string 'R\"(' ')\"' --raw-string '<<END' END",
+    shapes: ["$ = $;\n", "R\"(%\n\" %\n%)\"$ ", "$ <<END\n%\nEND $ "],
+  },
+]
+
+const words: List<Text> = ["a", "f", "_", "été", "a_word_that_is_very_long"]
+
+// Code whose writer knows what each word is. `choices` has one of `words` for each `$` and `%`.
+data Program { template: Text, choices: List<Int> }
+
+fn Program.spelled(self, variables: [Text], in_strings: [Text]) -> Text {
+  var text = "", count = 0
+  for char in @template.chars {
+    match char {
+      '$' => text.add(variables[@choices[count]])
+      '%' => text.add(in_strings[@choices[count]])
+      else => text.push_char(char)
+    }
+
+    count += Int(char is '$' | '%')
+  }
+
+  text
+}
+
+// Returns the choices for one of the two marks, in the order of their first uses.
+fn Program.used(self, mark: u8) -> List<Int> {
+  var found = List<Int>()
+  for i, each_mark in @template.bytes.filter(byte => byte is '$' | '%') {
+    if each_mark == mark { found.push_unique(@choices[i]) }
+  }
+
+  found
+}
+
+test "every variable may be renamed, and no word of a string may" (seed: u32) with scenarios {
+  var rng = random.new(seed)
+  friendly = words[1..] + words[..1]
+  for style in styles {
+    shapes = List.filled_by(rng.below(12), _ => style.shapes[rng.below(style.shapes.size)])
+    template = "return $\n{shapes.join("")}"
+    choices = List.filled_by(template.count("$") + template.count("%"), _ => rng.below(words.size))
+    program = Program { template, choices }
+    pairs = program.used('$').map(i => "{friendly[i]} -> {words[i]}")
+    with_files([("source", program.spelled(words, words))], () => {
+      write_file("sample", program.spelled(friendly, words))
+      expect_report("{style.options} sample --in source", 0, [
+        "sample:1: up to date",
+        "  matches source:1:1",
+        "    with {pairs.join(", ")}",
+        "1 sample: 1 up to date",
+      ])
+
+      // Each of these would be a consistent renaming, if the word were a variable.
+      for changed in program.used('%') {
+        renamed: List<Text> =
+          List.filled_by(words.size, i => if i == changed { "other" } else { words[i] })
+        write_file("sample", program.spelled(renamed, renamed))
+        expect run_command("-k kw {style.options} sample --in source").exit_code == 1
+      }
+    })
+  }
 }

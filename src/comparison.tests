@@ -2,12 +2,17 @@
 import random { Rng }
 import server/scenarios { run_command, write_file }
 import ./keywords { Keywords }
-import ./lexer { Lexicon, Syntax }
+import ./lexer { Lexicon, LongString, Syntax }
 import ./main
 import ./plain
 
 const keyword_list = "fn if else for in return var a_keyword_that_is_very_long für"
-const syntax = Syntax { line_comments: ["//"], block_comments: [("/*", "*/")] }
+
+const syntax = Syntax {
+  line_comments: ["//"],
+  block_comments: [("/*", "*/")],
+  long_strings: [LongString { open: "[[", close: "]]", has_escapes: false }],
+}
 
 // Returns the names of the files, with spaces between them.
 fn write_all(prefix: Str, texts: [List<u8>]) -> Text {
@@ -19,8 +24,7 @@ fn write_all(prefix: Str, texts: [List<u8>]) -> Text {
 fn expect_plain_report(samples: [List<u8>], sources: [List<u8>]) {
   expected = plain.report(samples, sources, Lexicon(syntax), Keywords.parse(keyword_list))
   scenarios.run(main.main, autostart: false, files: [("kw", keyword_list)], () => {
-    command =
-      "-k kw -c // -b /* */ {write_all("sample", samples)} --in {write_all("source", sources)}"
+    command = "-k kw -c // -b /* */ --raw-string [[ ]] {write_all("sample", samples)} --in {write_all("source", sources)}"
     lines = run_command(command).stdout.lines().map(line => "{line}\n")
     expect lines[..lines.size - 1].join("") == expected
   })
@@ -62,6 +66,7 @@ const shapes: List<Text> = [
   "L , L , L , L ,",
   "für N in N /* N\nN */ N // N",
   "a_keyword_that_is_very_long N ≤ N / ' L",
+  "N ( [[ N in L\nN // N ]] , N )",
 ]
 
 // `variety` is how many names and literals there are, so the fewer, the more the code repeats.

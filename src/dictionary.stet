@@ -1,5 +1,5 @@
 // Gives a code to each keyword and literal that's in a sample. The sources have millions of others,
-// which can't be part of a match, and so needn't be told apart.
+// which can't be part of a match, and so needn't be told apart. A word of a string is a literal.
 import parallel
 import ./codes { Code }
 import ./fingerprint { Fingerprint, Shift }
@@ -141,9 +141,8 @@ fn Census.add_sample(edit self, text: [u8], language: Language) {
   language.lexicon.each_token(text, lexer.text_start(text), token => {
     spelling = text[token.start..token.end]
     count += 1
-    if not lexer.is_symbol(spelling) and not language.keywords.is_name(spelling) {
-      @uses.increment(spelling)
-    }
+    is_name = language.keywords.is_name(spelling) and not token.is_string_word
+    if not is_name and not lexer.is_symbol(spelling) { @uses.increment(spelling) }
 
     true
   })

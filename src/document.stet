@@ -1,6 +1,7 @@
 // The text of a sample or a source, for the few of its tokens that get reported.
 import masks
 import ./lexer { Lexicon }
+import ./renaming { Lexeme }
 import ./splitter { Splitter }
 
 // Lines and columns count from 1, and a column is a character, or a byte that isn't UTF-8.
@@ -78,14 +79,14 @@ inline fn first_bits(count: Int) -> u64 {
   ((u64(1) << (count / 2)) <<% (count - count / 2)) -% 1
 }
 
-// Returns the spellings of `count` tokens from `first` on, or fewer if `tokens` holds no more.
-pub fn Document.spellings(
+// Returns `count` tokens from `first` on, or fewer if `tokens` holds no more.
+pub fn Document.lexemes(
   self,
   tokens: Splitter,
   first: Size,
   count: Size,
   lexicon: Lexicon,
-) -> List<[u8]> {
+) -> List<Lexeme> {
   from self
 
   (starts, leads) =
@@ -93,7 +94,11 @@ pub fn Document.spellings(
   List.filled_by(min(count, starts.size), i => {
     // Read by itself, the quote that closes a long string might seem to open another.
     rest = @text[starts[i]..starts.get(i + 1) else @text.size]
-    rest[..if lexer.is_symbol([leads[i]]) { 1 } else { lexicon.token_size(rest) }]
+    spelling = rest[..if lexer.is_symbol([leads[i]]) { 1 } else { lexicon.token_size(rest) }]
+    Lexeme {
+      spelling,
+      is_string_word: lexer.is_word(spelling) and not splitter.leads_word(leads[i]),
+    }
   })
 }
 

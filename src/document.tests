@@ -16,27 +16,27 @@ test "every token's spelling and place can be had again" {
     place = file.place(tokens.start(i))
     expect (place.line, place.column) == (10 + i / per_line, 1 + 5 * (i % per_line))
     expect file.begins_line(tokens, i) == (i % per_line == 0)
-    spellings = file.spellings(tokens, i, 70, lexicon)
+    spellings = file.lexemes(tokens, i, 70, lexicon).map(one => one.spelling)
     expect spellings.size == min(70, 200 - i)
     for j, spelling in spellings { expect spelling == "é{(i + j).zero_pad(3)}".bytes }
   }
 
-  expect file.spellings(tokens, 200, 1, lexicon).is_empty()
+  expect file.lexemes(tokens, 200, 1, lexicon).is_empty()
 }
 
-test "the spellings are the plain lexer's, under any syntax" (seed: u32) {
+test "the lexemes are the plain lexer's, under any syntax" (seed: u32) {
   text = odd_text(seed)
   for syntax in syntaxes {
     lexicon = Lexicon(syntax)
-    var tokens = Splitter(lexicon), expected = List<List<u8>>()
+    var tokens = Splitter(lexicon), expected = List<(List<u8>, Bool)>()
     tokens.split(text)
     lexicon.each_token(text, lexer.text_start(text), token => {
-      expected.push(copy text[token.start..token.end])
+      expected.push((copy text[token.start..token.end], token.is_string_word))
       true
     })
 
-    expect Document(text).spellings(tokens, 0, tokens.count, lexicon).map(one => copy one)
-      == expected
+    lexemes = Document(text).lexemes(tokens, 0, tokens.count, lexicon)
+    expect lexemes.map(one => (copy one.spelling, one.is_string_word)) == expected
   }
 }
 

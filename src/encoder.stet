@@ -6,8 +6,9 @@ import ./codes { Code }
 import ./dictionary { Dictionary }
 import ./fingerprint { Fingerprint, Shift }
 import ./keywords { Keywords }
+import ./lexer
 import ./matching { Scheme, Token }
-import ./splitter { Splitter }
+import ./splitter { Splitter, leads_word }
 
 // The latest word to hash to one place in a table, and the time of its last use. Time counts
 // tokens, and jumps past the horizon between texts, so the table is never cleared.
@@ -204,11 +205,11 @@ pub spec fn token_at(
   }
 }
 
-spec fn leads_word(lead: u8) -> Bool { lead is 'a'..='z' | 'A'..='Z' | '_' }
-
-// Whether a token is a literal that isn't a number.
+// Whether a token is a literal that isn't a word or a number.
 spec fn has_listed_end(text: [u8], tokens: Splitter, i: Int) -> Bool {
-  tokens.lead(i).is_digit() and not (text.get(tokens.start_of(i)) else 0).is_digit()
+  start = tokens.start_of(i)
+  tokens.lead(i).is_digit()
+    and not (0 <= start <= text.size <= 1 << 48 and lexer.is_word_or_number(text[start..]))
 }
 
 spec fn listed_ends(text: [u8], tokens: Splitter, known: Int, end: Int) -> Int {
@@ -276,7 +277,7 @@ simd fn encode_fixed(
       }
 
       start = tokens.starts()[token]
-      if text[start].is_digit() {
+      if lexer.is_word_or_number(text[start..]) {
         out[token] = dictionary.code_of(splitter.word_at(text, start))
       } else {
         out[token] = dictionary.code_of(text[start..tokens.literal_ends[others]])
@@ -334,7 +335,7 @@ simd fn Words.encode(
   for first in known..out.size by batch.span {
     invariant line.is_kept(@tokens.first + min(first, out.size), buckets, overflow)
 
-    words.fill(text, @tokens, first, @shift, lead => ((lead | 0x20) -% 'a' < 26) | (lead == '_'))
+    words.fill(text, @tokens, first, @shift, leads_word)
     for slot in words.slots[..words.count] { buckets.prefetch(Int.wrap(slot)) }
 
     spec size = min(out.size - first, batch.span)

@@ -14,7 +14,7 @@ pub fn Keywords.parse(list: [u8]) -> Keywords {
   Keywords { words }
 }
 
-// Returns true if the token with this spelling may be renamed.
+// Returns true if a token with this spelling may be renamed, where it belongs to no string.
 pub fn Keywords.is_name(self, spelling: [u8]) -> Bool {
   claim if @words.has(spelling) { not result }
   claim if not @words.has(spelling) { result == lexer.is_word(spelling) }

@@ -22,8 +22,9 @@ pub data LongString { open: Mark, close: Mark, has_escapes: Bool }
 
 pub const default_quotes = "\"'`"
 
-// A word is a name or a keyword. Any other token is only ever equal to itself.
-pub data Token { start: Size, end: Size, is_word: Bool }
+// A word is a name, unless it's a keyword or belongs to a string. Any other token is only ever
+// equal to itself.
+pub data Token { start: Size, end: Size, is_word: Bool, is_string_word: Bool = false }
 
 // What a token that begins with a certain byte may be.
 type Lead = space | letter | digit | symbol | needs_care
@@ -62,6 +63,11 @@ pub fn is_word(spelling: [u8]) -> Bool {
   spelling.decode_char(0) is some((char, _)) and unicode.is_letter(char)
 }
 
+// Returns true if the token that `text` begins with is a word or a number.
+pub fn is_word_or_number(text: [u8]) -> Bool {
+  is_word(text) or (text.first() is some(first) and first.is_digit())
+}
+
 // Returns true if `spelling`, which is one token, is a printable ASCII symbol.
 pub inline fn is_symbol(spelling: [u8]) -> Bool {
   spelling is [byte] and byte is '!'..='~' and not ascii_word.has(byte)
@@ -96,6 +102,7 @@ pub inline fn Lexicon.each_token(self, text: [u8], start: Size, visit: fn(Token)
       }
     }
 
+    token.is_string_word = token.is_word and unclosed.is_in_long_string(at)
     if not visit(token) { return }
     at = token.end
   }
@@ -176,7 +183,7 @@ fn long_string_size(syntax: Syntax, text: [u8]) -> Size {
 }
 
 fn token_end(syntax: Syntax, text: [u8], at: Size, edit unclosed: Unclosed) -> Size {
-  if is_word(text[at..]) or text[at].is_digit() {
+  if is_word_or_number(text[at..]) {
     word_end(text, at)
   } else if text[at] < 128 and syntax.quotes.bytes.has(text[at]) {
     within = if unclosed.is_in_long_string(at) { text[..unclosed.long_string_end] } else { text }

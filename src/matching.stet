@@ -3,7 +3,8 @@
 // Nothing here is built. The claims of the encoder, the search and the log are in these terms.
 import ./codes { Code }
 
-// Keywords, numbers and strings are all `fixed`, and a `symbol` is one printable ASCII byte.
+// Keywords, numbers, strings and the words that belong to strings are all `fixed`, and a `symbol`
+// is one printable ASCII byte.
 pub spec type Kind = name | fixed | symbol
 
 pub spec data Token { kind: Kind, spelling: List<u8> } where spelling.size <= 1 << 48

@@ -2,10 +2,17 @@
 // every place, and chains every run. It shares only the plain lexer and the proved comparison.
 import ./keywords { Keywords }
 import ./lexer { Lexicon }
-import ./renaming { Agreement }
+import ./renaming { Agreement, Lexeme }
 
 // A name's code is the distance back to its previous use, or 0. Any other token's is negative.
-data Token { spelling: List<u8>, line: Int, column: Int, begins_line: Bool, code: Int }
+data Token {
+  spelling: List<u8>,
+  is_string_word: Bool,
+  line: Int,
+  column: Int,
+  begins_line: Bool,
+  code: Int,
+}
 
 data File { name: Text, tokens: List<Token>, encoded: List<Int> }
 
@@ -26,21 +33,31 @@ fn File.new(
 
     spelling = copy text[token.start..token.end]
     var code = tokens.size - (last_use.get(spelling) else tokens.size)
-    if keywords.is_name(spelling) {
+    if keywords.is_name(spelling) and not token.is_string_word {
       last_use[spelling] = tokens.size
     } else {
       unused = -1 - fixed.size
       code = fixed.get_or_insert(spelling, unused)
     }
 
-    tokens.push(Token { spelling, line, column, begins_line: tokens.last()?.line != line, code })
+    tokens.push(Token {
+      spelling,
+      is_string_word: token.is_string_word,
+      line,
+      column,
+      begins_line: tokens.last()?.line != line,
+      code,
+    })
+
     true
   })
 
   File { name, encoded: tokens.map(token => token.code), tokens }
 }
 
-fn File.spellings(self) -> List<[u8]> { @tokens.map(token => token.spelling[..]) }
+fn File.lexemes(self) -> List<Lexeme> {
+  @tokens.map(token => Lexeme { spelling: token.spelling, is_string_word: token.is_string_word })
+}
 
 fn File.location(self, at: Int) -> Text { "{@name}:{@tokens[at].line}:{@tokens[at].column}" }
 
@@ -70,12 +87,12 @@ pub fn report(
 }
 
 fn verdict(sample: File, sources: [File], seeds: Seeds, keywords: Keywords) -> Text {
-  here = sample.spellings()
+  here = sample.lexemes()
   if here.is_empty() { return "empty\n" }
 
   var matches = List<(Int, Text)>()
   for source in sources {
-    there = source.spellings()
+    there = source.lexemes()
     for start in 0..there.size {
       agreement = renaming.agree(here, there[start..], keywords)
       if agreement.size < here.size { continue }
@@ -103,7 +120,7 @@ fn renames(agreement: Agreement) -> Text {
 }
 
 fn describe_drift(sample: File, source: File, start: Int, keywords: Keywords) -> Text {
-  (here, all) = (sample.spellings(), source.spellings())
+  (here, all) = (sample.lexemes(), source.lexemes())
   there = all[start..]
   agreement = renaming.agree(here, there, keywords)
   at = agreement.size
@@ -113,8 +130,8 @@ fn describe_drift(sample: File, source: File, start: Int, keywords: Keywords) ->
 
   out.add(source.quote(start + at))
   for from, to in agreement.names {
-    are_names = keywords.is_name(here[at]) and keywords.is_name(there[at])
-    if are_names and (from == here[at] or to == there[at]) {
+    are_names = sample.encoded[at] >= 0 and source.encoded[start + at] >= 0
+    if are_names and (from == here[at].spelling or to == there[at].spelling) {
       return "{out}    but {from.utf8_lossy()} already stands for {to.utf8_lossy()}\n"
     }
   }

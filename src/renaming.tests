@@ -1,6 +1,14 @@
+// A `%` marks a word that belongs to a string.
+fn lexemes(text: [u8]) -> List<Lexeme> {
+  text.words().map(word => Lexeme {
+    spelling: word.strip_prefix("%") else word,
+    is_string_word: word[0] == '%',
+  })
+}
+
 // Returns how many tokens agree, and the renaming.
 fn compare(sample: [u8], source: [u8]) -> Text {
-  agreement = agree(sample.words().list(), source.words().list(), Keywords.parse("if while"))
+  agreement = agree(lexemes(sample), lexemes(source), Keywords.parse("if while"))
   pairs = agreement.names.map((from, to) => " {from.utf8_lossy()}>{to.utf8_lossy()}")
   "{agreement.size}{pairs.join("")}"
 }
@@ -21,6 +29,15 @@ test "only names are renamed" {
   for (sample, source) in [("if", "while"), ("if", "a"), ("a", "if"), ("1", "2"), ("'a'", "'b'")] {
     expect compare(sample, source) == "0"
   }
+}
+
+test "a word of a string acts as a keyword does" {
+  for (sample, source) in [("%a", "%b"), ("%a", "a"), ("a", "%a"), ("a", "%b")] {
+    expect compare(sample, source) == "0"
+  }
+
+  expect compare("a %a %b a", "b %a %b b") == "4 a>b"
+  expect compare("if %if", "%if if") == "2"
 }
 
 test "the names from the drift on aren't in the renaming" {

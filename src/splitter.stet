@@ -4,7 +4,8 @@ import masks
 import ./lexer { Lexicon, Syntax, Unclosed, is_word_byte }
 
 // The lead of any word, or of a number, a string or another token that isn't printable ASCII.
-// Other words lead with their own letters, and other numbers with their own digits.
+// Other words lead with their own letters, and other numbers with their own digits. But a word that
+// belongs to a string is a literal, and so can never be taken for a name.
 const word_lead: u8 = '_'
 const literal_lead: u8 = '0'
 
@@ -142,7 +143,7 @@ pub type Splitter {
   all_starts: List<Size> = [],  // These two have room for a whole block after `count`.
   all_leads: List<u8> = [],
 
-  // Where each literal that isn't a number ends, among the tokens that were split last.
+  // Where each literal that isn't a word or a number ends, among the tokens that were split last.
   pub readonly literal_ends: List<Size> = [],
 
   at: Size = 0,
@@ -170,6 +171,12 @@ pub inline fn Splitter.start(self, token: Size) -> Size { @starts()[token - @fir
 // token is that one byte.
 pub fn Splitter.leads(self) -> [u8] { @all_leads[..@count] }
 
+pub inline fn leads_word(lead: u8) -> Bool {
+  claim result == (lead is 'a'..='z' | 'A'..='Z' | '_')
+
+  ((lead | 0x20) -% 'a' < 26) | (lead == '_')
+}
+
 // Returns 64 leads from `first` on, with spaces after the last.
 pub inline fn Splitter.leads_from(self, first: Size) -> [u8] {
   @all_leads[first..first + block_size]
@@ -179,11 +186,9 @@ pub spec fn Splitter.start_of(self, i: Int) -> Int { @all_starts.get(i) else 0 }
 
 pub spec fn Splitter.lead(self, i: Int) -> u8 { @all_leads.get(i) else ' ' }
 
-// A lead is printable, and a token that leads with a digit doesn't begin as a word does.
+// A token begins inside the text, and its lead is printable.
 pub spec fn is_lead(lead: u8, text: [u8], start: Int) -> Bool {
-  0 <= start < text.size
-    and lead is '!'..='~'
-    and if lead.is_digit() and is_word_byte(text[start]) { text[start].is_digit() }
+  0 <= start < text.size and lead is '!'..='~'
 }
 
 pub fn Splitter.begin(edit self, text: [u8]) {
@@ -268,6 +273,7 @@ pub simd fn Splitter.split_more(edit self, text: [u8], wanted: Size) {
         prove has_bit(easy, @all_starts[count + (i - count)] - at)
       }
 
+      if @unclosed.is_in_long_string(at) { @mark_long_string(count, count + easy.count_ones()) }
       count += easy.count_ones()
       if careful == 0 {
         in_word = words >> 63
@@ -289,7 +295,7 @@ pub simd fn Splitter.split_more(edit self, text: [u8], wanted: Size) {
     (end, is_token) = quick else @lexicon.step(text, at, edit @unclosed)
     if is_token {
       @all_starts[count] = at
-      @all_leads[count] = @lead_of(text[at..end], end)
+      @all_leads[count] = @lead_of(text, at, end)
       prove is_lead(@lead(count), text, @start_of(count))
       count += 1
     }
@@ -349,13 +355,24 @@ spec fn are_listed(
     }
 }
 
-inline fn Splitter.lead_of(edit self, spelling: [u8], end: Size) -> u8 {
+// Makes literals of the words, among the tokens from `first` to `end`, that are in the long string.
+fn Splitter.mark_long_string(edit self, first: Size, end: Size) {
+  for i in first..end {
+    if leads_word(@all_leads[i]) and @unclosed.is_in_long_string(@all_starts[i]) {
+      @all_leads[i] = literal_lead
+    }
+  }
+}
+
+inline fn Splitter.lead_of(edit self, text: [u8], start: Size, end: Size) -> u8 {
   claim result is '!'..='~'
-  claim spelling.size > 0
-    and if result.is_digit() and is_word_byte(spelling[0]) { spelling[0].is_digit() }
+
+  spelling = text[start..end]
+  if lexer.is_word(spelling) {
+    return if @unclosed.is_in_long_string(start) { literal_lead } else { word_lead }
+  }
 
   if spelling.size == 1 and spelling[0] is '!'..='~' { return spelling[0] }
-  if lexer.is_word(spelling) { return word_lead }
   if not spelling[0].is_digit() { @literal_ends.push(end) }
   literal_lead
 }

@@ -9,10 +9,15 @@ fn expect_plain_tokens(text: [u8], syntax: Syntax) {
     spelling = text[token.start..token.end]
     lead = splitter.leads()[count]
     expect splitter.starts()[count] == token.start
-    expect (lead.is_letter() or lead == '_') == token.is_word
+    expect (lead.is_letter() or lead == '_') == (token.is_word and not token.is_string_word)
+    if token.is_string_word { expect token.is_word and lead.is_digit() }
     if not token.is_word and not lead.is_digit() { expect spelling == [lead] and ' ' < lead < 127 }
-    if lead.is_digit() and not spelling[0].is_digit() { literal_ends.push(token.end) }
-    if token.is_word or spelling[0].is_digit() { expect word_at(text, token.start) == spelling }
+    if token.is_word or spelling[0].is_digit() {
+      expect word_at(text, token.start) == spelling
+    } else if lead.is_digit() {
+      literal_ends.push(token.end)
+    }
+
     expect lexer.is_word(spelling) == token.is_word
     expect lexer.is_symbol(spelling) == (not token.is_word and not lead.is_digit())
     count += 1

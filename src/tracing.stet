@@ -355,8 +355,8 @@ fn Tracer.drift_from(
 
   language = @dictionary.language
   var document = Document(sample.text, sample.first_line)
-  here = document.spellings(sample_tokens, 0, sample_tokens.count, language.lexicon)
-  there = source.spellings(tokens, start, here.size, language.lexicon)
+  here = document.lexemes(sample_tokens, 0, sample_tokens.count, language.lexicon)
+  there = source.lexemes(tokens, start, here.size, language.lexicon)
   agreement = renaming.agree(here, there, language.keywords)
   at = agreement.size
   if at == here.size { panic("the search finds every full match") }
@@ -364,15 +364,16 @@ fn Tracer.drift_from(
   var renames = List<Rename>(), clash: Rename? = none
   other = there.get(at)
   are_names =
-    other is some(word) and language.keywords.is_name(here[at]) and language.keywords.is_name(word)
+    other is some(word) and here[at].is_name(language.keywords) and word.is_name(language.keywords)
   for from, to in agreement.names {
     if from != to { renames.push(Rename(from, to)) }
-    if are_names and clash is none and (from == here[at] or to == there[at]) {
+    if are_names and clash is none and (from == here[at].spelling or to == there[at].spelling) {
       clash = Rename(from, to)
     }
   }
 
-  (spelling, other_spelling) = (here[at].utf8_lossy(), other.map(word => word.utf8_lossy()))
+  (spelling, other_spelling) =
+    (here[at].spelling.utf8_lossy(), other.map(word => word.spelling.utf8_lossy()))
   Drift {
     origin: Origin { source: source_index, place: source.place(tokens.start(start)), renames },
     matched: at,

@@ -88,6 +88,37 @@ test "a raw string may be indented and wrapped differently" with scenarios {
   ]))
 }
 
+test "a variable may be renamed though a string has it as a prefix" with scenarios {
+  files: List<(Text, Text)> = [
+    ("s.py", "with open(path) as out:\n    out.write(f\"\{n} rows\")\n"),
+    ("log.py", "with open(p) as f:\n    f.write(f\"\{n} rows\")\n"),
+  ]
+
+  with_files(files, () => expect_report("s.py --in log.py", 0, [
+    "s.py:1: up to date",
+    "  matches log.py:1:1",
+    "    with path -> p, out -> f",
+    "1 sample: 1 up to date",
+  ]))
+}
+
+test "a changed prefix is out of date" with scenarios {
+  files: List<(Text, Text)> = [
+    ("s.py", "data = load(path)\nrows = data.split(b\"\\n\")\n"),
+    ("load.py", "d = load(path)\nrows = d.split(r\"\\n\")\n"),
+  ]
+
+  with_files(files, () => expect_report("s.py --in load.py", 1, [
+    "s.py:1: out of date",
+    "  comes from load.py:1:1",
+    "    with data -> d",
+    "  drifts after 12 of 15 tokens",
+    "    s.py:2:19 has b",
+    "    load.py:2:16 has r",
+    "1 sample: 1 out of date",
+  ]))
+}
+
 // Pieces of code in one language. `$` stands for a variable, and `%` for a word of a string.
 data Style { options: Text, shapes: List<Text> }
 

@@ -130,15 +130,30 @@ const styles: List<Style> = [
       "\"\"\"%, in\n  % # %\n%\"\"\"$\n",
       "$('''\n% \\''' %\n\"\"\" %\n''', $)",
       "$ # \"\"\"\n",
+      "$(%\"x\", %'', $ \"x\"$)",
+      "%\"\"\"\n%\n\"\"\" $#\"x\"\n",
     ],
   },
   Style {
     options: "-c // -b /* */ --raw-string ` `",
-    shapes: ["$ := $\n", "`%\n% /* % \\`$ ", "$(`\n{"% ".repeat(40)}\n`, $)", "$ /* ` */ '`' "],
+    shapes: [
+      "$ := $\n",
+      "`%\n% /* % \\`$ ",
+      "$(`\n{"% ".repeat(40)}\n`, $)",
+      "$ /* ` */ '`' ",
+      "%`\n%` $/**/`x` ",
+      "$'\n$\"$\n",
+    ],
   },
   Style {
     options: "--raw-string 'R\"(' ')\"' --raw-string '<<END' END",
-    shapes: ["$ = $;\n", "R\"(%\n\" %\n%)\"$ ", "$ <<END\n%\nEND $ "],
+    shapes: ["$ = $;\n", "R\"(%\n\" %\n%)\"$ ", "$ <<END\n%\nEND $ ", "%<<END\nEND $<<$ "],
+  },
+
+  // Here, three quotes begin a comment, and an apostrophe is a symbol. A space is never a quote.
+  Style {
+    options: `-b '"""' '"""' --quotes '" '`,
+    shapes: ["$\"\"\"x\"\"\"\n", "$'$'\n", "%\"x\"\n", "$ ,$\n"],
   },
 ]
 

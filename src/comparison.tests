@@ -67,6 +67,7 @@ const shapes: List<Text> = [
   "für N in N /* N\nN */ N // N",
   "a_keyword_that_is_very_long N ≤ N / ' L",
   "N ( [[ N in L\nN // N ]] , N )",
+  "t0 = t0\"x\" + t0 \"x\" + in\"x\"",
 ]
 
 // `variety` is how many names and literals there are, so the fewer, the more the code repeats.

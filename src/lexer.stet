@@ -22,6 +22,8 @@ pub data LongString { open: Mark, close: Mark, has_escapes: Bool }
 
 pub const default_quotes = "\"'`"
 
+fn Syntax.is_quote(self, byte: u8) -> Bool { byte < 128 and @quotes.bytes.has(byte) }
+
 // A word is a name, unless it's a keyword or belongs to a string. Any other token is only ever
 // equal to itself.
 pub data Token { start: Size, end: Size, is_word: Bool, is_string_word: Bool = false }
@@ -102,7 +104,7 @@ pub inline fn Lexicon.each_token(self, text: [u8], start: Size, visit: fn(Token)
       }
     }
 
-    token.is_string_word = token.is_word and unclosed.is_in_long_string(at)
+    token.is_string_word = token.is_word and @belongs_to_string(text, at, token.end, edit unclosed)
     if not visit(token) { return }
     at = token.end
   }
@@ -126,6 +128,29 @@ pub fn Lexicon.step(self, text: [u8], at: Size, edit unclosed: Unclosed) -> (Siz
   }
 
   (token_end(@syntax, text, at, edit unclosed), true)
+}
+
+// Returns true if the word from `start` to `end` is in a long string, or if a string of any kind
+// opens directly after it. It has to be the last token that was read.
+pub fn Lexicon.belongs_to_string(
+  self,
+  text: [u8],
+  start: Size,
+  end: Size,
+  edit unclosed: Unclosed,
+) -> Bool {
+  if unclosed.is_in_long_string(start) { return true }
+
+  // These are tried in the same order as in `step`.
+  next = text.get(end) else return false
+  if not @needs_care(next) or comment_end(@syntax, text, end, edit unclosed) is not none {
+    return false
+  }
+
+  if @syntax.long_strings.any(string => text[end..].starts_with(string.open)) { return true }
+  @syntax.is_quote(next)
+    and not Char(next).is_space()
+    and string_end(text, end, edit unclosed) is not none
 }
 
 // Returns the size of the token that `text` begins with.
@@ -185,7 +210,7 @@ fn long_string_size(syntax: Syntax, text: [u8]) -> Size {
 fn token_end(syntax: Syntax, text: [u8], at: Size, edit unclosed: Unclosed) -> Size {
   if is_word_or_number(text[at..]) {
     word_end(text, at)
-  } else if text[at] < 128 and syntax.quotes.bytes.has(text[at]) {
+  } else if syntax.is_quote(text[at]) {
     within = if unclosed.is_in_long_string(at) { text[..unclosed.long_string_end] } else { text }
     string_end(within, at, edit unclosed) else (at + 1)
   } else if text.decode_char(at) is some((_, size)) {

@@ -56,6 +56,24 @@ test "the longest mark opens a long string" {
   expect split("'''\n' // a\n''' // b", Syntax { ..c_like, long_strings }).ends_with("a|''|'")
 }
 
+// Returns the words that belong to strings.
+fn string_words(text: [u8], syntax: Syntax) -> Text {
+  found = tokens(text, syntax).filter(token => token.is_string_word)
+  found.map(token => text[token.start..token.end].utf8_lossy()).join(" ")
+}
+
+test "a word belongs to the long string that it's in, or to a string that opens directly after it" {
+  rust = Syntax {
+    ..c_like,
+    long_strings: [LongString { open: "r#\"", close: "\"#", has_escapes: false }],
+  }
+
+  expect string_words("a r#\"b 1\n'c d' // é\"#e f", rust) == "r b é"
+  expect string_words("a r#\"b\nc", rust) == "r b c"
+  expect string_words("a'b'c \"d\" é`` 1e'f' g/**/'h' i", rust) == "a é"
+  expect string_words("it's\na\"b\\\"", rust) == ""
+}
+
 test "text outside ASCII" {
   expect split("\u{feff}größe\u{a0}≤ 名前 e\u{301}x “a”") == "größe|≤|名前|e\u{301}x|“|a|”"
   expect is_word("名前") and not is_word("≤")

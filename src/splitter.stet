@@ -147,7 +147,6 @@ pub type Splitter {
   pub readonly literal_ends: List<Size> = [],
 
   at: Size = 0,
-  in_word: u64 = 0,  // This is 1 if the byte before `at` is part of a word or a number.
   unclosed: Unclosed = Unclosed {},
 }
   claim every byte: u8 {
@@ -192,7 +191,7 @@ pub spec fn is_lead(lead: u8, text: [u8], start: Int) -> Bool {
 }
 
 pub fn Splitter.begin(edit self, text: [u8]) {
-  (@first, @count, @at, @in_word, @unclosed) = (0, 0, lexer.text_start(text), 0, Unclosed {})
+  (@first, @count, @at, @unclosed) = (0, 0, lexer.text_start(text), Unclosed {})
 }
 
 pub fn Splitter.has_more(self, text: [u8]) -> Bool { @at < text.size }
@@ -226,16 +225,18 @@ pub fn Splitter.drop_first(edit self, count: Size) {
   @all_leads.copy_items(count, 0, @count)
 }
 
-// Adds at least this many tokens, unless the text ends first.
+// Adds at least this many tokens, unless the text ends first. It never stops inside a word, since
+// that word's lead depends on what follows it.
 pub simd fn Splitter.split_more(edit self, text: [u8], wanted: Size) {
   claim @first == old @first and @count >= old @count
   claim every i in 0..old @count { @start_of(i) == (old self).start_of(i) }
   claim every i in old @count..@count { is_lead(@lead(i), text, @start_of(i)) }
 
   (spaces, ordinary, enough) = (@spaces, @ordinary, @count + wanted)
-  var at = @at, count = @count, in_word = @in_word
+  var at = @at, count = @count
+  var in_word: u64 = 0  // This is 1 if the byte before `at` is part of a word or a number.
   @literal_ends.clear()
-  while at < text.size and count < enough {
+  while at < text.size and (count < enough or in_word == 1) {
     invariant count >= @count
     invariant every i in 0..@count { @start_of(i) == (old self).start_of(i) }
     invariant every i in @count..count {
@@ -243,7 +244,7 @@ pub simd fn Splitter.split_more(edit self, text: [u8], wanted: Size) {
     }
 
     if count + block_size >= @all_starts.size { @grow() }
-    if at + block_size < text.size {
+    if count < enough and at + block_size < text.size {
       // With one more byte, an empty mask's first bit is an index too.
       block = text[at..at + block_size + 1]
       words = masks.bitmask_x64(k => is_in(word_bytes, block[k]))
@@ -289,6 +290,9 @@ pub simd fn Splitter.split_more(edit self, text: [u8], wanted: Size) {
       in_word = 0
       at = lexer.word_end(text, at)
       if at == text.size { break }
+      if leads_word(@all_leads[count - 1]) {
+        @all_leads[count - 1] = @lead_of_word(text, @all_starts[count - 1], at)
+      }
     }
 
     quick = if @unclosed.is_in_long_string(at) { none } else { @shortcuts[text[at]].step(text, at) }
@@ -305,7 +309,7 @@ pub simd fn Splitter.split_more(edit self, text: [u8], wanted: Size) {
 
   if count + block_size >= @all_starts.size { @grow() }
   @all_leads[count..count + block_size].fill(' ')
-  (@at, @count, @in_word) = (at, count, in_word)
+  (@at, @count) = (at, count)
 }
 
 // Writes a token for each bit of `firsts`, and perhaps some junk after them.
@@ -368,13 +372,18 @@ inline fn Splitter.lead_of(edit self, text: [u8], start: Size, end: Size) -> u8 
   claim result is '!'..='~'
 
   spelling = text[start..end]
-  if lexer.is_word(spelling) {
-    return if @unclosed.is_in_long_string(start) { literal_lead } else { word_lead }
-  }
-
+  if lexer.is_word(spelling) { return @lead_of_word(text, start, end) }
   if spelling.size == 1 and spelling[0] is '!'..='~' { return spelling[0] }
   if not spelling[0].is_digit() { @literal_ends.push(end) }
   literal_lead
+}
+
+inline fn Splitter.lead_of_word(edit self, text: [u8], start: Size, end: Size) -> u8 {
+  if @lexicon.belongs_to_string(text, start, end, edit @unclosed) {
+    literal_lead
+  } else {
+    word_lead
+  }
 }
 
 fn Splitter.grow(edit self) {

@@ -31,6 +31,34 @@ test "the tokens are the plain lexer's" (seed: u32) {
   for syntax in syntaxes { expect_plain_tokens(odd_text(seed), syntax) }
 }
 
+test "a word's lead is right as soon as it's listed, wherever a stretch ends" (seed: u32) {
+  text = odd_text(seed)
+  for syntax in syntaxes {
+    var whole = Splitter(Lexicon(syntax)), sliding = Splitter(Lexicon(syntax))
+    whole.split(text)
+    sliding.begin(text)
+    while sliding.has_more(text) {
+      sliding.drop_first(sliding.count)
+      sliding.split_more(text, 1)
+      for i, lead in sliding.leads() {
+        expect leads_word(lead) == leads_word(whole.leads()[sliding.first + i])
+      }
+    }
+
+    expect sliding.first + sliding.count == whole.count
+  }
+}
+
+test "a prefix is a literal, even if a stretch is full before its string opens" {
+  text = "{"+".repeat(each(0..130))}prefix'x'{" ".repeat(200)}"
+  var splitter = Splitter(Lexicon(Syntax {}))
+  splitter.begin(text)
+  while splitter.has_more(text) {
+    splitter.split_more(text, 1)
+    expect not splitter.leads().any(leads_word)
+  }
+}
+
 test "a stretch at a time gives the same tokens" {
   text = concat([real_code, "/* ' ", real_code]).repeat(4)
   var whole = Splitter(Lexicon(syntaxes[1])), sliding = Splitter(Lexicon(syntaxes[1]))

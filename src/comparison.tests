@@ -100,6 +100,15 @@ test "generated code" (seed: u32) with scenarios {
   expect_plain_report(samples, sources)
 }
 
+test "prefixes that have come apart from their strings, on either side" with scenarios {
+  var rng = random.new(each(0..3))
+  joined = generated_code(60, 12, edit rng)
+  apart = joined.replace("t0\"", "t0 \"")
+  for (original, source) in [(joined, apart), (apart, joined)] {
+    expect_plain_report(List.filled_by(6, _ => excerpt(original, 20, edit rng)), [source])
+  }
+}
+
 test "boilerplate that has more places than are seeds" with scenarios {
   var rng = random.new(each(0..3))
   sources = List.filled_by(6, _ => generated_code(120, 2, edit rng))

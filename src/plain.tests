@@ -129,6 +129,11 @@ fn describe_drift(sample: File, source: File, start: Int, keywords: Keywords) ->
   if at == there.size { return "{out}    {source.name} ends\n" }
 
   out.add(source.quote(start + at))
+  if here[at].spelling == there[at].spelling
+      and here[at].is_string_word != there[at].is_string_word {
+    return "{out}    but only one of them belongs to a string\n"
+  }
+
   for from, to in agreement.names {
     are_names = sample.encoded[at] >= 0 and source.encoded[start + at] >= 0
     if are_names and (from == here[at].spelling or to == there[at].spelling) {

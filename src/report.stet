@@ -243,8 +243,10 @@ fn Report.describe_drift(self, drift: Drift, file: Str, token_count: Size) -> Te
     out.add("    {source} ends\n")
   }
 
-  if drift.clash is some(pair) {
-    out.add("    but {pair.from} already stands for {pair.to}\n")
+  match drift.reason {
+    some(:clash(pair)) => out.add("    but {pair.from} already stands for {pair.to}\n")
+    some(:one_is_in_string) => out.add("    but only one of them belongs to a string\n")
+    none => {}
   }
 
   out

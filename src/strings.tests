@@ -119,6 +119,44 @@ test "a changed prefix is out of date" with scenarios {
   ]))
 }
 
+test "a drift says so if only one of two like words belongs to a string" with scenarios {
+  files: List<(Text, Text)> = [
+    ("s.js", "let rows = load(path);\nshow(rows, html \"<p>\");\n"),
+    ("page.js", "let r = load(path);\nshow(r, html\"<p>\");\n"),
+  ]
+
+  with_files(files, () => expect_report("s.js --in page.js", 1, [
+    "s.js:1: out of date",
+    "  comes from page.js:1:1",
+    "    with rows -> r",
+    "  drifts after 12 of 16 tokens",
+    "    s.js:2:12 has html",
+    "    page.js:2:9 has html",
+    "    but only one of them belongs to a string",
+    "1 sample: 1 out of date",
+  ]))
+}
+
+test "a drift gives only the reason that applies to its two tokens" with scenarios {
+  (in_sample, in_source, last_line) = each(
+    ("a'x'", "a 'x'", "    but only one of them belongs to a string"),
+    ("a 'x'", "a'x'", "    but only one of them belongs to a string"),
+    ("a 'x'", "a 'x'", "    but a already stands for b"),
+    ("a 'x'", "b'x'", "    source:1:19 has b"),
+    ("a'x'", "b 'x'", "    source:1:19 has b"),
+    ("if'x' 9", "if 'x' 0", "    source:1:26 has 0"),
+  )
+
+  files: List<(Text, Text)> = [
+    ("sample", "a 1 2 3 4 5 6 7 8 {in_sample}"),
+    ("source", "b 1 2 3 4 5 6 7 8 {in_source}"),
+  ]
+  with_files(files, () => {
+    expect run_command("-k kw sample --in source").stdout.lines().last_items(2)
+      == [last_line, "1 sample: 1 out of date"]
+  })
+}
+
 // Pieces of code in one language. `$` stands for a variable, and `%` for a word of a string.
 data Style { options: Text, shapes: List<Text> }
 

@@ -38,8 +38,13 @@ pub data Drift {
   matched: Size,  // This many tokens come before it.
   in_sample: Token,
   in_source: Token?,  // This is none if the source has ended.
-  clash: Rename?,     // If both are names, this is the first pair that has one of them.
+  reason: Reason?,
 }
+
+// Why two tokens don't match, where their spellings don't show it.
+pub type Reason =
+  | clash(Rename)     // Both are names, and this is the first pair that has one of them.
+  | one_is_in_string  // They're spelled the same, but only one of them is a name.
 
 pub type Verdict = up_to_date | out_of_date(Drift) | not_found | empty
 
@@ -361,14 +366,15 @@ fn Tracer.drift_from(
   at = agreement.size
   if at == here.size { panic("the search finds every full match") }
 
-  var renames = List<Rename>(), clash: Rename? = none
+  var renames = List<Rename>(), reason: Reason? = none
   other = there.get(at)
   are_names =
     other is some(word) and here[at].is_name(language.keywords) and word.is_name(language.keywords)
+  if not are_names and other?.spelling == here[at].spelling { reason = :one_is_in_string }
   for from, to in agreement.names {
     if from != to { renames.push(Rename(from, to)) }
-    if are_names and clash is none and (from == here[at].spelling or to == there[at].spelling) {
-      clash = Rename(from, to)
+    if are_names and reason is none and (from == here[at].spelling or to == there[at].spelling) {
+      reason = :clash(Rename(from, to))
     }
   }
 
@@ -382,7 +388,7 @@ fn Tracer.drift_from(
       spelling: text,
       place: source.place(tokens.start(start + at)),
     }),
-    clash,
+    reason,
   }
 }
 

@@ -123,6 +123,20 @@ test "--lang checks a block whose language is in braces" with scenarios {
   })
 }
 
+fn warning(lang: Str) -> Text { "samplefind: warning: no code block is marked \"{lang}\"\n" }
+
+test "a mistyped --lang gets a warning, and changes no verdict" with scenarios {
+  with_tool(() => {
+    write_file("m.md", "```go\nreturn total + 1\n```\n\n```python\nreturn total - 2\n```\n")
+    write_file("a.go", "return t + 1\n")
+    expect run_command("-k kw -l go -l pyton m.md --in a.go") == CommandResult {
+      exit_code: 0,
+      stdout: "m.md:2: up to date\n  matches a.go:1:1\n    with total -> t\n1 sample: 1 up to date\n",
+      stderr: warning("pyton"),
+    }
+  })
+}
+
 test "a stale sample fails the run, whatever comes before it in the manual" with scenarios {
   before = each(
     "<!-- ```python\nold = 1\n``` -->",

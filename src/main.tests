@@ -137,6 +137,30 @@ test "a mistyped --lang gets a warning, and changes no verdict" with scenarios {
   })
 }
 
+test "each --lang either checks a block or gets one warning" (seed: u32) with scenarios {
+  var rng = random.new(seed), marked = Set<Text>(), langs = List<Text>()
+  names: List<Text> = ["go", "Go", "py", "PY", "c", "c++"]
+  for _ in 0..1 + rng.below(4) { langs.push(names[rng.below(names.size)]) }
+  with_tool(() => {
+    for manual in ["a.md", "b.md"] {
+      var text = "<!--\n```c\nhidden\n```\n-->\n"
+      for _ in 0..rng.below(3) {
+        name = names[rng.below(names.size)]
+        text.add("```{name}\n{["", "return t\n", "while 2\n"][rng.below(3)]}```\n")
+        marked.add(name.lower_ascii())
+      }
+
+      write_file("./{manual}", text)
+    }
+
+    unused = Set.of(langs).filter(lang => not marked.has(lang.lower_ascii())).keys()
+    options = langs.map(lang => "-l {lang}").join(" ")
+    result = run_command("-k kw -c # {options} a.md sample b.md --in cart.py")
+    expect result.stderr == unused.map(lang => warning(lang)).join("")
+    expect result.exit_code == u8(Int(result.stdout.contains("not found")))
+  })
+}
+
 test "a stale sample fails the run, whatever comes before it in the manual" with scenarios {
   before = each(
     "<!-- ```python\nold = 1\n``` -->",

@@ -93,9 +93,17 @@ fn read_language(options: Options) -> Language {
 }
 
 fn read_samples(files: [cli.File], langs: [Text]) -> List<Sample> {
-  var samples = List<Sample>()
-  for more in take cores.map(files, file => samples_in(file.text(), read_file(file), langs)) {
+  var samples = List<Sample>(), unused = Set.of(langs)
+  for (more, used) in take cores.map(
+    files,
+    file => samples_in(file.text(), read_file(file), langs),
+  ) {
     samples.append(more)
+    unused.retain(lang => not used.has(lang))
+  }
+
+  for lang in unused {
+    Log.line("samplefind: warning: no code block is marked \"{system.unquoted_line(lang)}\"")
   }
 
   // Otherwise a mistyped --lang would pass, with nothing checked.
@@ -103,18 +111,21 @@ fn read_samples(files: [cli.File], langs: [Text]) -> List<Sample> {
   samples
 }
 
-// Each code block of a manual is a sample, and any other file is one as a whole.
-fn samples_in(file: Str, take text: List<u8>, langs: [Text]) -> List<Sample> {
-  dialect = markdown.dialect_of(file) else return [Sample { file, first_line: 1, text }]
+// Each code block of a manual is a sample, and any other file is one as a whole. This also
+// returns those of `langs` that a block is marked with.
+fn samples_in(file: Str, take text: List<u8>, langs: [Text]) -> (List<Sample>, Set<Text>) {
+  dialect = markdown.dialect_of(file) else return ([Sample { file, first_line: 1, text }], Set())
 
-  var samples = List<Sample>()
+  var samples = List<Sample>(), used = Set<Text>()
   for block in take markdown.code_blocks(text, dialect) {
-    if langs.is_empty() or langs.any(lang => lang.equals_no_case_ascii(block.language)) {
+    matching = langs.filter(lang => lang.equals_no_case_ascii(block.language))
+    used.extend(matching)
+    if langs.is_empty() or not matching.is_empty() {
       samples.push(Sample { file, first_line: block.first_line, text: take block.text })
     }
   }
 
-  samples
+  (samples, used)
 }
 
 // Returns the exit code.

@@ -101,7 +101,7 @@ test "each code block of a manual is a sample, and --lang chooses among them" wi
   with_tool(() => {
     write_file("guide.md", "Run:\n```sh\n./cart\n```\n> ```Python\n> return sum * (2 + r)\n> ```\n")
     expect run_command("-k kw guide.md --in cart.py").stdout.starts_with("guide.md:3: not found\n")
-    expect_report("-k kw -l py -l python guide.md --in cart.py", 1, [
+    expect_report("-k kw -l python guide.md --in cart.py", 1, [
       "guide.md:6: out of date",
       "  comes from cart.py:5:5",
       "    with sum -> t",
@@ -111,7 +111,15 @@ test "each code block of a manual is a sample, and --lang chooses among them" wi
       "1 sample: 1 out of date",
     ])
 
-    expect_refusal("-k kw -l c guide.md --in cart.py", "the manuals have no code blocks to check")
+    expect run_command("-k kw -l py -l python guide.md --in cart.py") == CommandResult {
+      ..run_command("-k kw -l python guide.md --in cart.py"),
+      stderr: warning("py"),
+    }
+
+    expect run_command("-k kw -l c guide.md --in cart.py") == CommandResult {
+      exit_code: 2,
+      stderr: "{warning("c")}samplefind: the manuals have no code blocks to check\n",
+    }
   })
 }
 

@@ -28,6 +28,12 @@ echo 'while (1)' > other
 expect_exit 1 "$PROGRAM" -k keywords other --in source.c
 expect_text out 'other:1: not found'
 
+# A warning doesn't change the exit code, even if it can't be written.
+expect_exit 0 "$PROGRAM" -k keywords -l pyton sample --in source.c
+expect_text err 'no code block is marked "pyton"'
+"$PROGRAM" -k keywords -l pyton sample --in source.c > out 2> /dev/full
+expect_text out '1 sample: 1 up to date'
+
 expect_exit 2 "$PROGRAM" -k keywords sample --in missing
 expect_text err 'no such file or folder'
 

@@ -25,12 +25,30 @@ The samples come before `--in`, and the source files after it. Each fenced code 
 | `-c MARK` | Ignores comments from MARK to the end of the line. Write one that begins with a dash as `--comment=--` |
 | `-b OPEN CLOSE` | Ignores block comments, as in `-b '/*' '*/'` |
 | `--quotes CHARS` | Sets the characters that strings are quoted with: ``"'` `` by default. For Rust, use `--quotes '"'` |
-| `--long-string OPEN CLOSE` | Names a string that may have several lines, so that a `/*` in it doesn't hide the code after it. For JavaScript, use ``--long-string '`' '`'`` |
-| `--raw-string OPEN CLOSE` | Does the same for one in which `\` escapes nothing. For Go, use ``--raw-string '`' '`'`` |
-| `-l LANG` | Checks only the Markdown blocks that are marked LANG |
+| `--long-string OPEN CLOSE` | Names a string that may have several lines, so that its words aren't renamed, and a `/*` in it doesn't hide the code after it |
+| `--raw-string OPEN CLOSE` | Does the same for one in which `\` escapes nothing |
+| `-l LANG` | Checks only the Markdown blocks that are marked LANG. If none is, a warning on standard error says so |
 | `--show N` | Lists at most N matches for each sample, and counts the rest. Without it, every match is held in memory, and a sample of a word or two can have millions |
 
 `-c`, `-b`, `-l` and the two string options can be repeated. The exit code is 0 if every sample is up to date, 1 if any is out of date or not found, 2 for a wrong command line or a file that can't be read, and 3 if the report couldn't be written.
+
+## Languages and strings
+No language is built in. Besides `-k`, these are the full options for three of them:
+
+```sh
+# Python
+-c '#' --quotes "\"'" --long-string '"""' '"""' --long-string "'''" "'''"
+# Go
+-c '//' -b '/*' '*/' --raw-string '`' '`'
+# JavaScript
+-c '//' -b '/*' '*/' --long-string '`' '`'
+```
+
+A word belongs to a string if it's inside a `--long-string` or a `--raw-string`, or if any string opens directly after it, as with the `f` of `f"…"`. There it acts as a keyword does: it only matches the same spelling, never matches a name, and isn't a use of the name that's spelled like it. If that's the only difference between a drift's two tokens, the report adds `but only one of them belongs to a string`. A long string may still be indented or wrapped differently.
+
+That has two limits:
+- A name that's interpolated in a long string can't be renamed, just as in a short one.
+- A sample that begins inside a long string isn't known to be in one, so its names don't match there.
 
 ## How it works
 Each source is read once and split into tokens (src/splitter.stet). Each name becomes the distance back to its previous use, which renaming doesn't change, and any other token becomes an id (src/encoder.stet). A hash rolls over those codes, correcting for uses that leave its window (src/rolling.stet), to find each sample's rarest few tokens (src/search.stet), and there the sample's codes are compared in full (src/pattern.stet). Only about a byte of each token is kept (src/packed.stet).
@@ -44,21 +62,21 @@ The proofs are about the code that runs, and hold for any run that finishes with
 
 **Proved, of full matches:**
 - Each match that's listed is real. The renaming that's printed with it turns the sample into those tokens of that source, and is one-to-one, counting the names that stay the same (`Log`, `Report.add_matches`, `shown_renaming_works`).
-- It only takes names to names, so a keyword, a number, a one-line string or a symbol is never renamed, and nothing is renamed to one. The words in a longer string count as names.
+- It only takes names to names, so a keyword, a number, a one-line string, a symbol or a word that was found to belong to a string is never renamed, and nothing is renamed to one. Finding those words is only tested.
 - Scanning a source finds every place where a sample that has tokens matches, however long either is (`Scanner.scan`). That covers the dictionary, the encoder, the rolling hash and its correction, the filter, the fallback for long samples and the carry from one stretch to the next. All of those matches are listed, or with `--show N`, N of them are and the rest are counted.
 - A sample is out of date or not found only if it matches nowhere in the sources that were scanned for it. It's up to date only if it has a match, and empty just if it has no tokens (`Tracer.is_fair`, `sources.trace`).
 - Giving a sample friendlier names doesn't change where it fully matches (`names_dont_matter`).
 
 **Proved, of the comparison that every drift goes through,** for any two lists of tokens (`renaming.agree`):
 - Its renaming makes the tokens identical as far as it says that they agree, is one-to-one, and has just the names in those tokens.
-- It only renames words, and never from or to a keyword.
+- It only renames words, and never from or to a keyword. A word that's marked as belonging to a string only agrees with its own spelling, and never with a name.
 - It stops short only at a token that no such renaming could get past, and it never panics.
 
 **Only tested:**
-- Splitting text into tokens, telling which are words, and reading Markdown, UTF-16 and the keyword list. Code that's mistaken for a comment isn't searched. Of the rules for comments and strings, it's only proved that each step advances.
+- Splitting text into tokens, telling which are words and which of those belong to strings, and reading Markdown, UTF-16 and the keyword list. Code that's mistaken for a comment isn't searched. Of the rules for comments and strings, it's only proved that each step advances.
 - That every source is read and scanned for all the samples, and that every core is given the same `--show` and has its matches gathered.
 - That each sample's results are printed under its own name, and each source's under its own.
-- Lines and columns, the order of the matches and so which of them `--show` lists, that none is listed twice, the verdicts' wording and the exit code.
+- Lines and columns, the order of the matches and so which of them `--show` lists, that none is listed twice, the verdicts' wording, the warnings and the exit code.
 - The origin of a sample that's out of date, and so whether it's that or not found. It's a best guess: a near copy of the real origin can win, even one that fits less well, and in a large source, so can a chance likeness to a short sample.
 - Handing a drift's tokens to the comparison, and printing its answer.
 - That the whole report is that of a plain version (src/plain.tests), which tries `renaming.agree` at every place. They're compared on real and generated code.

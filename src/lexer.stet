@@ -17,7 +17,8 @@ pub data Syntax {
 }
 
 // A string that may have several lines. A manual may indent those, so it isn't one token. It's
-// split as code is, except that no comment begins in it, and no shorter string runs past its end.
+// split as code is, except that no comment begins in it, no shorter string runs past its end, and
+// its words aren't names.
 pub data LongString { open: Mark, close: Mark, has_escapes: Bool }
 
 pub const default_quotes = "\"'`"

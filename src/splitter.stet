@@ -4,8 +4,8 @@ import masks
 import ./lexer { Lexicon, Syntax, Unclosed, is_word_byte }
 
 // The lead of any word, or of a number, a string or another token that isn't printable ASCII.
-// Other words lead with their own letters, and other numbers with their own digits. But a word that
-// belongs to a string is a literal, and so can never be taken for a name.
+// Other words lead with their own letters, and other numbers with their own digits. A word that
+// belongs to a string leads as a literal, so that it can't be taken for a name.
 const word_lead: u8 = '_'
 const literal_lead: u8 = '0'
 
@@ -166,8 +166,8 @@ pub fn Splitter.starts(self) -> [Size] { @all_starts[..@count] }
 // The offset of a token, by its number in the whole text.
 pub inline fn Splitter.start(self, token: Size) -> Size { @starts()[token - @first] }
 
-// A byte for each token. It's a letter or `_` for a word, and a digit for a literal. Any other
-// token is that one byte.
+// A byte for each token. It's a digit for a literal, which may be a word of a string, and a letter
+// or `_` for any other word. Any other token is that one byte.
 pub fn Splitter.leads(self) -> [u8] { @all_leads[..@count] }
 
 pub inline fn leads_word(lead: u8) -> Bool {

@@ -263,16 +263,7 @@ pub simd fn Splitter.split_more(edit self, text: [u8], wanted: Size) {
         if has_bit(easy, k) { is_in(ordinary, block[k]) and not is_in(spaces, block[k]) }
       }
 
-      prove every n in 0..easy.count_ones() {
-        has_bit(easy, @all_starts[count + n] - at)
-          and @all_leads[count + n] == block[@all_starts[count + n] - at]
-      }
-
-      prove every i in count..count + easy.count_ones() {
-        is_lead(@lead(i), text, @start_of(i))
-      } by {
-        prove has_bit(easy, @all_starts[count + (i - count)] - at)
-      }
+      prove every i in count..count + easy.count_ones() { is_lead(@lead(i), text, @start_of(i)) }
 
       if @unclosed.is_in_long_string(at) { @mark_long_string(count, count + easy.count_ones()) }
       count += easy.count_ones()

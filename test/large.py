@@ -20,8 +20,8 @@ def write(name, text):
         file.write(text)
 
 
-def run(samples, sources, exit_code):
-    command = [os.environ["PROGRAM"], "-k", "keywords", *samples, "--in", *sources]
+def run(samples, sources, exit_code, options=()):
+    command = [os.environ["PROGRAM"], "-k", "keywords", *options, *samples, "--in", *sources]
     result = subprocess.run(command, capture_output=True, text=True, timeout=50)
     assert (result.returncode, result.stderr) == (exit_code, ""), (result.returncode, result.stderr)
     return result.stdout
@@ -85,7 +85,23 @@ def test_many_matches():
     assert run(["sample"], ["names"], 0).count("  matches ") == 199_999
 
 
+# A long string and a row of prefixes each run through many stretches, and hold no names.
+def test_words_of_strings():
+    options = ["--raw-string", "`", "`"]
+    write("strings", "`\n" + "word " * 2_000_000 + "`\n" + "prefix'' " * 1_000_000 + "\nlast")
+    write("sample", "name")
+    assert run(["sample"], ["strings"], 0, options).splitlines() == [
+        "sample:1: up to date",
+        "  matches strings:4:1",
+        "    with name -> last",
+        "1 sample: 1 up to date",
+    ]
+    write("sample", "prefix''")
+    assert "  and 999999 more\n" in run(["sample"], ["strings"], 0, [*options, "--show", "1"])
+
+
 write("keywords", " ".join(KEYWORDS))
 test_many_samples()
 test_table_of_zeros()
 test_many_matches()
+test_words_of_strings()

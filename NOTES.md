@@ -4,12 +4,13 @@
 None.
 
 ## Rules that must always hold
-1. If I'm told that my sample matches, the renaming that I'm shown, applied to its names, turns it into that source, token for token, and no two of my names stand for the same name there.
+1. If I'm told that my sample matches, the renaming that I'm shown, applied to its names, turns it into that source, token for token, once any skipped tokens are put back, and no two of my names stand for the same name there. One renaming holds across all of its gaps.
 2. A keyword is never renamed, and nothing is renamed to one. The same goes for numbers, strings, punctuation and the words of any string that the program knows of.
-3. Every place that my sample fully matches is found.
+3. Every place that my sample fully matches is found, with whatever choice of gaps. If that can't be decided, the run is refused.
 4. My sample is never called out of date, or not found, while it fully matches somewhere.
-5. The drift that I'm shown is the first: all before it matches the origin, and no renaming gets past it.
+5. The drift that I'm shown is the first: all before it matches the origin, and no renaming or choice of gaps gets past it.
 6. Renaming my variables one-to-one, with those strings left alone, never changes my sample's verdict, where it matches, or where it's traced to.
+7. What a gap skips closes every bracket that it opens, and no other.
 
 ## Other rules
 Tokens
@@ -30,12 +31,19 @@ Samples and sources
 - A block's language is the first word after its fence, as in `py title=a`, `py:a.py`, `{py}` or `{.py}`. `--lang` ignores case.
 - A `--lang` that no block is marked with gets its warning even if there are no manuals, or the run is then refused. One that's repeated with the same spelling gets one warning.
 - A sample with no tokens is "empty", and doesn't fail the run. A run with no samples at all is refused, but a manual with no blocks passes beside one that has some. A sample of one name matches any name.
-- A sample is one unbroken stretch of one file. A `...` that stands for left-out code is a drift.
+- A sample matches within one file. A `...` that stands for left-out code is a drift, unless `--gap` makes it a gap.
 - Sources are files, and a folder is refused. So is a file that's both a sample and a source, since it would match itself. A source that's named twice has its matches listed twice.
 - If any file can't be read, there are no verdicts. A source is read again to show a drift in it, and if its text has changed by then, that's the same as not being readable.
+
+Gaps
+- Spaces at either end of a MARK are dropped, and those inside it have to be the same in the sample. One with a line break inside it is never a gap.
+- A comment beside a MARK means that it isn't alone, so `... // the rest` is no gap. Nor is `{ // ... }`, whose closing bracket is in the comment.
+- The brackets on either side of a gap needn't be of one kind. A long string's marks are part of the string, so they're never brackets.
+- A sample whose only gaps are at its ends is treated as any other.
 
 Reports
 - Samples are reported in the order given. Matches may overlap, and are listed by fewest renamed names, and then in the order of the sources. Names that are the same on both sides aren't listed.
 - A sample is out of date if about half of its tokens line up with one place, in order, in stretches of at least 8 tokens, or 4 if it has at most 16. Of places that tie, the first is its origin, whatever its names are. A stretch that's only made of boilerplate with over 256 earlier occurrences can be missed.
+- A stretch goes on across a gap, and what's skipped costs nothing. The origin of a sample with gaps is looked for in the 16 sources that have most of its stretches.
 - A drift's renamings are those of the tokens before it.
 - Lines and columns count from 1, and a column is a character, or a byte that isn't UTF-8. Control characters are printed as U+FFFD.

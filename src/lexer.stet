@@ -76,6 +76,17 @@ pub inline fn is_symbol(spelling: [u8]) -> Bool {
   spelling is [byte] and byte is '!'..='~' and not ascii_word.has(byte)
 }
 
+pub inline fn is_space(char: Char) -> Bool { char.is_space() or char == '\u{feff}' }
+
+// Returns 1 for an opening bracket, -1 for a closing one, and 0 for any other token.
+pub inline fn depth_change(spelling: [u8]) -> i8 {
+  match spelling {
+    ['(' | '[' | '{'] => 1
+    [')' | ']' | '}'] => -1
+    else => 0
+  }
+}
+
 // Returns the offset after any byte-order mark.
 pub fn text_start(text: [u8]) -> Size {
   if text.starts_with("\u{feff}") { 3 } else { 0 }
@@ -124,9 +135,7 @@ pub fn Lexicon.step(self, text: [u8], at: Size, edit unclosed: Unclosed) -> (Siz
     unclosed.long_string_end = at + long_string_size(@syntax, text[at..])
   }
 
-  if text.decode_char(at) is some((char, size)) and (char.is_space() or char == '\u{feff}') {
-    return (at + size, false)
-  }
+  if text.decode_char(at) is some((char, size)) and is_space(char) { return (at + size, false) }
 
   (token_end(@syntax, text, at, edit unclosed), true)
 }

@@ -27,7 +27,13 @@ fn Syntax.is_quote(self, byte: u8) -> Bool { byte < 128 and @quotes.bytes.has(by
 
 // A word is a name, unless it's a keyword or belongs to a string. Any other token is only ever
 // equal to itself.
-pub data Token { start: Size, end: Size, is_word: Bool, is_string_word: Bool = false }
+pub data Token {
+  start: Size,
+  end: Size,
+  is_word: Bool,
+  is_string_word: Bool = false,
+  is_in_long_string: Bool = false,
+}
 
 // What a token that begins with a certain byte may be.
 type Lead = space | letter | digit | symbol | needs_care
@@ -116,6 +122,7 @@ pub inline fn Lexicon.each_token(self, text: [u8], start: Size, visit: fn(Token)
       }
     }
 
+    token.is_in_long_string = unclosed.is_in_long_string(at)
     token.is_string_word = token.is_word and @belongs_to_string(text, at, token.end, edit unclosed)
     if not visit(token) { return }
     at = token.end

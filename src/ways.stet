@@ -1,0 +1,163 @@
+// Chooses a place for each piece of a sample that has gaps, given where each matches by itself.
+//
+// A *way* lists where the pieces begin. An early choice may give a name a meaning that a later
+// piece can't keep, so the search goes back and tries the next. That can take exponential time, so
+// it counts its steps: one for each place that it tries, and one for each pair of names.
+import ./nesting { Nesting }
+import ./positions { Positions }
+
+// A name's first use in a piece. `id` is the same for all of its uses in the sample.
+pub data Name { at: Size, id: Size }
+
+pub data Piece { size: Size, names: [Name], places: read Positions }
+
+// Two of its names have one id just if they're spelled the same. `uses` has each id's tokens.
+pub type Source {
+  pub readonly ids: List<u32>,
+  pub readonly nesting: Nesting,
+  uses: List<Positions>,
+}
+
+pub fn Source.new(take ids: List<u32>, take nesting: Nesting) -> Source {
+  var uses = List.filled(Int(ids.max() else 0) + 1, Positions())
+  for at, id in ids { uses[id].push(at) }
+  Source { ids, nesting, uses }
+}
+
+pub type OutOfSteps {}
+
+pub data Search { pieces: [Piece], source: read Source }
+
+// Returns the way from `start` that has the shortest first gap, then the shortest second, and so
+// on. The first piece has to match there.
+pub fn Search.first_way(self, start: Size, edit steps: Int) -> List<Size>? {
+  var way: List<Size> = [start], from = start + @pieces[0].size
+
+  // The first choices usually work, so it only looks ahead once it has had to go back.
+  var looked_ahead = 0
+  while way.size < @pieces.size {
+    piece = @pieces[way.size]
+    if @next_place(way, piece, @end_of(way), from, edit steps) is some(place) {
+      way.push(place)
+      from = place + piece.size
+      continue
+    }
+
+    loop {
+      if way.size == 1 { return none }
+      from = way[way.size - 1] + 1
+      way.truncate(way.size - 1)
+      if way.size <= looked_ahead or @may_finish(way, edit steps) { break }
+    }
+
+    looked_ahead = way.size
+  }
+
+  way
+}
+
+// Where the way's last piece ends.
+inline fn Search.end_of(self, way: [Size]) -> Size {
+  way[way.size - 1] + @pieces[way.size - 1].size
+}
+
+// Returns false if the later pieces have no places, even if their names may clash with each
+// other's. That spares the search every choice for some vague pieces that come before one that's
+// stale.
+fn Search.may_finish(self, way: [Size], edit steps: Int) -> Bool {
+  // It's quicker to rule out a piece that fits nowhere at all.
+  for piece in @pieces[way.size..] {
+    if @next_agreeing(way, piece, @end_of(way), @source.ids.size, edit steps) is none {
+      return false
+    }
+  }
+
+  var ends: List<Size> = [@end_of(way)]
+  for piece in @pieces[way.size..] {
+    ends = @next_ends(way, piece, ends, edit steps)
+    if ends.is_empty() { return false }
+  }
+
+  true
+}
+
+// Returns where a piece may end, if its gap begins at one of `gaps`. An end is left out if a gap
+// could skip to it from the one before.
+fn Search.next_ends(self, way: [Size], piece: Piece, gaps: [Size], edit steps: Int) -> List<Size> {
+  var ends = List<Size>()
+  for gap in gaps {
+    var from = gap
+    while @next_place(way, piece, gap, from, edit steps) is some(place) {
+      end = place + piece.size
+      if not (ends.last() is some(last) and @source.nesting.can_skip(last, end)) { ends.push(end) }
+      from = place + 1
+    }
+  }
+
+  ends
+}
+
+// Returns a piece's first place from `from` on that agrees with the way, and that a gap which
+// begins at `gap` can skip to.
+fn Search.next_place(
+  self,
+  way: [Size],
+  piece: Piece,
+  gap: Size,
+  from: Size,
+  edit steps: Int,
+) -> Size? {
+  nesting = @source.nesting
+  var at = from
+  loop {
+    place = try @next_agreeing(way, piece, at, nesting.ends[gap], edit steps)
+    if nesting.can_skip(gap, place) { return place }
+    at = nesting.ends[place] + 1
+  }
+}
+
+// Returns a piece's first place from `from` to `last` that agrees with the way.
+fn Search.next_agreeing(
+  self,
+  way: [Size],
+  piece: Piece,
+  from: Size,
+  last: Size,
+  edit steps: Int,
+) -> Size? {
+  var at = from
+  loop {
+    if steps <= 0 { fail OutOfSteps {} }
+    steps -= 1
+
+    place = try piece.places.first_from(at)
+    if place > last { return none }
+    at = try @next_chance(way, piece, place, edit steps)
+    if at == place { return place }
+  }
+}
+
+// Returns `place` if the piece's names there agree with those of the way. Otherwise it returns the
+// next place where they might.
+inline fn Search.next_chance(
+  self,
+  way: [Size],
+  piece: Piece,
+  place: Size,
+  edit steps: Int,
+) -> Size? {
+  ids = @source.ids
+  for k, start in way {
+    for earlier in @pieces[k].names {
+      steps -= piece.names.size
+      taken = ids[start + earlier.at]
+      for name in piece.names {
+        if (name.id == earlier.id) == (ids[place + name.at] == taken) { continue }
+        if name.id != earlier.id { return place + 1 }
+        return try @source.uses[taken].first_from(place + name.at) - name.at
+      }
+    }
+  }
+
+  place
+}

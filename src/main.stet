@@ -5,8 +5,10 @@ import cli
 import cores
 import io
 import system
+import ./bridging { TooVague }
 import ./dictionary { Language }
 import ./encoding
+import ./gaps { GapMark }
 import ./keywords { Keywords }
 import ./lexer { Lexicon, LongString, Mark, Syntax }
 import ./markdown
@@ -23,6 +25,7 @@ data Options {
   quotes: Quotes = lexer.default_quotes,  // the characters that open and close a string
   long_string: List<(Mark, Mark)>,        // a string that may have several lines
   raw_string: List<(Mark, Mark)>,         // the same, where a backslash escapes nothing
+  gap: List<GapMark>,                     // in a sample, MARK stands for code that's left out
   lang: List<Text>,                       // in Markdown, only check the blocks marked LANG
   show: Count?,                           // list at most N matches for each sample
   operands: List<Operand>,
@@ -43,6 +46,7 @@ Options is cli.Cli {
   quotes as "--quotes CHARS",
   long_string as "--long-string OPEN CLOSE",
   raw_string as "--raw-string OPEN CLOSE",
+  gap as "--gap MARK",
   lang as "-l --lang LANG",
   show as "--show N"
 }
@@ -51,7 +55,7 @@ Operand is cli.Cli { file as "FILE", sources_follow as "--in" }
 
 data Files { samples: List<cli.File> = [], sources: List<cli.File> = [] }
 
-type Refusal = no_files | no_samples
+type Refusal = no_files | no_samples | too_vague(file: Text, line: Size)
 
 fn Files.new(operands: [Operand]) -> Files {
   var files = Files {}, in_sources = false
@@ -143,6 +147,7 @@ fn run(options: Options) -> u8 {
     tracer,
     verdicts: traced.verdicts,
     matches: traced.matches,
+    bridged: traced.bridged,
     sources: names,
     max_matches: options.show,
   }) catch e {
@@ -155,8 +160,20 @@ fn run(options: Options) -> u8 {
 
 fn read_and_trace(options: Options, files: Files, ids: Set<FileId>) -> (Tracer, Traced) {
   language = read_language(options)
-  tracer = Tracer(read_samples(files.samples, options.lang), language)
-  traced = sources.trace(tracer, files.sources, ids, options.show)
+  var samples = read_samples(files.samples, options.lang)
+  if not options.gap.is_empty() {
+    for edit sample in samples {
+      blanked = gaps.blank_out(sample.text, options.gap, language.lexicon)
+      (sample.text, sample.gaps) = (blanked.text, blanked.gaps)
+    }
+  }
+
+  tracer = Tracer(samples, language)
+  traced = sources.trace(tracer, files.sources, ids, options.show) catch TooVague(vague) {
+    sample = tracer.samples[vague.sample]
+    fail Refusal.too_vague(report.printable(sample.file), sample.first_line)
+  }
+
   (tracer, traced)
 }
 
@@ -176,6 +193,8 @@ fn Refusal.message(self) -> Text {
   match self {
     :no_files => "expected SAMPLE... --in SOURCE..."
     :no_samples => "the manuals have no code blocks to check"
+    :too_vague(file, line) =>
+      "{file}:{line}: this sample's pieces are too many and too vague to be decided"
   }
 }
 

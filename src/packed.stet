@@ -53,6 +53,14 @@ pub fn Packed.new() -> Packed {
   Packed { size: 0, padded: [], wide_before: [], low_halves: [], high_halves: [] }
 }
 
+pub fn of(encoded: [Code]) -> Packed {
+  claim result.all == encoded
+
+  var all = Packed()
+  all.append(encoded)
+  all
+}
+
 pub simd fn Packed.append(edit self, encoded: [Code]) {
   claim @all == old @all + encoded
 

@@ -1,15 +1,17 @@
 // Words the verdicts. Places are written as FILE:LINE:COLUMN, which editors can jump to.
 import printf
+import ./bridging { Bridged, Tally }
 import ./document { Place }
 import ./matches { Match, Matches, Renames, Spelling }
 import ./matching { Pair }
 import ./naming { row_size }
-import ./tracing { Drift, Token, Tracer, Verdict }
+import ./tracing { Drift, Origin, Token, Tracer, Verdict }
 
 pub data Report {
   tracer: read Tracer,
   verdicts: [Verdict],
   matches: read Matches,
+  bridged: read Bridged,
   sources: [Text],    // These are the files' names, made safe to print.
   max_matches: Int?,  // At most this many of a sample's matches are listed.
 }
@@ -26,7 +28,7 @@ const piece_size = 2000
 pub fn Report.pieces(self) -> List<(Size, Size)> {
   var pieces = List<(Size, Size)>(), start: Size = 0, size = 0
   for sample in 0..@verdicts.size {
-    size += 1 + @matches.count(sample)
+    size += 1 + max(@matches.count(sample), @bridged.count(sample))
     if size < piece_size and sample + 1 < @verdicts.size { continue }
     pieces.push((start, sample + 1))
     (start, size) = (sample + 1, 0)
@@ -42,6 +44,7 @@ pub fn Report.describe(self, start: Size, end: Size) -> List<u8> {
     file = printable(sample.file)
     out.add("{file}:{sample.first_line}: {label(verdict)}\n")
     match verdict {
+      :up_to_date if @bridged.by_sample.get(index) is some(tally) => out.add_bridged(tally)
       :up_to_date => @add_matches(edit out, index)
       :out_of_date(drift) => out.add(@describe_drift(drift, file, @tracer.codes[index].size))
       :not_found | :empty => {}
@@ -153,6 +156,12 @@ simd fn Report.add_matches(self, edit out: Output, sample: Size) {
   out.add(more_line(@matches.count(sample) - listed.size))
 }
 
+fn Output.add_bridged(edit self, tally: Tally) {
+  if tally.count == 0 { panic("a match whose gaps skip nothing is bridged too") }
+  for listed in tally.listed { @add(listed.lines) }
+  @add(more_line(tally.count - tally.listed.size))
+}
+
 fn more_line(count: Size) -> Text {
   if count == 0 { "" } else { "  and {count} more\n" }
 }
@@ -230,11 +239,22 @@ spec fn separator(earlier: [Pair]) -> [u8] {
   if earlier.is_empty() { "\n    with " } else { ", " }
 }
 
+// `verb` comes before the place.
+pub fn describe_origin(verb: Str, source: Str, origin: Origin) -> Text {
+  var out = "  {verb} {location(source, origin.place)}\n"
+  pairs = origin.renames.map(rename => "{rename.from} -> {rename.to}")
+  if not pairs.is_empty() { out.add("    with {pairs.join(", ")}\n") }
+  for skip in origin.skips {
+    noun = if skip.size == 1 { "token" } else { "tokens" }
+    out.add("    skips {skip.size} {noun} to {location(source, skip.to)}\n")
+  }
+
+  out
+}
+
 fn Report.describe_drift(self, drift: Drift, file: Str, token_count: Size) -> Text {
   source = @sources[drift.origin.source]
-  var out = "  comes from {location(source, drift.origin.place)}\n"
-  pairs = drift.origin.renames.map(rename => "{rename.from} -> {rename.to}")
-  if not pairs.is_empty() { out.add("    with {pairs.join(", ")}\n") }
+  var out = describe_origin("comes from", source, drift.origin)
   out.add("  drifts after {drift.matched} of {token_count} tokens\n")
   out.add("    {quote(file, drift.in_sample)}\n")
   if drift.in_source is some(token) {

@@ -3,9 +3,11 @@ import cli
 import cores
 import io
 import xxh
+import ./bridging { Bridged, Bridger, Collector }
 import ./encoding
 import ./matches { Matches }
 import ./packed { Packed }
+import ./report
 import ./search { Searcher }
 import ./tracing { Drift, Scanner, Tracer, Verdict }
 import ./workers { share_out }
@@ -15,7 +17,7 @@ pub type FileId = (Int, Int)
 
 pub type SampleIsSource { pub file: Text }
 
-pub data Traced { verdicts: List<Verdict>, matches: Matches }
+pub data Traced { verdicts: List<Verdict>, matches: Matches, bridged: Bridged }
 
 // How to get a source's text again. That of a pipe, or of UTF-16, is kept. A file may change and
 // keep its size and time, so it takes a checksum to tell.
@@ -29,12 +31,14 @@ pub fn trace(
   max_listed: Int?,
 ) -> Traced {
   claim if succeeds {
-    result.verdicts.size == tracer.samples.size
-      and every i, verdict in result.verdicts { tracer.is_fair(verdict, i, result.matches) }
+    result.verdicts.size == tracer.samples.size and every i, verdict in result.verdicts {
+      tracer.is_fair(verdict, i, result.matches, result.bridged)
+    }
   }
 
-  (found, encoded, recalls) = scan_all(tracer, files, sample_ids, max_listed)
-  leads = tracer.leads(tracer.verdicts(found, Map()), encoded, cores.count())
+  bridger = Bridger(tracer, max_listed)
+  (found, bridged, encoded, recalls) = scan_all(tracer, bridger, files, sample_ids, max_listed)
+  leads = tracer.leads(tracer.verdicts(found, bridged, Map()), encoded, cores.count())
   followed = share_out(
     leads.size,
     () => (tracer.splitter(), List<u8>()),
@@ -60,25 +64,33 @@ pub fn trace(
     for (sample, drift) in take in_one_source { drifts[sample] = drift }
   }
 
-  Traced { verdicts: tracer.verdicts(found, drifts), matches: found }
+  Traced { verdicts: tracer.verdicts(found, bridged, drifts), matches: found, bridged }
 }
 
 // Returns the matches, and each source's codes and how to read it again.
 fn scan_all(
   tracer: Tracer,
+  bridger: Bridger,
   files: [cli.File],
   sample_ids: Set<FileId>,
   max_listed: Int?,
-) -> (Matches, List<Packed>, List<Recall>) {
+) -> (Matches, Bridged, List<Packed>, List<Recall>) {
   searcher = Searcher(tracer.codes)
   scans = share_out(
     files.size,
-    () => Scan { scanner: Scanner(tracer, max_listed) },
+    () => Scan { scanner: Scanner(tracer, max_listed), collector: Collector(bridger) },
     (edit scan, index) => {
       (size, recall) = read_source(files[index], sample_ids, edit scan.buffer)
-      (scan.scanner.scan(index, scan.buffer[..size], tracer, searcher), recall)
+      text = scan.buffer[..size]
+      encoded = scan.scanner.scan(index, text, tracer, searcher)
+      if not bridger.samples.is_empty() {
+        name = report.printable(files[index].text())
+        scan.collector.search(bridging.File { index, name, text, encoded }, bridger)
+      }
+
+      (encoded, recall)
     },
-    scan => scan.scanner.into_log(),
+    scan => (scan.scanner.into_log(), scan.collector.into_tallies()),
   )
 
   var encoded = List<Packed>(), recalls = List<Recall>()
@@ -89,7 +101,13 @@ fn scan_all(
     recalls.push(recall)
   }
 
-  (Matches { logs: take scans.leftovers }, encoded, recalls)
+  var found = Matches { logs: [] }, tallies = List<List<bridging.Tally>>()
+  for (log, its_tallies) in take scans.leftovers {
+    found.logs.push(log)
+    tallies.push(its_tallies)
+  }
+
+  (found, bridger.gather(tallies), encoded, recalls)
 }
 
 // A sample that's also a source would match itself, and so would never be out of date.
@@ -101,7 +119,7 @@ pub fn refuse_samples(files: [cli.File], sample_ids: Set<FileId>) {
   }
 }
 
-data Scan { scanner: Scanner, buffer: List<u8> = [] }
+data Scan { scanner: Scanner, collector: Collector, buffer: List<u8> = [] }
 
 // Reads a file into the start of `buffer`, and returns its size.
 fn read_source(source: cli.File, sample_ids: Set<FileId>, edit buffer: List<u8>) -> (Size, Recall) {

@@ -4,6 +4,7 @@
 part proofs/tracing
 
 import parallel
+import ./bridging { Bridged }
 import ./codes { Code }
 import ./dictionary { Dictionary, Language }
 import ./document { Document, Place }
@@ -20,15 +21,19 @@ import ./renaming
 import ./search { Searcher }
 import ./splitter { Splitter }
 
-// `first_line` is the line of the file on which `text` begins.
-pub data Sample { file: Text, first_line: Size, text: List<u8> }
+// `first_line` is the line of the file on which `text` begins. `gaps` has the number of each token
+// that follows one, and their marks are no longer in the text.
+pub data Sample { file: Text, first_line: Size, text: List<u8>, gaps: List<Size> = [] }
 
 // A name in the sample, and the one that the source has for it.
 pub data Rename { from: Text, to: Text }
 
 // Where a sample begins in a source. `renames` has the names that differ, in the tokens that match
 // from there.
-pub data Origin { source: Size, place: Place, renames: List<Rename> }
+pub data Origin { source: Size, place: Place, renames: List<Rename>, skips: List<Skip> = [] }
+
+// How many tokens a gap skips, and where the next piece begins.
+pub data Skip { size: Size, to: Place }
 
 pub data Token { spelling: Text, place: Place }
 
@@ -261,9 +266,14 @@ pub spec fn Tracer.tokens(self, sample: Int) -> [matching.Token] {
 pub fn Scanner.into_log(take self) -> Log { take @log }
 
 // A sample with no full match is out of date if `drifts` has one for it.
-pub fn Tracer.verdicts(self, found: Matches, drifts: Map<Size, Drift>) -> List<Verdict> {
+pub fn Tracer.verdicts(
+  self,
+  found: Matches,
+  bridged: Bridged,
+  drifts: Map<Size, Drift>,
+) -> List<Verdict> {
   claim result.size == @samples.size
-  claim every i, verdict in result { @is_fair(verdict, i, found) }
+  claim every i, verdict in result { @is_fair(verdict, i, found, bridged) }
   claim every i, verdict in result {
     match verdict {
       :out_of_date(drifted) => drifts.get(i) == drifted
@@ -272,27 +282,44 @@ pub fn Tracer.verdicts(self, found: Matches, drifts: Map<Size, Drift>) -> List<V
     }
   }
 
-  List.filled_by(@samples.size, i => @verdict(i, found, drifts))
+  List.filled_by(@samples.size, i => @verdict(i, found, bridged, drifts))
 }
 
-fn Tracer.verdict(self, sample: Size, found: Matches, drifts: Map<Size, Drift>) -> Verdict {
-  claim @is_fair(result, sample, found)
+fn Tracer.verdict(
+  self,
+  sample: Size,
+  found: Matches,
+  bridged: Bridged,
+  drifts: Map<Size, Drift>,
+) -> Verdict {
+  claim @is_fair(result, sample, found, bridged)
 
   if @codes[sample].size == 0 { return :empty }
-  if found.count(sample) > 0 { return :up_to_date }
+  if found.count(sample) > 0 or (@has_gaps(sample) and bridged.count(sample) > 0) {
+    return :up_to_date
+  }
+
   :out_of_date(drifts.get(sample) else return :not_found)
 }
 
 // Whether a sample is empty just if it has no tokens, is up to date only with a match to show, and
-// otherwise matches nowhere in the sources that were scanned.
-pub spec fn Tracer.is_fair(self, verdict: Verdict, sample: Int, found: Matches) -> Bool {
+// otherwise matches nowhere in the sources that were scanned. If it has gaps, `found` only has the
+// matches in which they skip nothing, and `bridged` has them all.
+pub spec fn Tracer.is_fair(
+  self,
+  verdict: Verdict,
+  sample: Size,
+  found: Matches,
+  bridged: Bridged,
+) -> Bool {
   tokens = @tokens(sample)
+  is_bridged = sample < @samples.size and @has_gaps(sample) and bridged.count(sample) > 0
   (verdict is :empty) == tokens.is_empty()
     and (if verdict is :up_to_date {
-      any log in found.logs { log.entries(sample).size > 0 }
+      is_bridged or any log in found.logs { log.entries(sample).size > 0 }
     })
     and if verdict is :out_of_date(_) | :not_found {
-      every log in found.logs {
+      not is_bridged and every log in found.logs {
         if identical(log.sought, @names) { log.rules_out(tokens) }
       }
     }
@@ -301,9 +328,12 @@ pub spec fn Tracer.is_fair(self, verdict: Verdict, sample: Int, found: Matches) 
 // The samples whose leads are in one source.
 pub data Leads { source: Size, by_sample: List<(Size, Lead)> }
 
-// Returns the leads of the samples that aren't found so far, in the order of the sources.
+// Returns the leads of the samples without gaps that aren't found so far, in the order of the
+// sources.
 pub fn Tracer.leads(self, verdicts: [Verdict], sources: [Packed], core_count: Size) -> List<Leads> {
-  unmatched = List.filled_by(verdicts.size, i => i).filter(i => verdicts[i] is :not_found)
+  unmatched = List
+    .filled_by(verdicts.size, i => i)
+    .filter(i => verdicts[i] is :not_found and not @has_gaps(i))
   var found = List<(Size, Lead)>()
   for i, lead in best_leads(unmatched.map(index => @codes[index]), sources, core_count) {
     found.push((unmatched[i], lead else continue))
@@ -314,6 +344,10 @@ pub fn Tracer.leads(self, verdicts: [Verdict], sources: [Packed], core_count: Si
     .chunks_by(((_, lead)) => lead.source)
     .map(group => Leads { source: group[0].1.source, by_sample: group })
 }
+
+pub fn Tracer.has_gaps(self, sample: Size) -> Bool { not @samples[sample].gaps.is_empty() }
+
+pub fn Tracer.language(self) -> read Language { @dictionary.language }
 
 pub fn Tracer.splitter(self) -> Splitter { Splitter(@dictionary.language.lexicon) }
 
@@ -366,13 +400,12 @@ fn Tracer.drift_from(
   at = agreement.size
   if at == here.size { panic("the search finds every full match") }
 
-  var renames = List<Rename>(), reason: Reason? = none
+  var reason: Reason? = none
   other = there.get(at)
   are_names =
     other is some(word) and here[at].is_name(language.keywords) and word.is_name(language.keywords)
   if not are_names and other?.spelling == here[at].spelling { reason = :one_is_in_string }
   for from, to in agreement.names {
-    if from != to { renames.push(Rename(from, to)) }
     if are_names and reason is none and (from == here[at].spelling or to == there[at].spelling) {
       reason = :clash(Rename(from, to))
     }
@@ -381,7 +414,11 @@ fn Tracer.drift_from(
   (spelling, other_spelling) =
     (here[at].spelling.utf8_lossy(), other.map(word => word.spelling.utf8_lossy()))
   Drift {
-    origin: Origin { source: source_index, place: source.place(tokens.start(start)), renames },
+    origin: Origin {
+      source: source_index,
+      place: source.place(tokens.start(start)),
+      renames: renames_in(agreement),
+    },
     matched: at,
     in_sample: Token { spelling, place: document.place(sample_tokens.start(at)) },
     in_source: other_spelling.map(text => Token {
@@ -390,6 +427,10 @@ fn Tracer.drift_from(
     }),
     reason,
   }
+}
+
+pub fn renames_in(agreement: renaming.Agreement) -> List<Rename> {
+  agreement.names.filter_map((from, to) => if from == to { none } else { Rename(from, to) })
 }
 
 fn Rename.new(from: [u8], to: [u8]) -> Rename {

@@ -20,14 +20,14 @@ fn verdicts(samples: [Text], sources: [Text]) -> List<Finding> {
     List.filled_by(sources.size, i => scanners[(i + 1) % 2].scan(i, sources[i], tracer, searcher))
   found = Matches { logs: scanners.map(scanner => scanner.log) }
   var all_drifts = Map<Size, Drift>()
-  for leads in tracer.leads(tracer.verdicts(found, Map()), encoded, 2) {
+  for leads in tracer.leads(tracer.verdicts(found, Bridged {}, Map()), encoded, 2) {
     drifts = tracer.follow(leads, sources[leads.source], encoded[leads.source], edit tokens)
     for (sample, drifted) in drifts else panic("the source is the same") {
       all_drifts[sample] = drifted
     }
   }
 
-  all = tracer.verdicts(found, all_drifts)
+  all = tracer.verdicts(found, Bridged {}, all_drifts)
   List.filled_by(all.size, i => match all[i] {
     :up_to_date => :up_to_date(origins_of(found, i))
     :out_of_date(drifted) => :out_of_date(drifted)

@@ -1,0 +1,216 @@
+// Finds the full matches of the samples that have gaps.
+//
+// The rolling hash finds each piece as if it were a sample. In a source that has all of a sample's
+// pieces, src/ways.stet then tries to bridge the gaps from each place of the first.
+import ./codes { Code }
+import ./dictionary { Language }
+import ./filter { Sweep }
+import ./packed { Packed }
+import ./positions { Positions }
+import ./report
+import ./search { Searcher }
+import ./shortened { Opened, Shortened }
+import ./tracing { Origin, Tracer }
+import ./ways { OutOfSteps, Search }
+import ./renaming
+import ./splitter
+
+// A sample may take this many steps for each token of a source. What it takes beyond that, in all
+// the sources together, comes out of its spare steps. README.md gives both limits.
+pub const steps_per_token = 100
+pub const default_spare_steps = 200_000_000
+
+// It took too long to decide the sample that has this index.
+pub type TooVague { pub sample: Size }
+
+pub type Bridger {
+  pub readonly samples: List<Shortened>,
+  pub readonly spare_steps: Int,
+  language: read Language,
+  max_listed: Int?,
+
+  // Many samples have the same vague pieces, so each that's different is one pattern.
+  searcher: Searcher,
+  patterns: List<List<Size>>,    // These are each sample's.
+  by_longest: List<List<Size>>,  // For each pattern, these samples have no longer one.
+}
+
+pub fn Bridger.new(
+  tracer: Tracer,
+  max_listed: Int?,
+  spare_steps: Int = default_spare_steps,
+) -> Bridger {
+  from tracer
+
+  samples = shortened.all_of(tracer)
+  var numbers = Map<List<Code>, Size>()
+  patterns = samples.map(sample => sample.cuts.map(cut => {
+    unused = numbers.size
+    copy numbers.get_or_insert(cut.codes, unused)
+  }))
+
+  var by_longest = List.filled(numbers.size, List<Size>())
+  for i, sample in samples {
+    longest = sample.cuts.find_max_by(cut => cut.codes.size) else panic("a gap has two sides")
+    by_longest[patterns[i][longest]].push(i)
+  }
+
+  searcher = Searcher(numbers.map((encoded, _) => packed.of(encoded)))
+  Bridger {
+    samples,
+    spare_steps,
+    language: tracer.language(),
+    max_listed,
+    searcher,
+    patterns,
+    by_longest,
+  }
+}
+
+// A match, with what the report says of it.
+pub data Listed { renamed: Size, source: Size, lines: Text }
+
+// A sample's matches. Those that `--show` leaves out may only be counted.
+pub data Tally {
+  count: Size = 0,
+  listed: List<Listed> = [],
+  by_renamed: List<Size> = [],  // This counts those listed by how many names they rename.
+  spare_steps_taken: Int = 0,
+}
+
+// Searches sources on one core, which has to get them in order.
+pub type Collector {
+  tallies: List<Tally>,
+  places: List<Positions>,
+  sweep: Sweep = Sweep(),
+  first_too_vague: Size,  // The run will be refused, so the samples from this one on don't matter.
+}
+
+pub fn Collector.new(bridger: Bridger) -> Collector {
+  Collector {
+    tallies: List.filled(bridger.samples.size, Tally {}),
+    places: List.filled(bridger.by_longest.size, Positions()),
+    first_too_vague: bridger.samples.size,
+  }
+}
+
+pub fn Collector.into_tallies(take self) -> List<Tally> { take @tallies }
+
+// `name` is the source's, and is safe to print.
+pub data File { index: Size, name: Str, text: [u8], encoded: read Packed }
+
+pub fn Collector.search(edit self, file: File, bridger: Bridger) {
+  encoded = file.encoded.unpack(0, file.encoded.size)
+  var present = List<Size>()
+  for found in bridger.searcher.matches(encoded, file.encoded, edit @sweep) {
+    if @places[found.sample].all.is_empty() { present.push(found.sample) }
+    @places[found.sample].push(found.start)
+  }
+
+  var hopeful = List<Size>()
+  for pattern in present {
+    for i in bridger.by_longest[pattern] {
+      if bridger.patterns[i].all(each => not @places[each].all.is_empty()) { hopeful.push(i) }
+    }
+  }
+
+  if not hopeful.is_empty() {
+    var opened = Opened(file.text, encoded, bridger.language.lexicon)
+    for i in hopeful.sorted() {
+      if i < @first_too_vague { @search_for(i, file, edit opened, bridger) }
+    }
+  }
+
+  for pattern in present { @places[pattern].clear() }
+}
+
+fn Collector.search_for(edit self, i: Size, file: File, edit opened: Opened, bridger: Bridger) {
+  sample = bridger.samples[i]
+  pieces = List.filled_by(sample.cuts.size, k => sample.cuts[k].at(@places[bridger.patterns[i][k]]))
+  edit tally = @tallies[i]
+  var steps = steps_per_token * file.encoded.size + bridger.spare_steps - tally.spare_steps_taken
+  for start in pieces[0].places.all {
+    way = Search { pieces, source: opened.source }.first_way(
+      start,
+      edit steps,
+    ) catch OutOfSteps(_) {
+      (tally.spare_steps_taken, @first_too_vague) = (bridger.spare_steps + 1, i)
+      return
+    }
+
+    tally.add(sample, way else continue, file, edit opened, bridger)
+  }
+
+  tally.spare_steps_taken = max(tally.spare_steps_taken, bridger.spare_steps - steps)
+}
+
+fn Tally.add(
+  edit self,
+  sample: Shortened,
+  way: [Size],
+  file: File,
+  edit opened: Opened,
+  bridger: Bridger,
+) {
+  @count += 1
+  if bridger.max_listed is some(limit)
+      and @by_renamed.first_items(renamed_count(sample, way, opened) + 1).sum() >= limit {
+    return
+  }
+
+  there = opened.lexemes(sample, way, bridger.language.lexicon)
+  agreement = renaming.agree(sample.lexemes, there, bridger.language.keywords)
+  if agreement.size < sample.lexemes.size { panic("a way is a full match") }
+  renames = tracing.renames_in(agreement)
+
+  origin = Origin {
+    source: file.index,
+    place: opened.document.place(opened.tokens.start(way[0])),
+    renames,
+    skips: opened.skips(sample, way),
+  }
+
+  renamed = origin.renames.size
+  lines = report.describe_origin("matches", file.name, origin)
+  @listed.push(Listed { renamed, source: file.index, lines })
+  @by_renamed.grow_to(renamed + 1, 0)
+  @by_renamed[renamed] += 1
+}
+
+fn renamed_count(sample: Shortened, way: [Size], opened: Opened) -> Size {
+  var count: Size = 0
+  for k, cut in sample.cuts {
+    for name in cut.names {
+      if name.id != cut.start + name.at { continue }
+      there = splitter.word_at(opened.document.text, opened.tokens.start(way[k] + name.at))
+      count += Int(there != sample.lexemes[name.id].spelling)
+    }
+  }
+
+  count
+}
+
+// The matches of the samples that have gaps, by their indexes, in the order to list them in.
+pub data Bridged { by_sample: Map<Size, Tally> = Map() }
+
+pub fn Bridged.count(self, sample: Size) -> Size { @by_sample.get(sample)?.count else 0 }
+
+// Puts each core's tallies together. If samples are too vague, this fails with the first.
+pub fn Bridger.gather(self, take by_core: List<List<Tally>>) -> Bridged {
+  var bridged = Bridged {}
+  for i, sample in @samples {
+    var all = Tally {}
+    for edit tallies in by_core {
+      all.count += tallies[i].count
+      all.listed.append(replace(edit tallies[i].listed, []))
+      all.spare_steps_taken += tallies[i].spare_steps_taken
+    }
+
+    if all.spare_steps_taken > @spare_steps { fail TooVague { sample: sample.index } }
+    all.listed.sort_by(listed => (listed.renamed, listed.source))
+    all.listed.truncate(@max_listed else all.count)
+    bridged.by_sample[sample.index] = all
+  }
+
+  bridged
+}

@@ -1,0 +1,108 @@
+// A sample that has gaps, and a source in the form that it takes to look for one there.
+import ./codes { Code }
+import ./document { Document }
+import ./lexer { Lexicon }
+import ./nesting { Nesting }
+import ./positions { Positions }
+import ./renaming { Lexeme }
+import ./splitter { Splitter }
+import ./tracing { Skip, Tracer }
+import ./ways { Name }
+
+// A piece, which begins at token `start`. Its codes are cut off from what's before it.
+pub data Cut { start: Size, codes: List<Code>, names: List<Name> }
+
+pub fn Cut.at(self, places: Positions) -> ways.Piece {
+  ways.Piece { size: @codes.size, names: @names, places }
+}
+
+// `index` is its place among all the samples.
+pub data Shortened { index: Size, cuts: List<Cut>, lexemes: List<Lexeme> }
+
+// Returns those of the samples that have gaps.
+pub fn all_of(tracer: Tracer) -> List<Shortened> {
+  from tracer
+
+  var all = List<Shortened>(), tokens = tracer.splitter()
+  for index, sample in tracer.samples {
+    if sample.gaps.is_empty() { continue }
+    tokens.split(sample.text)
+    all.push(Shortened {
+      index,
+      cuts: cuts_of(tracer.codes[index].unpack(0, tokens.count), sample.gaps),
+      lexemes: Document(sample.text).lexemes(tokens, 0, tokens.count, tracer.language().lexicon),
+    })
+  }
+
+  all
+}
+
+fn cuts_of(encoded: [Code], gaps: [Size]) -> List<Cut> {
+  // A name's id is the token at which it's first used.
+  var cuts = List<Cut>(), ids = List<Size>()
+  for end in copy gaps + [encoded.size] {
+    var cut = Cut { start: ids.size, codes: [], names: [] }
+    for at, code in encoded[cut.start..end] {
+      id = if codes.is_name(code) and code > 0 { ids[ids.size - code] } else { ids.size }
+      ids.push(id)
+      cut.codes.push(codes.within(code, at))
+      if cut.codes[at] == 0 { cut.names.push(Name { at, id }) }
+    }
+
+    cuts.push(cut)
+  }
+
+  cuts
+}
+
+// A source with all of its tokens, since a gap may skip any number of them.
+pub data Opened { document: Document, tokens: Splitter, source: ways.Source }
+
+// `encoded` has the text's codes.
+pub fn Opened.new(text: [u8], encoded: [Code], lexicon: Lexicon) -> Opened {
+  from text
+
+  var tokens = Splitter(lexicon)
+  tokens.split(text)
+  changes = nesting.depth_changes(text, lexicon)
+  if tokens.count != encoded.size or changes.size != encoded.size {
+    panic("the splitter and the plain lexer find the tokens that were encoded")
+  }
+
+  source = ways.Source(name_ids(text, tokens.starts(), encoded), Nesting(changes))
+  Opened { document: Document(text), tokens, source }
+}
+
+// A code only leads to a use that's within the horizon. What isn't a name gets 0.
+fn name_ids(text: [u8], starts: [Size], encoded: [Code]) -> List<u32> {
+  var ids = List.filled(encoded.size, u32(0)), by_spelling = Map<[u8], u32>()
+  for at, code in encoded {
+    if code == 0 {
+      unused = u32(by_spelling.size + 1)
+      ids[at] = by_spelling.get_or_insert(splitter.word_at(text, starts[at]), unused)
+    } else if codes.is_name(code) {
+      ids[at] = ids[at - code]
+    }
+  }
+
+  ids
+}
+
+// Returns the source's tokens for the pieces that a way has places for, as far as it has them.
+pub fn Opened.lexemes(self, sample: Shortened, way: [Size], lexicon: Lexicon) -> List<Lexeme> {
+  from self
+
+  var all = List<Lexeme>()
+  for k, start in way {
+    all.append(@document.lexemes(@tokens, start, sample.cuts[k].codes.size, lexicon))
+  }
+
+  all
+}
+
+pub fn Opened.skips(edit self, sample: Shortened, way: [Size]) -> List<Skip> {
+  List.filled_by(way.size - 1, k => Skip {
+    size: way[k + 1] - way[k] - sample.cuts[k].codes.size,
+    to: @document.place(@tokens.start(way[k + 1])),
+  })
+}

@@ -1,0 +1,147 @@
+// Runs the real main on samples that leave code out.
+import server/scenarios { CommandResult, run_command, write_file }
+import ./main
+
+const options = "-k kw -c // -b /* */ --raw-string ` `"
+
+fn with_tool(scene: fn()) {
+  keywords = "func return for range if else var int nil string len\n"
+  scenarios.run(main.main, autostart: false, files: [("kw", keywords)], () => {
+    write_lines("cart.go", [
+      "func sum(xs []int, off int) int \{",
+      "\tt := 0",
+      "\tfor _, x := range xs \{",
+      "\t\tt += x",
+      "\t}",
+      "\tif off > t \{",
+      "\t\treturn 0",
+      "\t}",
+      "\tlog(t, off)",
+      "\treturn t - off",
+      "}",
+    ])
+
+    scene()
+  })
+}
+
+fn write_lines(file: Str, lines: [Str]) { write_file("./{file}", lines.join("\n") + "\n") }
+
+fn write_manual(samples: [Str]) {
+  write_file("m.md", samples.map(sample => "```go\n{sample}```\n").join("\n"))
+}
+
+// Expects these lines on standard output, and nothing on standard error.
+fn expect_report(arguments: Str, exit_code: u8, lines: [Str]) {
+  expect run_command("{options} {arguments}")
+    == CommandResult { exit_code, stdout: lines.join("\n") + "\n" }
+}
+
+test "a blank mark is refused" with scenarios {
+  with_tool(() => {
+    write_manual(["t := 0\n"])
+    result = run_command("{options} --gap '{each("", " ", "\t\u{a0}")}' m.md --in cart.go")
+    expect result.exit_code == 2 and result.stdout == "" and result.stderr.contains("--gap")
+  })
+}
+
+test "without --gap, a mark is a drift" with scenarios {
+  with_tool(() => {
+    write_manual([
+      "func sum(prices []int, coupon int) int \{\n\ttotal := 0\n\t...\n\treturn total - coupon\n}\n",
+    ])
+
+    expect_report("m.md --in cart.go", 1, [
+      "m.md:2: out of date",
+      "  comes from cart.go:1:1",
+      "    with prices -> xs, coupon -> off, total -> t",
+      "  drifts after 17 of 25 tokens",
+      "    m.md:4:2 has .",
+      "    cart.go:3:2 has for",
+      "1 sample: 1 out of date",
+    ])
+  })
+}
+
+test "a function's middle, its parameters and a loop's body may be left out" with scenarios {
+  with_tool(() => {
+    write_manual([
+      "func sum(prices []int, coupon int) int \{\n\ttotal := 0\n\t...\n\treturn total - coupon\n}\n",
+      "func sum(...) int \{\n\ttotal := 0\n\tfor _, x := range prices \{ ... }\n\t// ...\n\tlog(total, coupon)\n",
+    ])
+
+    expect_report("--gap ... --gap '// ...' m.md --in cart.go", 0, [
+      "m.md:2: up to date",
+      "  matches cart.go:1:1",
+      "    with prices -> xs, coupon -> off, total -> t",
+      "    skips 28 tokens to cart.go:10:2",
+      "m.md:10: up to date",
+      "  matches cart.go:1:1",
+      "    with total -> t, prices -> xs, coupon -> off",
+      "    skips 7 tokens to cart.go:1:27",
+      "    skips 4 tokens to cart.go:5:2",
+      "    skips 8 tokens to cart.go:9:2",
+      "2 samples: 2 up to date",
+    ])
+  })
+}
+
+test "a gap's first choice is taken back if a later piece needs another" with scenarios {
+  with_tool(() => {
+    write_manual(["func run() \{\n\t...\n\tconn := open()\n\t...\n\tshut(conn)\n}\n"])
+
+    write_lines("run.go", [
+      "func run() \{",
+      "\ta := open()",
+      "\tb := open()",
+      "\tc := open()",
+      "\tuse(a, c)",
+      "\tshut(b)",
+      "}",
+    ])
+
+    expect_report("--gap ... m.md --in run.go", 0, [
+      "m.md:2: up to date",
+      "  matches run.go:1:1",
+      "    with conn -> b",
+      "    skips 6 tokens to run.go:3:2",
+      "    skips 12 tokens to run.go:6:2",
+      "1 sample: 1 up to date",
+    ])
+  })
+}
+
+test "matches with gaps are ordered and limited as others are" with scenarios {
+  with_tool(() => {
+    write_manual(["if err != nil \{\n\t...\n\treturn err\n}\n"])
+
+    write_lines("a.go", [
+      "if e != nil \{",
+      "\treturn e",
+      "}",
+      "if e != nil \{",
+      "\tlog(e)",
+      "\treturn other",
+      "}",
+    ])
+
+    write_lines("b.go", [
+      "if err != nil \{",
+      "\tif quiet \{ return err }",
+      "\treturn err",
+      "}",
+      "if bad != nil \{ stop(); return bad }",
+    ])
+
+    expect_report("--gap ... --show 2 m.md --in a.go b.go", 0, [
+      "m.md:2: up to date",
+      "  matches b.go:1:1",
+      "    skips 6 tokens to b.go:3:2",
+      "  matches a.go:1:1",
+      "    with err -> e",
+      "    skips 0 tokens to a.go:2:2",
+      "  and 1 more",
+      "1 sample: 1 up to date",
+    ])
+  })
+}

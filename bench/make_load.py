@@ -1,10 +1,11 @@
 """Writes the load of a large project's whole documentation into a new folder.
 
-    python3 bench/make_load.py "$(go env GOROOT)/src" FOLDER
+    python3 bench/make_load.py "$(go env GOROOT)/src" FOLDER [--gaps]
     cd FOLDER && set -f && PROGRAM $(cat arguments) > report
 
 The sources are four copies of a tree of Go code. Of the 8,000 renamed samples, 65% are whole
 functions, 10% are excerpts, 20% are functions with an edit or two, and 5% come from Python's library.
+With --gaps, each sample of five lines or more has up to three gaps.
 """
 import collections
 import pathlib
@@ -66,7 +67,29 @@ def unrelated(python_files):
     return "".join(lines[start : start + rng.randint(5, 40)])
 
 
-def main(tree, folder):
+def is_balanced(lines):
+    depth = 0
+    for token in TOKEN.findall("".join(lines)):
+        depth += (token in ("(", "[", "{")) - (token in (")", "]", "}"))
+        if depth < 0:
+            return False
+    return depth == 0
+
+
+def shortened(text):
+    """Its first two lines and its last two are kept."""
+    lines = text.splitlines(keepends=True)
+    for _ in range(rng.randint(1, 3) if len(lines) >= 5 else 0):
+        for _ in range(10):
+            start = rng.randrange(2, len(lines) - 2)
+            end = rng.randint(start + 1, len(lines) - 2)
+            if is_balanced(lines[start:end]):
+                lines[start:end] = ["\t...\n"]
+                break
+    return "".join(lines)
+
+
+def main(tree, folder, has_gaps):
     originals = sorted(path for path in tree.rglob("*.go") if path.is_file())
     sources = []
     for copy in "abcd":
@@ -87,6 +110,8 @@ def main(tree, folder):
     samples += [edited(function, functions) for function in rng.sample(functions, 1600)]
     samples += [unrelated(python_files) for _ in range(400)]
     rng.shuffle(samples)
+    if has_gaps:
+        samples = [shortened(text) for text in samples]
 
     manuals = [f"manual{i}.md" for i in range(200)]
     for i, name in enumerate(manuals):
@@ -94,8 +119,8 @@ def main(tree, folder):
         (folder / name).write_text("".join(blocks))
 
     (folder / "keywords").write_text(" ".join(KEYWORDS))
-    options = ["-k", "keywords", "-c", "//", "-b", "/*", "*/"]
+    options = ["-k", "keywords", "-c", "//", "-b", "/*", "*/"] + (["--gap", "..."] if has_gaps else [])
     (folder / "arguments").write_text("\n".join([*options, *manuals, "--in", *sources]))
 
 
-main(pathlib.Path(sys.argv[1]), pathlib.Path(sys.argv[2]))
+main(pathlib.Path(sys.argv[1]), pathlib.Path(sys.argv[2]), sys.argv[3:] == ["--gaps"])

@@ -1,0 +1,52 @@
+import ./helpers { tiny_language }
+import ./tracing { Sample, Scanner }
+import ./gaps
+
+// The sources are dealt to the cores in turn.
+fn bridge(texts: [Str], sources: [Str], core_count: Size, spare_steps: Int) -> Bridged {
+  samples = texts.map(text => {
+    blanked = gaps.blank_out(text.replace(" ... ", "\n...\n"), ["..."], tiny_language().lexicon)
+    Sample { file: "file", first_line: 1, text: blanked.text, gaps: blanked.gaps }
+  })
+
+  tracer = Tracer(samples, tiny_language())
+  (bridger, searcher) = (Bridger(tracer, none, spare_steps), Searcher(tracer.codes))
+  var scanner = Scanner(tracer), collectors = List.filled_by(core_count, _ => Collector(bridger))
+  for index, text in sources {
+    encoded = scanner.scan(index, text, tracer, searcher)
+    collectors[index % core_count].search(File { index, name: "source", text, encoded }, bridger)
+  }
+
+  bridger.gather(collectors.map(collector => collector.tallies))
+}
+
+// The source has one name too few for it.
+const vague = "+ ... a ... b ... c ... d ... e"
+const four_names = "+ p q r s p q r s p q r s"
+
+test "the first sample that's too vague is refused, however the sources are shared out" {
+  core_count = each(1, 2, 8)
+  samples = ["+ p", "+ ... a", vague, vague]
+  expect bridge(samples, [four_names], core_count, 10_000).count(2) == 0
+  expect bridge(samples, [four_names], core_count, 100) fails TooVague { sample: 2 }
+
+  // No one source takes all of its spare steps.
+  sources = List.filled(8, four_names[..])
+  expect bridge(samples, sources, core_count, 10_000) fails TooVague { sample: 2 }
+  expect bridge(samples, sources, core_count, 80_000).count(1) == 8
+}
+
+test "an ordinary sample needs no spare steps, however often it matches" {
+  source = "if f(a, b) \{ t = a; do g(t, b); t + b }\n".repeat(200)
+  sample = "if f(x, y) \{ ... do g(total, y); ... total + y }"
+  expect bridge([sample], [source, source], 2, 0).count(0) == 400
+}
+
+test "a name keeps its meaning across a gap that's longer than any sample" {
+  filler = "1 ".repeat(20_000)
+  sources = ["a + {filler} if a", "a + {filler} if b"]
+  found = bridge(["x + ... if x", "x + ... if y"], sources.map(source => source[..]), 1, 0)
+  for sample in [0, 1] {
+    expect found.by_sample[sample].listed.map(one => one.source) == [sample]
+  }
+}

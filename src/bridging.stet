@@ -15,9 +15,9 @@ import ./ways { OutOfSteps, Search }
 import ./renaming
 import ./splitter
 
-// A sample may take this many steps for each token of a source. What it takes beyond that, in all
-// the sources together, comes out of its spare steps. README.md gives both limits.
-pub const steps_per_token = 100
+// Each of a sample's two tries may take this many steps for each token of a source. What the second
+// takes beyond that, in all the sources together, comes out of the sample's spare steps.
+pub const steps_per_token = 50
 pub const default_spare_steps = 200_000_000
 
 // It took too long to decide the sample that has this index.
@@ -128,19 +128,17 @@ fn Collector.search_for(edit self, i: Size, file: File, edit opened: Opened, bri
   sample = bridger.samples[i]
   pieces = List.filled_by(sample.cuts.size, k => sample.cuts[k].at(@places[bridger.patterns[i][k]]))
   edit tally = @tallies[i]
-  var steps = steps_per_token * file.encoded.size + bridger.spare_steps - tally.spare_steps_taken
-  for start in pieces[0].places.all {
-    way = Search { pieces, source: opened.source }.first_way(
-      start,
-      edit steps,
-    ) catch OutOfSteps(_) {
-      (tally.spare_steps_taken, @first_too_vague) = (bridger.spare_steps + 1, i)
-      return
-    }
-
-    tally.add(sample, way else continue, file, edit opened, bridger)
+  free_steps = steps_per_token * file.encoded.size
+  var steps = free_steps + bridger.spare_steps - tally.spare_steps_taken
+  found = Search { pieces, source: opened.source }.ways(
+    free_steps,
+    edit steps,
+  ) catch OutOfSteps(_) {
+    (tally.spare_steps_taken, @first_too_vague) = (bridger.spare_steps + 1, i)
+    return
   }
 
+  for way in found { tally.add(sample, way, file, edit opened, bridger) }
   tally.spare_steps_taken = max(tally.spare_steps_taken, bridger.spare_steps - steps)
 }
 

@@ -28,9 +28,43 @@ pub type OutOfSteps {}
 
 pub data Search { pieces: [Piece], source: read Source }
 
+// Returns the first way from each place of the first piece that has one. It takes up to
+// `quick_steps` of its own, and if those aren't enough, it begins again with `steps`.
+pub fn Search.ways(self, quick_steps: Int, edit steps: Int) -> List<List<Size>> {
+  var left = quick_steps
+  @first_ways(edit left) catch OutOfSteps(_) {
+    places = @useful_places(edit steps)
+    Search { pieces: with_places(@pieces, places), source: @source }.first_ways(edit steps)
+  }
+}
+
+// Returns each piece's places from which the rest of the sample matches. If two late pieces don't
+// go together, that's then found once, and not for every choice of the pieces before them.
+fn Search.useful_places(self, edit steps: Int) -> List<Positions> {
+  var places = @pieces.map(piece => copy piece.places)
+  for k in reverse 1..@pieces.size {
+    var useful = Positions()
+    rest = Search { pieces: with_places(@pieces, places)[k..], source: @source }
+    for way in rest.first_ways(edit steps) { useful.push(way[0]) }
+    places[k] = useful
+  }
+
+  places
+}
+
+fn with_places(pieces: [Piece], places: [Positions]) -> List<Piece> {
+  List.filled_by(pieces.size, k => Piece { ..pieces[k], places: places[k] })
+}
+
+fn Search.first_ways(self, edit steps: Int) -> List<List<Size>> {
+  var found = List<List<Size>>()
+  for start in @pieces[0].places.all { found.push(@first_way(start, edit steps) else continue) }
+  found
+}
+
 // Returns the way from `start` that has the shortest first gap, then the shortest second, and so
 // on. The first piece has to match there.
-pub fn Search.first_way(self, start: Size, edit steps: Int) -> List<Size>? {
+fn Search.first_way(self, start: Size, edit steps: Int) -> List<Size>? {
   var way: List<Size> = [start], from = start + @pieces[0].size
 
   // The first choices usually work, so it only looks ahead once it has had to go back.

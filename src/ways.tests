@@ -46,7 +46,7 @@ fn names_in(piece: [u8]) -> List<Name> {
 }
 
 // Each `_` of the sample is a gap.
-fn way_from(start: Size, sample: Str, text: Str, max_steps: Int = 1_000_000) -> List<Size>? {
+fn ways_of(sample: Str, text: Str, quick_steps: Int, max_steps: Int) -> List<List<Size>> {
   parts = sample.split('_').list()
   (names, places) = (parts.map(part => names_in(part)), parts.map(part => places_in(text, part)))
   pieces = List.filled_by(parts.size, k => Piece {
@@ -58,7 +58,11 @@ fn way_from(start: Size, sample: Str, text: Str, max_steps: Int = 1_000_000) -> 
   changes = text.bytes.map(byte => i8(change_of(byte)))
   source = Source(text.bytes.map(byte => u32(byte)), Nesting(changes))
   var steps = max_steps
-  Search { pieces, source }.first_way(start, edit steps)
+  Search { pieces, source }.ways(quick_steps, edit steps)
+}
+
+fn way_from(start: Size, sample: Str, text: Str, max_steps: Int = 1_000_000) -> List<Size>? {
+  ways_of(sample, text, max_steps, 0).first_where(way => way[0] == start)
 }
 
 test "the way is the first of all the choices of gaps that match" (seed: u32) {
@@ -70,9 +74,12 @@ test "the way is the first of all the choices of gaps that match" (seed: u32) {
       List.filled_by(1 + rng.below(2), _ => tokens[rng.below(6)]).utf8_lossy()
     })
 
-    for start in places_in(text, pieces[0]).all {
-      expect way_from(start, pieces.join("_"), text)
-        == plain_way(pieces.map(piece => piece[..]), text, [start], text[start..][..pieces[0].size])
+    expected = places_in(text, pieces[0]).all.filter_map(start => {
+      plain_way(pieces.map(piece => piece[..]), text, [start], text[start..][..pieces[0].size])
+    })
+
+    for quick_steps in [0, 20, 1_000_000] {
+      expect ways_of(pieces.join("_"), text, quick_steps, 1_000_000) == expected
     }
   }
 }
@@ -90,6 +97,11 @@ test "skipped names are no part of the renaming, and those on either side are" {
 test "vague pieces before a stale one aren't tried in every order" {
   text = "+(a={"b=c=d=e=f=".repeat(40)}!b)!a)"
   expect way_from(0, "+(x=_p=_q=_r=_s=_!x)", text, max_steps: 20_000) is none
+}
+
+test "nor are they before two pieces that don't go together" {
+  text = "+({"b=c=d=e=f=".repeat(40)}!a)"
+  expect ways_of("+(_p=_q=_r=_s=_!s)", text, 20_000, 20_000).is_empty()
 }
 
 test "it gives up when it's out of steps, and doesn't guess" {

@@ -37,7 +37,7 @@ pub fn all_of(tracer: Tracer) -> List<Shortened> {
   all
 }
 
-fn cuts_of(encoded: [Code], gaps: [Size]) -> List<Cut> {
+pub fn cuts_of(encoded: [Code], gaps: [Size]) -> List<Cut> {
   // A name's id is the token at which it's first used.
   var cuts = List<Cut>(), ids = List<Size>()
   for end in copy gaps + [encoded.size] {

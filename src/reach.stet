@@ -1,0 +1,78 @@
+// Finds how far a sample that has gaps can match from its origin, with the best choice of gaps.
+import ./codes { Code }
+import ./pattern { Match, Pattern }
+import ./positions { Positions }
+import ./shortened { Cut }
+import ./ways { Search, Source }
+
+// The sample's first `size` tokens match along this way, and no more do along any.
+pub data Reach { size: Size, way: List<Size> }
+
+// `encoded` has the source's codes.
+pub fn furthest(
+  cuts: [Cut],
+  source: Source,
+  encoded: [Code],
+  start: Size,
+  quick_steps: Int,
+  edit steps: Int,
+) -> Reach {
+  // Each piece can only begin within a range, which the places of the one before it give.
+  var ranges = List<(Size, Size)>(), places = List<Positions>(), range = (start, start)
+  var too_many: Size = 0
+  for cut in cuts {
+    found = places_of(cut.codes, encoded, range)
+    ends = found.all.map(place => Size(place + cut.codes.size))
+    ranges.push(range)
+    places.push(found)
+    too_many += cut.codes.size
+    range =
+      (ends.first() else break, Int(ends.map(end => source.nesting.ends[end]).max() else break))
+  }
+
+  // If some tokens match then so do fewer, so the most can be found by halving.
+  var best = Reach { size: 0, way: [start] }
+  too_many += 1
+  while best.size + 1 < too_many {
+    size = (best.size + too_many) / 2
+    k = cuts.partition_point(cut => cut.start < size) - 1
+    last = first_tokens(cuts[k], size - cuts[k].start)
+    last_places = places_of(last.codes, encoded, ranges[k])
+    pieces = List.filled_by(k, i => cuts[i].at(places[i])) + [last.at(last_places)]
+    if Search { pieces, source }.ways(quick_steps, edit steps).first() is some(way) {
+      best = Reach { size, way }
+    } else {
+      too_many = size
+    }
+  }
+
+  best
+}
+
+fn first_tokens(cut: Cut, size: Size) -> Cut {
+  Cut {
+    start: cut.start,
+    codes: cut.codes[..size],
+    names: cut.names.filter(name => name.at < size),
+  }
+}
+
+// Returns where a piece matches by itself, from the first of `range` to the last.
+fn places_of(piece: [Code], encoded: [Code], range: (Size, Size)) -> Positions {
+  (sought, source) = (Pattern(piece), encoded.first_items(range.1 + piece.size))
+  var places = Positions(), at = range.0
+  while at < source.size {
+    if not sought.may_be_at(source, at) {
+      at += 1
+    } else if sought.codes.size <= pattern.max_short_size {
+      places.push(at)
+      at += 1
+    } else {
+      var found = List<Match>()
+      at = sought.follow(source, Match { sample: 0, start: at }, edit found)
+      for each in found { places.push(each.start) }
+    }
+  }
+
+  places
+}

@@ -25,7 +25,7 @@ pub data Lead { source: Size, first: Run, score: Int }
 pub fn best_leads(samples: [Packed], sources: [Packed], core_count: Size) -> List<Lead?> {
   var leads = List<Lead?>.filled(samples.size, none)
   for width in [wide, narrow] {
-    indexes = List.filled_by(samples.size, i => i).filter(i => width_for(samples[i]) == width)
+    indexes = List.filled_by(samples.size, i => i).filter(i => width_for(samples[i].size) == width)
     if indexes.is_empty() { continue }
     search = Search(width, indexes.map(i => samples[i]), sources)
     done = parallel.work_through(
@@ -42,8 +42,8 @@ pub fn best_leads(samples: [Packed], sources: [Packed], core_count: Size) -> Lis
   leads
 }
 
-fn width_for(sample: Packed) -> Width {
-  if sample.size <= 2 * wide { narrow } else { wide }
+pub fn width_for(sample_size: Size) -> Width {
+  if sample_size <= 2 * wide { narrow } else { wide }
 }
 
 data Search { seeds: Seeds, samples: List<Sample>, sources: [Packed], parts: List<(Size, Size)> }
@@ -54,7 +54,7 @@ fn Search.new(width: Width, encoded: [Packed], sources: [Packed]) -> Search {
 }
 
 // Cuts the sources into ranges, which grow as the seeds get fewer.
-fn parts_of(sources: [Packed]) -> List<(Size, Size)> {
+pub fn parts_of(sources: [Packed]) -> List<(Size, Size)> {
   var parts = List<(Size, Size)>(), start: Size = 0, before = 0, size = 0
   for i, source in sources {
     size += source.size

@@ -17,6 +17,10 @@ pub data Run { in_source: Size, in_sample: Size, size: Size, score: Size }
 // Where the sample would begin, if nothing before the run had been added or removed.
 pub inline fn Run.diagonal(self) -> Int { @in_source - @in_sample }
 
+pub inline fn Run.source_end(self) -> Size { @in_source + @size }
+
+pub inline fn Run.sample_end(self) -> Size { @in_sample + @size }
+
 // The most tokens that one edit is taken to have added or removed.
 pub fn max_shift(sample_size: Size) -> Size { max(sample_size, 256) }
 

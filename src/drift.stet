@@ -9,7 +9,7 @@ import ./packed { Packed }
 import ./runs { Run, max_shift }
 
 // Writers copy whole lines, so a match at the beginning of one is worth this many more tokens.
-const line_start_bonus = 4
+pub const line_start_bonus = 4
 
 // The origin is from this token to the start of the lead's first run.
 pub fn earliest_start(sample: Packed, first: Run) -> Size {
@@ -24,7 +24,7 @@ pub fn origin(sample: Packed, lead: Lead, source: Packed, begins_line: fn(Size) 
 
 // The sample's first tokens may be too few or too common to be a run. This returns the best place
 // for them, up to the chain's first run, and what they add to the chain's score there.
-fn place_head(
+pub fn place_head(
   sample: Packed,
   first: Run,
   source: Packed,
@@ -55,7 +55,7 @@ fn place_head(
   best
 }
 
-fn matching_size(sample: [Code], source: [Code]) -> Size {
+pub fn matching_size(sample: [Code], source: [Code]) -> Size {
   size = min(sample.size, source.size)
   for at in 0..size {
     if codes.within(source[at], at) != sample[at] { return at }

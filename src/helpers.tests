@@ -5,8 +5,11 @@ import ./dictionary { Dictionary, Language }
 import ./encoder { Encoder }
 import ./keywords { Keywords }
 import ./lexer { Lexicon, LongString, Syntax }
+import ./nesting { Nesting }
 import ./packed { Packed }
 import ./splitter { Splitter }
+import ./stretches { Side }
+import ./gaps
 
 pub table Word  | text: Str | is_name: Bool {
   a             | "a"       | true
@@ -44,6 +47,18 @@ pub fn encoded_of(text: Str) -> Encoded {
   }
 
   Encoded { packed: packed_of(all), codes: all }
+}
+
+// Each `_` is a gap.
+pub fn side_of(text: Str) -> Side {
+  lexicon = tiny_language().lexicon
+  blanked = gaps.blank_out(text.replace("_", "\n_\n"), ["_"], lexicon)
+  encoded = encoded_of(blanked.text.utf8_lossy()).codes
+  Side {
+    nesting: Nesting(nesting.depth_changes(blanked.text, lexicon)),
+    bounds: [0] + blanked.gaps + [encoded.size],
+    codes: encoded,
+  }
 }
 
 pub fn tokens_of(text: Str) -> Splitter {

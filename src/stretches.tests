@@ -1,17 +1,4 @@
-import ./helpers { encoded_of, tiny_language }
-import ./gaps
-
-// Each `_` is a gap.
-pub fn side_of(text: Str) -> Side {
-  lexicon = tiny_language().lexicon
-  blanked = gaps.blank_out(text.replace("_", "\n_\n"), ["_"], lexicon)
-  encoded = encoded_of(blanked.text.utf8_lossy()).codes
-  Side {
-    nesting: Nesting(nesting.depth_changes(blanked.text, lexicon)),
-    bounds: [0] + blanked.gaps + [encoded.size],
-    codes: encoded,
-  }
-}
+import ./helpers { side_of }
 
 // Each run is its start in the source, its start in the sample and its size.
 fn crossed(

@@ -156,7 +156,9 @@ fn Tally.add(
     return
   }
 
-  there = opened.lexemes(sample, way, bridger.language.lexicon)
+  there = tracing.lexemes_along(
+    way, sample.bounds, opened.document, opened.tokens, bridger.language.lexicon,
+  )
   agreement = renaming.agree(sample.lexemes, there, bridger.language.keywords)
   if agreement.size < sample.lexemes.size { panic("a way is a full match") }
   renames = tracing.renames_in(agreement)
@@ -165,7 +167,7 @@ fn Tally.add(
     source: file.index,
     place: opened.document.place(opened.tokens.start(way[0])),
     renames,
-    skips: opened.skips(sample, way),
+    skips: tracing.skips_along(way, sample.bounds, edit opened.document, opened.tokens),
   }
 
   renamed = origin.renames.size

@@ -24,8 +24,9 @@ pub data Linker { forward: Pairing, backward: Pairing, ids: [u32] }
 // those, with what the chain scores from there on.
 pub data Lead { score: Int, first: Run, later: (Run, Int)? }
 
-// The best chain that ends with a run. Its last `stretch` tokens have only gaps between them.
-data Link { run: Run, score: Int, stretch: Size, previous: Size?, begins: Size, deadline: Size }
+// The best chain that ends with a run. It scores `stretch` for its last runs, which have only gaps
+// between them.
+data Link { run: Run, score: Int, stretch: Int, previous: Size?, begins: Size, deadline: Size }
 
 // Of chains that tie, this returns the one that begins first.
 pub fn Linker.best_lead(self, seeds: [Run]) -> Lead? {
@@ -37,7 +38,7 @@ pub fn Linker.best_lead(self, seeds: [Run]) -> Lead? {
     var link = Link {
       run,
       score: run.score,
-      stretch: run.size,
+      stretch: run.score,
       previous: none,
       begins: run.in_source,
       deadline: deadline_after(run, @forward),
@@ -95,10 +96,11 @@ fn Linker.try_after(self, links: [Link], i: Size, edit link: Link) {
   if is_short and not goes_on and earlier.stretch < earlier.run.sample_end() { return }
 
   cost = @cost(earlier.run, run) else return
+  gain = run.score - @changed_names(links, i, run)
   after = Link {
     ..link,
-    score: earlier.score + run.score - cost - @changed_names(links, i, run),
-    stretch: run.size + if goes_on { earlier.stretch } else { 0 },
+    score: earlier.score + gain - cost,
+    stretch: gain + if goes_on { earlier.stretch } else { 0 },
     previous: i,
     begins: earlier.begins,
   }

@@ -259,6 +259,8 @@ fn Report.describe_drift(self, drift: Drift, file: Str, token_count: Size) -> Te
   out.add("    {quote(file, drift.in_sample)}\n")
   if drift.in_source is some(token) {
     out.add("    {quote(source, token)}\n")
+  } else if drift.is_at_gap {
+    out.add("    {source} has nothing that fits after the gap\n")
   } else {
     out.add("    {source} ends\n")
   }

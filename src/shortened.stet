@@ -6,7 +6,7 @@ import ./nesting { Nesting }
 import ./positions { Positions }
 import ./renaming { Lexeme }
 import ./splitter { Splitter }
-import ./tracing { Skip, Tracer }
+import ./tracing { Tracer }
 import ./ways { Name }
 
 // A piece, which begins at token `start`. Its codes are cut off from what's before it.
@@ -16,8 +16,8 @@ pub fn Cut.at(self, places: Positions) -> ways.Piece {
   ways.Piece { size: @codes.size, names: @names, places }
 }
 
-// `index` is its place among all the samples.
-pub data Shortened { index: Size, cuts: List<Cut>, lexemes: List<Lexeme> }
+// `index` is its place among all the samples, and `bounds` is what `Sample.bounds` gives.
+pub data Shortened { index: Size, bounds: List<Size>, cuts: List<Cut>, lexemes: List<Lexeme> }
 
 // Returns those of the samples that have gaps.
 pub fn all_of(tracer: Tracer) -> List<Shortened> {
@@ -29,6 +29,7 @@ pub fn all_of(tracer: Tracer) -> List<Shortened> {
     tokens.split(sample.text)
     all.push(Shortened {
       index,
+      bounds: sample.bounds(tokens.count),
       cuts: cuts_of(tracer.codes[index].unpack(0, tokens.count), sample.gaps),
       lexemes: Document(sample.text).lexemes(tokens, 0, tokens.count, tracer.language().lexicon),
     })
@@ -86,23 +87,4 @@ fn name_ids(text: [u8], starts: [Size], encoded: [Code]) -> List<u32> {
   }
 
   ids
-}
-
-// Returns the source's tokens for the pieces that a way has places for, as far as it has them.
-pub fn Opened.lexemes(self, sample: Shortened, way: [Size], lexicon: Lexicon) -> List<Lexeme> {
-  from self
-
-  var all = List<Lexeme>()
-  for k, start in way {
-    all.append(@document.lexemes(@tokens, start, sample.cuts[k].codes.size, lexicon))
-  }
-
-  all
-}
-
-pub fn Opened.skips(edit self, sample: Shortened, way: [Size]) -> List<Skip> {
-  List.filled_by(way.size - 1, k => Skip {
-    size: way[k + 1] - way[k] - sample.cuts[k].codes.size,
-    to: @document.place(@tokens.start(way[k + 1])),
-  })
 }

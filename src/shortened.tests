@@ -145,3 +145,117 @@ test "matches with gaps are ordered and limited as others are" with scenarios {
     ])
   })
 }
+
+test "one renaming holds across a gap, or the sample drifts there" with scenarios {
+  with_tool(() => {
+    write_manual([
+      "func sum(prices []int, coupon int) int \{\n\ttotal := 0\n\t...\n\treturn coupon - total\n}\n",
+      "func sum(prices []int, coupon int) int \{\n\ttotal := 0\n\t...\n\treturn result - coupon\n}\n",
+    ])
+
+    expect_report("--gap ... m.md --in cart.go", 1, [
+      "m.md:2: out of date",
+      "  comes from cart.go:1:1",
+      "    with prices -> xs, coupon -> off, total -> t",
+      "    skips 28 tokens to cart.go:10:2",
+      "  drifts after 18 of 22 tokens",
+      "    m.md:5:9 has coupon",
+      "    cart.go:10:9 has t",
+      "    but coupon already stands for off",
+      "m.md:10: out of date",
+      "  comes from cart.go:1:1",
+      "    with prices -> xs, coupon -> off, total -> t",
+      "    skips 28 tokens to cart.go:10:2",
+      "  drifts after 18 of 22 tokens",
+      "    m.md:13:9 has result",
+      "    cart.go:10:9 has t",
+      "    but total already stands for t",
+      "2 samples: 2 out of date",
+    ])
+  })
+}
+
+test "a gap doesn't wander into the next function, and strings have no brackets" with scenarios {
+  with_tool(() => {
+    write_manual([
+      "func load(path string, tries int) int \{\n\tsize := 0\n\t...\n\treturn size\n}\n",
+      "func save(path string, tries int) string \{\n\tsize := 0\n\t...\n\treturn path\n}\n",
+    ])
+
+    write_lines("io.go", [
+      "func load(p string, k int) int \{",
+      "\tn := 0",
+      "\twarn(\":)\", `1) wait",
+      "\t2) retry`) // }",
+      "\treturn n",
+      "}",
+      "",
+      "func save(p string, k int) string \{",
+      "\tn := 0",
+      "\tpanic(n)",
+      "}",
+      "",
+      "func name(p string) string \{",
+      "\treturn p",
+      "}",
+    ])
+
+    expect_report("--gap ... m.md --in io.go", 1, [
+      "m.md:2: up to date",
+      "  matches io.go:1:1",
+      "    with path -> p, tries -> k, size -> n",
+      "    skips 13 tokens to io.go:5:2",
+      "m.md:10: out of date",
+      "  comes from io.go:8:1",
+      "    with path -> p, tries -> k, size -> n",
+      "  drifts after 15 of 18 tokens",
+      "    m.md:13:2 has return",
+      "    io.go has nothing that fits after the gap",
+      "2 samples: 1 up to date, 1 out of date",
+    ])
+  })
+}
+
+test "gaps at the ends, side by side, in a comment and beside a name" with scenarios {
+  with_tool(() => {
+    write_manual([
+      "...\nn := 1\n...\n// Nothing here.\n...\nn++\n...\n",
+      "n++\n...\nshow(n)\n",
+      "...\n",
+      "show(n)\n/*\n...\n*/\nsend(rest...)\n",
+      "func pass(first int, rest []int) \{\n\tn := 1\n\tn++;\n\tshow(n)\n\tsend(rest...)\n\tkeep(rest...)\n}\n",
+    ])
+
+    write_lines("a.go", [
+      "func pass(first int, rest []int) \{",
+      "\ti := 1",
+      "\ti++;",
+      "\tshow(i)",
+      "\tsend(rest...)",
+      "\tkeep(rest, first)",
+      "}",
+    ])
+
+    expect_report("--gap ... m.md --in a.go", 1, [
+      "m.md:2: up to date",
+      "  matches a.go:2:2",
+      "    with n -> i",
+      "    skips 0 tokens to a.go:3:2",
+      "m.md:12: up to date",
+      "  matches a.go:3:2",
+      "    with n -> i",
+      "    skips 1 token to a.go:4:2",
+      "m.md:18: empty",
+      "m.md:22: up to date",
+      "  matches a.go:4:2",
+      "    with n -> i",
+      "m.md:30: out of date",
+      "  comes from a.go:1:1",
+      "    with n -> i",
+      "  drifts after 34 of 39 tokens",
+      "    m.md:35:11 has .",
+      "    a.go:6:11 has ,",
+      "5 samples: 3 up to date, 1 empty, 1 out of date",
+    ])
+  })
+}

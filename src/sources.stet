@@ -9,6 +9,7 @@ import ./matches { Matches }
 import ./packed { Packed }
 import ./report
 import ./search { Searcher }
+import ./stale { Stale }
 import ./tracing { Drift, Scanner, Tracer, Verdict }
 import ./workers { share_out }
 
@@ -44,27 +45,77 @@ pub fn trace(
     () => (tracer.splitter(), List<u8>()),
     (edit state, i) => {
       (file, index) = (files[leads[i].source], leads[i].source)
-      text = match recalls[index] {
-        :kept(kept) => kept[..]
-        :reread(checksum) => {
-          (size, recall) = read_source(file, sample_ids, edit state.1)
-          if recall != :reread(checksum) { fail io.error(file.path(), :changed) }
-          state.1[..size]
-        }
-      }
-
-      tracer.follow(leads[i], text, encoded[index], edit state.0)
+      size = read_again(file, recalls[index], sample_ids, edit state.1)
+      tracer.follow(leads[i], state.1[..size], encoded[index], edit state.0)
         else fail io.error(file.path(), :changed)
     },
     _ => (),
   )
 
+  var by_source = take followed.results
+  by_source.append(
+    follow_stale(Stale(tracer, bridger, bridged), files, encoded, recalls, sample_ids)
+  )
+
   var drifts = Map<Size, Drift>()
-  for in_one_source in take followed.results {
+  for in_one_source in take by_source {
     for (sample, drift) in take in_one_source { drifts[sample] = drift }
   }
 
   Traced { verdicts: tracer.verdicts(found, bridged, drifts), matches: found, bridged }
+}
+
+// Returns the drifts of the samples that have gaps, by their sources.
+fn follow_stale(
+  samples: Stale,
+  files: [cli.File],
+  encoded: [Packed],
+  recalls: [Recall],
+  sample_ids: Set<FileId>,
+) -> List<List<(Size, Drift)>> {
+  trails = samples.trails(encoded)
+  all_leads = share_out(
+    trails.size,
+    () => List<u8>(),
+    (edit buffer, i) => {
+      index = trails[i].source
+      size = read_again(files[index], recalls[index], sample_ids, edit buffer)
+      samples.leads(trails[i], buffer[..size], encoded[index])
+    },
+    _ => (),
+  )
+
+  leads = stale.best_leads(all_leads.results)
+  followed = share_out(
+    leads.size,
+    () => List<u8>(),
+    (edit buffer, i) => {
+      index = leads[i].source
+      size = read_again(files[index], recalls[index], sample_ids, edit buffer)
+      samples.follow(leads[i], buffer[..size], encoded[index])
+    },
+    _ => (),
+  )
+
+  take followed.results
+}
+
+// Reads a source into the start of `buffer`, and returns its size. It has to be what was scanned.
+fn read_again(
+  file: cli.File,
+  recall: Recall,
+  sample_ids: Set<FileId>,
+  edit buffer: List<u8>,
+) -> Size {
+  if recall is :kept(text) {
+    buffer.grow_to(text.size, 0)
+    buffer[..text.size].copy_from(text)
+    return text.size
+  }
+
+  (size, now) = read_source(file, sample_ids, edit buffer)
+  if now != recall { fail io.error(file.path(), :changed) }
+  size
 }
 
 // Returns the matches, and each source's codes and how to read it again.

@@ -12,18 +12,22 @@ import ./drift
 import ./encoder { Encoder }
 import ./filter { Sweep }
 import ./leads { Lead, best_leads }
+import ./lexer { Lexicon }
 import ./matches { Entry, Log, Matches, Source }
 import ./matching
 import ./naming { Names }
 import ./packed { Packed }
 import ./pattern
-import ./renaming
+import ./renaming { Lexeme }
 import ./search { Searcher }
 import ./splitter { Splitter }
 
 // `first_line` is the line of the file on which `text` begins. `gaps` has the number of each token
 // that follows one, and their marks are no longer in the text.
 pub data Sample { file: Text, first_line: Size, text: List<u8>, gaps: List<Size> = [] }
+
+// Returns where each piece begins, and where the last ends.
+pub fn Sample.bounds(self, token_count: Size) -> List<Size> { [0] + @gaps + [token_count] }
 
 // A name in the sample, and the one that the source has for it.
 pub data Rename { from: Text, to: Text }
@@ -40,9 +44,10 @@ pub data Token { spelling: Text, place: Place }
 // The first token at which a sample and its origin part.
 pub data Drift {
   origin: Origin,
-  matched: Size,  // This many tokens come before it.
+  matched: Size,    // This many tokens come before it.
+  is_at_gap: Bool,  // It follows a gap, and fits nowhere that the gap could skip to.
   in_sample: Token,
-  in_source: Token?,  // This is none if the source has ended.
+  in_source: Token?,  // This is none at a gap, or if the source has ended.
   reason: Reason?,
 }
 
@@ -374,28 +379,30 @@ pub fn Tracer.follow(
       else continue
     sample_tokens.split(sample.text)
     drifts.push(
-      (index, @drift_from(sample, sample_tokens, leads.source, edit source, tokens, start))
+      (index, @drift_from(sample, sample_tokens, leads.source, edit source, tokens, [start]))
     )
   }
 
   drifts
 }
 
-fn Tracer.drift_from(
+// `way` has the origin, and where the piece after each gap that's crossed begins.
+pub fn Tracer.drift_from(
   self,
   sample: Sample,
   sample_tokens: Splitter,
   source_index: Size,
   edit source: Document,
   tokens: Splitter,
-  start: Size,
+  way: [Size],
 ) -> Drift {
   from constants
 
   language = @dictionary.language
   var document = Document(sample.text, sample.first_line)
   here = document.lexemes(sample_tokens, 0, sample_tokens.count, language.lexicon)
-  there = source.lexemes(tokens, start, here.size, language.lexicon)
+  bounds = sample.bounds(here.size)
+  there = lexemes_along(way, bounds, source, tokens, language.lexicon)
   agreement = renaming.agree(here, there, language.keywords)
   at = agreement.size
   if at == here.size { panic("the search finds every full match") }
@@ -413,20 +420,53 @@ fn Tracer.drift_from(
 
   (spelling, other_spelling) =
     (here[at].spelling.utf8_lossy(), other.map(word => word.spelling.utf8_lossy()))
+  last = way.size - 1
   Drift {
     origin: Origin {
       source: source_index,
-      place: source.place(tokens.start(start)),
+      place: source.place(tokens.start(way[0])),
       renames: renames_in(agreement),
+      skips: skips_along(way, bounds, edit source, tokens),
     },
     matched: at,
+    is_at_gap: sample.gaps.has(at),
     in_sample: Token { spelling, place: document.place(sample_tokens.start(at)) },
     in_source: other_spelling.map(text => Token {
       spelling: text,
-      place: source.place(tokens.start(start + at)),
+      place: source.place(tokens.start(way[last] + at - bounds[last])),
     }),
     reason,
   }
+}
+
+// Returns the source's tokens for the pieces that a way has places for, as far as it has them.
+pub fn lexemes_along(
+  way: [Size],
+  bounds: [Size],
+  source: Document,
+  tokens: Splitter,
+  lexicon: Lexicon,
+) -> List<Lexeme> {
+  from source
+
+  var all = List<Lexeme>()
+  for k, start in way {
+    all.append(source.lexemes(tokens, start, bounds[k + 1] - bounds[k], lexicon))
+  }
+
+  all
+}
+
+pub fn skips_along(
+  way: [Size],
+  bounds: [Size],
+  edit source: Document,
+  tokens: Splitter,
+) -> List<Skip> {
+  List.filled_by(way.size - 1, k => Skip {
+    size: (way[k + 1] - way[k]) - (bounds[k + 1] - bounds[k]),
+    to: source.place(tokens.start(way[k + 1])),
+  })
 }
 
 pub fn renames_in(agreement: renaming.Agreement) -> List<Rename> {

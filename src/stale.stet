@@ -1,0 +1,151 @@
+// The steps that give a drift to each sample that has gaps and no full match. The sources on its
+// short list are read again for their leads, and then the one with the best is read for the drift.
+import ./bridging { Bridged, Bridger, TooVague, steps_per_token }
+import ./linking { Lead, Linker }
+import ./nesting { Nesting }
+import ./packed { Packed }
+import ./runs { Run }
+import ./shortened { Opened, Shortened }
+import ./stretches { Pairing, Side }
+import ./trails { best_trails }
+import ./tracing { Drift, Tracer }
+import ./ways { OutOfSteps }
+import ./reach
+
+// A side, and the same mirrored.
+data Sides { forward: Side, backward: Side }
+
+fn Sides.new(take forward: Side) -> Sides { Sides { backward: forward.mirrored(), forward } }
+
+fn Sides.linker(self, source: Sides, ids: [u32]) -> Linker {
+  Linker {
+    forward: Pairing { sample: @forward, source: source.forward },
+    backward: Pairing { sample: @backward, source: source.backward },
+    ids,
+  }
+}
+
+data Unmatched { sample: read Shortened, sides: Sides }
+
+pub type Stale { tracer: read Tracer, all: List<Unmatched>, spare_steps: Int }
+
+pub fn Stale.new(tracer: Tracer, bridger: Bridger, bridged: Bridged) -> Stale {
+  var all = List<Unmatched>()
+  for sample in bridger.samples {
+    if bridged.count(sample.index) > 0 { continue }
+    whole = tracer.samples[sample.index]
+    side = Side {
+      codes: tracer.codes[sample.index].unpack(0, sample.lexemes.size),
+      nesting: Nesting(nesting.depth_changes(whole.text, tracer.language().lexicon)),
+      bounds: sample.bounds,
+    }
+
+    all.push(Unmatched { sample, sides: Sides(side) })
+  }
+
+  Stale { tracer, all, spare_steps: bridger.spare_steps }
+}
+
+// What some of the stale samples have in one source.
+pub data InSource<T> { source: Size, by_sample: List<(Size, T)> }
+
+// Each item is a source, a sample and what it has there. The result is in the order of the sources.
+fn by_source<T: Copy + Owned>(items: [(Size, Size, T)]) -> List<InSource<T>> {
+  items.sorted_by(item => item.0).chunks_by(item => item.0).map(group => InSource<T> {
+    source: group[0].0,
+    by_sample: group.map(item => (item.1, item.2)),
+  })
+}
+
+pub fn Stale.trails(self, sources: [Packed]) -> List<InSource<List<Run>>> {
+  if @all.is_empty() { return [] }
+
+  var found = List<(Size, Size, List<Run>)>()
+  for i, best in best_trails(@all.map(each => each.sample.cuts[..]), sources) {
+    for trail in best { found.push((trail.source, i, trail.runs)) }
+  }
+
+  by_source(found)
+}
+
+fn Stale.open(self, text: [u8], encoded: Packed) -> (Opened, Sides) {
+  from text
+
+  all = encoded.unpack(0, encoded.size)
+  opened = Opened(text, all, @tracer.language().lexicon)
+  (opened, Sides(Side { codes: all, nesting: opened.source.nesting, bounds: [0, encoded.size] }))
+}
+
+// `text` and `encoded` are the source's.
+pub fn Stale.leads(
+  self,
+  found: InSource<List<Run>>,
+  text: [u8],
+  encoded: Packed,
+) -> InSource<Lead> {
+  (opened, sides) = @open(text, encoded)
+  by_sample = found.by_sample.filter_map(((i, seeds)) => {
+    (i, try @all[i].sides.linker(sides, opened.source.ids).best_lead(seeds))
+  })
+
+  InSource<Lead> { source: found.source, by_sample }
+}
+
+// Keeps each sample's best lead. Of those that tie, it's the first.
+pub fn best_leads(all: [InSource<Lead>]) -> List<InSource<Lead>> {
+  var best = Map<Size, (Size, Lead)>()
+  for leads in all {
+    for (i, lead) in leads.by_sample {
+      if not (best.get(i) is some((_, other)) and other.score >= lead.score) {
+        best[i] = (leads.source, lead)
+      }
+    }
+  }
+
+  by_source(best.map((i, (source, lead)) => (source, i, lead)))
+}
+
+// Returns the samples whose leads are good enough, by their indexes, with their drifts.
+pub fn Stale.follow(
+  self,
+  leads: InSource<Lead>,
+  text: [u8],
+  encoded: Packed,
+) -> List<(Size, Drift)> {
+  var (opened, sides) = @open(text, encoded)
+  var sample_tokens = @tracer.splitter(), drifts = List<(Size, Drift)>()
+  for (i, lead) in leads.by_sample {
+    (sample, linker) = (@all[i].sample, @all[i].sides.linker(sides, opened.source.ids))
+    start = linker.origin(lead, @tracer.codes[sample.index], encoded, token => {
+      opened.document.begins_line(opened.tokens, token)
+    }) else continue
+
+    free_steps = steps_per_token * encoded.size
+    var steps = free_steps + @spare_steps
+    best = reach.furthest(
+      sample.cuts,
+      opened.source,
+      sides.forward.codes,
+      start,
+      free_steps,
+      edit steps,
+    ) catch OutOfSteps(_) {
+      fail TooVague { sample: sample.index }
+    }
+
+    whole = @tracer.samples[sample.index]
+    sample_tokens.split(whole.text)
+    drift = @tracer.drift_from(
+      whole,
+      sample_tokens,
+      leads.source,
+      edit opened.document,
+      opened.tokens,
+      best.way,
+    )
+    if drift.matched != best.size { panic("the spellings agree as far as the codes do") }
+    drifts.push((sample.index, drift))
+  }
+
+  drifts
+}

@@ -15,10 +15,15 @@ import ./ways { OutOfSteps, Search }
 import ./renaming
 import ./splitter
 
-// Each of a sample's two tries may take this many steps for each token of a source. What the second
-// takes beyond that, in all the sources together, comes out of the sample's spare steps.
-pub const steps_per_token = 50
-pub const default_spare_steps = 200_000_000
+// What each of a sample's two tries may take in one source. That's enough for a sample with many
+// names to have them compared, and for one that begins in many places to be tried at each.
+pub fn free_steps(sample: Shortened, source_size: Size) -> Int {
+  names = sample.cuts.sum(cut => cut.names.size)
+  50 * source_size + 2 * names * names
+}
+
+// What the second tries take beyond that, in all the sources together, comes out of these.
+const default_spare_steps = 200_000_000
 
 // It took too long to decide the sample that has this index.
 pub type TooVague { pub sample: Size }
@@ -128,12 +133,9 @@ fn Collector.search_for(edit self, i: Size, file: File, edit opened: Opened, bri
   sample = bridger.samples[i]
   pieces = List.filled_by(sample.cuts.size, k => sample.cuts[k].at(@places[bridger.patterns[i][k]]))
   edit tally = @tallies[i]
-  free_steps = steps_per_token * file.encoded.size
-  var steps = free_steps + bridger.spare_steps - tally.spare_steps_taken
-  found = Search { pieces, source: opened.source }.ways(
-    free_steps,
-    edit steps,
-  ) catch OutOfSteps(_) {
+  free = free_steps(sample, file.encoded.size)
+  var steps = free + bridger.spare_steps - tally.spare_steps_taken
+  found = Search { pieces, source: opened.source }.ways(free, edit steps) catch OutOfSteps(_) {
     (tally.spare_steps_taken, @first_too_vague) = (bridger.spare_steps + 1, i)
     return
   }

@@ -1,6 +1,6 @@
 // The steps that give a drift to each sample that has gaps and no full match. The sources on its
 // short list are read again for their leads, and then the one with the best is read for the drift.
-import ./bridging { Bridged, Bridger, TooVague, steps_per_token }
+import ./bridging { Bridged, Bridger, TooVague, free_steps }
 import ./linking { Lead, Linker }
 import ./nesting { Nesting }
 import ./packed { Packed }
@@ -120,14 +120,14 @@ pub fn Stale.follow(
       opened.document.begins_line(opened.tokens, token)
     }) else continue
 
-    free_steps = steps_per_token * encoded.size
-    var steps = free_steps + @spare_steps
+    free = free_steps(sample, encoded.size)
+    var steps = free + @spare_steps
     best = reach.furthest(
       sample.cuts,
       opened.source,
       sides.forward.codes,
       start,
-      free_steps,
+      free,
       edit steps,
     ) catch OutOfSteps(_) {
       fail TooVague { sample: sample.index }

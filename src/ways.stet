@@ -77,11 +77,12 @@ fn Search.first_way(self, start: Size, edit steps: Int) -> List<Size>? {
       continue
     }
 
+    stuck = way.size
     loop {
       if way.size == 1 { return none }
       from = way[way.size - 1] + 1
       way.truncate(way.size - 1)
-      if way.size <= looked_ahead or @may_finish(way, edit steps) { break }
+      if way.size <= looked_ahead or @may_finish(way, stuck, edit steps) { break }
     }
 
     looked_ahead = way.size
@@ -98,15 +99,17 @@ inline fn Search.end_of(self, way: [Size]) -> Size {
 // Returns false if the later pieces have no places, even if their names may clash with each
 // other's. That spares the search every choice for some vague pieces that come before one that's
 // stale.
-fn Search.may_finish(self, way: [Size], edit steps: Int) -> Bool {
-  // It's quicker to rule out a piece that fits nowhere at all.
+fn Search.may_finish(self, way: [Size], stuck: Size, edit steps: Int) -> Bool {
+  // It's quicker to rule out the piece where the search was stuck, or to ignore the brackets.
+  (gap, last) = (@end_of(way), @source.ids.size)
+  if @next_agreeing(way, @pieces[stuck], gap, last, edit steps) is none { return false }
+
+  var from = gap
   for piece in @pieces[way.size..] {
-    if @next_agreeing(way, piece, @end_of(way), @source.ids.size, edit steps) is none {
-      return false
-    }
+    from = (@next_agreeing(way, piece, from, last, edit steps) else return false) + piece.size
   }
 
-  var ends: List<Size> = [@end_of(way)]
+  var ends: List<Size> = [gap]
   for piece in @pieces[way.size..] {
     ends = @next_ends(way, piece, ends, edit steps)
     if ends.is_empty() { return false }

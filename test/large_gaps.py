@@ -1,0 +1,120 @@
+#!/usr/bin/env python3
+# Runs the built program, $PROGRAM, on samples with gaps: thousands of them, and the shapes that could
+# make the search slow or get an ordinary sample refused.
+import os
+import random
+import subprocess
+
+SHAPES = ["N = N + N * L", "N . N ( N , L )", "if N < N { N = L }", "for N in N { N [ L ] ++ }"]
+
+
+def write(name, text):
+    with open(name, "w") as file:
+        file.write(text)
+
+
+def run(samples, sources, options=()):
+    write("manual.md", "".join(f"```\n{sample}\n```\n" for sample in samples))
+    command = [os.environ["PROGRAM"], "-k", "keywords", "--gap", "...", *options, "manual.md"]
+    return subprocess.run([*command, "--in", *sources], capture_output=True, text=True, timeout=50)
+
+
+def report(sample, source, exit_code, options=()):
+    write("source", source)
+    result = run([sample], ["source"], options)
+    assert (result.returncode, result.stderr) == (exit_code, ""), (result.returncode, result.stderr)
+    return result.stdout
+
+
+def random_line(rng):
+    fill = {"N": lambda: f"v{rng.randrange(12)}", "L": lambda: str(rng.randrange(1000))}
+    return " ".join(fill[word]() if word in fill else word for word in rng.choice(SHAPES).split())
+
+
+# Five million tokens in 200 files, and 2,000 shortened functions, of which every other is out of date.
+def test_many_samples():
+    rng = random.Random(1)
+    pool = [random_line(rng) for _ in range(50_000)]
+    sources = {f"source{i}": [rng.choices(pool, k=48) for _ in range(60)] for i in range(200)}
+    for name, bodies in sources.items():
+        write(name, "".join("func f ( v0 ) {\n" + "\n".join(body) + "\n}\n" for body in bodies))
+
+    samples, expected = [], []
+    for i in range(2000):
+        name, index = rng.choice(list(sources)), rng.randrange(60)
+        body = sources[name][index]
+        lines = ["func f ( v0 ) {", *body[:2], "...", *body[20:23], "...", *body[45:], "}"]
+        if i % 2 == 1:
+            lines.insert(rng.randrange(1, len(lines)), "@ gone")
+        samples.append("\n".join(lines).replace("v", "nice"))
+        expected.append(f"  {'comes from' if i % 2 else 'matches'} {name}:{50 * index + 1}:1")
+
+    result = run(samples, sources)
+    assert (result.returncode, result.stderr) == (1, ""), result.stderr
+    found = [line for line in result.stdout.splitlines() if line.startswith(("  matches", "  comes"))]
+    for got, wanted in zip(found, expected, strict=True):
+        assert got == wanted, (got, wanted)
+    assert result.stdout.count(" has @\n") == 1000
+
+
+# Each of the vague pieces has 20,000 places, and only the last piece tells them apart.
+def test_long_function():
+    opens = "".join(f"c{i} = open()\n" for i in range(20_000))
+    source = f"func run(log) {{\n{opens}shut(c19990)\nshut(log)\n}}\n"
+    vague = "func run(out) {\n...\na = open()\n...\nb = open()\n...\nc = open()\n...\n"
+    assert "a -> c0, b -> c1, c -> c19990" in report(vague + "shut(c)\n...\n}", source, 0)
+    assert "drifts after 25 of 26 tokens" in report(vague + "shut(c)\n}", source, 1)
+    assert "drifts after 24 of 30 tokens" in report(vague + "shut(c, a, b)\n}", source, 1)
+
+
+# Each pair of names has to be tried, but not each three.
+def test_names_in_the_wrong_order():
+    lines = [f"c{i} = open()" for i in range(1000)] + [f"shut(c{i})" for i in reversed(range(1000))]
+    pieces = ["func run() {", *(f"{name} = open()" for name in "abc"), *(f"shut({name})" for name in "abc")]
+    source = "\n".join(["func run() {", *lines, "}"])
+    assert "drifts after 26 of 33 tokens" in report("\n...\n".join([*pieces, "}"]), source, 1)
+
+
+# Without brackets, a gap from each of 30,000 functions could run to the end of the file.
+def test_functions_without_brackets():
+    source = "".join(f"func f{i}(a):\n t{i} = 0\n b = g(a)\n return t{i}\n" for i in range(30_000))
+    sample = "func f(x):\n total = 0\n...\n y = g(x)\n...\n return total"
+    assert "  and 29999 more\n" in report(sample, source, 0, ["--show", "1"])
+    assert "  matches source:1:1\n" in report(sample + " - 1", source + "return t0 - 1", 0)
+    assert "  comes from source:" in report(sample + " - 1", source + "return a - 1", 1)
+
+
+def test_long_skips_and_pieces():
+    zeros = "f(" + "0," * 1_000_000 + "1)"
+    assert "    skips 2000001 tokens to source:1:2000004\n" in report("f(...)", zeros, 0)
+    table = "f(\n...\n" + "0," * 20_000
+    assert "    skips 1960000 tokens to " in report(table + "1)", zeros, 0)
+    assert "  drifts after 40003 of 40004 tokens\n" in report(table + "1]", zeros, 1)
+    assert "    skips 2000000 tokens to " in report("f(...)", "f" + "(" * 1_000_001 + ")" * 1_000_001, 0)
+
+
+def test_many_gaps():
+    lines = [f"x = f(x, {i})" for i in range(4000)]
+    sample = "\n...\n".join(lines[::2])
+    assert report(sample, "\n".join(lines), 0).count("    skips 8 tokens to ") == 1999
+    assert "  drifts after 16000 of 16001 tokens\n" in report(sample + ";", "\n".join(lines), 1)
+    stale = sample.replace("f(x, 2000)", "f(y, 2000)")
+    assert "  drifts after 8004 of 16000 tokens\n" in report(stale, "\n".join(lines), 1)
+
+
+# The source has one name too few, which only shows once every order has been tried.
+def test_refusal():
+    write("source", "+ " + " ".join(f"n{i % 19}" for i in range(2000)))
+    result = run(["+ a", "\n...\n".join(["+", *(f"x{i}" for i in range(20))])], ["source"])
+    assert (result.returncode, result.stdout) == (2, ""), result
+    assert result.stderr.startswith("samplefind: manual.md:5: "), result.stderr
+
+
+write("keywords", "func if for in return")
+test_many_samples()
+test_long_function()
+test_names_in_the_wrong_order()
+test_functions_without_brackets()
+test_long_skips_and_pieces()
+test_many_gaps()
+test_refusal()

@@ -123,3 +123,57 @@ test "more literals than are common, and names whose uses are far apart" with sc
   samples = List.filled_by(6, _ => excerpt(source, 150, edit rng))
   expect_plain_report(samples, near_copies)
 }
+
+// Returns the report on one sample, without the sample's place or the last line.
+fn verdict_of(sample: [u8], sources: [List<u8>], options: Str) -> Text {
+  files = "{write_all("sample", [copy sample])} --in {write_all("source", sources)}"
+  result = run_command("-k kw -c // -b /* */ --raw-string [[ ]] --gap ... {options} {files}")
+  lines = result.stdout.trim_prefix("sample0:1: ").lines().map(line => "{line}\n")
+  lines[..lines.size - 1].join("")
+}
+
+const nested_lines: List<Text> = [
+  "a = b + 1",
+  "b = f(a, c)",
+  "c = [[ ) a ]] + \"(\"",
+  "if a \{",
+  "for b in c \{",
+  "}",
+  "}",
+  "return c // }",
+]
+
+test "samples with gaps" (seed: u32) with scenarios {
+  var rng = random.new(seed)
+  sources = List.filled_by(2, _ => {
+    lines = List.filled_by(1 + rng.below(16), _ => nested_lines[rng.below(nested_lines.size)])
+    lines
+      .map(line => if rng.below(4) == 0 { line.replace("b", "t") } else { line })
+      .join("\n")
+      .into_bytes()
+  })
+
+  lines = excerpt(sources[0], 10, edit rng).split('\n').map(line => copy line)
+  sample = lines.map(line => if rng.below(3) == 0 { copy "...".bytes } else { line }).join(['\n'])
+  scenarios.run(main.main, autostart: false, files: [("kw", keyword_list)], () => {
+    found = verdict_of(sample, sources, "")
+    origin = found.lines().get(1)?.strip_prefix("  comes from ") else ""
+    keywords = Keywords.parse(keyword_list)
+    expect found == plain.verdict_with_gaps(sample, sources, origin, Lexicon(syntax), keywords)
+
+    // `--show` lists the first matches, and counts the rest.
+    parts = found.split_text("  matches ").list()
+    rest = if parts.size > 3 { "  and {parts.size - 3} more\n" } else { "" }
+    expect verdict_of(sample, sources, "--show 2") == parts.first_items(3).join("  matches ") + rest
+
+    // Friendlier names change no verdict, no match and no origin.
+    friendly = verdict_of(sample.replace("c", "q").replace("b", "z"), sources, "")
+    expect places_in(friendly) == places_in(found)
+  })
+}
+
+fn places_in(verdict: Str) -> List<Text> {
+  kept =
+    verdict.lines().filter(line => not line.starts_with("    ") or line.starts_with("    skips"))
+  kept.map(line => "{line}").sorted()
+}

@@ -8,6 +8,7 @@ import ./renaming { Agreement, Lexeme }
 data Token {
   spelling: List<u8>,
   is_string_word: Bool,
+  is_in_long_string: Bool,
   line: Int,
   column: Int,
   begins_line: Bool,
@@ -43,6 +44,7 @@ fn File.new(
     tokens.push(Token {
       spelling,
       is_string_word: token.is_string_word,
+      is_in_long_string: token.is_in_long_string,
       line,
       column,
       begins_line: tokens.last()?.line != line,
@@ -107,7 +109,92 @@ fn verdict(sample: File, sources: [File], seeds: Seeds, keywords: Keywords) -> T
   }
 
   (source, start) = likeliest_start(sample.encoded, sources, seeds) else return "not found\n"
-  "out of date\n{describe_drift(sample, sources[source], start, keywords)}"
+  path = List.filled_by(sources[source].tokens.size - start, i => start + i)
+  "out of date\n{describe_drift(sample, [], sources[source], path, keywords)}"
+}
+
+// Returns what's reported of a sample in which each line that's just `...` is a gap. Its origin is
+// only a guess, so that's given, as the place to print.
+pub fn verdict_with_gaps(
+  text: [u8],
+  sources: [List<u8>],
+  origin: Str,
+  lexicon: Lexicon,
+  keywords: Keywords,
+) -> Text {
+  var fixed = Map<List<u8>, Int>()
+  lines = text.split('\n').list()
+  kept = lines.map(line => if line == "...".bytes { [] } else { copy line }).join(['\n'])
+  sample = File("sample0", kept, lexicon, keywords, edit fixed)
+  gaps = List.filled_by(sample.tokens.size, i => Int(i)).filter(i => {
+    i > 0 and lines[sample.tokens[i - 1].line..sample.tokens[i].line].has("...".bytes)
+  })
+
+  here = sample.lexemes()
+  if here.is_empty() { return "empty\n" }
+
+  var matches = List<(Int, Text)>(), otherwise = "not found\n"
+  for i, source_text in sources {
+    source = File("source{i}", source_text, lexicon, keywords, edit fixed)
+    all = source.lexemes()
+    for start in 0..all.size {
+      (size, path) = longest_path(here, gaps, source, all, [start], keywords)
+      if size == here.size {
+        agreement = renaming.agree(here, path.map(token => all[token]), keywords)
+        details = renames(agreement) + skips(gaps, source, path)
+        rename_count = agreement.names.count((from, to) => from != to)
+        matches.push((rename_count, "  matches {source.location(start)}\n{details}"))
+      } else if source.location(start) == origin {
+        otherwise = "out of date\n{describe_drift(sample, gaps, source, path, keywords)}"
+      }
+    }
+  }
+
+  matches.sort_by(found => found.0)
+  if matches.is_empty() { otherwise } else { "up to date\n{matches.map(found => found.1).join("")}" }
+}
+
+// Tries every choice of the later gaps, the shortest first, for a path that has just begun a piece.
+// Returns the most tokens that match, with their path.
+fn longest_path(
+  here: [Lexeme],
+  gaps: [Int],
+  source: File,
+  all: [Lexeme],
+  begun: [Int],
+  keywords: Keywords,
+) -> (Int, List<Int>) {
+  var path = copy begun, next = begun[begun.size - 1] + 1
+  while path.size < here.size and not gaps.has(path.size) and next < all.size {
+    path.push(next)
+    next += 1
+  }
+
+  var best = (renaming.agree(here, path.map(token => all[token]), keywords).size, path), open = 0
+  if best.0 < path.size or not gaps.has(path.size) { return best }
+
+  for place in next..all.size {
+    if open == 0 {
+      found = longest_path(here, gaps, source, all, path + [place], keywords)
+      if found.0 > best.0 { best = found }
+    }
+
+    token = source.tokens[place]
+    if token.is_in_long_string { continue }
+    open += Int(token.spelling is ['(' | '[' | '{']) - Int(token.spelling is [')' | ']' | '}'])
+    if open < 0 or best.0 == here.size { break }
+  }
+
+  best
+}
+
+fn skips(gaps: [Int], source: File, path: [Int]) -> Text {
+  lines = gaps.filter(gap => gap < path.size).map(gap => {
+    count = path[gap] - path[gap - 1] - 1
+    "    skips {count} token{if count == 1 { "" } else { "s" }} to {source.location(path[gap])}\n"
+  })
+
+  lines.join("")
 }
 
 fn renames(agreement: Agreement) -> Text {
@@ -119,23 +206,25 @@ fn renames(agreement: Agreement) -> Text {
   if pairs.is_empty() { "" } else { "    with {pairs.join(", ")}\n" }
 }
 
-fn describe_drift(sample: File, source: File, start: Int, keywords: Keywords) -> Text {
+// `path` has the source's token for each of the sample's, as far as there is one.
+fn describe_drift(sample: File, gaps: [Int], source: File, path: [Int], keywords: Keywords) -> Text {
   (here, all) = (sample.lexemes(), source.lexemes())
-  there = all[start..]
+  there = path.map(token => all[token])
   agreement = renaming.agree(here, there, keywords)
   at = agreement.size
-  var out = "  comes from {source.location(start)}\n{renames(agreement)}"
+  var out = "  comes from {source.location(path[0])}\n{renames(agreement)}{skips(gaps, source, path)}"
   out.add("  drifts after {at} of {here.size} tokens\n{sample.quote(at)}")
+  if gaps.has(at) { return "{out}    {source.name} has nothing that fits after the gap\n" }
   if at == there.size { return "{out}    {source.name} ends\n" }
 
-  out.add(source.quote(start + at))
+  out.add(source.quote(path[at]))
   if here[at].spelling == there[at].spelling
       and here[at].is_string_word != there[at].is_string_word {
     return "{out}    but only one of them belongs to a string\n"
   }
 
   for from, to in agreement.names {
-    are_names = sample.encoded[at] >= 0 and source.encoded[start + at] >= 0
+    are_names = sample.encoded[at] >= 0 and source.encoded[path[at]] >= 0
     if are_names and (from == here[at].spelling or to == there[at].spelling) {
       return "{out}    but {from.utf8_lossy()} already stands for {to.utf8_lossy()}\n"
     }

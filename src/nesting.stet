@@ -20,14 +20,35 @@ pub type Nesting {
   pub readonly depths: List<i32>,
   pub readonly ends: List<u32>,  // Here the position's block is closed, or else the text ends.
 }
+  claim @ends.size == @depths.size and every at, end in @ends { is_block_end(@depths, at, end) }
+
+spec fn is_block_end(depths: [i32], at: Int, end: Int) -> Bool {
+  0 <= at <= end < depths.size
+    and (every inside in at..end + 1 { depths[inside] >= depths[at] })
+    and (end + 1 == depths.size or depths[end + 1] == depths[at] - 1)
+}
+
+// Whether the tokens from `from` to `to` close every bracket that they open, and no other.
+pub spec fn Nesting.is_balanced(self, from: Int, to: Int) -> Bool {
+  0 <= from <= to < @depths.size
+    and @depths[to] == @depths[from]
+    and every inside in from..to { @depths[inside] >= @depths[from] }
+}
 
 pub fn Nesting.new(changes: [i8]) -> Nesting {
+  require every change in changes { -1 <= change <= 1 }
+  claim result.depths.size == changes.size + 1
+  claim every at, change in changes { result.depths[at + 1] == result.depths[at] + change }
+
   size = changes.size
   var depths = List.filled(size + 1, i32(0))
   for at, change in changes { depths[at + 1] = depths[at] + change }
 
   var ends = List.filled(size + 1, u32(size))
   for at in reverse 0..size {
+    invariant ends.size == size + 1
+      and every done in at..size + 1 { is_block_end(depths, done, ends[done]) }
+
     if changes[at] < 0 {
       ends[at] = u32(at)
     } else if changes[at] > 0 and ends[at + 1] < size {
@@ -40,7 +61,8 @@ pub fn Nesting.new(changes: [i8]) -> Nesting {
   Nesting { depths, ends }
 }
 
-// Returns true if the tokens from `from` to `to` close every bracket that they open, and no other.
 pub inline fn Nesting.can_skip(self, from: Size, to: Size) -> Bool {
+  claim result == @is_balanced(from, to)
+
   from <= to <= @ends[from] and @depths[to] == @depths[from]
 }

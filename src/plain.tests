@@ -151,7 +151,11 @@ pub fn verdict_with_gaps(
   }
 
   matches.sort_by(found => found.0)
-  if matches.is_empty() { otherwise } else { "up to date\n{matches.map(found => found.1).join("")}" }
+  if matches.is_empty() {
+    otherwise
+  } else {
+    "up to date\n{matches.map(found => found.1).join("")}"
+  }
 }
 
 // Tries every choice of the later gaps, the shortest first, for a path that has just begun a piece.
@@ -207,14 +211,24 @@ fn renames(agreement: Agreement) -> Text {
 }
 
 // `path` has the source's token for each of the sample's, as far as there is one.
-fn describe_drift(sample: File, gaps: [Int], source: File, path: [Int], keywords: Keywords) -> Text {
+fn describe_drift(
+  sample: File,
+  gaps: [Int],
+  source: File,
+  path: [Int],
+  keywords: Keywords,
+) -> Text {
   (here, all) = (sample.lexemes(), source.lexemes())
   there = path.map(token => all[token])
   agreement = renaming.agree(here, there, keywords)
   at = agreement.size
-  var out = "  comes from {source.location(path[0])}\n{renames(agreement)}{skips(gaps, source, path)}"
+  var out =
+    "  comes from {source.location(path[0])}\n{renames(agreement)}{skips(gaps, source, path)}"
   out.add("  drifts after {at} of {here.size} tokens\n{sample.quote(at)}")
-  if gaps.has(at) { return "{out}    {source.name} has nothing that fits after the gap\n" }
+  if gaps.has(at) {
+    return "{out}    {source.name} has nothing that fits after the gap\n"
+  }
+
   if at == there.size { return "{out}    {source.name} ends\n" }
 
   out.add(source.quote(path[at]))

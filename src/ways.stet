@@ -3,6 +3,8 @@
 // A *way* lists where the pieces begin. An early choice may give a name a meaning that a later
 // piece can't keep, so the search goes back and tries the next. That can take exponential time, so
 // it counts its steps: one for each place that it tries, and one for each pair of names.
+part proofs/ways
+
 import ./nesting { Nesting }
 import ./positions { Positions }
 
@@ -17,10 +19,18 @@ pub type Source {
   pub readonly nesting: Nesting,
   uses: List<Positions>,
 }
+  claim every at, id in @ids { id < @uses.size and @uses[id].has(at) }
 
 pub fn Source.new(take ids: List<u32>, take nesting: Nesting) -> Source {
+  claim result.ids == old ids and identical(result.nesting, old nesting)
+
   var uses = List.filled(Int(ids.max() else 0) + 1, Positions())
-  for at, id in ids { uses[id].push(at) }
+  for at, id in ids {
+    invariant every done in 0..at { ids[done] < uses.size and uses[ids[done]].has(done) }
+
+    uses[id].push(at)
+  }
+
   Source { ids, nesting, uses }
 }
 
@@ -28,50 +38,168 @@ pub type OutOfSteps {}
 
 pub data Search { pieces: [Piece], source: read Source }
 
+// Whether the first pieces may begin at these places. Each matches there by itself, each gap skips
+// only whole brackets, and a single one-to-one renaming holds across them all.
+pub spec fn Search.is_way(self, way: [Size]) -> Bool {
+  way.size <= @pieces.size and every k in 0..way.size {
+    @pieces[k].places.has(way[k])
+      and (k == 0 or @source.nesting.is_balanced(way[k - 1] + @pieces[k - 1].size, way[k]))
+      and every j in 0..k {
+        agree(@source.ids, @pieces[j].names, way[j], @pieces[k].names, way[k])
+      }
+  }
+}
+
+// Whether two pieces' names are the same in the source just where they are in the sample.
+spec fn agree(ids: [u32], names: [Name], start: Int, later: [Name], place: Int) -> Bool {
+  opaque
+  every one in names {
+    every other in later {
+      (one.id == other.id) == (ids.get(start + one.at) == ids.get(place + other.at))
+    }
+  }
+}
+
+pub spec fn Search.is_match(self, way: [Size]) -> Bool {
+  opaque
+
+  claim if result { way.size == @pieces.size }
+
+  way.size == @pieces.size and @is_way(way)
+}
+
+// Whether no match that begins as `way` does has its next piece before `place`.
+pub spec fn Search.has_none_before(self, way: [Size], place: Int) -> Bool {
+  opaque
+  every other: List<Size> {
+    if @is_match(other) and way.size < other.size and way.is_prefix_of(other) {
+      place <= other[way.size]
+    }
+  }
+}
+
+// Whether it's the match from its start with the shortest first gap, then second, and so on.
+pub spec fn Search.is_first_match(self, way: [Size]) -> Bool {
+  @is_match(way) and every k in 1..way.size { @has_none_before(way[..k], way[k]) }
+}
+
+// Whether these are one match for each place where any begins, in order, and each is the first.
+pub spec fn Search.are_all_matches(self, found: [List<Size>]) -> Bool {
+  opaque
+  (every i, way in found {
+    way.size > 0
+      and @is_first_match(way)
+      and every j in 0..i { found[j].size > 0 and found[j][0] < way[0] }
+  })
+    and every other: List<Size> {
+      if @is_match(other) {
+        any way in found { way.first() == other.first() }
+      }
+    }
+}
+
 // Returns the first way from each place of the first piece that has one. It takes up to
 // `quick_steps` of its own, and if those aren't enough, it begins again with `steps`.
 pub fn Search.ways(self, quick_steps: Int, edit steps: Int) -> List<List<Size>> {
+  claim if succeeds { @are_all_matches(result) }
+
   var left = quick_steps
   @first_ways(edit left) catch OutOfSteps(_) {
     places = @useful_places(edit steps)
-    Search { pieces: with_places(@pieces, places), source: @source }.first_ways(edit steps)
+    narrowed = Search { pieces: with_places(@pieces, places), source: @source }
+    found = narrowed.first_ways(edit steps)
+    proof @has_same_matches(narrowed, places, found)
+    found
   }
 }
 
 // Returns each piece's places from which the rest of the sample matches. If two late pieces don't
 // go together, that's then found once, and not for every choice of the pieces before them.
 fn Search.useful_places(self, edit steps: Int) -> List<Positions> {
+  claim if succeeds { @are_enough(result) }
+
   var places = @pieces.map(piece => copy piece.places)
   for k in reverse 1..@pieces.size {
-    var useful = Positions()
+    invariant @are_enough(places)
+
     rest = Search { pieces: with_places(@pieces, places)[k..], source: @source }
-    for way in rest.first_ways(edit steps) { useful.push(way[0]) }
+    found = rest.first_ways(edit steps)
+    useful = starts_of(found)
+    proof @loses_no_match(places, k, rest, found, useful)
     places[k] = useful
   }
 
   places
 }
 
+fn starts_of(ways: [List<Size>]) -> Positions {
+  claim are_starts(result, ways)
+
+  var starts = Positions()
+  for i, way in ways {
+    invariant are_starts(starts, ways[..i])
+
+    starts.push(way[0])
+  }
+
+  starts
+}
+
 fn with_places(pieces: [Piece], places: [Positions]) -> List<Piece> {
+  claim have_places(result, pieces, places)
+
   List.filled_by(pieces.size, k => Piece { ..pieces[k], places: places[k] })
 }
 
 fn Search.first_ways(self, edit steps: Int) -> List<List<Size>> {
+  claim if succeeds { @are_all_matches(result) }
+
   var found = List<List<Size>>()
-  for start in @pieces[0].places.all { found.push(@first_way(start, edit steps) else continue) }
+  starts = @pieces[0].places.all
+  for i, start in starts {
+    invariant every n, way in found {
+      way.size > 0
+        and @is_first_match(way)
+        and i > 0
+        and way[0] <= starts[i - 1]
+        and every j in 0..n { found[j].size > 0 and found[j][0] < way[0] }
+    }
+
+    invariant every done in 0..i {
+      @is_dead_end([Size(starts[done])]) or any way in found { way[0] == starts[done] }
+    }
+
+    found.push(@first_way(start, edit steps) else continue)
+  }
+
+  proof @has_tried_all(found)
   found
 }
 
 // Returns the way from `start` that has the shortest first gap, then the shortest second, and so
 // on. The first piece has to match there.
 fn Search.first_way(self, start: Size, edit steps: Int) -> List<Size>? {
+  proved require @pieces.size > 0, @pieces[0].places.has(start)
+  claim if succeeds {
+    if result is some(way) {
+      @is_first_match(way) and way.first() == start
+    } else {
+      @is_dead_end([start])
+    }
+  }
+
   var way: List<Size> = [start], from = start + @pieces[0].size
 
   // The first choices usually work, so it only looks ahead once it has had to go back.
   var looked_ahead = 0
+  proof @begins(way)
   while way.size < @pieces.size {
+    invariant way.first() == start and @is_at(way, from)
+
     piece = @pieces[way.size]
-    if @next_place(way, piece, @end_of(way), from, edit steps) is some(place) {
+    next = @next_place(way, piece, @end_of(way), from, edit steps)
+    proof @goes_on(way, from, next)
+    if next is some(place) {
       way.push(place)
       from = place + piece.size
       continue
@@ -79,7 +207,13 @@ fn Search.first_way(self, start: Size, edit steps: Int) -> List<Size>? {
 
     stuck = way.size
     loop {
+      invariant way.first() == start
+        and way.size <= stuck
+        and @is_at(way, from)
+        and @is_dead_end(way)
+
       if way.size == 1 { return none }
+      proof @goes_back(way, from)
       from = way[way.size - 1] + 1
       way.truncate(way.size - 1)
       if way.size <= looked_ahead or @may_finish(way, stuck, edit steps) { break }
@@ -88,6 +222,7 @@ fn Search.first_way(self, start: Size, edit steps: Int) -> List<Size>? {
     looked_ahead = way.size
   }
 
+  proof @is_done(way, from)
   way
 }
 
@@ -100,19 +235,33 @@ inline fn Search.end_of(self, way: [Size]) -> Size {
 // other's. That spares the search every choice for some vague pieces that come before one that's
 // stale.
 fn Search.may_finish(self, way: [Size], stuck: Size, edit steps: Int) -> Bool {
-  // It's quicker to rule out the piece where the search was stuck, or to ignore the brackets.
-  (gap, last) = (@end_of(way), @source.ids.size)
-  if @next_agreeing(way, @pieces[stuck], gap, last, edit steps) is none { return false }
+  proved require 0 < way.size <= stuck < @pieces.size
+  claim if succeeds and not result { @is_dead_end(way) }
 
-  var from = gap
-  for piece in @pieces[way.size..] {
-    from = (@next_agreeing(way, piece, from, last, edit steps) else return false) + piece.size
+  // It's quicker to rule out the piece where the search was stuck, or to ignore the brackets.
+  last = @source.nesting.depths.size
+  if @next_agreeing(way, @pieces[stuck], @end_of(way), last, edit steps) is none {
+    proof @is_stuck(way, stuck)
+    return false
   }
 
-  var ends: List<Size> = [gap]
-  for piece in @pieces[way.size..] {
-    ends = @next_ends(way, piece, ends, edit steps)
-    if ends.is_empty() { return false }
+  var from = @end_of(way)
+  for k in way.size..@pieces.size {
+    invariant @ends_after(way, k, from)
+
+    next = @next_agreeing(way, @pieces[k], from, last, edit steps)
+    proof @ends_later(way, k, from, next)
+    from = (next else return false) + @pieces[k].size
+  }
+
+  var ends: List<Size> = [@end_of(way)]
+  for k in way.size..@pieces.size {
+    invariant @ends_among(way, k, ends)
+
+    later = @next_ends(way, @pieces[k], ends, edit steps)
+    proof @ends_among_later(way, k, ends, later)
+    if later.is_empty() { return false }
+    ends = later
   }
 
   true
@@ -121,10 +270,19 @@ fn Search.may_finish(self, way: [Size], stuck: Size, edit steps: Int) -> Bool {
 // Returns where a piece may end, if its gap begins at one of `gaps`. An end is left out if a gap
 // could skip to it from the one before.
 fn Search.next_ends(self, way: [Size], piece: Piece, gaps: [Size], edit steps: Int) -> List<Size> {
+  claim if succeeds { @has_ends(way, piece, gaps, result) }
+
   var ends = List<Size>()
-  for gap in gaps {
+  for i, gap in gaps {
+    invariant @has_ends(way, piece, gaps[..i], ends)
+
     var from = gap
     while @next_place(way, piece, gap, from, edit steps) is some(place) {
+      invariant @has_ends(way, piece, gaps[..i], ends)
+      invariant every done in gap..from {
+        if @follows(way, piece, gap, done) { @leads_to(ends, done + piece.size) }
+      }
+
       end = place + piece.size
       if not (ends.last() is some(last) and @source.nesting.can_skip(last, end)) { ends.push(end) }
       from = place + 1
@@ -144,9 +302,14 @@ fn Search.next_place(
   from: Size,
   edit steps: Int,
 ) -> Size? {
+  require from >= gap
+  claim if succeeds { @is_next_place(way, piece, gap, from, result) }
+
   nesting = @source.nesting
   var at = from
   loop {
+    invariant from <= at and every passed in from..at { not @follows(way, piece, gap, passed) }
+
     place = try @next_agreeing(way, piece, at, nesting.ends[gap], edit steps)
     if nesting.can_skip(gap, place) { return place }
     at = nesting.ends[place] + 1
@@ -162,8 +325,12 @@ fn Search.next_agreeing(
   last: Size,
   edit steps: Int,
 ) -> Size? {
+  claim if succeeds { @is_next_agreeing(way, piece, from, last, result) }
+
   var at = from
   loop {
+    invariant from <= at and every passed in from..at { not @fits(way, piece, passed) }
+
     if steps <= 0 { fail OutOfSteps {} }
     steps -= 1
 
@@ -183,6 +350,12 @@ inline fn Search.next_chance(
   place: Size,
   edit steps: Int,
 ) -> Size? {
+  claim if result == place { @agrees(way, piece, place) }
+  claim if result is some(next) { next >= place }
+  claim every passed: Int {
+    if passed >= place and @agrees(way, piece, passed) { result is some(next) and next <= passed }
+  }
+
   ids = @source.ids
   for k, start in way {
     for earlier in @pieces[k].names {
@@ -191,7 +364,7 @@ inline fn Search.next_chance(
       for name in piece.names {
         if (name.id == earlier.id) == (ids[place + name.at] == taken) { continue }
         if name.id != earlier.id { return place + 1 }
-        return try @source.uses[taken].first_from(place + name.at) - name.at
+        return try @source.uses[taken].first_from(place + name.at + 1) - name.at
       }
     }
   }

@@ -1,0 +1,321 @@
+// Why the search misses no match, though it leaps over places and looks ahead.
+part of ways
+
+spec fn Search.agrees(self, way: [Size], piece: Piece, place: Int) -> Bool {
+  every k in 0..way.size {
+    k < @pieces.size and agree(@source.ids, @pieces[k].names, way[k], piece.names, place)
+  }
+}
+
+spec fn Search.fits(self, way: [Size], piece: Piece, place: Int) -> Bool {
+  piece.places.has(place) and @agrees(way, piece, place)
+}
+
+spec fn Search.follows(self, way: [Size], piece: Piece, gap: Int, place: Int) -> Bool {
+  @fits(way, piece, place) and @source.nesting.is_balanced(gap, place)
+}
+
+spec fn Search.is_next_agreeing(
+  self,
+  way: [Size],
+  piece: Piece,
+  from: Int,
+  last: Int,
+  next: Size?,
+) -> Bool {
+  (if next is some(place) { from <= place <= last and @fits(way, piece, place) })
+    and every passed in from..last + 1 {
+      if @fits(way, piece, passed) { next is some(place) and place <= passed }
+    }
+}
+
+spec fn Search.is_next_place(
+  self,
+  way: [Size],
+  piece: Piece,
+  gap: Int,
+  from: Int,
+  next: Size?,
+) -> Bool {
+  (if next is some(place) { from <= place and @follows(way, piece, gap, place) })
+    and every passed in from..@source.nesting.depths.size {
+      if @follows(way, piece, gap, passed) { next is some(place) and place <= passed }
+    }
+}
+
+spec fn Search.extends(self, other: [Size], way: [Size]) -> Bool {
+  @is_match(other) and way.is_prefix_of(other)
+}
+
+spec fn Search.is_dead_end(self, way: [Size]) -> Bool {
+  opaque
+  every other: List<Size> { not @extends(other, way) }
+}
+
+// Whether the search has passed no match, on its way to trying the next piece at `from`.
+spec fn Search.is_at(self, way: [Size], from: Int) -> Bool {
+  opaque
+
+  claim if result { 0 < way.size <= @pieces.size }
+
+  way.size > 0
+    and @is_way(way)
+    and (every k in 1..way.size { @has_none_before(way[..k], way[k]) })
+    and @has_none_before(way, from)
+}
+
+// What a match that begins as `way` does says of a later piece.
+proof fn Search.later_piece(self, other: [Size], way: [Size], k: Int) {
+  require @extends(other, way), 0 < way.size <= k < @pieces.size
+  claim @follows(way, @pieces[k], other[k - 1] + @pieces[k - 1].size, other[k])
+  claim other[k] >= way[way.size - 1] + @pieces[way.size - 1].size
+  decreases k
+
+  unfold @is_match(other)
+  if k > way.size { @later_piece(other, way, k - 1) }
+}
+
+proof fn Search.begins(self, way: [Size]) {
+  require way.size > 0, @is_way(way)
+  claim @has_none_before(way, way[way.size - 1] + @pieces[way.size - 1].size)
+  claim if way.size == 1 { @is_at(way, way[0] + @pieces[0].size) }
+
+  prove every other: List<Size> {
+    if @extends(other, way) and way.size < other.size {
+      other[way.size] >= way[way.size - 1] + @pieces[way.size - 1].size
+    }
+  } by {
+    @later_piece(other, way, way.size)
+  }
+}
+
+proof fn Search.goes_on(self, way: [Size], from: Int, next: Size?) {
+  require @is_at(way, from), way.size < @pieces.size
+  require @is_next_place(
+    way,
+    @pieces[way.size],
+    way[way.size - 1] + @pieces[way.size - 1].size,
+    from,
+    next,
+  )
+  claim if next is some(place) {
+    @is_at(way + [place], place + @pieces[way.size].size)
+  } else {
+    @is_dead_end(way)
+  }
+
+  unfold @is_at(way, from)
+  prove every other: List<Size> {
+    if @extends(other, way) { next is some(place) and place <= other[way.size] }
+  } by {
+    @later_piece(other, way, way.size)
+  }
+
+  if next is some(place) {
+    prove @has_none_before(way, place)
+    prove @is_way(way + [place])
+    @begins(way + [place])
+    prove every k in 1..way.size + 1 {
+      @has_none_before((way + [place])[..k], (way + [place])[k])
+    } by {
+      prove (way + [place])[..k] == way[..k]
+    }
+  }
+}
+
+proof fn Search.goes_back(self, way: [Size], from: Int) {
+  spec last = way.size - 1
+
+  require @is_at(way, from), @is_dead_end(way), way.size > 1
+
+  claim @is_at(way[..last], way[last] + 1)
+
+  unfold @is_at(way, from)
+  prove @has_none_before(way[..last], way[last])
+  prove every other: List<Size> {
+    if @extends(other, way[..last]) { way[last] < other[last] }
+  } by {
+    prove not @extends(other, way)
+  }
+
+  prove @has_none_before(way[..last], way[last] + 1)
+  prove @is_way(way[..last])
+  prove every k in 1..last { @has_none_before(way[..last][..k], way[k]) } by {
+    prove way[..last][..k] == way[..k]
+  }
+}
+
+proof fn Search.is_done(self, way: [Size], from: Int) {
+  require @is_at(way, from), way.size >= @pieces.size
+  claim @is_first_match(way)
+}
+
+proof fn Search.is_stuck(self, way: [Size], stuck: Int) {
+  require 0 < way.size <= stuck < @pieces.size
+  require @is_next_agreeing(
+    way,
+    @pieces[stuck],
+    way[way.size - 1] + @pieces[way.size - 1].size,
+    @source.nesting.depths.size,
+    none,
+  )
+  claim @is_dead_end(way)
+
+  prove every other: List<Size> { not @extends(other, way) } by {
+    if @extends(other, way) { @later_piece(other, way, stuck) }
+  }
+}
+
+// Whether each match that begins as `way` does has reached `from` before piece `k`.
+spec fn Search.ends_after(self, way: [Size], k: Int, from: Int) -> Bool {
+  0 < k <= @pieces.size and every other: List<Size> {
+    if @extends(other, way) { from <= other[k - 1] + @pieces[k - 1].size }
+  }
+}
+
+proof fn Search.ends_later(self, way: [Size], k: Int, from: Int, next: Size?) {
+  require 0 < way.size <= k < @pieces.size, @ends_after(way, k, from)
+  require @is_next_agreeing(way, @pieces[k], from, @source.nesting.depths.size, next)
+  claim if next is some(place) {
+    @ends_after(way, k + 1, place + @pieces[k].size)
+  } else {
+    @is_dead_end(way)
+  }
+
+  prove every other: List<Size> {
+    if @extends(other, way) { next is some(place) and place <= other[k] }
+  } by {
+    @later_piece(other, way, k)
+  }
+}
+
+// Whether a gap could skip to `end` from one of `ends`.
+spec fn Search.leads_to(self, ends: [Size], end: Int) -> Bool {
+  any one in ends { one == end or @source.nesting.is_balanced(one, end) }
+}
+
+spec fn Search.has_ends(self, way: [Size], piece: Piece, gaps: [Size], ends: [Size]) -> Bool {
+  every gap in gaps {
+    every place in 0..@source.nesting.depths.size {
+      if @follows(way, piece, gap, place) { @leads_to(ends, place + piece.size) }
+    }
+  }
+}
+
+spec fn Search.ends_among(self, way: [Size], k: Int, ends: [Size]) -> Bool {
+  0 < k <= @pieces.size and every other: List<Size> {
+    if @extends(other, way) { @leads_to(ends, other[k - 1] + @pieces[k - 1].size) }
+  }
+}
+
+proof fn Search.ends_among_later(self, way: [Size], k: Int, ends: [Size], later: [Size]) {
+  require 0 < way.size <= k < @pieces.size, @ends_among(way, k, ends)
+  require @has_ends(way, @pieces[k], ends, later)
+  claim @ends_among(way, k + 1, later) and if later.is_empty() { @is_dead_end(way) }
+
+  prove every other: List<Size> {
+    if @extends(other, way) { @leads_to(later, other[k] + @pieces[k].size) }
+  } by {
+    @later_piece(other, way, k)
+    prove any gap in ends { @follows(way, @pieces[k], gap, other[k]) }
+  }
+}
+
+proof fn Search.has_tried_all(self, found: [List<Size>]) {
+  require @pieces.size > 0
+  require every n, way in found {
+    way.size > 0
+      and @is_first_match(way)
+      and every j in 0..n { found[j].size > 0 and found[j][0] < way[0] }
+  }
+
+  require every start in @pieces[0].places.all {
+    @is_dead_end([Size(start)]) or any way in found { way[0] == start }
+  }
+
+  claim @are_all_matches(found)
+
+  prove every other: List<Size> {
+    if @is_match(other) {
+      any way in found { way.first() == other.first() }
+    }
+  } by {
+    unfold @is_match(other)
+    prove @pieces[0].places.has(other[0])
+    prove @extends(other, [other[0]])
+    prove not @is_dead_end([other[0]])
+  }
+}
+
+spec fn are_starts(starts: Positions, ways: [List<Size>]) -> Bool {
+  starts.all.size == ways.size and every i, way in ways { way.size > 0 and starts.all[i] == way[0] }
+}
+
+// Whether these are the same pieces, at other places.
+spec fn have_places(changed: [Piece], pieces: [Piece], places: [Positions]) -> Bool {
+  changed.size == pieces.size and every k, piece in changed {
+    k < places.size
+      and piece.size == pieces[k].size
+      and piece.names == pieces[k].names
+      and piece.places.all == places[k].all
+  }
+}
+
+// Whether these are some of each piece's places, and have all that are part of a match.
+spec fn Search.are_enough(self, places: [Positions]) -> Bool {
+  places.size == @pieces.size
+    and (every k, its_places in places {
+      every place in its_places.all { @pieces[k].places.has(place) }
+    })
+    and every other: List<Size> {
+      if @is_match(other) {
+        every k, its_places in places { its_places.has(other[k]) }
+      }
+    }
+}
+
+proof fn Search.loses_no_match(
+  self,
+  places: [Positions],
+  k: Int,
+  rest: Search,
+  found: [List<Size>],
+  useful: Positions,
+) {
+  require @are_enough(places), 0 < k < @pieces.size, identical(rest.source, @source)
+  require have_places(rest.pieces, @pieces[k..], places[k..])
+  require rest.are_all_matches(found), are_starts(useful, found)
+  claim @are_enough(places.with_item_at(k, useful))
+
+  unfold rest.are_all_matches(found)
+  prove every i, place in useful.all { @pieces[k].places.has(place) } by {
+    unfold rest.is_match(found[i])
+    prove rest.pieces[0].places.has(found[i][0])
+  }
+
+  prove every other: List<Size> {
+    if @is_match(other) { useful.has(other[k]) }
+  } by {
+    unfold @is_match(other)
+    prove rest.is_way(other[k..])
+    prove rest.is_match(other[k..])
+  }
+}
+
+proof fn Search.has_same_matches(self, narrowed: Search, places: [Positions], found: [List<Size>]) {
+  require @are_enough(places), have_places(narrowed.pieces, @pieces, places)
+  require identical(narrowed.source, @source), narrowed.are_all_matches(found)
+  claim @are_all_matches(found)
+
+  prove every other: List<Size> { @is_match(other) == narrowed.is_match(other) } by {
+    unfold @is_match(other)
+    unfold narrowed.is_match(other)
+  }
+
+  unfold narrowed.are_all_matches(found)
+  prove every way in found {
+    every k in 1..way.size { @has_none_before(way[..k], way[k]) }
+  } by {
+    prove narrowed.has_none_before(way[..k], way[k])
+  }
+}

@@ -46,9 +46,6 @@ pub fn Nesting.new(changes: [i8]) -> Nesting {
 
   var ends = List.filled(size + 1, u32(size))
   for at in reverse 0..size {
-    invariant ends.size == size + 1
-      and every done in at..size + 1 { is_block_end(depths, done, ends[done]) }
-
     if changes[at] < 0 {
       ends[at] = u32(at)
     } else if changes[at] > 0 and ends[at + 1] < size {

@@ -25,11 +25,7 @@ pub fn Source.new(take ids: List<u32>, take nesting: Nesting) -> Source {
   claim result.ids == old ids and identical(result.nesting, old nesting)
 
   var uses = List.filled(Int(ids.max() else 0) + 1, Positions())
-  for at, id in ids {
-    invariant every done in 0..at { ids[done] < uses.size and uses[ids[done]].has(done) }
-
-    uses[id].push(at)
-  }
+  for at, id in ids { uses[id].push(at) }
 
   Source { ids, nesting, uses }
 }
@@ -120,6 +116,7 @@ fn Search.useful_places(self, edit steps: Int) -> List<Positions> {
 
   var places = @pieces.map(piece => copy piece.places)
   for k in reverse 1..@pieces.size {
+    // No place that's part of a match has been dropped.
     invariant @are_enough(places)
 
     rest = Search { pieces: with_places(@pieces, places)[k..], source: @source }
@@ -136,11 +133,7 @@ fn starts_of(ways: [List<Size>]) -> Positions {
   claim are_starts(result, ways)
 
   var starts = Positions()
-  for i, way in ways {
-    invariant are_starts(starts, ways[..i])
-
-    starts.push(way[0])
-  }
+  for way in ways { starts.push(way[0]) }
 
   starts
 }
@@ -172,7 +165,6 @@ fn Search.first_ways(self, edit steps: Int) -> List<List<Size>> {
     found.push(@first_way(start, edit steps) else continue)
   }
 
-  proof @has_tried_all(found)
   found
 }
 
@@ -192,8 +184,8 @@ fn Search.first_way(self, start: Size, edit steps: Int) -> List<Size>? {
 
   // The first choices usually work, so it only looks ahead once it has had to go back.
   var looked_ahead = 0
-  proof @begins(way)
   while way.size < @pieces.size {
+    // No match comes before the choices so far, with the next piece at `from`.
     invariant way.first() == start and @is_at(way, from)
 
     piece = @pieces[way.size]
@@ -222,7 +214,6 @@ fn Search.first_way(self, start: Size, edit steps: Int) -> List<Size>? {
     looked_ahead = way.size
   }
 
-  proof @is_done(way, from)
   way
 }
 
@@ -247,8 +238,6 @@ fn Search.may_finish(self, way: [Size], stuck: Size, edit steps: Int) -> Bool {
 
   var from = @end_of(way)
   for k in way.size..@pieces.size {
-    invariant @ends_after(way, k, from)
-
     next = @next_agreeing(way, @pieces[k], from, last, edit steps)
     proof @ends_later(way, k, from, next)
     from = (next else return false) + @pieces[k].size
@@ -273,12 +262,9 @@ fn Search.next_ends(self, way: [Size], piece: Piece, gaps: [Size], edit steps: I
   claim if succeeds { @has_ends(way, piece, gaps, result) }
 
   var ends = List<Size>()
-  for i, gap in gaps {
-    invariant @has_ends(way, piece, gaps[..i], ends)
-
+  for gap in gaps {
     var from = gap
     while @next_place(way, piece, gap, from, edit steps) is some(place) {
-      invariant @has_ends(way, piece, gaps[..i], ends)
       invariant every done in gap..from {
         if @follows(way, piece, gap, done) { @leads_to(ends, done + piece.size) }
       }

@@ -64,31 +64,6 @@ spec fn Search.is_at(self, way: [Size], from: Int) -> Bool {
     and @has_none_before(way, from)
 }
 
-// What a match that begins as `way` does says of a later piece.
-proof fn Search.later_piece(self, other: [Size], way: [Size], k: Int) {
-  require @extends(other, way), 0 < way.size <= k < @pieces.size
-  claim @follows(way, @pieces[k], other[k - 1] + @pieces[k - 1].size, other[k])
-  claim other[k] >= way[way.size - 1] + @pieces[way.size - 1].size
-  decreases k
-
-  unfold @is_match(other)
-  if k > way.size { @later_piece(other, way, k - 1) }
-}
-
-proof fn Search.begins(self, way: [Size]) {
-  require way.size > 0, @is_way(way)
-  claim @has_none_before(way, way[way.size - 1] + @pieces[way.size - 1].size)
-  claim if way.size == 1 { @is_at(way, way[0] + @pieces[0].size) }
-
-  prove every other: List<Size> {
-    if @extends(other, way) and way.size < other.size {
-      other[way.size] >= way[way.size - 1] + @pieces[way.size - 1].size
-    }
-  } by {
-    @later_piece(other, way, way.size)
-  }
-}
-
 proof fn Search.goes_on(self, way: [Size], from: Int, next: Size?) {
   require @is_at(way, from), way.size < @pieces.size
   require @is_next_place(
@@ -103,24 +78,6 @@ proof fn Search.goes_on(self, way: [Size], from: Int, next: Size?) {
   } else {
     @is_dead_end(way)
   }
-
-  unfold @is_at(way, from)
-  prove every other: List<Size> {
-    if @extends(other, way) { next is some(place) and place <= other[way.size] }
-  } by {
-    @later_piece(other, way, way.size)
-  }
-
-  if next is some(place) {
-    prove @has_none_before(way, place)
-    prove @is_way(way + [place])
-    @begins(way + [place])
-    prove every k in 1..way.size + 1 {
-      @has_none_before((way + [place])[..k], (way + [place])[k])
-    } by {
-      prove (way + [place])[..k] == way[..k]
-    }
-  }
 }
 
 proof fn Search.goes_back(self, way: [Size], from: Int) {
@@ -129,25 +86,6 @@ proof fn Search.goes_back(self, way: [Size], from: Int) {
   require @is_at(way, from), @is_dead_end(way), way.size > 1
 
   claim @is_at(way[..last], way[last] + 1)
-
-  unfold @is_at(way, from)
-  prove @has_none_before(way[..last], way[last])
-  prove every other: List<Size> {
-    if @extends(other, way[..last]) { way[last] < other[last] }
-  } by {
-    prove not @extends(other, way)
-  }
-
-  prove @has_none_before(way[..last], way[last] + 1)
-  prove @is_way(way[..last])
-  prove every k in 1..last { @has_none_before(way[..last][..k], way[k]) } by {
-    prove way[..last][..k] == way[..k]
-  }
-}
-
-proof fn Search.is_done(self, way: [Size], from: Int) {
-  require @is_at(way, from), way.size >= @pieces.size
-  claim @is_first_match(way)
 }
 
 proof fn Search.is_stuck(self, way: [Size], stuck: Int) {
@@ -160,10 +98,6 @@ proof fn Search.is_stuck(self, way: [Size], stuck: Int) {
     none,
   )
   claim @is_dead_end(way)
-
-  prove every other: List<Size> { not @extends(other, way) } by {
-    if @extends(other, way) { @later_piece(other, way, stuck) }
-  }
 }
 
 // Whether each match that begins as `way` does has reached `from` before piece `k`.
@@ -180,12 +114,6 @@ proof fn Search.ends_later(self, way: [Size], k: Int, from: Int, next: Size?) {
     @ends_after(way, k + 1, place + @pieces[k].size)
   } else {
     @is_dead_end(way)
-  }
-
-  prove every other: List<Size> {
-    if @extends(other, way) { next is some(place) and place <= other[k] }
-  } by {
-    @later_piece(other, way, k)
   }
 }
 
@@ -212,39 +140,6 @@ proof fn Search.ends_among_later(self, way: [Size], k: Int, ends: [Size], later:
   require 0 < way.size <= k < @pieces.size, @ends_among(way, k, ends)
   require @has_ends(way, @pieces[k], ends, later)
   claim @ends_among(way, k + 1, later) and if later.is_empty() { @is_dead_end(way) }
-
-  prove every other: List<Size> {
-    if @extends(other, way) { @leads_to(later, other[k] + @pieces[k].size) }
-  } by {
-    @later_piece(other, way, k)
-    prove any gap in ends { @follows(way, @pieces[k], gap, other[k]) }
-  }
-}
-
-proof fn Search.has_tried_all(self, found: [List<Size>]) {
-  require @pieces.size > 0
-  require every n, way in found {
-    way.size > 0
-      and @is_first_match(way)
-      and every j in 0..n { found[j].size > 0 and found[j][0] < way[0] }
-  }
-
-  require every start in @pieces[0].places.all {
-    @is_dead_end([Size(start)]) or any way in found { way[0] == start }
-  }
-
-  claim @are_all_matches(found)
-
-  prove every other: List<Size> {
-    if @is_match(other) {
-      any way in found { way.first() == other.first() }
-    }
-  } by {
-    unfold @is_match(other)
-    prove @pieces[0].places.has(other[0])
-    prove @extends(other, [other[0]])
-    prove not @is_dead_end([other[0]])
-  }
 }
 
 spec fn are_starts(starts: Positions, ways: [List<Size>]) -> Bool {
@@ -287,18 +182,10 @@ proof fn Search.loses_no_match(
   require rest.are_all_matches(found), are_starts(useful, found)
   claim @are_enough(places.with_item_at(k, useful))
 
-  unfold rest.are_all_matches(found)
-  prove every i, place in useful.all { @pieces[k].places.has(place) } by {
-    unfold rest.is_match(found[i])
-    prove rest.pieces[0].places.has(found[i][0])
-  }
-
   prove every other: List<Size> {
     if @is_match(other) { useful.has(other[k]) }
   } by {
-    unfold @is_match(other)
     prove rest.is_way(other[k..])
-    prove rest.is_match(other[k..])
   }
 }
 
@@ -307,15 +194,5 @@ proof fn Search.has_same_matches(self, narrowed: Search, places: [Positions], fo
   require identical(narrowed.source, @source), narrowed.are_all_matches(found)
   claim @are_all_matches(found)
 
-  prove every other: List<Size> { @is_match(other) == narrowed.is_match(other) } by {
-    unfold @is_match(other)
-    unfold narrowed.is_match(other)
-  }
-
-  unfold narrowed.are_all_matches(found)
-  prove every way in found {
-    every k in 1..way.size { @has_none_before(way[..k], way[k]) }
-  } by {
-    prove narrowed.has_none_before(way[..k], way[k])
-  }
+  prove every other: List<Size> { @is_match(other) == narrowed.is_match(other) }
 }

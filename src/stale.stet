@@ -1,5 +1,6 @@
 // The steps that give a drift to each sample that has gaps and no full match. The sources on its
 // short list are read again for their leads, and then the one with the best is read for the drift.
+import parallel
 import ./bridging { Bridged, Bridger, TooVague, free_steps }
 import ./linking { Lead, Linker }
 import ./nesting { Nesting }
@@ -10,7 +11,7 @@ import ./stretches { Pairing, Side }
 import ./trails { best_trails }
 import ./tracing { Drift, Tracer }
 import ./ways { OutOfSteps }
-import ./reach
+import ./reach { Reach }
 
 // A side, and the same mirrored.
 data Sides { forward: Side, backward: Side }
@@ -84,11 +85,11 @@ pub fn Stale.leads(
   encoded: Packed,
 ) -> InSource<Lead> {
   (opened, sides) = @open(text, encoded)
-  by_sample = found.by_sample.filter_map(((i, seeds)) => {
-    (i, try @all[i].sides.linker(sides, opened.source.ids).best_lead(seeds))
+  best = parallel.map(found.by_sample, ((i, seeds)) => {
+    @all[i].sides.linker(sides, opened.source.ids).best_lead(seeds).map(lead => (i, lead))
   })
 
-  InSource<Lead> { source: found.source, by_sample }
+  InSource<Lead> { source: found.source, by_sample: best.filter_map(each => each) }
 }
 
 // Keeps each sample's best lead. Of those that tie, it's the first.
@@ -113,30 +114,15 @@ pub fn Stale.follow(
   encoded: Packed,
 ) -> List<(Size, Drift)> {
   var (opened, sides) = @open(text, encoded)
+  reaches =
+    parallel.map(leads.by_sample, ((i, lead)) => @reach_from(i, lead, opened, sides, encoded))
   var sample_tokens = @tracer.splitter(), drifts = List<(Size, Drift)>()
-  for (i, lead) in leads.by_sample {
-    (sample, linker) = (@all[i].sample, @all[i].sides.linker(sides, opened.source.ids))
-    start = linker.origin(lead, @tracer.codes[sample.index], encoded, token => {
-      opened.document.begins_line(opened.tokens, token)
-    }) else continue
-
-    free = free_steps(sample, encoded.size)
-    var steps = free + @spare_steps
-    best = reach.furthest(
-      sample.cuts,
-      opened.source,
-      sides.forward.codes,
-      start,
-      free,
-      edit steps,
-    ) catch OutOfSteps(_) {
-      fail TooVague { sample: sample.index }
-    }
-
-    whole = @tracer.samples[sample.index]
-    sample_tokens.split(whole.text)
+  for n, (i, _) in leads.by_sample {
+    (index, best) = (@all[i].sample.index, reaches[n] else continue)
+    sample = @tracer.samples[index]
+    sample_tokens.split(sample.text)
     drift = @tracer.drift_from(
-      whole,
+      sample,
       sample_tokens,
       leads.source,
       edit opened.document,
@@ -144,8 +130,36 @@ pub fn Stale.follow(
       best.way,
     )
     if drift.matched != best.size { panic("the spellings agree as far as the codes do") }
-    drifts.push((sample.index, drift))
+    drifts.push((index, drift))
   }
 
   drifts
+}
+
+// Returns none if the lead isn't good enough.
+fn Stale.reach_from(
+  self,
+  i: Size,
+  lead: Lead,
+  opened: Opened,
+  sides: Sides,
+  encoded: Packed,
+) -> Reach? {
+  (sample, linker) = (@all[i].sample, @all[i].sides.linker(sides, opened.source.ids))
+  start = try linker.origin(lead, @tracer.codes[sample.index], encoded, token => {
+    opened.document.begins_line(opened.tokens, token)
+  })
+
+  free = free_steps(sample, encoded.size)
+  var steps = free + @spare_steps
+  reach.furthest(
+    sample.cuts,
+    opened.source,
+    sides.forward.codes,
+    start,
+    free,
+    edit steps,
+  ) catch OutOfSteps(_) {
+    fail TooVague { sample: sample.index }
+  }
 }

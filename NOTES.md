@@ -40,10 +40,11 @@ Gaps
 - A comment beside a MARK means that it isn't alone, so `... // the rest` is no gap. Nor is `{ // ... }`, whose closing bracket is in the comment.
 - The brackets on either side of a gap needn't be of one kind. A long string's marks are part of the string, so they're never brackets.
 - A sample whose only gaps are at its ends is treated as any other.
+- If a sample is too vague, there are no verdicts, and only one such sample is named.
 
 Reports
 - Samples are reported in the order given. Matches may overlap, and are listed by fewest renamed names, and then in the order of the sources. Names that are the same on both sides aren't listed.
 - A sample is out of date if about half of its tokens line up with one place, in order, in stretches of at least 8 tokens, or 4 if it has at most 16. Of places that tie, the first is its origin, whatever its names are. A stretch that's only made of boilerplate with over 256 earlier occurrences can be missed.
-- A stretch goes on across a gap, and what's skipped costs nothing. The origin of a sample with gaps is looked for in the 16 sources that have most of its stretches.
+- A stretch goes on across a gap, and what's skipped costs nothing, but a name that changes its meaning there doesn't count. The origin of a sample with gaps is looked for in the 16 sources that have most of its pieces' tokens.
 - A drift's renamings are those of the tokens before it.
 - Lines and columns count from 1, and a column is a character, or a byte that isn't UTF-8. Control characters are printed as U+FFFD.

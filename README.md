@@ -27,10 +27,11 @@ The samples come before `--in`, and the source files after it. Each fenced code 
 | `--quotes CHARS` | Sets the characters that strings are quoted with: ``"'` `` by default. For Rust, use `--quotes '"'` |
 | `--long-string OPEN CLOSE` | Names a string that may have several lines, so that its words aren't renamed, and a `/*` in it doesn't hide the code after it |
 | `--raw-string OPEN CLOSE` | Does the same for one in which `\` escapes nothing |
+| `--gap MARK` | Lets MARK stand for code that a sample leaves out, as in `--gap ... --gap '// ...'`. Write one that begins with a dash as `--gap='-- ...'` |
 | `-l LANG` | Checks only the Markdown blocks that are marked LANG. If none is, a warning on standard error says so |
 | `--show N` | Lists at most N matches for each sample, and counts the rest. Without it, every match is held in memory, and a sample of a word or two can have millions |
 
-`-c`, `-b`, `-l` and the two string options can be repeated. The exit code is 0 if every sample is up to date, 1 if any is out of date or not found, 2 for a wrong command line or a file that can't be read, and 3 if the report couldn't be written.
+`-c`, `-b`, `-l`, `--gap` and the two string options can be repeated. The exit code is 0 if every sample is up to date, 1 if any is out of date or not found, 2 for a wrong command line, a file that can't be read or a sample that's too vague, and 3 if the report couldn't be written.
 
 ## Languages and strings
 No language is built in. Besides `-k`, these are the full options for three of them:
@@ -50,37 +51,66 @@ That has two limits:
 - A name that's interpolated in a long string can't be renamed, just as in a short one.
 - A sample that begins inside a long string isn't known to be in one, so its names don't match there.
 
+## Leaving code out
+In a sample, a `--gap` MARK is a gap if it's alone on its line, or alone between an opening and a closing bracket on one line, as in `f(...)` or `{ ... }`. It may itself be a comment, but inside a string or another comment it's no gap. Elsewhere, as in `f(args...)`, and in sources, it's read as usual. Gaps aren't tokens, those with no token between them are one, and one at either end of a sample is ignored.
+
+Gaps cut a sample into pieces, which have to match in one source, in order, under a single one-to-one renaming. Each gap skips any number of tokens, even none, so long as they close every bracket that they open, and no other. The brackets are `( [ {` and `) ] }`, outside comments and strings, and any closing one closes the latest open one.
+
+```
+manual.md:2: up to date
+  matches cart.go:1:1
+    with prices -> xs, coupon -> off, total -> t
+    skips 28 tokens to cart.go:10:2
+```
+
+A match is listed once for each place where its first piece begins, with the shortest first gap, then the shortest second, and so on. A drift comes after the most tokens that any choice of gaps lets match from the origin. If not even the first token after a gap fits, the report says `FILE has nothing that fits after the gap`.
+
+That has two limits:
+- Where blocks have no brackets, as in Python, a gap can run past a function's end. So a sample may match, or be traced to, the start of one function and the end of a later one.
+- If a sample's pieces are so many and so vague that it can't be decided, the run is refused with exit 2 and that sample's place. It's never guessed at. A step of the search is one place tried or one pair of names compared. In each source a sample gets two tries, each of 50 steps for every token there, plus twice the square of the number of names in its pieces. Beyond that it has 200 million steps for all the sources together, which take a second or a few, and as many again for its drift. Twenty pieces of one name each can use those up. More of the code around a gap makes a piece less vague.
+
 ## How it works
 Each source is read once and split into tokens (src/splitter.stet). Each name becomes the distance back to its previous use, which renaming doesn't change, and any other token becomes an id (src/encoder.stet). A hash rolls over those codes, correcting for uses that leave its window (src/rolling.stet), to find each sample's rarest few tokens (src/search.stet), and there the sample's codes are compared in full (src/pattern.stet). Only about a byte of each token is kept (src/packed.stet).
 
 For a sample with no full match, the hash then finds its surviving pieces (src/seeds.stet, src/runs.stet), and the best chain of them leads to its origin (src/leads.stet, src/drift.stet). That source is read again, and the drift is decided on the tokens' real spellings (src/renaming.stet).
 
-On four cores, 8,000 samples against four copies of Go's source (64 million tokens, in 31,000 files) take about 1 s and 210 MB, with a report of 600,000 matches. bench/make_load.py writes that load. One file is searched by one core, and is held in memory meanwhile: one of 270 MB took 2.2 s and 380 MB.
+For a sample with gaps (src/gaps.stet), the hash finds each piece as if it were a sample (src/bridging.stet). In a source that has them all, a search chooses a place for each, and goes back when their names clash (src/ways.stet, src/nesting.stet). If there's no match, the sources with most of the sample are read again (src/stale.stet, src/trails.stet), where its surviving parts are chained across the gaps to find its origin (src/stretches.stet, src/linking.stet). The same search then finds the drift (src/reach.stet).
+
+On four cores, 8,000 samples against four copies of Go's source (64 million tokens, in 31,000 files) take about 1 s and 210 MB, with a report of 600,000 matches. bench/make_load.py writes that load. One file is searched by one core, and is held in memory meanwhile: one of 270 MB took 2.2 s and 380 MB. With up to three gaps in each sample (its `--gaps`), the same load takes about 4 s and 750 MB. Gaps need all of a file's tokens in memory: 3,000 stale samples against one file of 90 MB took 11 s and 2.3 GB. Where blocks have no brackets, each stale sample also takes time in proportion to its file: 8 s for 3,000 against one of 12 MB.
 
 ## What's proved, and what's tested
 The proofs are about the code that runs, and hold for any run that finishes without a panic. They begin at the tokens that the splitter finds (`token_at` in src/encoder.stet). `is_match` in src/matching.stet says what a match is, with no mention of codes or hashes.
 
-**Proved, of full matches:**
+**Proved, of the full matches of a sample without gaps:**
 - Each match that's listed is real. The renaming that's printed with it turns the sample into those tokens of that source, and is one-to-one, counting the names that stay the same (`Log`, `Report.add_matches`, `shown_renaming_works`).
 - It only takes names to names, so a keyword, a number, a one-line string, a symbol or a word that was found to belong to a string is never renamed, and nothing is renamed to one. Finding those words is only tested.
 - Scanning a source finds every place where a sample that has tokens matches, however long either is (`Scanner.scan`). That covers the dictionary, the encoder, the rolling hash and its correction, the filter, the fallback for long samples and the carry from one stretch to the next. All of those matches are listed, or with `--show N`, N of them are and the rest are counted.
 - A sample is out of date or not found only if it matches nowhere in the sources that were scanned for it. It's up to date only if it has a match, and empty just if it has no tokens (`Tracer.is_fair`, `sources.trace`).
 - Giving a sample friendlier names doesn't change where it fully matches (`names_dont_matter`).
 
-**Proved, of the comparison that every drift goes through,** for any two lists of tokens (`renaming.agree`):
+**Proved, of a sample with gaps:**
+- Given where each piece matches by itself, its names, and the source's names and brackets, the search returns one match for each place where any choice of gaps gives one, and no others, unless it runs out of steps (`Search.ways`). Each has the pieces in order, under one one-to-one renaming across all the gaps, with the shortest first gap, then second, and so on.
+- What each of those gaps skips closes every bracket that it opens, and no other (`Nesting`).
+- The hash finds just the places that have a piece's codes (`Searcher.matches`).
+- It's out of date or not found only if no such match was counted for it, and up to date only if it has a match (`Tracer.is_fair`).
+
+**Proved, of the comparison that every drift and every listed match with gaps goes through,** for any two lists of tokens (`renaming.agree`):
 - Its renaming makes the tokens identical as far as it says that they agree, is one-to-one, and has just the names in those tokens.
 - It only renames words, and never from or to a keyword. A word that's marked as belonging to a string only agrees with its own spelling, and never with a name.
 - It stops short only at a token that no such renaming could get past, and it never panics.
 
 **Only tested:**
 - Splitting text into tokens, telling which are words and which of those belong to strings, and reading Markdown, UTF-16 and the keyword list. Code that's mistaken for a comment isn't searched. Of the rules for comments and strings, it's only proved that each step advances.
+- Finding a sample's gaps, cutting it into pieces, and telling which of a source's tokens are brackets and which are the same name. So is handing those to the search, and counting and printing its matches.
+- That a drift with gaps comes after the most tokens that any choice of them lets match, and that an ordinary shortened function isn't refused.
 - That every source is read and scanned for all the samples, and that every core is given the same `--show` and has its matches gathered.
 - That each sample's results are printed under its own name, and each source's under its own.
 - Lines and columns, the order of the matches and so which of them `--show` lists, that none is listed twice, the verdicts' wording, the warnings and the exit code.
 - The origin of a sample that's out of date, and so whether it's that or not found. It's a best guess: a near copy of the real origin can win, even one that fits less well, and in a large source, so can a chance likeness to a short sample.
 - Handing a drift's tokens to the comparison, and printing its answer.
-- That the whole report is that of a plain version (src/plain.tests), which tries `renaming.agree` at every place. They're compared on real and generated code.
+- That the whole report is that of a plain version (src/plain.tests), which tries `renaming.agree` at every place. They're compared on real and generated code. With gaps, it tries every choice of them on generated code, and is told the origin.
 
 **Checked on every run,** which stops with a panic otherwise:
 - Each sample was read to its end, and the dictionary has its keywords and literals and allows for its length. The proofs of full matches rely on this check.
 - A sample that's called out of date doesn't fully match at the origin that's shown.
+- Each match with gaps that's listed passes the comparison in full, which gives the renaming that's printed.

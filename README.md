@@ -92,7 +92,7 @@ The proofs are about the code that runs, and hold for any run that finishes with
 - Given where each piece matches by itself, its names, and the source's names and brackets, the search returns one match for each place where any choice of gaps gives one, and no others, unless it runs out of steps (`Search.ways`). Each has the pieces in order, under one one-to-one renaming across all the gaps, with the shortest first gap, then second, and so on.
 - What each of those gaps skips closes every bracket that it opens, and no other (`Nesting`).
 - The hash finds just the places that have a piece's codes (`Searcher.matches`).
-- It's out of date or not found only if no such match was counted for it, and up to date only if it has a match (`Tracer.is_fair`).
+- It's out of date or not found only if no match was counted for it, and up to date only if one was (`Tracer.is_fair`).
 
 **Proved, of the comparison that every drift and every listed match with gaps goes through,** for any two lists of tokens (`renaming.agree`):
 - Its renaming makes the tokens identical as far as it says that they agree, is one-to-one, and has just the names in those tokens.

@@ -1,16 +1,18 @@
 # Notes
 
 ## Open questions
-None.
+1. Should a block be out of date if it has drifted from the sources that its `from=` names, but fully matches another? The ticket for `from=` reads that way, but rule 4 and SPEC.md forbid it, and the ticket doesn't lift them. So it's up to date, and its matches show where. The same goes if too little of it is in the sources that it names. The cost is that an old copy in another file hides the drift.
 
 ## Rules that must always hold
 1. If I'm told that my sample matches, the renaming that I'm shown, applied to its names, turns it into that source, token for token, once any skipped tokens are put back, and no two of my names stand for the same name there. One renaming holds across all of its gaps.
 2. A keyword is never renamed, and nothing is renamed to one. The same goes for numbers, strings, punctuation and the words of any string that the program knows of.
 3. Every place that my sample fully matches is found, with whatever choice of gaps. If that can't be decided, the run is refused.
-4. My sample is never called out of date, or not found, while it fully matches somewhere.
+4. My sample is never called out of date, or not found, while it fully matches somewhere, even in a source that its `from=` doesn't name.
 5. The drift that I'm shown is the first: all before it matches the origin, and no renaming or choice of gaps gets past it.
 6. Renaming my variables one-to-one, with those strings left alone, never changes my sample's verdict, where it matches, or where it's traced to.
 7. What a gap skips closes every bracket that it opens, and no other.
+8. If my block names its sources and is out of date, I'm shown the origin and the drift that I'd get if those were the only sources.
+9. A block without `from=` gets the same report, whatever the other blocks name.
 
 ## Other rules
 Tokens
@@ -42,9 +44,16 @@ Gaps
 - A sample whose only gaps are at its ends is treated as any other.
 - If a sample is too vague, there are no verdicts, and only one such sample is named.
 
+Naming a source
+- A tab counts as a space before `from=` and after a PATH. The rest of the fence's line isn't parsed, so a ` from=` inside a quoted title counts.
+- Nothing is escaped in a quoted PATH. A quote that's never closed is part of the PATH, and so is a single quote or a comma.
+- A PATH is compared as it's spelled, so `from=./cart.py` doesn't name `cart.py`, and `\` isn't `/`.
+- Each block whose PATH names no source gets its own warning, even if it's empty or the run is then refused. Those come in the order of the samples, after any for `--lang`.
+- A sample that names its sources can still be too vague because of the others, since its full matches are looked for in all of them.
+
 Reports
 - Samples are reported in the order given. Matches may overlap, and are listed by fewest renamed names, and then in the order of the sources. Names that are the same on both sides aren't listed.
 - A sample is out of date if about half of its tokens line up with one place, in order, in stretches of at least 8 tokens, or 4 if it has at most 16. Of places that tie, the first is its origin, whatever its names are. A stretch that's only made of boilerplate with over 256 earlier occurrences can be missed.
-- A stretch goes on across a gap, and what's skipped costs nothing, but a name that changes its meaning there doesn't count. The origin of a sample with gaps is looked for in the 16 sources that have most of its pieces' tokens.
+- A stretch goes on across a gap, and what's skipped costs nothing, but a name that changes its meaning there doesn't count. The origin of a sample with gaps is looked for in the 16 sources that have most of its pieces' tokens. If it names its sources, only they count toward those 16, and toward the 256 occurrences above.
 - A drift's renamings are those of the tokens before it.
 - Lines and columns count from 1, and a column is a character, or a byte that isn't UTF-8. Control characters are printed as U+FFFD.

@@ -2,9 +2,11 @@
 //
 // One fence that's misread puts all the later ones out of step, so this follows CommonMark's rules
 // for what each line is inside. It also looks for fences in indented text, where MkDocs has them.
+import system
 
-// `language` is the first word after the opening fence. `text` has the file's lines and columns.
-pub data Block { language: Text, first_line: Size, text: List<u8> }
+// `language` is the first word after the opening fence, and `path` is what follows its `from=`.
+// `text` has the file's lines and columns.
+pub data Block { language: Text, path: Text?, first_line: Size, text: List<u8> }
 
 // In MDX, indentation only matters to lists.
 pub type Dialect = common | mdx
@@ -39,6 +41,7 @@ data Reader {
 const tab_width = 4
 const before_language = ascii_set(" \{.")
 const after_language = ascii_set(" ,:\{}")
+const after_path = ascii_set(" \t}")
 const digits = ascii_set("0123456789")
 
 // Each line is compared with every container, so without a limit that could take quadratic time.
@@ -54,7 +57,7 @@ fn Reader.add(edit self, line: [u8], number: Size) {
       @add_code(line)
     }
     :comment(end) => if rest.contains(end) { @leaf = :nothing }
-    :nothing | :paragraph => @add_text(rest, depth, number)
+    :nothing | :paragraph => @add_text(line, rest, depth, number)
   }
 }
 
@@ -90,8 +93,9 @@ fn Reader.add_code(edit self, line: [u8]) {
   block.text.push('\n')
 }
 
-// Adds a line that's outside any block or comment, from the margin of `depth` containers on.
-fn Reader.add_text(edit self, text: [u8], depth: Size, number: Size) {
+// Adds a line that's outside any block or comment. `text` has it from the margin of `depth`
+// containers on, with spaces for its tabs.
+fn Reader.add_text(edit self, line: [u8], text: [u8], depth: Size, number: Size) {
   var rest = text, opened = List<Container>()
   var interrupts = @leaf is :paragraph and depth == @containers.size
   while depth + opened.size < max_depth and @opening(rest, interrupts) is some((container, size)) {
@@ -105,7 +109,7 @@ fn Reader.add_text(edit self, text: [u8], depth: Size, number: Size) {
 
   if leaf is :fenced(fence) {
     language = language_of(rest.trim()[fence.size..])
-    @blocks.push(Block { language, first_line: number + 1, text: [] })
+    @blocks.push(Block { language, path: path_in(line), first_line: number + 1, text: [] })
   }
 
   @containers.truncate(depth)
@@ -169,6 +173,16 @@ fn leaf_of(text: [u8], interrupts: Bool) -> Leaf {
 fn language_of(info: [u8]) -> Text {
   rest = info[info.skip(0, before_language)..]
   rest[..rest.find_in_or_end(after_language)].utf8_lossy()
+}
+
+// It's decoded as the command line is, so that it can name a file whose name isn't UTF-8.
+fn path_in(line: [u8]) -> Text? {
+  rest = line[(try line.replace("\t", " ").find_bytes(" from=")) + " from=".size..]
+  if rest.strip_prefix("\"") is some(quoted) and quoted.find('"') is some(end) {
+    return system.decode_file_name(quoted[..end])
+  }
+
+  system.decode_file_name(rest[..rest.find_in_or_end(after_path)])
 }
 
 fn Fence.is_closed_by(self, text: [u8]) -> Bool {

@@ -19,6 +19,36 @@ test "a block's language is the same however it's marked" {
   expect blocks_of(["```{before}{language}{more}{after}", "```"]) == ["2 {language}:"]
 }
 
+fn path_of(fence: Str) -> Text? { code_blocks("{fence}\n")[0].path }
+
+test "a block's path is the same however it's marked, and leaves its language alone" {
+  (before, after) = each(
+    ("```py ", ""),
+    ("```py\t", "\tx"),
+    ("~~~ py title=a ", " from=b.py"),
+    ("```\{.py ", "}"),
+    ("> 1. ```py ", "\r"),
+  )
+
+  fence = "{before}from={each("shop/é.py", "\"shop/é.py\"")}{after}"
+  expect path_of(fence) == "shop/é.py"
+  expect blocks_of([fence, ""]) == ["2 py:"]
+}
+
+test "where a path begins and ends" {
+  expect path_of("```py from=\"a b}\tc\"d") == "a b}\tc"
+  expect path_of("```py from=\"a b") == "\"a"
+  expect path_of("```py from='a',b") == "'a',b"
+  expect path_of("``` from=a") == "a"
+  expect path_of("```py xfrom=a from=b") == "b"
+  expect path_of("```py from={each("", " a", "}", "\"\"", " from=a")}") == ""
+}
+
+test "only `from=` after a space, on the opening fence's line, gives a path" {
+  fence = each("```py", "```from=a", "```py,from=a", "```py From=a", "```py from", "```\n from=a")
+  expect path_of(fence) is none
+}
+
 test "only a fence of the same kind, as long and not indented further, closes a block" {
   expect blocks_of(["````", "```", "~~~~", "    ````", "```` a", "`````", "b"])
     == ["2 :```\n~~~~\n    ````\n```` a\n"]

@@ -13,6 +13,7 @@ import ./keywords { Keywords }
 import ./lexer { Lexicon, LongString, Mark, Syntax }
 import ./markdown
 import ./report { Report }
+import ./scopes { Scopes }
 import ./sources { FileId, SampleIsSource, Traced }
 import ./tracing { Sample, Tracer }
 
@@ -125,11 +126,29 @@ fn samples_in(file: Str, take text: List<u8>, langs: [Text]) -> (List<Sample>, S
     matching = langs.filter(lang => lang.equals_no_case_ascii(block.language))
     used.extend(matching)
     if langs.is_empty() or not matching.is_empty() {
-      samples.push(Sample { file, first_line: block.first_line, text: take block.text })
+      samples.push(Sample {
+        file,
+        first_line: block.first_line,
+        text: take block.text,
+        path: block.path,
+      })
     }
   }
 
   (samples, used)
+}
+
+fn find_scopes(samples: [Sample], files: [cli.File]) -> Scopes {
+  found = Scopes(samples.filter_map(sample => sample.path), files.map(file => file.text()))
+  for sample in samples {
+    if sample.path is some(path) and found.named_by(path).is_empty() {
+      message =
+        report.printable("{sample.file}:{sample.first_line}: from=\"{path}\" names no source")
+      Log.line("samplefind: warning: {system.unquoted_line(message)}")
+    }
+  }
+
+  found
 }
 
 // Returns the exit code.
@@ -168,6 +187,7 @@ fn read_and_trace(options: Options, files: Files, ids: Set<FileId>) -> (Tracer, 
     }
   }
 
+  _ = find_scopes(samples, files.sources)
   tracer = Tracer(samples, language)
   traced = sources.trace(tracer, files.sources, ids, options.show) catch TooVague(vague) {
     sample = tracer.samples[vague.sample]

@@ -23,8 +23,14 @@ import ./search { Searcher }
 import ./splitter { Splitter }
 
 // `first_line` is the line of the file on which `text` begins. `gaps` has the number of each token
-// that follows one, and their marks are no longer in the text.
-pub data Sample { file: Text, first_line: Size, text: List<u8>, gaps: List<Size> = [] }
+// that follows one, and their marks are no longer in the text. `path` is its block's `from=`.
+pub data Sample {
+  file: Text,
+  first_line: Size,
+  text: List<u8>,
+  gaps: List<Size> = [],
+  path: Text? = none,
+}
 
 // Returns where each piece begins, and where the last ends.
 pub fn Sample.bounds(self, token_count: Size) -> List<Size> { [0] + @gaps + [token_count] }

@@ -1,0 +1,101 @@
+// Runs the real main on blocks that name their sources.
+import server/scenarios { CommandResult, run_command, write_file }
+import ./main
+
+const shipping = """
+  def shipping(weight, express):
+      cost = weight * 3 + 5
+      if express:
+          cost = cost * 2
+      return cost
+  """
+
+// This isn't where the sample came from, but it's more like it than `drifted` is.
+const look_alike = """
+  def postage(g, rush):
+      p = g * 3 + 5
+      if rush:
+          p = p * 2
+      return -p
+  """
+
+const original = """
+  def ship(w, rush):
+      c = w * 3 + 5
+      if rush:
+          c = c * 2
+      return c
+  """
+
+const drifted = "# The cart.\n" + original.replace("if rush", "if rush and w < 30")
+
+fn with_files(files: [(Str, [u8])], scene: fn()) {
+  common: List<(Str, [u8])> = [
+    ("kw", "def return for in if else not and\n"),
+    ("post.py", look_alike),
+  ]
+  scenarios.run(main.main, autostart: false, files: common + files, scene)
+}
+
+fn block(info: Str, code: Str = shipping) -> Text { "```{info}\n{code}\n```\n" }
+
+fn write_manual(blocks: [Text]) { write_file("m.md", "# Shipping\n\n{blocks.join("\n")}") }
+
+fn expect_report(arguments: Str, exit_code: u8, lines: [Str], stderr: Str = "") {
+  expect run_command("-k kw -c # {arguments}")
+    == CommandResult { exit_code, stdout: lines.join("\n") + "\n", stderr }
+}
+
+fn warning(place: Str, path: Str) -> Text {
+  "samplefind: warning: {place}: from=\"{path}\" names no source\n"
+}
+
+const matches_cart: List<Str> = [
+  "m.md:4: up to date",
+  "  matches cart.py:1:1",
+  "    with shipping -> ship, weight -> w, express -> rush, cost -> c",
+  "1 sample: 1 up to date",
+]
+
+test "a block that matches the source it names is up to date" with scenarios {
+  with_files([("cart.py", original)], () => {
+    write_manual([block("py from=cart.py")])
+    expect_report("m.md --in post.py cart.py", 0, matches_cart)
+  })
+}
+
+test "a block whose path names no source gets a warning, and is checked as usual" with scenarios {
+  path = each("Cart.py", "", "m.md")
+  with_files([("cart.py", drifted)], () => {
+    write_manual([block("py from={path}")])
+    expect_report(
+      "m.md --in post.py cart.py",
+      1,
+      lines: [
+        "m.md:4: out of date",
+        "  comes from post.py:1:1",
+        "    with shipping -> postage, weight -> g, express -> rush, cost -> p",
+        "  drifts after 24 of 25 tokens",
+        "    m.md:8:12 has cost",
+        "    post.py:5:12 has -",
+        "1 sample: 1 out of date",
+      ],
+      stderr: warning("m.md:4", path),
+    )
+  })
+}
+
+test "the warning changes no exit code, and a block that's left out gets none" with scenarios {
+  with_files([("cart.py", original)], () => {
+    write_manual([block("py from=gone.py"), block("sh from=run.sh", "ls -l")])
+    expect_report("-l py m.md --in cart.py", 0, matches_cart, warning("m.md:4", "gone.py"))
+  })
+}
+
+test "each block gets its own warning, which is safe to print" with scenarios {
+  with_files([], () => {
+    write_manual([block("py from=a", ""), block("py from=a"), block("py from=\"\u{1b} b\"")])
+    expect run_command("-k kw m.md --in post.py").stderr
+      == warning("m.md:4", "a") + warning("m.md:8", "a") + warning("m.md:16", "\u{fffd} b")
+  })
+}

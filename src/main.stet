@@ -187,9 +187,9 @@ fn read_and_trace(options: Options, files: Files, ids: Set<FileId>) -> (Tracer, 
     }
   }
 
-  _ = find_scopes(samples, files.sources)
+  scopes = find_scopes(samples, files.sources)
   tracer = Tracer(samples, language)
-  traced = sources.trace(tracer, files.sources, ids, options.show) catch TooVague(vague) {
+  traced = sources.trace(tracer, files.sources, scopes, ids, options.show) catch TooVague(vague) {
     sample = tracer.samples[vague.sample]
     fail Refusal.too_vague(report.printable(sample.file), sample.first_line)
   }

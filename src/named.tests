@@ -29,6 +29,8 @@ const original = """
 
 const drifted = "# The cart.\n" + original.replace("if rush", "if rush and w < 30")
 
+const unrelated = "LIMIT = 30\nNAMES = ['a', 'b']\n"
+
 fn with_files(files: [(Str, [u8])], scene: fn()) {
   common: List<(Str, [u8])> = [
     ("kw", "def return for in if else not and\n"),
@@ -97,5 +99,96 @@ test "each block gets its own warning, which is safe to print" with scenarios {
     write_manual([block("py from=a", ""), block("py from=a"), block("py from=\"\u{1b} b\"")])
     expect run_command("-k kw m.md --in post.py").stderr
       == warning("m.md:4", "a") + warning("m.md:8", "a") + warning("m.md:16", "\u{fffd} b")
+  })
+}
+
+// What's reported of `shipping` at this line of the manual, if it's traced to `drifted`.
+fn drifts_from(source: Str, line: Int = 4) -> Text {
+  [
+    "m.md:{line}: out of date",
+    "  comes from {source}:2:1",
+    "    with shipping -> ship, weight -> w, express -> rush, cost -> c",
+    "  drifts after 17 of 25 tokens",
+    "    m.md:{line + 2}:15 has :",
+    "    {source}:4:13 has and",
+  ].join("\n")
+}
+
+test "a block comes from the source it names, and one that names none from any" with scenarios {
+  with_files([("cart.py", drifted)], () => {
+    write_manual([block("py from=cart.py"), block("py")])
+    expect_report("m.md --in post.py cart.py", 1, [
+      drifts_from("cart.py"),
+      "m.md:12: out of date",
+      "  comes from post.py:1:1",
+      "    with shipping -> postage, weight -> g, express -> rush, cost -> p",
+      "  drifts after 24 of 25 tokens",
+      "    m.md:16:12 has cost",
+      "    post.py:5:12 has -",
+      "2 samples: 2 out of date",
+    ])
+  })
+}
+
+test "a block isn't found if too little of it is in the source it names" with scenarios {
+  with_files([("limits.py", unrelated)], () => {
+    write_manual([block("py from=limits.py")])
+    expect_report("m.md --in post.py limits.py", 1, ["m.md:4: not found", "1 sample: 1 not found"])
+  })
+}
+
+test "a path may be in braces or quotes, and the first of two counts" with scenarios {
+  fees = "def fee(kg, rush):\n    f = kg * 4 + 5\n    if rush:\n        f = f * 2\n    return f\n"
+  with_files(
+    [("minicart.py", look_alike), ("old shop/fees.py", fees), ("shop/cart.py", drifted)],
+    () => {
+      write_manual([
+        block("py title=a from=cart.py from=minicart.py"),
+        block("\{.py from=shop/cart.py}"),
+        block("py from=\"old shop/fees.py\""),
+      ])
+
+      expect_report("-l py m.md --in minicart.py 'old shop/fees.py' shop/cart.py", 1, [
+        drifts_from("shop/cart.py"),
+        drifts_from("shop/cart.py", 12),
+        "m.md:20: out of date",
+        "  comes from old shop/fees.py:1:1",
+        "    with shipping -> fee, weight -> kg, express -> rush, cost -> f",
+        "  drifts after 12 of 25 tokens",
+        "    m.md:21:21 has 3",
+        "    old shop/fees.py:2:14 has 4",
+        "3 samples: 3 out of date",
+      ])
+    },
+  )
+}
+
+test "a path may name several sources" with scenarios {
+  with_files([("a/cart.py", unrelated), ("b/cart.py", drifted)], () => {
+    write_manual([block("py from=cart.py")])
+    expect_report("m.md --in post.py a/cart.py b/cart.py", 1, [
+      drifts_from("b/cart.py"),
+      "1 sample: 1 out of date",
+    ])
+  })
+}
+
+test "a full match counts and is listed, even in a source that isn't named" with scenarios {
+  with_files([("cart.py", original), ("named.py", each(original, drifted, unrelated))], () => {
+    write_manual([block("py")])
+    expected = run_command("-k kw -c # m.md --in cart.py named.py")
+    expect expected.exit_code == 0 and expected.stdout.contains("  matches cart.py:1:1\n")
+    write_manual([block("py from=named.py")])
+    expect run_command("-k kw -c # m.md --in cart.py named.py") == expected
+  })
+}
+
+test "look-alikes in other sources don't use up a window's places" with scenarios {
+  with_files([("cart.py", drifted), ("many.py", "{look_alike}\n".repeat(300))], () => {
+    write_manual([block("py from=cart.py")])
+    expect_report("m.md --in many.py cart.py", 1, [
+      drifts_from("cart.py"),
+      "1 sample: 1 out of date",
+    ])
   })
 }

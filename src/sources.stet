@@ -8,6 +8,7 @@ import ./encoding
 import ./matches { Matches }
 import ./packed { Packed }
 import ./report
+import ./scopes { Scopes }
 import ./search { Searcher }
 import ./stale { Stale }
 import ./tracing { Drift, Scanner, Tracer, Verdict }
@@ -28,6 +29,7 @@ type Recall = reread(checksum: u64) | kept(List<u8>)
 pub fn trace(
   tracer: Tracer,
   files: [cli.File],
+  scopes: Scopes,
   sample_ids: Set<FileId>,
   max_listed: Int?,
 ) -> Traced {
@@ -37,9 +39,10 @@ pub fn trace(
     }
   }
 
+  // A full match counts in any source, so `scopes` only narrows the search for origins.
   bridger = Bridger(tracer, max_listed)
   (found, bridged, encoded, recalls) = scan_all(tracer, bridger, files, sample_ids, max_listed)
-  leads = tracer.leads(tracer.verdicts(found, bridged, Map()), encoded, cores.count())
+  leads = tracer.leads(tracer.verdicts(found, bridged, Map()), encoded, scopes, cores.count())
   followed = share_out(
     leads.size,
     () => (tracer.splitter(), List<u8>()),

@@ -19,6 +19,7 @@ import ./naming { Names }
 import ./packed { Packed }
 import ./pattern
 import ./renaming { Lexeme }
+import ./scopes { Scopes }
 import ./search { Searcher }
 import ./splitter { Splitter }
 
@@ -341,15 +342,30 @@ pub data Leads { source: Size, by_sample: List<(Size, Lead)> }
 
 // Returns the leads of the samples without gaps that aren't found so far, in the order of the
 // sources.
-pub fn Tracer.leads(self, verdicts: [Verdict], sources: [Packed], core_count: Size) -> List<Leads> {
+pub fn Tracer.leads(
+  self,
+  verdicts: [Verdict],
+  sources: [Packed],
+  scopes: Scopes,
+  core_count: Size,
+) -> List<Leads> {
   unmatched = List
     .filled_by(verdicts.size, i => i)
     .filter(i => verdicts[i] is :not_found and not @has_gaps(i))
-  var found = List<(Size, Lead)>()
-  for i, lead in best_leads(unmatched.map(index => @codes[index]), sources, core_count) {
-    found.push((unmatched[i], lead else continue))
-  }
+  all = scopes.search(
+    unmatched.map(index => @samples[index].path),
+    sources,
+    (group, its_sources) => {
+      var in_scope = List<(Size, Size, Lead)>()
+      for n, best in best_leads(group.map(i => @codes[unmatched[i]]), its_sources, core_count) {
+        if best is some(lead) { in_scope.push((lead.source, unmatched[group[n]], lead)) }
+      }
 
+      in_scope
+    },
+  )
+
+  var found = all.map(((source, sample, lead)) => (sample, Lead { ..lead, source }))
   found.sort_by_int(((_, lead)) => lead.source)
   found
     .chunks_by(((_, lead)) => lead.source)

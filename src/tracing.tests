@@ -20,7 +20,7 @@ fn verdicts(samples: [Text], sources: [Text]) -> List<Finding> {
     List.filled_by(sources.size, i => scanners[(i + 1) % 2].scan(i, sources[i], tracer, searcher))
   found = Matches { logs: scanners.map(scanner => scanner.log) }
   var all_drifts = Map<Size, Drift>()
-  for leads in tracer.leads(tracer.verdicts(found, Bridged {}, Map()), encoded, 2) {
+  for leads in tracer.leads(tracer.verdicts(found, Bridged {}, Map()), encoded, Scopes([], []), 2) {
     drifts = tracer.follow(leads, sources[leads.source], encoded[leads.source], edit tokens)
     for (sample, drifted) in drifts else panic("the source is the same") {
       all_drifts[sample] = drifted
@@ -228,7 +228,7 @@ test "a lead isn't followed into a text that isn't the one that was scanned" {
     Tracer([Sample { file: "file", first_line: 1, text: "1 2 3 4 5".bytes }], tiny_language())
   var scanner = Scanner(tracer), tokens = tracer.splitter()
   encoded = scanner.scan(0, "1 2 3 4 6", tracer, Searcher(tracer.codes))
-  leads = tracer.leads([:not_found], [encoded], 2)[0]
+  leads = tracer.leads([:not_found], [encoded], Scopes([], []), 2)[0]
   expect tracer.follow(leads, "1 2 3 4 6", encoded, edit tokens)?.size == 1
   expect tracer.follow(leads, "1 2", encoded, edit tokens) is none
 }

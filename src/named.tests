@@ -192,3 +192,42 @@ test "look-alikes in other sources don't use up a window's places" with scenario
     ])
   })
 }
+
+const shortened = shipping.replace("    if", "    ...\n    if")
+const logging = original.replace("    if", "    log('fee', c)\n    if")
+
+// With 300, the look-alikes would fill the short list, and use up the windows' places too.
+test "a block with gaps comes from the source it names, among any number of others" with scenarios {
+  others = "post.py ".repeat(each(1, 20, 300))
+  with_files([("cart.py", logging.replace("c * 2", "c + 10"))], () => {
+    write_manual([block("py from=cart.py", shortened)])
+    expect_report("--gap ... m.md --in {others}cart.py", 1, [
+      "m.md:4: out of date",
+      "  comes from cart.py:1:1",
+      "    with shipping -> ship, weight -> w, express -> rush, cost -> c",
+      "    skips 6 tokens to cart.py:4:5",
+      "  drifts after 21 of 25 tokens",
+      "    m.md:8:21 has *",
+      "    cart.py:5:15 has +",
+      "1 sample: 1 out of date",
+    ])
+  })
+}
+
+test "a block with gaps isn't found in an unrelated source, unless it matches another"
+    with scenarios {
+  with_files([("limits.py", unrelated), ("cart.py", logging)], () => {
+    write_manual([block("py from=limits.py", shortened)])
+    expect_report("--gap ... m.md --in post.py limits.py", 1, [
+      "m.md:4: not found",
+      "1 sample: 1 not found",
+    ])
+    expect_report("--gap ... m.md --in cart.py limits.py", 0, [
+      "m.md:4: up to date",
+      "  matches cart.py:1:1",
+      "    with shipping -> ship, weight -> w, express -> rush, cost -> c",
+      "    skips 6 tokens to cart.py:4:5",
+      "1 sample: 1 up to date",
+    ])
+  })
+}

@@ -50,5 +50,6 @@ pub inline fn Scopes.search<T: Copy + Owned>(
     for edit item in found { item.0 = named[item.0] }
   })
 
-  find(anywhere, sources) + by_group.flatten()
+  if not anywhere.is_empty() { by_group.push(find(anywhere, sources)) }
+  by_group.flatten()
 }

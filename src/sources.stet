@@ -57,7 +57,7 @@ pub fn trace(
 
   var by_source = take followed.results
   by_source.append(
-    follow_stale(Stale(tracer, bridger, bridged), files, encoded, recalls, sample_ids)
+    follow_stale(Stale(tracer, bridger, bridged), files, scopes, encoded, recalls, sample_ids)
   )
 
   var drifts = Map<Size, Drift>()
@@ -72,11 +72,12 @@ pub fn trace(
 fn follow_stale(
   samples: Stale,
   files: [cli.File],
+  scopes: Scopes,
   encoded: [Packed],
   recalls: [Recall],
   sample_ids: Set<FileId>,
 ) -> List<List<(Size, Drift)>> {
-  trails = samples.trails(encoded)
+  trails = samples.trails(encoded, scopes)
   all_leads = share_out(
     trails.size,
     () => List<u8>(),

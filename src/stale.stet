@@ -6,6 +6,7 @@ import ./linking { Lead, Linker }
 import ./nesting { Nesting }
 import ./packed { Packed }
 import ./runs { Run }
+import ./scopes { Scopes }
 import ./shortened { Opened, Shortened }
 import ./stretches { Pairing, Side }
 import ./trails { best_trails }
@@ -58,15 +59,18 @@ fn by_source<T: Copy + Owned>(items: [(Size, Size, T)]) -> List<InSource<T>> {
   })
 }
 
-pub fn Stale.trails(self, sources: [Packed]) -> List<InSource<List<Run>>> {
-  if @all.is_empty() { return [] }
+pub fn Stale.trails(self, sources: [Packed], scopes: Scopes) -> List<InSource<List<Run>>> {
+  paths = @all.map(each => @tracer.samples[each.sample.index].path)
+  all = scopes.search(paths, sources, (group, its_sources) => {
+    var found = List<(Size, Size, List<Run>)>()
+    for n, best in best_trails(group.map(i => @all[i].sample.cuts[..]), its_sources) {
+      for trail in best { found.push((trail.source, group[n], trail.runs)) }
+    }
 
-  var found = List<(Size, Size, List<Run>)>()
-  for i, best in best_trails(@all.map(each => each.sample.cuts[..]), sources) {
-    for trail in best { found.push((trail.source, i, trail.runs)) }
-  }
+    found
+  })
 
-  by_source(found)
+  by_source(all)
 }
 
 fn Stale.open(self, text: [u8], encoded: Packed) -> (Opened, Sides) {

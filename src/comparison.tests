@@ -177,3 +177,80 @@ fn places_in(verdict: Str) -> List<Text> {
     verdict.lines().filter(line => not line.starts_with("    ") or line.starts_with("    skips"))
   kept.map(line => "{line}").sorted()
 }
+
+const source_names: List<Text> = ["a/x", "b/a/x", "ax", "x", "b/y"]
+const paths: List<Text> = ["x", "x", "a/x", "b/a/x", "ax", "y", "", "z"]
+
+// Each has many of the same lines, so a sample often has a look-alike or a match in another.
+fn similar_sources(edit rng: Rng) -> List<(Text, List<u8>)> {
+  variety = [2, 4, 12, 60][rng.below(4)]
+  common = generated_code(20, variety, edit rng)
+  source_names.map(name => {
+    (name, excerpt(common, 20, edit rng) + ['\n'] + generated_code(rng.below(6), variety, edit rng))
+  })
+}
+
+// Returns what's reported of each block, without its place. A block is its fence's text and its
+// own.
+fn block_verdicts(blocks: [(Text, List<u8>)], names: [Text]) -> List<Text> {
+  write_file("m.md", blocks.flat_map(((info, text)) => concat(["```x {info}\n", text, "\n```\n"])))
+  result =
+    run_command("-k kw -c // -b /* */ --raw-string [[ ]] --gap ... m.md --in {names.join(" ")}")
+  var all = List<Text>()
+  for line in result.stdout.lines() {
+    if line.starts_with("m.md:") { all.push("{line.cut(' ').1 else ""}\n") }
+    if line.starts_with(" ") { all[all.size - 1].add("{line}\n") }
+  }
+
+  expect all.size == blocks.size
+  all
+}
+
+fn with_sources(sources: [(Text, List<u8>)], scene: fn()) {
+  files = sources.map(((name, text)) => (name[..], text[..]))
+  scenarios.run(main.main, autostart: false, files: files + [("kw", keyword_list)], scene)
+}
+
+test "blocks that name their sources" (seed: u32) with scenarios {
+  var rng = random.new(seed)
+  sources = similar_sources(edit rng)
+  its_paths = List.filled_by(6, _ => paths[rng.below(paths.size)])
+  blocks =
+    its_paths.map(path => ("from={path}", excerpt(sources[rng.below(sources.size)].1, 8, edit rng)))
+  with_sources(sources, () => {
+    var above = "\n"
+    for i, found in block_verdicts(blocks, source_names) {
+      text = concat([above, blocks[i].1])
+      keywords = Keywords.parse(keyword_list)
+      expect found
+        == plain.verdict_with_path(text, its_paths[i], sources, Lexicon(syntax), keywords)
+      above.add("\n".repeat(blocks[i].1.split('\n').count() + 2))
+    }
+  })
+}
+
+test "a path only changes a stale block's report, to what its sources alone would give" (seed: u32)
+    with scenarios {
+  var rng = random.new(seed)
+  sources = similar_sources(edit rng)
+  bare = List<(Text, List<u8>)>.filled_by(8, _ => {
+    text = excerpt(sources[rng.below(sources.size)].1, 12, edit rng)
+    var lines = text.split('\n').map(line => copy line)
+    if rng.below(2) == 0 { lines[rng.below(lines.size)] = copy "...".bytes }
+    ("", lines.join(['\n']))
+  })
+
+  its_paths = bare.map(_ => if rng.below(3) == 0 { "" } else { paths[rng.below(paths.size)] })
+  blocks = List.filled_by(bare.size, i => {
+    (if its_paths[i].is_empty() { "" } else { "from={its_paths[i]}" }, bare[i].1)
+  })
+
+  with_sources(sources, () => {
+    usual = block_verdicts(bare, source_names)
+    for i, found in block_verdicts(blocks, source_names) {
+      named = source_names.filter(name => plain.is_named(name, its_paths[i]))
+      is_usual = named.is_empty() or usual[i].starts_with("up to date")
+      expect found == if is_usual { usual[i] } else { block_verdicts(bare, named)[i] }
+    }
+  })
+}

@@ -82,13 +82,48 @@ pub fn report(
   seeds = [Seeds(4, files), Seeds(8, files)]
   for i, text in samples {
     sample = File("sample{i}", text, lexicon, keywords, edit fixed)
-    out.add("sample{i}:1: {verdict(sample, files, seeds[Int(sample.tokens.size > 16)], keywords)}")
+    its_seeds = seeds[Int(sample.tokens.size > 16)]
+    out.add("sample{i}:1: {verdict(sample, files, files, its_seeds, keywords)}")
   }
 
   out
 }
 
-fn verdict(sample: File, sources: [File], seeds: Seeds, keywords: Keywords) -> Text {
+pub fn is_named(name: Str, path: Str) -> Bool {
+  not path.is_empty() and (name == path or name.ends_with("/{path}"))
+}
+
+// Returns what's reported of a block of m.md that has `from=` and this path. `text` has the lines
+// above it as blank ones.
+pub fn verdict_with_path(
+  text: [u8],
+  path: Str,
+  sources: [(Text, List<u8>)],
+  lexicon: Lexicon,
+  keywords: Keywords,
+) -> Text {
+  var fixed = Map<List<u8>, Int>(), files = List<File>()
+  for (name, code) in sources { files.push(File(name, code, lexicon, keywords, edit fixed)) }
+  named = files.filter(file => is_named(file.name, path))
+  origins = if named.is_empty() { files } else { named }
+  sample = File("m.md", text, lexicon, keywords, edit fixed)
+  verdict(
+    sample,
+    files,
+    origins,
+    Seeds(if sample.tokens.size > 16 { 8 } else { 4 }, origins),
+    keywords,
+  )
+}
+
+// If it matches none of `sources`, it may come from one of `origins`, which the seeds are for.
+fn verdict(
+  sample: File,
+  sources: [File],
+  origins: [File],
+  seeds: Seeds,
+  keywords: Keywords,
+) -> Text {
   here = sample.lexemes()
   if here.is_empty() { return "empty\n" }
 
@@ -108,9 +143,9 @@ fn verdict(sample: File, sources: [File], seeds: Seeds, keywords: Keywords) -> T
     return "up to date\n{matches.map(found => found.1).join("")}"
   }
 
-  (source, start) = likeliest_start(sample.encoded, sources, seeds) else return "not found\n"
-  path = List.filled_by(sources[source].tokens.size - start, i => start + i)
-  "out of date\n{describe_drift(sample, [], sources[source], path, keywords)}"
+  (source, start) = likeliest_start(sample.encoded, origins, seeds) else return "not found\n"
+  path = List.filled_by(origins[source].tokens.size - start, i => start + i)
+  "out of date\n{describe_drift(sample, [], origins[source], path, keywords)}"
 }
 
 // Returns what's reported of a sample in which each line that's just `...` is a gap. Its origin is

@@ -1,11 +1,12 @@
 """Writes the load of a large project's whole documentation into a new folder.
 
-    python3 bench/make_load.py "$(go env GOROOT)/src" FOLDER [--gaps]
+    python3 bench/make_load.py "$(go env GOROOT)/src" FOLDER [--gaps] [--from]
     cd FOLDER && set -f && PROGRAM $(cat arguments) > report
 
 The sources are four copies of a tree of Go code. Of the 8,000 renamed samples, 65% are whole
 functions, 10% are excerpts, 20% are functions with an edit or two, and 5% come from Python's library.
-With --gaps, each sample of five lines or more has up to three gaps.
+With --gaps, each sample of five lines or more has up to three gaps. With --from, each sample of Go
+names its file, in all four copies.
 """
 import collections
 import pathlib
@@ -89,7 +90,7 @@ def shortened(text):
     return "".join(lines)
 
 
-def main(tree, folder, has_gaps):
+def main(tree, folder, has_gaps, has_paths):
     originals = sorted(path for path in tree.rglob("*.go") if path.is_file())
     sources = []
     for copy in "abcd":
@@ -99,23 +100,29 @@ def main(tree, folder, has_gaps):
             shutil.copyfile(path, folder / name)
             sources.append(str(name))
 
-    texts = (path.read_text(errors="replace") for path in originals)
-    functions = [function for text in texts for function in FUNCTION.findall(text)]
+    found = [
+        (function, f" from={path.relative_to(tree)}" if has_paths else "")
+        for path in originals
+        for function in FUNCTION.findall(path.read_text(errors="replace"))
+    ]
+    functions = [function for function, _ in found]
     shape_counts = collections.Counter(shape(line) for text in functions for line in text.splitlines())
     library = pathlib.Path(random.__file__).parent
     python_files = [path for path in sorted(library.glob("*.py")) if path.stat().st_size > 10_000]
-    samples = rng.sample(functions, 5200)
+    samples = rng.sample(found, 5200)
     while len(samples) < 6000:
-        samples += filter(None, [excerpt(rng.choice(functions), shape_counts)])
-    samples += [edited(function, functions) for function in rng.sample(functions, 1600)]
-    samples += [unrelated(python_files) for _ in range(400)]
+        function, info = rng.choice(found)
+        if text := excerpt(function, shape_counts):
+            samples.append((text, info))
+    samples += [(edited(function, functions), info) for function, info in rng.sample(found, 1600)]
+    samples += [(unrelated(python_files), "") for _ in range(400)]
     rng.shuffle(samples)
     if has_gaps:
-        samples = [shortened(text) for text in samples]
+        samples = [(shortened(text), info) for text, info in samples]
 
     manuals = [f"manual{i}.md" for i in range(200)]
     for i, name in enumerate(manuals):
-        blocks = (f"Here is an example.\n\n~~~~~go\n{renamed(text)}~~~~~\n\n" for text in samples[i::200])
+        blocks = (f"Here is an example.\n\n~~~~~go{info}\n{renamed(text)}~~~~~\n\n" for text, info in samples[i::200])
         (folder / name).write_text("".join(blocks))
 
     (folder / "keywords").write_text(" ".join(KEYWORDS))
@@ -123,4 +130,4 @@ def main(tree, folder, has_gaps):
     (folder / "arguments").write_text("\n".join([*options, *manuals, "--in", *sources]))
 
 
-main(pathlib.Path(sys.argv[1]), pathlib.Path(sys.argv[2]), sys.argv[3:] == ["--gaps"])
+main(pathlib.Path(sys.argv[1]), pathlib.Path(sys.argv[2]), "--gaps" in sys.argv[3:], "--from" in sys.argv[3:])

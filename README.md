@@ -33,6 +33,28 @@ The samples come before `--in`, and the source files after it. Each fenced code 
 
 `-c`, `-b`, `-l`, `--gap` and the two string options can be repeated. The exit code is 0 if every sample is up to date, 1 if any is out of date or not found, 2 for a wrong command line, a file that can't be read or a sample that's too vague, and 3 if the report couldn't be written.
 
+## Naming a source
+In a large code base, a stale sample may be traced to a look-alike, or not be found. If you know which file you copied it from, say so on the line of its opening fence, after a space:
+
+````markdown
+```py from=shop/cart.py
+def shipping(weight, express):
+    cost = weight * 3 + 5
+```
+````
+
+In `from=PATH`, PATH runs to the next space or `}`, or is between double quotes, as in `from="old shop/fees.py"`. If there are two, the first counts. It names each source whose name, as given on the command line, is PATH, or ends with `/` and then PATH. Case matters. So `from=cart.py` names `shop/cart.py`, but not `minicart.py`.
+
+If such a sample has no full match, it gets the origin and the drift that it would if those were the only sources, or is not found if too little of it is there. That goes for one with gaps too, and it changes no other block's report.
+
+**A full match still counts in any source.** So a sample that has drifted from the file it names is up to date while another file has a full copy of it, and its `matches` lines say which. Leave old copies out of `--in` if they shouldn't count.
+
+If PATH is empty or names no source, the block is checked as if it had no `from=`, and standard error gets a warning that doesn't change the exit code. A block that `--lang` leaves out gets none.
+
+```
+samplefind: warning: manual.md:4: from="Cart.py" names no source
+```
+
 ## Languages and strings
 No language is built in. Besides `-k`, these are the full options for three of them:
 
@@ -76,7 +98,9 @@ For a sample with no full match, the hash then finds its surviving pieces (src/s
 
 For a sample with gaps (src/gaps.stet), the hash finds each piece as if it were a sample (src/bridging.stet). In a source that has them all, a search chooses a place for each, and goes back when their names clash (src/ways.stet, src/nesting.stet). If there's no match, the sources with most of the sample are read again (src/stale.stet, src/trails.stet), where its surviving parts are chained across the gaps to find its origin (src/stretches.stet, src/linking.stet). The same search then finds the drift (src/reach.stet).
 
-On four cores, 8,000 samples against four copies of Go's source (64 million tokens, in 31,000 files) take about 1 s and 210 MB, with a report of 600,000 matches. bench/make_load.py writes that load. One file is searched by one core, and is held in memory meanwhile: one of 270 MB took 2.2 s and 380 MB. With up to three gaps in each sample (its `--gaps`), the same load takes about 4 s and 750 MB. Gaps need all of a file's tokens in memory: 3,000 stale samples against one file of 90 MB took 11 s and 2.3 GB. Where blocks have no brackets, each stale sample also takes time in proportion to its file: 8 s for 3,000 against one of 12 MB.
+Stale samples that have the same `from=` path get a search for origins of their own, in just the sources that it names (src/scopes.stet).
+
+On four cores, 8,000 samples against four copies of Go's source (64 million tokens, in 31,000 files) take about 1 s and 210 MB, with a report of 600,000 matches. bench/make_load.py writes that load. One file is searched by one core, and is held in memory meanwhile: one of 270 MB took 2.2 s and 380 MB. With up to three gaps in each sample (its `--gaps`), the same load takes about 4 s and 750 MB. Either takes about as long if each sample names its file (`--from`). Gaps need all of a file's tokens in memory: 3,000 stale samples against one file of 90 MB took 11 s and 2.3 GB. Where blocks have no brackets, each stale sample also takes time in proportion to its file: 8 s for 3,000 against one of 12 MB.
 
 ## What's proved, and what's tested
 The proofs are about the code that runs, and hold for any run that finishes without a panic. They begin at the tokens that the splitter finds (`token_at` in src/encoder.stet). `is_match` in src/matching.stet says what a match is, with no mention of codes or hashes.
@@ -99,6 +123,10 @@ The proofs are about the code that runs, and hold for any run that finishes with
 - It only renames words, and never from or to a keyword. A word that's marked as belonging to a string only agrees with its own spelling, and never with a name.
 - It stops short only at a token that no such renaming could get past, and it never panics.
 
+**Proved, of a block that names its sources:**
+- Given its PATH and the sources' names, the sources that are picked are just those that it names, in their order (`Scopes.new`).
+- What's proved above holds for it too, of all the sources and not just those.
+
 **Only tested:**
 - Splitting text into tokens, telling which are words and which of those belong to strings, and reading Markdown, UTF-16 and the keyword list. Code that's mistaken for a comment isn't searched. Of the rules for comments and strings, it's only proved that each step advances.
 - Finding a sample's gaps, cutting it into pieces, and telling which of a source's tokens are brackets and which are the same name. So is handing those to the search, and counting and printing its matches.
@@ -107,6 +135,7 @@ The proofs are about the code that runs, and hold for any run that finishes with
 - That each sample's results are printed under its own name, and each source's under its own.
 - Lines and columns, the order of the matches and so which of them `--show` lists, that none is listed twice, the verdicts' wording, the warnings and the exit code.
 - The origin of a sample that's out of date, and so whether it's that or not found. It's a best guess: a near copy of the real origin can win, even one that fits less well, and in a large source, so can a chance likeness to a short sample.
+- Reading `from=` from a fence, that a stale sample's origin and drift are what the sources it names would give alone, and that the other blocks' reports don't change.
 - Handing a drift's tokens to the comparison, and printing its answer.
 - That the whole report is that of a plain version (src/plain.tests), which tries `renaming.agree` at every place. They're compared on real and generated code. With gaps, it tries every choice of them on generated code, and is told the origin.
 

@@ -26,7 +26,6 @@ pub fn Scopes.new(paths: [Text], names: [Str]) -> Scopes {
   var by_path = Map<List<u8>, List<Size>>()
   for path in paths { by_path[path.bytes] = [] }
   for source, name in names {
-    invariant every path in paths { by_path.has(path.bytes) }
     invariant every path, named in by_path { are_named(named, path, names, source) }
 
     add_source(edit by_path, source, name.bytes)

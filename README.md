@@ -103,20 +103,20 @@ Stale samples that have the same `from=` path get a search for origins of their 
 On four cores, 8,000 samples against four copies of Go's source (64 million tokens, in 31,000 files) take about 1 s and 210 MB, with a report of 600,000 matches. bench/make_load.py writes that load. One file is searched by one core, and is held in memory meanwhile: one of 270 MB took 2.2 s and 380 MB. With up to three gaps in each sample (its `--gaps`), the same load takes about 4 s and 750 MB. Either takes about as long if each sample names its file (`--from`). Gaps need all of a file's tokens in memory: 3,000 stale samples against one file of 90 MB took 11 s and 2.3 GB. Where blocks have no brackets, each stale sample also takes time in proportion to its file: 8 s for 3,000 against one of 12 MB.
 
 ## What's proved, and what's tested
-The proofs are about the code that runs, and hold for any run that finishes without a panic. They begin at the tokens that the splitter finds (`token_at` in src/encoder.stet). `is_match` in src/matching.stet says what a match is, with no mention of codes or hashes.
+The proofs are about the code that runs, and hold for any run that finishes without a panic. They begin once the text is split into tokens (`token_at` in src/encoder.stet). So they take on trust what's a name, a number, a string or a comment, and that can be misread: the `e6` of `1.e6` is taken for a name, and a `//` in a regular expression for a comment. `is_match` in src/matching.stet says what a match is, with no mention of codes or hashes.
 
 **Proved, of the full matches of a sample without gaps:**
 - Each match that's listed is real. The renaming that's printed with it turns the sample into those tokens of that source, and is one-to-one, counting the names that stay the same (`Log`, `Report.add_matches`, `shown_renaming_works`).
-- It only takes names to names, so a keyword, a number, a one-line string, a symbol or a word that was found to belong to a string is never renamed, and nothing is renamed to one. Finding those words is only tested.
-- Scanning a source finds every place where a sample that has tokens matches, however long either is (`Scanner.scan`). That covers the dictionary, the encoder, the rolling hash and its correction, the filter, the fallback for long samples and the carry from one stretch to the next. All of those matches are listed, or with `--show N`, N of them are and the rest are counted.
+- Only names are renamed, and only to names. A keyword, a number, a one-line string, a symbol or a word that belongs to a string has to be the same on both sides.
+- Scanning a source finds every place where a sample that has tokens matches, however long either is (`Scanner.scan`). That covers the rolling hash and its correction. All of those matches are listed, or with `--show N`, N of them are and the rest are counted.
 - A sample is out of date or not found only if it matches nowhere in the sources that were scanned for it. It's up to date only if it has a match, and empty just if it has no tokens (`Tracer.is_fair`, `sources.trace`).
-- Giving a sample friendlier names doesn't change where it fully matches (`names_dont_matter`).
+- Renaming a sample's names one-to-one doesn't change where it fully matches (`names_dont_matter`).
 
-**Proved, of a sample with gaps:**
-- Given where each piece matches by itself, its names, and the source's names and brackets, the search returns one match for each place where any choice of gaps gives one, and no others, unless it runs out of steps (`Search.ways`). Each has the pieces in order, under one one-to-one renaming across all the gaps, with the shortest first gap, then second, and so on.
-- What each of those gaps skips closes every bracket that it opens, and no other (`Nesting`).
-- The hash finds just the places that have a piece's codes (`Searcher.matches`).
-- It's out of date or not found only if no match was counted for it, and up to date only if one was (`Tracer.is_fair`).
+**Proved, of a sample with gaps.** These steps are proved one by one, but joining them up is only tested.
+- The hash finds each piece just where the source has the same codes (`Searcher.matches`).
+- Given those places, and the names and brackets, the search finds one match from each place where any choice of gaps gives one, and no others, unless it runs out of steps (`Search.ways`).
+- Each of those matches has the pieces in order, under a single one-to-one renaming, with the shortest first gap, then second, and so on. What a gap skips closes every bracket that it opens, and no other (`Nesting`).
+- The sample is out of date or not found only if no match was counted for it, and up to date only if one was (`Tracer.is_fair`).
 
 **Proved, of the comparison that every drift and every listed match with gaps goes through,** for any two lists of tokens (`renaming.agree`):
 - Its renaming makes the tokens identical as far as it says that they agree, is one-to-one, and has just the names in those tokens.
@@ -125,12 +125,14 @@ The proofs are about the code that runs, and hold for any run that finishes with
 
 **Proved, of a block that names its sources:**
 - Given its PATH and the sources' names, the sources that are picked are just those that it names, in their order (`Scopes.new`).
-- What's proved above holds for it too, of all the sources and not just those.
+- What's proved above holds for it too. So "up to date" means that it matches some source, which may not be one that it names.
 
 **Only tested:**
-- Splitting text into tokens, telling which are words and which of those belong to strings, and reading Markdown, UTF-16 and the keyword list. Code that's mistaken for a comment isn't searched. Of the rules for comments and strings, it's only proved that each step advances.
+- Splitting text into tokens, telling which are words, numbers or strings and which words belong to strings, and reading Markdown, UTF-16 and the keyword list. Code that's mistaken for a comment isn't searched. Of the rules for comments and strings, it's only proved that each step advances.
 - Finding a sample's gaps, cutting it into pieces, and telling which of a source's tokens are brackets and which are the same name. So is handing those to the search, and counting and printing its matches.
-- That a drift with gaps comes after the most tokens that any choice of them lets match, and that an ordinary shortened function isn't refused.
+- That a drift with gaps comes after the most tokens that any choice of them lets match.
+- That a search which runs out of steps refuses the run, and gives no verdict.
+- That an ordinary shortened function isn't refused. REVIEWS.md has one that is.
 - That every source is read and scanned for all the samples, and that every core is given the same `--show` and has its matches gathered.
 - That each sample's results are printed under its own name, and each source's under its own.
 - Lines and columns, the order of the matches and so which of them `--show` lists, that none is listed twice, the verdicts' wording, the warnings and the exit code.

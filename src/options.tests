@@ -1,0 +1,75 @@
+// Runs the real main with options that are given more than once.
+import server/scenarios { CommandResult, run_command }
+import ./main
+
+fn with_files(files: [(Str, [u8])], scene: fn()) {
+  scenarios.run(main.main, autostart: false, files: copy files, scene)
+}
+
+fn manual_of(samples: [Str]) -> Text { samples.map(sample => "```py\n{sample}\n```\n\n").join("") }
+
+fn expect_report(arguments: Str, exit_code: u8, lines: [Str]) {
+  expect run_command(arguments) == CommandResult { exit_code, stdout: lines.join("\n") + "\n" }
+}
+
+const poll = """
+  def poll(queue, tries):
+      reply = None
+      tries = tries + 1
+      while tries:
+          reply = fetch(queue, tries)
+      return reply
+  """
+
+test "a second -k adds to the first" with scenarios {
+  manual = manual_of([poll, poll.replace("while", "if"), poll.replace("fetch", "get")])
+  source = poll.replace("queue", "q").replace("tries", "n").replace("reply", "r")
+  files: List<(Str, [u8])> = [
+    ("lang", "def return if while None\n"),
+    ("api", "fetch get\n"),
+    ("m.md", manual),
+    ("net.py", source),
+  ]
+
+  with_files(files, () => expect_report("-k lang -k api m.md --in net.py", 1, [
+    "m.md:2: up to date",
+    "  matches net.py:1:1",
+    "    with queue -> q, tries -> n, reply -> r",
+    "m.md:11: out of date",
+    "  comes from net.py:1:1",
+    "    with queue -> q, tries -> n, reply -> r",
+    "  drifts after 16 of 29 tokens",
+    "    m.md:14:5 has if",
+    "    net.py:4:5 has while",
+    "m.md:20: out of date",
+    "  comes from net.py:1:1",
+    "    with queue -> q, tries -> n, reply -> r",
+    "  drifts after 21 of 29 tokens",
+    "    m.md:24:17 has get",
+    "    net.py:5:13 has fetch",
+    "3 samples: 1 up to date, 2 out of date",
+  ]))
+}
+
+test "a second --quotes adds to the first" with scenarios {
+  greet = "def greet(user):\n    n = user.name\n    say(n, \"hello\", 'warm')"
+  manual = manual_of([greet.replace("hello", "welcome"), greet.replace("warm", "cold")])
+  source = greet.replace("user", "u")
+  with_files([("kw", "def return\n"), ("m.md", manual), ("hi.py", source)], () => {
+    expect_report(`-k kw --quotes '"' --quotes "'" m.md --in hi.py`, 1, [
+      "m.md:2: out of date",
+      "  comes from hi.py:1:1",
+      "    with user -> u",
+      "  drifts after 15 of 19 tokens",
+      "    m.md:4:12 has \"welcome\"",
+      "    hi.py:3:12 has \"hello\"",
+      "m.md:8: out of date",
+      "  comes from hi.py:1:1",
+      "    with user -> u",
+      "  drifts after 17 of 19 tokens",
+      "    m.md:10:21 has 'cold'",
+      "    hi.py:3:21 has 'warm'",
+      "2 samples: 2 out of date",
+    ])
+  })
+}

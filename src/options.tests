@@ -1,5 +1,6 @@
 // Runs the real main with options that are given more than once.
-import server/scenarios { CommandResult, run_command }
+import random
+import server/scenarios { CommandResult, run_command, write_file }
 import ./main
 
 fn with_files(files: [(Str, [u8])], scene: fn()) {
@@ -71,5 +72,53 @@ test "a second --quotes adds to the first" with scenarios {
       "    hi.py:3:21 has 'warm'",
       "2 samples: 2 out of date",
     ])
+  })
+}
+
+test "a word may be renamed just if no keyword file has it" (seed: u32) with scenarios {
+  var rng = random.new(seed)
+  words = ["if", "do", "ifdo", "get", "été"]
+  lists = List.filled_by(1 + rng.below(3), _ => words.filter(_ => rng.below(3) == 0))
+  (names, texts) = (["k0", "k1", "k2"][..lists.size], lists.map(list => list.join("\n")))
+  files: List<(Str, [u8])> = List.filled_by(lists.size, i => (names[i], texts[i].bytes))
+  with_files(files + [("source", "other")], () => {
+    for word in words {
+      write_file("sample", word)
+      exit_code = run_command("-k {names.join(" -k ")} sample --in source").exit_code
+      expect exit_code == u8(Int(lists.any(list => list.has(word))))
+    }
+  })
+}
+
+test "a character quotes a string just if some --quotes has it" (seed: u32) with scenarios {
+  var rng = random.new(seed)
+  marks = ["`", "|", "/", "%"]
+  lists = List.filled_by(rng.below(4), _ => marks.filter(_ => rng.below(3) == 0))
+  options = lists.map(list => "'--quotes={list.join("")}'").join(" ")
+  with_files([("kw", "")], () => {
+    for mark in marks {
+      write_file("sample", "{mark}one{mark}")
+      write_file("source", "{mark}other{mark}")
+      is_quote = if lists.is_empty() { mark == "`" } else { lists.any(list => list.has(mark)) }
+      expect run_command("-k kw {options} sample --in source").exit_code == u8(Int(is_quote))
+    }
+  })
+}
+
+test "each option that describes a language counts, whatever follows it" with scenarios {
+  (first, second, sample, source) = each(
+    ("-k if", "-k kw", "if", "do"),
+    ("--quotes /", "--quotes %", "/a/", "/b/"),
+    ("-c /", "-c %", "a / 1", "a"),
+    ("-b / /", "-b % %", "a /1/", "a"),
+    ("--long-string / /", "--long-string % %", "/a/", "/b/"),
+    ("--raw-string / /", "--raw-string % %", "/a/", "/b/"),
+    ("--gap /", "--gap %", "f(/)", "f(1)"),
+  )
+
+  with_files([("kw", ""), ("if", "if"), ("sample", sample), ("source", source)], () => {
+    alone = run_command("-k kw {first} sample --in source")
+    expect alone != run_command("-k kw {second} sample --in source")
+    expect alone == run_command("-k kw {first} {second} sample --in source")
   })
 }

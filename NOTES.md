@@ -5,7 +5,7 @@
 
 ## Rules that must always hold
 1. If I'm told that my sample matches, the renaming that I'm shown, applied to its names, turns it into that source, token for token, once any skipped tokens are put back, and no two of my names stand for the same name there. One renaming holds across all of its gaps.
-2. A keyword is never renamed, and nothing is renamed to one. The same goes for numbers, strings, punctuation and the words of any string that the program knows of.
+2. No word of any of my keyword files is ever renamed, and nothing is renamed to one. The same goes for numbers, strings, punctuation and the words of any string that the program knows of.
 3. Every place that my sample fully matches is found, with whatever choice of gaps. If that can't be decided, the run is refused.
 4. My sample is never called out of date, or not found, while it fully matches somewhere, even in a source that its `from=` doesn't name.
 5. The drift that I'm shown is the first: all before it matches the origin, and no renaming or choice of gaps gets past it.
@@ -24,7 +24,8 @@ Tokens
 - A long string's marks are part of it, so the `R` of `R"(` belongs to it. A keyword matches itself whether or not it belongs to a string.
 - No comments are ignored unless `-c` or `-b` says so. Block comments don't nest, and a comment's mark is only seen where a token could begin, so `-c REM` hides `REMAINDER` but not `THEOREM`. A `-c` mark that begins with a line break ignores the line after that break.
 - A quote or a block comment that's never closed is read as ordinary symbols. The word before such a quote doesn't belong to a string, and nor does one before a comment that begins with a quote.
-- Every word in the keyword file is a keyword, whatever is between them.
+- Every word in a keyword file is a keyword, whatever is between them.
+- The default quotes only apply if there's no `--quotes` at all, not even an empty one.
 
 Samples and sources
 - A file is read as UTF-16 if it begins with that byte-order mark, and otherwise as UTF-8. Lines end with LF or CR LF, and not with CR alone.

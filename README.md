@@ -21,17 +21,17 @@ The samples come before `--in`, and the source files after it. Each fenced code 
 
 | Option | What it does |
 |-|-|
-| `-k FILE` | Lists the words that can't be renamed. Add any others that shouldn't be, such as your API's. It's required |
+| `-k FILE` | Lists the words that can't be renamed. Give another for any others that shouldn't be, such as your API's. It's required |
 | `-c MARK` | Ignores comments from MARK to the end of the line. Write one that begins with a dash as `--comment=--` |
 | `-b OPEN CLOSE` | Ignores block comments, as in `-b '/*' '*/'` |
-| `--quotes CHARS` | Sets the characters that strings are quoted with: ``"'` `` by default. For Rust, use `--quotes '"'` |
+| `--quotes CHARS` | Sets the characters that strings are quoted with: ``"'` `` by default. A second adds to the first. For Rust, use `--quotes '"'` |
 | `--long-string OPEN CLOSE` | Names a string that may have several lines, so that its words aren't renamed, and a `/*` in it doesn't hide the code after it |
 | `--raw-string OPEN CLOSE` | Does the same for one in which `\` escapes nothing |
 | `--gap MARK` | Lets MARK stand for code that a sample leaves out, as in `--gap ... --gap '// ...'`. Write one that begins with a dash as `--gap='-- ...'` |
 | `-l LANG` | Checks only the Markdown blocks that are marked LANG. If none is, a warning on standard error says so |
 | `--show N` | Lists at most N matches for each sample, and counts the rest. Without it, every match is held in memory, and a sample of a word or two can have millions |
 
-`-c`, `-b`, `-l`, `--gap` and the two string options can be repeated. The exit code is 0 if every sample is up to date, 1 if any is out of date or not found, 2 for a wrong command line, a file that can't be read or a sample that's too vague, and 3 if the report couldn't be written.
+Every option but `--show` can be repeated, and each use counts. The exit code is 0 if every sample is up to date, 1 if any is out of date or not found, 2 for a wrong command line, a file that can't be read or a sample that's too vague, and 3 if the report couldn't be written.
 
 ## Naming a source
 In a large code base, a stale sample may be traced to a look-alike, or not be found. If you know which file you copied it from, say so on the line of its opening fence, after a space:

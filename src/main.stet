@@ -20,15 +20,15 @@ import ./tracing { Sample, Tracer }
 // Traces documentation samples to their source, whatever their variables have been renamed to:
 // samplefind --keywords FILE SAMPLE... --in SOURCE...
 data Options {
-  keywords: cli.File,                     // the words that can't be renamed
-  comment: List<Mark>,                    // ignore from MARK to the end of the line
-  block_comment: List<(Mark, Mark)>,      // ignore from OPEN to CLOSE
-  quotes: Quotes = lexer.default_quotes,  // the characters that open and close a string
-  long_string: List<(Mark, Mark)>,        // a string that may have several lines
-  raw_string: List<(Mark, Mark)>,         // the same, where a backslash escapes nothing
-  gap: List<GapMark>,                     // in a sample, MARK stands for code that's left out
-  lang: List<Text>,                       // in Markdown, only check the blocks marked LANG
-  show: Count?,                           // list at most N matches for each sample
+  keywords: List<cli.File>,           // the words that can't be renamed (required)
+  comment: List<Mark>,                // ignore from MARK to the end of the line
+  block_comment: List<(Mark, Mark)>,  // ignore from OPEN to CLOSE
+  quotes: List<Quotes>,               // the characters that quote a string, in place of "'`
+  long_string: List<(Mark, Mark)>,    // a string that may have several lines
+  raw_string: List<(Mark, Mark)>,     // the same, where a backslash escapes nothing
+  gap: List<GapMark>,                 // in a sample, MARK stands for code that's left out
+  lang: List<Text>,                   // in Markdown, only check the blocks marked LANG
+  show: Count?,                       // list at most N matches for each sample
   operands: List<Operand>,
 }
 
@@ -86,7 +86,7 @@ fn read_language(options: Options) -> Language {
   syntax = Syntax {
     line_comments: options.comment,
     block_comments: options.block_comment,
-    quotes: options.quotes,
+    quotes: if options.quotes.is_empty() { lexer.default_quotes } else { options.quotes.join("") },
     long_strings: options.long_string.map(((open, close)) => LongString {
       open,
       close,
@@ -94,7 +94,9 @@ fn read_language(options: Options) -> Language {
     }) + options.raw_string.map(((open, close)) => LongString { open, close, has_escapes: false }),
   }
 
-  Language { lexicon: Lexicon(syntax), keywords: Keywords.parse(read_file(options.keywords)) }
+  // A file's last word may have no line break after it.
+  list = options.keywords.map(file => read_file(file)).join(['\n'])
+  Language { lexicon: Lexicon(syntax), keywords: Keywords.parse(list) }
 }
 
 fn read_samples(files: [cli.File], langs: [Text]) -> List<Sample> {
@@ -224,6 +226,10 @@ fn complain(exit_code: u8, message: Str) -> u8 {
 
 fn main() -> u8 {
   options = cli.read<Options>("samplefind") catch e { return cli.report(e) }
+  if options.keywords.is_empty() {
+    return cli.report(cli.invalid("samplefind", "--keywords is needed"))
+  }
+
   run(options) catch e {
     match e {
       Refusal(refusal) => complain(2, refusal.message())

@@ -356,7 +356,7 @@ test "command lines that are refused" with scenarios {
       expect run_command("-k kw {option} sample --in cart.py").exit_code == 2
     }
 
-    expect run_command("sample --in cart.py").exit_code == 2
+    expect_refusal("sample --in cart.py", "--keywords is needed (see --help)")
     expect run_command("--help").stdout.contains("SAMPLE... --in SOURCE...")
   })
 }

@@ -188,6 +188,67 @@ test "a stale sample fails the run, whatever comes before it in the manual" with
   })
 }
 
+fn fee_block(name: Str, rate: Int) -> Text {
+  "```py\ndef fee({name}):\n    return {name} * {rate}\n```\n"
+}
+
+const fee = "def fee(w):\n    return w * 4\n"
+
+test "a line of tildes in <pre> hides no block" with scenarios {
+  with_tool(() => {
+    error = "<pre>\na.c:3:3: error: too few arguments\n  fee();\n  ~~~ ^\n</pre>\n"
+    write_file("m.md", [fee_block("w", 4), error, fee_block("w", 3)].join("\n"))
+    write_file("fee.py", fee)
+    expect_report("-k kw -l py m.md --in fee.py", 1, [
+      "m.md:2: up to date",
+      "  matches fee.py:1:1",
+      "m.md:13: out of date",
+      "  comes from fee.py:1:1",
+      "  drifts after 9 of 10 tokens",
+      "    m.md:14:16 has 3",
+      "    fee.py:2:16 has 4",
+      "2 samples: 1 up to date, 1 out of date",
+    ])
+  })
+}
+
+test "raw text ends at its closing tag, and one that's never closed hides nothing" with scenarios {
+  parts: List<Text> = [
+    "<PRE class=\"log\"><code>\nA fence looks like this:\n\n```\n</code></PRE>\n",
+    fee_block("a", 4),
+    "<pre>one line</pre>\n",
+    fee_block("b", 4),
+    "<preview>\n",
+    fee_block("c", 4),
+    "<script>\n~~~\n</script>\n",
+    "<pre>\n",
+    fee_block("d", 3),
+  ]
+
+  with_tool(() => {
+    write_file("m.md", parts.join("\n"))
+    write_file("fee.py", fee)
+    expect_report("-k kw m.md --in fee.py", 1, [
+      "m.md:8: up to date",
+      "  matches fee.py:1:1",
+      "    with a -> w",
+      "m.md:15: up to date",
+      "  matches fee.py:1:1",
+      "    with b -> w",
+      "m.md:22: up to date",
+      "  matches fee.py:1:1",
+      "    with c -> w",
+      "m.md:33: out of date",
+      "  comes from fee.py:1:1",
+      "    with d -> w",
+      "  drifts after 9 of 10 tokens",
+      "    m.md:34:16 has 3",
+      "    fee.py:2:16 has 4",
+      "4 samples: 3 up to date, 1 out of date",
+    ])
+  })
+}
+
 test "every match is listed, unless --show limits them" with scenarios {
   with_tool(() => {
     write_file("sample", "a.b")

@@ -104,9 +104,15 @@ const prose: List<Text> = [
   "<!-- ```py\nold\n``` -->",
   "<!--\n```py\n\nold\n```\n-->",
   "\{/* ```py\nold\n``` */}",
+  "<pre>\n  ~~~ ^\n</pre>",
+  "Words.\n<Script src=a>\n\n- ```py\n<!--\na </STYLE> b",
+  "<textarea>~~~</textarea>",
+  "<preview>",
 ]
 
-const code: List<Text> = ["a", "  b", "``", "``` a", "    `````", "    ~~~~", "- c", "> d", "<!--"]
+const code: List<Text> = [
+  "a", "  b", "``", "``` a", "    `````", "    ~~~~", "- c", "> d", "<!--", "<pre>",
+]
 
 fn written_block(is_closed: Bool, edit rng: Rng) -> List<Written> {
   (marks, language) = (["```", "````", "~~~"][rng.below(3)], ["", "py"][rng.below(2)])
@@ -182,6 +188,59 @@ test "the blocks are just those that the writer put in, however they're nested" 
     }
 
     expect (manual, found) == (manual, expected)
+  }
+}
+
+// Lines with no margins, and what each one is.
+table Line    | text: Str             | opens: Bool | closes: Bool {
+  fence       | "~~~"                 | false       | false
+  blank       | ""                    | false       | false
+  pre         | "<pre>"               | true        | false
+  script      | "<SCRIPT"             | true        | false
+  style       | "<Style\tmedia=a>"    | true        | false
+  textarea    | "<textarea rows=2>\r" | true        | false
+  whole       | "<pre>a</pre> b"      | true        | true
+  longer_name | "<preview>"           | false       | false
+  slash       | "<pre/>"              | false       | false
+  inside      | "a <pre>"             | false       | false
+  end_pre     | "</pre>"              | false       | true
+  end_script  | "a</b></Script>b"     | false       | true
+  end_style   | "</style>"            | false       | true
+  end_area    | "</TEXTAREA>"         | false       | true
+  no_end      | "</pre </preview>"    | false       | false
+}
+
+// Returns each block's first line.
+fn plain_blocks(lines: [Line], has_raw_text: Bool) -> List<Size> {
+  var found = List<Size>(), at: Size = 0
+  while at < lines.size {
+    if lines[at] is :fence {
+      found.push(at + 2)
+      at += 1 + (lines[at + 1..].find(:fence) else lines.size)
+    } else if has_raw_text and lines[at].opens {
+      at += lines[at..].find_where(line => line.closes) else 0
+    }
+
+    at += 1
+  }
+
+  found
+}
+
+test "a fence opens a block unless it's in raw text that's closed, which MDX doesn't have" (
+  seed: u32,
+) {
+  var rng = random.new(seed)
+  for _ in 0..10 {
+    lines = List<Line>.filled_by(rng.below(12), _ => {
+      if rng.below(3) == 0 { :fence } else { Line.all[rng.below(Line.all.size)] }
+    })
+
+    manual = lines.map(line => "{line.text}\n").join("")
+    for dialect in Dialect.all {
+      expect (manual, code_blocks(manual, dialect).map(block => block.first_line))
+        == (manual, plain_blocks(lines, dialect is :common))
+    }
   }
 }
 

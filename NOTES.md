@@ -31,6 +31,8 @@ Samples and sources
 - A file is read as UTF-16 if it begins with that byte-order mark, and otherwise as UTF-8. Lines end with LF or CR LF, and not with CR alone.
 - A manual's name ends in .md, .markdown or .mdx, in any case. Its blocks may be in lists, quotations and indented text, and one that's never closed ends with those. In .mdx, indented text doesn't end a block.
 - Indented code with no fence isn't a sample. Nor is a block in a comment that begins a line, with `<!--` or `{/*`.
+- A tag starts raw text after the margin of a list item, a quotation or indented text too, and that raw text ends with those. But if only up to three spaces come before the tag, it runs through its closing tag, however its lines are indented.
+- A closing tag is `</pre>`, `</script>`, `</style>` or `</textarea>`, in any case, with no space in it. Any of them closes any raw text, even from what was meant as a later block.
 - A block's language is the first word after its fence, as in `py title=a`, `py:a.py`, `{py}` or `{.py}`. `--lang` ignores case.
 - A `--lang` that no block is marked with gets its warning even if there are no manuals, or the run is then refused. One that's repeated with the same spelling gets one warning.
 - A sample with no tokens is "empty", and doesn't fail the run. A run with no samples at all is refused, but a manual with no blocks passes beside one that has some. A sample of one name matches any name.

@@ -19,6 +19,8 @@ example/manual.md:14: out of date
 
 The samples come before `--in`, and the source files after it. Each fenced code block of a Markdown file is a sample, and any other file is one as a whole. In `total -> t`, the sample's name is on the left.
 
+No block opens in a manual's raw text. That runs from a line that begins with a `<pre>`, `<script>`, `<style>` or `<textarea>` tag, in any case, through the first line that has one of their closing tags. A tag that's never closed hides nothing, and an .mdx manual has no raw text.
+
 | Option | What it does |
 |-|-|
 | `-k FILE` | Lists the words that can't be renamed. Give another for any others that shouldn't be, such as your API's. It's required |

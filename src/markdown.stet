@@ -18,21 +18,25 @@ pub fn dialect_of(file: Str) -> Dialect? {
 }
 
 pub fn code_blocks(manual: [u8], dialect: Dialect = :common) -> List<Block> {
-  var reader = Reader { dialect }
-  for i, line in (manual.strip_prefix("\u{feff}") else manual).lines() { reader.add(line, i + 1) }
+  lines = (manual.strip_prefix("\u{feff}") else manual).lines()
+  last_closing = if dialect is :common { lines.find_last_where(closes_raw_text) } else { none }
+  var reader = Reader { dialect, last_raw_line: if last_closing is some(i) { i + 1 } else { 0 } }
+  for i, line in lines { reader.add(line, i + 1) }
   take reader.blocks
 }
 
 // A list item is `indented`, and so is any text that's indented by a tab's width.
 type Container = quotation | indented(width: Size)
 
-// What the innermost container has open. It ends with that container, if not before.
-type Leaf = nothing | paragraph | fenced(Fence) | comment(end: Text)
+// What the innermost container has open. It ends with that container, if not before. But raw text
+// whose tag begins its line outlasts a list item, since a margin would show in the text.
+type Leaf = nothing | paragraph | fenced(Fence) | comment(end: Text) | raw_text(outlasts: Bool)
 
 data Fence { mark: u8, size: Size }
 
 data Reader {
   dialect: Dialect,
+  last_raw_line: Size,  // A tag after this line would never be closed, so it starts no raw text.
   containers: List<Container> = [],
   leaf: Leaf = :nothing,
   blocks: List<Block> = [],
@@ -42,6 +46,8 @@ const tab_width = 4
 const before_language = ascii_set(" \{.")
 const after_language = ascii_set(" ,:\{}")
 const after_path = ascii_set(" \t}")
+const raw_tags: List<Text> = ["pre", "script", "style", "textarea"]
+const after_tag = ascii_set(" \t>")
 const digits = ascii_set("0123456789")
 
 // Each line is compared with every container, so without a limit that could take quadratic time.
@@ -50,13 +56,14 @@ const max_depth = 100
 fn Reader.add(edit self, line: [u8], number: Size) {
   spaced = without_tabs(line)
   (depth, rest) = @continued(spaced)
-  match if depth == @containers.size { @leaf } else { :nothing } {
+  match if depth == @containers.size or @leaf is :raw_text(true) { @leaf } else { :nothing } {
     :fenced(fence) => if fence.is_closed_by(rest) and not @is_indented(rest) {
       @leaf = :nothing
     } else {
       @add_code(line)
     }
     :comment(end) => if rest.contains(end) { @leaf = :nothing }
+    :raw_text(_) => if closes_raw_text(rest) { @leaf = :nothing }
     :nothing | :paragraph => @add_text(line, rest, depth, number)
   }
 }
@@ -93,8 +100,8 @@ fn Reader.add_code(edit self, line: [u8]) {
   block.text.push('\n')
 }
 
-// Adds a line that's outside any block or comment. `text` has it from the margin of `depth`
-// containers on, with spaces for its tabs.
+// Adds a line that's outside any block, comment or raw text. `text` has it from the margin of
+// `depth` containers on, with spaces for its tabs.
 fn Reader.add_text(edit self, line: [u8], text: [u8], depth: Size, number: Size) {
   var rest = text, opened = List<Container>()
   var interrupts = @leaf is :paragraph and depth == @containers.size
@@ -103,8 +110,10 @@ fn Reader.add_text(edit self, line: [u8], text: [u8], depth: Size, number: Size)
     (rest, interrupts) = (rest[size..], false)
   }
 
+  is_raw = number <= @last_raw_line and opens_raw_text(rest)
+  leaf = if is_raw { @raw_leaf(line) } else { leaf_of(rest.trim(), interrupts) }
+
   // A paragraph's later lines may leave out their margins.
-  leaf = leaf_of(rest.trim(), interrupts)
   if leaf is :paragraph and @leaf is :paragraph and opened.is_empty() { return }
 
   if leaf is :fenced(fence) {
@@ -168,6 +177,22 @@ fn leaf_of(text: [u8], interrupts: Bool) -> Leaf {
   is_heading = mark == '#' and text.get(size) is none | some(' ')
   is_underline = interrupts and mark is '=' | '-' and size == text.size
   if is_heading or is_underline or is_rule(text) { :nothing } else { :paragraph }
+}
+
+// Returns what a line that starts raw text leaves open.
+fn Reader.raw_leaf(self, line: [u8]) -> Leaf {
+  if closes_raw_text(line) { return :nothing }
+  :raw_text(opens_raw_text(line) and not @is_indented(without_tabs(line)))
+}
+
+fn opens_raw_text(text: [u8]) -> Bool {
+  rest = text.trim().strip_prefix("<") else return false
+  name = rest[..rest.find_in_or_end(after_tag)]
+  raw_tags.any(tag => name.equals_no_case_ascii(tag))
+}
+
+fn closes_raw_text(text: [u8]) -> Bool {
+  text.contains("</") and raw_tags.any(tag => text.lower_ascii().contains("</{tag}>"))
 }
 
 fn language_of(info: [u8]) -> Text {

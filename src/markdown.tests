@@ -74,8 +74,18 @@ test "in MDX, a block's lines and fences may have any indentation" {
   expect blocks_of(lines, :mdx) == ["3 js:a\n", "7 :b\n"]
 }
 
+test "raw text outlasts a list item if its tag begins its line, and otherwise ends with it" {
+  expect blocks_of(["- It says:", "  <pre>", "~~~ ^", "</pre>", "```", "a", "```"]) == ["6 :a\n"]
+  expect blocks_of([each("- <pre>", "> <pre>", "\t<pre>"), "```", "</pre>", "```"])
+    == ["3 :</pre>\n"]
+}
+
 test "deep nesting takes linear time" {
   expect code_blocks("{"- ".repeat(5000)}a{"\n".repeat(5000)}```").size == 1
+}
+
+test "so do many tags that are never closed" {
+  expect code_blocks("{"<pre>\n".repeat(20_000)}```").size == 1
 }
 
 test "a block's lines are the manual's" (picks: List<u8>) {

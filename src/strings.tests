@@ -88,6 +88,63 @@ test "a raw string may be indented and wrapped differently" with scenarios {
   ]))
 }
 
+test "a long string may be rewrapped, even if it has one line, or quotes inside" with scenarios {
+  total = "def total(prices):\n    \"\"\"Add the cart's prices, less%the user's discount.\"\"\"\n    return sum(prices) - off"
+  samples: List<Text> = [
+    "query = \"\"\"SELECT name\nFROM users\"\"\"",
+    total.replace("%", "\n    "),
+    "r = `a b c`",
+    total.replace("%", " ").replace("discount", "coupon"),
+  ]
+
+  source = [
+    "q = \"\"\"SELECT name FROM users\"\"\"\n",
+    "def total(xs):\n    \"\"\"Add\n    the cart's prices, less the user's discount.\n    \"\"\"",
+    "    return sum(xs) - off\n",
+    "r = `a\nb c`\n",
+  ]
+
+  manual = samples.map(sample => "```py\n{sample}\n```\n").join("\n")
+  with_files([("m.md", manual), ("shop.py", source.join("\n"))], () => {
+    expect_report("{triple_quotes} --raw-string ` ` m.md --in shop.py", 1, [
+      "m.md:2: up to date",
+      "  matches shop.py:1:1",
+      "    with query -> q",
+      "m.md:7: up to date",
+      "  matches shop.py:3:1",
+      "    with prices -> xs",
+      "m.md:14: up to date",
+      "  matches shop.py:9:1",
+      "m.md:18: out of date",
+      "  comes from shop.py:3:1",
+      "    with prices -> xs",
+      "  drifts after 21 of 33 tokens",
+      "    m.md:19:47 has coupon",
+      "    shop.py:5:40 has discount",
+      "4 samples: 3 up to date, 1 out of date",
+    ])
+  })
+}
+
+// Just half of the sample lines up, so its first two tokens decide whether it's found.
+test "a line break in the source's long string doesn't lose a stale sample's origin"
+    with scenarios {
+  run = "10 11 12 13 14 15 16 17 18 19"
+  files: List<(Text, Text)> = [
+    ("sample", "1 + {"? ".repeat(8)}{run} ? ? ? ?"),
+    ("source", "x = 1 + `a b{each(" ", "\n")}1 c d\ne` {run}"),
+  ]
+
+  with_files(files, () => expect_report("--raw-string ` ` sample --in source", 1, [
+    "sample:1: out of date",
+    "  comes from source:1:5",
+    "  drifts after 2 of 24 tokens",
+    "    sample:1:5 has ?",
+    "    source:1:9 has `",
+    "1 sample: 1 out of date",
+  ]))
+}
+
 test "a variable may be renamed though a string has it as a prefix" with scenarios {
   files: List<(Text, Text)> = [
     ("s.py", "with open(path) as out:\n    out.write(f\"\{n} rows\")\n"),

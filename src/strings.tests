@@ -310,3 +310,43 @@ test "every variable may be renamed, and no word of a string may" (seed: u32) wi
     })
   }
 }
+
+// Returns the report on `sample`, with each `~` of either text as some spaces or a line break. It
+// has no lines or columns.
+fn rewrapped_report(sample: Str, source: Str, options: Str, edit rng: random.Rng) -> List<Text> {
+  for (name, text) in [("sample", sample), ("source", source)] {
+    spaces = [" ", "\t ", "\n", "\r\n    "][..1 + rng.below(4)]
+    parts = text.split('~').map(part => "{part}{spaces[rng.below(spaces.size)]}")
+    write_file("./{name}", parts.join(""))
+  }
+
+  report = run_command("-k kw -c # --gap ... {options} sample --in source").stdout
+  report.lines().map(line => line.words().filter(word => not word.contains(":")).join(" "))
+}
+
+test "however a long string is wrapped, on either side, the report is the same" (seed: u32)
+    with scenarios {
+  var rng = random.new(seed)
+  (options, open, close) = [
+    (triple_quotes, "\"\"\"", "\"\"\""),
+    ("--raw-string ` `", "`", "`"),
+    ("--raw-string 'R\"(' ')\"'", "R\"(", ")\""),
+  ][rng.below(3)]
+  inside = ["a", "1", "1", "+", "'", "\"", "it's", "#", "(", "...", "\\\""]
+  count = rng.below(12)
+  string =
+    "{open}~{List.filled_by(count, _ => "{inside[rng.below(inside.size)]}~").join("")}{close}"
+  run = List.filled_by(count + 10, n => "{n + 10}").join(" ")
+  code = "x = 1 + {string} {run}"
+
+  // The last two have lost the string, and about half of each lines up.
+  stale = "1 + {"? ".repeat(count + 2)}{run} {"? ".repeat(7 + rng.below(2))}"
+  samples = [code, code.replace(" 19", " ?"), stale, "{stale}\n...\n?"]
+  with_files([], () => {
+    for i, sample in samples {
+      reports = List.filled_by(3, _ => rewrapped_report(sample, code, options, edit rng))
+      expect reports[1] == reports[0] and reports[2] == reports[0]
+      expect (reports[0][0] == "up to date") == (i == 0)
+    }
+  })
+}

@@ -20,7 +20,7 @@ Tokens
 - A number is a digit and the word characters after it. Any other character is a token of its own, so `a += b` matches `a + = b`. So is a byte that isn't UTF-8.
 - Spaces, line breaks and indentation are ignored, even in Python.
 - A string ends on its own line, and `\` escapes its quote. It has to match exactly, even if it interpolates a name. A longer string that no option names is read as code, so its words can be renamed.
-- No comment begins in a `--long-string` or a `--raw-string`, and no quote in one reaches past its end. One that's never closed runs to the end of the file or the sample. They don't nest, and a stray mark opens one, even a backtick in a regular expression.
+- No comment begins in a `--long-string` or a `--raw-string`. One that's never closed runs to the end of the file or the sample. They don't nest, and a stray mark opens one, even a backtick in a regular expression.
 - A long string's marks are part of it, so the `R` of `R"(` belongs to it. A keyword matches itself whether or not it belongs to a string.
 - No comments are ignored unless `-c` or `-b` says so. Block comments don't nest, and a comment's mark is only seen where a token could begin, so `-c REM` hides `REMAINDER` but not `THEOREM`. A `-c` mark that begins with a line break ignores the line after that break.
 - A quote or a block comment that's never closed is read as ordinary symbols. The word before such a quote doesn't belong to a string, and nor does one before a comment that begins with a quote.

@@ -69,9 +69,12 @@ No language is built in. Besides `-k`, these are the full options for three of t
 -c '//' -b '/*' '*/' --long-string '`' '`'
 ```
 
-A word belongs to a string if it's inside a `--long-string` or a `--raw-string`, or if any string opens directly after it, as with the `f` of `f"…"`. There it acts as a keyword does: it only matches the same spelling, never matches a name, and isn't a use of the name that's spelled like it. If that's the only difference between a drift's two tokens, the report adds `but only one of them belongs to a string`. A long string may still be indented or wrapped differently.
+A word belongs to a string if it's inside a `--long-string` or a `--raw-string`, or if any string opens directly after it, as with the `f` of `f"…"`. There it acts as a keyword does: it only matches the same spelling, never matches a name, and isn't a use of the name that's spelled like it. If that's the only difference between a drift's two tokens, the report adds `but only one of them belongs to a string`.
 
-That has two limits:
+In a `--long-string` or a `--raw-string`, its marks included, every quote is an ordinary symbol, so `"""` is three tokens. Spaces and line breaks between its tokens never count, even if it has just one line, so it may be indented or wrapped differently.
+
+That has three limits:
+- A change to only the spacing in a long string isn't noticed.
 - A name that's interpolated in a long string can't be renamed, just as in a short one.
 - A sample that begins inside a long string isn't known to be in one, so its names don't match there.
 

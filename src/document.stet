@@ -92,7 +92,7 @@ pub fn Document.lexemes(
   (starts, leads) =
     (tokens.starts()[first - tokens.first..], tokens.leads()[first - tokens.first..])
   List.filled_by(min(count, starts.size), i => {
-    // Read by itself, the quote that closes a long string might seem to open another.
+    // Read by itself, a quote in a long string might seem to open a short one.
     rest = @text[starts[i]..starts.get(i + 1) else @text.size]
     spelling = rest[..if lexer.is_symbol([leads[i]]) { 1 } else { lexicon.token_size(rest) }]
     Lexeme {

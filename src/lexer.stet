@@ -16,9 +16,9 @@ pub data Syntax {
   long_strings: List<LongString> = [],
 }
 
-// A string that may have several lines. A manual may indent those, so it isn't one token. It's
-// split as code is, except that no comment begins in it, no shorter string runs past its end, and
-// its words aren't names.
+// A string that may have several lines. A manual may indent or rewrap those, so it isn't one token.
+// It's split as code is, except that no comment or shorter string begins in it, not even in its
+// marks, and its words aren't names.
 pub data LongString { open: Mark, close: Mark, has_escapes: Bool }
 
 pub const default_quotes = "\"'`"
@@ -227,9 +227,8 @@ fn long_string_size(syntax: Syntax, text: [u8]) -> Size {
 fn token_end(syntax: Syntax, text: [u8], at: Size, edit unclosed: Unclosed) -> Size {
   if is_word_or_number(text[at..]) {
     word_end(text, at)
-  } else if syntax.is_quote(text[at]) {
-    within = if unclosed.is_in_long_string(at) { text[..unclosed.long_string_end] } else { text }
-    string_end(within, at, edit unclosed) else (at + 1)
+  } else if syntax.is_quote(text[at]) and not unclosed.is_in_long_string(at) {
+    string_end(text, at, edit unclosed) else (at + 1)
   } else if text.decode_char(at) is some((_, size)) {
     at + size
   } else {

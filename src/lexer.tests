@@ -44,16 +44,16 @@ test "a comment's mark may begin with a line break" {
   expect split("a\nb\n", Syntax { line_comments: ["\n"] }) == "a"
 }
 
-test "a long string is split as code is, but has no comments, and closes its own quotes" {
+test "a long string is split as code is, but has no comments, and its quotes are symbols" {
   go = Syntax { ..c_like, long_strings: [LongString { open: "`", close: "`", has_escapes: false }] }
-  expect split("`a /*\n// b` + c + `\n'd e'` // f */", go) == "`|a|/|*|/|/|b|`|+|c|+|`|'d e'|`"
-  expect split("`a b` `\\` `c` // `\nd // e", go) == "`a b`|`|\\|`|`c`|d"
+  expect split("`a /*\n// b` + c + `\n'd e'` // f */", go) == "`|a|/|*|/|/|b|`|+|c|+|`|'|d|e|'|`"
+  expect split("`a b` `\\` `c` // `\nd // e", go) == "`|a|b|`|`|\\|`|`|c|`|d"
   expect split("`a\n// b", go) == "`|a|/|/|b"
 }
 
 test "the longest mark opens a long string" {
   long_strings = ["'", "'''"].map(mark => LongString { open: mark, close: mark, has_escapes: true })
-  expect split("'''\n' // a\n''' // b", Syntax { ..c_like, long_strings }).ends_with("a|''|'")
+  expect split("'''\n' // a\n''' // b", Syntax { ..c_like, long_strings }).ends_with("a|'|'|'")
 }
 
 // Returns the words that belong to strings.
@@ -68,7 +68,7 @@ test "a word belongs to the long string that it's in, or to a string that opens 
     long_strings: [LongString { open: "r#\"", close: "\"#", has_escapes: false }],
   }
 
-  expect string_words("a r#\"b 1\n'c d' // é\"#e f", rust) == "r b é"
+  expect string_words("a r#\"b 1\n'c d' // é\"#e f", rust) == "r b c d é"
   expect string_words("a r#\"b\nc", rust) == "r b c"
   expect string_words("a'b'c \"d\" é`` 1e'f' g/**/'h' i", rust) == "a é"
   expect string_words("it's\na\"b\\\"", rust) == ""

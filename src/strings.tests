@@ -39,7 +39,7 @@ test "a changed query is out of date" with scenarios {
     "s.py:1: out of date",
     "  comes from db.py:1:1",
     "    with conn -> db",
-    "  drifts after 14 of 20 tokens",
+    "  drifts after 15 of 22 tokens",
     "    s.py:3:16 has email",
     "    db.py:3:16 has name",
     "1 sample: 1 out of date",

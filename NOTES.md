@@ -13,6 +13,7 @@
 7. What a gap skips closes every bracket that it opens, and no other.
 8. If my block names its sources and is out of date, I'm shown the origin and the drift that I'd get if those were the only sources.
 9. A block without `from=` gets the same report, whatever the other blocks name.
+10. Rewrapping a long string between its tokens, in my sample or in a source, never changes my sample's verdict.
 
 ## Other rules
 Tokens
@@ -21,6 +22,7 @@ Tokens
 - Spaces, line breaks and indentation are ignored, even in Python.
 - A string ends on its own line, and `\` escapes its quote. It has to match exactly, even if it interpolates a name. A longer string that no option names is read as code, so its words can be renamed.
 - No comment begins in a `--long-string` or a `--raw-string`. One that's never closed runs to the end of the file or the sample. They don't nest, and a stray mark opens one, even a backtick in a regular expression.
+- A long string's marks, and a `\` with what it escapes, have to stay together when it's rewrapped, or it ends elsewhere.
 - A long string's marks are part of it, so the `R` of `R"(` belongs to it. A keyword matches itself whether or not it belongs to a string.
 - No comments are ignored unless `-c` or `-b` says so. Block comments don't nest, and a comment's mark is only seen where a token could begin, so `-c REM` hides `REMAINDER` but not `THEOREM`. A `-c` mark that begins with a line break ignores the line after that break.
 - A quote or a block comment that's never closed is read as ordinary symbols. The word before such a quote doesn't belong to a string, and nor does one before a comment that begins with a quote.

@@ -102,7 +102,10 @@ pub fn Document.lexemes(
   })
 }
 
-// Returns true if the token is the first on its line. `tokens` has to hold the one before it too.
+// Returns true if the token is the first on its line, not counting a long string's line breaks.
+// `tokens` has to hold the one before it too.
 pub inline fn Document.begins_line(self, tokens: Splitter, token: Size) -> Bool {
-  token == 0 or @text[tokens.start(token - 1)..tokens.start(token)].has('\n')
+  if token == 0 { return true }
+  @text[tokens.start(token - 1)..tokens.start(token)].has('\n')
+    and not tokens.continues_long_string(token)
 }

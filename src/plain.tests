@@ -1,7 +1,7 @@
 // The plain version of the tool, which the fast one is compared with. It keeps every token, tries
 // every place, and chains every run. It shares only the plain lexer and the proved comparison.
 import ./keywords { Keywords }
-import ./lexer { Lexicon }
+import ./lexer { Lexicon, Unclosed }
 import ./renaming { Agreement, Lexeme }
 
 // A name's code is the distance back to its previous use, or 0. Any other token's is negative.
@@ -25,7 +25,7 @@ fn File.new(
   edit fixed: Map<List<u8>, Int>,
 ) -> File {
   var tokens = List<Token>(), last_use = Map<List<u8>, Int>(), line = 1, column = 1
-  var at = if text.starts_with("\u{feff}") { 3 } else { 0 }
+  var at = if text.starts_with("\u{feff}") { 3 } else { 0 }, string_end = 0
   lexicon.each_token(text, at, token => {
     while at < token.start {
       (line, column) = if text[at] == '\n' { (line + 1, 1) } else { (line, column + 1) }
@@ -41,13 +41,21 @@ fn File.new(
       code = fixed.get_or_insert(spelling, unused)
     }
 
+    // A long string's line breaks don't count.
+    goes_on_with_string = token.start < string_end
+    if token.is_in_long_string and not goes_on_with_string {
+      var unclosed = Unclosed {}
+      _ = lexicon.step(text, token.start, edit unclosed)
+      string_end = unclosed.long_string_end
+    }
+
     tokens.push(Token {
       spelling,
       is_string_word: token.is_string_word,
       is_in_long_string: token.is_in_long_string,
       line,
       column,
-      begins_line: tokens.last()?.line != line,
+      begins_line: tokens.last()?.line != line and not goes_on_with_string,
       code,
     })
 

@@ -146,6 +146,7 @@ pub type Splitter {
   // Where each literal that isn't a word or a number ends, among the tokens that were split last.
   pub readonly literal_ends: List<Size> = [],
 
+  long_strings: List<(Size, Size)> = [],  // These are the ranges of those that it hasn't dropped.
   at: Size = 0,
   unclosed: Unclosed = Unclosed {},
 }
@@ -165,6 +166,13 @@ pub fn Splitter.starts(self) -> [Size] { @all_starts[..@count] }
 
 // The offset of a token, by its number in the whole text.
 pub inline fn Splitter.start(self, token: Size) -> Size { @starts()[token - @first] }
+
+// Returns true if a token that it holds is in a long string, and doesn't open it.
+pub fn Splitter.continues_long_string(self, token: Size) -> Bool {
+  start = @start(token)
+  next = @long_strings.partition_point(((_, end)) => end <= start)
+  @long_strings.get(next) is some((open, _)) and open < start
+}
 
 // A byte for each token. It's a digit for a literal, which may be a word of a string, and a letter
 // or `_` for any other word. Any other token is that one byte.
@@ -192,6 +200,7 @@ pub spec fn is_lead(lead: u8, text: [u8], start: Int) -> Bool {
 
 pub fn Splitter.begin(edit self, text: [u8]) {
   (@first, @count, @at, @unclosed) = (0, 0, lexer.text_start(text), Unclosed {})
+  @long_strings.clear()
 }
 
 pub fn Splitter.has_more(self, text: [u8]) -> Bool { @at < text.size }
@@ -219,6 +228,8 @@ pub fn Splitter.drop_first(edit self, count: Size) {
   claim every i in 0..@count { @start_of(i) == (old self).start_of(count + i) }
 
   if count == 0 { return }
+  last_dropped = @all_starts[count - 1]
+  @long_strings.retain(((_, end)) => end > last_dropped)
   @first += count
   @count -= count
   @all_starts.copy_items(count, 0, @count)
@@ -286,8 +297,13 @@ pub simd fn Splitter.split_more(edit self, text: [u8], wanted: Size) {
       }
     }
 
-    quick = if @unclosed.is_in_long_string(at) { none } else { @shortcuts[text[at]].step(text, at) }
+    was_inside = @unclosed.is_in_long_string(at)
+    quick = if was_inside { none } else { @shortcuts[text[at]].step(text, at) }
     (end, is_token) = quick else @lexicon.step(text, at, edit @unclosed)
+    if not was_inside and @unclosed.is_in_long_string(at) {
+      @long_strings.push((at, @unclosed.long_string_end))
+    }
+
     if is_token {
       @all_starts[count] = at
       @all_leads[count] = @lead_of(text, at, end)

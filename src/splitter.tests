@@ -42,6 +42,8 @@ test "a word's lead is right as soon as it's listed, wherever a stretch ends" (s
       sliding.split_more(text, 1)
       for i, lead in sliding.leads() {
         expect leads_word(lead) == leads_word(whole.leads()[sliding.first + i])
+        token = sliding.first + i
+        expect sliding.continues_long_string(token) == whole.continues_long_string(token)
       }
     }
 

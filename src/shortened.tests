@@ -259,3 +259,28 @@ test "gaps at the ends, side by side, in a comment and beside a name" with scena
     ])
   })
 }
+
+test "a function with six gaps isn't refused for a file that has five calls over and over"
+    with scenarios {
+  calls = ["flush", "stop", "save", "unlock", "notify", "reset"]
+  start = "def close(self):\n"
+  with_tool(() => {
+    write_file("kw", "def\n")
+    write_file("s.py", start + calls.map(call => "    ...\n    self.{call}()\n").join(""))
+    body = List.filled_by(calls.size, i => "    log({i})\n    self.{calls[i]}()\n")
+    write_file("conn.py", start + body.join(""))
+    others = List.filled_by(100, i => "def test_{i}(self):\n    self.step{i % 5}()\n")
+    write_file("other.py", others.join(""))
+    expect_report("--gap ... s.py --in conn.py other.py", 0, [
+      "s.py:1: up to date",
+      "  matches conn.py:1:1",
+      "    skips 4 tokens to conn.py:3:5",
+      "    skips 4 tokens to conn.py:5:5",
+      "    skips 4 tokens to conn.py:7:5",
+      "    skips 4 tokens to conn.py:9:5",
+      "    skips 4 tokens to conn.py:11:5",
+      "    skips 4 tokens to conn.py:13:5",
+      "1 sample: 1 up to date",
+    ])
+  })
+}

@@ -1,3 +1,4 @@
+import random
 import ./helpers { tiny_language }
 import ./tracing { Sample, Scanner }
 import ./gaps
@@ -49,4 +50,31 @@ test "a name keeps its meaning across a gap that's longer than any sample" {
   for sample in [0, 1] {
     expect found.by_sample[sample].listed.map(one => one.source) == [sample]
   }
+}
+
+// `$` is a name that no other piece has.
+const statements = ["s.$()", "s.$", "$ = s", "do $(s, 1)", "s.$ = 1"]
+
+test "a function's pieces are decided, however often a source repeats too few names" (seed: u32) {
+  var rng = random.new(seed)
+  count = 5 + rng.below(4)
+  shapes = List.filled_by(1 + rng.below(2), _ => statements[rng.below(statements.size)])
+  pieces = List.filled_by(count, i => shapes[i % shapes.size].replace("$", "call{i}"))
+  (open, close) = [(":", ""), ("\{", "}")][rng.below(2)]
+  sample = "if close(s) {open} ... {pieces.join(" ... ")}"
+  original = "if close(s) {open} {pieces.join(" log(1) ")} {close}"
+
+  // A function's gaps reach the next one's calls only if it has no brackets.
+  name_count = count - 1 - rng.below(2)
+  calls = List.filled_by(100, i => {
+    call = shapes[rng.below(shapes.size)].replace("$", "step{rng.below(name_count)}")
+    if i == 0 or (close.is_empty() and rng.below(2) == 0) {
+      "if test{i}(s) {open} {call}"
+    } else {
+      call
+    }
+  })
+
+  other = "{calls.join("\n")} {close}"
+  expect bridge([sample], [other, original], 1, 1_000_000).count(0) == 1
 }

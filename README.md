@@ -94,14 +94,14 @@ A match is listed once for each place where its first piece begins, with the sho
 
 That has two limits:
 - Where blocks have no brackets, as in Python, a gap can run past a function's end. So a sample may match, or be traced to, the start of one function and the end of a later one.
-- If a sample's pieces are so many and so vague that it can't be decided, the run is refused with exit 2 and that sample's place. It's never guessed at. A step of the search is one place tried or one pair of names compared. In each source a sample gets two tries, each of 50 steps for every token there, plus twice the square of the number of names in its pieces. Beyond that it has 200 million steps for all the sources together, which take a second or a few, and as many again for its drift. Twenty pieces of one name each can use those up. More of the code around a gap makes a piece less vague.
+- If a sample's pieces are so many and so vague that it can't be decided, the run is refused with exit 2 and that sample's place. It's never guessed at. A step of the search is one place tried, one pair of names compared or one name noted. In each source a sample gets two tries, each of 50 steps for every token there, plus twice the square of the number of names in its pieces. Beyond that it has 200 million steps for all the sources together, which take a second or a few, and as many again for its drift. Twenty pieces of one name each can use those up, and so can a dozen as short as `a.b` against a large code base without brackets. More of the code around a gap makes a piece less vague.
 
 ## How it works
 Each source is read once and split into tokens (src/splitter.stet). Each name becomes the distance back to its previous use, which renaming doesn't change, and any other token becomes an id (src/encoder.stet). A hash rolls over those codes, correcting for uses that leave its window (src/rolling.stet), to find each sample's rarest few tokens (src/search.stet), and there the sample's codes are compared in full (src/pattern.stet). Only about a byte of each token is kept (src/packed.stet).
 
 For a sample with no full match, the hash then finds its surviving pieces (src/seeds.stet, src/runs.stet), and the best chain of them leads to its origin (src/leads.stet, src/drift.stet). That source is read again, and the drift is decided on the tokens' real spellings (src/renaming.stet).
 
-For a sample with gaps (src/gaps.stet), the hash finds each piece as if it were a sample (src/bridging.stet). In a source that has them all, a search chooses a place for each, and goes back when their names clash (src/ways.stet, src/nesting.stet). If there's no match, the sources with most of the sample are read again (src/stale.stet, src/trails.stet), where its surviving parts are chained across the gaps to find its origin (src/stretches.stet, src/linking.stet). The same search then finds the drift (src/reach.stet).
+For a sample with gaps (src/gaps.stet), the hash finds each piece as if it were a sample (src/bridging.stet). In a source that has them all, a search chooses a place for each, and goes back when their names clash (src/ways.stet, src/nesting.stet). If that's slow, it remembers which sets of names led nowhere (src/dead_ends.stet). If there's no match, the sources with most of the sample are read again (src/stale.stet, src/trails.stet), where its surviving parts are chained across the gaps to find its origin (src/stretches.stet, src/linking.stet). The same search then finds the drift (src/reach.stet).
 
 Stale samples that have the same `from=` path get a search for origins of their own, in just the sources that it names (src/scopes.stet).
 
@@ -137,7 +137,7 @@ The proofs are about the code that runs, and hold for any run that finishes with
 - Finding a sample's gaps, cutting it into pieces, and telling which of a source's tokens are brackets and which are the same name. So is handing those to the search, and counting and printing its matches.
 - That a drift with gaps comes after the most tokens that any choice of them lets match.
 - That a search which runs out of steps refuses the run, and gives no verdict.
-- That an ordinary shortened function isn't refused. REVIEWS.md has one that is.
+- That an ordinary shortened function isn't refused.
 - That every source is read and scanned for all the samples, and that every core is given the same `--show` and has its matches gathered.
 - That each sample's results are printed under its own name, and each source's under its own.
 - Lines and columns, the order of the matches and so which of them `--show` lists, that none is listed twice, the verdicts' wording, the warnings and the exit code.

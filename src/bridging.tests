@@ -22,17 +22,17 @@ fn bridge(texts: [Str], sources: [Str], core_count: Size, spare_steps: Int) -> B
 }
 
 // The source has one name too few for it.
-const vague = "+ ... a ... b ... c ... d ... e"
-const four_names = "+ p q r s p q r s p q r s"
+const vague = "+ ... a ... b ... c ... d ... e ... f"
+const five_names = "+ p q r s t p q r s t p q r s t"
 
 test "the first sample that's too vague is refused, however the sources are shared out" {
   core_count = each(1, 2, 8)
   samples = ["+ p", "+ ... a", vague, vague]
-  expect bridge(samples, [four_names], core_count, 10_000).count(2) == 0
-  expect bridge(samples, [four_names], core_count, 100) fails TooVague { sample: 2 }
+  expect bridge(samples, [five_names], core_count, 10_000).count(2) == 0
+  expect bridge(samples, [five_names], core_count, 100) fails TooVague { sample: 2 }
 
   // No one source takes all of its spare steps.
-  sources = List.filled(8, four_names[..])
+  sources = List.filled(8, five_names[..])
   expect bridge(samples, sources, core_count, 10_000) fails TooVague { sample: 2 }
   expect bridge(samples, sources, core_count, 80_000).count(1) == 8
 }

@@ -2,8 +2,9 @@
 //
 // A *way* lists where the pieces begin. An early choice may give a name a meaning that a later
 // piece can't keep, so the search goes back and tries the next. That can take exponential time, so
-// it counts its steps: one for each place that it tries, and one for each pair of names.
-part proofs/ways
+// it counts its steps: one for each place that it tries, one for each pair of names, and one for
+// each name of a way that it remembers or looks up as a dead end.
+part dead_ends, proofs/ways
 
 import ./nesting { Nesting }
 import ./positions { Positions }
@@ -147,7 +148,7 @@ fn with_places(pieces: [Piece], places: [Positions]) -> List<Piece> {
 fn Search.first_ways(self, edit steps: Int) -> List<List<Size>> {
   claim if succeeds { @are_all_matches(result) }
 
-  var found = List<List<Size>>()
+  var found = List<List<Size>>(), dead_ends = DeadEnds(@source, steps)
   starts = @pieces[0].places.all
   for i, start in starts {
     invariant every n, way in found {
@@ -158,11 +159,12 @@ fn Search.first_ways(self, edit steps: Int) -> List<List<Size>> {
         and every j in 0..n { found[j].size > 0 and found[j][0] < way[0] }
     }
 
+    invariant dead_ends.are_for(self)
     invariant every done in 0..i {
       @is_dead_end([Size(starts[done])]) or any way in found { way[0] == starts[done] }
     }
 
-    found.push(@first_way(start, edit steps) else continue)
+    found.push(@first_way(start, edit dead_ends, edit steps) else continue)
   }
 
   found
@@ -170,8 +172,9 @@ fn Search.first_ways(self, edit steps: Int) -> List<List<Size>> {
 
 // Returns the way from `start` that has the shortest first gap, then the shortest second, and so
 // on. The first piece has to match there.
-fn Search.first_way(self, start: Size, edit steps: Int) -> List<Size>? {
-  proved require @pieces.size > 0, @pieces[0].places.has(start)
+fn Search.first_way(self, start: Size, edit dead_ends: DeadEnds, edit steps: Int) -> List<Size>? {
+  proved require @pieces.size > 0, @pieces[0].places.has(start), dead_ends.are_for(self)
+  claim dead_ends.are_for(self)
   claim if succeeds {
     if result is some(way) {
       @is_first_match(way) and way.first() == start
@@ -181,12 +184,13 @@ fn Search.first_way(self, start: Size, edit steps: Int) -> List<Size>? {
   }
 
   var way: List<Size> = [start], from = start + @pieces[0].size
+  if dead_ends.rule_out(self, way, edit steps) { return none }
 
   // The first choices usually work, so it only looks ahead once it has had to go back.
   var looked_ahead = 0
   while way.size < @pieces.size {
     // No match comes before the choices so far, with the next piece at `from`.
-    invariant way.first() == start and @is_at(way, from)
+    invariant way.first() == start and @is_at(way, from) and dead_ends.are_for(self)
 
     piece = @pieces[way.size]
     next = @next_place(way, piece, @end_of(way), from, edit steps)
@@ -194,6 +198,12 @@ fn Search.first_way(self, start: Size, edit steps: Int) -> List<Size>? {
     if next is some(place) {
       way.push(place)
       from = place + piece.size
+      if dead_ends.rule_out(self, way, edit steps) {
+        proof @goes_back(way, from)
+        from = place + 1
+        way.truncate(way.size - 1)
+      }
+
       continue
     }
 
@@ -203,7 +213,9 @@ fn Search.first_way(self, start: Size, edit steps: Int) -> List<Size>? {
         and way.size <= stuck
         and @is_at(way, from)
         and @is_dead_end(way)
+        and dead_ends.are_for(self)
 
+      dead_ends.add(self, way, edit steps)
       if way.size == 1 { return none }
       proof @goes_back(way, from)
       from = way[way.size - 1] + 1

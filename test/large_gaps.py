@@ -84,6 +84,18 @@ def test_functions_without_brackets():
     assert "  comes from source:" in report(sample + " - 1", source + "return a - 1", 1)
 
 
+# The other functions have one call too few between them, and each call has hundreds of places.
+def test_repeated_calls():
+    for count, function_count in [(6, 30_000), (10, 3000), (14, 100)]:
+        lines = ["func close(self):", *(f"self.call{i}()" for i in range(count))]
+        others = "".join(f"func test{i}(self):\n self.step{i % (count - 1)}()\n" for i in range(function_count))
+        write("original", "\nlog(1)\n".join(lines))
+        write("others", others)
+        result = run(["\n...\n".join(lines)], ["others", "original"])
+        assert (result.returncode, result.stderr) == (0, ""), result
+        assert result.stdout.count("  matches ") == 1 and "  matches original:1:1\n" in result.stdout
+
+
 def test_long_skips_and_pieces():
     zeros = "f(" + "0," * 1_000_000 + "1)"
     assert "    skips 2000001 tokens to source:1:2000004\n" in report("f(...)", zeros, 0)
@@ -102,7 +114,7 @@ def test_many_gaps():
     assert "  drifts after 8004 of 16000 tokens\n" in report(stale, "\n".join(lines), 1)
 
 
-# The source has one name too few, which only shows once every order has been tried.
+# The source has one name too few, which only shows once every set of them has been tried.
 def test_refusal():
     write("source", "+ " + " ".join(f"n{i % 19}" for i in range(2000)))
     result = run(["+ a", "\n...\n".join(["+", *(f"x{i}" for i in range(20))])], ["source"])
@@ -115,6 +127,7 @@ test_many_samples()
 test_long_function()
 test_names_in_the_wrong_order()
 test_functions_without_brackets()
+test_repeated_calls()
 test_long_skips_and_pieces()
 test_many_gaps()
 test_refusal()

@@ -196,3 +196,116 @@ proof fn Search.has_same_matches(self, narrowed: Search, places: [Positions], fo
 
   prove every other: List<Size> { @is_match(other) == narrowed.is_match(other) }
 }
+
+spec fn are_last_pieces(last_pieces: Map<Size, Size>, pieces: [Piece]) -> Bool {
+  every k, piece in pieces {
+    every name in piece.names { last_pieces.get(name.id) is some(last) and k <= last }
+  }
+}
+
+// Whether a name of the piece at `start`, in a way of this size, is the one that's taken.
+spec fn Search.takes(self, size: Int, start: Int, name: Name, taken: Taken) -> Bool {
+  @source.ids.get(start + name.at) == taken.in_source
+    and if taken.in_sample is some(id) {
+      id == name.id
+    } else {
+      every k in size..@pieces.size {
+        every later in @pieces[k].names { later.id != name.id }
+      }
+    }
+}
+
+// Whether these are just the names that a way takes before name `n` of piece `k`.
+spec fn Search.has_taken(self, way: [Size], k: Int, n: Int, all: [Taken]) -> Bool {
+  (every j, piece in @pieces {
+    every i, name in piece.names {
+      if j < way.size and (j < k or (j == k and i < n)) {
+        any taken in all { @takes(way.size, way[j], name, taken) }
+      }
+    }
+  })
+    and every taken in all {
+      any j, piece in @pieces {
+        j < way.size and any name in piece.names { @takes(way.size, way[j], name, taken) }
+      }
+    }
+}
+
+spec fn Search.has_state(self, way: [Size], state: State) -> Bool {
+  state.size == way.size > 0 and @has_taken(way, way.size, 0, state.taken)
+}
+
+spec fn DeadEnds.are_for(self, search: Search) -> Bool {
+  opaque
+  (@ways.is_empty() or are_last_pieces(@last_pieces, search.pieces)) and every state, way in @ways {
+    search.is_way(way) and search.is_dead_end(way) and search.has_state(way, state)
+  }
+}
+
+// If a match began as `way` does, the rest of it would finish `dead` too.
+proof fn Search.is_dead_too(self, dead: [Size], way: [Size], state: State) {
+  spec last = way.size - 1
+
+  require @is_way(dead), @is_dead_end(dead), @has_state(dead, state), @has_state(way, state)
+  require way.size < @pieces.size
+
+  claim @is_dead_end(way)
+    or not @source.nesting.is_balanced(
+      dead[last] + @pieces[last].size,
+      way[last] + @pieces[last].size,
+    )
+
+  prove every other: List<Size> {
+    if @extends(other, way)
+        and @source.nesting.is_balanced(
+          dead[last] + @pieces[last].size,
+          way[last] + @pieces[last].size,
+        ) {
+      @extends(dead + other[way.size..], dead)
+    }
+  } by {
+    prove every j in 0..way.size {
+      every k in way.size..other.size {
+        agree(@source.ids, @pieces[j].names, dead[j], @pieces[k].names, other[k])
+      }
+    } by {
+      @agrees_too(dead, j, way, state, k, other[k])
+    }
+
+    @joins(dead, other)
+  }
+}
+
+proof fn Search.agrees_too(
+  self,
+  dead: [Size],
+  j: Int,
+  way: [Size],
+  state: State,
+  k: Int,
+  place: Int,
+) {
+  require @has_state(dead, state), @has_state(way, state), 0 <= j < way.size <= k < @pieces.size
+  require @agrees(way, @pieces[k], place)
+  claim agree(@source.ids, @pieces[j].names, dead[j], @pieces[k].names, place)
+
+  prove every taken in state.taken {
+    every later in @pieces[k].names {
+      (taken.in_sample == later.id) == (@source.ids.get(place + later.at) == taken.in_source)
+    }
+  }
+}
+
+proof fn Search.joins(self, start: [Size], other: [Size]) {
+  spec size = start.size
+
+  require @is_way(start), @is_match(other), 0 < size < other.size
+  require @source.nesting.is_balanced(start[size - 1] + @pieces[size - 1].size, other[size])
+  require every j in 0..size {
+    every k in size..other.size {
+      agree(@source.ids, @pieces[j].names, start[j], @pieces[k].names, other[k])
+    }
+  }
+
+  claim @extends(start + other[size..], start)
+}

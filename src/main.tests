@@ -59,6 +59,23 @@ test "a sample is out of date once its source has moved on" with scenarios {
   })
 }
 
+test "a stale sample is found though each part of it is boilerplate" with scenarios {
+  with_tool(() => {
+    write_file("sample", "1 2 3 4 5 6 7 8 9")
+    parts = ["5 6 7 8", "4 5 6 7", "3 4 5 6", "2 3 4 5", "1 2 3 4"]
+    write_file("parts", parts.map(part => "{part} ; ".repeat(256)).join(""))
+    write_file("source", "1 2 3 4 5 6 7 8 0")
+    expect_report("-k kw sample --in parts source", 1, [
+      "sample:1: out of date",
+      "  comes from source:1:1",
+      "  drifts after 8 of 9 tokens",
+      "    sample:1:17 has 9",
+      "    source:1:17 has 0",
+      "1 sample: 1 out of date",
+    ])
+  })
+}
+
 test "a drift in a name says what the name stood for" with scenarios {
   with_tool(() => {
     write_file("cart.py", cart.replace("x.price", "xs.price"))

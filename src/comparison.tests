@@ -172,6 +172,31 @@ test "samples with gaps" (seed: u32) with scenarios {
   })
 }
 
+const short_lines: List<Text> = ["N = L", "N . N", "return N", "L", "N ( N )", "if N \{", "}"]
+
+fn short_line(edit rng: Rng) -> Text {
+  line = short_lines[rng.below(short_lines.size)].replace("L", "{rng.below(3)}")
+  line.words().map(word => if word == "N" { "n{rng.below(4)}" } else { "{word}" }).join(" ")
+}
+
+test "samples of short pieces, of which one has changed" (seed: u32) with scenarios {
+  var rng = random.new(seed)
+  lines = List.filled_by(8 + rng.below(6), _ => short_line(edit rng))
+  var pieces = lines.filter(line => line.ends_with("\{") or line == "}" or rng.below(3) > 0)
+  pieces.insert(pieces.size - rng.below(pieces.size / 2 + 1), "? {short_line(edit rng)}")
+  sample = pieces.join("\n...\n").into_bytes()
+  sources = List.filled_by(3, i => {
+    lines.filter(_ => i == 1 or rng.below(6) > 0).join("\n").into_bytes()
+  })
+
+  scenarios.run(main.main, autostart: false, files: [("kw", keyword_list)], () => {
+    found = verdict_of(sample, sources, "")
+    origin = found.lines().get(1)?.strip_prefix("  comes from ") else ""
+    keywords = Keywords.parse(keyword_list)
+    expect found == plain.verdict_with_gaps(sample, sources, origin, Lexicon(syntax), keywords)
+  })
+}
+
 fn places_in(verdict: Str) -> List<Text> {
   kept =
     verdict.lines().filter(line => not line.starts_with("    ") or line.starts_with("    skips"))

@@ -151,13 +151,32 @@ fn verdict(
     return "up to date\n{matches.map(found => found.1).join("")}"
   }
 
-  (source, start) = likeliest_start(sample.encoded, origins, seeds) else return "not found\n"
+  (source, start) = likeliest_start(sample.encoded, origins, seeds)
+    else return last_resort(sample, [], origins, keywords)
   path = List.filled_by(origins[source].tokens.size - start, i => start + i)
   "out of date\n{describe_drift(sample, [], origins[source], path, keywords)}"
 }
 
-// Returns what's reported of a sample in which each line that's just `...` is a gap. Its origin is
-// only a guess, so that's given, as the place to print.
+// The verdict on a sample that would be not found. It comes from the first of the places where the
+// most of its tokens match, if that's at least half of them, and at least 8.
+fn last_resort(sample: File, gaps: [Int], sources: [File], keywords: Keywords) -> Text {
+  here = sample.lexemes()
+  var found = "not found\n", most = 0
+  for source in sources {
+    all = source.lexemes()
+    for start in 0..all.size {
+      (size, path) = longest_path(here, gaps, source, all, [start], keywords)
+      if size > most and 2 * size >= here.size and size >= 8 {
+        (found, most) = ("out of date\n{describe_drift(sample, gaps, source, path, keywords)}", size)
+      }
+    }
+  }
+
+  found
+}
+
+// Returns what's reported of a sample in which each line that's just `...` is a gap. Its origin may
+// be a guess, so that's given, as the place to print. It's empty if there's no guess.
 pub fn verdict_with_gaps(
   text: [u8],
   sources: [List<u8>],
@@ -176,9 +195,9 @@ pub fn verdict_with_gaps(
   here = sample.lexemes()
   if here.is_empty() { return "empty\n" }
 
-  var matches = List<(Int, Text)>(), otherwise = "not found\n"
-  for i, source_text in sources {
-    source = File("source{i}", source_text, lexicon, keywords, edit fixed)
+  var matches = List<(Int, Text)>(), guessed: Text? = none, files = List<File>()
+  for i, code in sources { files.push(File("source{i}", code, lexicon, keywords, edit fixed)) }
+  for source in files {
     all = source.lexemes()
     for start in 0..all.size {
       (size, path) = longest_path(here, gaps, source, all, [start], keywords)
@@ -188,14 +207,14 @@ pub fn verdict_with_gaps(
         rename_count = agreement.names.count((from, to) => from != to)
         matches.push((rename_count, "  matches {source.location(start)}\n{details}"))
       } else if source.location(start) == origin {
-        otherwise = "out of date\n{describe_drift(sample, gaps, source, path, keywords)}"
+        guessed = "out of date\n{describe_drift(sample, gaps, source, path, keywords)}"
       }
     }
   }
 
   matches.sort_by(found => found.0)
   if matches.is_empty() {
-    otherwise
+    guessed else last_resort(sample, gaps, files, keywords)
   } else {
     "up to date\n{matches.map(found => found.1).join("")}"
   }

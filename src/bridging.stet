@@ -2,14 +2,11 @@
 //
 // The rolling hash finds each piece as if it were a sample. In a source that has all of a sample's
 // pieces, src/ways.stet then tries to bridge the gaps from each place of the first.
-import ./codes { Code }
 import ./dictionary { Language }
-import ./filter { Sweep }
 import ./packed { Packed }
-import ./positions { Positions }
 import ./report
-import ./search { Searcher }
 import ./shortened { Opened, Shortened }
+import ./spotting { Spots, Spotter }
 import ./tracing { Origin, Tracer }
 import ./ways { OutOfSteps, Search }
 import ./renaming
@@ -33,11 +30,7 @@ pub type Bridger {
   pub readonly spare_steps: Int,
   language: read Language,
   max_listed: Int?,
-
-  // Many samples have the same vague pieces, so each that's different is one pattern.
-  searcher: Searcher,
-  patterns: List<List<Size>>,    // These are each sample's.
-  by_longest: List<List<Size>>,  // For each pattern, these samples have no longer one.
+  spotter: Spotter,
 }
 
 pub fn Bridger.new(
@@ -48,28 +41,8 @@ pub fn Bridger.new(
   from tracer
 
   samples = shortened.all_of(tracer)
-  var numbers = Map<List<Code>, Size>()
-  patterns = samples.map(sample => sample.cuts.map(cut => {
-    unused = numbers.size
-    copy numbers.get_or_insert(cut.codes, unused)
-  }))
-
-  var by_longest = List.filled(numbers.size, List<Size>())
-  for i, sample in samples {
-    longest = sample.cuts.find_max_by(cut => cut.codes.size) else panic("a gap has two sides")
-    by_longest[patterns[i][longest]].push(i)
-  }
-
-  searcher = Searcher(numbers.map((encoded, _) => packed.of(encoded)))
-  Bridger {
-    samples,
-    spare_steps,
-    language: tracer.language(),
-    max_listed,
-    searcher,
-    patterns,
-    by_longest,
-  }
+  spotter = Spotter(samples.map(sample => sample.cuts[..]))
+  Bridger { samples, spare_steps, language: tracer.language(), max_listed, spotter }
 }
 
 // A match, with what the report says of it.
@@ -86,15 +59,14 @@ pub data Tally {
 // Searches sources on one core, which has to get them in order.
 pub type Collector {
   tallies: List<Tally>,
-  places: List<Positions>,
-  sweep: Sweep = Sweep(),
+  spots: Spots,
   first_too_vague: Size,  // The run will be refused, so the samples from this one on don't matter.
 }
 
 pub fn Collector.new(bridger: Bridger) -> Collector {
   Collector {
     tallies: List.filled(bridger.samples.size, Tally {}),
-    places: List.filled(bridger.by_longest.size, Positions()),
+    spots: Spots(bridger.spotter),
     first_too_vague: bridger.samples.size,
   }
 }
@@ -105,33 +77,18 @@ pub fn Collector.into_tallies(take self) -> List<Tally> { take @tallies }
 pub data File { index: Size, name: Str, text: [u8], encoded: read Packed }
 
 pub fn Collector.search(edit self, file: File, bridger: Bridger) {
-  encoded = file.encoded.unpack(0, file.encoded.size)
-  var present = List<Size>()
-  for found in bridger.searcher.matches(encoded, file.encoded, edit @sweep) {
-    if @places[found.sample].all.is_empty() { present.push(found.sample) }
-    @places[found.sample].push(found.start)
-  }
+  (encoded, hopeful) = @spots.find(file.encoded, bridger.spotter)
+  if hopeful.is_empty() { return }
 
-  var hopeful = List<Size>()
-  for pattern in present {
-    for i in bridger.by_longest[pattern] {
-      if bridger.patterns[i].all(each => not @places[each].all.is_empty()) { hopeful.push(i) }
-    }
+  var opened = Opened(file.text, encoded, bridger.language.lexicon)
+  for i in hopeful {
+    if i < @first_too_vague { @search_for(i, file, edit opened, bridger) }
   }
-
-  if not hopeful.is_empty() {
-    var opened = Opened(file.text, encoded, bridger.language.lexicon)
-    for i in hopeful.sorted() {
-      if i < @first_too_vague { @search_for(i, file, edit opened, bridger) }
-    }
-  }
-
-  for pattern in present { @places[pattern].clear() }
 }
 
 fn Collector.search_for(edit self, i: Size, file: File, edit opened: Opened, bridger: Bridger) {
-  sample = bridger.samples[i]
-  pieces = List.filled_by(sample.cuts.size, k => sample.cuts[k].at(@places[bridger.patterns[i][k]]))
+  (sample, patterns) = (bridger.samples[i], bridger.spotter.patterns[i])
+  pieces = List.filled_by(sample.cuts.size, k => sample.cuts[k].at(@spots.places[patterns[k]]))
   edit tally = @tallies[i]
   free = free_steps(sample, file.encoded.size)
   var steps = free + bridger.spare_steps - tally.spare_steps_taken

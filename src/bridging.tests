@@ -2,6 +2,7 @@ import random
 import ./helpers { tiny_language }
 import ./tracing { Sample, Scanner }
 import ./gaps
+import ./search
 
 // The sources are dealt to the cores in turn.
 fn bridge(texts: [Str], sources: [Str], core_count: Size, spare_steps: Int) -> Bridged {
@@ -11,7 +12,7 @@ fn bridge(texts: [Str], sources: [Str], core_count: Size, spare_steps: Int) -> B
   })
 
   tracer = Tracer(samples, tiny_language())
-  (bridger, searcher) = (Bridger(tracer, none, spare_steps), Searcher(tracer.codes))
+  (bridger, searcher) = (Bridger(tracer, none, spare_steps), search.Searcher(tracer.codes))
   var scanner = Scanner(tracer), collectors = List.filled_by(core_count, _ => Collector(bridger))
   for index, text in sources {
     encoded = scanner.scan(index, text, tracer, searcher)

@@ -167,7 +167,8 @@ fn last_resort(sample: File, gaps: [Int], sources: [File], keywords: Keywords) -
     for start in 0..all.size {
       (size, path) = longest_path(here, gaps, source, all, [start], keywords)
       if size > most and 2 * size >= here.size and size >= 8 {
-        (found, most) = ("out of date\n{describe_drift(sample, gaps, source, path, keywords)}", size)
+        (found, most) =
+          ("out of date\n{describe_drift(sample, gaps, source, path, keywords)}", size)
       }
     }
   }
@@ -196,7 +197,10 @@ pub fn verdict_with_gaps(
   if here.is_empty() { return "empty\n" }
 
   var matches = List<(Int, Text)>(), guessed: Text? = none, files = List<File>()
-  for i, code in sources { files.push(File("source{i}", code, lexicon, keywords, edit fixed)) }
+  for i, code in sources {
+    files.push(File("source{i}", code, lexicon, keywords, edit fixed))
+  }
+
   for source in files {
     all = source.lexemes()
     for start in 0..all.size {

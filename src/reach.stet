@@ -8,17 +8,19 @@ import ./ways { Search, Source }
 // The sample's first `size` tokens match along this way, and no more do along any.
 pub data Reach { size: Size, way: List<Size> }
 
-// `encoded` has the source's codes.
+// Returns the best reach that begins from where `known` does to `last_start`, and the first of
+// those that tie. `encoded` has the source's codes.
 pub fn furthest(
   cuts: [Cut],
   source: Source,
   encoded: [Code],
-  start: Size,
+  known: Reach,
+  last_start: Size,
   quick_steps: Int,
   edit steps: Int,
 ) -> Reach {
   // Each piece can only begin within a range, which the places of the one before it give.
-  var ranges = List<(Size, Size)>(), places = List<Positions>(), range = (start, start)
+  var ranges = List<(Size, Size)>(), places = List<Positions>(), range = (known.way[0], last_start)
   var too_many: Size = 0
   for cut in cuts {
     found = places_of(cut.codes, encoded, range)
@@ -31,7 +33,7 @@ pub fn furthest(
   }
 
   // If some tokens match then so do fewer, so the most can be found by halving.
-  var best = Reach { size: 0, way: [start] }
+  var best = copy known
   too_many += 1
   while best.size + 1 < too_many {
     size = (best.size + too_many) / 2

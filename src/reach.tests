@@ -7,7 +7,7 @@ import ./gaps
 fn spaced(text: Str) -> Text { text.char_list().map(char => "{char}").join(" ") }
 
 // Each `_` of the sample is a gap.
-fn reach_of(sample: Str, text: Str, start: Size) -> Reach {
+fn reach_of(sample: Str, text: Str, start: Size, later_starts: Size = 0) -> Reach {
   blanked = gaps.blank_out(spaced(sample).replace("_", "\n_\n"), ["_"], tiny_language().lexicon)
   cuts = shortened.cuts_of(encoded_of(blanked.text.utf8_lossy()).codes, blanked.gaps)
   source = spaced(text)
@@ -17,7 +17,8 @@ fn reach_of(sample: Str, text: Str, start: Size) -> Reach {
     cuts,
     Opened(source, encoded, tiny_language().lexicon).source,
     encoded,
-    start,
+    Reach { size: 0, way: [start] },
+    start + later_starts,
     0,
     edit steps,
   )
@@ -60,6 +61,13 @@ test "the reach is the most tokens of any choice of gaps, with the shortest gaps
 
     (sample, start) = (pieces.join("_"), rng.below(text.size))
     expect reach_of(sample, text, start) == plain_reach(sample, text, start, [], [], [start])
+
+    // Of several starts, it's the first that reaches furthest.
+    all = List.filled_by(1 + rng.below(text.size - start), i => {
+      plain_reach(sample, text, start + i, [], [], [start + i])
+    })
+
+    expect reach_of(sample, text, start, all.size - 1) == all.min_by(reach => -reach.size)
   }
 }
 

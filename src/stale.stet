@@ -160,6 +160,7 @@ fn Stale.reach_from(
     sample.cuts,
     opened.source,
     sides.forward.codes,
+    Reach { size: 0, way: [start] },
     start,
     free,
     edit steps,

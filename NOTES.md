@@ -1,7 +1,7 @@
 # Notes
 
 ## Open questions
-1. Should a block be out of date if it has drifted from the sources that its `from=` names, but fully matches another? The ticket for `from=` reads that way, but rule 4 and SPEC.md forbid it, and the ticket doesn't lift them. So it's up to date, and its matches show where. The same goes if too little of it is in the sources that it names. The cost is that an old copy in another file hides the drift.
+None.
 
 ## Rules that must always hold
 1. If I'm told that my sample matches, the renaming that I'm shown, applied to its names, turns it into that source, token for token, once any skipped tokens are put back, and no two of my names stand for the same name there. One renaming holds across all of its gaps.
@@ -40,7 +40,7 @@ Samples and sources
 - A sample with no tokens is "empty", and doesn't fail the run. A run with no samples at all is refused, but a manual with no blocks passes beside one that has some. A sample of one name matches any name.
 - A sample matches within one file. A `...` that stands for left-out code is a drift, unless `--gap` makes it a gap.
 - Sources are files, and a folder is refused. So is a file that's both a sample and a source, since it would match itself. A source that's named twice has its matches listed twice.
-- If any file can't be read, there are no verdicts. A source is read again to show a drift in it, and if its text has changed by then, that's the same as not being readable.
+- If any file can't be read, there are no verdicts. A source is read again to look for a drift in it, and if its text has changed by then, that's the same as not being readable.
 
 Gaps
 - Spaces at either end of a MARK are dropped, and those inside it have to be the same in the sample. One with a line break inside it is never a gap.
@@ -58,7 +58,9 @@ Naming a source
 
 Reports
 - Samples are reported in the order given. Matches may overlap, and are listed by fewest renamed names, and then in the order of the sources. Names that are the same on both sides aren't listed.
-- A sample is out of date if about half of its tokens line up with one place, in order, in stretches of at least 8 tokens, or 4 if it has at most 16. Of places that tie, the first is its origin, whatever its names are. A stretch that's only made of boilerplate with over 256 earlier occurrences can be missed.
-- A stretch goes on across a gap, and what's skipped costs nothing, but a name that changes its meaning there doesn't count. The origin of a sample with gaps is looked for in the 16 sources that have most of its pieces' tokens. If it names its sources, only they count toward those 16, and toward the 256 occurrences above.
+- The guess at a sample's origin succeeds if about half of its tokens line up with one place, in order, in stretches of at least 8 tokens, or 4 if it has at most 16. Of places that tie, the first is its origin, whatever its names are. A stretch that's only made of boilerplate with over 256 earlier occurrences can be missed.
+- A stretch goes on across a gap, and what's skipped costs nothing, but a name that changes its meaning there doesn't count. The origin of a sample with gaps is guessed among the 16 sources that have most of its pieces' tokens. If it names its sources, only they count toward those 16, and toward the 256 occurrences above.
+- A guess that succeeds stands, even if more tokens match before a drift at another place.
+- A sample that runs out of steps after the guess has failed is not found, even if it had met a place with half of its tokens by then. There's no warning.
 - A drift's renamings are those of the tokens before it.
 - Lines and columns count from 1, and a column is a character, or a byte that isn't UTF-8. Control characters are printed as U+FFFD.

@@ -35,6 +35,11 @@ No block opens in a manual's raw text. That runs from a line that begins with a 
 
 Every option but `--show` can be repeated, and each use counts. The exit code is 0 if every sample is up to date, 1 if any is out of date or not found, 2 for a wrong command line, a file that can't be read or a sample that's too vague, and 3 if the report couldn't be written.
 
+## Out of date, or not found
+The origin of a sample with no full match is first guessed from the stretches of it that survive. If that finds none, the place is taken from which the most of its tokens match before a drift, with any choice of gaps, and the first of those that tie. If that's at least half of its tokens, and at least 8, the sample is out of date, and comes from there. Otherwise it's not found.
+
+That second search has a limit on steps, which only a sample with gaps can reach. It then stays not found, and the run isn't refused. In each source it gets the same free steps as the search for full matches (see [Leaving code out](#leaving-code-out)), with a first try for each number of tokens that it tests. Beyond that it has 20 million steps for all the sources together.
+
 ## Naming a source
 In a large code base, a stale sample may be traced to a look-alike, or not be found. If you know which file you copied it from, say so on the line of its opening fence, after a space:
 
@@ -103,6 +108,8 @@ For a sample with no full match, the hash then finds its surviving pieces (src/s
 
 For a sample with gaps (src/gaps.stet), the hash finds each piece as if it were a sample (src/bridging.stet). In a source that has them all, a search chooses a place for each, and goes back when their names clash (src/ways.stet, src/nesting.stet). If that's slow, it remembers which sets of names led nowhere (src/dead_ends.stet). If there's no match, the sources with most of the sample are read again (src/stale.stet, src/trails.stet), where its surviving parts are chained across the gaps to find its origin (src/stretches.stet, src/linking.stet). The same search then finds the drift (src/reach.stet).
 
+A sample that's still not found goes through the sources once more (src/lost.stet). The hash finds the pieces of its first half (src/spotting.stet), and from then on those of a start that's a token longer than its best so far.
+
 Stale samples that have the same `from=` path get a search for origins of their own, in just the sources that it names (src/scopes.stet).
 
 On four cores, 8,000 samples against four copies of Go's source (64 million tokens, in 31,000 files) take about 1 s and 210 MB, with a report of 600,000 matches. bench/make_load.py writes that load. One file is searched by one core, and is held in memory meanwhile: one of 270 MB took 2.2 s and 380 MB. With up to three gaps in each sample (its `--gaps`), the same load takes about 4 s and 750 MB. Either takes about as long if each sample names its file (`--from`). Gaps need all of a file's tokens in memory: 3,000 stale samples against one file of 90 MB took 11 s and 2.3 GB. Where blocks have no brackets, each stale sample also takes time in proportion to its file: 8 s for 3,000 against one of 12 MB.
@@ -133,6 +140,7 @@ The proofs are about the code that runs, and hold for any run that finishes with
 - What's proved above holds for it too. So "up to date" means that it matches some source, which may not be one that it names.
 
 **Only tested:**
+- Gathering the words of every `-k` file and the quotes of every `--quotes`, and that rewrapping a long string changes no verdict.
 - Splitting text into tokens, telling which are words, numbers or strings and which words belong to strings, and reading Markdown, UTF-16 and the keyword list. Code that's mistaken for a comment isn't searched. Of the rules for comments and strings, it's only proved that each step advances.
 - Finding a sample's gaps, cutting it into pieces, and telling which of a source's tokens are brackets and which are the same name. So is handing those to the search, and counting and printing its matches.
 - That a drift with gaps comes after the most tokens that any choice of them lets match.
@@ -141,10 +149,11 @@ The proofs are about the code that runs, and hold for any run that finishes with
 - That every source is read and scanned for all the samples, and that every core is given the same `--show` and has its matches gathered.
 - That each sample's results are printed under its own name, and each source's under its own.
 - Lines and columns, the order of the matches and so which of them `--show` lists, that none is listed twice, the verdicts' wording, the warnings and the exit code.
-- The origin of a sample that's out of date, and so whether it's that or not found. It's a best guess: a near copy of the real origin can win, even one that fits less well, and in a large source, so can a chance likeness to a short sample.
+- That a sample isn't called not found while half of its tokens, and at least 8, match from some place, unless it runs out of steps. So is the choice among such places.
+- The origin of any other sample that's out of date, and so whether it's that or not found. It's a best guess: a near copy of the real origin can win, even one that fits less well, and in a large source, so can a chance likeness to a short sample.
 - Reading `from=` from a fence, that a stale sample's origin and drift are what the sources it names would give alone, and that the other blocks' reports don't change.
 - Handing a drift's tokens to the comparison, and printing its answer.
-- That the whole report is that of a plain version (src/plain.tests), which tries `renaming.agree` at every place. They're compared on real and generated code. With gaps, it tries every choice of them on generated code, and is told the origin.
+- That the whole report is that of a plain version (src/plain.tests), which tries `renaming.agree` at every place. They're compared on real and generated code. With gaps, it tries every choice of them on generated code, and is told any origin that was guessed.
 
 **Checked on every run,** which stops with a panic otherwise:
 - Each sample was read to its end, and the dictionary has its keywords and literals and allows for its length. The proofs of full matches rely on this check.

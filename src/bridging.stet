@@ -5,7 +5,7 @@
 import ./dictionary { Language }
 import ./packed { Packed }
 import ./report
-import ./shortened { Opened, Shortened }
+import ./shortened { Cut, Opened, Shortened }
 import ./spotting { Spots, Spotter }
 import ./tracing { Origin, Tracer }
 import ./ways { OutOfSteps, Search }
@@ -14,8 +14,8 @@ import ./splitter
 
 // What each of a sample's two tries may take in one source. That's enough for a sample with many
 // names to have them compared, and for one that begins in many places to be tried at each.
-pub fn free_steps(sample: Shortened, source_size: Size) -> Int {
-  names = sample.cuts.sum(cut => cut.names.size)
+pub fn free_steps(cuts: [Cut], source_size: Size) -> Int {
+  names = cuts.sum(cut => cut.names.size)
   50 * source_size + 2 * names * names
 }
 
@@ -90,7 +90,7 @@ fn Collector.search_for(edit self, i: Size, file: File, edit opened: Opened, bri
   (sample, patterns) = (bridger.samples[i], bridger.spotter.patterns[i])
   pieces = List.filled_by(sample.cuts.size, k => sample.cuts[k].at(@spots.places[patterns[k]]))
   edit tally = @tallies[i]
-  free = free_steps(sample, file.encoded.size)
+  free = free_steps(sample.cuts, file.encoded.size)
   var steps = free + bridger.spare_steps - tally.spare_steps_taken
   found = Search { pieces, source: opened.source }.ways(free, edit steps) catch OutOfSteps(_) {
     (tally.spare_steps_taken, @first_too_vague) = (bridger.spare_steps + 1, i)

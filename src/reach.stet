@@ -38,7 +38,7 @@ pub fn furthest(
   while best.size + 1 < too_many {
     size = (best.size + too_many) / 2
     k = cuts.partition_point(cut => cut.start < size) - 1
-    last = first_tokens(cuts[k], size - cuts[k].start)
+    last = cuts[k].up_to(size)
     last_places = places_of(last.codes, encoded, ranges[k])
     pieces = List.filled_by(k, i => cuts[i].at(places[i])) + [last.at(last_places)]
     if Search { pieces, source }.ways(quick_steps, edit steps).first() is some(way) {
@@ -51,16 +51,8 @@ pub fn furthest(
   best
 }
 
-fn first_tokens(cut: Cut, size: Size) -> Cut {
-  Cut {
-    start: cut.start,
-    codes: cut.codes[..size],
-    names: cut.names.filter(name => name.at < size),
-  }
-}
-
 // Returns where a piece matches by itself, from the first of `range` to the last.
-fn places_of(piece: [Code], encoded: [Code], range: (Size, Size)) -> Positions {
+pub fn places_of(piece: [Code], encoded: [Code], range: (Size, Size)) -> Positions {
   (sought, source) = (Pattern(piece), encoded.first_items(range.1 + piece.size))
   var places = Positions(), at = range.0
   while at < source.size {

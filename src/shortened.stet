@@ -16,6 +16,23 @@ pub fn Cut.at(self, places: Positions) -> ways.Piece {
   ways.Piece { size: @codes.size, names: @names, places }
 }
 
+pub fn Cut.end(self) -> Size { @start + @codes.size }
+
+// Returns as much of it as comes before the sample's token `end`.
+pub fn Cut.up_to(self, end: Size) -> Cut {
+  size = end - @start
+  Cut {
+    start: @start,
+    codes: @codes.first_items(size),
+    names: @names.filter(name => name.at < size),
+  }
+}
+
+// Returns the pieces of a sample's first `size` tokens.
+pub fn prefix(cuts: [Cut], size: Size) -> List<Cut> {
+  cuts[..cuts.partition_point(cut => cut.start < size)].map(cut => cut.up_to(size))
+}
+
 // `index` is its place among all the samples, and `bounds` is what `Sample.bounds` gives.
 pub data Shortened { index: Size, bounds: List<Size>, cuts: List<Cut>, lexemes: List<Lexeme> }
 

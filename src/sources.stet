@@ -5,11 +5,13 @@ import io
 import xxh
 import ./bridging { Bridged, Bridger, Collector }
 import ./encoding
+import ./lost { Lost }
 import ./matches { Matches }
 import ./packed { Packed }
 import ./report
 import ./scopes { Scopes }
 import ./search { Searcher }
+import ./spotting { Spots }
 import ./stale { Stale }
 import ./tracing { Drift, Scanner, Tracer, Verdict }
 import ./workers { share_out }
@@ -65,6 +67,11 @@ pub fn trace(
     for (sample, drift) in take in_one_source { drifts[sample] = drift }
   }
 
+  not_found = Lost(tracer, tracer.verdicts(found, bridged, drifts), scopes)
+  for in_one_source in take follow_lost(not_found, files, encoded, recalls, sample_ids) {
+    for (sample, drift) in take in_one_source { drifts[sample] = drift }
+  }
+
   Traced { verdicts: tracer.verdicts(found, bridged, drifts), matches: found, bridged }
 }
 
@@ -97,6 +104,48 @@ fn follow_stale(
       index = leads[i].source
       size = read_again(files[index], recalls[index], sample_ids, edit buffer)
       samples.follow(leads[i], buffer[..size], encoded[index])
+    },
+    _ => (),
+  )
+
+  take followed.results
+}
+
+// Returns the drifts of the samples that no lead has given one, by their sources.
+fn follow_lost(
+  take samples: Lost,
+  files: [cli.File],
+  encoded: [Packed],
+  recalls: [Recall],
+  sample_ids: Set<FileId>,
+) -> List<List<(Size, Drift)>> {
+  for (first, end) in lost.rounds_of(encoded) {
+    round = samples.next_round() else break
+    candidates = share_out(
+      end - first,
+      () => (Spots(round.spotter), List<u8>()),
+      (edit state, i) => {
+        index = first + i
+        seen = samples.sight(round, index, encoded[index], edit state.0) else return none
+        size = read_again(files[index], recalls[index], sample_ids, edit state.1)
+        samples.candidate(seen, state.1[..size])
+      },
+      _ => (),
+    )
+
+    var all = List<lost.Candidate>()
+    for candidate in take candidates.results { all.push(candidate else continue) }
+    samples.search(round, all)
+  }
+
+  origins = samples.origins()
+  followed = share_out(
+    origins.size,
+    () => List<u8>(),
+    (edit buffer, i) => {
+      index = origins[i].source
+      size = read_again(files[index], recalls[index], sample_ids, edit buffer)
+      samples.follow(origins[i], buffer[..size])
     },
     _ => (),
   )

@@ -2,12 +2,14 @@
 // short list are read again for their leads, and then the one with the best is read for the drift.
 import parallel
 import ./bridging { Bridged, Bridger, TooVague, free_steps }
+import ./document { Document }
 import ./linking { Lead, Linker }
 import ./nesting { Nesting }
 import ./packed { Packed }
 import ./runs { Run }
 import ./scopes { Scopes }
 import ./shortened { Opened, Shortened }
+import ./splitter { Splitter }
 import ./stretches { Pairing, Side }
 import ./trails { best_trails }
 import ./tracing { Drift, Tracer }
@@ -52,7 +54,7 @@ pub fn Stale.new(tracer: Tracer, bridger: Bridger, bridged: Bridged) -> Stale {
 pub data InSource<T> { source: Size, by_sample: List<(Size, T)> }
 
 // Each item is a source, a sample and what it has there. The result is in the order of the sources.
-fn by_source<T: Copy + Owned>(items: [(Size, Size, T)]) -> List<InSource<T>> {
+pub fn by_source<T: Copy + Owned>(items: [(Size, Size, T)]) -> List<InSource<T>> {
   items.sorted_by(item => item.0).chunks_by(item => item.0).map(group => InSource<T> {
     source: group[0].0,
     by_sample: group.map(item => (item.1, item.2)),
@@ -120,19 +122,28 @@ pub fn Stale.follow(
   var (opened, sides) = @open(text, encoded)
   reaches =
     parallel.map(leads.by_sample, ((i, lead)) => @reach_from(i, lead, opened, sides, encoded))
-  var sample_tokens = @tracer.splitter(), drifts = List<(Size, Drift)>()
+  var by_sample = List<(Size, Reach)>()
   for n, (i, _) in leads.by_sample {
-    (index, best) = (@all[i].sample.index, reaches[n] else continue)
-    sample = @tracer.samples[index]
+    by_sample.push((@all[i].sample.index, reaches[n] else continue))
+  }
+
+  origins = InSource<Reach> { source: leads.source, by_sample }
+  drifts_from(origins, @tracer, edit opened.document, opened.tokens)
+}
+
+// `origins` has samples by their indexes. `document` and `tokens` are the source's.
+pub fn drifts_from(
+  origins: InSource<Reach>,
+  tracer: Tracer,
+  edit document: Document,
+  tokens: Splitter,
+) -> List<(Size, Drift)> {
+  var sample_tokens = tracer.splitter(), drifts = List<(Size, Drift)>()
+  for (index, best) in origins.by_sample {
+    sample = tracer.samples[index]
     sample_tokens.split(sample.text)
-    drift = @tracer.drift_from(
-      sample,
-      sample_tokens,
-      leads.source,
-      edit opened.document,
-      opened.tokens,
-      best.way,
-    )
+    drift =
+      tracer.drift_from(sample, sample_tokens, origins.source, edit document, tokens, best.way)
     if drift.matched != best.size { panic("the spellings agree as far as the codes do") }
     drifts.push((index, drift))
   }
@@ -154,7 +165,7 @@ fn Stale.reach_from(
     opened.document.begins_line(opened.tokens, token)
   })
 
-  free = free_steps(sample, encoded.size)
+  free = free_steps(sample.cuts, encoded.size)
   var steps = free + @spare_steps
   reach.furthest(
     sample.cuts,

@@ -1,0 +1,181 @@
+// The last resort for a sample that would be not found: the place where the most of its tokens
+// match before a drift. Unlike the guesses at an origin, this misses none.
+//
+// Each sample goes through the sources in order, and looks for a *prefix* of itself that's a token
+// longer than its best so far. That's done in rounds of a few sources. The hash finds the pieces of
+// all the prefixes at once, and just the sources that have all of some prefix's are read again.
+// Where a round ends changes no sample's answer, nor the steps that it takes.
+import ./bridging { free_steps }
+import ./codes { Code }
+import ./document { Document }
+import ./packed { Packed }
+import ./positions { Positions }
+import ./reach { Reach }
+import ./scopes { Scopes }
+import ./shortened { Cut, Opened }
+import ./spotting { Spots, Spotter }
+import ./stale { InSource }
+import ./tracing { Drift, Tracer, Verdict }
+import ./ways { OutOfSteps, Search, Source }
+import ./leads
+
+// An origin has at least this many of the sample's tokens, and at least half of them.
+const least_size = 8
+
+// Beyond its free steps, a sample has these for all the sources together. They're far fewer than
+// for full matches, since the run goes on, and many samples may use them up.
+const default_spare_steps = 20_000_000
+
+const parts_in_round = 4
+
+// `index` is its place among all the samples. `named` is empty if any source may be its origin.
+data Sample {
+  index: Size,
+  cuts: List<Cut>,
+  named: [Size],
+  spare_steps: Int,  // These are below 0 if it couldn't be decided.
+  prefix: List<Cut>,
+  best: (Size, Reach)? = none,
+}
+
+fn size_of(cuts: [Cut]) -> Size { cuts[cuts.size - 1].end() }
+
+// It has no full match, so nothing beats a place where only its last token drifts.
+fn Sample.is_open(self) -> Bool { @spare_steps >= 0 and size_of(@prefix) < size_of(@cuts) }
+
+fn Sample.may_be_from(self, source: Size) -> Bool {
+  @named.is_empty() or @named.get(@named.partition_point(each => each < source)) == source
+}
+
+pub type Lost { tracer: read Tracer, all: List<Sample> }
+
+pub fn Lost.new(
+  tracer: Tracer,
+  verdicts: [Verdict],
+  scopes: Scopes,
+  spare_steps: Int = default_spare_steps,
+) -> Lost {
+  from tracer, scopes
+
+  var all = List<Sample>()
+  for index, sample in tracer.samples {
+    size = tracer.codes[index].size
+    if verdicts[index] is not :not_found or size <= least_size { continue }
+    cuts = shortened.cuts_of(tracer.codes[index].unpack(0, size), sample.gaps)
+    prefix = shortened.prefix(cuts, max(size.ceil_div(2), least_size))
+    all.push(Sample {
+      index,
+      cuts,
+      named: scopes.named_by(sample.path else ""),
+      spare_steps,
+      prefix,
+    })
+  }
+
+  Lost { tracer, all }
+}
+
+// Returns the range of sources for each round.
+pub fn rounds_of(sources: [Packed]) -> List<(Size, Size)> {
+  leads.parts_of(sources).chunks(parts_in_round).map(parts => (parts[0].0, parts[parts.size - 1].1))
+}
+
+// The spotter has the prefixes of the samples that are `open`.
+pub data Round { open: List<Size>, spotter: Spotter }
+
+// Returns none if there's nothing left to look for.
+pub fn Lost.next_round(self) -> Round? {
+  open = List<Size>.filled_by(@all.size, i => i).filter(i => @all[i].is_open())
+  if open.is_empty() { return none }
+  Round { spotter: Spotter(open.map(i => @all[i].prefix[..])), open }
+}
+
+// A source that has all the pieces of a round's `hopeful` prefixes. `places` has those, by pattern.
+pub data Sighting {
+  index: Size,
+  codes: List<Code>,
+  hopeful: List<Size>,
+  places: Map<Size, Positions>,
+}
+
+pub fn Lost.sight(self, round: Round, index: Size, source: Packed, edit spots: Spots) -> Sighting? {
+  (codes, found) = spots.find(source, round.spotter)
+  hopeful = found.filter(n => @all[round.open[n]].may_be_from(index))
+  if hopeful.is_empty() { return none }
+
+  var places = Map<Size, Positions>()
+  for n in hopeful {
+    for pattern in round.spotter.patterns[n] {
+      if not places.has(pattern) { places[pattern] = spots.places[pattern] }
+    }
+  }
+
+  Sighting { index, codes, hopeful, places }
+}
+
+// A sighting, with the names and brackets that only the source's text can tell.
+pub data Candidate { seen: Sighting, source: Source }
+
+pub fn Lost.candidate(self, take seen: Sighting, text: [u8]) -> Candidate {
+  opened = Opened(text, seen.codes, @tracer.language().lexicon)
+  Candidate { source: take opened.source, seen }
+}
+
+// `candidates` are in the order of the sources.
+pub fn Lost.search(edit self, round: Round, candidates: [Candidate]) {
+  var by_sample = List.filled(@all.size, List<(Size, Size)>())
+  for c, candidate in candidates {
+    for n in candidate.seen.hopeful { by_sample[round.open[n]].push((c, n)) }
+  }
+
+  @all.threaded_each((i, edit sample) => {
+    spotted = size_of(sample.prefix)
+    for (c, n) in by_sample[i] {
+      if not sample.is_open() { break }
+      sample.search(candidates[c], round.spotter.patterns[n], spotted) catch OutOfSteps(_) {
+        sample.spare_steps = -1
+      }
+    }
+  })
+}
+
+// `patterns` are those of the first `spotted` tokens, which were its prefix when the round began.
+fn Sample.search(edit self, candidate: Candidate, patterns: [Size], spotted: Size) {
+  (seen, source) = (candidate.seen, candidate.source)
+  known = @prefix.partition_point(cut => cut.end() <= spotted)
+  var later = List<Positions>()
+  for cut in @prefix[known..] {
+    later.push(reach.places_of(cut.codes, seen.codes, (0, seen.codes.size)))
+    if later[later.size - 1].all.is_empty() { return }
+  }
+
+  pieces = List.filled_by(@prefix.size, k => {
+    @prefix[k].at(if k < known { seen.places[patterns[k]] } else { later[k - known] })
+  })
+
+  free = free_steps(@cuts, seen.codes.size)
+  var steps = free + @spare_steps
+  found = Search { pieces, source }.ways(free, edit steps)
+  if found.last() is some(last) {
+    first = Reach { size: size_of(@prefix), way: found[0] }
+    best = reach.furthest(@cuts, source, seen.codes, first, last[0], free, edit steps)
+    @prefix = shortened.prefix(@cuts, best.size + 1)
+    @best = (seen.index, best)
+  }
+
+  @spare_steps = min(@spare_steps, steps)
+}
+
+// Returns the samples that have an origin, by their indexes, once every round is done.
+pub fn Lost.origins(self) -> List<InSource<Reach>> {
+  stale.by_source(@all.filter(sample => sample.spare_steps >= 0).filter_map(sample => {
+    sample.best.map(((source, best)) => (source, sample.index, best))
+  }))
+}
+
+// `text` is the source's.
+pub fn Lost.follow(self, origins: InSource<Reach>, text: [u8]) -> List<(Size, Drift)> {
+  var document = Document(text), tokens = @tracer.splitter()
+  tokens.split(text)
+  stale.drifts_from(origins, @tracer, edit document, tokens)
+}

@@ -161,11 +161,17 @@ fn Tally.new(width: Width, samples: [Packed]) -> Tally {
 inline fn Tally.count(self, hash: u64) -> Int { @counts[Int(hash >> @shift)] }
 
 // Returns the window's start. Of those that are as rare, the one with the rarest end
-// wins.
+// wins. One that's too narrow for a tally is taken to be rarer if it has fewer names.
 fn rarest_window(bytes: [u8], width: Width, tallies: [Tally]) -> Size {
   var best: Size = 0, least = Int.max_value()
+  is_tallied = tallies.any(tally => tally.width <= width)
   rolling.each_window(bytes, width, (start, hash) => {
-    var cost = 0
+    var cost = if is_tallied {
+      0
+    } else {
+      bytes[start..][..width].count(byte => byte >= packed.first_name)
+    }
+
     for tally in tallies {
       if tally.width <= width {
         cost = 256 * cost + tally.count(hash <<% (8 * (width - tally.width)))

@@ -57,6 +57,29 @@ def test_many_samples():
     assert result.stdout.count(" has @\n") == 1000
 
 
+# Five million tokens in 1,000 files, and 3,000 samples whose pieces are too short for a guess. Each
+# file has a twin that comes later, and the first pieces of each sample match in every file.
+def test_many_short_pieces():
+    rng = random.Random(1)
+    files = [[f"v{i} = {rng.randrange(100_000) if i % 2 else 0}" for i in range(1700)] for _ in range(500)]
+    for n, lines in enumerate(files + files):
+        write(f"source{n}", "\n".join(lines))
+
+    samples, expected = [], []
+    for _ in range(3000):
+        n = rng.randrange(len(files))
+        picked = sorted(rng.sample(range(9, 1700, 2), 3))
+        samples.append("\n...\n".join([*files[n][0:8:2], *(files[n][i] for i in picked), "gone = -1"]))
+        follows = picked[-1] < 1699
+        expected += [f"  comes from source{n}:1:1", f"  drifts after {23 if follows else 21} of 25 tokens"]
+
+    result = run(samples, [f"source{n}" for n in range(2 * len(files))])
+    assert (result.returncode, result.stderr) == (1, ""), result.stderr
+    found = [line for line in result.stdout.splitlines() if line.startswith(("  comes", "  drifts"))]
+    for got, wanted in zip(found, expected, strict=True):
+        assert got == wanted, (got, wanted)
+
+
 # Each of the vague pieces has 20,000 places, and only the last piece tells them apart.
 def test_long_function():
     opens = "".join(f"c{i} = open()\n" for i in range(20_000))
@@ -122,8 +145,16 @@ def test_refusal():
     assert result.stderr.startswith("samplefind: manual.md:5: "), result.stderr
 
 
+# It plainly has no full match, but how much of it matches would take too long to decide.
+def test_vague_start():
+    sample = "\n...\n".join(["+", *(f"x{i}" for i in range(20)), "@ gone @ for @ good @ now"])
+    source = "+ " + " ".join(f"n{i % 19}" for i in range(2000))
+    assert report(sample, source, 1) == "manual.md:2: not found\n1 sample: 1 not found\n"
+
+
 write("keywords", "func if for in return")
 test_many_samples()
+test_many_short_pieces()
 test_long_function()
 test_names_in_the_wrong_order()
 test_functions_without_brackets()
@@ -131,3 +162,4 @@ test_repeated_calls()
 test_long_skips_and_pieces()
 test_many_gaps()
 test_refusal()
+test_vague_start()

@@ -99,7 +99,7 @@ A match is listed once for each place where its first piece begins, with the sho
 
 That has two limits:
 - Where blocks have no brackets, as in Python, a gap can run past a function's end. So a sample may match, or be traced to, the start of one function and the end of a later one.
-- If a sample's pieces are so many and so vague that it can't be decided, the run is refused with exit 2 and that sample's place. It's never guessed at. A step of the search is one place tried, one pair of names compared or one name noted. In each source a sample gets two tries, each of 50 steps for every token there, plus twice the square of the number of names in its pieces. Beyond that it has 200 million steps for all the sources together, which take a second or a few, and as many again for its drift. Twenty pieces of one name each can use those up, and so can a dozen as short as `a.b` against a large code base without brackets. More of the code around a gap makes a piece less vague.
+- If a sample's pieces are so many and so vague that it can't be decided, the run is refused with exit 2 and that sample's place. It's never guessed at. A step of the search is one place tried, one pair of names compared or one name noted. In each source a sample gets two tries, each of 50 steps for every token there, plus twice the square of the number of names in its pieces. Beyond that it has 200 million steps for all the sources together, which take a second or a few, and as many again for its drift. Twenty pieces of one name each can use those up, and so can nine as short as `a.b` against a large code base without brackets. More of the code around a gap makes a piece less vague.
 
 ## How it works
 Each source is read once and split into tokens (src/splitter.stet). Each name becomes the distance back to its previous use, which renaming doesn't change, and any other token becomes an id (src/encoder.stet). A hash rolls over those codes, correcting for uses that leave its window (src/rolling.stet), to find each sample's rarest few tokens (src/search.stet), and there the sample's codes are compared in full (src/pattern.stet). Only about a byte of each token is kept (src/packed.stet).

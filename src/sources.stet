@@ -12,7 +12,7 @@ import ./report
 import ./scopes { Scopes }
 import ./search { Searcher }
 import ./spotting { Spots }
-import ./stale { Stale }
+import ./stale { InSource, Stale }
 import ./tracing { Drift, Scanner, Tracer, Verdict }
 import ./workers { share_out }
 
@@ -85,30 +85,13 @@ fn follow_stale(
   sample_ids: Set<FileId>,
 ) -> List<List<(Size, Drift)>> {
   trails = samples.trails(encoded, scopes)
-  all_leads = share_out(
-    trails.size,
-    () => List<u8>(),
-    (edit buffer, i) => {
-      index = trails[i].source
-      size = read_again(files[index], recalls[index], sample_ids, edit buffer)
-      samples.leads(trails[i], buffer[..size], encoded[index])
-    },
-    _ => (),
-  )
+  all_leads = with_texts(trails, files, recalls, sample_ids, (found, text) => {
+    samples.leads(found, text, encoded[found.source])
+  })
 
-  leads = stale.best_leads(all_leads.results)
-  followed = share_out(
-    leads.size,
-    () => List<u8>(),
-    (edit buffer, i) => {
-      index = leads[i].source
-      size = read_again(files[index], recalls[index], sample_ids, edit buffer)
-      samples.follow(leads[i], buffer[..size], encoded[index])
-    },
-    _ => (),
-  )
-
-  take followed.results
+  with_texts(stale.best_leads(all_leads), files, recalls, sample_ids, (leads, text) => {
+    samples.follow(leads, text, encoded[leads.source])
+  })
 }
 
 // Returns the drifts of the samples that no lead has given one, by their sources.
@@ -138,19 +121,31 @@ fn follow_lost(
     samples.search(round, all)
   }
 
-  origins = samples.origins()
-  followed = share_out(
-    origins.size,
+  with_texts(samples.origins(), files, recalls, sample_ids, (origins, text) => {
+    samples.follow(origins, text)
+  })
+}
+
+// Calls `work` with each item and the text of its source, on all cores.
+inline fn with_texts<T: Copy + Owned, R: Copy + Owned, E: Copy>(
+  items: [InSource<T>],
+  files: [cli.File],
+  recalls: [Recall],
+  sample_ids: Set<FileId>,
+  work: concurrent fn(InSource<T>, [u8]) -> R fails E,
+) -> List<R> {
+  done = share_out(
+    items.size,
     () => List<u8>(),
     (edit buffer, i) => {
-      index = origins[i].source
+      index = items[i].source
       size = read_again(files[index], recalls[index], sample_ids, edit buffer)
-      samples.follow(origins[i], buffer[..size])
+      work(items[i], buffer[..size])
     },
     _ => (),
   )
 
-  take followed.results
+  take done.results
 }
 
 // Reads a source into the start of `buffer`, and returns its size. It has to be what was scanned.

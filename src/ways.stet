@@ -159,7 +159,6 @@ fn Search.first_ways(self, edit steps: Int) -> List<List<Size>> {
         and every j in 0..n { found[j].size > 0 and found[j][0] < way[0] }
     }
 
-    invariant dead_ends.are_for(self)
     invariant every done in 0..i {
       @is_dead_end([Size(starts[done])]) or any way in found { way[0] == starts[done] }
     }

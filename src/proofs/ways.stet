@@ -271,8 +271,6 @@ proof fn Search.is_dead_too(self, dead: [Size], way: [Size], state: State) {
     } by {
       @agrees_too(dead, j, way, state, k, other[k])
     }
-
-    @joins(dead, other)
   }
 }
 
@@ -294,18 +292,4 @@ proof fn Search.agrees_too(
       (taken.in_sample == later.id) == (@source.ids.get(place + later.at) == taken.in_source)
     }
   }
-}
-
-proof fn Search.joins(self, start: [Size], other: [Size]) {
-  spec size = start.size
-
-  require @is_way(start), @is_match(other), 0 < size < other.size
-  require @source.nesting.is_balanced(start[size - 1] + @pieces[size - 1].size, other[size])
-  require every j in 0..size {
-    every k in size..other.size {
-      agree(@source.ids, @pieces[j].names, start[j], @pieces[k].names, other[k])
-    }
-  }
-
-  claim @extends(start + other[size..], start)
 }

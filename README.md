@@ -114,6 +114,8 @@ Stale samples that have the same `from=` path get a search for origins of their 
 
 On four cores, 8,000 samples against four copies of Go's source (64 million tokens, in 31,000 files) take about 1 s and 210 MB, with a report of 600,000 matches. bench/make_load.py writes that load. One file is searched by one core, and is held in memory meanwhile: one of 270 MB took 2.2 s and 380 MB. With up to three gaps in each sample (its `--gaps`), the same load takes about 4 s and 750 MB. Either takes about as long if each sample names its file (`--from`). Gaps need all of a file's tokens in memory: 3,000 stale samples against one file of 90 MB took 11 s and 2.3 GB. Where blocks have no brackets, each stale sample also takes time in proportion to its file: 8 s for 3,000 against one of 12 MB.
 
+Looking again for the samples that would be not found adds about a tenth to those loads. For 3,000 samples of pieces too short for a guess, it added under a second against Python's library, but 20 s against one Python file of 8 MB. A sample whose vague pieces share names in a way that's nowhere in that library can take 0.1 s of one core by itself.
+
 ## What's proved, and what's tested
 The proofs are about the code that runs, and hold for any run that finishes without a panic. They begin once the text is split into tokens (`token_at` in src/encoder.stet). So they take on trust what's a name, a number, a string or a comment, and that can be misread: the `e6` of `1.e6` is taken for a name, and a `//` in a regular expression for a comment. `is_match` in src/matching.stet says what a match is, with no mention of codes or hashes.
 
@@ -126,7 +128,7 @@ The proofs are about the code that runs, and hold for any run that finishes with
 
 **Proved, of a sample with gaps.** These steps are proved one by one, but joining them up is only tested.
 - The hash finds each piece just where the source has the same codes (`Searcher.matches`).
-- Given those places, and the names and brackets, the search finds one match from each place where any choice of gaps gives one, and no others, unless it runs out of steps (`Search.ways`).
+- Given those places, and the names and brackets, the search finds one match from each place where any choice of gaps gives one, and no others, unless it runs out of steps (`Search.ways`). That covers the choices that it skips as known dead ends.
 - Each of those matches has the pieces in order, under a single one-to-one renaming, with the shortest first gap, then second, and so on. What a gap skips closes every bracket that it opens, and no other (`Nesting`).
 - The sample is out of date or not found only if no match was counted for it, and up to date only if one was (`Tracer.is_fair`).
 
@@ -149,7 +151,7 @@ The proofs are about the code that runs, and hold for any run that finishes with
 - That every source is read and scanned for all the samples, and that every core is given the same `--show` and has its matches gathered.
 - That each sample's results are printed under its own name, and each source's under its own.
 - Lines and columns, the order of the matches and so which of them `--show` lists, that none is listed twice, the verdicts' wording, the warnings and the exit code.
-- That a sample isn't called not found while half of its tokens, and at least 8, match from some place, unless it runs out of steps. So is the choice among such places.
+- That a sample isn't called not found while half of its tokens, and at least 8, match from some place, unless it runs out of steps. So is which of those places is its origin.
 - The origin of any other sample that's out of date, and so whether it's that or not found. It's a best guess: a near copy of the real origin can win, even one that fits less well, and in a large source, so can a chance likeness to a short sample.
 - Reading `from=` from a fence, that a stale sample's origin and drift are what the sources it names would give alone, and that the other blocks' reports don't change.
 - Handing a drift's tokens to the comparison, and printing its answer.

@@ -1,5 +1,7 @@
 # Reviews
 
+These describe the commits that they name. The first review's three bugs, the second's bug 1 and the second `-k` have since been fixed. The owner has settled that a full match in any source counts, whatever `from=` names, and that the rest stays.
+
 ## 2027-01-08, of b7c3658
 
 ### What I tried

@@ -1,9 +1,9 @@
 // Compares the whole report with the plain version's, on real and generated code.
 import random { Rng }
 import server/scenarios { run_command, write_file }
+import ./commands { with_files }
 import ./keywords { Keywords }
 import ./lexer { Lexicon, LongString, Syntax }
-import ./main
 import ./plain
 
 const keyword_list = "fn if else for in return var a_keyword_that_is_very_long für"
@@ -23,7 +23,7 @@ fn write_all(prefix: Str, texts: [List<u8>]) -> Text {
 
 fn expect_plain_report(samples: [List<u8>], sources: [List<u8>]) {
   expected = plain.report(samples, sources, Lexicon(syntax), Keywords.parse(keyword_list))
-  scenarios.run(main.main, autostart: false, files: [("kw", keyword_list)], () => {
+  with_files([("kw", keyword_list)], () => {
     command = "-k kw -c // -b /* */ --raw-string [[ ]] {write_all("sample", samples)} --in {write_all("source", sources)}"
     lines = run_command(command).stdout.lines().map(line => "{line}\n")
     expect lines[..lines.size - 1].join("") == expected
@@ -155,7 +155,7 @@ test "samples with gaps" (seed: u32) with scenarios {
 
   lines = excerpt(sources[0], 10, edit rng).split('\n').map(line => copy line)
   sample = lines.map(line => if rng.below(3) == 0 { copy "...".bytes } else { line }).join(['\n'])
-  scenarios.run(main.main, autostart: false, files: [("kw", keyword_list)], () => {
+  with_files([("kw", keyword_list)], () => {
     found = verdict_of(sample, sources, "")
     origin = found.lines().get(1)?.strip_prefix("  comes from ") else ""
     keywords = Keywords.parse(keyword_list)
@@ -189,7 +189,7 @@ test "samples of short pieces, of which one has changed" (seed: u32) with scenar
     lines.filter(_ => i == 1 or rng.below(6) > 0).join("\n").into_bytes()
   })
 
-  scenarios.run(main.main, autostart: false, files: [("kw", keyword_list)], () => {
+  with_files([("kw", keyword_list)], () => {
     found = verdict_of(sample, sources, "")
     origin = found.lines().get(1)?.strip_prefix("  comes from ") else ""
     keywords = Keywords.parse(keyword_list)
@@ -232,8 +232,10 @@ fn block_verdicts(blocks: [(Text, List<u8>)], names: [Text]) -> List<Text> {
 }
 
 fn with_sources(sources: [(Text, List<u8>)], scene: fn()) {
-  files = sources.map(((name, text)) => (name[..], text[..]))
-  scenarios.run(main.main, autostart: false, files: files + [("kw", keyword_list)], scene)
+  with_files(
+    [("kw", keyword_list)] + sources.map(((name, text)) => (name, text.utf8_lossy())),
+    scene,
+  )
 }
 
 test "blocks that name their sources" (seed: u32) with scenarios {

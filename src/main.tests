@@ -1,6 +1,7 @@
 // These tests run the real main on a simulated machine.
 import random
 import server/scenarios { CommandResult, run_command, start_command, write_file }
+import ./commands { block, expect_refusal, expect_report, with_files, write_manual }
 
 const cart = """
   def total(xs, r):
@@ -16,26 +17,14 @@ const friendly = """
       amount += item.price
   """
 
-fn with_tool(scene: fn()) {
-  scenarios.run(
-    main,
-    autostart: false,
-    files: [("kw", "def for in return while"), ("cart.py", cart), ("sample", friendly)],
-    scene,
-  )
-}
-
-// Expects these lines on standard output, and nothing on standard error.
-fn expect_report(arguments: Str, exit_code: u8, lines: [Str]) {
-  expect run_command(arguments) == CommandResult { exit_code, stdout: lines.join("\n") + "\n" }
-}
-
-fn expect_refusal(arguments: Str, message: Str) {
-  expect run_command(arguments) == CommandResult { exit_code: 2, stderr: "samplefind: {message}\n" }
-}
+const shop: List<(Text, Text)> = [
+  ("kw", "def for in return while"),
+  ("cart.py", cart),
+  ("sample", friendly),
+]
 
 test "a renamed sample is traced to its source" with scenarios {
-  with_tool(() => expect_report("-k kw -c # sample --in cart.py", 0, [
+  with_files(shop, () => expect_report("-k kw -c # sample --in cart.py", 0, [
     "sample:1: up to date",
     "  matches cart.py:2:5",
     "    with amount -> t, item -> x, items -> xs",
@@ -44,7 +33,7 @@ test "a renamed sample is traced to its source" with scenarios {
 }
 
 test "a sample is out of date once its source has moved on" with scenarios {
-  with_tool(() => {
+  with_files(shop, () => {
     write_file("cart.py", cart.replace("x.price", "x.price * x.count"))
     write_file("sample", friendly + "\nreturn amount * (1 + tax)")
     expect_report("-k kw -c # sample --in cart.py", 1, [
@@ -60,7 +49,7 @@ test "a sample is out of date once its source has moved on" with scenarios {
 }
 
 test "a stale sample is found though each part of it is boilerplate" with scenarios {
-  with_tool(() => {
+  with_files(shop, () => {
     write_file("sample", "1 2 3 4 5 6 7 8 9")
     parts = ["5 6 7 8", "4 5 6 7", "3 4 5 6", "2 3 4 5", "1 2 3 4"]
     write_file("parts", parts.map(part => "{part} ; ".repeat(256)).join(""))
@@ -77,7 +66,7 @@ test "a stale sample is found though each part of it is boilerplate" with scenar
 }
 
 test "a drift in a name says what the name stood for" with scenarios {
-  with_tool(() => {
+  with_files(shop, () => {
     write_file("cart.py", cart.replace("x.price", "xs.price"))
     expect run_command("-k kw -c # sample --in cart.py").stdout.contains(
       "sample:3:15 has item\n    cart.py:4:14 has xs\n    but item already stands for x\n"
@@ -86,7 +75,7 @@ test "a drift in a name says what the name stood for" with scenarios {
 }
 
 test "a drift at the end of a source, with a character that's unsafe to print" with scenarios {
-  with_tool(() => {
+  with_files(shop, () => {
     write_file("sample", "return t * (1 + r) \"\u{1b}\"")
     expect_report("-k kw sample --in cart.py", 1, [
       "sample:1: out of date",
@@ -100,7 +89,7 @@ test "a drift at the end of a source, with a character that's unsafe to print" w
 }
 
 test "each sample gets a verdict, and one that's not found fails the run" with scenarios {
-  with_tool(() => {
+  with_files(shop, () => {
     write_file("keyword", "while x")
     write_file("blank", "/* just a comment */")
     write_file("exact", "(1 + r)")
@@ -115,7 +104,7 @@ test "each sample gets a verdict, and one that's not found fails the run" with s
 }
 
 test "each code block of a manual is a sample, and --lang chooses among them" with scenarios {
-  with_tool(() => {
+  with_files(shop, () => {
     write_file("guide.md", "Run:\n```sh\n./cart\n```\n> ```Python\n> return sum * (2 + r)\n> ```\n")
     expect run_command("-k kw guide.md --in cart.py").stdout.starts_with("guide.md:3: not found\n")
     expect_report("-k kw -l python guide.md --in cart.py", 1, [
@@ -141,7 +130,7 @@ test "each code block of a manual is a sample, and --lang chooses among them" wi
 }
 
 test "--lang checks a block whose language is in braces" with scenarios {
-  with_tool(() => {
+  with_files(shop, () => {
     write_file("guide.md", "```python\n(1 + r)\n```\n```\{.python}\nreturn t * (2 + r)\n```\n")
     expect run_command("-k kw -l python guide.md --in cart.py").stdout.lines().last()
       == "2 samples: 1 up to date, 1 out of date"
@@ -151,8 +140,8 @@ test "--lang checks a block whose language is in braces" with scenarios {
 fn warning(lang: Str) -> Text { "samplefind: warning: no code block is marked \"{lang}\"\n" }
 
 test "a mistyped --lang gets a warning, and changes no verdict" with scenarios {
-  with_tool(() => {
-    write_file("m.md", "```go\nreturn total + 1\n```\n\n```python\nreturn total - 2\n```\n")
+  with_files(shop, () => {
+    write_manual([block("return total + 1", "go"), block("return total - 2", "python")])
     write_file("a.go", "return t + 1\n")
     expect run_command("-k kw -l go -l pyton m.md --in a.go") == CommandResult {
       exit_code: 0,
@@ -166,7 +155,7 @@ test "each --lang either checks a block or gets one warning" (seed: u32) with sc
   var rng = random.new(seed), marked = Set<Text>(), langs = List<Text>()
   names: List<Text> = ["go", "Go", "py", "PY", "c", "c++"]
   for _ in 0..1 + rng.below(4) { langs.push(names[rng.below(names.size)]) }
-  with_tool(() => {
+  with_files(shop, () => {
     for manual in ["a.md", "b.md"] {
       var text = "<!--\n```c\nhidden\n```\n-->\n"
       for _ in 0..rng.below(3) {
@@ -196,7 +185,7 @@ test "a stale sample fails the run, whatever comes before it in the manual" with
     "```make\nhelp:\n\t```\n```",
   )
 
-  with_tool(() => {
+  with_files(shop, () => {
     (fresh, stale) = ("```python\nreturn t * (1 + r)\n```", "```python\nreturn t * (2 + r)\n```")
     write_file("guide.md", "{fresh}\n\n{before}\n\n{stale}\n")
     result = run_command("-k kw -l python guide.md --in cart.py")
@@ -206,15 +195,15 @@ test "a stale sample fails the run, whatever comes before it in the manual" with
 }
 
 fn fee_block(name: Str, rate: Int) -> Text {
-  "```py\ndef fee({name}):\n    return {name} * {rate}\n```\n"
+  block("def fee({name}):\n    return {name} * {rate}", "py")
 }
 
 const fee = "def fee(w):\n    return w * 4\n"
 
 test "a line of tildes in <pre> hides no block" with scenarios {
-  with_tool(() => {
+  with_files(shop, () => {
     error = "<pre>\na.c:3:3: error: too few arguments\n  fee();\n  ~~~ ^\n</pre>\n"
-    write_file("m.md", [fee_block("w", 4), error, fee_block("w", 3)].join("\n"))
+    write_manual([fee_block("w", 4), error, fee_block("w", 3)])
     write_file("fee.py", fee)
     expect_report("-k kw -l py m.md --in fee.py", 1, [
       "m.md:2: up to date",
@@ -242,8 +231,8 @@ test "raw text ends at its closing tag, and one that's never closed hides nothin
     fee_block("d", 3),
   ]
 
-  with_tool(() => {
-    write_file("m.md", parts.join("\n"))
+  with_files(shop, () => {
+    write_manual(parts)
     write_file("fee.py", fee)
     expect_report("-k kw m.md --in fee.py", 1, [
       "m.md:8: up to date",
@@ -267,7 +256,7 @@ test "raw text ends at its closing tag, and one that's never closed hides nothin
 }
 
 test "every match is listed, unless --show limits them" with scenarios {
-  with_tool(() => {
+  with_files(shop, () => {
     write_file("sample", "a.b")
     write_file("more.py", "a.b.c")
     start = ["sample:1: up to date", "  matches more.py:1:1"]
@@ -292,7 +281,7 @@ test "every match is listed, unless --show limits them" with scenarios {
 }
 
 test "--quotes says what a string is" with scenarios {
-  with_tool(() => {
+  with_files(shop, () => {
     write_file("sample", "<'life, 'other>")
     write_file("lib.rs", "<'a, 'b>")
     expect run_command("-k kw sample --in lib.rs").exit_code == 1
@@ -304,7 +293,7 @@ test "--quotes says what a string is" with scenarios {
 const go_options = "-k kw -c // -b /* */ --raw-string ` `"
 
 test "a comment's mark in a string of several lines hides no code" with scenarios {
-  with_tool(() => {
+  with_files(shop, () => {
     request = "send(`GET /\nAccept: */*\n`)\n"
     write_file("serve.go", "{request}total = n * 2\n{request}")
     write_file("sample", "sum = count * 2")
@@ -356,7 +345,7 @@ test "whatever is in strings and comments, all the code is searched, and no comm
       }
     }
 
-    with_tool(() => {
+    with_files(shop, () => {
       write_file("source", source)
       write_file("sample", "x = 7")
       report = run_command("{style.options} sample --in source").stdout
@@ -376,7 +365,7 @@ fn utf16(text: Str, is_big_endian: Bool = false) -> List<u8> {
 }
 
 test "a keyword isn't renamed because its list is in UTF-16" with scenarios {
-  with_tool(() => {
+  with_files(shop, () => {
     write_file("kw", utf16("while return"))
     write_file("sample", "while t")
     write_file("source", "return t")
@@ -396,7 +385,7 @@ test "the report is the same however any file is saved" with scenarios {
   windows = text.replace("\n", "\r\n")
   forms = [concat(["\u{feff}", windows]), utf16(windows), utf16(text, is_big_endian: true)]
   saved = forms[each(0..forms.size)]
-  with_tool(() => {
+  with_files(shop, () => {
     for (file, plain) in files { write_file("./{file}", plain) }
     expected = run_command("-k kw -c # sample guide.md --in cart.py")
     expect expected.stdout.ends_with("3 samples: 2 out of date, 1 up to date\n")
@@ -406,7 +395,7 @@ test "the report is the same however any file is saved" with scenarios {
 }
 
 test "a byte that isn't UTF-8 takes a column" with scenarios {
-  with_tool(() => {
+  with_files(shop, () => {
     write_file("source", concat(["\"", [0xb0, 0xe9], "\"; return t"]))  // This is "°é" in Latin-1.
     write_file("sample", "return t")
     expect run_command("-k kw sample --in source").stdout.contains("source:1:7\n")
@@ -414,7 +403,7 @@ test "a byte that isn't UTF-8 takes a column" with scenarios {
 }
 
 test "there's no verdict if a file can't be read" with scenarios {
-  with_tool(() => {
+  with_files(shop, () => {
     arguments =
       each("-k x sample --in cart.py", "-k kw x --in cart.py", "-k kw sample --in cart.py x")
     expect_refusal(arguments, "\"x\": no such file or folder")
@@ -422,7 +411,7 @@ test "there's no verdict if a file can't be read" with scenarios {
 }
 
 test "command lines that are refused" with scenarios {
-  with_tool(() => {
+  with_files(shop, () => {
     expect_refusal("-k kw sample cart.py", "expected SAMPLE... --in SOURCE...")
     expect_refusal("-k kw --in cart.py", "expected SAMPLE... --in SOURCE...")
     expect_refusal(
@@ -440,7 +429,7 @@ test "command lines that are refused" with scenarios {
 }
 
 test "a reader that goes away ends the tool with 141" with scenarios {
-  with_tool(() => {
+  with_files(shop, () => {
     process = start_command("-k kw sample --in cart.py")
     process.close_output()
     expect process.wait_for_exit(1m) == 141

@@ -1,6 +1,6 @@
 // Runs the real main on blocks that name their sources.
-import server/scenarios { CommandResult, run_command, write_file }
-import ./main
+import server/scenarios { run_command }
+import ./commands { block, expect_report, with_files, write_manual }
 
 const shipping = """
   def shipping(weight, express):
@@ -31,22 +31,13 @@ const drifted = "# The cart.\n" + original.replace("if rush", "if rush and w < 3
 
 const unrelated = "LIMIT = 30\nNAMES = ['a', 'b']\n"
 
-fn with_files(files: [(Str, [u8])], scene: fn()) {
-  common: List<(Str, [u8])> = [
-    ("kw", "def return for in if else not and\n"),
-    ("post.py", look_alike),
-  ]
-  scenarios.run(main.main, autostart: false, files: common + files, scene)
-}
+const options = "-k kw -c #"
+const title = "# Shipping\n"
 
-fn block(info: Str, code: Str = shipping) -> Text { "```{info}\n{code}\n```\n" }
-
-fn write_manual(blocks: [Text]) { write_file("m.md", "# Shipping\n\n{blocks.join("\n")}") }
-
-fn expect_report(arguments: Str, exit_code: u8, lines: [Str], stderr: Str = "") {
-  expect run_command("-k kw -c # {arguments}")
-    == CommandResult { exit_code, stdout: lines.join("\n") + "\n", stderr }
-}
+const shop: List<(Text, Text)> = [
+  ("kw", "def return for in if else not and\n"),
+  ("post.py", look_alike),
+]
 
 fn warning(place: Str, path: Str) -> Text {
   "samplefind: warning: {place}: from=\"{path}\" names no source\n"
@@ -60,18 +51,18 @@ const matches_cart: List<Str> = [
 ]
 
 test "a block that matches the source it names is up to date" with scenarios {
-  with_files([("cart.py", original)], () => {
-    write_manual([block("py from=cart.py")])
-    expect_report("m.md --in post.py cart.py", 0, matches_cart)
+  with_files(shop + [("cart.py", original)], () => {
+    write_manual([title, block(shipping, "py from=cart.py")])
+    expect_report("{options} m.md --in post.py cart.py", 0, matches_cart)
   })
 }
 
 test "a block whose path names no source gets a warning, and is checked as usual" with scenarios {
   path = each("Cart.py", "", "m.md")
-  with_files([("cart.py", drifted)], () => {
-    write_manual([block("py from={path}")])
+  with_files(shop + [("cart.py", drifted)], () => {
+    write_manual([title, block(shipping, "py from={path}")])
     expect_report(
-      "m.md --in post.py cart.py",
+      "{options} m.md --in post.py cart.py",
       1,
       lines: [
         "m.md:4: out of date",
@@ -88,15 +79,25 @@ test "a block whose path names no source gets a warning, and is checked as usual
 }
 
 test "the warning changes no exit code, and a block that's left out gets none" with scenarios {
-  with_files([("cart.py", original)], () => {
-    write_manual([block("py from=gone.py"), block("sh from=run.sh", "ls -l")])
-    expect_report("-l py m.md --in cart.py", 0, matches_cart, warning("m.md:4", "gone.py"))
+  with_files(shop + [("cart.py", original)], () => {
+    write_manual([title, block(shipping, "py from=gone.py"), block("ls -l", "sh from=run.sh")])
+    expect_report(
+      "{options} -l py m.md --in cart.py",
+      0,
+      matches_cart,
+      warning("m.md:4", "gone.py"),
+    )
   })
 }
 
 test "each block gets its own warning, which is safe to print" with scenarios {
-  with_files([], () => {
-    write_manual([block("py from=a", ""), block("py from=a"), block("py from=\"\u{1b} b\"")])
+  with_files(shop, () => {
+    write_manual([
+      title,
+      block("", "py from=a"),
+      block(shipping, "py from=a"),
+      block(shipping, "py from=\"\u{1b} b\""),
+    ])
     expect run_command("-k kw m.md --in post.py").stderr
       == warning("m.md:4", "a") + warning("m.md:8", "a") + warning("m.md:16", "\u{fffd} b")
   })
@@ -115,9 +116,9 @@ fn drifts_from(source: Str, line: Int = 4) -> Text {
 }
 
 test "a block comes from the source it names, and one that names none from any" with scenarios {
-  with_files([("cart.py", drifted)], () => {
-    write_manual([block("py from=cart.py"), block("py")])
-    expect_report("m.md --in post.py cart.py", 1, [
+  with_files(shop + [("cart.py", drifted)], () => {
+    write_manual([title, block(shipping, "py from=cart.py"), block(shipping, "py")])
+    expect_report("{options} m.md --in post.py cart.py", 1, [
       drifts_from("cart.py"),
       "m.md:12: out of date",
       "  comes from post.py:1:1",
@@ -131,24 +132,28 @@ test "a block comes from the source it names, and one that names none from any" 
 }
 
 test "a block isn't found if too little of it is in the source it names" with scenarios {
-  with_files([("limits.py", unrelated)], () => {
-    write_manual([block("py from=limits.py")])
-    expect_report("m.md --in post.py limits.py", 1, ["m.md:4: not found", "1 sample: 1 not found"])
+  with_files(shop + [("limits.py", unrelated)], () => {
+    write_manual([title, block(shipping, "py from=limits.py")])
+    expect_report("{options} m.md --in post.py limits.py", 1, [
+      "m.md:4: not found",
+      "1 sample: 1 not found",
+    ])
   })
 }
 
 test "a path may be in braces or quotes, and the first of two counts" with scenarios {
   fees = "def fee(kg, rush):\n    f = kg * 4 + 5\n    if rush:\n        f = f * 2\n    return f\n"
   with_files(
-    [("minicart.py", look_alike), ("old shop/fees.py", fees), ("shop/cart.py", drifted)],
+    shop + [("minicart.py", look_alike), ("old shop/fees.py", fees), ("shop/cart.py", drifted)],
     () => {
       write_manual([
-        block("py title=a from=cart.py from=minicart.py"),
-        block("\{.py from=shop/cart.py}"),
-        block("py from=\"old shop/fees.py\""),
+        title,
+        block(shipping, "py title=a from=cart.py from=minicart.py"),
+        block(shipping, "\{.py from=shop/cart.py}"),
+        block(shipping, "py from=\"old shop/fees.py\""),
       ])
 
-      expect_report("-l py m.md --in minicart.py 'old shop/fees.py' shop/cart.py", 1, [
+      expect_report("{options} -l py m.md --in minicart.py 'old shop/fees.py' shop/cart.py", 1, [
         drifts_from("shop/cart.py"),
         drifts_from("shop/cart.py", 12),
         "m.md:20: out of date",
@@ -164,9 +169,9 @@ test "a path may be in braces or quotes, and the first of two counts" with scena
 }
 
 test "a path may name several sources" with scenarios {
-  with_files([("a/cart.py", unrelated), ("b/cart.py", drifted)], () => {
-    write_manual([block("py from=cart.py")])
-    expect_report("m.md --in post.py a/cart.py b/cart.py", 1, [
+  with_files(shop + [("a/cart.py", unrelated), ("b/cart.py", drifted)], () => {
+    write_manual([title, block(shipping, "py from=cart.py")])
+    expect_report("{options} m.md --in post.py a/cart.py b/cart.py", 1, [
       drifts_from("b/cart.py"),
       "1 sample: 1 out of date",
     ])
@@ -174,19 +179,22 @@ test "a path may name several sources" with scenarios {
 }
 
 test "a full match counts and is listed, even in a source that isn't named" with scenarios {
-  with_files([("cart.py", original), ("named.py", each(original, drifted, unrelated))], () => {
-    write_manual([block("py")])
-    expected = run_command("-k kw -c # m.md --in cart.py named.py")
-    expect expected.exit_code == 0 and expected.stdout.contains("  matches cart.py:1:1\n")
-    write_manual([block("py from=named.py")])
-    expect run_command("-k kw -c # m.md --in cart.py named.py") == expected
-  })
+  with_files(
+    shop + [("cart.py", original), ("named.py", each(original, drifted, unrelated))],
+    () => {
+      write_manual([title, block(shipping, "py")])
+      expected = run_command("{options} m.md --in cart.py named.py")
+      expect expected.exit_code == 0 and expected.stdout.contains("  matches cart.py:1:1\n")
+      write_manual([title, block(shipping, "py from=named.py")])
+      expect run_command("{options} m.md --in cart.py named.py") == expected
+    },
+  )
 }
 
 test "look-alikes in other sources don't use up a window's places" with scenarios {
-  with_files([("cart.py", drifted), ("many.py", "{look_alike}\n".repeat(300))], () => {
-    write_manual([block("py from=cart.py")])
-    expect_report("m.md --in many.py cart.py", 1, [
+  with_files(shop + [("cart.py", drifted), ("many.py", "{look_alike}\n".repeat(300))], () => {
+    write_manual([title, block(shipping, "py from=cart.py")])
+    expect_report("{options} m.md --in many.py cart.py", 1, [
       drifts_from("cart.py"),
       "1 sample: 1 out of date",
     ])
@@ -199,9 +207,9 @@ const logging = original.replace("    if", "    log('fee', c)\n    if")
 // With 300, the look-alikes would fill the short list, and use up the windows' places too.
 test "a block with gaps comes from the source it names, among any number of others" with scenarios {
   others = "post.py ".repeat(each(1, 20, 300))
-  with_files([("cart.py", logging.replace("c * 2", "c + 10"))], () => {
-    write_manual([block("py from=cart.py", shortened)])
-    expect_report("--gap ... m.md --in {others}cart.py", 1, [
+  with_files(shop + [("cart.py", logging.replace("c * 2", "c + 10"))], () => {
+    write_manual([title, block(shortened, "py from=cart.py")])
+    expect_report("{options} --gap ... m.md --in {others}cart.py", 1, [
       "m.md:4: out of date",
       "  comes from cart.py:1:1",
       "    with shipping -> ship, weight -> w, express -> rush, cost -> c",
@@ -216,13 +224,13 @@ test "a block with gaps comes from the source it names, among any number of othe
 
 test "a block with gaps isn't found in an unrelated source, unless it matches another"
     with scenarios {
-  with_files([("limits.py", unrelated), ("cart.py", logging)], () => {
-    write_manual([block("py from=limits.py", shortened)])
-    expect_report("--gap ... m.md --in post.py limits.py", 1, [
+  with_files(shop + [("limits.py", unrelated), ("cart.py", logging)], () => {
+    write_manual([title, block(shortened, "py from=limits.py")])
+    expect_report("{options} --gap ... m.md --in post.py limits.py", 1, [
       "m.md:4: not found",
       "1 sample: 1 not found",
     ])
-    expect_report("--gap ... m.md --in cart.py limits.py", 0, [
+    expect_report("{options} --gap ... m.md --in cart.py limits.py", 0, [
       "m.md:4: up to date",
       "  matches cart.py:1:1",
       "    with shipping -> ship, weight -> w, express -> rush, cost -> c",

@@ -1,17 +1,7 @@
 // Runs the real main with options that are given more than once.
 import random
-import server/scenarios { CommandResult, run_command, write_file }
-import ./main
-
-fn with_files(files: [(Str, [u8])], scene: fn()) {
-  scenarios.run(main.main, autostart: false, files: copy files, scene)
-}
-
-fn manual_of(samples: [Str]) -> Text { samples.map(sample => "```py\n{sample}\n```\n\n").join("") }
-
-fn expect_report(arguments: Str, exit_code: u8, lines: [Str]) {
-  expect run_command(arguments) == CommandResult { exit_code, stdout: lines.join("\n") + "\n" }
-}
+import server/scenarios { run_command, write_file }
+import ./commands { block, expect_report, with_files, write_manual }
 
 const poll = """
   def poll(queue, tries):
@@ -23,40 +13,42 @@ const poll = """
   """
 
 test "a second -k adds to the first" with scenarios {
-  manual = manual_of([poll, poll.replace("while", "if"), poll.replace("fetch", "get")])
+  samples: List<Text> = [poll, poll.replace("while", "if"), poll.replace("fetch", "get")]
   source = poll.replace("queue", "q").replace("tries", "n").replace("reply", "r")
-  files: List<(Str, [u8])> = [
+  files: List<(Text, Text)> = [
     ("lang", "def return if while None\n"),
     ("api", "fetch get\n"),
-    ("m.md", manual),
     ("net.py", source),
   ]
 
-  with_files(files, () => expect_report("-k lang -k api m.md --in net.py", 1, [
-    "m.md:2: up to date",
-    "  matches net.py:1:1",
-    "    with queue -> q, tries -> n, reply -> r",
-    "m.md:11: out of date",
-    "  comes from net.py:1:1",
-    "    with queue -> q, tries -> n, reply -> r",
-    "  drifts after 16 of 29 tokens",
-    "    m.md:14:5 has if",
-    "    net.py:4:5 has while",
-    "m.md:20: out of date",
-    "  comes from net.py:1:1",
-    "    with queue -> q, tries -> n, reply -> r",
-    "  drifts after 21 of 29 tokens",
-    "    m.md:24:17 has get",
-    "    net.py:5:13 has fetch",
-    "3 samples: 1 up to date, 2 out of date",
-  ]))
+  with_files(files, () => {
+    write_manual(samples.map(sample => block(sample)))
+    expect_report("-k lang -k api m.md --in net.py", 1, [
+      "m.md:2: up to date",
+      "  matches net.py:1:1",
+      "    with queue -> q, tries -> n, reply -> r",
+      "m.md:11: out of date",
+      "  comes from net.py:1:1",
+      "    with queue -> q, tries -> n, reply -> r",
+      "  drifts after 16 of 29 tokens",
+      "    m.md:14:5 has if",
+      "    net.py:4:5 has while",
+      "m.md:20: out of date",
+      "  comes from net.py:1:1",
+      "    with queue -> q, tries -> n, reply -> r",
+      "  drifts after 21 of 29 tokens",
+      "    m.md:24:17 has get",
+      "    net.py:5:13 has fetch",
+      "3 samples: 1 up to date, 2 out of date",
+    ])
+  })
 }
 
 test "a second --quotes adds to the first" with scenarios {
   greet = "def greet(user):\n    n = user.name\n    say(n, \"hello\", 'warm')"
-  manual = manual_of([greet.replace("hello", "welcome"), greet.replace("warm", "cold")])
   source = greet.replace("user", "u")
-  with_files([("kw", "def return\n"), ("m.md", manual), ("hi.py", source)], () => {
+  with_files([("kw", "def return\n"), ("hi.py", source)], () => {
+    write_manual([block(greet.replace("hello", "welcome")), block(greet.replace("warm", "cold"))])
     expect_report(`-k kw --quotes '"' --quotes "'" m.md --in hi.py`, 1, [
       "m.md:2: out of date",
       "  comes from hi.py:1:1",
@@ -80,7 +72,7 @@ test "a word may be renamed just if no keyword file has it" (seed: u32) with sce
   words = ["if", "do", "ifdo", "get", "été"]
   lists = List.filled_by(1 + rng.below(3), _ => words.filter(_ => rng.below(3) == 0))
   (names, texts) = (["k0", "k1", "k2"][..lists.size], lists.map(list => list.join("\n")))
-  files: List<(Str, [u8])> = List.filled_by(lists.size, i => (names[i], texts[i].bytes))
+  files: List<(Text, Text)> = List.filled_by(lists.size, i => (names[i], texts[i]))
   with_files(files + [("source", "other")], () => {
     for word in words {
       write_file("sample", word)

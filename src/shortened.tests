@@ -1,57 +1,45 @@
 // Runs the real main on samples that leave code out.
-import server/scenarios { CommandResult, run_command, write_file }
-import ./main
+import server/scenarios { run_command, write_file }
+import ./commands { block, expect_report, text_of, with_files, write_manual }
 
 const options = "-k kw -c // -b /* */ --raw-string ` `"
 
-fn with_tool(scene: fn()) {
-  keywords = "func return for range if else var int nil string len\n"
-  scenarios.run(main.main, autostart: false, files: [("kw", keywords)], () => {
-    write_lines("cart.go", [
-      "func sum(xs []int, off int) int \{",
-      "\tt := 0",
-      "\tfor _, x := range xs \{",
-      "\t\tt += x",
-      "\t}",
-      "\tif off > t \{",
-      "\t\treturn 0",
-      "\t}",
-      "\tlog(t, off)",
-      "\treturn t - off",
-      "}",
-    ])
+const cart = text_of([
+  "func sum(xs []int, off int) int \{",
+  "\tt := 0",
+  "\tfor _, x := range xs \{",
+  "\t\tt += x",
+  "\t}",
+  "\tif off > t \{",
+  "\t\treturn 0",
+  "\t}",
+  "\tlog(t, off)",
+  "\treturn t - off",
+  "}",
+])
 
-    scene()
-  })
-}
-
-fn write_lines(file: Str, lines: [Str]) { write_file("./{file}", lines.join("\n") + "\n") }
-
-fn write_manual(samples: [Str]) {
-  write_file("m.md", samples.map(sample => "```go\n{sample}```\n").join("\n"))
-}
-
-// Expects these lines on standard output, and nothing on standard error.
-fn expect_report(arguments: Str, exit_code: u8, lines: [Str]) {
-  expect run_command("{options} {arguments}")
-    == CommandResult { exit_code, stdout: lines.join("\n") + "\n" }
-}
+const shop: List<(Text, Text)> = [
+  ("kw", "func return for range if else var int nil string len\n"),
+  ("cart.go", cart),
+]
 
 test "a blank mark is refused" with scenarios {
-  with_tool(() => {
-    write_manual(["t := 0\n"])
+  with_files(shop, () => {
+    write_manual([block("t := 0")])
     result = run_command("{options} --gap '{each("", " ", "\t\u{a0}")}' m.md --in cart.go")
     expect result.exit_code == 2 and result.stdout == "" and result.stderr.contains("--gap")
   })
 }
 
 test "without --gap, a mark is a drift" with scenarios {
-  with_tool(() => {
+  with_files(shop, () => {
     write_manual([
-      "func sum(prices []int, coupon int) int \{\n\ttotal := 0\n\t...\n\treturn total - coupon\n}\n",
+      block(
+        "func sum(prices []int, coupon int) int \{\n\ttotal := 0\n\t...\n\treturn total - coupon\n}"
+      ),
     ])
 
-    expect_report("m.md --in cart.go", 1, [
+    expect_report("{options} m.md --in cart.go", 1, [
       "m.md:2: out of date",
       "  comes from cart.go:1:1",
       "    with prices -> xs, coupon -> off, total -> t",
@@ -64,13 +52,17 @@ test "without --gap, a mark is a drift" with scenarios {
 }
 
 test "a function's middle, its parameters and a loop's body may be left out" with scenarios {
-  with_tool(() => {
+  with_files(shop, () => {
     write_manual([
-      "func sum(prices []int, coupon int) int \{\n\ttotal := 0\n\t...\n\treturn total - coupon\n}\n",
-      "func sum(...) int \{\n\ttotal := 0\n\tfor _, x := range prices \{ ... }\n\t// ...\n\tlog(total, coupon)\n",
+      block(
+        "func sum(prices []int, coupon int) int \{\n\ttotal := 0\n\t...\n\treturn total - coupon\n}"
+      ),
+      block(
+        "func sum(...) int \{\n\ttotal := 0\n\tfor _, x := range prices \{ ... }\n\t// ...\n\tlog(total, coupon)"
+      ),
     ])
 
-    expect_report("--gap ... --gap '// ...' m.md --in cart.go", 0, [
+    expect_report("{options} --gap ... --gap '// ...' m.md --in cart.go", 0, [
       "m.md:2: up to date",
       "  matches cart.go:1:1",
       "    with prices -> xs, coupon -> off, total -> t",
@@ -87,10 +79,10 @@ test "a function's middle, its parameters and a loop's body may be left out" wit
 }
 
 test "a gap's first choice is taken back if a later piece needs another" with scenarios {
-  with_tool(() => {
-    write_manual(["func run() \{\n\t...\n\tconn := open()\n\t...\n\tshut(conn)\n}\n"])
+  with_files(shop, () => {
+    write_manual([block("func run() \{\n\t...\n\tconn := open()\n\t...\n\tshut(conn)\n}")])
 
-    write_lines("run.go", [
+    write_file("run.go", text_of([
       "func run() \{",
       "\ta := open()",
       "\tb := open()",
@@ -98,9 +90,9 @@ test "a gap's first choice is taken back if a later piece needs another" with sc
       "\tuse(a, c)",
       "\tshut(b)",
       "}",
-    ])
+    ]))
 
-    expect_report("--gap ... m.md --in run.go", 0, [
+    expect_report("{options} --gap ... m.md --in run.go", 0, [
       "m.md:2: up to date",
       "  matches run.go:1:1",
       "    with conn -> b",
@@ -112,10 +104,10 @@ test "a gap's first choice is taken back if a later piece needs another" with sc
 }
 
 test "matches with gaps are ordered and limited as others are" with scenarios {
-  with_tool(() => {
-    write_manual(["if err != nil \{\n\t...\n\treturn err\n}\n"])
+  with_files(shop, () => {
+    write_manual([block("if err != nil \{\n\t...\n\treturn err\n}")])
 
-    write_lines("a.go", [
+    write_file("a.go", text_of([
       "if e != nil \{",
       "\treturn e",
       "}",
@@ -123,17 +115,17 @@ test "matches with gaps are ordered and limited as others are" with scenarios {
       "\tlog(e)",
       "\treturn other",
       "}",
-    ])
+    ]))
 
-    write_lines("b.go", [
+    write_file("b.go", text_of([
       "if err != nil \{",
       "\tif quiet \{ return err }",
       "\treturn err",
       "}",
       "if bad != nil \{ stop(); return bad }",
-    ])
+    ]))
 
-    expect_report("--gap ... --show 2 m.md --in a.go b.go", 0, [
+    expect_report("{options} --gap ... --show 2 m.md --in a.go b.go", 0, [
       "m.md:2: up to date",
       "  matches b.go:1:1",
       "    skips 6 tokens to b.go:3:2",
@@ -147,13 +139,17 @@ test "matches with gaps are ordered and limited as others are" with scenarios {
 }
 
 test "one renaming holds across a gap, or the sample drifts there" with scenarios {
-  with_tool(() => {
+  with_files(shop, () => {
     write_manual([
-      "func sum(prices []int, coupon int) int \{\n\ttotal := 0\n\t...\n\treturn coupon - total\n}\n",
-      "func sum(prices []int, coupon int) int \{\n\ttotal := 0\n\t...\n\treturn result - coupon\n}\n",
+      block(
+        "func sum(prices []int, coupon int) int \{\n\ttotal := 0\n\t...\n\treturn coupon - total\n}"
+      ),
+      block(
+        "func sum(prices []int, coupon int) int \{\n\ttotal := 0\n\t...\n\treturn result - coupon\n}"
+      ),
     ])
 
-    expect_report("--gap ... m.md --in cart.go", 1, [
+    expect_report("{options} --gap ... m.md --in cart.go", 1, [
       "m.md:2: out of date",
       "  comes from cart.go:1:1",
       "    with prices -> xs, coupon -> off, total -> t",
@@ -176,13 +172,13 @@ test "one renaming holds across a gap, or the sample drifts there" with scenario
 }
 
 test "a gap doesn't wander into the next function, and strings have no brackets" with scenarios {
-  with_tool(() => {
+  with_files(shop, () => {
     write_manual([
-      "func load(path string, tries int) int \{\n\tsize := 0\n\t...\n\treturn size\n}\n",
-      "func save(path string, tries int) string \{\n\tsize := 0\n\t...\n\treturn path\n}\n",
+      block("func load(path string, tries int) int \{\n\tsize := 0\n\t...\n\treturn size\n}"),
+      block("func save(path string, tries int) string \{\n\tsize := 0\n\t...\n\treturn path\n}"),
     ])
 
-    write_lines("io.go", [
+    write_file("io.go", text_of([
       "func load(p string, k int) int \{",
       "\tn := 0",
       "\twarn(\":)\", `1) wait",
@@ -198,9 +194,9 @@ test "a gap doesn't wander into the next function, and strings have no brackets"
       "func name(p string) string \{",
       "\treturn p",
       "}",
-    ])
+    ]))
 
-    expect_report("--gap ... m.md --in io.go", 1, [
+    expect_report("{options} --gap ... m.md --in io.go", 1, [
       "m.md:2: up to date",
       "  matches io.go:1:1",
       "    with path -> p, tries -> k, size -> n",
@@ -217,16 +213,18 @@ test "a gap doesn't wander into the next function, and strings have no brackets"
 }
 
 test "gaps at the ends, side by side, in a comment and beside a name" with scenarios {
-  with_tool(() => {
+  with_files(shop, () => {
     write_manual([
-      "...\nn := 1\n...\n// Nothing here.\n...\nn++\n...\n",
-      "n++\n...\nshow(n)\n",
-      "...\n",
-      "show(n)\n/*\n...\n*/\nsend(rest...)\n",
-      "func pass(first int, rest []int) \{\n\tn := 1\n\tn++;\n\tshow(n)\n\tsend(rest...)\n\tkeep(rest...)\n}\n",
+      block("...\nn := 1\n...\n// Nothing here.\n...\nn++\n..."),
+      block("n++\n...\nshow(n)"),
+      block("..."),
+      block("show(n)\n/*\n...\n*/\nsend(rest...)"),
+      block(
+        "func pass(first int, rest []int) \{\n\tn := 1\n\tn++;\n\tshow(n)\n\tsend(rest...)\n\tkeep(rest...)\n}"
+      ),
     ])
 
-    write_lines("a.go", [
+    write_file("a.go", text_of([
       "func pass(first int, rest []int) \{",
       "\ti := 1",
       "\ti++;",
@@ -234,9 +232,9 @@ test "gaps at the ends, side by side, in a comment and beside a name" with scena
       "\tsend(rest...)",
       "\tkeep(rest, first)",
       "}",
-    ])
+    ]))
 
-    expect_report("--gap ... m.md --in a.go", 1, [
+    expect_report("{options} --gap ... m.md --in a.go", 1, [
       "m.md:2: up to date",
       "  matches a.go:2:2",
       "    with n -> i",
@@ -264,14 +262,14 @@ test "a function with six gaps isn't refused for a file that has five calls over
     with scenarios {
   calls = ["flush", "stop", "save", "unlock", "notify", "reset"]
   start = "def close(self):\n"
-  with_tool(() => {
+  with_files(shop, () => {
     write_file("kw", "def\n")
     write_file("s.py", start + calls.map(call => "    ...\n    self.{call}()\n").join(""))
     body = List.filled_by(calls.size, i => "    log({i})\n    self.{calls[i]}()\n")
     write_file("conn.py", start + body.join(""))
     others = List.filled_by(100, i => "def test_{i}(self):\n    self.step{i % 5}()\n")
     write_file("other.py", others.join(""))
-    expect_report("--gap ... s.py --in conn.py other.py", 0, [
+    expect_report("{options} --gap ... s.py --in conn.py other.py", 0, [
       "s.py:1: up to date",
       "  matches conn.py:1:1",
       "    skips 4 tokens to conn.py:3:5",
@@ -287,13 +285,13 @@ test "a function with six gaps isn't refused for a file that has five calls over
 
 test "five short settings, of which one has changed, are out of date" with scenarios {
   settings = ["HOST = \"db\"", "USER = \"shop\"", "DEBUG = False", "POOL = 10"]
-  with_tool(() => {
+  with_files(shop, () => {
     write_file("kw", "True False\n")
     write_file("s.py", settings.join("\n...\n") + "\n...\nWORKERS = 2 * 4\n")
     between = ["A = 1", "B = 2", "C = 4", "setup()"]
     lines = List.filled_by(settings.size, i => "{settings[i]}\n{between[i]}\n")
     write_file("conf.py", lines.join("") + "WORKERS = 3 * 4\n")
-    expect_report("--gap ... s.py --in conf.py", 1, [
+    expect_report("{options} --gap ... s.py --in conf.py", 1, [
       "s.py:1: out of date",
       "  comes from conf.py:1:1",
       "    skips 3 tokens to conf.py:3:1",
@@ -312,27 +310,34 @@ test "a stale sample is still found after sixteen files that have its pieces out
     with scenarios {
   check = "\tif !ready \{\n\t\treturn fail(\"no data\")\n\t}"
   others = List.filled_by(16, i => "d{i.zero_pad(2)}.go")
-  with_tool(() => {
+  with_files(shop, () => {
     write_file("kw", "func error if return nil\n")
     start = "func save(out W) error \{"
-    write_lines("s.go", [start, "\t...", check, "\t...", "\treturn write(out, all, 1)", "}"])
-    write_lines("save.go", [
+    write_file("s.go", text_of([
+      start,
+      "\t...",
+      check,
+      "\t...",
+      "\treturn write(out, all, 1)",
+      "}",
+    ]))
+    write_file("save.go", text_of([
       start,
       "\tlock()",
       check,
       "\tflush()",
       "\treturn write(out, all, 2)",
       "}",
-    ])
+    ]))
     for other in others {
-      write_lines(other, [
+      write_file("./{other}", text_of([
         "func a() \{\n\treturn put(x, y, 1)\n}",
         "func b() \{\n{check.replace("ready", "ok")}\n\tstop()\n}",
         "func c(w W) error \{\n\tstop()\n}",
-      ])
+      ]))
     }
 
-    expect_report("--gap ... s.go --in {others.join(" ")} save.go", 1, [
+    expect_report("{options} --gap ... s.go --in {others.join(" ")} save.go", 1, [
       "s.go:1: out of date",
       "  comes from save.go:1:1",
       "    skips 3 tokens to save.go:3:2",

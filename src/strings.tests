@@ -1,29 +1,14 @@
 // Runs the real main on code whose strings have words, which aren't variables.
 import random
-import server/scenarios { CommandResult, run_command, write_file }
-import ./main
+import server/scenarios { run_command, write_file }
+import ./commands { block, expect_report, with_files, write_manual }
 
-fn with_files(files: [(Text, Text)], scene: fn()) {
-  scenarios.run(
-    main.main,
-    autostart: false,
-    files: [("kw", "def return with as if for in func\n")],
-    () => {
-      for (name, text) in files { write_file("./{name}", text) }
-      scene()
-    },
-  )
-}
-
-// Expects these lines on standard output, and nothing on standard error.
-fn expect_report(arguments: Str, exit_code: u8, lines: [Str]) {
-  expect run_command("-k kw {arguments}")
-    == CommandResult { exit_code, stdout: lines.join("\n") + "\n" }
-}
+const keywords: (Text, Text) = ("kw", "def return with as if for in func\n")
 
 const triple_quotes = `--long-string '"""' '"""'`
 
 const changed_query: List<(Text, Text)> = [
+  keywords,
   (
     "s.py",
     "def active(conn):\n    return conn.run(\"\"\"\n        SELECT email FROM orders\n    \"\"\")\n",
@@ -35,7 +20,7 @@ const changed_query: List<(Text, Text)> = [
 ]
 
 test "a changed query is out of date" with scenarios {
-  with_files(changed_query, () => expect_report("{triple_quotes} s.py --in db.py", 1, [
+  with_files(changed_query, () => expect_report("-k kw {triple_quotes} s.py --in db.py", 1, [
     "s.py:1: out of date",
     "  comes from db.py:1:1",
     "    with conn -> db",
@@ -47,7 +32,7 @@ test "a changed query is out of date" with scenarios {
 }
 
 test "a long string that no option names is read as code" with scenarios {
-  with_files(changed_query, () => expect_report("s.py --in db.py", 0, [
+  with_files(changed_query, () => expect_report("-k kw s.py --in db.py", 0, [
     "s.py:1: up to date",
     "  matches db.py:1:1",
     "    with conn -> db, email -> name, orders -> users",
@@ -58,11 +43,12 @@ test "a long string that no option names is read as code" with scenarios {
 test "a parameter may be renamed though its docstring mentions it" with scenarios {
   docstring = "    \"\"\"Add up xs.\n\n    An empty xs gives 0.\n    \"\"\"\n"
   files: List<(Text, Text)> = [
+    keywords,
     ("s.py", "def total(prices):\n{docstring}    return sum(prices)\n"),
     ("cart.py", "def total(xs):\n{docstring}    return sum(xs)\n"),
   ]
 
-  with_files(files, () => expect_report("{triple_quotes} s.py --in cart.py", 0, [
+  with_files(files, () => expect_report("-k kw {triple_quotes} s.py --in cart.py", 0, [
     "s.py:1: up to date",
     "  matches cart.py:1:1",
     "    with prices -> xs",
@@ -73,6 +59,7 @@ test "a parameter may be renamed though its docstring mentions it" with scenario
 test "a raw string may be indented and wrapped differently" with scenarios {
   query = "`\n\t\tSELECT id FROM users\n\t\tWHERE id = ?\n\t`"
   files: List<(Text, Text)> = [
+    keywords,
     (
       "s.go",
       "func find(key int) Row \{\n  return query(`SELECT id\n    FROM users WHERE id = ?`, key)\n}\n",
@@ -80,7 +67,7 @@ test "a raw string may be indented and wrapped differently" with scenarios {
     ("db.go", "package db\n\nfunc find(id int) Row \{\n\treturn query({query}, id)\n}\n"),
   ]
 
-  with_files(files, () => expect_report("--raw-string ` ` s.go --in db.go", 0, [
+  with_files(files, () => expect_report("-k kw --raw-string ` ` s.go --in db.go", 0, [
     "s.go:1: up to date",
     "  matches db.go:3:1",
     "    with key -> id",
@@ -104,9 +91,9 @@ test "a long string may be rewrapped, even if it has one line, or quotes inside"
     "r = `a\nb c`\n",
   ]
 
-  manual = samples.map(sample => "```py\n{sample}\n```\n").join("\n")
-  with_files([("m.md", manual), ("shop.py", source.join("\n"))], () => {
-    expect_report("{triple_quotes} --raw-string ` ` m.md --in shop.py", 1, [
+  with_files([keywords, ("shop.py", source.join("\n"))], () => {
+    write_manual(samples.map(sample => block(sample)))
+    expect_report("-k kw {triple_quotes} --raw-string ` ` m.md --in shop.py", 1, [
       "m.md:2: up to date",
       "  matches shop.py:1:1",
       "    with query -> q",
@@ -131,11 +118,12 @@ test "a line break in the source's long string doesn't lose a stale sample's ori
     with scenarios {
   run = "10 11 12 13 14 15 16 17 18 19"
   files: List<(Text, Text)> = [
+    keywords,
     ("sample", "1 + {"? ".repeat(8)}{run} ? ? ? ?"),
     ("source", "x = 1 + `a b{each(" ", "\n")}1 c d\ne` {run}"),
   ]
 
-  with_files(files, () => expect_report("--raw-string ` ` sample --in source", 1, [
+  with_files(files, () => expect_report("-k kw --raw-string ` ` sample --in source", 1, [
     "sample:1: out of date",
     "  comes from source:1:5",
     "  drifts after 2 of 24 tokens",
@@ -147,11 +135,12 @@ test "a line break in the source's long string doesn't lose a stale sample's ori
 
 test "a variable may be renamed though a string has it as a prefix" with scenarios {
   files: List<(Text, Text)> = [
+    keywords,
     ("s.py", "with open(path) as out:\n    out.write(f\"\{n} rows\")\n"),
     ("log.py", "with open(p) as f:\n    f.write(f\"\{n} rows\")\n"),
   ]
 
-  with_files(files, () => expect_report("s.py --in log.py", 0, [
+  with_files(files, () => expect_report("-k kw s.py --in log.py", 0, [
     "s.py:1: up to date",
     "  matches log.py:1:1",
     "    with path -> p, out -> f",
@@ -161,11 +150,12 @@ test "a variable may be renamed though a string has it as a prefix" with scenari
 
 test "a changed prefix is out of date" with scenarios {
   files: List<(Text, Text)> = [
+    keywords,
     ("s.py", "data = load(path)\nrows = data.split(b\"\\n\")\n"),
     ("load.py", "d = load(path)\nrows = d.split(r\"\\n\")\n"),
   ]
 
-  with_files(files, () => expect_report("s.py --in load.py", 1, [
+  with_files(files, () => expect_report("-k kw s.py --in load.py", 1, [
     "s.py:1: out of date",
     "  comes from load.py:1:1",
     "    with data -> d",
@@ -178,11 +168,12 @@ test "a changed prefix is out of date" with scenarios {
 
 test "a drift says so if only one of two like words belongs to a string" with scenarios {
   files: List<(Text, Text)> = [
+    keywords,
     ("s.js", "let rows = load(path);\nshow(rows, html \"<p>\");\n"),
     ("page.js", "let r = load(path);\nshow(r, html\"<p>\");\n"),
   ]
 
-  with_files(files, () => expect_report("s.js --in page.js", 1, [
+  with_files(files, () => expect_report("-k kw s.js --in page.js", 1, [
     "s.js:1: out of date",
     "  comes from page.js:1:1",
     "    with rows -> r",
@@ -205,6 +196,7 @@ test "a drift gives only the reason that applies to its two tokens" with scenari
   )
 
   files: List<(Text, Text)> = [
+    keywords,
     ("sample", "a 1 2 3 4 5 6 7 8 {in_sample}"),
     ("source", "b 1 2 3 4 5 6 7 8 {in_source}"),
   ]
@@ -291,9 +283,9 @@ test "every variable may be renamed, and no word of a string may" (seed: u32) wi
     choices = List.filled_by(template.count("$") + template.count("%"), _ => rng.below(words.size))
     program = Program { template, choices }
     pairs = program.used('$').map(i => "{friendly[i]} -> {words[i]}")
-    with_files([("source", program.spelled(words, words))], () => {
+    with_files([keywords, ("source", program.spelled(words, words))], () => {
       write_file("sample", program.spelled(friendly, words))
-      expect_report("{style.options} sample --in source", 0, [
+      expect_report("-k kw {style.options} sample --in source", 0, [
         "sample:1: up to date",
         "  matches source:1:1",
         "    with {pairs.join(", ")}",
@@ -342,7 +334,7 @@ test "however a long string is wrapped, on either side, the report is the same" 
   // The last two have lost the string, and about half of each lines up.
   stale = "1 + {"? ".repeat(count + 2)}{run} {"? ".repeat(7 + rng.below(2))}"
   samples = [code, code.replace(" 19", " ?"), stale, "{stale}\n...\n?"]
-  with_files([], () => {
+  with_files([keywords], () => {
     for i, sample in samples {
       reports = List.filled_by(3, _ => rewrapped_report(sample, code, options, edit rng))
       expect reports[1] == reports[0] and reports[2] == reports[0]

@@ -2,6 +2,29 @@
 import server/scenarios { CommandResult, run_command, write_file }
 import ./main
 
+pub const cart = """
+  def total(xs, r):
+      t = 0  # so far
+      for x in xs:
+          t += x.price
+      return t * (1 + r)
+  """
+
+pub const friendly = """
+  amount = 0
+  for item in items:
+      amount += item.price
+  """
+
+// A source, a renamed sample of it and their keywords, for the tests that need no others.
+pub const shop: List<(Text, Text)> = [
+  ("kw", "def for in return while"),
+  ("cart.py", cart),
+  ("sample", friendly),
+]
+
+pub const go_options = "-k kw -c // -b /* */ --raw-string ` `"
+
 // Runs `scene` on a machine that has just these files, each a name and its text.
 pub fn with_files(files: [(Text, Text)], scene: fn()) {
   contents = files.map(((name, text)) => (name[..], text.bytes))

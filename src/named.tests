@@ -34,7 +34,7 @@ const unrelated = "LIMIT = 30\nNAMES = ['a', 'b']\n"
 const options = "-k kw -c #"
 const title = "# Shipping\n"
 
-const shop: List<(Text, Text)> = [
+const common: List<(Text, Text)> = [
   ("kw", "def return for in if else not and\n"),
   ("post.py", look_alike),
 ]
@@ -51,7 +51,7 @@ const matches_cart: List<Str> = [
 ]
 
 test "a block that matches the source it names is up to date" with scenarios {
-  with_files(shop + [("cart.py", original)], () => {
+  with_files(common + [("cart.py", original)], () => {
     write_manual([title, block(shipping, "py from=cart.py")])
     expect_report("{options} m.md --in post.py cart.py", 0, matches_cart)
   })
@@ -59,7 +59,7 @@ test "a block that matches the source it names is up to date" with scenarios {
 
 test "a block whose path names no source gets a warning, and is checked as usual" with scenarios {
   path = each("Cart.py", "", "m.md")
-  with_files(shop + [("cart.py", drifted)], () => {
+  with_files(common + [("cart.py", drifted)], () => {
     write_manual([title, block(shipping, "py from={path}")])
     expect_report(
       "{options} m.md --in post.py cart.py",
@@ -79,7 +79,7 @@ test "a block whose path names no source gets a warning, and is checked as usual
 }
 
 test "the warning changes no exit code, and a block that's left out gets none" with scenarios {
-  with_files(shop + [("cart.py", original)], () => {
+  with_files(common + [("cart.py", original)], () => {
     write_manual([title, block(shipping, "py from=gone.py"), block("ls -l", "sh from=run.sh")])
     expect_report(
       "{options} -l py m.md --in cart.py",
@@ -91,7 +91,7 @@ test "the warning changes no exit code, and a block that's left out gets none" w
 }
 
 test "each block gets its own warning, which is safe to print" with scenarios {
-  with_files(shop, () => {
+  with_files(common, () => {
     write_manual([
       title,
       block("", "py from=a"),
@@ -116,7 +116,7 @@ fn drifts_from(source: Str, line: Int = 4) -> Text {
 }
 
 test "a block comes from the source it names, and one that names none from any" with scenarios {
-  with_files(shop + [("cart.py", drifted)], () => {
+  with_files(common + [("cart.py", drifted)], () => {
     write_manual([title, block(shipping, "py from=cart.py"), block(shipping, "py")])
     expect_report("{options} m.md --in post.py cart.py", 1, [
       drifts_from("cart.py"),
@@ -132,7 +132,7 @@ test "a block comes from the source it names, and one that names none from any" 
 }
 
 test "a block isn't found if too little of it is in the source it names" with scenarios {
-  with_files(shop + [("limits.py", unrelated)], () => {
+  with_files(common + [("limits.py", unrelated)], () => {
     write_manual([title, block(shipping, "py from=limits.py")])
     expect_report("{options} m.md --in post.py limits.py", 1, [
       "m.md:4: not found",
@@ -144,7 +144,7 @@ test "a block isn't found if too little of it is in the source it names" with sc
 test "a path may be in braces or quotes, and the first of two counts" with scenarios {
   fees = "def fee(kg, rush):\n    f = kg * 4 + 5\n    if rush:\n        f = f * 2\n    return f\n"
   with_files(
-    shop + [("minicart.py", look_alike), ("old shop/fees.py", fees), ("shop/cart.py", drifted)],
+    common + [("minicart.py", look_alike), ("old shop/fees.py", fees), ("shop/cart.py", drifted)],
     () => {
       write_manual([
         title,
@@ -169,7 +169,7 @@ test "a path may be in braces or quotes, and the first of two counts" with scena
 }
 
 test "a path may name several sources" with scenarios {
-  with_files(shop + [("a/cart.py", unrelated), ("b/cart.py", drifted)], () => {
+  with_files(common + [("a/cart.py", unrelated), ("b/cart.py", drifted)], () => {
     write_manual([title, block(shipping, "py from=cart.py")])
     expect_report("{options} m.md --in post.py a/cart.py b/cart.py", 1, [
       drifts_from("b/cart.py"),
@@ -180,7 +180,7 @@ test "a path may name several sources" with scenarios {
 
 test "a full match counts and is listed, even in a source that isn't named" with scenarios {
   with_files(
-    shop + [("cart.py", original), ("named.py", each(original, drifted, unrelated))],
+    common + [("cart.py", original), ("named.py", each(original, drifted, unrelated))],
     () => {
       write_manual([title, block(shipping, "py")])
       expected = run_command("{options} m.md --in cart.py named.py")
@@ -192,7 +192,7 @@ test "a full match counts and is listed, even in a source that isn't named" with
 }
 
 test "look-alikes in other sources don't use up a window's places" with scenarios {
-  with_files(shop + [("cart.py", drifted), ("many.py", "{look_alike}\n".repeat(300))], () => {
+  with_files(common + [("cart.py", drifted), ("many.py", "{look_alike}\n".repeat(300))], () => {
     write_manual([title, block(shipping, "py from=cart.py")])
     expect_report("{options} m.md --in many.py cart.py", 1, [
       drifts_from("cart.py"),
@@ -207,7 +207,7 @@ const logging = original.replace("    if", "    log('fee', c)\n    if")
 // With 300, the look-alikes would fill the short list, and use up the windows' places too.
 test "a block with gaps comes from the source it names, among any number of others" with scenarios {
   others = "post.py ".repeat(each(1, 20, 300))
-  with_files(shop + [("cart.py", logging.replace("c * 2", "c + 10"))], () => {
+  with_files(common + [("cart.py", logging.replace("c * 2", "c + 10"))], () => {
     write_manual([title, block(shortened, "py from=cart.py")])
     expect_report("{options} --gap ... m.md --in {others}cart.py", 1, [
       "m.md:4: out of date",
@@ -224,7 +224,7 @@ test "a block with gaps comes from the source it names, among any number of othe
 
 test "a block with gaps isn't found in an unrelated source, unless it matches another"
     with scenarios {
-  with_files(shop + [("limits.py", unrelated), ("cart.py", logging)], () => {
+  with_files(common + [("limits.py", unrelated), ("cart.py", logging)], () => {
     write_manual([title, block(shortened, "py from=limits.py")])
     expect_report("{options} --gap ... m.md --in post.py limits.py", 1, [
       "m.md:4: not found",

@@ -1,7 +1,7 @@
-// Runs the real main with options that are given more than once.
+// Runs the real main with the options that describe a language, alone and repeated.
 import random
 import server/scenarios { run_command, write_file }
-import ./commands { block, expect_report, with_files, write_manual }
+import ./commands { block, expect_report, shop, with_files, write_manual }
 
 const poll = """
   def poll(queue, tries):
@@ -41,6 +41,16 @@ test "a second -k adds to the first" with scenarios {
       "    net.py:5:13 has fetch",
       "3 samples: 1 up to date, 2 out of date",
     ])
+  })
+}
+
+test "--quotes says what a string is" with scenarios {
+  with_files(shop, () => {
+    write_file("sample", "<'life, 'other>")
+    write_file("lib.rs", "<'a, 'b>")
+    expect run_command("-k kw sample --in lib.rs").exit_code == 1
+    expect run_command("-k kw --quotes= sample --in lib.rs").stdout
+      .contains("life -> a, other -> b")
   })
 }
 

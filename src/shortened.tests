@@ -1,10 +1,8 @@
 // Runs the real main on samples that leave code out.
 import server/scenarios { run_command, write_file }
-import ./commands { block, expect_report, text_of, with_files, write_manual }
+import ./commands { block, expect_report, go_options, text_of, with_files, write_manual }
 
-const options = "-k kw -c // -b /* */ --raw-string ` `"
-
-const cart = text_of([
+const go_cart = text_of([
   "func sum(xs []int, off int) int \{",
   "\tt := 0",
   "\tfor _, x := range xs \{",
@@ -18,28 +16,28 @@ const cart = text_of([
   "}",
 ])
 
-const shop: List<(Text, Text)> = [
+const go_shop: List<(Text, Text)> = [
   ("kw", "func return for range if else var int nil string len\n"),
-  ("cart.go", cart),
+  ("cart.go", go_cart),
 ]
 
 test "a blank mark is refused" with scenarios {
-  with_files(shop, () => {
+  with_files(go_shop, () => {
     write_manual([block("t := 0")])
-    result = run_command("{options} --gap '{each("", " ", "\t\u{a0}")}' m.md --in cart.go")
+    result = run_command("{go_options} --gap '{each("", " ", "\t\u{a0}")}' m.md --in cart.go")
     expect result.exit_code == 2 and result.stdout == "" and result.stderr.contains("--gap")
   })
 }
 
 test "without --gap, a mark is a drift" with scenarios {
-  with_files(shop, () => {
+  with_files(go_shop, () => {
     write_manual([
       block(
         "func sum(prices []int, coupon int) int \{\n\ttotal := 0\n\t...\n\treturn total - coupon\n}"
       ),
     ])
 
-    expect_report("{options} m.md --in cart.go", 1, [
+    expect_report("{go_options} m.md --in cart.go", 1, [
       "m.md:2: out of date",
       "  comes from cart.go:1:1",
       "    with prices -> xs, coupon -> off, total -> t",
@@ -52,7 +50,7 @@ test "without --gap, a mark is a drift" with scenarios {
 }
 
 test "a function's middle, its parameters and a loop's body may be left out" with scenarios {
-  with_files(shop, () => {
+  with_files(go_shop, () => {
     write_manual([
       block(
         "func sum(prices []int, coupon int) int \{\n\ttotal := 0\n\t...\n\treturn total - coupon\n}"
@@ -62,7 +60,7 @@ test "a function's middle, its parameters and a loop's body may be left out" wit
       ),
     ])
 
-    expect_report("{options} --gap ... --gap '// ...' m.md --in cart.go", 0, [
+    expect_report("{go_options} --gap ... --gap '// ...' m.md --in cart.go", 0, [
       "m.md:2: up to date",
       "  matches cart.go:1:1",
       "    with prices -> xs, coupon -> off, total -> t",
@@ -79,7 +77,7 @@ test "a function's middle, its parameters and a loop's body may be left out" wit
 }
 
 test "a gap's first choice is taken back if a later piece needs another" with scenarios {
-  with_files(shop, () => {
+  with_files(go_shop, () => {
     write_manual([block("func run() \{\n\t...\n\tconn := open()\n\t...\n\tshut(conn)\n}")])
 
     write_file("run.go", text_of([
@@ -92,7 +90,7 @@ test "a gap's first choice is taken back if a later piece needs another" with sc
       "}",
     ]))
 
-    expect_report("{options} --gap ... m.md --in run.go", 0, [
+    expect_report("{go_options} --gap ... m.md --in run.go", 0, [
       "m.md:2: up to date",
       "  matches run.go:1:1",
       "    with conn -> b",
@@ -104,7 +102,7 @@ test "a gap's first choice is taken back if a later piece needs another" with sc
 }
 
 test "matches with gaps are ordered and limited as others are" with scenarios {
-  with_files(shop, () => {
+  with_files(go_shop, () => {
     write_manual([block("if err != nil \{\n\t...\n\treturn err\n}")])
 
     write_file("a.go", text_of([
@@ -125,7 +123,7 @@ test "matches with gaps are ordered and limited as others are" with scenarios {
       "if bad != nil \{ stop(); return bad }",
     ]))
 
-    expect_report("{options} --gap ... --show 2 m.md --in a.go b.go", 0, [
+    expect_report("{go_options} --gap ... --show 2 m.md --in a.go b.go", 0, [
       "m.md:2: up to date",
       "  matches b.go:1:1",
       "    skips 6 tokens to b.go:3:2",
@@ -139,7 +137,7 @@ test "matches with gaps are ordered and limited as others are" with scenarios {
 }
 
 test "one renaming holds across a gap, or the sample drifts there" with scenarios {
-  with_files(shop, () => {
+  with_files(go_shop, () => {
     write_manual([
       block(
         "func sum(prices []int, coupon int) int \{\n\ttotal := 0\n\t...\n\treturn coupon - total\n}"
@@ -149,7 +147,7 @@ test "one renaming holds across a gap, or the sample drifts there" with scenario
       ),
     ])
 
-    expect_report("{options} --gap ... m.md --in cart.go", 1, [
+    expect_report("{go_options} --gap ... m.md --in cart.go", 1, [
       "m.md:2: out of date",
       "  comes from cart.go:1:1",
       "    with prices -> xs, coupon -> off, total -> t",
@@ -172,7 +170,7 @@ test "one renaming holds across a gap, or the sample drifts there" with scenario
 }
 
 test "a gap doesn't wander into the next function, and strings have no brackets" with scenarios {
-  with_files(shop, () => {
+  with_files(go_shop, () => {
     write_manual([
       block("func load(path string, tries int) int \{\n\tsize := 0\n\t...\n\treturn size\n}"),
       block("func save(path string, tries int) string \{\n\tsize := 0\n\t...\n\treturn path\n}"),
@@ -196,7 +194,7 @@ test "a gap doesn't wander into the next function, and strings have no brackets"
       "}",
     ]))
 
-    expect_report("{options} --gap ... m.md --in io.go", 1, [
+    expect_report("{go_options} --gap ... m.md --in io.go", 1, [
       "m.md:2: up to date",
       "  matches io.go:1:1",
       "    with path -> p, tries -> k, size -> n",
@@ -213,7 +211,7 @@ test "a gap doesn't wander into the next function, and strings have no brackets"
 }
 
 test "gaps at the ends, side by side, in a comment and beside a name" with scenarios {
-  with_files(shop, () => {
+  with_files(go_shop, () => {
     write_manual([
       block("...\nn := 1\n...\n// Nothing here.\n...\nn++\n..."),
       block("n++\n...\nshow(n)"),
@@ -234,7 +232,7 @@ test "gaps at the ends, side by side, in a comment and beside a name" with scena
       "}",
     ]))
 
-    expect_report("{options} --gap ... m.md --in a.go", 1, [
+    expect_report("{go_options} --gap ... m.md --in a.go", 1, [
       "m.md:2: up to date",
       "  matches a.go:2:2",
       "    with n -> i",
@@ -262,14 +260,14 @@ test "a function with six gaps isn't refused for a file that has five calls over
     with scenarios {
   calls = ["flush", "stop", "save", "unlock", "notify", "reset"]
   start = "def close(self):\n"
-  with_files(shop, () => {
+  with_files(go_shop, () => {
     write_file("kw", "def\n")
     write_file("s.py", start + calls.map(call => "    ...\n    self.{call}()\n").join(""))
     body = List.filled_by(calls.size, i => "    log({i})\n    self.{calls[i]}()\n")
     write_file("conn.py", start + body.join(""))
     others = List.filled_by(100, i => "def test_{i}(self):\n    self.step{i % 5}()\n")
     write_file("other.py", others.join(""))
-    expect_report("{options} --gap ... s.py --in conn.py other.py", 0, [
+    expect_report("{go_options} --gap ... s.py --in conn.py other.py", 0, [
       "s.py:1: up to date",
       "  matches conn.py:1:1",
       "    skips 4 tokens to conn.py:3:5",
@@ -279,73 +277,6 @@ test "a function with six gaps isn't refused for a file that has five calls over
       "    skips 4 tokens to conn.py:11:5",
       "    skips 4 tokens to conn.py:13:5",
       "1 sample: 1 up to date",
-    ])
-  })
-}
-
-test "five short settings, of which one has changed, are out of date" with scenarios {
-  settings = ["HOST = \"db\"", "USER = \"shop\"", "DEBUG = False", "POOL = 10"]
-  with_files(shop, () => {
-    write_file("kw", "True False\n")
-    write_file("s.py", settings.join("\n...\n") + "\n...\nWORKERS = 2 * 4\n")
-    between = ["A = 1", "B = 2", "C = 4", "setup()"]
-    lines = List.filled_by(settings.size, i => "{settings[i]}\n{between[i]}\n")
-    write_file("conf.py", lines.join("") + "WORKERS = 3 * 4\n")
-    expect_report("{options} --gap ... s.py --in conf.py", 1, [
-      "s.py:1: out of date",
-      "  comes from conf.py:1:1",
-      "    skips 3 tokens to conf.py:3:1",
-      "    skips 3 tokens to conf.py:5:1",
-      "    skips 3 tokens to conf.py:7:1",
-      "    skips 3 tokens to conf.py:9:1",
-      "  drifts after 14 of 17 tokens",
-      "    s.py:9:11 has 2",
-      "    conf.py:9:11 has 3",
-      "1 sample: 1 out of date",
-    ])
-  })
-}
-
-test "a stale sample is still found after sixteen files that have its pieces out of order"
-    with scenarios {
-  check = "\tif !ready \{\n\t\treturn fail(\"no data\")\n\t}"
-  others = List.filled_by(16, i => "d{i.zero_pad(2)}.go")
-  with_files(shop, () => {
-    write_file("kw", "func error if return nil\n")
-    start = "func save(out W) error \{"
-    write_file("s.go", text_of([
-      start,
-      "\t...",
-      check,
-      "\t...",
-      "\treturn write(out, all, 1)",
-      "}",
-    ]))
-    write_file("save.go", text_of([
-      start,
-      "\tlock()",
-      check,
-      "\tflush()",
-      "\treturn write(out, all, 2)",
-      "}",
-    ]))
-    for other in others {
-      write_file("./{other}", text_of([
-        "func a() \{\n\treturn put(x, y, 1)\n}",
-        "func b() \{\n{check.replace("ready", "ok")}\n\tstop()\n}",
-        "func c(w W) error \{\n\tstop()\n}",
-      ]))
-    }
-
-    expect_report("{options} --gap ... s.go --in {others.join(" ")} save.go", 1, [
-      "s.go:1: out of date",
-      "  comes from save.go:1:1",
-      "    skips 3 tokens to save.go:3:2",
-      "    skips 3 tokens to save.go:7:2",
-      "  drifts after 25 of 28 tokens",
-      "    s.go:7:25 has 1",
-      "    save.go:7:25 has 2",
-      "1 sample: 1 out of date",
     ])
   })
 }

@@ -1,7 +1,7 @@
-// Runs the real main on code whose strings have words, which aren't variables.
+// Runs the real main on code with strings: where they end, and that their words aren't variables.
 import random
 import server/scenarios { run_command, write_file }
-import ./commands { block, expect_report, with_files, write_manual }
+import ./commands { block, expect_report, go_options, with_files, write_manual }
 
 const keywords: (Text, Text) = ("kw", "def return with as if for in func\n")
 
@@ -204,6 +204,69 @@ test "a drift gives only the reason that applies to its two tokens" with scenari
     expect run_command("-k kw sample --in source").stdout.lines().last_items(2)
       == [last_line, "1 sample: 1 out of date"]
   })
+}
+
+test "a comment's mark in a string of several lines hides no code" with scenarios {
+  with_files([keywords], () => {
+    request = "send(`GET /\nAccept: */*\n`)\n"
+    write_file("serve.go", "{request}total = n * 2\n{request}")
+    write_file("sample", "sum = count * 2")
+    expect_report("{go_options} sample --in serve.go", 0, [
+      "sample:1: up to date",
+      "  matches serve.go:4:1",
+      "    with sum -> total, count -> n",
+      "1 sample: 1 up to date",
+    ])
+  })
+}
+
+// How a language's long strings are written, and what just that language allows in them.
+data LongStrings { options: Text, open: Text, close: Text, extra: Text }
+
+const long_strings: List<LongStrings> = [
+  LongStrings { options: go_options, open: "`", close: "`", extra: "\\" },
+  LongStrings {
+    options: "-k kw -c // -b /* */ --long-string ` `",
+    open: "`",
+    close: "`",
+    extra: "\\`",
+  },
+  LongStrings {
+    options: "-k kw -c // -b /* */ --raw-string 'R\"(' ')\"'",
+    open: "R\"(",
+    close: ")\"",
+    extra: "\"",
+  },
+]
+
+test "whatever is in strings and comments, all the code is searched, and no comment is" (seed: u32)
+    with scenarios {
+  var rng = random.new(seed)
+  for style in long_strings {
+    pieces = ["a ", "\n", "/* ", "*/ ", "// ", "' ", style.extra]
+    var source = "", expected = List<Text>()
+    for _ in 0..20 {
+      junk = List.filled_by(rng.below(6), _ => pieces[rng.below(pieces.size)]).join("")
+      match rng.below(4) {
+        0 => source.add("{style.open}{junk}{style.close} ")
+        1 => source.add("/* x = 7 {style.open}{junk.replace("*/", "")} */ ")
+        2 => source.add("// x = 7 {style.open}{junk.replace("\n", "")}\n")
+        else => {
+          lines = source.split('\n').list()
+          expected.push("  matches source:{lines.size}:{lines[lines.size - 1].size + 1}")
+          source.add("x = 7 ")
+        }
+      }
+    }
+
+    with_files([keywords], () => {
+      write_file("source", source)
+      write_file("sample", "x = 7")
+      report = run_command("{style.options} sample --in source").stdout
+      expect report.lines().filter(line => line.starts_with("  matches")).join("\n")
+        == expected.join("\n")
+    })
+  }
 }
 
 // Pieces of code in one language. `$` stands for a variable, and `%` for a word of a string.

@@ -98,6 +98,16 @@ test "there's no verdict if a file can't be read" with scenarios {
   })
 }
 
+test "a sample among the sources is reported before a source that's missing" with scenarios {
+  with_files(
+    shop,
+    () => expect_refusal(
+      "-k kw sample --in gone.py ./sample",
+      "./sample is both a sample and a source, so it would match itself",
+    ),
+  )
+}
+
 test "command lines that are refused" with scenarios {
   with_files(shop, () => {
     expect_refusal("-k kw sample cart.py", "expected SAMPLE... --in SOURCE...")

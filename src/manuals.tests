@@ -1,7 +1,7 @@
 // Runs the real main on manuals, to see which of their blocks are checked.
 import random
 import server/scenarios { CommandResult, run_command, write_file }
-import ./commands { block, expect_report, shop, with_files, write_manual }
+import ./commands { block, expect_report, shop, text_of, with_files, write_manual }
 
 test "each code block of a manual is a sample, and --lang chooses among them" with scenarios {
   with_files(shop, () => {
@@ -151,6 +151,49 @@ test "raw text ends at its closing tag, and one that's never closed hides nothin
       "    m.md:34:16 has 3",
       "    fee.py:2:16 has 4",
       "4 samples: 3 up to date, 1 out of date",
+    ])
+  })
+}
+
+test "blocks are found in lists and quotations with CR LF, and in an .mdx manual's <pre>"
+    with scenarios {
+  manual = text_of([
+    "- Fees:",
+    "",
+    "  ```py",
+    "  def fee(kg):",
+    "      return kg * 4",
+    "  ```",
+    "",
+    "<!--",
+    "```py",
+    "gone()",
+    "```",
+    "-->",
+    "",
+    "> ~~~py",
+    "> def fee(größe):",
+    ">     return größe * 3",
+    "> ~~~",
+  ])
+
+  with_files(shop, () => {
+    write_file("m.md", manual.replace("\n", "\r\n"))
+    write_file("n.mdx", "<pre>\n{fee_block("w", 4)}</pre>\n")
+    write_file("fee.py", fee)
+    expect_report("-k kw m.md n.mdx --in fee.py", 1, [
+      "m.md:4: up to date",
+      "  matches fee.py:1:1",
+      "    with kg -> w",
+      "m.md:15: out of date",
+      "  comes from fee.py:1:1",
+      "    with größe -> w",
+      "  drifts after 9 of 10 tokens",
+      "    m.md:16:22 has 3",
+      "    fee.py:2:16 has 4",
+      "n.mdx:3: up to date",
+      "  matches fee.py:1:1",
+      "3 samples: 2 up to date, 1 out of date",
     ])
   })
 }

@@ -137,19 +137,35 @@ def test_many_gaps():
     assert "  drifts after 8004 of 16000 tokens\n" in report(stale, "\n".join(lines), 1)
 
 
+VAGUE = "\n...\n".join(["+", *(f"x{i}" for i in range(20))])
+
+
+def write_too_few_names(size):
+    write("source", "+ " + " ".join(f"n{i % 19}" for i in range(size)))
+
+
 # The source has one name too few, which only shows once every set of them has been tried.
 def test_refusal():
-    write("source", "+ " + " ".join(f"n{i % 19}" for i in range(2000)))
-    result = run(["+ a", "\n...\n".join(["+", *(f"x{i}" for i in range(20))])], ["source"])
-    assert (result.returncode, result.stdout) == (2, ""), result
-    assert result.stderr.startswith("samplefind: manual.md:5: "), result.stderr
+    for size in (400, 2000):
+        write_too_few_names(size)
+        result = run(["+ a", VAGUE], ["source"])
+        assert (result.returncode, result.stdout) == (2, ""), result
+        assert result.stderr.startswith("samplefind: manual.md:5: "), result.stderr
 
 
 # It plainly has no full match, but how much of it matches would take too long to decide.
 def test_vague_start():
-    sample = "\n...\n".join(["+", *(f"x{i}" for i in range(20)), "@ gone @ for @ good @ now"])
-    source = "+ " + " ".join(f"n{i % 19}" for i in range(2000))
-    assert report(sample, source, 1) == "manual.md:2: not found\n1 sample: 1 not found\n"
+    for size in (400, 2000):
+        write_too_few_names(size)
+        result = run(["+ a", VAGUE + "\n...\n@ gone @ for @ good @ now"], ["source"])
+        assert (result.returncode, result.stderr) == (1, ""), result
+        assert result.stdout.splitlines() == [
+            "manual.md:2: up to date",
+            "  matches source:1:1",
+            "    with a -> n0",
+            "manual.md:5: not found",
+            "2 samples: 1 up to date, 1 not found",
+        ]
 
 
 write("keywords", "func if for in return")

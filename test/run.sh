@@ -63,6 +63,23 @@ for changed in 'if (n < max) return max + 1;' 'if (n > max) return max + 1;'; do
   expect_text err 'changing.c'
 done
 
+# Nor does any of the three searches for an origin go on in a text that has lost tokens. The windows
+# of the last sample are boilerplate, so only the last resort finds it.
+printf 'if (count > limit)\n...\nreturn limit + 1;\n' > shortened
+echo '1 2 3 4 5 6 7 8 9' > common
+for window in '5 6 7 8' '4 5 6 7' '3 4 5 6' '2 3 4 5' '1 2 3 4'; do
+  yes "$window ;" | head -n 256
+done > boilerplate
+
+for sample in stale shortened common; do
+  echo 'if (n > max) return max; 1 2 3 4 5 6 7 8' > changing.c
+  expect_exit 1 "$PROGRAM" -k keywords --gap ... "$sample" --in boilerplate changing.c
+  expect_text out 'comes from changing.c'
+  { echo 'if (n' > changing.c; } > pipe &
+  expect_exit 2 env STET_CORES=1 "$PROGRAM" -k keywords --gap ... "$sample" --in boilerplate changing.c pipe
+  expect_text err 'changing.c'
+done
+
 expect_exit 2 "$PROGRAM" -k keywords pipe --in pipe
 expect_text err 'both a sample and a source'
 

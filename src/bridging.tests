@@ -1,17 +1,11 @@
 import random
-import ./helpers { tiny_language }
-import ./tracing { Sample, Scanner }
-import ./gaps
+import ./helpers { sample_of, tiny_language }
+import ./tracing { Scanner }
 import ./search
 
-// The sources are dealt to the cores in turn.
+// Each `_` is a gap. The sources are dealt to the cores in turn.
 fn bridge(texts: [Str], sources: [Str], core_count: Size, spare_steps: Int) -> Bridged {
-  samples = texts.map(text => {
-    blanked = gaps.blank_out(text.replace(" ... ", "\n...\n"), ["..."], tiny_language().lexicon)
-    Sample { file: "file", first_line: 1, text: blanked.text, gaps: blanked.gaps }
-  })
-
-  tracer = Tracer(samples, tiny_language())
+  tracer = Tracer(texts.map(text => sample_of(text)), tiny_language())
   (bridger, searcher) = (Bridger(tracer, none, spare_steps), search.Searcher(tracer.codes))
   var scanner = Scanner(tracer), collectors = List.filled_by(core_count, _ => Collector(bridger))
   for index, text in sources {
@@ -23,12 +17,12 @@ fn bridge(texts: [Str], sources: [Str], core_count: Size, spare_steps: Int) -> B
 }
 
 // The source has one name too few for it.
-const vague = "+ ... a ... b ... c ... d ... e ... f"
+const vague = "+ _ a _ b _ c _ d _ e _ f"
 const five_names = "+ p q r s t p q r s t p q r s t"
 
 test "the first sample that's too vague is refused, however the sources are shared out" {
   core_count = each(1, 2, 8)
-  samples = ["+ p", "+ ... a", vague, vague]
+  samples = ["+ p", "+ _ a", vague, vague]
   expect bridge(samples, [five_names], core_count, 10_000).count(2) == 0
   expect bridge(samples, [five_names], core_count, 100) fails TooVague { sample: 2 }
 
@@ -40,14 +34,14 @@ test "the first sample that's too vague is refused, however the sources are shar
 
 test "an ordinary sample needs no spare steps, however often it matches" {
   source = "if f(a, b) \{ t = a; do g(t, b); t + b }\n".repeat(200)
-  sample = "if f(x, y) \{ ... do g(total, y); ... total + y }"
+  sample = "if f(x, y) \{ _ do g(total, y); _ total + y }"
   expect bridge([sample], [source, source], 2, 0).count(0) == 400
 }
 
 test "a name keeps its meaning across a gap that's longer than any sample" {
   filler = "1 ".repeat(20_000)
   sources = ["a + {filler} if a", "a + {filler} if b"]
-  found = bridge(["x + ... if x", "x + ... if y"], sources.map(source => source[..]), 1, 0)
+  found = bridge(["x + _ if x", "x + _ if y"], sources.map(source => source[..]), 1, 0)
   for sample in [0, 1] {
     expect found.by_sample[sample].listed.map(one => one.source) == [sample]
   }
@@ -62,7 +56,7 @@ test "a function's pieces are decided, however often a source repeats too few na
   shapes = List.filled_by(1 + rng.below(2), _ => statements[rng.below(statements.size)])
   pieces = List.filled_by(count, i => shapes[i % shapes.size].replace("$", "call{i}"))
   (open, close) = [(":", ""), ("\{", "}")][rng.below(2)]
-  sample = "if close(s) {open} ... {pieces.join(" ... ")}"
+  sample = "if close(s) {open} _ {pieces.join(" _ ")}"
   original = "if close(s) {open} {pieces.join(" log(1) ")} {close}"
 
   // A function's gaps reach the next one's calls only if it has no brackets.

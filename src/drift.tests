@@ -1,5 +1,5 @@
 import ./document { Document }
-import ./helpers { encoded_of, tokens_of }
+import ./helpers { encoded_of, numbers, tokens_of }
 
 data Start { source: Size, token: Size }
 
@@ -11,9 +11,6 @@ fn start_of(text: Str, texts: [Text]) -> Start? {
     try origin(sample, lead, sources[lead.source].packed, at => document.begins_line(tokens, at))
   Start { source: lead.source, token }
 }
-
-// Returns tokens that are like no others.
-fn numbers(from: Int, to: Int) -> Text { List.filled_by(to - from, i => " {from + i} ").join("") }
 
 test "an edit at any token leaves the origin where it is" {
   size = each(9, 16, 17, 40)

@@ -1,7 +1,5 @@
 import random
-import ./helpers { encoded_of }
-
-fn bytes_of(text: Str) -> List<u8> { copy encoded_of(text).packed.bytes() }
+import ./helpers { bytes_of, encoded_of }
 
 fn hits_of(wanted: Filter, bytes: [u8]) -> List<Hit> {
   var hits = List<Hit>(), sweep = Sweep()

@@ -7,8 +7,10 @@ import ./keywords { Keywords }
 import ./lexer { Lexicon, LongString, Syntax }
 import ./nesting { Nesting }
 import ./packed { Packed }
+import ./shortened { Cut }
 import ./splitter { Splitter }
 import ./stretches { Side }
+import ./tracing { Sample }
 import ./gaps
 
 pub table Word  | text: Str | is_name: Bool {
@@ -30,12 +32,6 @@ pub fn tiny_language() -> Language {
 pub const tiny_dictionary =
   Dictionary(["if do {List.filled_by(400, n => "{n}").join(" ")}".bytes], tiny_language())
 
-pub fn packed_of(encoded: [Code]) -> Packed {
-  var all = Packed()
-  all.append(encoded)
-  all
-}
-
 pub data Encoded { codes: List<Code>, packed: Packed }
 
 pub fn encoded_of(text: Str) -> Encoded {
@@ -46,17 +42,35 @@ pub fn encoded_of(text: Str) -> Encoded {
     all.extend(encoder.codes()[known..])
   }
 
-  Encoded { packed: packed_of(all), codes: all }
+  Encoded { packed: packed.of(all), codes: all }
 }
 
-// Each `_` is a gap.
+pub fn bytes_of(text: Str) -> List<u8> { copy encoded_of(text).packed.bytes() }
+
+// Returns tokens that are like no others.
+pub fn numbers(from: Int, to: Int) -> Text {
+  List.filled_by(to - from, i => " {from + i} ").join("")
+}
+
+// In the texts that these take, each `_` is a gap. This one spells them as a writer would.
+pub fn with_gap_marks(text: Str) -> Text { text.replace("_", "\n...\n") }
+
+pub fn sample_of(text: Str, path: Text? = none) -> Sample {
+  blanked = gaps.blank_out(with_gap_marks(text), ["..."], tiny_language().lexicon)
+  Sample { file: "file", first_line: 1, text: blanked.text, gaps: blanked.gaps, path }
+}
+
+pub fn cuts_of(text: Str) -> List<Cut> {
+  sample = sample_of(text)
+  shortened.cuts_of(encoded_of(sample.text.utf8_lossy()).codes, sample.gaps)
+}
+
 pub fn side_of(text: Str) -> Side {
-  lexicon = tiny_language().lexicon
-  blanked = gaps.blank_out(text.replace("_", "\n_\n"), ["_"], lexicon)
-  encoded = encoded_of(blanked.text.utf8_lossy()).codes
+  sample = sample_of(text)
+  encoded = encoded_of(sample.text.utf8_lossy()).codes
   Side {
-    nesting: Nesting(nesting.depth_changes(blanked.text, lexicon)),
-    bounds: [0] + blanked.gaps + [encoded.size],
+    nesting: Nesting(nesting.depth_changes(sample.text, tiny_language().lexicon)),
+    bounds: sample.bounds(encoded.size),
     codes: encoded,
   }
 }

@@ -1,5 +1,5 @@
 import ./document { Document }
-import ./helpers { encoded_of, side_of, tiny_language }
+import ./helpers { cuts_of, numbers, side_of, tiny_language }
 import ./shortened { Opened }
 import ./trails
 
@@ -7,7 +7,7 @@ import ./trails
 fn origin_line(sample_text: Str, text: Str) -> Size? {
   (sample, source) = (side_of(sample_text), side_of(text))
   (backward_sample, backward_source) = (sample.mirrored(), source.mirrored())
-  cuts = shortened.cuts_of(sample.codes, sample.bounds[1..sample.bounds.size - 1])
+  cuts = cuts_of(sample_text)
   encoded = packed.of(source.codes)
   opened = Opened(text, source.codes, tiny_language().lexicon)
   linker = Linker {
@@ -25,9 +25,6 @@ fn origin_line(sample_text: Str, text: Str) -> Size? {
   var document = Document(text)
   document.place(opened.tokens.start(start)).line
 }
-
-// Returns tokens that are like no others.
-fn numbers(from: Int, to: Int) -> Text { List.filled_by(to - from, i => " {from + i} ").join("") }
 
 const filler = "g(!, [!]);\n"
 

@@ -1,26 +1,18 @@
 import random
-import ./helpers { tiny_language }
+import ./helpers { sample_of, tiny_language, with_gap_marks }
 import ./search { Searcher }
 import ./tracing { Scanner }
-import ./gaps
 import ./plain
 
-// Each `_` is a gap.
-fn with_gaps(text: Str) -> Text { text.replace(" _ ", "\n...\n") }
-
 // Returns each sample's origin and drift, as if none had a lead. The sources are source0 and so on.
+// Each `_` is a gap.
 fn outcomes(
   samples: [(Text, Text?)],
   sources: [Text],
   round_size: Size,
   spare_steps: Int = default_spare_steps,
 ) -> List<Text> {
-  all = samples.map(((text, path)) => {
-    blanked = gaps.blank_out(with_gaps(text), ["..."], tiny_language().lexicon)
-    tracing.Sample { file: "file", first_line: 1, text: blanked.text, gaps: blanked.gaps, path }
-  })
-
-  tracer = Tracer(all, tiny_language())
+  tracer = Tracer(samples.map(((text, path)) => sample_of(text, path)), tiny_language())
   var scanner = Scanner(tracer)
   searcher = Searcher(tracer.codes)
   encoded = List.filled_by(sources.size, i => scanner.scan(i, sources[i], tracer, searcher))
@@ -54,7 +46,7 @@ fn plain_outcome(sample: Str, sources: [Text]) -> Text {
   language = tiny_language()
   texts = sources.map(source => copy source.bytes)
   report =
-    plain.verdict_with_gaps(with_gaps(sample), texts, "", language.lexicon, language.keywords)
+    plain.verdict_with_gaps(with_gap_marks(sample), texts, "", language.lexicon, language.keywords)
   origin = report.cut_text("comes from ").1 else return report.trim()
   "{origin.cut('\n').0} for {(origin.cut_text("drifts after ").1 else "").cut(' ').0}"
 }

@@ -1,5 +1,4 @@
 import random
-import ./helpers { packed_of }
 
 test "every code comes back" (seed: u32) {
   var rng = random.new(seed)
@@ -9,13 +8,13 @@ test "every code comes back" (seed: u32) {
     if rng.below(2) == 0 { value } else { codes.of_fixed(max(value, rare_bytes)) }
   })
 
-  var in_pieces = packed_of([])
+  var in_pieces = of([])
   for piece in encoded.chunks(1 + rng.below(300)) { in_pieces.append(piece) }
-  expect packed_of(encoded).unpack(0, encoded.size) == encoded
+  expect of(encoded).unpack(0, encoded.size) == encoded
   expect in_pieces.unpack(0, encoded.size) == encoded
 }
 
 test "bytes are wide from the first code that doesn't fit" {
   encoded = [126, 127, codes.of_fixed(127), codes.of_fixed(128), codes.of_fixed(143)]
-  expect packed_of(encoded).bytes() == [254, far_name, 127, 0, 15]
+  expect of(encoded).bytes() == [254, far_name, 127, 0, 15]
 }

@@ -1,20 +1,17 @@
 import random
-import ./helpers { encoded_of, tiny_language }
+import ./helpers { cuts_of, encoded_of, tiny_language }
 import ./shortened { Opened }
-import ./gaps
 
 // In these texts each byte is a token, and the letters are names.
 fn spaced(text: Str) -> Text { text.char_list().map(char => "{char}").join(" ") }
 
 // Each `_` of the sample is a gap.
 fn reach_of(sample: Str, text: Str, start: Size, later_starts: Size = 0) -> Reach {
-  blanked = gaps.blank_out(spaced(sample).replace("_", "\n_\n"), ["_"], tiny_language().lexicon)
-  cuts = shortened.cuts_of(encoded_of(blanked.text.utf8_lossy()).codes, blanked.gaps)
   source = spaced(text)
   encoded = encoded_of(source).codes
   var steps = 1_000_000
   furthest(
-    cuts,
+    cuts_of(spaced(sample)),
     Opened(source, encoded, tiny_language().lexicon).source,
     encoded,
     Reach { size: 0, way: [start] },

@@ -1,7 +1,5 @@
 import random
-import ./helpers { Word, encoded_of, is_renaming, spelled }
-
-fn bytes_of(text: Str) -> List<u8> { copy encoded_of(text).packed.bytes() }
+import ./helpers { Word, bytes_of, encoded_of, is_renaming, spelled }
 
 fn rolled(bytes: [u8], width: Width) -> List<(Size, u64)> {
   var hashes = List<(Size, u64)>()

@@ -1,7 +1,4 @@
-import ./helpers { encoded_of }
-
-// Returns tokens that are like no others.
-fn numbers(from: Int, to: Int) -> Text { List.filled_by(to - from, i => " {from + i} ").join("") }
+import ./helpers { encoded_of, numbers }
 
 // Returns the source of each trail, and how many tokens it covers.
 fn trails_of(size: Size, gaps: [Size], texts: [Text]) -> List<(Size, Size)> {

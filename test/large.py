@@ -1,9 +1,9 @@
 #!/usr/bin/env python3
 # Runs the built program, $PROGRAM, on millions of tokens, and on the shapes that could make it slow.
-import os
 import random
 import re
-import subprocess
+
+from helpers import random_line, run_program, write
 
 KEYWORDS = ["def", "if", "for", "in", "return"]
 SHAPES = [
@@ -15,27 +15,16 @@ SHAPES = [
 ]
 
 
-def write(name, text):
-    with open(name, "w") as file:
-        file.write(text)
-
-
 def run(samples, sources, exit_code, options=()):
-    command = [os.environ["PROGRAM"], "-k", "keywords", *options, *samples, "--in", *sources]
-    result = subprocess.run(command, capture_output=True, text=True, timeout=50)
+    result = run_program(samples, sources, options)
     assert (result.returncode, result.stderr) == (exit_code, ""), (result.returncode, result.stderr)
     return result.stdout
-
-
-def random_line(rng):
-    fill = {"N": lambda: f"v{rng.randrange(12)}", "L": lambda: str(rng.randrange(1000))}
-    return " ".join(fill[word]() if word in fill else word for word in rng.choice(SHAPES).split())
 
 
 # Five million tokens in 200 files, and 1,000 renamed samples, of which every other is out of date.
 def test_many_samples():
     rng = random.Random(1)
-    pool = [random_line(rng) for _ in range(50_000)]
+    pool = [random_line(rng, SHAPES) for _ in range(50_000)]
     sources = {f"source{i}": rng.choices(pool, k=3200) for i in range(200)}
     for name, lines in sources.items():
         write(name, "\n".join(lines))

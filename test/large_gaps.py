@@ -1,22 +1,14 @@
 #!/usr/bin/env python3
 # Runs the built program, $PROGRAM, on samples with gaps: thousands of them, and the shapes that could
 # make the search slow or get an ordinary sample refused.
-import os
 import random
-import subprocess
 
-SHAPES = ["N = N + N * L", "N . N ( N , L )", "if N < N { N = L }", "for N in N { N [ L ] ++ }"]
-
-
-def write(name, text):
-    with open(name, "w") as file:
-        file.write(text)
+from helpers import SHAPES_WITH_BRACES, random_line, run_program, write
 
 
 def run(samples, sources, options=()):
     write("manual.md", "".join(f"```\n{sample}\n```\n" for sample in samples))
-    command = [os.environ["PROGRAM"], "-k", "keywords", "--gap", "...", *options, "manual.md"]
-    return subprocess.run([*command, "--in", *sources], capture_output=True, text=True, timeout=50)
+    return run_program(["manual.md"], sources, ["--gap", "...", *options])
 
 
 def report(sample, source, exit_code, options=()):
@@ -26,15 +18,10 @@ def report(sample, source, exit_code, options=()):
     return result.stdout
 
 
-def random_line(rng):
-    fill = {"N": lambda: f"v{rng.randrange(12)}", "L": lambda: str(rng.randrange(1000))}
-    return " ".join(fill[word]() if word in fill else word for word in rng.choice(SHAPES).split())
-
-
 # Five million tokens in 200 files, and 2,000 shortened functions, of which every other is out of date.
 def test_many_samples():
     rng = random.Random(1)
-    pool = [random_line(rng) for _ in range(50_000)]
+    pool = [random_line(rng, SHAPES_WITH_BRACES) for _ in range(50_000)]
     sources = {f"source{i}": [rng.choices(pool, k=48) for _ in range(60)] for i in range(200)}
     for name, bodies in sources.items():
         write(name, "".join("func f ( v0 ) {\n" + "\n".join(body) + "\n}\n" for body in bodies))

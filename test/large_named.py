@@ -1,35 +1,21 @@
 #!/usr/bin/env python3
 # Runs the built program, $PROGRAM, on thousands of stale blocks that name their sources.
 import os
-import pathlib
 import random
-import subprocess
 
-SHAPES = ["N = N + N * L", "N . N ( N , L )", "if N < N { N = L }", "for N in N { N [ L ] ++ }"]
-
-
-def write(name, text):
-    path = pathlib.Path(name)
-    path.parent.mkdir(parents=True, exist_ok=True)
-    path.write_text(text, errors="surrogateescape")
+from helpers import SHAPES_WITH_BRACES, random_line, run_program, write
 
 
 def run(blocks, sources):
     write("manual.md", "".join(f"```go from={path}\n{sample}\n```\n" for path, sample in blocks))
-    command = [os.environ["PROGRAM"], "-k", "keywords", "--gap", "...", "manual.md", "--in", *sources]
-    return subprocess.run(command, capture_output=True, text=True, timeout=50)
-
-
-def random_line(rng):
-    fill = {"N": lambda: f"v{rng.randrange(12)}", "L": lambda: str(rng.randrange(1000))}
-    return " ".join(fill[word]() if word in fill else word for word in rng.choice(SHAPES).split())
+    return run_program(["manual.md"], sources, ["--gap", "..."])
 
 
 # Five million tokens in 4,000 files. Each has a twin that comes first, and so would win a tie. Half
 # of the 4,000 samples have gaps, and a third have a path that names 2,000 files.
 def test_many_samples():
     rng = random.Random(1)
-    pool = [random_line(rng) for _ in range(50_000)]
+    pool = [random_line(rng, SHAPES_WITH_BRACES) for _ in range(50_000)]
     files = [[rng.choices(pool, k=48) for _ in range(3)] for _ in range(2000)]
     for n, bodies in enumerate(files):
         for name in ("old_main.go", "main.go"):

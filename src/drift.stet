@@ -2,9 +2,9 @@
 //
 // The lead is the chain of runs with the most tokens. The longest matching start wouldn't do,
 // because an edit in the first line would leave only a few tokens, which match all over the place.
-import ./chain { shift_cost }
+import ./chain { Chain, shift_cost }
 import ./codes { Code }
-import ./leads { Lead, max_head_size }
+import ./leads { max_head_size }
 import ./packed { Packed }
 import ./runs { Run, max_shift }
 
@@ -17,7 +17,7 @@ pub fn earliest_start(sample: Packed, first: Run) -> Size {
 }
 
 // Returns the token of `source` where the sample begins, or none if too little of it is there.
-pub fn origin(sample: Packed, lead: Lead, source: Packed, begins_line: fn(Size) -> Bool) -> Size? {
+pub fn origin(sample: Packed, lead: Chain, source: Packed, begins_line: fn(Size) -> Bool) -> Size? {
   (token, head_score) = place_head(sample, lead.first, source, begins_line)
   if 2 * (lead.score + head_score) < sample.size { none } else { token }
 }

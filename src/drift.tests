@@ -7,8 +7,12 @@ fn start_of(text: Str, texts: [Text]) -> Start? {
   (sample, sources) = (encoded_of(text).packed, texts.map(each => encoded_of(each)))
   lead = try leads.best_leads([sample], sources.map(source => source.packed), 1)[0]
   (document, tokens) = (Document(texts[lead.source]), tokens_of(texts[lead.source]))
-  token =
-    try origin(sample, lead, sources[lead.source].packed, at => document.begins_line(tokens, at))
+  token = try origin(
+    sample,
+    lead.chain,
+    sources[lead.source].packed,
+    at => document.begins_line(tokens, at),
+  )
   Start { source: lead.source, token }
 }
 

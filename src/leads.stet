@@ -4,10 +4,11 @@
 // chained. Only admitting has to go in order. The other steps are spared the windows and the scores
 // that are settled when they start, but how many those are never changes the result.
 import parallel
-import ./chain { best_chain }
+import ./chain { Chain, best_chain }
+import ./grouping { parts_of }
 import ./packed { Packed }
 import ./rolling { Width }
-import ./runs { Run, max_shift }
+import ./runs { max_shift }
 import ./seeds { Hit, Places, Sample, Seeds, Wanted }
 
 // After any one edit, a sample of more than twice the width still has a whole window. A narrower
@@ -18,8 +19,8 @@ const narrow: Width = 4
 // Only this many of the tokens before a chain are looked for.
 pub const max_head_size = 32
 
-// A sample's best chain, which begins with `first`. Of those that tie, it's the first.
-pub data Lead { source: Size, first: Run, score: Int }
+// A sample's best chain, and the source that it's in. Of those that tie, it's the first.
+pub data Lead { source: Size, chain: Chain }
 
 // Returns each sample's lead, unless it's too weak for any head to make it an origin.
 pub fn best_leads(samples: [Packed], sources: [Packed], core_count: Size) -> List<Lead?> {
@@ -51,19 +52,6 @@ data Search { seeds: Seeds, samples: List<Sample>, sources: [Packed], parts: Lis
 fn Search.new(width: Width, encoded: [Packed], sources: [Packed]) -> Search {
   samples = encoded.map(each => Sample(each))
   Search { seeds: Seeds(width, samples), samples, sources, parts: parts_of(sources) }
-}
-
-// Cuts the sources into ranges, which grow as the seeds get fewer.
-pub fn parts_of(sources: [Packed]) -> List<(Size, Size)> {
-  var parts = List<(Size, Size)>(), start: Size = 0, before = 0, size = 0
-  for i, source in sources {
-    size += source.size
-    if size < (before / 32).clamp(20_000, 400_000) and i + 1 < sources.size { continue }
-    parts.push((start, i + 1))
-    (start, before, size) = (i + 1, before + size, 0)
-  }
-
-  parts
 }
 
 // A part's hits are a list for each of its sources.
@@ -104,9 +92,7 @@ fn Search.better_leads(
     (sample, source, found) => {
       limit = max_shift(@samples[sample].codes.size)
       if best_chain(found, limit) is some(best) and best.score >= least[sample] {
-        leads.push(
-          (sample, Lead { source: @parts[part].0 + source, first: best.first, score: best.score })
-        )
+        leads.push((sample, Lead { source: @parts[part].0 + source, chain: best }))
         least[sample] = best.score + 1
       }
 
@@ -174,12 +160,13 @@ fn Agenda.finish(edit self, take output: Output) {
       }
     }
     :chained(leads) => for (sample, lead) in leads {
-      if @leads[sample] is some(best) and (best.score, lead.source) >= (lead.score, best.source) {
+      if @leads[sample] is some(best)
+          and (best.chain.score, lead.source) >= (lead.chain.score, best.source) {
         continue
       }
 
       @leads[sample] = lead
-      @least_scores[sample] = lead.score + 1
+      @least_scores[sample] = lead.chain.score + 1
     }
     :refreshed(wanted) => @wanted = wanted
   }

@@ -8,16 +8,16 @@
 import ./bridging { free_steps }
 import ./codes { Code }
 import ./document { Document }
+import ./grouping { InSource, by_source, parts_of }
 import ./packed { Packed }
 import ./positions { Positions }
 import ./reach { Reach }
 import ./scopes { Scopes }
 import ./shortened { Cut, Opened }
 import ./spotting { Spots, Spotter }
-import ./stale { InSource }
 import ./tracing { Drift, Tracer, Verdict }
+import ./stale
 import ./ways { OutOfSteps, Search, Source }
-import ./leads
 
 // An origin has at least this many of the sample's tokens, and at least half of them.
 const least_size = 8
@@ -77,7 +77,7 @@ pub fn Lost.new(
 
 // Returns the range of sources for each round.
 pub fn rounds_of(sources: [Packed]) -> List<(Size, Size)> {
-  leads.parts_of(sources).chunks(parts_in_round).map(parts => (parts[0].0, parts[parts.size - 1].1))
+  parts_of(sources).chunks(parts_in_round).map(parts => (parts[0].0, parts[parts.size - 1].1))
 }
 
 // The spotter has the prefixes of the samples that are `open`.
@@ -168,7 +168,7 @@ fn Sample.search(edit self, candidate: Candidate, patterns: [Size], spotted: Siz
 
 // Returns the samples that have an origin, by their indexes, once every round is done.
 pub fn Lost.origins(self) -> List<InSource<Reach>> {
-  stale.by_source(@all.filter(sample => sample.spare_steps >= 0).filter_map(sample => {
+  by_source(@all.filter(sample => sample.spare_steps >= 0).filter_map(sample => {
     sample.best.map(((source, best)) => (source, sample.index, best))
   }))
 }

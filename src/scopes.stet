@@ -1,4 +1,5 @@
 // The sources that each `from=` path names, which are where its samples' origins are looked for.
+import ./grouping { InSource, by_source }
 import ./packed { Packed }
 
 pub type Scopes { by_path: Map<List<u8>, List<Size>> }
@@ -60,13 +61,13 @@ pub fn Scopes.named_by(self, path: Str) -> [Size] {
 
 // Calls `find` with the indexes of the `paths` that are the same, and with just the sources that
 // they name, so that no others count toward its limits. Those that name none get all the sources.
-// Each item that's found is a source, a sample and what it has there.
+// Each item that `find` returns is a source, a sample and what it has there.
 pub inline fn Scopes.search<T: Copy + Owned>(
   self,
   paths: [Text?],
   sources: [Packed],
   find: pure fn([Size], [Packed]) -> List<(Size, Size, T)> allowing threaded,
-) -> List<(Size, Size, T)> {
+) -> List<InSource<T>> {
   var anywhere = List<Size>(), by_path = Map<Text, List<Size>>()
   for i, given in paths {
     if given is some(path) and not @named_by(path).is_empty() {
@@ -86,5 +87,5 @@ pub inline fn Scopes.search<T: Copy + Owned>(
   })
 
   if not anywhere.is_empty() { by_group.push(find(anywhere, sources)) }
-  by_group.flatten()
+  by_source(by_group.flatten())
 }

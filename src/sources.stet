@@ -5,6 +5,7 @@ import io
 import xxh
 import ./bridging { Bridged, Bridger, Collector }
 import ./encoding
+import ./grouping { InSource }
 import ./lost { Lost }
 import ./matches { Matches }
 import ./packed { Packed }
@@ -12,7 +13,7 @@ import ./report
 import ./scopes { Scopes }
 import ./search { Searcher }
 import ./spotting { Spots }
-import ./stale { InSource, Stale }
+import ./stale { Stale }
 import ./tracing { Drift, Scanner, Tracer, Verdict }
 import ./workers { share_out }
 

@@ -3,6 +3,7 @@
 import parallel
 import ./bridging { Bridged, Bridger, TooVague, free_steps }
 import ./document { Document }
+import ./grouping { InSource, by_source }
 import ./linking { Lead, Linker }
 import ./nesting { Nesting }
 import ./packed { Packed }
@@ -50,20 +51,9 @@ pub fn Stale.new(tracer: Tracer, bridger: Bridger, bridged: Bridged) -> Stale {
   Stale { tracer, all, spare_steps: bridger.spare_steps }
 }
 
-// What some of the stale samples have in one source.
-pub data InSource<T> { source: Size, by_sample: List<(Size, T)> }
-
-// Each item is a source, a sample and what it has there. The result is in the order of the sources.
-pub fn by_source<T: Copy + Owned>(items: [(Size, Size, T)]) -> List<InSource<T>> {
-  items.sorted_by(item => item.0).chunks_by(item => item.0).map(group => InSource<T> {
-    source: group[0].0,
-    by_sample: group.map(item => (item.1, item.2)),
-  })
-}
-
 pub fn Stale.trails(self, sources: [Packed], scopes: Scopes) -> List<InSource<List<Run>>> {
   paths = @all.map(each => @tracer.samples[each.sample.index].path)
-  all = scopes.search(paths, sources, (group, its_sources) => {
+  scopes.search(paths, sources, (group, its_sources) => {
     var found = List<(Size, Size, List<Run>)>()
     for n, best in best_trails(group.map(i => @all[i].sample.cuts[..]), its_sources) {
       for trail in best { found.push((trail.source, group[n], trail.runs)) }
@@ -71,8 +61,6 @@ pub fn Stale.trails(self, sources: [Packed], scopes: Scopes) -> List<InSource<Li
 
     found
   })
-
-  by_source(all)
 }
 
 fn Stale.open(self, text: [u8], encoded: Packed) -> (Opened, Sides) {

@@ -5,13 +5,15 @@ part proofs/tracing
 
 import parallel
 import ./bridging { Bridged }
+import ./chain { Chain }
 import ./codes { Code }
 import ./dictionary { Dictionary, Language }
 import ./document { Document, Place }
 import ./drift
 import ./encoder { Encoder }
 import ./filter { Sweep }
-import ./leads { Lead, best_leads }
+import ./grouping { InSource }
+import ./leads { best_leads }
 import ./lexer { Lexicon }
 import ./matches { Entry, Log, Matches, Source }
 import ./matching
@@ -337,9 +339,6 @@ pub spec fn Tracer.is_fair(
     }
 }
 
-// The samples whose leads are in one source.
-pub data Leads { source: Size, by_sample: List<(Size, Lead)> }
-
 // Returns the leads of the samples without gaps that aren't found so far, in the order of the
 // sources.
 pub fn Tracer.leads(
@@ -348,28 +347,20 @@ pub fn Tracer.leads(
   sources: [Packed],
   scopes: Scopes,
   core_count: Size,
-) -> List<Leads> {
+) -> List<InSource<Chain>> {
   unmatched = List
     .filled_by(verdicts.size, i => i)
     .filter(i => verdicts[i] is :not_found and not @has_gaps(i))
-  all = scopes.search(
-    unmatched.map(index => @samples[index].path),
-    sources,
-    (group, its_sources) => {
-      var in_scope = List<(Size, Size, Lead)>()
-      for n, best in best_leads(group.map(i => @codes[unmatched[i]]), its_sources, core_count) {
-        if best is some(lead) { in_scope.push((lead.source, unmatched[group[n]], lead)) }
+  scopes.search(unmatched.map(index => @samples[index].path), sources, (group, its_sources) => {
+    var in_scope = List<(Size, Size, Chain)>()
+    for n, best in best_leads(group.map(i => @codes[unmatched[i]]), its_sources, core_count) {
+      if best is some(lead) {
+        in_scope.push((lead.source, unmatched[group[n]], lead.chain))
       }
+    }
 
-      in_scope
-    },
-  )
-
-  var found = all.map(((source, sample, lead)) => (sample, Lead { ..lead, source }))
-  found.sort_by_int(((_, lead)) => lead.source)
-  found
-    .chunks_by(((_, lead)) => lead.source)
-    .map(group => Leads { source: group[0].1.source, by_sample: group })
+    in_scope
+  })
 }
 
 pub fn Tracer.has_gaps(self, sample: Size) -> Bool { not @samples[sample].gaps.is_empty() }
@@ -382,7 +373,7 @@ pub fn Tracer.splitter(self) -> Splitter { Splitter(@dictionary.language.lexicon
 // source's. If the text turns out too short for its codes, this returns none.
 pub fn Tracer.follow(
   self,
-  leads: Leads,
+  leads: InSource<Chain>,
   text: [u8],
   encoded: Packed,
   edit tokens: Splitter,

@@ -3,6 +3,7 @@
 // Whether two runs are a gap apart depends on the brackets between them, which takes the source's
 // text. So this only draws up a short list, and src/linking.stet chains the runs.
 import parallel
+import ./grouping { parts_of }
 import ./packed { Packed }
 import ./rolling { Width }
 import ./runs { Run }
@@ -23,7 +24,7 @@ pub fn best_trails(samples: [[Cut]], sources: [Packed]) -> List<List<Trail>> {
   sought = List.filled_by(rolling.max_width, i => i + 1).filter_map(width => Sought(width, samples))
   var places = sought.map(each => each.seeds.no_places())
   var best = List.filled(samples.size, List<Trail>())
-  for parts in leads.parts_of(sources).chunks(refresh_gap) {
+  for parts in parts_of(sources).chunks(refresh_gap) {
     wanted = List.filled_by(sought.size, i => sought[i].seeds.wanted(places[i]))
     var hits = parallel.map(parts, ((start, end)) => {
       List.filled_by(sought.size, i => sought[i].seeds.find(wanted[i], sources[start..end]))

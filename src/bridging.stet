@@ -3,11 +3,12 @@
 // The rolling hash finds each piece as if it were a sample. In a source that has all of a sample's
 // pieces, src/ways.stet then tries to bridge the gaps from each place of the first.
 import ./dictionary { Language }
+import ./findings { Origin }
 import ./packed { Packed }
 import ./report
 import ./shortened { Cut, Opened, Shortened }
 import ./spotting { Spots, Spotter }
-import ./tracing { Origin, Tracer }
+import ./tracing { Tracer }
 import ./ways { OutOfSteps, Search }
 import ./renaming
 import ./splitter
@@ -115,20 +116,12 @@ fn Tally.add(
     return
   }
 
-  there = tracing.lexemes_along(
-    way, sample.bounds, opened.document, opened.tokens, bridger.language.lexicon,
-  )
+  there = opened.document.lexemes_along(way, sample.bounds, opened.tokens, bridger.language.lexicon)
   agreement = renaming.agree(sample.lexemes, there, bridger.language.keywords)
   if agreement.size < sample.lexemes.size { panic("a way is a full match") }
-  renames = tracing.renames_in(agreement)
 
-  origin = Origin {
-    source: file.index,
-    place: opened.document.place(opened.tokens.start(way[0])),
-    renames,
-    skips: tracing.skips_along(way, sample.bounds, edit opened.document, opened.tokens),
-  }
-
+  origin =
+    Origin.along(way, sample.bounds, agreement, file.index, edit opened.document, opened.tokens)
   renamed = origin.renames.size
   lines = report.describe_origin("matches", file.name, origin)
   @listed.push(Listed { renamed, source: file.index, lines })

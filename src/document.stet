@@ -102,6 +102,25 @@ pub fn Document.lexemes(
   })
 }
 
+// Returns the tokens for the pieces that a way has places for, as far as there are any. `bounds`
+// has where each piece begins in its sample, and where the last ends.
+pub fn Document.lexemes_along(
+  self,
+  way: [Size],
+  bounds: [Size],
+  tokens: Splitter,
+  lexicon: Lexicon,
+) -> List<Lexeme> {
+  from self
+
+  var all = List<Lexeme>()
+  for k, start in way {
+    all.append(@lexemes(tokens, start, bounds[k + 1] - bounds[k], lexicon))
+  }
+
+  all
+}
+
 // Returns true if the token is the first on its line, not counting a long string's line breaks.
 // `tokens` has to hold the one before it too.
 pub inline fn Document.begins_line(self, tokens: Splitter, token: Size) -> Bool {

@@ -8,6 +8,8 @@
 import ./bridging { free_steps }
 import ./codes { Code }
 import ./document { Document }
+import ./drifts
+import ./findings { Drift }
 import ./grouping { InSource, by_source, parts_of }
 import ./packed { Packed }
 import ./positions { Positions }
@@ -15,8 +17,7 @@ import ./reach { Reach }
 import ./scopes { Scopes }
 import ./shortened { Cut, Opened }
 import ./spotting { Spots, Spotter }
-import ./tracing { Drift, Tracer, Verdict }
-import ./stale
+import ./tracing { Tracer, Verdict }
 import ./ways { OutOfSteps, Search, Source }
 
 // An origin has at least this many of the sample's tokens, and at least half of them.
@@ -177,5 +178,5 @@ pub fn Lost.origins(self) -> List<InSource<Reach>> {
 pub fn Lost.follow(self, origins: InSource<Reach>, text: [u8]) -> List<(Size, Drift)> {
   var document = Document(text), tokens = @tracer.splitter()
   tokens.split(text)
-  stale.drifts_from(origins, @tracer, edit document, tokens)
+  drifts.from_reaches(origins, @tracer, edit document, tokens)
 }

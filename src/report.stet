@@ -2,10 +2,11 @@
 import printf
 import ./bridging { Bridged, Tally }
 import ./document { Place }
+import ./findings { Drift, Origin, Token }
 import ./matches { Match, Matches, Renames, Spelling }
 import ./matching { Pair }
 import ./naming { row_size }
-import ./tracing { Drift, Origin, Token, Tracer, Verdict }
+import ./tracing { Tracer, Verdict }
 
 pub data Report {
   tracer: read Tracer,

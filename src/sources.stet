@@ -5,6 +5,7 @@ import io
 import xxh
 import ./bridging { Bridged, Bridger, Collector }
 import ./encoding
+import ./findings { Drift }
 import ./grouping { InSource }
 import ./lost { Lost }
 import ./matches { Matches }
@@ -14,7 +15,7 @@ import ./scopes { Scopes }
 import ./search { Searcher }
 import ./spotting { Spots }
 import ./stale { Stale }
-import ./tracing { Drift, Scanner, Tracer, Verdict }
+import ./tracing { Scanner, Tracer, Verdict }
 import ./workers { share_out }
 
 // A file's device and inode.

@@ -2,7 +2,8 @@
 // short list are read again for their leads, and then the one with the best is read for the drift.
 import parallel
 import ./bridging { Bridged, Bridger, TooVague, free_steps }
-import ./document { Document }
+import ./drifts
+import ./findings { Drift }
 import ./grouping { InSource, by_source }
 import ./linking { Lead, Linker }
 import ./nesting { Nesting }
@@ -10,10 +11,9 @@ import ./packed { Packed }
 import ./runs { Run }
 import ./scopes { Scopes }
 import ./shortened { Opened, Shortened }
-import ./splitter { Splitter }
 import ./stretches { Pairing, Side }
 import ./trails { best_trails }
-import ./tracing { Drift, Tracer }
+import ./tracing { Tracer }
 import ./ways { OutOfSteps }
 import ./reach { Reach }
 
@@ -116,27 +116,7 @@ pub fn Stale.follow(
   }
 
   origins = InSource<Reach> { source: leads.source, by_sample }
-  drifts_from(origins, @tracer, edit opened.document, opened.tokens)
-}
-
-// `origins` has samples by their indexes. `document` and `tokens` are the source's.
-pub fn drifts_from(
-  origins: InSource<Reach>,
-  tracer: Tracer,
-  edit document: Document,
-  tokens: Splitter,
-) -> List<(Size, Drift)> {
-  var sample_tokens = tracer.splitter(), drifts = List<(Size, Drift)>()
-  for (index, best) in origins.by_sample {
-    sample = tracer.samples[index]
-    sample_tokens.split(sample.text)
-    drift =
-      tracer.drift_from(sample, sample_tokens, origins.source, edit document, tokens, best.way)
-    if drift.matched != best.size { panic("the spellings agree as far as the codes do") }
-    drifts.push((index, drift))
-  }
-
-  drifts
+  drifts.from_reaches(origins, @tracer, edit opened.document, opened.tokens)
 }
 
 // Returns none if the lead isn't good enough.

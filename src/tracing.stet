@@ -8,19 +8,19 @@ import ./bridging { Bridged }
 import ./chain { Chain }
 import ./codes { Code }
 import ./dictionary { Dictionary, Language }
-import ./document { Document, Place }
+import ./document { Document }
 import ./drift
+import ./drifts
+import ./findings { Drift }
 import ./encoder { Encoder }
 import ./filter { Sweep }
 import ./grouping { InSource }
 import ./leads { best_leads }
-import ./lexer { Lexicon }
 import ./matches { Entry, Log, Matches, Source }
 import ./matching
 import ./naming { Names }
 import ./packed { Packed }
 import ./pattern
-import ./renaming { Lexeme }
 import ./scopes { Scopes }
 import ./search { Searcher }
 import ./splitter { Splitter }
@@ -37,33 +37,6 @@ pub data Sample {
 
 // Returns where each piece begins, and where the last ends.
 pub fn Sample.bounds(self, token_count: Size) -> List<Size> { [0] + @gaps + [token_count] }
-
-// A name in the sample, and the one that the source has for it.
-pub data Rename { from: Text, to: Text }
-
-// Where a sample begins in a source. `renames` has the names that differ, in the tokens that match
-// from there.
-pub data Origin { source: Size, place: Place, renames: List<Rename>, skips: List<Skip> = [] }
-
-// How many tokens a gap skips, and where the next piece begins.
-pub data Skip { size: Size, to: Place }
-
-pub data Token { spelling: Text, place: Place }
-
-// The first token at which a sample and its origin part.
-pub data Drift {
-  origin: Origin,
-  matched: Size,    // This many tokens come before it.
-  is_at_gap: Bool,  // It follows a gap, and fits nowhere that the gap could skip to.
-  in_sample: Token,
-  in_source: Token?,  // This is none at a gap, or if the source has ended.
-  reason: Reason?,
-}
-
-// Why two tokens don't match, where their spellings don't show it.
-pub type Reason =
-  | clash(Rename)     // Both are names, and this is the first pair that has one of them.
-  | one_is_in_string  // They're spelled the same, but only one of them is a name.
 
 pub type Verdict = up_to_date | out_of_date(Drift) | not_found | empty
 
@@ -378,114 +351,30 @@ pub fn Tracer.follow(
   encoded: Packed,
   edit tokens: Splitter,
 ) -> List<(Size, Drift)>? {
-  var source = Document(text), sample_tokens = @splitter(), drifts = List<(Size, Drift)>()
+  var source = Document(text), sample_tokens = @splitter(), found = List<(Size, Drift)>()
   tokens.begin(text)
   for (index, lead) in leads.by_sample.sorted_by(
     ((i, lead)) => drift.earliest_start(@codes[i], lead.first)
   ) {
-    (sample, its_codes) = (@samples[index], @codes[index])
+    its_codes = @codes[index]
     end = min(lead.first.in_source + its_codes.size, encoded.size)
     tokens.advance(text, max(drift.earliest_start(its_codes, lead.first) - 1, 0), end)
     if tokens.first + tokens.count < end { return none }
 
     start = drift.origin(its_codes, lead, encoded, token => source.begins_line(tokens, token))
       else continue
-    sample_tokens.split(sample.text)
-    drifts.push(
-      (index, @drift_from(sample, sample_tokens, leads.source, edit source, tokens, [start]))
+    sample_tokens.split(@samples[index].text)
+    drifted = drifts.along(
+      [start],
+      @samples[index],
+      sample_tokens,
+      leads.source,
+      edit source,
+      tokens,
+      @language(),
     )
+    found.push((index, drifted))
   }
 
-  drifts
-}
-
-// `way` has the origin, and where the piece after each gap that's crossed begins.
-pub fn Tracer.drift_from(
-  self,
-  sample: Sample,
-  sample_tokens: Splitter,
-  source_index: Size,
-  edit source: Document,
-  tokens: Splitter,
-  way: [Size],
-) -> Drift {
-  from constants
-
-  language = @dictionary.language
-  var document = Document(sample.text, sample.first_line)
-  here = document.lexemes(sample_tokens, 0, sample_tokens.count, language.lexicon)
-  bounds = sample.bounds(here.size)
-  there = lexemes_along(way, bounds, source, tokens, language.lexicon)
-  agreement = renaming.agree(here, there, language.keywords)
-  at = agreement.size
-  if at == here.size { panic("the search finds every full match") }
-
-  var reason: Reason? = none
-  other = there.get(at)
-  are_names =
-    other is some(word) and here[at].is_name(language.keywords) and word.is_name(language.keywords)
-  if not are_names and other?.spelling == here[at].spelling { reason = :one_is_in_string }
-  for from, to in agreement.names {
-    if are_names and reason is none and (from == here[at].spelling or to == there[at].spelling) {
-      reason = :clash(Rename(from, to))
-    }
-  }
-
-  (spelling, other_spelling) =
-    (here[at].spelling.utf8_lossy(), other.map(word => word.spelling.utf8_lossy()))
-  last = way.size - 1
-  Drift {
-    origin: Origin {
-      source: source_index,
-      place: source.place(tokens.start(way[0])),
-      renames: renames_in(agreement),
-      skips: skips_along(way, bounds, edit source, tokens),
-    },
-    matched: at,
-    is_at_gap: sample.gaps.has(at),
-    in_sample: Token { spelling, place: document.place(sample_tokens.start(at)) },
-    in_source: other_spelling.map(text => Token {
-      spelling: text,
-      place: source.place(tokens.start(way[last] + at - bounds[last])),
-    }),
-    reason,
-  }
-}
-
-// Returns the source's tokens for the pieces that a way has places for, as far as it has them.
-pub fn lexemes_along(
-  way: [Size],
-  bounds: [Size],
-  source: Document,
-  tokens: Splitter,
-  lexicon: Lexicon,
-) -> List<Lexeme> {
-  from source
-
-  var all = List<Lexeme>()
-  for k, start in way {
-    all.append(source.lexemes(tokens, start, bounds[k + 1] - bounds[k], lexicon))
-  }
-
-  all
-}
-
-pub fn skips_along(
-  way: [Size],
-  bounds: [Size],
-  edit source: Document,
-  tokens: Splitter,
-) -> List<Skip> {
-  List.filled_by(way.size - 1, k => Skip {
-    size: (way[k + 1] - way[k]) - (bounds[k + 1] - bounds[k]),
-    to: source.place(tokens.start(way[k + 1])),
-  })
-}
-
-pub fn renames_in(agreement: renaming.Agreement) -> List<Rename> {
-  agreement.names.filter_map((from, to) => if from == to { none } else { Rename(from, to) })
-}
-
-fn Rename.new(from: [u8], to: [u8]) -> Rename {
-  Rename { from: from.utf8_lossy(), to: to.utf8_lossy() }
+  found
 }

@@ -1,4 +1,5 @@
 import random
+import ./findings { Origin, Rename }
 import ./fingerprint { Fingerprint }
 import ./helpers { Word, is_renaming, odd_text, spelled, syntaxes, tiny_language }
 import ./keywords { Keywords }

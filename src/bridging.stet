@@ -2,6 +2,7 @@
 //
 // The rolling hash finds each piece as if it were a sample. In a source that has all of a sample's
 // pieces, src/ways.stet then tries to bridge the gaps from each place of the first.
+import ./budget { Budget, TooVague }
 import ./dictionary { Language }
 import ./findings { Origin }
 import ./packed { Packed }
@@ -9,26 +10,13 @@ import ./report
 import ./shortened { Cut, Opened, Shortened }
 import ./spotting { Spots, Spotter }
 import ./tracing { Tracer }
-import ./ways { OutOfSteps, Search }
+import ./ways { Search }
 import ./renaming
 import ./splitter
 
-// What each of a sample's two tries may take in one source. That's enough for a sample with many
-// names to have them compared, and for one that begins in many places to be tried at each.
-pub fn free_steps(cuts: [Cut], source_size: Size) -> Int {
-  names = cuts.sum(cut => cut.names.size)
-  50 * source_size + 2 * names * names
-}
-
-// What the second tries take beyond that, in all the sources together, comes out of these.
-const default_spare_steps = 200_000_000
-
-// It took too long to decide the sample that has this index.
-pub type TooVague { pub sample: Size }
-
 pub type Bridger {
   pub readonly samples: List<Shortened>,
-  pub readonly spare_steps: Int,
+  spare_steps: Int,
   language: read Language,
   max_listed: Int?,
   spotter: Spotter,
@@ -37,7 +25,7 @@ pub type Bridger {
 pub fn Bridger.new(
   tracer: Tracer,
   max_listed: Int?,
-  spare_steps: Int = default_spare_steps,
+  spare_steps: Int = budget.spare_for_matches,
 ) -> Bridger {
   from tracer
 
@@ -54,25 +42,30 @@ pub data Tally {
   count: Size = 0,
   listed: List<Listed> = [],
   by_renamed: List<Size> = [],  // This counts those listed by how many names they rename.
-  spare_steps_taken: Int = 0,
 }
+
+// What one core has found and spent, for each sample.
+pub type Collected { tallies: List<Tally>, budgets: List<Budget> }
 
 // Searches sources on one core, which has to get them in order.
 pub type Collector {
-  tallies: List<Tally>,
+  collected: Collected,
   spots: Spots,
   first_too_vague: Size,  // The run will be refused, so the samples from this one on don't matter.
 }
 
 pub fn Collector.new(bridger: Bridger) -> Collector {
   Collector {
-    tallies: List.filled(bridger.samples.size, Tally {}),
+    collected: Collected {
+      tallies: List.filled(bridger.samples.size, Tally {}),
+      budgets: List.filled(bridger.samples.size, Budget(bridger.spare_steps)),
+    },
     spots: Spots(bridger.spotter),
     first_too_vague: bridger.samples.size,
   }
 }
 
-pub fn Collector.into_tallies(take self) -> List<Tally> { take @tallies }
+pub fn Collector.finish(take self) -> Collected { take @collected }
 
 // `name` is the source's, and is safe to print.
 pub data File { index: Size, name: Str, text: [u8], encoded: read Packed }
@@ -90,16 +83,15 @@ pub fn Collector.search(edit self, file: File, bridger: Bridger) {
 fn Collector.search_for(edit self, i: Size, file: File, edit opened: Opened, bridger: Bridger) {
   (sample, patterns) = (bridger.samples[i], bridger.spotter.patterns[i])
   pieces = List.filled_by(sample.cuts.size, k => sample.cuts[k].at(@spots.places[patterns[k]]))
-  edit tally = @tallies[i]
-  free = free_steps(sample.cuts, file.encoded.size)
-  var steps = free + bridger.spare_steps - tally.spare_steps_taken
-  found = Search { pieces, source: opened.source }.ways(free, edit steps) catch OutOfSteps(_) {
-    (tally.spare_steps_taken, @first_too_vague) = (bridger.spare_steps + 1, i)
+  found = @collected.budgets[i].spend(sample.cuts, file.encoded.size, (free, edit steps) => {
+    Search { pieces, source: opened.source }.ways(free, edit steps)
+  }) else {
+    @first_too_vague = i
     return
   }
 
+  edit tally = @collected.tallies[i]
   for way in found { tally.add(sample, way, file, edit opened, bridger) }
-  tally.spare_steps_taken = max(tally.spare_steps_taken, bridger.spare_steps - steps)
 }
 
 fn Tally.add(
@@ -148,17 +140,17 @@ pub data Bridged { by_sample: Map<Size, Tally> = Map() }
 pub fn Bridged.count(self, sample: Size) -> Size { @by_sample.get(sample)?.count else 0 }
 
 // Puts each core's tallies together. If samples are too vague, this fails with the first.
-pub fn Bridger.gather(self, take by_core: List<List<Tally>>) -> Bridged {
+pub fn Bridger.gather(self, take by_core: List<Collected>) -> Bridged {
   var bridged = Bridged {}
   for i, sample in @samples {
-    var all = Tally {}
-    for edit tallies in by_core {
-      all.count += tallies[i].count
-      all.listed.append(replace(edit tallies[i].listed, []))
-      all.spare_steps_taken += tallies[i].spare_steps_taken
+    var all = Tally {}, spent = Budget(@spare_steps)
+    for edit collected in by_core {
+      all.count += collected.tallies[i].count
+      all.listed.append(replace(edit collected.tallies[i].listed, []))
+      spent.add(collected.budgets[i])
     }
 
-    if all.spare_steps_taken > @spare_steps { fail TooVague { sample: sample.index } }
+    if spent.is_exceeded() { fail TooVague { sample: sample.index } }
     all.listed.sort_by(listed => (listed.renamed, listed.source))
     all.listed.truncate(@max_listed else all.count)
     bridged.by_sample[sample.index] = all

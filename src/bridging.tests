@@ -13,7 +13,7 @@ fn bridge(texts: [Str], sources: [Str], core_count: Size, spare_steps: Int) -> B
     collectors[index % core_count].search(File { index, name: "source", text, encoded }, bridger)
   }
 
-  bridger.gather(collectors.map(collector => collector.tallies))
+  bridger.gather(collectors.map(collector => collector.collected))
 }
 
 // The source has one name too few for it.

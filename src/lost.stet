@@ -5,7 +5,7 @@
 // longer than its best so far. That's done in rounds of a few sources. The hash finds the pieces of
 // all the prefixes at once, and just the sources that have all of some prefix's are read again.
 // Where a round ends changes no sample's answer, nor the steps that it takes.
-import ./bridging { free_steps }
+import ./budget { Budget }
 import ./codes { Code }
 import ./document { Document }
 import ./drifts
@@ -18,14 +18,10 @@ import ./scopes { Scopes }
 import ./shortened { Cut, Opened }
 import ./spotting { Spots, Spotter }
 import ./tracing { Tracer, Verdict }
-import ./ways { OutOfSteps, Search, Source }
+import ./ways { Search, Source }
 
 // An origin has at least this many of the sample's tokens, and at least half of them.
 const least_size = 8
-
-// Beyond its free steps, a sample has these for all the sources together. They're far fewer than
-// for full matches, since the run goes on, and many samples may use them up.
-const default_spare_steps = 20_000_000
 
 const parts_in_round = 4
 
@@ -34,7 +30,7 @@ data Sample {
   index: Size,
   cuts: List<Cut>,
   named: [Size],
-  spare_steps: Int,  // These are below 0 if it couldn't be decided.
+  budget: Budget,  // If this is exceeded, the sample stays not found.
   prefix: List<Cut>,
   best: (Size, Reach)? = none,
 }
@@ -42,7 +38,9 @@ data Sample {
 fn size_of(cuts: [Cut]) -> Size { cuts[cuts.size - 1].end() }
 
 // It has no full match, so nothing beats a place where only its last token drifts.
-fn Sample.is_open(self) -> Bool { @spare_steps >= 0 and size_of(@prefix) < size_of(@cuts) }
+fn Sample.is_open(self) -> Bool {
+  not @budget.is_exceeded() and size_of(@prefix) < size_of(@cuts)
+}
 
 fn Sample.may_be_from(self, source: Size) -> Bool {
   @named.is_empty() or @named.get(@named.partition_point(each => each < source)) == source
@@ -54,7 +52,7 @@ pub fn Lost.new(
   tracer: Tracer,
   verdicts: [Verdict],
   scopes: Scopes,
-  spare_steps: Int = default_spare_steps,
+  spare_steps: Int = budget.spare_for_last_resort,
 ) -> Lost {
   from tracer, scopes
 
@@ -68,7 +66,7 @@ pub fn Lost.new(
       index,
       cuts,
       named: scopes.named_by(sample.path else ""),
-      spare_steps,
+      budget: Budget(spare_steps),
       prefix,
     })
   }
@@ -133,9 +131,7 @@ pub fn Lost.search(edit self, round: Round, candidates: [Candidate]) {
     spotted = size_of(sample.prefix)
     for (c, n) in by_sample[i] {
       if not sample.is_open() { break }
-      sample.search(candidates[c], round.spotter.patterns[n], spotted) catch OutOfSteps(_) {
-        sample.spare_steps = -1
-      }
+      sample.search(candidates[c], round.spotter.patterns[n], spotted)
     }
   })
 }
@@ -154,22 +150,24 @@ fn Sample.search(edit self, candidate: Candidate, patterns: [Size], spotted: Siz
     @prefix[k].at(if k < known { seen.places[patterns[k]] } else { later[k - known] })
   })
 
-  free = free_steps(@cuts, seen.codes.size)
-  var steps = free + @spare_steps
-  found = Search { pieces, source }.ways(free, edit steps)
-  if found.last() is some(last) {
-    first = Reach { size: size_of(@prefix), way: found[0] }
-    best = reach.furthest(@cuts, source, seen.codes, first, last[0], free, edit steps)
-    @prefix = shortened.prefix(@cuts, best.size + 1)
-    @best = (seen.index, best)
-  }
+  prefix_size = size_of(@prefix)
+  outcome = @budget.spend(@cuts, seen.codes.size, (free, edit steps) => {
+    found = Search { pieces, source }.ways(free, edit steps)
+    found.last().map(last => {
+      first = Reach { size: prefix_size, way: found[0] }
+      reach.furthest(@cuts, source, seen.codes, first, last[0], free, edit steps)
+    })
+  })
 
-  @spare_steps = min(@spare_steps, steps)
+  // It may have run out of steps, or have found no place for the prefix.
+  some(some(best)) = outcome else return
+  @prefix = shortened.prefix(@cuts, best.size + 1)
+  @best = (seen.index, best)
 }
 
 // Returns the samples that have an origin, by their indexes, once every round is done.
 pub fn Lost.origins(self) -> List<InSource<Reach>> {
-  by_source(@all.filter(sample => sample.spare_steps >= 0).filter_map(sample => {
+  by_source(@all.filter(sample => not sample.budget.is_exceeded()).filter_map(sample => {
     sample.best.map(((source, best)) => (source, sample.index, best))
   }))
 }

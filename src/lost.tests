@@ -10,7 +10,7 @@ fn outcomes(
   samples: [(Text, Text?)],
   sources: [Text],
   round_size: Size,
-  spare_steps: Int = default_spare_steps,
+  spare_steps: Int = budget.spare_for_last_resort,
 ) -> List<Text> {
   tracer = Tracer(samples.map(((text, path)) => sample_of(text, path)), tiny_language())
   var scanner = Scanner(tracer)

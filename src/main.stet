@@ -5,7 +5,7 @@ import cli
 import cores
 import io
 import system
-import ./bridging { TooVague }
+import ./budget { TooVague }
 import ./dictionary { Language }
 import ./encoding
 import ./gaps { GapMark }

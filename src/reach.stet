@@ -16,7 +16,7 @@ pub fn furthest(
   encoded: [Code],
   known: Reach,
   last_start: Size,
-  quick_steps: Int,
+  free_steps: Int,
   edit steps: Int,
 ) -> Reach {
   // Each piece can only begin within a range, which the places of the one before it give.
@@ -41,7 +41,7 @@ pub fn furthest(
     last = cuts[k].up_to(size)
     last_places = places_of(last.codes, encoded, ranges[k])
     pieces = List.filled_by(k, i => cuts[i].at(places[i])) + [last.at(last_places)]
-    if Search { pieces, source }.ways(quick_steps, edit steps).first() is some(way) {
+    if Search { pieces, source }.ways(free_steps, edit steps).first() is some(way) {
       best = Reach { size, way }
     } else {
       too_many = size

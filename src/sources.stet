@@ -3,7 +3,7 @@ import cli
 import cores
 import io
 import xxh
-import ./bridging { Bridged, Bridger, Collector }
+import ./bridging { Bridged, Bridger, Collected, Collector }
 import ./encoding
 import ./findings { Drift }
 import ./grouping { InSource }
@@ -191,7 +191,7 @@ fn scan_all(
 
       (encoded, recall)
     },
-    scan => (scan.scanner.into_log(), scan.collector.into_tallies()),
+    scan => (scan.scanner.into_log(), scan.collector.finish()),
   )
 
   var encoded = List<Packed>(), recalls = List<Recall>()
@@ -202,13 +202,13 @@ fn scan_all(
     recalls.push(recall)
   }
 
-  var found = Matches { logs: [] }, tallies = List<List<bridging.Tally>>()
-  for (log, its_tallies) in take scans.leftovers {
+  var found = Matches { logs: [] }, by_core = List<Collected>()
+  for (log, collected) in take scans.leftovers {
     found.logs.push(log)
-    tallies.push(its_tallies)
+    by_core.push(collected)
   }
 
-  (found, bridger.gather(tallies), encoded, recalls)
+  (found, bridger.gather(by_core), encoded, recalls)
 }
 
 // A sample that's also a source would match itself, and so would never be out of date.

@@ -1,7 +1,8 @@
 // The steps that give a drift to each sample that has gaps and no full match. The sources on its
 // short list are read again for their leads, and then the one with the best is read for the drift.
 import parallel
-import ./bridging { Bridged, Bridger, TooVague, free_steps }
+import ./bridging { Bridged, Bridger }
+import ./budget { Budget, TooVague }
 import ./drifts
 import ./findings { Drift }
 import ./grouping { InSource, by_source }
@@ -14,7 +15,6 @@ import ./shortened { Opened, Shortened }
 import ./stretches { Pairing, Side }
 import ./trails { best_trails }
 import ./tracing { Tracer }
-import ./ways { OutOfSteps }
 import ./reach { Reach }
 
 // A side, and the same mirrored.
@@ -32,7 +32,7 @@ fn Sides.linker(self, source: Sides, ids: [u32]) -> Linker {
 
 data Unmatched { sample: read Shortened, sides: Sides }
 
-pub type Stale { tracer: read Tracer, all: List<Unmatched>, spare_steps: Int }
+pub type Stale { tracer: read Tracer, all: List<Unmatched> }
 
 pub fn Stale.new(tracer: Tracer, bridger: Bridger, bridged: Bridged) -> Stale {
   var all = List<Unmatched>()
@@ -48,7 +48,7 @@ pub fn Stale.new(tracer: Tracer, bridger: Bridger, bridged: Bridged) -> Stale {
     all.push(Unmatched { sample, sides: Sides(side) })
   }
 
-  Stale { tracer, all, spare_steps: bridger.spare_steps }
+  Stale { tracer, all }
 }
 
 pub fn Stale.trails(self, sources: [Packed], scopes: Scopes) -> List<InSource<List<Run>>> {
@@ -133,17 +133,11 @@ fn Stale.reach_from(
     opened.document.begins_line(opened.tokens, token)
   })
 
-  free = free_steps(sample.cuts, encoded.size)
-  var steps = free + @spare_steps
-  reach.furthest(
-    sample.cuts,
-    opened.source,
-    sides.forward.codes,
-    Reach { size: 0, way: [start] },
-    start,
-    free,
-    edit steps,
-  ) catch OutOfSteps(_) {
-    fail TooVague { sample: sample.index }
-  }
+  var spent = Budget(budget.spare_for_drift)
+  known = Reach { size: 0, way: [start] }
+  best = spent.spend(sample.cuts, encoded.size, (free, edit steps) => {
+    reach.furthest(sample.cuts, opened.source, sides.forward.codes, known, start, free, edit steps)
+  })
+
+  best else fail TooVague { sample: sample.index }
 }

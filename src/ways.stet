@@ -31,7 +31,7 @@ pub fn Source.new(take ids: List<u32>, take nesting: Nesting) -> Source {
   Source { ids, nesting, uses }
 }
 
-pub type OutOfSteps {}
+pub data OutOfSteps {}
 
 pub data Search { pieces: [Piece], source: read Source }
 
@@ -96,11 +96,11 @@ pub spec fn Search.are_all_matches(self, found: [List<Size>]) -> Bool {
 }
 
 // Returns the first way from each place of the first piece that has one. It takes up to
-// `quick_steps` of its own, and if those aren't enough, it begins again with `steps`.
-pub fn Search.ways(self, quick_steps: Int, edit steps: Int) -> List<List<Size>> {
+// `free_steps` of its own, and if those aren't enough, it begins again with `steps`.
+pub fn Search.ways(self, free_steps: Int, edit steps: Int) -> List<List<Size>> {
   claim if succeeds { @are_all_matches(result) }
 
-  var left = quick_steps
+  var left = free_steps
   @first_ways(edit left) catch OutOfSteps(_) {
     places = @useful_places(edit steps)
     narrowed = Search { pieces: with_places(@pieces, places), source: @source }

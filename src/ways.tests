@@ -46,7 +46,7 @@ fn names_in(piece: [u8]) -> List<Name> {
 }
 
 // Each `_` of the sample is a gap.
-fn ways_of(sample: Str, text: Str, quick_steps: Int, max_steps: Int) -> List<List<Size>> {
+fn ways_of(sample: Str, text: Str, free_steps: Int, max_steps: Int) -> List<List<Size>> {
   parts = sample.split('_').list()
   (names, places) = (parts.map(part => names_in(part)), parts.map(part => places_in(text, part)))
   pieces = List.filled_by(parts.size, k => Piece {
@@ -58,7 +58,7 @@ fn ways_of(sample: Str, text: Str, quick_steps: Int, max_steps: Int) -> List<Lis
   changes = text.bytes.map(byte => i8(change_of(byte)))
   source = Source(text.bytes.map(byte => u32(byte)), Nesting(changes))
   var steps = max_steps
-  Search { pieces, source }.ways(quick_steps, edit steps)
+  Search { pieces, source }.ways(free_steps, edit steps)
 }
 
 fn way_from(start: Size, sample: Str, text: Str, max_steps: Int = 1_000_000) -> List<Size>? {
@@ -78,8 +78,8 @@ test "the way is the first of all the choices of gaps that match" (seed: u32) {
       plain_way(pieces.map(piece => piece[..]), text, [start], text[start..][..pieces[0].size])
     })
 
-    for quick_steps in [0, 20, 1_000_000] {
-      expect ways_of(pieces.join("_"), text, quick_steps, 1_000_000) == expected
+    for free_steps in [0, 20, 1_000_000] {
+      expect ways_of(pieces.join("_"), text, free_steps, 1_000_000) == expected
     }
   }
 }

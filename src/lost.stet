@@ -17,7 +17,7 @@ import ./reach { Reach }
 import ./scopes { Scopes }
 import ./shortened { Cut, Opened }
 import ./spotting { Spots, Spotter }
-import ./tracing { Tracer, Verdict }
+import ./tracing { Tracer }
 import ./ways { Search, Source }
 
 // An origin has at least this many of the sample's tokens, and at least half of them.
@@ -48,18 +48,19 @@ fn Sample.may_be_from(self, source: Size) -> Bool {
 
 pub type Lost { tracer: read Tracer, all: List<Sample> }
 
+// `indexes` are those of the samples to look for.
 pub fn Lost.new(
   tracer: Tracer,
-  verdicts: [Verdict],
+  indexes: [Size],
   scopes: Scopes,
   spare_steps: Int = budget.spare_for_last_resort,
 ) -> Lost {
   from tracer, scopes
 
   var all = List<Sample>()
-  for index, sample in tracer.samples {
-    size = tracer.codes[index].size
-    if verdicts[index] is not :not_found or size <= least_size { continue }
+  for index in indexes {
+    (sample, size) = (tracer.samples[index], tracer.codes[index].size)
+    if size <= least_size { continue }
     cuts = shortened.cuts_of(tracer.codes[index].unpack(0, size), sample.gaps)
     prefix = shortened.prefix(cuts, max(size.ceil_div(2), least_size))
     all.push(Sample {

@@ -18,7 +18,7 @@ fn outcomes(
   encoded = List.filled_by(sources.size, i => scanner.scan(i, sources[i], tracer, searcher))
   names = List.filled_by(sources.size, i => "source{i}")
   scopes = Scopes(samples.filter_map(sample => sample.1), names.map(name => name[..]))
-  var lost = Lost(tracer, List.filled(samples.size, Verdict.not_found), scopes, spare_steps)
+  var lost = Lost(tracer, List<Size>.filled_by(samples.size, i => i), scopes, spare_steps)
   for first in 0..sources.size by round_size {
     round = lost.next_round() else break
     var spots = Spots(round.spotter), candidates = List<Candidate>()

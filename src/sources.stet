@@ -1,20 +1,16 @@
 // Reads the source files on all cores, and has src/tracing.stet trace the samples in them.
 import cli
-import cores
 import io
 import xxh
 import ./bridging { Bridged, Bridger, Collected, Collector }
 import ./encoding
-import ./findings { Drift }
 import ./grouping { InSource }
-import ./lost { Lost }
 import ./matches { Matches }
+import ./origins
 import ./packed { Packed }
 import ./report
 import ./scopes { Scopes }
 import ./search { Searcher }
-import ./spotting { Spots }
-import ./stale { Stale }
 import ./tracing { Scanner, Tracer, Verdict }
 import ./workers { share_out }
 
@@ -45,103 +41,32 @@ pub fn trace(
 
   // A full match counts in any source, so `scopes` only narrows the search for origins.
   bridger = Bridger(tracer, max_listed)
-  (found, bridged, encoded, recalls) = scan_all(tracer, bridger, files, sample_ids, max_listed)
-  leads = tracer.leads(tracer.verdicts(found, bridged, Map()), encoded, scopes, cores.count())
-  followed = share_out(
-    leads.size,
-    () => (tracer.splitter(), List<u8>()),
-    (edit state, i) => {
-      (file, index) = (files[leads[i].source], leads[i].source)
-      size = read_again(file, recalls[index], sample_ids, edit state.1)
-      tracer.follow(leads[i], state.1[..size], encoded[index], edit state.0)
-        else fail io.error(file.path(), :changed)
-    },
-    _ => (),
-  )
-
-  var by_source = take followed.results
-  by_source.append(
-    follow_stale(Stale(tracer, bridger, bridged), files, scopes, encoded, recalls, sample_ids)
-  )
-
-  var drifts = Map<Size, Drift>()
-  for in_one_source in take by_source {
-    for (sample, drift) in take in_one_source { drifts[sample] = drift }
-  }
-
-  not_found = Lost(tracer, tracer.verdicts(found, bridged, drifts), scopes)
-  for in_one_source in take follow_lost(not_found, files, encoded, recalls, sample_ids) {
-    for (sample, drift) in take in_one_source { drifts[sample] = drift }
-  }
-
+  (found, bridged, sources) = scan_all(tracer, bridger, files, sample_ids, max_listed)
+  so_far = tracer.verdicts(found, bridged, Map())
+  stale = List<Size>.filled_by(so_far.size, i => i).filter(i => so_far[i] is :not_found)
+  drifts = origins.find(tracer, stale, scopes, sources)
   Traced { verdicts: tracer.verdicts(found, bridged, drifts), matches: found, bridged }
 }
 
-// Returns the drifts of the samples that have gaps, by their sources.
-fn follow_stale(
-  samples: Stale,
+// The sources, once they've been scanned. Their codes are kept, and their texts are read again.
+pub type Sources {
+  pub readonly codes: List<Packed>,
   files: [cli.File],
-  scopes: Scopes,
-  encoded: [Packed],
-  recalls: [Recall],
-  sample_ids: Set<FileId>,
-) -> List<List<(Size, Drift)>> {
-  trails = samples.trails(encoded, scopes)
-  all_leads = with_texts(trails, files, recalls, sample_ids, (found, text) => {
-    samples.leads(found, text, encoded[found.source])
-  })
-
-  with_texts(stale.best_leads(all_leads), files, recalls, sample_ids, (leads, text) => {
-    samples.follow(leads, text, encoded[leads.source])
-  })
-}
-
-// Returns the drifts of the samples that no lead has given one, by their sources.
-fn follow_lost(
-  take samples: Lost,
-  files: [cli.File],
-  encoded: [Packed],
-  recalls: [Recall],
-  sample_ids: Set<FileId>,
-) -> List<List<(Size, Drift)>> {
-  for (first, end) in lost.rounds_of(encoded) {
-    round = samples.next_round() else break
-    candidates = share_out(
-      end - first,
-      () => (Spots(round.spotter), List<u8>()),
-      (edit state, i) => {
-        index = first + i
-        seen = samples.sight(round, index, encoded[index], edit state.0) else return none
-        size = read_again(files[index], recalls[index], sample_ids, edit state.1)
-        samples.candidate(seen, state.1[..size])
-      },
-      _ => (),
-    )
-
-    var all = List<lost.Candidate>()
-    for candidate in take candidates.results { all.push(candidate else continue) }
-    samples.search(round, all)
-  }
-
-  with_texts(samples.origins(), files, recalls, sample_ids, (origins, text) => {
-    samples.follow(origins, text)
-  })
+  sample_ids: read Set<FileId>,
+  recalls: List<Recall>,
 }
 
 // Calls `work` with each item and the text of its source, on all cores.
-inline fn with_texts<T: Copy + Owned, R: Copy + Owned, E: Copy>(
+pub inline fn Sources.with_texts<T: Copy + Owned, R: Copy + Owned, E: Copy>(
+  self,
   items: [InSource<T>],
-  files: [cli.File],
-  recalls: [Recall],
-  sample_ids: Set<FileId>,
   work: concurrent fn(InSource<T>, [u8]) -> R fails E,
 ) -> List<R> {
   done = share_out(
     items.size,
     () => List<u8>(),
     (edit buffer, i) => {
-      index = items[i].source
-      size = read_again(files[index], recalls[index], sample_ids, edit buffer)
+      size = @read_again(items[i].source, edit buffer)
       work(items[i], buffer[..size])
     },
     _ => (),
@@ -151,31 +76,28 @@ inline fn with_texts<T: Copy + Owned, R: Copy + Owned, E: Copy>(
 }
 
 // Reads a source into the start of `buffer`, and returns its size. It has to be what was scanned.
-fn read_again(
-  file: cli.File,
-  recall: Recall,
-  sample_ids: Set<FileId>,
-  edit buffer: List<u8>,
-) -> Size {
+pub fn Sources.read_again(self, index: Size, edit buffer: List<u8>) -> Size {
+  (file, recall) = (@files[index], @recalls[index])
   if recall is :kept(text) {
     buffer.grow_to(text.size, 0)
     buffer[..text.size].copy_from(text)
     return text.size
   }
 
-  (size, now) = read_source(file, sample_ids, edit buffer)
+  (size, now) = read_source(file, @sample_ids, edit buffer)
   if now != recall { fail io.error(file.path(), :changed) }
   size
 }
 
-// Returns the matches, and each source's codes and how to read it again.
 fn scan_all(
   tracer: Tracer,
   bridger: Bridger,
   files: [cli.File],
   sample_ids: Set<FileId>,
   max_listed: Int?,
-) -> (Matches, Bridged, List<Packed>, List<Recall>) {
+) -> (Matches, Bridged, Sources) {
+  from files, sample_ids
+
   searcher = Searcher(tracer.codes)
   scans = share_out(
     files.size,
@@ -208,7 +130,7 @@ fn scan_all(
     by_core.push(collected)
   }
 
-  (found, bridger.gather(by_core), encoded, recalls)
+  (found, bridger.gather(by_core), Sources { codes: encoded, files, sample_ids, recalls })
 }
 
 // A sample that's also a source would match itself, and so would never be out of date.

@@ -5,23 +5,17 @@ part proofs/tracing
 
 import parallel
 import ./bridging { Bridged }
-import ./chain { Chain }
 import ./codes { Code }
 import ./dictionary { Dictionary, Language }
 import ./document { Document }
-import ./drift
-import ./drifts
 import ./findings { Drift }
 import ./encoder { Encoder }
 import ./filter { Sweep }
-import ./grouping { InSource }
-import ./leads { best_leads }
 import ./matches { Entry, Log, Matches, Source }
 import ./matching
 import ./naming { Names }
 import ./packed { Packed }
 import ./pattern
-import ./scopes { Scopes }
 import ./search { Searcher }
 import ./splitter { Splitter }
 
@@ -312,69 +306,8 @@ pub spec fn Tracer.is_fair(
     }
 }
 
-// Returns the leads of the samples without gaps that aren't found so far, in the order of the
-// sources.
-pub fn Tracer.leads(
-  self,
-  verdicts: [Verdict],
-  sources: [Packed],
-  scopes: Scopes,
-  core_count: Size,
-) -> List<InSource<Chain>> {
-  unmatched = List
-    .filled_by(verdicts.size, i => i)
-    .filter(i => verdicts[i] is :not_found and not @has_gaps(i))
-  scopes.search(unmatched.map(index => @samples[index].path), sources, (group, its_sources) => {
-    var in_scope = List<(Size, Size, Chain)>()
-    for n, best in best_leads(group.map(i => @codes[unmatched[i]]), its_sources, core_count) {
-      if best is some(lead) {
-        in_scope.push((lead.source, unmatched[group[n]], lead.chain))
-      }
-    }
-
-    in_scope
-  })
-}
-
 pub fn Tracer.has_gaps(self, sample: Size) -> Bool { not @samples[sample].gaps.is_empty() }
 
 pub fn Tracer.language(self) -> read Language { @dictionary.language }
 
 pub fn Tracer.splitter(self) -> Splitter { Splitter(@dictionary.language.lexicon) }
-
-// Returns the samples whose leads are good enough, with their drifts. `text` and `encoded` are the
-// source's. If the text turns out too short for its codes, this returns none.
-pub fn Tracer.follow(
-  self,
-  leads: InSource<Chain>,
-  text: [u8],
-  encoded: Packed,
-  edit tokens: Splitter,
-) -> List<(Size, Drift)>? {
-  var source = Document(text), sample_tokens = @splitter(), found = List<(Size, Drift)>()
-  tokens.begin(text)
-  for (index, lead) in leads.by_sample.sorted_by(
-    ((i, lead)) => drift.earliest_start(@codes[i], lead.first)
-  ) {
-    its_codes = @codes[index]
-    end = min(lead.first.in_source + its_codes.size, encoded.size)
-    tokens.advance(text, max(drift.earliest_start(its_codes, lead.first) - 1, 0), end)
-    if tokens.first + tokens.count < end { return none }
-
-    start = drift.origin(its_codes, lead, encoded, token => source.begins_line(tokens, token))
-      else continue
-    sample_tokens.split(@samples[index].text)
-    drifted = drifts.along(
-      [start],
-      @samples[index],
-      sample_tokens,
-      leads.source,
-      edit source,
-      tokens,
-      @language(),
-    )
-    found.push((index, drifted))
-  }
-
-  found
-}

@@ -4,6 +4,8 @@ import ./fingerprint { Fingerprint }
 import ./helpers { Word, is_renaming, odd_text, spelled, syntaxes, tiny_language }
 import ./keywords { Keywords }
 import ./lexer { Lexicon }
+import ./scopes { Scopes }
+import ./gapless_guess
 
 // A verdict, with its matches.
 type Finding = up_to_date(List<Origin>) | out_of_date(Drift) | not_found | empty
@@ -16,17 +18,16 @@ fn verdicts(samples: [Text], sources: [Text]) -> List<Finding> {
   )
   searcher = Searcher(tracer.codes)
   var scanners = [Scanner(tracer), Scanner { ..Scanner(tracer), step: 3 }]
-  var tokens = tracer.splitter()
   encoded =
     List.filled_by(sources.size, i => scanners[(i + 1) % 2].scan(i, sources[i], tracer, searcher))
   found = Matches { logs: scanners.map(scanner => scanner.log) }
-  var all_drifts = Map<Size, Drift>()
-  for leads in tracer.leads(tracer.verdicts(found, Bridged {}, Map()), encoded, Scopes([], []), 2) {
-    drifts = tracer.follow(leads, sources[leads.source], encoded[leads.source], edit tokens)
-    for (sample, drifted) in drifts else panic("the source is the same") {
-      all_drifts[sample] = drifted
-    }
-  }
+  unmatched = tracer.verdicts(found, Bridged {}, Map())
+  stale = List<Size>.filled_by(samples.size, i => i).filter(i => unmatched[i] is :not_found)
+  all_drifts = Map.of_pairs(
+    gapless_guess.leads(tracer, stale, encoded, Scopes([], []), 2).flat_map(leads => {
+      gapless_guess.follow(tracer, leads, sources[leads.source], encoded[leads.source])
+    })
+  )
 
   all = tracer.verdicts(found, Bridged {}, all_drifts)
   List.filled_by(all.size, i => match all[i] {
@@ -222,14 +223,4 @@ test "a near match isn't reported while there's a full one" {
   sources: List<Text> = ["a + b + 1 + c + a + 2", "\nx + y + 1 + z + x + 3"]
   expect outline(verdicts(["a + b + 1 + c + a + 3"], sources)[0]) == "[2]"
   expect outline(verdicts(["a + b + 1 + c + a + 3"], sources[..1])[0]) == "1 for 10"
-}
-
-test "a lead isn't followed into a text that isn't the one that was scanned" {
-  tracer =
-    Tracer([Sample { file: "file", first_line: 1, text: "1 2 3 4 5".bytes }], tiny_language())
-  var scanner = Scanner(tracer), tokens = tracer.splitter()
-  encoded = scanner.scan(0, "1 2 3 4 6", tracer, Searcher(tracer.codes))
-  leads = tracer.leads([:not_found], [encoded], Scopes([], []), 2)[0]
-  expect tracer.follow(leads, "1 2 3 4 6", encoded, edit tokens)?.size == 1
-  expect tracer.follow(leads, "1 2", encoded, edit tokens) is none
 }

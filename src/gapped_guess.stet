@@ -1,7 +1,6 @@
-// The steps that give a drift to each sample that has gaps and no full match. The sources on its
-// short list are read again for their leads, and then the one with the best is read for the drift.
+// The steps that guess the origin of a stale sample with gaps. The sources on its short list are
+// read again for their leads, and then the one with the best is read for the drift.
 import parallel
-import ./bridging { Bridged, Bridger }
 import ./budget { Budget, TooVague }
 import ./drifts
 import ./findings { Drift }
@@ -11,7 +10,7 @@ import ./nesting { Nesting }
 import ./packed { Packed }
 import ./runs { Run }
 import ./scopes { Scopes }
-import ./shortened { Opened, Shortened }
+import ./shortened { Cut, Opened }
 import ./stretches { Pairing, Side }
 import ./trails { best_trails }
 import ./tracing { Tracer }
@@ -30,32 +29,34 @@ fn Sides.linker(self, source: Sides, ids: [u32]) -> Linker {
   }
 }
 
-data Unmatched { sample: read Shortened, sides: Sides }
+// `index` is its place among all the samples.
+data StaleSample { index: Size, cuts: List<Cut>, sides: Sides }
 
-pub type Stale { tracer: read Tracer, all: List<Unmatched> }
+pub type GappedGuess { tracer: read Tracer, all: List<StaleSample> }
 
-pub fn Stale.new(tracer: Tracer, bridger: Bridger, bridged: Bridged) -> Stale {
-  var all = List<Unmatched>()
-  for sample in bridger.samples {
-    if bridged.count(sample.index) > 0 { continue }
-    whole = tracer.samples[sample.index]
+// `stale` has the indexes of samples with gaps.
+pub fn GappedGuess.new(tracer: Tracer, stale: [Size]) -> GappedGuess {
+  from tracer
+
+  all = stale.map(index => {
+    (sample, size) = (tracer.samples[index], tracer.codes[index].size)
     side = Side {
-      codes: tracer.codes[sample.index].unpack(0, sample.lexemes.size),
-      nesting: Nesting(nesting.depth_changes(whole.text, tracer.language().lexicon)),
-      bounds: sample.bounds,
+      codes: tracer.codes[index].unpack(0, size),
+      nesting: Nesting(nesting.depth_changes(sample.text, tracer.language().lexicon)),
+      bounds: sample.bounds(size),
     }
 
-    all.push(Unmatched { sample, sides: Sides(side) })
-  }
+    StaleSample { index, cuts: shortened.cuts_of(side.codes, sample.gaps), sides: Sides(side) }
+  })
 
-  Stale { tracer, all }
+  GappedGuess { tracer, all }
 }
 
-pub fn Stale.trails(self, sources: [Packed], scopes: Scopes) -> List<InSource<List<Run>>> {
-  paths = @all.map(each => @tracer.samples[each.sample.index].path)
+pub fn GappedGuess.trails(self, sources: [Packed], scopes: Scopes) -> List<InSource<List<Run>>> {
+  paths = @all.map(each => @tracer.samples[each.index].path)
   scopes.search(paths, sources, (group, its_sources) => {
     var found = List<(Size, Size, List<Run>)>()
-    for n, best in best_trails(group.map(i => @all[i].sample.cuts[..]), its_sources) {
+    for n, best in best_trails(group.map(i => @all[i].cuts[..]), its_sources) {
       for trail in best { found.push((trail.source, group[n], trail.runs)) }
     }
 
@@ -63,7 +64,7 @@ pub fn Stale.trails(self, sources: [Packed], scopes: Scopes) -> List<InSource<Li
   })
 }
 
-fn Stale.open(self, text: [u8], encoded: Packed) -> (Opened, Sides) {
+fn GappedGuess.open(self, text: [u8], encoded: Packed) -> (Opened, Sides) {
   from text
 
   all = encoded.unpack(0, encoded.size)
@@ -72,7 +73,7 @@ fn Stale.open(self, text: [u8], encoded: Packed) -> (Opened, Sides) {
 }
 
 // `text` and `encoded` are the source's.
-pub fn Stale.leads(
+pub fn GappedGuess.leads(
   self,
   found: InSource<List<Run>>,
   text: [u8],
@@ -101,7 +102,7 @@ pub fn best_leads(all: [InSource<Lead>]) -> List<InSource<Lead>> {
 }
 
 // Returns the samples whose leads are good enough, by their indexes, with their drifts.
-pub fn Stale.follow(
+pub fn GappedGuess.follow(
   self,
   leads: InSource<Lead>,
   text: [u8],
@@ -111,16 +112,14 @@ pub fn Stale.follow(
   reaches =
     parallel.map(leads.by_sample, ((i, lead)) => @reach_from(i, lead, opened, sides, encoded))
   var by_sample = List<(Size, Reach)>()
-  for n, (i, _) in leads.by_sample {
-    by_sample.push((@all[i].sample.index, reaches[n] else continue))
-  }
+  for n, (i, _) in leads.by_sample { by_sample.push((@all[i].index, reaches[n] else continue)) }
 
   origins = InSource<Reach> { source: leads.source, by_sample }
   drifts.from_reaches(origins, @tracer, edit opened.document, opened.tokens)
 }
 
 // Returns none if the lead isn't good enough.
-fn Stale.reach_from(
+fn GappedGuess.reach_from(
   self,
   i: Size,
   lead: Lead,
@@ -128,7 +127,7 @@ fn Stale.reach_from(
   sides: Sides,
   encoded: Packed,
 ) -> Reach? {
-  (sample, linker) = (@all[i].sample, @all[i].sides.linker(sides, opened.source.ids))
+  (sample, linker) = (@all[i], @all[i].sides.linker(sides, opened.source.ids))
   start = try linker.origin(lead, @tracer.codes[sample.index], encoded, token => {
     opened.document.begins_line(opened.tokens, token)
   })

@@ -1,6 +1,6 @@
 import random
 import ./helpers { sample_of, tiny_language }
-import ./tracing { Scanner }
+import ./scanning { Scanner }
 import ./search
 
 // Each `_` is a gap. The sources are dealt to the cores in turn.

@@ -1,7 +1,7 @@
 import random
 import ./helpers { sample_of, tiny_language, with_gap_marks }
+import ./scanning { Scanner }
 import ./search { Searcher }
-import ./tracing { Scanner }
 import ./plain
 
 // Returns each sample's origin and drift, as if none had a lead. The sources are source0 and so on.

@@ -6,7 +6,8 @@ import ./findings { Drift, Origin, Token }
 import ./matches { Match, Matches, Renames, Spelling }
 import ./matching { Pair }
 import ./naming { row_size }
-import ./tracing { Tracer, Verdict }
+import ./tracing { Tracer }
+import ./verdicts { Verdict }
 
 pub data Report {
   tracer: read Tracer,

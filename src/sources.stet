@@ -9,9 +9,11 @@ import ./matches { Matches }
 import ./origins
 import ./packed { Packed }
 import ./report
+import ./scanning { Scanner }
 import ./scopes { Scopes }
 import ./search { Searcher }
-import ./tracing { Scanner, Tracer, Verdict }
+import ./tracing { Tracer }
+import ./verdicts { Verdict }
 import ./workers { share_out }
 
 // A file's device and inode.
@@ -35,17 +37,17 @@ pub fn trace(
 ) -> Traced {
   claim if succeeds {
     result.verdicts.size == tracer.samples.size and every i, verdict in result.verdicts {
-      tracer.is_fair(verdict, i, result.matches, result.bridged)
+      verdicts.is_fair(tracer, verdict, i, result.matches, result.bridged)
     }
   }
 
   // A full match counts in any source, so `scopes` only narrows the search for origins.
   bridger = Bridger(tracer, max_listed)
   (found, bridged, sources) = scan_all(tracer, bridger, files, sample_ids, max_listed)
-  so_far = tracer.verdicts(found, bridged, Map())
+  so_far = verdicts.of_all(tracer, found, bridged, Map())
   stale = List<Size>.filled_by(so_far.size, i => i).filter(i => so_far[i] is :not_found)
   drifts = origins.find(tracer, stale, scopes, sources)
-  Traced { verdicts: tracer.verdicts(found, bridged, drifts), matches: found, bridged }
+  Traced { verdicts: verdicts.of_all(tracer, found, bridged, drifts), matches: found, bridged }
 }
 
 // The sources, once they've been scanned. Their codes are kept, and their texts are read again.

@@ -1,27 +1,33 @@
 import random
-import ./findings { Origin, Rename }
+import ./bridging { Bridged }
+import ./findings { Drift, Origin, Rename }
 import ./fingerprint { Fingerprint }
 import ./helpers { Word, is_renaming, odd_text, spelled, syntaxes, tiny_language }
 import ./keywords { Keywords }
 import ./lexer { Lexicon }
+import ./matches { Matches }
+import ./scanning { Scanner }
 import ./scopes { Scopes }
+import ./search { Searcher }
 import ./gapless_guess
+import ./pattern
+import ./verdicts
 
 // A verdict, with its matches.
 type Finding = up_to_date(List<Origin>) | out_of_date(Drift) | not_found | empty
 
 // The sources are shared between two scanners, one of which takes tiny steps.
-fn verdicts(samples: [Text], sources: [Text]) -> List<Finding> {
+fn findings_of(samples: [Text], sources: [Text]) -> List<Finding> {
   tracer = Tracer(
     samples.map(text => Sample { file: "file", first_line: 1, text: text.bytes }),
     tiny_language(),
   )
   searcher = Searcher(tracer.codes)
-  var scanners = [Scanner(tracer), Scanner { ..Scanner(tracer), step: 3 }]
+  var scanners = [Scanner(tracer), Scanner(tracer, step: 3)]
   encoded =
     List.filled_by(sources.size, i => scanners[(i + 1) % 2].scan(i, sources[i], tracer, searcher))
-  found = Matches { logs: scanners.map(scanner => scanner.log) }
-  unmatched = tracer.verdicts(found, Bridged {}, Map())
+  found = Matches { logs: scanners.map(scanner => scanner.into_log()) }
+  unmatched = verdicts.of_all(tracer, found, Bridged {}, Map())
   stale = List<Size>.filled_by(samples.size, i => i).filter(i => unmatched[i] is :not_found)
   all_drifts = Map.of_pairs(
     gapless_guess.leads(tracer, stale, encoded, Scopes([], []), 2).flat_map(leads => {
@@ -29,7 +35,7 @@ fn verdicts(samples: [Text], sources: [Text]) -> List<Finding> {
     })
   )
 
-  all = tracer.verdicts(found, Bridged {}, all_drifts)
+  all = verdicts.of_all(tracer, found, Bridged {}, all_drifts)
   List.filled_by(all.size, i => match all[i] {
     :up_to_date => :up_to_date(origins_of(found, i))
     :out_of_date(drifted) => :out_of_date(drifted)
@@ -65,7 +71,7 @@ test "the matches are just those of the spec, and each renaming works" (
     }
   }
 
-  match verdicts([spelled(sample)], sources.map(source => spelled(source)))[0] {
+  match findings_of([spelled(sample)], sources.map(source => spelled(source)))[0] {
     :empty => expect sample.is_empty()
     :out_of_date(_) | :not_found => expect expected.is_empty()
     :up_to_date(origins) => {
@@ -84,9 +90,9 @@ test "any text matches itself once, under any syntax, a few tokens at a time" (s
   for syntax in syntaxes {
     language = Language { lexicon: Lexicon(syntax), keywords: Keywords.parse("aa é REM") }
     tracer = Tracer([Sample { file: "file", first_line: 1, text }], language)
-    var scanner = Scanner { ..Scanner(tracer), step: 1 }
+    var scanner = Scanner(tracer, step: 1)
     _ = scanner.scan(0, text, tracer, Searcher(tracer.codes))
-    renamed_counts = Matches { logs: [scanner.log] }.of(0).map(found => found.renamed)
+    renamed_counts = Matches { logs: [scanner.into_log()] }.of(0).map(found => found.renamed)
     expect renamed_counts == if tracer.codes[0].size == 0 { [] } else { [0] }
   }
 }
@@ -94,20 +100,20 @@ test "any text matches itself once, under any syntax, a few tokens at a time" (s
 test "a long sample's overlapping matches are each listed once, across stretches" {
   sample = "a\n+\n".repeat(pattern.max_short_size / 2 + 1)
   source = "{"b\n+\n".repeat(400)}1\n{"c\n+\n".repeat(200)}"
-  :up_to_date(origins) = verdicts([sample], [source])[0] else panic("no match")
+  :up_to_date(origins) = findings_of([sample], [source])[0] else panic("no match")
   expect origins.map(origin => Int(origin.place.line))
     == List.filled_by(272, i => 1 + 2 * i) + List.filled_by(72, i => 802 + 2 * i)
 }
 
 test "samples keep their order when they're encoded in several parts" {
   samples = List.filled_by(200, i => "a + {i}")
-  found = verdicts(samples, [samples.join("\n")])
+  found = findings_of(samples, [samples.join("\n")])
   expect found.map(verdict => outline(verdict)) == List.filled_by(200, i => "[{i + 1}]")
 }
 
 test "the match with the fewest renames comes first" {
   :up_to_date(origins) =
-    verdicts(["a + b"], ["x + y", "a + y", "a + b", "x + b"])[0] else panic("no match")
+    findings_of(["a + b"], ["x + y", "a + y", "a + b", "x + b"])[0] else panic("no match")
   expect origins.map(origin => origin.source) == [2, 1, 3, 0]
 }
 
@@ -117,7 +123,7 @@ fn matches_of(sample: Text, sources: [Text], max_listed: Int?) -> Matches {
   searcher = Searcher(tracer.codes)
   var scanners = [Scanner(tracer, max_listed), Scanner(tracer, max_listed)]
   for i, source in sources { _ = scanners[i % 2].scan(i, source, tracer, searcher) }
-  Matches { logs: scanners.map(scanner => scanner.log) }
+  Matches { logs: scanners.map(scanner => scanner.into_log()) }
 }
 
 test "matches that won't be listed are counted, and not kept" {
@@ -140,13 +146,13 @@ test "a limit changes no count and no match that's listed, and bounds what's kep
 }
 
 test "a match doesn't run from one file into the next" {
-  expect verdicts(["a + b"], ["a +", "b"]) == [:not_found]
+  expect findings_of(["a + b"], ["a +", "b"]) == [:not_found]
 }
 
 test "two literals with one fingerprint aren't a match" {
   (one, other) = ("1".repeat(40), "1".repeat(10) + "2" + "1".repeat(29))
   expect Fingerprint.of(one) == Fingerprint.of(other)
-  expect verdicts([one], [other]) == [:not_found]
+  expect findings_of([one], [other]) == [:not_found]
 }
 
 type Edit = insert(u8, Word) | remove(u8) | replace(u8, Word)
@@ -183,7 +189,7 @@ fn expect_first_drift(seed: u16, edits: [Edit]) {
   has_match = List
     .filled_by(max(source.size - sample.size + 1, 0), start => start)
     .any(start => is_renaming(sample, source[start..][..sample.size]))
-  verdict = verdicts([spelled(sample)], [spelled(source)])[0]
+  verdict = findings_of([spelled(sample)], [spelled(source)])[0]
   expect (verdict is :up_to_date(_)) == has_match
   if edits.size == 1 and sample.size > 8 { expect verdict is not :not_found }
 
@@ -215,12 +221,12 @@ test "friendlier names change no verdict and no place" (seed: u16, edits: List<E
   sample = random_words(seed, Int(seed) % 60)
   source = spelled(edited(sample, edits) + edited(sample, edits.reversed()))
   friendly = sample.map(word => if word.is_name { "my_{word.text}" } else { word.text }).join(" ")
-  found = verdicts([spelled(sample), friendly], [source])
+  found = findings_of([spelled(sample), friendly], [source])
   expect outline(found[0]) == outline(found[1])
 }
 
 test "a near match isn't reported while there's a full one" {
   sources: List<Text> = ["a + b + 1 + c + a + 2", "\nx + y + 1 + z + x + 3"]
-  expect outline(verdicts(["a + b + 1 + c + a + 3"], sources)[0]) == "[2]"
-  expect outline(verdicts(["a + b + 1 + c + a + 3"], sources[..1])[0]) == "1 for 10"
+  expect outline(findings_of(["a + b + 1 + c + a + 3"], sources)[0]) == "[2]"
+  expect outline(findings_of(["a + b + 1 + c + a + 3"], sources[..1])[0]) == "1 for 10"
 }

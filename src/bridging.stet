@@ -6,7 +6,6 @@ import ./budget { Budget, TooVague }
 import ./dictionary { Language }
 import ./findings { Origin }
 import ./packed { Packed }
-import ./report
 import ./shortened { Cut, Opened, Shortened }
 import ./spotting { Spots, Spotter }
 import ./tracing { Tracer }
@@ -34,13 +33,10 @@ pub fn Bridger.new(
   Bridger { samples, spare_steps, language: tracer.language(), max_listed, spotter }
 }
 
-// A match, with what the report says of it.
-pub data Listed { renamed: Size, source: Size, lines: Text }
-
 // A sample's matches. Those that `--show` leaves out may only be counted.
 pub data Tally {
   count: Size = 0,
-  listed: List<Listed> = [],
+  listed: List<Origin> = [],
   by_renamed: List<Size> = [],  // This counts those listed by how many names they rename.
 }
 
@@ -67,8 +63,7 @@ pub fn Collector.new(bridger: Bridger) -> Collector {
 
 pub fn Collector.finish(take self) -> Collected { take @collected }
 
-// `name` is the source's, and is safe to print.
-pub data File { index: Size, name: Str, text: [u8], encoded: read Packed }
+pub data File { index: Size, text: [u8], encoded: read Packed }
 
 pub fn Collector.search(edit self, file: File, bridger: Bridger) {
   (encoded, hopeful) = @spots.find(file.encoded, bridger.spotter)
@@ -115,8 +110,7 @@ fn Tally.add(
   origin =
     Origin.along(way, sample.bounds, agreement, file.index, edit opened.document, opened.tokens)
   renamed = origin.renames.size
-  lines = report.describe_origin("matches", file.name, origin)
-  @listed.push(Listed { renamed, source: file.index, lines })
+  @listed.push(origin)
   @by_renamed.grow_to(renamed + 1, 0)
   @by_renamed[renamed] += 1
 }
@@ -151,7 +145,7 @@ pub fn Bridger.gather(self, take by_core: List<Collected>) -> Bridged {
     }
 
     if spent.is_exceeded() { fail TooVague { sample: sample.index } }
-    all.listed.sort_by(listed => (listed.renamed, listed.source))
+    all.listed.sort_by(origin => (origin.renames.size, origin.source))
     all.listed.truncate(@max_listed else all.count)
     bridged.by_sample[sample.index] = all
   }

@@ -10,7 +10,7 @@ fn bridge(texts: [Str], sources: [Str], core_count: Size, spare_steps: Int) -> B
   var scanner = Scanner(tracer), collectors = List.filled_by(core_count, _ => Collector(bridger))
   for index, text in sources {
     encoded = scanner.scan(index, text, tracer, searcher)
-    collectors[index % core_count].search(File { index, name: "source", text, encoded }, bridger)
+    collectors[index % core_count].search(File { index, text, encoded }, bridger)
   }
 
   bridger.gather(collectors.map(collector => collector.collected))

@@ -10,9 +10,46 @@ pub fn Rename.new(from: [u8], to: [u8]) -> Rename {
   Rename { from: from.utf8_lossy(), to: to.utf8_lossy() }
 }
 
+// A list of renames. Each of a million matches may have one, so its names are in a single text,
+// with a space after each.
+pub type RenameList { pub readonly size: Size, names: List<u8> }
+
+// Returns the names that differ.
+fn RenameList.new(agreement: Agreement) -> RenameList {
+  var size: Size = 0, byte_count = 0
+  for from, to in agreement.names {
+    if from != to {
+      (size, byte_count) = (size + 1, byte_count + from.size + to.size + 2)
+    }
+  }
+
+  var names = List<u8>()
+  names.reserve_exact(byte_count)
+  for from, to in agreement.names {
+    if from == to { continue }
+    for name in [from, to] {
+      names.extend(name)
+      names.push(' ')
+    }
+  }
+
+  RenameList { size, names }
+}
+
+// Calls `visit` with each rename's position, the sample's name and the source's.
+pub inline fn RenameList.each(self, visit: fn(Size, [u8], [u8])) {
+  var rest = @names[..]
+  for i in 0..@size {
+    middle = rest.find_or_end(' ')
+    end = middle + 1 + rest[middle + 1..].find_or_end(' ')
+    visit(i, rest[..middle], rest[middle + 1..end])
+    rest = rest[end + 1..]
+  }
+}
+
 // Where a sample begins in a source. `renames` has the names that differ, in the tokens that match
 // from there.
-pub data Origin { source: Size, place: Place, renames: List<Rename>, skips: List<Skip> = [] }
+pub data Origin { source: Size, place: Place, renames: RenameList, skips: List<Skip> }
 
 // How many tokens a gap skips, and where the next piece begins.
 pub data Skip { size: Size, to: Place }
@@ -29,11 +66,7 @@ pub fn Origin.along(
   Origin {
     source,
     place: document.place(tokens.start(way[0])),
-    renames: agreement.names.filter_map((from, to) => if from == to {
-      none
-    } else {
-      Rename(from, to)
-    }),
+    renames: RenameList(agreement),
     skips: List.filled_by(way.size - 1, k => Skip {
       size: (way[k + 1] - way[k]) - (bounds[k + 1] - bounds[k]),
       to: document.place(tokens.start(way[k + 1])),

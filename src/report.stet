@@ -46,9 +46,9 @@ pub fn Report.describe(self, start: Size, end: Size) -> List<u8> {
     file = printable(sample.file)
     out.add("{file}:{sample.first_line}: {label(verdict)}\n")
     match verdict {
-      :up_to_date if @bridged.by_sample.get(index) is some(tally) => out.add_bridged(tally)
+      :up_to_date if @bridged.by_sample.get(index) is some(tally) => @add_bridged(edit out, tally)
       :up_to_date => @add_matches(edit out, index)
-      :out_of_date(drift) => out.add(@describe_drift(drift, file, @tracer.codes[index].size))
+      :out_of_date(drift) => @add_drift(edit out, drift, file, @tracer.codes[index].size)
       :not_found | :empty => {}
     }
   }
@@ -158,10 +158,10 @@ simd fn Report.add_matches(self, edit out: Output, sample: Size) {
   out.add(more_line(@matches.count(sample) - listed.size))
 }
 
-fn Output.add_bridged(edit self, tally: Tally) {
+fn Report.add_bridged(self, edit out: Output, tally: Tally) {
   if tally.count == 0 { panic("a match whose gaps skip nothing is bridged too") }
-  for listed in tally.listed { @add(listed.lines) }
-  @add(more_line(tally.count - tally.listed.size))
+  for origin in tally.listed { @add_origin(edit out, "matches", origin) }
+  out.add(more_line(tally.count - tally.listed.size))
 }
 
 fn more_line(count: Size) -> Text {
@@ -242,25 +242,44 @@ spec fn separator(earlier: [Pair]) -> [u8] {
 }
 
 // `verb` comes before the place.
-pub fn describe_origin(verb: Str, source: Str, origin: Origin) -> Text {
-  var out = "  {verb} {location(source, origin.place)}\n"
-  pairs = origin.renames.map(rename => "{rename.from} -> {rename.to}")
-  if not pairs.is_empty() { out.add("    with {pairs.join(", ")}\n") }
+fn Report.add_origin(self, edit out: Output, verb: Str, origin: Origin) {
+  source = @sources[origin.source]
+  out.add("  ")
+  out.add(verb)
+  out.add(" ")
+  out.add_place(source, origin.place)
+  origin.renames.each((i, from, to) => {
+    if i == 0 { out.add("\n    with ") } else { out.add(", ") }
+    out.add(from)
+    out.add(" -> ")
+    out.add(to)
+  })
+
   for skip in origin.skips {
-    noun = if skip.size == 1 { "token" } else { "tokens" }
-    out.add("    skips {skip.size} {noun} to {location(source, skip.to)}\n")
+    out.add("\n    skips ")
+    out.add_number(skip.size)
+    out.add(if skip.size == 1 { " token to " } else { " tokens to " })
+    out.add_place(source, skip.to)
   }
 
-  out
+  out.add("\n")
 }
 
-fn Report.describe_drift(self, drift: Drift, file: Str, token_count: Size) -> Text {
+inline fn Output.add_place(edit self, file: Str, place: Place) {
+  @add(file)
+  @add(":")
+  @add_number(place.line)
+  @add(":")
+  @add_number(place.column)
+}
+
+fn Report.add_drift(self, edit out: Output, drift: Drift, file: Str, token_count: Size) {
   source = @sources[drift.origin.source]
-  var out = describe_origin("comes from", source, drift.origin)
+  @add_origin(edit out, "comes from", drift.origin)
   out.add("  drifts after {drift.matched} of {token_count} tokens\n")
-  out.add("    {quote(file, drift.in_sample)}\n")
+  out.add_token(file, drift.in_sample)
   if drift.in_source is some(token) {
-    out.add("    {quote(source, token)}\n")
+    out.add_token(source, token)
   } else if drift.is_at_gap {
     out.add("    {source} has nothing that fits after the gap\n")
   } else {
@@ -272,12 +291,10 @@ fn Report.describe_drift(self, drift: Drift, file: Str, token_count: Size) -> Te
     some(:one_is_in_string) => out.add("    but only one of them belongs to a string\n")
     none => {}
   }
-
-  out
 }
 
-fn quote(file: Str, token: Token) -> Text {
-  "{location(file, token.place)} has {printable(token.spelling)}"
+fn Output.add_token(edit self, file: Str, token: Token) {
+  @add("    ")
+  @add_place(file, token.place)
+  @add(" has {printable(token.spelling)}\n")
 }
-
-fn location(file: Str, place: Place) -> Text { "{file}:{place.line}:{place.column}" }

@@ -8,7 +8,6 @@ import ./grouping { InSource }
 import ./matches { Matches }
 import ./origins
 import ./packed { Packed }
-import ./report
 import ./scanning { Scanner }
 import ./scopes { Scopes }
 import ./search { Searcher }
@@ -109,8 +108,7 @@ fn scan_all(
       text = scan.buffer[..size]
       encoded = scan.scanner.scan(index, text, tracer, searcher)
       if not bridger.samples.is_empty() {
-        name = report.printable(files[index].text())
-        scan.collector.search(bridging.File { index, name, text, encoded }, bridger)
+        scan.collector.search(bridging.File { index, text, encoded }, bridger)
       }
 
       (encoded, recall)

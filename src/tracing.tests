@@ -1,6 +1,7 @@
 import random
 import ./bridging { Bridged }
-import ./findings { Drift, Origin, Rename }
+import ./document { Place }
+import ./findings { Drift, Rename }
 import ./fingerprint { Fingerprint }
 import ./helpers { Word, is_renaming, odd_text, spelled, syntaxes, tiny_language }
 import ./keywords { Keywords }
@@ -13,8 +14,10 @@ import ./gapless_guess
 import ./pattern
 import ./verdicts
 
+data Listed { source: Size, place: Place, renames: List<Rename> }
+
 // A verdict, with its matches.
-type Finding = up_to_date(List<Origin>) | out_of_date(Drift) | not_found | empty
+type Finding = up_to_date(List<Listed>) | out_of_date(Drift) | not_found | empty
 
 // The sources are shared between two scanners, one of which takes tiny steps.
 fn findings_of(samples: [Text], sources: [Text]) -> List<Finding> {
@@ -44,7 +47,7 @@ fn findings_of(samples: [Text], sources: [Text]) -> List<Finding> {
   })
 }
 
-fn origins_of(found: Matches, sample: Size) -> List<Origin> {
+fn origins_of(found: Matches, sample: Size) -> List<Listed> {
   found.of(sample).map(one => {
     var renames = List<Rename>(), rest = found.renames(sample, one)
     while rest.next() is some((from, to)) {
@@ -52,7 +55,7 @@ fn origins_of(found: Matches, sample: Size) -> List<Origin> {
     }
 
     expect renames.size == one.renamed
-    Origin { source: one.source, place: found.place(sample, one), renames }
+    Listed { source: one.source, place: found.place(sample, one), renames }
   })
 }
 
@@ -197,7 +200,9 @@ fn expect_first_drift(seed: u16, edits: [Edit]) {
   there = source[found.origin.place.line - 1..]
   at = found.matched
   expect is_renaming(sample[..at], there[..at])
-  expect renamed(sample[..at], found.origin.renames).join("\n") == spelled(there[..at])
+  var renames = List<Rename>()
+  found.origin.renames.each((_, from, to) => renames.push(Rename(from, to)))
+  expect renamed(sample[..at], renames).join("\n") == spelled(there[..at])
   expect found.in_sample.spelling == sample[at].text and found.in_sample.place.line == at + 1
   if found.in_source is some(token) {
     expect not is_renaming(sample[..at + 1], there[..at + 1])

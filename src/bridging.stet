@@ -3,12 +3,12 @@
 // The rolling hash finds each piece as if it were a sample. In a source that has all of a sample's
 // pieces, src/ways.stet then tries to bridge the gaps from each place of the first.
 import ./budget { Budget, TooVague }
+import ./catalog { Catalog }
 import ./dictionary { Language }
 import ./findings { Origin }
 import ./packed { Packed }
 import ./shortened { Cut, Opened, Shortened }
 import ./spotting { Spots, Spotter }
-import ./tracing { Tracer }
 import ./ways { Search }
 import ./renaming
 import ./splitter
@@ -22,15 +22,15 @@ pub type Bridger {
 }
 
 pub fn Bridger.new(
-  tracer: Tracer,
+  catalog: Catalog,
   max_listed: Int?,
   spare_steps: Int = budget.spare_for_matches,
 ) -> Bridger {
-  from tracer
+  from catalog
 
-  samples = shortened.all_of(tracer)
+  samples = shortened.all_of(catalog)
   spotter = Spotter(samples.map(sample => sample.cuts[..]))
-  Bridger { samples, spare_steps, language: tracer.language(), max_listed, spotter }
+  Bridger { samples, spare_steps, language: catalog.language(), max_listed, spotter }
 }
 
 // A sample's matches. Those that `--show` leaves out may only be counted.

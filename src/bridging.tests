@@ -5,11 +5,11 @@ import ./search
 
 // Each `_` is a gap. The sources are dealt to the cores in turn.
 fn bridge(texts: [Str], sources: [Str], core_count: Size, spare_steps: Int) -> Bridged {
-  tracer = Tracer(texts.map(text => sample_of(text)), tiny_language())
-  (bridger, searcher) = (Bridger(tracer, none, spare_steps), search.Searcher(tracer.codes))
-  var scanner = Scanner(tracer), collectors = List.filled_by(core_count, _ => Collector(bridger))
+  catalog = Catalog(texts.map(text => sample_of(text)), tiny_language())
+  (bridger, searcher) = (Bridger(catalog, none, spare_steps), search.Searcher(catalog.codes))
+  var scanner = Scanner(catalog), collectors = List.filled_by(core_count, _ => Collector(bridger))
   for index, text in sources {
-    encoded = scanner.scan(index, text, tracer, searcher)
+    encoded = scanner.scan(index, text, catalog, searcher)
     collectors[index % core_count].search(File { index, text, encoded }, bridger)
   }
 

@@ -1,26 +1,33 @@
 // Builds a stale sample's drift once its origin is known, from the tokens' real spellings.
+import ./catalog { Catalog, Sample }
 import ./dictionary { Language }
 import ./document { Document }
 import ./findings { Drift, Origin, Reason, Rename, Token }
 import ./grouping { InSource }
 import ./reach { Reach }
 import ./splitter { Splitter }
-import ./tracing { Sample, Tracer }
 import ./renaming
 
 // `origins` has samples by their indexes. `source` and `tokens` are the source's.
 pub fn from_reaches(
   origins: InSource<Reach>,
-  tracer: Tracer,
+  catalog: Catalog,
   edit source: Document,
   tokens: Splitter,
 ) -> List<(Size, Drift)> {
-  var sample_tokens = tracer.splitter(), found = List<(Size, Drift)>()
+  var sample_tokens = catalog.splitter(), found = List<(Size, Drift)>()
   for (index, best) in origins.by_sample {
-    sample = tracer.samples[index]
+    sample = catalog.samples[index]
     sample_tokens.split(sample.text)
-    drift =
-      along(best.way, sample, sample_tokens, origins.source, edit source, tokens, tracer.language())
+    drift = along(
+      best.way,
+      sample,
+      sample_tokens,
+      origins.source,
+      edit source,
+      tokens,
+      catalog.language(),
+    )
     if drift.matched != best.size { panic("the spellings agree as far as the codes do") }
     found.push((index, drift))
   }

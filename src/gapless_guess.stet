@@ -1,5 +1,6 @@
 // The steps that guess the origin of a stale sample without gaps. Its best lead is found in the
 // packed codes alone, and then just the source with that lead is read again for the drift.
+import ./catalog { Catalog }
 import ./chain { Chain }
 import ./document { Document }
 import ./findings { Drift }
@@ -7,21 +8,20 @@ import ./grouping { InSource }
 import ./leads { best_leads }
 import ./packed { Packed }
 import ./scopes { Scopes }
-import ./tracing { Tracer }
 import ./drift
 import ./drifts
 
 // Returns the best chain of each of the `stale` samples that has one.
 pub fn leads(
-  tracer: Tracer,
+  catalog: Catalog,
   stale: [Size],
   sources: [Packed],
   scopes: Scopes,
   core_count: Size,
 ) -> List<InSource<Chain>> {
-  scopes.search(stale.map(index => tracer.samples[index].path), sources, (group, its_sources) => {
+  scopes.search(stale.map(index => catalog.samples[index].path), sources, (group, its_sources) => {
     var found = List<(Size, Size, Chain)>()
-    for n, best in best_leads(group.map(i => tracer.codes[stale[i]]), its_sources, core_count) {
+    for n, best in best_leads(group.map(i => catalog.codes[stale[i]]), its_sources, core_count) {
       if best is some(lead) { found.push((lead.source, stale[group[n]], lead.chain)) }
     }
 
@@ -32,18 +32,18 @@ pub fn leads(
 // Returns the samples whose leads are good enough, with their drifts. `text` and `encoded` are the
 // source's. Only the tokens near each lead are held, so the leads are taken in order.
 pub fn follow(
-  tracer: Tracer,
+  catalog: Catalog,
   leads: InSource<Chain>,
   text: [u8],
   encoded: Packed,
 ) -> List<(Size, Drift)> {
-  var source = Document(text), tokens = tracer.splitter(), sample_tokens = tracer.splitter()
+  var source = Document(text), tokens = catalog.splitter(), sample_tokens = catalog.splitter()
   var found = List<(Size, Drift)>()
   tokens.begin(text)
   for (index, lead) in leads.by_sample.sorted_by(
-    ((i, lead)) => drift.earliest_start(tracer.codes[i], lead.first)
+    ((i, lead)) => drift.earliest_start(catalog.codes[i], lead.first)
   ) {
-    (sample, its_codes) = (tracer.samples[index], tracer.codes[index])
+    (sample, its_codes) = (catalog.samples[index], catalog.codes[index])
     end = min(lead.first.in_source + its_codes.size, encoded.size)
     tokens.advance(text, max(drift.earliest_start(its_codes, lead.first) - 1, 0), end)
     start = drift.origin(its_codes, lead, encoded, token => source.begins_line(tokens, token))
@@ -56,7 +56,7 @@ pub fn follow(
       leads.source,
       edit source,
       tokens,
-      tracer.language(),
+      catalog.language(),
     )
     found.push((index, drifted))
   }

@@ -2,19 +2,19 @@
 // read again for their leads, and then the one with the best is read for the drift.
 import parallel
 import ./budget { Budget, TooVague }
-import ./drifts
+import ./catalog { Catalog }
 import ./findings { Drift }
 import ./grouping { InSource, by_source }
 import ./linking { Lead, Linker }
 import ./nesting { Nesting }
 import ./packed { Packed }
+import ./reach { Reach }
 import ./runs { Run }
 import ./scopes { Scopes }
 import ./shortened { Cut, Opened }
 import ./stretches { Pairing, Side }
 import ./trails { best_trails }
-import ./tracing { Tracer }
-import ./reach { Reach }
+import ./drifts
 
 // A side, and the same mirrored.
 data Sides { forward: Side, backward: Side }
@@ -32,28 +32,28 @@ fn Sides.linker(self, source: Sides, ids: [u32]) -> Linker {
 // `index` is its place among all the samples.
 data StaleSample { index: Size, cuts: List<Cut>, sides: Sides }
 
-pub type GappedGuess { tracer: read Tracer, all: List<StaleSample> }
+pub type GappedGuess { catalog: read Catalog, all: List<StaleSample> }
 
 // `stale` has the indexes of samples with gaps.
-pub fn GappedGuess.new(tracer: Tracer, stale: [Size]) -> GappedGuess {
-  from tracer
+pub fn GappedGuess.new(catalog: Catalog, stale: [Size]) -> GappedGuess {
+  from catalog
 
   all = stale.map(index => {
-    (sample, size) = (tracer.samples[index], tracer.codes[index].size)
+    (sample, size) = (catalog.samples[index], catalog.codes[index].size)
     side = Side {
-      codes: tracer.codes[index].unpack(0, size),
-      nesting: Nesting(nesting.depth_changes(sample.text, tracer.language().lexicon)),
+      codes: catalog.codes[index].unpack(0, size),
+      nesting: Nesting(nesting.depth_changes(sample.text, catalog.language().lexicon)),
       bounds: sample.bounds(size),
     }
 
     StaleSample { index, cuts: shortened.cuts_of(side.codes, sample.gaps), sides: Sides(side) }
   })
 
-  GappedGuess { tracer, all }
+  GappedGuess { catalog, all }
 }
 
 pub fn GappedGuess.trails(self, sources: [Packed], scopes: Scopes) -> List<InSource<List<Run>>> {
-  paths = @all.map(each => @tracer.samples[each.index].path)
+  paths = @all.map(each => @catalog.samples[each.index].path)
   scopes.search(paths, sources, (group, its_sources) => {
     var found = List<(Size, Size, List<Run>)>()
     for n, best in best_trails(group.map(i => @all[i].cuts[..]), its_sources) {
@@ -68,7 +68,7 @@ fn GappedGuess.open(self, text: [u8], encoded: Packed) -> (Opened, Sides) {
   from text
 
   all = encoded.unpack(0, encoded.size)
-  opened = Opened(text, all, @tracer.language().lexicon)
+  opened = Opened(text, all, @catalog.language().lexicon)
   (opened, Sides(Side { codes: all, nesting: opened.source.nesting, bounds: [0, encoded.size] }))
 }
 
@@ -115,7 +115,7 @@ pub fn GappedGuess.follow(
   for n, (i, _) in leads.by_sample { by_sample.push((@all[i].index, reaches[n] else continue)) }
 
   origins = InSource<Reach> { source: leads.source, by_sample }
-  drifts.from_reaches(origins, @tracer, edit opened.document, opened.tokens)
+  drifts.from_reaches(origins, @catalog, edit opened.document, opened.tokens)
 }
 
 // Returns none if the lead isn't good enough.
@@ -128,7 +128,7 @@ fn GappedGuess.reach_from(
   encoded: Packed,
 ) -> Reach? {
   (sample, linker) = (@all[i], @all[i].sides.linker(sides, opened.source.ids))
-  start = try linker.origin(lead, @tracer.codes[sample.index], encoded, token => {
+  start = try linker.origin(lead, @catalog.codes[sample.index], encoded, token => {
     opened.document.begins_line(opened.tokens, token)
   })
 

@@ -1,5 +1,6 @@
 // A tiny language, in which generated samples and sources often match.
 import random
+import ./catalog { Sample }
 import ./codes { Code }
 import ./dictionary { Dictionary, Language }
 import ./encoder { Encoder }
@@ -10,7 +11,6 @@ import ./packed { Packed }
 import ./shortened { Cut }
 import ./splitter { Splitter }
 import ./stretches { Side }
-import ./tracing { Sample }
 import ./gaps
 
 pub table Word  | text: Str | is_name: Bool {

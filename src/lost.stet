@@ -6,9 +6,9 @@
 // all the prefixes at once, and just the sources that have all of some prefix's are read again.
 // Where a round ends changes no sample's answer, nor the steps that it takes.
 import ./budget { Budget }
+import ./catalog { Catalog }
 import ./codes { Code }
 import ./document { Document }
-import ./drifts
 import ./findings { Drift }
 import ./grouping { InSource, by_source, parts_of }
 import ./packed { Packed }
@@ -17,8 +17,8 @@ import ./reach { Reach }
 import ./scopes { Scopes }
 import ./shortened { Cut, Opened }
 import ./spotting { Spots, Spotter }
-import ./tracing { Tracer }
 import ./ways { Search, Source }
+import ./drifts
 
 // An origin has at least this many of the sample's tokens, and at least half of them.
 const least_size = 8
@@ -46,22 +46,22 @@ fn Sample.may_be_from(self, source: Size) -> Bool {
   @named.is_empty() or @named.get(@named.partition_point(each => each < source)) == source
 }
 
-pub type Lost { tracer: read Tracer, all: List<Sample> }
+pub type Lost { catalog: read Catalog, all: List<Sample> }
 
 // `indexes` are those of the samples to look for.
 pub fn Lost.new(
-  tracer: Tracer,
+  catalog: Catalog,
   indexes: [Size],
   scopes: Scopes,
   spare_steps: Int = budget.spare_for_last_resort,
 ) -> Lost {
-  from tracer, scopes
+  from catalog, scopes
 
   var all = List<Sample>()
   for index in indexes {
-    (sample, size) = (tracer.samples[index], tracer.codes[index].size)
+    (sample, size) = (catalog.samples[index], catalog.codes[index].size)
     if size <= least_size { continue }
-    cuts = shortened.cuts_of(tracer.codes[index].unpack(0, size), sample.gaps)
+    cuts = shortened.cuts_of(catalog.codes[index].unpack(0, size), sample.gaps)
     prefix = shortened.prefix(cuts, max(size.ceil_div(2), least_size))
     all.push(Sample {
       index,
@@ -72,7 +72,7 @@ pub fn Lost.new(
     })
   }
 
-  Lost { tracer, all }
+  Lost { catalog, all }
 }
 
 // Returns the range of sources for each round.
@@ -117,7 +117,7 @@ pub fn Lost.sight(self, round: Round, index: Size, source: Packed, edit spots: S
 pub data Candidate { seen: Sighting, source: Source }
 
 pub fn Lost.candidate(self, take seen: Sighting, text: [u8]) -> Candidate {
-  opened = Opened(text, seen.codes, @tracer.language().lexicon)
+  opened = Opened(text, seen.codes, @catalog.language().lexicon)
   Candidate { source: take opened.source, seen }
 }
 
@@ -175,7 +175,7 @@ pub fn Lost.origins(self) -> List<InSource<Reach>> {
 
 // `text` is the source's.
 pub fn Lost.follow(self, origins: InSource<Reach>, text: [u8]) -> List<(Size, Drift)> {
-  var document = Document(text), tokens = @tracer.splitter()
+  var document = Document(text), tokens = @catalog.splitter()
   tokens.split(text)
-  drifts.from_reaches(origins, @tracer, edit document, tokens)
+  drifts.from_reaches(origins, @catalog, edit document, tokens)
 }

@@ -12,13 +12,13 @@ fn outcomes(
   round_size: Size,
   spare_steps: Int = budget.spare_for_last_resort,
 ) -> List<Text> {
-  tracer = Tracer(samples.map(((text, path)) => sample_of(text, path)), tiny_language())
-  var scanner = Scanner(tracer)
-  searcher = Searcher(tracer.codes)
-  encoded = List.filled_by(sources.size, i => scanner.scan(i, sources[i], tracer, searcher))
+  catalog = Catalog(samples.map(((text, path)) => sample_of(text, path)), tiny_language())
+  var scanner = Scanner(catalog)
+  searcher = Searcher(catalog.codes)
+  encoded = List.filled_by(sources.size, i => scanner.scan(i, sources[i], catalog, searcher))
   names = List.filled_by(sources.size, i => "source{i}")
   scopes = Scopes(samples.filter_map(sample => sample.1), names.map(name => name[..]))
-  var lost = Lost(tracer, List<Size>.filled_by(samples.size, i => i), scopes, spare_steps)
+  var lost = Lost(catalog, List<Size>.filled_by(samples.size, i => i), scopes, spare_steps)
   for first in 0..sources.size by round_size {
     round = lost.next_round() else break
     var spots = Spots(round.spotter), candidates = List<Candidate>()

@@ -1,21 +1,22 @@
 // samplefind --keywords FILE SAMPLE... --in SOURCE...
 //
-// Reads the files, has src/sources.stet trace the samples, and prints the verdicts.
+// Reads the files, has src/tracing.stet trace the samples, and prints the verdicts.
 import cli
 import cores
 import io
 import system
 import ./budget { TooVague }
+import ./catalog { Catalog, Sample }
 import ./dictionary { Language }
-import ./encoding
 import ./gaps { GapMark }
 import ./keywords { Keywords }
 import ./lexer { Lexicon, LongString, Mark, Syntax }
-import ./markdown
 import ./report { Report }
 import ./scopes { Scopes }
-import ./sources { FileId, SampleIsSource, Traced }
-import ./tracing { Sample, Tracer }
+import ./sources { FileId, SampleIsSource }
+import ./tracing { Traced }
+import ./encoding
+import ./markdown
 
 // Traces documentation samples to their source, whatever their variables have been renamed to:
 // samplefind --keywords FILE SAMPLE... --in SOURCE...
@@ -157,7 +158,7 @@ fn find_scopes(samples: [Sample], files: [cli.File]) -> Scopes {
 fn run(options: Options) -> u8 {
   files = Files(options.operands)
   ids = sample_ids(files)
-  (tracer, traced) = read_and_trace(options, files, ids) catch e {
+  (catalog, traced) = read_and_trace(options, files, ids) catch e {
     // This mistake is reported before any other, though it's only looked for as files are read.
     sources.refuse_samples(files.sources, ids)
     fail e
@@ -165,7 +166,7 @@ fn run(options: Options) -> u8 {
 
   names = files.sources.map(file => report.printable(file.text()))
   print(Report {
-    tracer,
+    catalog,
     verdicts: traced.verdicts,
     matches: traced.matches,
     bridged: traced.bridged,
@@ -179,7 +180,7 @@ fn run(options: Options) -> u8 {
   if traced.verdicts.any(verdict => verdict.needs_attention()) { 1 } else { 0 }
 }
 
-fn read_and_trace(options: Options, files: Files, ids: Set<FileId>) -> (Tracer, Traced) {
+fn read_and_trace(options: Options, files: Files, ids: Set<FileId>) -> (Catalog, Traced) {
   language = read_language(options)
   var samples = read_samples(files.samples, options.lang)
   if not options.gap.is_empty() {
@@ -190,13 +191,13 @@ fn read_and_trace(options: Options, files: Files, ids: Set<FileId>) -> (Tracer, 
   }
 
   scopes = find_scopes(samples, files.sources)
-  tracer = Tracer(samples, language)
-  traced = sources.trace(tracer, files.sources, scopes, ids, options.show) catch TooVague(vague) {
-    sample = tracer.samples[vague.sample]
+  catalog = Catalog(samples, language)
+  traced = tracing.trace(catalog, files.sources, scopes, ids, options.show) catch TooVague(vague) {
+    sample = catalog.samples[vague.sample]
     fail Refusal.too_vague(report.printable(sample.file), sample.first_line)
   }
 
-  (tracer, traced)
+  (catalog, traced)
 }
 
 fn print(whole: Report) {

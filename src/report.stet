@@ -1,16 +1,16 @@
 // Words the verdicts. Places are written as FILE:LINE:COLUMN, which editors can jump to.
 import printf
 import ./bridging { Bridged, Tally }
+import ./catalog { Catalog }
 import ./document { Place }
 import ./findings { Drift, Origin, Token }
 import ./matches { Match, Matches, Renames, Spelling }
 import ./matching { Pair }
 import ./naming { row_size }
-import ./tracing { Tracer }
 import ./verdicts { Verdict }
 
 pub data Report {
-  tracer: read Tracer,
+  catalog: read Catalog,
   verdicts: [Verdict],
   matches: read Matches,
   bridged: read Bridged,
@@ -42,13 +42,13 @@ pub fn Report.pieces(self) -> List<(Size, Size)> {
 pub fn Report.describe(self, start: Size, end: Size) -> List<u8> {
   var out = Output {}
   for index in start..end {
-    (sample, verdict) = (@tracer.samples[index], @verdicts[index])
+    (sample, verdict) = (@catalog.samples[index], @verdicts[index])
     file = printable(sample.file)
     out.add("{file}:{sample.first_line}: {label(verdict)}\n")
     match verdict {
       :up_to_date if @bridged.by_sample.get(index) is some(tally) => @add_bridged(edit out, tally)
       :up_to_date => @add_matches(edit out, index)
-      :out_of_date(drift) => @add_drift(edit out, drift, file, @tracer.codes[index].size)
+      :out_of_date(drift) => @add_drift(edit out, drift, file, @catalog.codes[index].size)
       :not_found | :empty => {}
     }
   }

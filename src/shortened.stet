@@ -1,4 +1,5 @@
 // A sample that has gaps, and a source in the form that it takes to look for one there.
+import ./catalog { Catalog }
 import ./codes { Code }
 import ./document { Document }
 import ./lexer { Lexicon }
@@ -6,7 +7,6 @@ import ./nesting { Nesting }
 import ./positions { Positions }
 import ./renaming { Lexeme }
 import ./splitter { Splitter }
-import ./tracing { Tracer }
 import ./ways { Name }
 
 // A piece, which begins at token `start`. Its codes are cut off from what's before it.
@@ -37,18 +37,18 @@ pub fn prefix(cuts: [Cut], size: Size) -> List<Cut> {
 pub data Shortened { index: Size, bounds: List<Size>, cuts: List<Cut>, lexemes: List<Lexeme> }
 
 // Returns those of the samples that have gaps.
-pub fn all_of(tracer: Tracer) -> List<Shortened> {
-  from tracer
+pub fn all_of(catalog: Catalog) -> List<Shortened> {
+  from catalog
 
-  var all = List<Shortened>(), tokens = tracer.splitter()
-  for index, sample in tracer.samples {
+  var all = List<Shortened>(), tokens = catalog.splitter()
+  for index, sample in catalog.samples {
     if sample.gaps.is_empty() { continue }
     tokens.split(sample.text)
     all.push(Shortened {
       index,
       bounds: sample.bounds(tokens.count),
-      cuts: cuts_of(tracer.codes[index].unpack(0, tokens.count), sample.gaps),
-      lexemes: Document(sample.text).lexemes(tokens, 0, tokens.count, tracer.language().lexicon),
+      cuts: cuts_of(catalog.codes[index].unpack(0, tokens.count), sample.gaps),
+      lexemes: Document(sample.text).lexemes(tokens, 0, tokens.count, catalog.language().lexicon),
     })
   }
 

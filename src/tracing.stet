@@ -1,99 +1,72 @@
-// The samples, and their codes.
-import parallel
-import ./dictionary { Dictionary, Language }
-import ./encoder { Encoder }
-import ./naming { Names }
-import ./packed { Packed }
-import ./splitter { Splitter }
-import ./codes
-import ./matching
+// The two stages that give each sample its verdict. Every source is scanned once for full matches,
+// and then src/origins.stet looks for the origins of the samples that had none.
+import cli
+import ./bridging { Bridged, Bridger, Collected, Collector }
+import ./catalog { Catalog }
+import ./matches { Matches }
+import ./scanning { Scanner }
+import ./scopes { Scopes }
+import ./search { Searcher }
+import ./sources { FileId, Sources }
+import ./verdicts { Verdict }
+import ./origins
 
-// `first_line` is the line of the file on which `text` begins. `gaps` has the number of each token
-// that follows one, and their marks are no longer in the text. `path` is its block's `from=`.
-pub data Sample {
-  file: Text,
-  first_line: Size,
-  text: List<u8>,
-  gaps: List<Size> = [],
-  path: Text? = none,
-}
+pub data Traced { verdicts: List<Verdict>, matches: Matches, bridged: Bridged }
 
-// Returns where each piece begins, and where the last ends.
-pub fn Sample.bounds(self, token_count: Size) -> List<Size> { [0] + @gaps + [token_count] }
-
-// The samples, ready to be looked for.
-pub type Tracer {
-  pub readonly samples: List<Sample>,
-  pub readonly codes: List<Packed>,
-  pub readonly names: Frozen<List<Names>>,
-  pub readonly dictionary: Dictionary,
-}
-  claim @codes.size == @names.size
-  claim every i, names in @names.value { is_encoded(names, @codes[i], @dictionary) }
-
-// Whether the codes stand for the sample's tokens, and leave nothing out.
-spec fn is_encoded(names: Names, encoded: Packed, dictionary: Dictionary) -> Bool {
-  opaque
-  dictionary.scheme().encodes_fully(names.tokens, encoded.all)
-}
-
-pub fn Tracer.new(take samples: List<Sample>, take language: Language) -> Tracer {
-  dictionary = Dictionary(samples.map(sample => sample.text[..]), language)
-  parts = parallel.map(
-    samples.chunks(max(samples.size / 16, 64)).list(),
-    part => encode_all(part, dictionary),
-  )
-
-  var encoded = List<Packed>(), names = List<Names>()
-  for part in take parts {
-    invariant encoded.size == names.size
-      and every i, each in names { is_encoded(each, encoded[i], dictionary) }
-
-    for (its_codes, its_names) in take part {
-      encoded.push(its_codes)
-      names.push(its_names)
+// Any file that can't be read fails this, since it might have held a sample's match.
+pub fn trace(
+  catalog: Catalog,
+  files: [cli.File],
+  scopes: Scopes,
+  sample_ids: Set<FileId>,
+  max_listed: Int?,
+) -> Traced {
+  claim if succeeds {
+    result.verdicts.size == catalog.samples.size and every i, verdict in result.verdicts {
+      verdicts.is_fair(catalog, verdict, i, result.matches, result.bridged)
     }
   }
 
-  Tracer { samples, codes: encoded, names: Frozen.of(names), dictionary }
+  // A full match counts in any source, so `scopes` only narrows the search for origins.
+  (found, bridged, scanned) = scan_all(catalog, files, sample_ids, max_listed)
+  so_far = verdicts.of_all(catalog, found, bridged, Map())
+  stale = List<Size>.filled_by(so_far.size, i => i).filter(i => so_far[i] is :not_found)
+  drifts = origins.find(catalog, stale, scopes, scanned)
+  Traced { verdicts: verdicts.of_all(catalog, found, bridged, drifts), matches: found, bridged }
 }
 
-fn encode_all(samples: [Sample], dictionary: Dictionary) -> List<(Packed, Names)> {
-  claim every (its_codes, names) in result { is_encoded(names, its_codes, dictionary) }
+// What each core has to find the full matches with.
+data Scan { scanner: Scanner, collector: Collector }
 
-  var encoder = Encoder(dictionary), all = List<(Packed, Names)>()
-  for sample in samples {
-    all.push(encode_sample(sample.text, dictionary, edit encoder))
+fn scan_all(
+  catalog: Catalog,
+  files: [cli.File],
+  sample_ids: Set<FileId>,
+  max_listed: Int?,
+) -> (Matches, Bridged, Sources) {
+  from files, sample_ids
+
+  (bridger, searcher) = (Bridger(catalog, max_listed), Searcher(catalog.codes))
+  (scanned, leftovers) = sources.read_all(
+    files,
+    sample_ids,
+    () => Scan { scanner: Scanner(catalog, max_listed), collector: Collector(bridger) },
+    (edit scan, index, text) => {
+      encoded = scan.scanner.scan(index, text, catalog, searcher)
+      if not bridger.samples.is_empty() {
+        scan.collector.search(bridging.File { index, text, encoded }, bridger)
+      }
+
+      encoded
+    },
+    scan => (scan.scanner.into_log(), scan.collector.finish()),
+  )
+
+  var found = Matches { logs: [] }, by_core = List<Collected>()
+  for (log, collected) in take leftovers {
+    found.logs.push(log)
+    by_core.push(collected)
   }
 
-  all
+  (found, bridger.gather(by_core), scanned)
 }
-
-fn encode_sample(text: [u8], dictionary: Dictionary, edit encoder: Encoder) -> (Packed, Names) {
-  proved require encoder.is_for(dictionary)
-  claim encoder.is_for(dictionary) and is_encoded(result.1, result.0, dictionary)
-
-  var progress = encoder.begin(text, dictionary)
-  _ = encoder.advance(text, dictionary, text.size + 1, edit progress)
-  all = encoder.codes()
-
-  // The dictionary was made with the plain lexer, which is only tested to agree with the splitter.
-  if all.size > dictionary.horizon or all.has(codes.unknown) or encoder.tokens.has_more(text) {
-    panic("the dictionary covers every sample in full")
-  }
-
-  var its_codes = Packed()
-  its_codes.append(all)
-  proof matching.zero_is_first_use(dictionary.scheme(), progress.seen, all)
-  (its_codes, Names(text, encoder.tokens.starts(), all, progress.seen))
-}
-
-pub spec fn Tracer.tokens(self, sample: Int) -> [matching.Token] {
-  if 0 <= sample < @names.size { @names.value[sample].tokens } else { [] }
-}
-
-pub fn Tracer.has_gaps(self, sample: Size) -> Bool { not @samples[sample].gaps.is_empty() }
-
-pub fn Tracer.language(self) -> read Language { @dictionary.language }
-
-pub fn Tracer.splitter(self) -> Splitter { Splitter(@dictionary.language.lexicon) }

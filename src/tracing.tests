@@ -1,18 +1,15 @@
+// Tests the scan, the guess without gaps and the verdicts together, on texts in memory.
 import random
-import ./bridging { Bridged }
+import ./catalog { Sample }
+import ./dictionary { Language }
 import ./document { Place }
 import ./findings { Drift, Rename }
 import ./fingerprint { Fingerprint }
 import ./helpers { Word, is_renaming, odd_text, spelled, syntaxes, tiny_language }
 import ./keywords { Keywords }
 import ./lexer { Lexicon }
-import ./matches { Matches }
-import ./scanning { Scanner }
-import ./scopes { Scopes }
-import ./search { Searcher }
 import ./gapless_guess
 import ./pattern
-import ./verdicts
 
 data Listed { source: Size, place: Place, renames: List<Rename> }
 
@@ -21,24 +18,24 @@ type Finding = up_to_date(List<Listed>) | out_of_date(Drift) | not_found | empty
 
 // The sources are shared between two scanners, one of which takes tiny steps.
 fn findings_of(samples: [Text], sources: [Text]) -> List<Finding> {
-  tracer = Tracer(
+  catalog = Catalog(
     samples.map(text => Sample { file: "file", first_line: 1, text: text.bytes }),
     tiny_language(),
   )
-  searcher = Searcher(tracer.codes)
-  var scanners = [Scanner(tracer), Scanner(tracer, step: 3)]
+  searcher = Searcher(catalog.codes)
+  var scanners = [Scanner(catalog), Scanner(catalog, step: 3)]
   encoded =
-    List.filled_by(sources.size, i => scanners[(i + 1) % 2].scan(i, sources[i], tracer, searcher))
+    List.filled_by(sources.size, i => scanners[(i + 1) % 2].scan(i, sources[i], catalog, searcher))
   found = Matches { logs: scanners.map(scanner => scanner.into_log()) }
-  unmatched = verdicts.of_all(tracer, found, Bridged {}, Map())
+  unmatched = verdicts.of_all(catalog, found, Bridged {}, Map())
   stale = List<Size>.filled_by(samples.size, i => i).filter(i => unmatched[i] is :not_found)
   all_drifts = Map.of_pairs(
-    gapless_guess.leads(tracer, stale, encoded, Scopes([], []), 2).flat_map(leads => {
-      gapless_guess.follow(tracer, leads, sources[leads.source], encoded[leads.source])
+    gapless_guess.leads(catalog, stale, encoded, Scopes([], []), 2).flat_map(leads => {
+      gapless_guess.follow(catalog, leads, sources[leads.source], encoded[leads.source])
     })
   )
 
-  all = verdicts.of_all(tracer, found, Bridged {}, all_drifts)
+  all = verdicts.of_all(catalog, found, Bridged {}, all_drifts)
   List.filled_by(all.size, i => match all[i] {
     :up_to_date => :up_to_date(origins_of(found, i))
     :out_of_date(drifted) => :out_of_date(drifted)
@@ -92,11 +89,11 @@ test "any text matches itself once, under any syntax, a few tokens at a time" (s
   text = odd_text(seed)
   for syntax in syntaxes {
     language = Language { lexicon: Lexicon(syntax), keywords: Keywords.parse("aa é REM") }
-    tracer = Tracer([Sample { file: "file", first_line: 1, text }], language)
-    var scanner = Scanner(tracer, step: 1)
-    _ = scanner.scan(0, text, tracer, Searcher(tracer.codes))
+    catalog = Catalog([Sample { file: "file", first_line: 1, text }], language)
+    var scanner = Scanner(catalog, step: 1)
+    _ = scanner.scan(0, text, catalog, Searcher(catalog.codes))
     renamed_counts = Matches { logs: [scanner.into_log()] }.of(0).map(found => found.renamed)
-    expect renamed_counts == if tracer.codes[0].size == 0 { [] } else { [0] }
+    expect renamed_counts == if catalog.codes[0].size == 0 { [] } else { [0] }
   }
 }
 
@@ -122,10 +119,10 @@ test "the match with the fewest renames comes first" {
 
 // The sources are dealt to two scanners in turn.
 fn matches_of(sample: Text, sources: [Text], max_listed: Int?) -> Matches {
-  tracer = Tracer([Sample { file: "file", first_line: 1, text: sample.bytes }], tiny_language())
-  searcher = Searcher(tracer.codes)
-  var scanners = [Scanner(tracer, max_listed), Scanner(tracer, max_listed)]
-  for i, source in sources { _ = scanners[i % 2].scan(i, source, tracer, searcher) }
+  catalog = Catalog([Sample { file: "file", first_line: 1, text: sample.bytes }], tiny_language())
+  searcher = Searcher(catalog.codes)
+  var scanners = [Scanner(catalog, max_listed), Scanner(catalog, max_listed)]
+  for i, source in sources { _ = scanners[i % 2].scan(i, source, catalog, searcher) }
   Matches { logs: scanners.map(scanner => scanner.into_log()) }
 }
 

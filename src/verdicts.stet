@@ -1,8 +1,8 @@
 // Gives each sample its verdict, from its matches and its drift.
 import ./bridging { Bridged }
+import ./catalog { Catalog }
 import ./findings { Drift }
 import ./matches { Matches }
-import ./tracing { Tracer }
 
 pub type Verdict = up_to_date | out_of_date(Drift) | not_found | empty
 
@@ -15,13 +15,13 @@ pub fn Verdict.needs_attention(self) -> Bool {
 
 // A sample with no full match is out of date if `drifts` has one for it.
 pub fn of_all(
-  tracer: Tracer,
+  catalog: Catalog,
   found: Matches,
   bridged: Bridged,
   drifts: Map<Size, Drift>,
 ) -> List<Verdict> {
-  claim result.size == tracer.samples.size
-  claim every i, verdict in result { is_fair(tracer, verdict, i, found, bridged) }
+  claim result.size == catalog.samples.size
+  claim every i, verdict in result { is_fair(catalog, verdict, i, found, bridged) }
   claim every i, verdict in result {
     match verdict {
       :out_of_date(drifted) => drifts.get(i) == drifted
@@ -30,20 +30,20 @@ pub fn of_all(
     }
   }
 
-  List.filled_by(tracer.samples.size, i => of_one(tracer, i, found, bridged, drifts))
+  List.filled_by(catalog.samples.size, i => of_one(catalog, i, found, bridged, drifts))
 }
 
 fn of_one(
-  tracer: Tracer,
+  catalog: Catalog,
   sample: Size,
   found: Matches,
   bridged: Bridged,
   drifts: Map<Size, Drift>,
 ) -> Verdict {
-  claim is_fair(tracer, result, sample, found, bridged)
+  claim is_fair(catalog, result, sample, found, bridged)
 
-  if tracer.codes[sample].size == 0 { return :empty }
-  if found.count(sample) > 0 or (tracer.has_gaps(sample) and bridged.count(sample) > 0) {
+  if catalog.codes[sample].size == 0 { return :empty }
+  if found.count(sample) > 0 or (catalog.has_gaps(sample) and bridged.count(sample) > 0) {
     return :up_to_date
   }
 
@@ -54,22 +54,22 @@ fn of_one(
 // otherwise matches nowhere in the sources that were scanned. If it has gaps, `found` only has the
 // matches in which they skip nothing, and `bridged` has them all.
 pub spec fn is_fair(
-  tracer: Tracer,
+  catalog: Catalog,
   verdict: Verdict,
   sample: Size,
   found: Matches,
   bridged: Bridged,
 ) -> Bool {
-  tokens = tracer.tokens(sample)
+  tokens = catalog.tokens(sample)
   is_bridged =
-    sample < tracer.samples.size and tracer.has_gaps(sample) and bridged.count(sample) > 0
+    sample < catalog.samples.size and catalog.has_gaps(sample) and bridged.count(sample) > 0
   (verdict is :empty) == tokens.is_empty()
     and (if verdict is :up_to_date {
       is_bridged or any log in found.logs { log.entries(sample).size > 0 }
     })
     and if verdict is :out_of_date(_) | :not_found {
       not is_bridged and every log in found.logs {
-        if identical(log.sought, tracer.names) { log.rules_out(tokens) }
+        if identical(log.sought, catalog.names) { log.rules_out(tokens) }
       }
     }
 }

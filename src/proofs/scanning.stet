@@ -9,26 +9,27 @@ spec fn is_complete(log: Log, source: Source) -> Bool {
 
 // In these, `all` counts its starts from token `first`.
 spec fn are_matches(
-  tracer: Tracer,
+  catalog: Catalog,
   all: [pattern.Match],
   seen: [matching.Token],
   first: Int,
 ) -> Bool {
   every found in all {
-    found.sample < tracer.codes.size
-      and matching.is_match(tracer.tokens(found.sample), seen, first + found.start)
+    found.sample < catalog.codes.size
+      and matching.is_match(catalog.tokens(found.sample), seen, first + found.start)
   }
 }
 
 spec fn are_all_matches(
-  tracer: Tracer,
+  catalog: Catalog,
   all: [pattern.Match],
   seen: [matching.Token],
   first: Int,
 ) -> Bool {
-  every sample in 0..tracer.codes.size {
+  every sample in 0..catalog.codes.size {
     every start in first..seen.size {
-      if tracer.tokens(sample).size > 0 and matching.is_match(tracer.tokens(sample), seen, start) {
+      if catalog.tokens(sample).size > 0
+          and matching.is_match(catalog.tokens(sample), seen, start) {
         pattern.has_match(all, sample, start - first)
       }
     }
@@ -36,7 +37,7 @@ spec fn are_all_matches(
 }
 
 spec fn are_logged(
-  tracer: Tracer,
+  catalog: Catalog,
   all: [pattern.Match],
   first: Int,
   known_end: Int,
@@ -44,14 +45,14 @@ spec fn are_logged(
   log: Log,
 ) -> Bool {
   every found in all {
-    found.sample < tracer.codes.size
-      and (first + found.start + tracer.codes[found.sample].size <= known_end
+    found.sample < catalog.codes.size
+      and (first + found.start + catalog.codes[found.sample].size <= known_end
         or matches.has_entry(log.entries(found.sample), source, first + found.start))
   }
 }
 
 proof fn codes_decide(
-  tracer: Tracer,
+  catalog: Catalog,
   searcher: Searcher,
   sample: Int,
   seen: [matching.Token],
@@ -59,16 +60,16 @@ proof fn codes_decide(
   stretch: [Code],
   start: Int,
 ) {
-  require searcher.is_for(tracer.codes), 0 <= sample < tracer.codes.size, start >= 0
-  require tracer.dictionary.scheme().encodes(seen, first, stretch)
+  require searcher.is_for(catalog.codes), 0 <= sample < catalog.codes.size, start >= 0
+  require catalog.dictionary.scheme().encodes(seen, first, stretch)
   claim searcher.is_at(sample, stretch, start)
-    == matching.is_match(tracer.tokens(sample), seen, first + start)
-  claim tracer.tokens(sample).size == tracer.codes[sample].size
+    == matching.is_match(catalog.tokens(sample), seen, first + start)
+  claim catalog.tokens(sample).size == catalog.codes[sample].size
 
   matching.codes_decide(
-    tracer.dictionary.scheme(),
-    tracer.tokens(sample),
-    tracer.codes[sample].all,
+    catalog.dictionary.scheme(),
+    catalog.tokens(sample),
+    catalog.codes[sample].all,
     seen,
     first,
     stretch,
@@ -78,42 +79,43 @@ proof fn codes_decide(
 
 // What the searcher finds in a stretch is just what matches there.
 proof fn search_is_exact(
-  tracer: Tracer,
+  catalog: Catalog,
   searcher: Searcher,
   seen: [matching.Token],
   first: Int,
   stretch: [Code],
   all: [pattern.Match],
 ) {
-  require searcher.is_for(tracer.codes), tracer.dictionary.scheme().encodes(seen, first, stretch)
+  require searcher.is_for(catalog.codes), catalog.dictionary.scheme().encodes(seen, first, stretch)
   require searcher.are_true(all, stretch)
-  require every sample in 0..tracer.codes.size {
+  require every sample in 0..catalog.codes.size {
     searcher.is_empty(sample) or searcher.are_found(sample, stretch, 0, stretch.size, all)
   }
 
-  claim are_matches(tracer, all, seen, first) and are_all_matches(tracer, all, seen, first)
+  claim are_matches(catalog, all, seen, first) and are_all_matches(catalog, all, seen, first)
 
   prove every found in all {
-    matching.is_match(tracer.tokens(found.sample), seen, first + found.start)
+    matching.is_match(catalog.tokens(found.sample), seen, first + found.start)
   } by {
-    codes_decide(tracer, searcher, found.sample, seen, first, stretch, found.start)
+    codes_decide(catalog, searcher, found.sample, seen, first, stretch, found.start)
   }
 
-  prove every sample in 0..tracer.codes.size {
+  prove every sample in 0..catalog.codes.size {
     every start in first..seen.size {
-      if tracer.tokens(sample).size > 0 and matching.is_match(tracer.tokens(sample), seen, start) {
+      if catalog.tokens(sample).size > 0
+          and matching.is_match(catalog.tokens(sample), seen, start) {
         pattern.has_match(all, sample, start - first)
       }
     }
   } by {
-    codes_decide(tracer, searcher, sample, seen, first, stretch, start - first)
+    codes_decide(catalog, searcher, sample, seen, first, stretch, start - first)
   }
 }
 
 // A match either ends in the tokens that were seen before, and was logged then, or is whole in the
 // new stretch, since that begins a horizon back.
 proof fn carries_over(
-  tracer: Tracer,
+  catalog: Catalog,
   all: [pattern.Match],
   first: Int,
   oldest: Log,
@@ -122,27 +124,27 @@ proof fn carries_over(
   log: Log,
   now: Source,
 ) {
-  require identical(log.sought, tracer.names), identical(log_before.sought, tracer.names)
+  require identical(log.sought, catalog.names), identical(log_before.sought, catalog.names)
   require before.index == now.index, before.tokens.is_prefix_of(now.tokens)
-  require first == max(before.tokens.size - tracer.dictionary.horizon, 0)
+  require first == max(before.tokens.size - catalog.dictionary.horizon, 0)
   require is_complete(log_before, before),
     has_gained(log_before, oldest, before),
     has_gained(log, log_before, now)
-  require are_all_matches(tracer, all, now.tokens, first),
-    are_logged(tracer, all, first, before.tokens.size, now.index, log)
+  require are_all_matches(catalog, all, now.tokens, first),
+    are_logged(catalog, all, first, before.tokens.size, now.index, log)
   claim is_complete(log, now) and has_gained(log, oldest, now)
 
-  prove every sample in 0..tracer.codes.size {
+  prove every sample in 0..catalog.codes.size {
     every start in 0..now.tokens.size {
-      if tracer.tokens(sample).size > 0
-          and matching.is_match(tracer.tokens(sample), now.tokens, start) {
+      if catalog.tokens(sample).size > 0
+          and matching.is_match(catalog.tokens(sample), now.tokens, start) {
         matches.has_entry(log.entries(sample), now.index, start)
       }
     }
   } by {
-    end = start + tracer.tokens(sample).size
+    end = start + catalog.tokens(sample).size
     if end <= before.tokens.size {
-      matching.match_is_local(tracer.tokens(sample), now.tokens, start)
+      matching.match_is_local(catalog.tokens(sample), now.tokens, start)
     }
   }
 }

@@ -7,7 +7,7 @@ import ./catalog { Catalog }
 import ./dictionary { Language }
 import ./findings { Origin }
 import ./packed { Packed }
-import ./shortened { Cut, Opened, Shortened }
+import ./shortened { Opened, Piece, Shortened }
 import ./spotting { Spots, Spotter }
 import ./ways { Search }
 import ./renaming
@@ -29,19 +29,19 @@ pub fn Bridger.new(
   from catalog
 
   samples = shortened.all_of(catalog)
-  spotter = Spotter(samples.map(sample => sample.cuts[..]))
+  spotter = Spotter(samples.map(sample => sample.pieces[..]))
   Bridger { samples, spare_steps, language: catalog.language(), max_listed, spotter }
 }
 
 // A sample's matches. Those that `--show` leaves out may only be counted.
-pub data Tally {
+pub data Listing {
   count: Size = 0,
   listed: List<Origin> = [],
   by_renamed: List<Size> = [],  // This counts those listed by how many names they rename.
 }
 
 // What one core has found and spent, for each sample.
-pub type Collected { tallies: List<Tally>, budgets: List<Budget> }
+pub type Collected { listings: List<Listing>, budgets: List<Budget> }
 
 // Searches sources on one core, which has to get them in order.
 pub type Collector {
@@ -53,7 +53,7 @@ pub type Collector {
 pub fn Collector.new(bridger: Bridger) -> Collector {
   Collector {
     collected: Collected {
-      tallies: List.filled(bridger.samples.size, Tally {}),
+      listings: List.filled(bridger.samples.size, Listing {}),
       budgets: List.filled(bridger.samples.size, Budget(bridger.spare_steps)),
     },
     spots: Spots(bridger.spotter),
@@ -77,19 +77,19 @@ pub fn Collector.search(edit self, file: File, bridger: Bridger) {
 
 fn Collector.search_for(edit self, i: Size, file: File, edit opened: Opened, bridger: Bridger) {
   (sample, patterns) = (bridger.samples[i], bridger.spotter.patterns[i])
-  pieces = List.filled_by(sample.cuts.size, k => sample.cuts[k].at(@spots.places[patterns[k]]))
-  found = @collected.budgets[i].spend(sample.cuts, file.encoded.size, (free, edit steps) => {
-    Search { pieces, source: opened.source }.ways(free, edit steps)
+  spotted = List.filled_by(sample.pieces.size, k => sample.pieces[k].at(@spots.places[patterns[k]]))
+  found = @collected.budgets[i].spend(sample.pieces, file.encoded.size, (free, edit steps) => {
+    Search { pieces: spotted, source: opened.source }.ways(free, edit steps)
   }) else {
     @first_too_vague = i
     return
   }
 
-  edit tally = @collected.tallies[i]
-  for way in found { tally.add(sample, way, file, edit opened, bridger) }
+  edit listing = @collected.listings[i]
+  for way in found { listing.add(sample, way, file, edit opened, bridger) }
 }
 
-fn Tally.add(
+fn Listing.add(
   edit self,
   sample: Shortened,
   way: [Size],
@@ -117,9 +117,9 @@ fn Tally.add(
 
 fn renamed_count(sample: Shortened, way: [Size], opened: Opened) -> Size {
   var count: Size = 0
-  for k, cut in sample.cuts {
-    for name in cut.names {
-      if name.id != cut.start + name.at { continue }
+  for k, piece in sample.pieces {
+    for name in piece.names {
+      if name.id != piece.start + name.at { continue }
       there = splitter.word_at(opened.document.text, opened.tokens.start(way[k] + name.at))
       count += Int(there != sample.lexemes[name.id].spelling)
     }
@@ -129,18 +129,18 @@ fn renamed_count(sample: Shortened, way: [Size], opened: Opened) -> Size {
 }
 
 // The matches of the samples that have gaps, by their indexes, in the order to list them in.
-pub data Bridged { by_sample: Map<Size, Tally> = Map() }
+pub data Bridged { by_sample: Map<Size, Listing> = Map() }
 
 pub fn Bridged.count(self, sample: Size) -> Size { @by_sample.get(sample)?.count else 0 }
 
-// Puts each core's tallies together. If samples are too vague, this fails with the first.
+// Puts each core's listings together. If samples are too vague, this fails with the first.
 pub fn Bridger.gather(self, take by_core: List<Collected>) -> Bridged {
   var bridged = Bridged {}
   for i, sample in @samples {
-    var all = Tally {}, spent = Budget(@spare_steps)
+    var all = Listing {}, spent = Budget(@spare_steps)
     for edit collected in by_core {
-      all.count += collected.tallies[i].count
-      all.listed.append(replace(edit collected.tallies[i].listed, []))
+      all.count += collected.listings[i].count
+      all.listed.append(replace(edit collected.listings[i].listed, []))
       spent.add(collected.budgets[i])
     }
 

@@ -2,7 +2,7 @@
 //
 // In each source a search first tries with its *free* steps. If those aren't enough, it tries again
 // with as many more, and with the sample's *spare* steps, which all the sources share.
-import ./shortened { Cut }
+import ./shortened { Piece }
 import ./ways { OutOfSteps }
 
 pub const spare_for_matches = 200_000_000
@@ -16,8 +16,8 @@ pub type TooVague { pub sample: Size }
 
 // These are enough for a sample with many names to have them compared, and for one that begins in
 // many places to be tried at each.
-fn free_steps(cuts: [Cut], source_size: Size) -> Int {
-  names = cuts.sum(cut => cut.names.size)
+fn free_steps(pieces: [Piece], source_size: Size) -> Int {
+  names = pieces.sum(piece => piece.names.size)
   50 * source_size + 2 * names * names
 }
 
@@ -30,11 +30,11 @@ pub fn Budget.new(spare_steps: Int) -> Budget { Budget { limit: spare_steps } }
 // count down. Returns none if it runs out.
 pub inline fn Budget.spend<R: Owned>(
   edit self,
-  cuts: [Cut],
+  pieces: [Piece],
   source_size: Size,
   search: fn(Int, edit Int) -> R fails OutOfSteps,
 ) -> R? {
-  free = free_steps(cuts, source_size)
+  free = free_steps(pieces, source_size)
   var steps = free + @limit - @taken
   found = search(free, edit steps) catch OutOfSteps(_) {
     @has_run_out = true

@@ -1,8 +1,8 @@
-import ./helpers { cuts_of }
+import ./helpers { pieces_of }
 
 // Takes `count` steps in a source of 10 tokens, where this sample has 508 free ones.
 fn Budget.use_up(edit self, count: Int) -> Int? {
-  @spend(cuts_of("a + _ b"), 10, (free, edit steps) => {
+  @spend(pieces_of("a + _ b"), 10, (free, edit steps) => {
     steps -= count
     free
   })
@@ -20,7 +20,7 @@ test "each source has its own free steps, and they share the spare ones" {
 
 test "a search that runs out has no answer, and that counts once the cores are added up" {
   var spent = Budget(100), all = Budget(100)
-  found = spent.spend<Int>(cuts_of("a"), 10, (_, edit _) => fail OutOfSteps {})
+  found = spent.spend<Int>(pieces_of("a"), 10, (_, edit _) => fail OutOfSteps {})
   all.add(spent)
   all.add(Budget(100))
   expect found is none and spent.is_exceeded() and all.is_exceeded()

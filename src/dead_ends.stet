@@ -38,7 +38,7 @@ fn DeadEnds.add(edit self, search: Search, way: [Size], edit steps: Int) {
   @ways[search.state_of(way, @last_pieces, edit steps)] = copy way
 }
 
-fn last_pieces_of(pieces: [Piece]) -> Map<Size, Size> {
+fn last_pieces_of(pieces: [SpottedPiece]) -> Map<Size, Size> {
   claim are_last_pieces(result, pieces)
 
   var last_pieces = Map<Size, Size>()

@@ -5,13 +5,13 @@ import ./budget { Budget, TooVague }
 import ./catalog { Catalog }
 import ./findings { Drift }
 import ./grouping { InSource, by_source }
-import ./linking { Lead, Linker }
+import ./linking { LinkedChain, Linker }
 import ./nesting { Nesting }
 import ./packed { Packed }
 import ./reach { Reach }
 import ./runs { Run }
 import ./scopes { Scopes }
-import ./shortened { Cut, Opened }
+import ./shortened { Opened, Piece }
 import ./stretches { Pairing, Side }
 import ./trails { best_trails }
 import ./drifts
@@ -30,7 +30,7 @@ fn Sides.linker(self, source: Sides, ids: [u32]) -> Linker {
 }
 
 // `index` is its place among all the samples.
-data StaleSample { index: Size, cuts: List<Cut>, sides: Sides }
+data StaleSample { index: Size, pieces: List<Piece>, sides: Sides }
 
 pub type GappedGuess { catalog: read Catalog, all: List<StaleSample> }
 
@@ -46,7 +46,7 @@ pub fn GappedGuess.new(catalog: Catalog, stale: [Size]) -> GappedGuess {
       bounds: sample.bounds(size),
     }
 
-    StaleSample { index, cuts: shortened.cuts_of(side.codes, sample.gaps), sides: Sides(side) }
+    StaleSample { index, pieces: shortened.pieces_of(side.codes, sample.gaps), sides: Sides(side) }
   })
 
   GappedGuess { catalog, all }
@@ -56,7 +56,7 @@ pub fn GappedGuess.trails(self, sources: [Packed], scopes: Scopes) -> List<InSou
   paths = @all.map(each => @catalog.samples[each.index].path)
   scopes.search(paths, sources, (group, its_sources) => {
     var found = List<(Size, Size, List<Run>)>()
-    for n, best in best_trails(group.map(i => @all[i].cuts[..]), its_sources) {
+    for n, best in best_trails(group.map(i => @all[i].pieces[..]), its_sources) {
       for trail in best { found.push((trail.source, group[n], trail.runs)) }
     }
 
@@ -78,18 +78,18 @@ pub fn GappedGuess.leads(
   found: InSource<List<Run>>,
   text: [u8],
   encoded: Packed,
-) -> InSource<Lead> {
+) -> InSource<LinkedChain> {
   (opened, sides) = @open(text, encoded)
   best = parallel.map(found.by_sample, ((i, seeds)) => {
     @all[i].sides.linker(sides, opened.source.ids).best_lead(seeds).map(lead => (i, lead))
   })
 
-  InSource<Lead> { source: found.source, by_sample: best.filter_map(each => each) }
+  InSource<LinkedChain> { source: found.source, by_sample: best.filter_map(each => each) }
 }
 
 // Keeps each sample's best lead. Of those that tie, it's the first.
-pub fn best_leads(all: [InSource<Lead>]) -> List<InSource<Lead>> {
-  var best = Map<Size, (Size, Lead)>()
+pub fn best_leads(all: [InSource<LinkedChain>]) -> List<InSource<LinkedChain>> {
+  var best = Map<Size, (Size, LinkedChain)>()
   for leads in all {
     for (i, lead) in leads.by_sample {
       if not (best.get(i) is some((_, other)) and other.score >= lead.score) {
@@ -104,7 +104,7 @@ pub fn best_leads(all: [InSource<Lead>]) -> List<InSource<Lead>> {
 // Returns the samples whose leads are good enough, by their indexes, with their drifts.
 pub fn GappedGuess.follow(
   self,
-  leads: InSource<Lead>,
+  leads: InSource<LinkedChain>,
   text: [u8],
   encoded: Packed,
 ) -> List<(Size, Drift)> {
@@ -122,7 +122,7 @@ pub fn GappedGuess.follow(
 fn GappedGuess.reach_from(
   self,
   i: Size,
-  lead: Lead,
+  lead: LinkedChain,
   opened: Opened,
   sides: Sides,
   encoded: Packed,
@@ -134,8 +134,16 @@ fn GappedGuess.reach_from(
 
   var spent = Budget(budget.spare_for_drift)
   known = Reach { size: 0, way: [start] }
-  best = spent.spend(sample.cuts, encoded.size, (free, edit steps) => {
-    reach.furthest(sample.cuts, opened.source, sides.forward.codes, known, start, free, edit steps)
+  best = spent.spend(sample.pieces, encoded.size, (free, edit steps) => {
+    reach.furthest(
+      sample.pieces,
+      opened.source,
+      sides.forward.codes,
+      known,
+      start,
+      free,
+      edit steps,
+    )
   })
 
   best else fail TooVague { sample: sample.index }

@@ -8,7 +8,7 @@ import ./keywords { Keywords }
 import ./lexer { Lexicon, LongString, Syntax }
 import ./nesting { Nesting }
 import ./packed { Packed }
-import ./shortened { Cut }
+import ./shortened { Piece }
 import ./splitter { Splitter }
 import ./stretches { Side }
 import ./gaps
@@ -60,9 +60,9 @@ pub fn sample_of(text: Str, path: Text? = none) -> Sample {
   Sample { file: "file", first_line: 1, text: blanked.text, gaps: blanked.gaps, path }
 }
 
-pub fn cuts_of(text: Str) -> List<Cut> {
+pub fn pieces_of(text: Str) -> List<Piece> {
   sample = sample_of(text)
-  shortened.cuts_of(encoded_of(sample.text.utf8_lossy()).codes, sample.gaps)
+  shortened.pieces_of(encoded_of(sample.text.utf8_lossy()).codes, sample.gaps)
 }
 
 pub fn side_of(text: Str) -> Side {

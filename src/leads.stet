@@ -9,7 +9,7 @@ import ./grouping { parts_of }
 import ./packed { Packed }
 import ./rolling { Width }
 import ./runs { max_shift }
-import ./seeds { Hit, Places, Sample, Seeds, Wanted }
+import ./seeds { Hit, Outlined, Places, Seeds, Wanted }
 
 // After any one edit, a sample of more than twice the width still has a whole window. A narrower
 // one hits far more often, so it's only for the samples that need it.
@@ -47,10 +47,10 @@ pub fn width_for(sample_size: Size) -> Width {
   if sample_size <= 2 * wide { narrow } else { wide }
 }
 
-data Search { seeds: Seeds, samples: List<Sample>, sources: [Packed], parts: List<(Size, Size)> }
+data Search { seeds: Seeds, samples: List<Outlined>, sources: [Packed], parts: List<(Size, Size)> }
 
 fn Search.new(width: Width, encoded: [Packed], sources: [Packed]) -> Search {
-  samples = encoded.map(each => Sample(each))
+  samples = encoded.map(each => Outlined(each))
   Search { seeds: Seeds(width, samples), samples, sources, parts: parts_of(sources) }
 }
 

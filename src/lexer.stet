@@ -36,27 +36,27 @@ pub data Token {
 }
 
 // What a token that begins with a certain byte may be.
-type Lead = space | letter | digit | symbol | needs_care
+type ByteKind = space | letter | digit | symbol | needs_care
 
 const ascii_word = ascii_set_where(c => c.is_letter() or c.is_digit() or c == '_')
 
 // A Syntax, with a table that lets most bytes skip the tests for comments and strings.
-pub type Lexicon { pub readonly syntax: Syntax, leads: [Lead; 256] }
+pub type Lexicon { pub readonly syntax: Syntax, kinds: [ByteKind; 256] }
 
 pub fn Lexicon.new(take syntax: Syntax) -> Lexicon {
   // One mark may begin like another, as three quotes do like one.
   syntax.long_strings.sort_by(string => -string.open.size)
 
-  var leads = [Lead.needs_care; 256]
-  for byte in 0..128 { leads[byte] = ascii_lead(u8(byte)) }
-  for mark in syntax.line_comments { leads[mark[0]] = :needs_care }
-  for (open, _) in syntax.block_comments { leads[open[0]] = :needs_care }
-  for string in syntax.long_strings { leads[string.open[0]] = :needs_care }
-  for quote in syntax.quotes.bytes { leads[quote] = :needs_care }
-  Lexicon { syntax, leads }
+  var kinds = [ByteKind.needs_care; 256]
+  for byte in 0..128 { kinds[byte] = ascii_kind(u8(byte)) }
+  for mark in syntax.line_comments { kinds[mark[0]] = :needs_care }
+  for (open, _) in syntax.block_comments { kinds[open[0]] = :needs_care }
+  for string in syntax.long_strings { kinds[string.open[0]] = :needs_care }
+  for quote in syntax.quotes.bytes { kinds[quote] = :needs_care }
+  Lexicon { syntax, kinds }
 }
 
-fn ascii_lead(byte: u8) -> Lead {
+fn ascii_kind(byte: u8) -> ByteKind {
   match byte {
     ' ' | '\t'..='\r' => :space
     'a'..='z' | 'A'..='Z' | '_' => :letter
@@ -68,7 +68,7 @@ fn ascii_lead(byte: u8) -> Lead {
 // Returns true if `spelling`, which is one token, is a word.
 pub fn is_word(spelling: [u8]) -> Bool {
   first = spelling.first() else return false
-  if first < 128 { return ascii_lead(first) is :letter }
+  if first < 128 { return ascii_kind(first) is :letter }
   spelling.decode_char(0) is some((char, _)) and unicode.is_letter(char)
 }
 
@@ -103,7 +103,7 @@ pub inline fn Lexicon.each_token(self, text: [u8], start: Size, visit: fn(Token)
   var at = start, unclosed = Unclosed {}
   while at < text.size {
     var token = Token { start: at, end: at + 1, is_word: false }
-    match @leads[text[at]] {
+    match @kinds[text[at]] {
       :space => {
         at += 1
         continue
@@ -130,7 +130,7 @@ pub inline fn Lexicon.each_token(self, text: [u8], start: Size, visit: fn(Token)
 }
 
 // Returns true if a comment, a string or a character outside ASCII may begin with this byte.
-pub fn Lexicon.needs_care(self, byte: u8) -> Bool { @leads[byte] is :needs_care }
+pub fn Lexicon.needs_care(self, byte: u8) -> Bool { @kinds[byte] is :needs_care }
 
 // Returns where the token, comment or space at `at` ends, and whether it's a token.
 pub fn Lexicon.step(self, text: [u8], at: Size, edit unclosed: Unclosed) -> (Size, Bool) {

@@ -22,14 +22,14 @@ pub data Linker { forward: Pairing, backward: Pairing, ids: [u32] }
 
 // A chain that begins with `first`. If it has runs after the first piece, `later` is the first of
 // those, with what the chain scores from there on.
-pub data Lead { score: Int, first: Run, later: (Run, Int)? }
+pub data LinkedChain { score: Int, first: Run, later: (Run, Int)? }
 
 // The best chain that ends with a run. It scores `stretch` for its last runs, which have only gaps
 // between them.
 data Link { run: Run, score: Int, stretch: Int, previous: Size?, begins: Size, deadline: Size }
 
 // Of chains that tie, this returns the one that begins first.
-pub fn Linker.best_lead(self, seeds: [Run]) -> Lead? {
+pub fn Linker.best_lead(self, seeds: [Run]) -> LinkedChain? {
   bounds = @forward.sample.bounds
   least_stretch = leads.width_for(@forward.sample.codes.size)
   var links = List<Link>(), open = List.filled(bounds.size - 1, List<Size>()), best: Size? = none
@@ -67,8 +67,8 @@ pub fn Linker.best_lead(self, seeds: [Run]) -> Lead? {
 
 fn Link.rank(self) -> (Int, Int) { (@score, -@begins) }
 
-fn lead_to(last: Size, links: [Link], first_gap: Size) -> Lead {
-  var lead = Lead { score: links[last].score, first: links[last].run, later: none }
+fn lead_to(last: Size, links: [Link], first_gap: Size) -> LinkedChain {
+  var lead = LinkedChain { score: links[last].score, first: links[last].run, later: none }
   var next: Size? = last
   while next is some(i) {
     link = links[i]
@@ -192,7 +192,7 @@ fn deadline_after(run: Run, pairing: Pairing) -> Size {
 // `source` are the same codes again.
 pub fn Linker.origin(
   self,
-  lead: Lead,
+  lead: LinkedChain,
   sample: Packed,
   source: Packed,
   begins_line: fn(Size) -> Bool,

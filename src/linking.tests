@@ -1,5 +1,5 @@
 import ./document { Document }
-import ./helpers { cuts_of, numbers, side_of, tiny_language }
+import ./helpers { numbers, pieces_of, side_of, tiny_language }
 import ./shortened { Opened }
 import ./trails
 
@@ -7,7 +7,7 @@ import ./trails
 fn origin_line(sample_text: Str, text: Str) -> Size? {
   (sample, source) = (side_of(sample_text), side_of(text))
   (backward_sample, backward_source) = (sample.mirrored(), source.mirrored())
-  cuts = cuts_of(sample_text)
+  pieces = pieces_of(sample_text)
   encoded = packed.of(source.codes)
   opened = Opened(text, source.codes, tiny_language().lexicon)
   linker = Linker {
@@ -16,7 +16,7 @@ fn origin_line(sample_text: Str, text: Str) -> Size? {
     ids: opened.source.ids,
   }
 
-  found = trails.best_trails([cuts[..]], [encoded])[0]
+  found = trails.best_trails([pieces[..]], [encoded])[0]
   lead = try linker.best_lead((try found.first()).runs)
   start = try linker.origin(lead, packed.of(sample.codes), encoded, token => {
     opened.document.begins_line(opened.tokens, token)

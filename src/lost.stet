@@ -15,7 +15,7 @@ import ./packed { Packed }
 import ./positions { Positions }
 import ./reach { Reach }
 import ./scopes { Scopes }
-import ./shortened { Cut, Opened }
+import ./shortened { Opened, Piece }
 import ./spotting { Spots, Spotter }
 import ./ways { Search, Source }
 import ./drifts
@@ -26,27 +26,27 @@ const least_size = 8
 const parts_in_round = 4
 
 // `index` is its place among all the samples. `named` is empty if any source may be its origin.
-data Sample {
+data LostSample {
   index: Size,
-  cuts: List<Cut>,
+  pieces: List<Piece>,
   named: [Size],
   budget: Budget,  // If this is exceeded, the sample stays not found.
-  prefix: List<Cut>,
+  prefix: List<Piece>,
   best: (Size, Reach)? = none,
 }
 
-fn size_of(cuts: [Cut]) -> Size { cuts[cuts.size - 1].end() }
+fn size_of(pieces: [Piece]) -> Size { pieces[pieces.size - 1].end() }
 
 // It has no full match, so nothing beats a place where only its last token drifts.
-fn Sample.is_open(self) -> Bool {
-  not @budget.is_exceeded() and size_of(@prefix) < size_of(@cuts)
+fn LostSample.is_open(self) -> Bool {
+  not @budget.is_exceeded() and size_of(@prefix) < size_of(@pieces)
 }
 
-fn Sample.may_be_from(self, source: Size) -> Bool {
+fn LostSample.may_be_from(self, source: Size) -> Bool {
   @named.is_empty() or @named.get(@named.partition_point(each => each < source)) == source
 }
 
-pub type Lost { catalog: read Catalog, all: List<Sample> }
+pub type Lost { catalog: read Catalog, all: List<LostSample> }
 
 // `indexes` are those of the samples to look for.
 pub fn Lost.new(
@@ -57,15 +57,15 @@ pub fn Lost.new(
 ) -> Lost {
   from catalog, scopes
 
-  var all = List<Sample>()
+  var all = List<LostSample>()
   for index in indexes {
     (sample, size) = (catalog.samples[index], catalog.codes[index].size)
     if size <= least_size { continue }
-    cuts = shortened.cuts_of(catalog.codes[index].unpack(0, size), sample.gaps)
-    prefix = shortened.prefix(cuts, max(size.ceil_div(2), least_size))
-    all.push(Sample {
+    pieces = shortened.pieces_of(catalog.codes[index].unpack(0, size), sample.gaps)
+    prefix = shortened.prefix(pieces, max(size.ceil_div(2), least_size))
+    all.push(LostSample {
       index,
-      cuts,
+      pieces,
       named: scopes.named_by(sample.path else ""),
       budget: Budget(spare_steps),
       prefix,
@@ -129,40 +129,41 @@ pub fn Lost.search(edit self, round: Round, candidates: [Candidate]) {
   }
 
   @all.threaded_each((i, edit sample) => {
-    spotted = size_of(sample.prefix)
+    spotted_size = size_of(sample.prefix)
     for (c, n) in by_sample[i] {
       if not sample.is_open() { break }
-      sample.search(candidates[c], round.spotter.patterns[n], spotted)
+      sample.search(candidates[c], round.spotter.patterns[n], spotted_size)
     }
   })
 }
 
-// `patterns` are those of the first `spotted` tokens, which were its prefix when the round began.
-fn Sample.search(edit self, candidate: Candidate, patterns: [Size], spotted: Size) {
+// `patterns` are those of the first `spotted_size` tokens, which were its prefix when the round
+// began.
+fn LostSample.search(edit self, candidate: Candidate, patterns: [Size], spotted_size: Size) {
   (seen, source) = (candidate.seen, candidate.source)
-  known = @prefix.partition_point(cut => cut.end() <= spotted)
+  known = @prefix.partition_point(piece => piece.end() <= spotted_size)
   var later = List<Positions>()
-  for cut in @prefix[known..] {
-    later.push(reach.places_of(cut.codes, seen.codes, (0, seen.codes.size)))
+  for piece in @prefix[known..] {
+    later.push(reach.places_of(piece.codes, seen.codes, (0, seen.codes.size)))
     if later[later.size - 1].all.is_empty() { return }
   }
 
-  pieces = List.filled_by(@prefix.size, k => {
+  spotted = List.filled_by(@prefix.size, k => {
     @prefix[k].at(if k < known { seen.places[patterns[k]] } else { later[k - known] })
   })
 
   prefix_size = size_of(@prefix)
-  outcome = @budget.spend(@cuts, seen.codes.size, (free, edit steps) => {
-    found = Search { pieces, source }.ways(free, edit steps)
+  outcome = @budget.spend(@pieces, seen.codes.size, (free, edit steps) => {
+    found = Search { pieces: spotted, source }.ways(free, edit steps)
     found.last().map(last => {
       first = Reach { size: prefix_size, way: found[0] }
-      reach.furthest(@cuts, source, seen.codes, first, last[0], free, edit steps)
+      reach.furthest(@pieces, source, seen.codes, first, last[0], free, edit steps)
     })
   })
 
   // It may have run out of steps, or have found no place for the prefix.
   some(some(best)) = outcome else return
-  @prefix = shortened.prefix(@cuts, best.size + 1)
+  @prefix = shortened.prefix(@pieces, best.size + 1)
   @best = (seen.index, best)
 }
 

@@ -202,7 +202,7 @@ fn read_and_trace(options: Options, files: Files, ids: Set<FileId>) -> (Catalog,
 
 fn print(whole: Report) {
   _ = cores.fold(
-    whole.pieces(),
+    whole.sections(),
     :in_order,
     (),
     ((start, end)) => whole.describe(start, end),

@@ -2,7 +2,7 @@
 import ./codes { Code }
 import ./pattern { Match, Pattern }
 import ./positions { Positions }
-import ./shortened { Cut }
+import ./shortened { Piece }
 import ./ways { Search, Source }
 
 // The sample's first `size` tokens match along this way, and no more do along any.
@@ -11,7 +11,7 @@ pub data Reach { size: Size, way: List<Size> }
 // Returns the best reach that begins from where `known` does to `last_start`, and the first of
 // those that tie. `encoded` has the source's codes.
 pub fn furthest(
-  cuts: [Cut],
+  pieces: [Piece],
   source: Source,
   encoded: [Code],
   known: Reach,
@@ -22,12 +22,12 @@ pub fn furthest(
   // Each piece can only begin within a range, which the places of the one before it give.
   var ranges = List<(Size, Size)>(), places = List<Positions>(), range = (known.way[0], last_start)
   var too_many: Size = 0
-  for cut in cuts {
-    found = places_of(cut.codes, encoded, range)
-    ends = found.all.map(place => Size(place + cut.codes.size))
+  for piece in pieces {
+    found = places_of(piece.codes, encoded, range)
+    ends = found.all.map(place => Size(place + piece.codes.size))
     ranges.push(range)
     places.push(found)
-    too_many += cut.codes.size
+    too_many += piece.codes.size
     range =
       (ends.first() else break, Int(ends.map(end => source.nesting.ends[end]).max() else break))
   }
@@ -37,11 +37,11 @@ pub fn furthest(
   too_many += 1
   while best.size + 1 < too_many {
     size = (best.size + too_many) / 2
-    k = cuts.partition_point(cut => cut.start < size) - 1
-    last = cuts[k].up_to(size)
+    k = pieces.partition_point(piece => piece.start < size) - 1
+    last = pieces[k].up_to(size)
     last_places = places_of(last.codes, encoded, ranges[k])
-    pieces = List.filled_by(k, i => cuts[i].at(places[i])) + [last.at(last_places)]
-    if Search { pieces, source }.ways(free_steps, edit steps).first() is some(way) {
+    spotted = List.filled_by(k, i => pieces[i].at(places[i])) + [last.at(last_places)]
+    if Search { pieces: spotted, source }.ways(free_steps, edit steps).first() is some(way) {
       best = Reach { size, way }
     } else {
       too_many = size

@@ -1,5 +1,5 @@
 import random
-import ./helpers { cuts_of, encoded_of, tiny_language }
+import ./helpers { encoded_of, pieces_of, tiny_language }
 import ./shortened { Opened }
 
 // In these texts each byte is a token, and the letters are names.
@@ -11,7 +11,7 @@ fn reach_of(sample: Str, text: Str, start: Size, later_starts: Size = 0) -> Reac
   encoded = encoded_of(source).codes
   var steps = 1_000_000
   furthest(
-    cuts_of(spaced(sample)),
+    pieces_of(spaced(sample)),
     Opened(source, encoded, tiny_language().lexicon).source,
     encoded,
     Reach { size: 0, way: [start] },

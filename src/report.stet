@@ -1,6 +1,6 @@
 // Words the verdicts. Places are written as FILE:LINE:COLUMN, which editors can jump to.
 import printf
-import ./bridging { Bridged, Tally }
+import ./bridging { Bridged, Listing }
 import ./catalog { Catalog }
 import ./document { Place }
 import ./findings { Drift, Origin, Token }
@@ -23,20 +23,20 @@ pub fn printable(text: Str) -> Text {
   if is_plain { text } else { printf.replace_control_chars(text) }
 }
 
-// A piece has about this many samples and matches.
-const piece_size = 2000
+// A section has about this many samples and matches.
+const section_size = 2000
 
 // Returns ranges of samples that can be described side by side.
-pub fn Report.pieces(self) -> List<(Size, Size)> {
-  var pieces = List<(Size, Size)>(), start: Size = 0, size = 0
+pub fn Report.sections(self) -> List<(Size, Size)> {
+  var sections = List<(Size, Size)>(), start: Size = 0, size = 0
   for sample in 0..@verdicts.size {
     size += 1 + max(@matches.count(sample), @bridged.count(sample))
-    if size < piece_size and sample + 1 < @verdicts.size { continue }
-    pieces.push((start, sample + 1))
+    if size < section_size and sample + 1 < @verdicts.size { continue }
+    sections.push((start, sample + 1))
     (start, size) = (sample + 1, 0)
   }
 
-  pieces
+  sections
 }
 
 pub fn Report.describe(self, start: Size, end: Size) -> List<u8> {
@@ -46,7 +46,8 @@ pub fn Report.describe(self, start: Size, end: Size) -> List<u8> {
     file = printable(sample.file)
     out.add("{file}:{sample.first_line}: {label(verdict)}\n")
     match verdict {
-      :up_to_date if @bridged.by_sample.get(index) is some(tally) => @add_bridged(edit out, tally)
+      :up_to_date if @bridged.by_sample.get(index) is some(listing) =>
+        @add_bridged(edit out, listing)
       :up_to_date => @add_matches(edit out, index)
       :out_of_date(drift) => @add_drift(edit out, drift, file, @catalog.codes[index].size)
       :not_found | :empty => {}
@@ -158,10 +159,10 @@ simd fn Report.add_matches(self, edit out: Output, sample: Size) {
   out.add(more_line(@matches.count(sample) - listed.size))
 }
 
-fn Report.add_bridged(self, edit out: Output, tally: Tally) {
-  if tally.count == 0 { panic("a match whose gaps skip nothing is bridged too") }
-  for origin in tally.listed { @add_origin(edit out, "matches", origin) }
-  out.add(more_line(tally.count - tally.listed.size))
+fn Report.add_bridged(self, edit out: Output, listing: Listing) {
+  if listing.count == 0 { panic("a match whose gaps skip nothing is bridged too") }
+  for origin in listing.listed { @add_origin(edit out, "matches", origin) }
+  out.add(more_line(listing.count - listing.listed.size))
 }
 
 fn more_line(count: Size) -> Text {

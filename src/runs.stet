@@ -6,9 +6,9 @@
 // Nearly all seeds are chance likenesses. So they're first gathered in *clusters*, which are too
 // far apart for a chain to cross, and a cluster is dropped if it covers too little of its sample.
 import masks
-import ./codes
 import ./packed { Packed, margin }
-import ./seeds { Hit, Sample, Seeds, Use }
+import ./seeds { Hit, Outlined, Seeds, Use }
+import ./codes
 
 // `size` tokens from `in_sample` on are like those from `in_source` on. The score counts the ones
 // whose codes agree too.
@@ -66,7 +66,7 @@ inline fn Cluster.bit(self, token: Int) -> Int { Int((u64.wrap(token) *% @scale)
 // It returns the least score that's still of interest for that sample, which starts as
 // `least_scores` says. A cluster is only left out if its runs cover fewer tokens than that.
 pub inline fn each_cluster(
-  samples: [Sample],
+  samples: [Outlined],
   least_scores: [Int],
   seeds: Seeds,
   sources: [Packed],
@@ -93,7 +93,7 @@ pub inline fn each_cluster(
 }
 
 data Gatherer {
-  samples: [Sample],
+  samples: [Outlined],
   sources: [Packed],
   start_times: List<Size>,
   clusters: List<Cluster>,
@@ -110,7 +110,7 @@ data Gatherer {
 // A cluster that's worth chaining, whose runs are those from `start` to `end`.
 data Closed { sample: Size, source: Size, start: Size, end: Size }
 
-fn Gatherer.new(samples: [Sample], least_scores: [Int], sources: [Packed]) -> Gatherer {
+fn Gatherer.new(samples: [Outlined], least_scores: [Int], sources: [Packed]) -> Gatherer {
   clusters = List.filled_by(samples.size, i => Cluster(samples[i].codes.size, least_scores[i]))
   gap = 1 + Int(clusters.max_by(cluster => cluster.patience)?.patience else 0)
   var time = 0
@@ -213,7 +213,7 @@ simd fn Gatherer.extend_once(
 }
 
 // Returns where a seed's run begins and ends in the sample.
-inline fn extend(sample: Sample, at: Size, source: Packed, token: Size) -> (Int, Int) {
+inline fn extend(sample: Outlined, at: Size, source: Packed, token: Size) -> (Int, Int) {
   shift = token - at
   var start: Int = at, end: Int = at
   loop {
@@ -237,13 +237,13 @@ inline fn extend(sample: Sample, at: Size, source: Packed, token: Size) -> (Int,
 
 // Has a bit in the byte of each of eight tokens that isn't alike, or is too rare for its byte to
 // tell.
-inline fn unlike_bits(sample: Sample, source: Packed, first: Int, shift: Int) -> u64 {
+inline fn unlike_bits(sample: Outlined, source: Packed, first: Int, shift: Int) -> u64 {
   here = sample.outline.load_le64(margin + first)
   there = packed.outline_of(source.padded.load_le64(margin + first + shift))
   (here ^ there) | packed.rare_bits(here)
 }
 
-inline fn is_same_rare(sample: Sample, source: Packed, at: Int, shift: Int) -> Bool {
+inline fn is_same_rare(sample: Outlined, source: Packed, at: Int, shift: Int) -> Bool {
   byte = sample.outline[margin + at]
   (byte < packed.rare_bytes) & (byte == source.padded[margin + at + shift])
     and sample.codes.code(at) == source.code(at + shift)

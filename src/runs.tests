@@ -4,11 +4,11 @@ import ./helpers { encoded_of }
 fn runs_of(sample: Str, texts: [Text], least_score: Int = 0) -> List<(Size, Run)> {
   encoded = encoded_of(sample).packed
   sources = texts.map(text => encoded_of(text).packed)
-  windows = Seeds(4, [Sample(encoded)])
+  windows = Seeds(4, [Outlined(encoded)])
   var places = windows.no_places(), found = List<(Size, Run)>()
   var hits = windows.find(windows.wanted(places), sources)
   for edit in_source in hits { places.admit(edit in_source) }
-  each_cluster([Sample(encoded)], [least_score], windows, sources, hits, (_, source, runs) => {
+  each_cluster([Outlined(encoded)], [least_score], windows, sources, hits, (_, source, runs) => {
     for run in runs { found.push((source, run)) }
     least_score
   })

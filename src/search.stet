@@ -39,9 +39,9 @@ const widths: [Width; 4] = [8, 4, 2, 1]
 pub fn Searcher.new(samples: [Packed]) -> Searcher {
   claim result.is_for(samples)
 
-  tallies = parallel.map(widths[..2], width => Tally(width, samples))
+  by_width = parallel.map(widths[..2], width => Frequencies(width, samples))
   offsets = parallel.map(samples, sample => {
-    rarest_window(sample.bytes(), anchor_width(sample) else return 0, tallies)
+    rarest_window(sample.bytes(), anchor_width(sample) else return 0, by_width)
   })
 
   var anchors = List<Anchors>()
@@ -143,9 +143,9 @@ fn first_bytes(count: Int) -> u64 {
 
 // Roughly how often each window is in the samples, which is a guide to how often it's in the
 // sources.
-type Tally { width: Width, counts: List<u8>, shift: Int }
+type Frequencies { width: Width, counts: List<u8>, shift: Int }
 
-fn Tally.new(width: Width, samples: [Packed]) -> Tally {
+fn Frequencies.new(width: Width, samples: [Packed]) -> Frequencies {
   index_bits = u64(samples.sum(sample => sample.size) + 1).bit_width()
   var counts = List.filled(1 << index_bits, u8(0))
   for sample in samples {
@@ -155,26 +155,26 @@ fn Tally.new(width: Width, samples: [Packed]) -> Tally {
     })
   }
 
-  Tally { width, counts, shift: 64 - index_bits }
+  Frequencies { width, counts, shift: 64 - index_bits }
 }
 
-inline fn Tally.count(self, hash: u64) -> Int { @counts[Int(hash >> @shift)] }
+inline fn Frequencies.count(self, hash: u64) -> Int { @counts[Int(hash >> @shift)] }
 
 // Returns the window's start. Of those that are as rare, the one with the rarest end
-// wins. One that's too narrow for a tally is taken to be rarer if it has fewer names.
-fn rarest_window(bytes: [u8], width: Width, tallies: [Tally]) -> Size {
+// wins. One that's too narrow for any frequencies is taken to be rarer if it has fewer names.
+fn rarest_window(bytes: [u8], width: Width, by_width: [Frequencies]) -> Size {
   var best: Size = 0, least = Int.max_value()
-  is_tallied = tallies.any(tally => tally.width <= width)
+  is_counted = by_width.any(frequencies => frequencies.width <= width)
   rolling.each_window(bytes, width, (start, hash) => {
-    var cost = if is_tallied {
+    var cost = if is_counted {
       0
     } else {
       bytes[start..][..width].count(byte => byte >= packed.first_name)
     }
 
-    for tally in tallies {
-      if tally.width <= width {
-        cost = 256 * cost + tally.count(hash <<% (8 * (width - tally.width)))
+    for frequencies in by_width {
+      if frequencies.width <= width {
+        cost = 256 * cost + frequencies.count(hash <<% (8 * (width - frequencies.width)))
       }
     }
 

@@ -11,10 +11,11 @@ import ./slots { Slots }
 pub const max_places_in_sources = 256
 const max_places_in_sample = 4
 
-pub data Sample { codes: Packed, outline: List<u8> }
+// A sample or one of its pieces, with the outline that hits are first compared by.
+pub data Outlined { codes: Packed, outline: List<u8> }
 
-pub fn Sample.new(take encoded: Packed) -> Sample {
-  Sample { outline: encoded.sample_outline(), codes: encoded }
+pub fn Outlined.new(take encoded: Packed) -> Outlined {
+  Outlined { outline: encoded.sample_outline(), codes: encoded }
 }
 
 // A window's place in a sample, with the outlines of the eight tokens on either side of it.
@@ -45,7 +46,7 @@ pub type Wanted { filter: Filter, places: Places, count: Size }
 const no_use = u32.max_value()
 const row_size = 32
 
-pub fn Seeds.new(width: Width, samples: [Sample]) -> Seeds {
+pub fn Seeds.new(width: Width, samples: [Outlined]) -> Seeds {
   spots = parallel.filled_by(samples.size, i => spots_in(samples[i].codes, u32(i), width)).flatten()
   (by_key, order) = slots.group(spots, spot => spot.key)
   uses = parallel.map(order, i => {

@@ -10,18 +10,18 @@ import ./splitter { Splitter }
 import ./ways { Name }
 
 // A piece, which begins at token `start`. Its codes are cut off from what's before it.
-pub data Cut { start: Size, codes: List<Code>, names: List<Name> }
+pub data Piece { start: Size, codes: List<Code>, names: List<Name> }
 
-pub fn Cut.at(self, places: Positions) -> ways.Piece {
-  ways.Piece { size: @codes.size, names: @names, places }
+pub fn Piece.at(self, places: Positions) -> ways.SpottedPiece {
+  ways.SpottedPiece { size: @codes.size, names: @names, places }
 }
 
-pub fn Cut.end(self) -> Size { @start + @codes.size }
+pub fn Piece.end(self) -> Size { @start + @codes.size }
 
 // Returns as much of it as comes before the sample's token `end`.
-pub fn Cut.up_to(self, end: Size) -> Cut {
+pub fn Piece.up_to(self, end: Size) -> Piece {
   size = end - @start
-  Cut {
+  Piece {
     start: @start,
     codes: @codes.first_items(size),
     names: @names.filter(name => name.at < size),
@@ -29,12 +29,12 @@ pub fn Cut.up_to(self, end: Size) -> Cut {
 }
 
 // Returns the pieces of a sample's first `size` tokens.
-pub fn prefix(cuts: [Cut], size: Size) -> List<Cut> {
-  cuts[..cuts.partition_point(cut => cut.start < size)].map(cut => cut.up_to(size))
+pub fn prefix(pieces: [Piece], size: Size) -> List<Piece> {
+  pieces[..pieces.partition_point(piece => piece.start < size)].map(piece => piece.up_to(size))
 }
 
 // `index` is its place among all the samples, and `bounds` is what `Sample.bounds` gives.
-pub data Shortened { index: Size, bounds: List<Size>, cuts: List<Cut>, lexemes: List<Lexeme> }
+pub data Shortened { index: Size, bounds: List<Size>, pieces: List<Piece>, lexemes: List<Lexeme> }
 
 // Returns those of the samples that have gaps.
 pub fn all_of(catalog: Catalog) -> List<Shortened> {
@@ -47,7 +47,7 @@ pub fn all_of(catalog: Catalog) -> List<Shortened> {
     all.push(Shortened {
       index,
       bounds: sample.bounds(tokens.count),
-      cuts: cuts_of(catalog.codes[index].unpack(0, tokens.count), sample.gaps),
+      pieces: pieces_of(catalog.codes[index].unpack(0, tokens.count), sample.gaps),
       lexemes: Document(sample.text).lexemes(tokens, 0, tokens.count, catalog.language().lexicon),
     })
   }
@@ -55,22 +55,22 @@ pub fn all_of(catalog: Catalog) -> List<Shortened> {
   all
 }
 
-pub fn cuts_of(encoded: [Code], gaps: [Size]) -> List<Cut> {
+pub fn pieces_of(encoded: [Code], gaps: [Size]) -> List<Piece> {
   // A name's id is the token at which it's first used.
-  var cuts = List<Cut>(), ids = List<Size>()
+  var pieces = List<Piece>(), ids = List<Size>()
   for end in copy gaps + [encoded.size] {
-    var cut = Cut { start: ids.size, codes: [], names: [] }
-    for at, code in encoded[cut.start..end] {
+    var piece = Piece { start: ids.size, codes: [], names: [] }
+    for at, code in encoded[piece.start..end] {
       id = if codes.is_name(code) and code > 0 { ids[ids.size - code] } else { ids.size }
       ids.push(id)
-      cut.codes.push(codes.within(code, at))
-      if cut.codes[at] == 0 { cut.names.push(Name { at, id }) }
+      piece.codes.push(codes.within(code, at))
+      if piece.codes[at] == 0 { piece.names.push(Name { at, id }) }
     }
 
-    cuts.push(cut)
+    pieces.push(piece)
   }
 
-  cuts
+  pieces
 }
 
 // A source with all of its tokens, since a gap may skip any number of them.

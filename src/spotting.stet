@@ -4,7 +4,7 @@ import ./filter { Sweep }
 import ./packed { Packed }
 import ./positions { Positions }
 import ./search { Searcher }
-import ./shortened { Cut }
+import ./shortened { Piece }
 
 // Many samples have the same vague pieces, so each that's different is one pattern.
 pub type Spotter {
@@ -13,16 +13,16 @@ pub type Spotter {
   by_longest: List<List<Size>>,             // For each pattern, these samples have no longer one.
 }
 
-pub fn Spotter.new(samples: [[Cut]]) -> Spotter {
+pub fn Spotter.new(samples: [[Piece]]) -> Spotter {
   var numbers = Map<List<Code>, Size>()
-  patterns = samples.map(cuts => cuts.map(cut => {
+  patterns = samples.map(pieces => pieces.map(piece => {
     unused = numbers.size
-    copy numbers.get_or_insert(cut.codes, unused)
+    copy numbers.get_or_insert(piece.codes, unused)
   }))
 
   var by_longest = List.filled(numbers.size, List<Size>())
-  for i, cuts in samples {
-    longest = cuts.find_max_by(cut => cut.codes.size) else panic("a sample has a piece")
+  for i, pieces in samples {
+    longest = pieces.find_max_by(piece => piece.codes.size) else panic("a sample has a piece")
     by_longest[patterns[i][longest]].push(i)
   }
 

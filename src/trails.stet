@@ -7,8 +7,8 @@ import ./grouping { parts_of }
 import ./packed { Packed }
 import ./rolling { Width }
 import ./runs { Run }
-import ./seeds { Hit, Sample, Seeds }
-import ./shortened { Cut }
+import ./seeds { Hit, Outlined, Seeds }
+import ./shortened { Piece }
 import ./leads
 
 const max_trails = 16
@@ -20,7 +20,7 @@ const refresh_gap = 16
 pub data Trail { source: Size, runs: List<Run>, covered: Size }
 
 // Returns each sample's best trails. Of those that tie, the first are kept.
-pub fn best_trails(samples: [[Cut]], sources: [Packed]) -> List<List<Trail>> {
+pub fn best_trails(samples: [[Piece]], sources: [Packed]) -> List<List<Trail>> {
   sought = List.filled_by(rolling.max_width, i => i + 1).filter_map(width => Sought(width, samples))
   var places = sought.map(each => each.seeds.no_places())
   var best = List.filled(samples.size, List<Trail>())
@@ -52,25 +52,29 @@ pub fn best_trails(samples: [[Cut]], sources: [Packed]) -> List<List<Trail>> {
 }
 
 // The pieces that are looked for by windows of one width, with each one's sample and start.
-data Sought { pieces: List<Sample>, owners: List<(Size, Size)>, seeds: Seeds }
+data Sought { outlined: List<Outlined>, owners: List<(Size, Size)>, seeds: Seeds }
 
 // Returns none if no piece has this width. A piece has that of a sample of its size, and one that's
 // shorter than that isn't looked for, unless its sample has none longer.
-fn Sought.new(width: Width, samples: [[Cut]]) -> Sought? {
-  var pieces = List<Sample>(), owners = List<(Size, Size)>()
-  for i, cuts in samples {
-    longest = cuts.map(cut => cut.codes.size).max() else continue
-    for cut in cuts {
-      if min(leads.width_for(cut.codes.size), longest) != width or cut.codes.size < width {
+fn Sought.new(width: Width, samples: [[Piece]]) -> Sought? {
+  var outlined = List<Outlined>(), owners = List<(Size, Size)>()
+  for i, pieces in samples {
+    longest = pieces.map(piece => piece.codes.size).max() else continue
+    for piece in pieces {
+      if min(leads.width_for(piece.codes.size), longest) != width or piece.codes.size < width {
         continue
       }
 
-      pieces.push(Sample(packed.of(cut.codes)))
-      owners.push((i, cut.start))
+      outlined.push(Outlined(packed.of(piece.codes)))
+      owners.push((i, piece.start))
     }
   }
 
-  if pieces.is_empty() { none } else { Sought { seeds: Seeds(width, pieces), pieces, owners } }
+  if outlined.is_empty() {
+    none
+  } else {
+    Sought { seeds: Seeds(width, outlined), outlined, owners }
+  }
 }
 
 // Returns samples with their trails in a part of the sources, in the order of those.
@@ -82,10 +86,10 @@ fn trails_in(
 ) -> List<(Size, Trail)> {
   var found = Map<(Size, Size), List<Run>>()
   for i, each in sought {
-    least_scores = List.filled(each.pieces.size, 1)
+    least_scores = List.filled(each.outlined.size, 1)
     in_part = sources[part.0..part.1]
     runs.each_cluster(
-      each.pieces,
+      each.outlined,
       least_scores,
       each.seeds,
       in_part,

@@ -2,9 +2,9 @@ import ./helpers { encoded_of, numbers }
 
 // Returns the source of each trail, and how many tokens it covers.
 fn trails_of(size: Size, gaps: [Size], texts: [Text]) -> List<(Size, Size)> {
-  cuts = shortened.cuts_of(encoded_of(numbers(0, size)).codes, gaps)
+  pieces = shortened.pieces_of(encoded_of(numbers(0, size)).codes, gaps)
   sources = texts.map(text => encoded_of(text).packed)
-  best_trails([cuts[..]], sources)[0].map(trail => (trail.source, trail.covered))
+  best_trails([pieces[..]], sources)[0].map(trail => (trail.source, trail.covered))
 }
 
 test "the sources with most of the pieces come first, however far apart those are" {

@@ -12,7 +12,8 @@ import ./positions { Positions }
 // A name's first use in a piece. `id` is the same for all of its uses in the sample.
 pub data Name { at: Size, id: Size }
 
-pub data Piece { size: Size, names: [Name], places: read Positions }
+// A piece, with the places in one source where it matches by itself.
+pub data SpottedPiece { size: Size, names: [Name], places: read Positions }
 
 // Two of its names have one id just if they're spelled the same. `uses` has each id's tokens.
 pub type Source {
@@ -33,7 +34,7 @@ pub fn Source.new(take ids: List<u32>, take nesting: Nesting) -> Source {
 
 pub data OutOfSteps {}
 
-pub data Search { pieces: [Piece], source: read Source }
+pub data Search { pieces: [SpottedPiece], source: read Source }
 
 // Whether the first pieces may begin at these places. Each matches there by itself, each gap skips
 // only whole brackets, and a single one-to-one renaming holds across them all.
@@ -139,10 +140,10 @@ fn starts_of(ways: [List<Size>]) -> Positions {
   starts
 }
 
-fn with_places(pieces: [Piece], places: [Positions]) -> List<Piece> {
+fn with_places(pieces: [SpottedPiece], places: [Positions]) -> List<SpottedPiece> {
   claim have_places(result, pieces, places)
 
-  List.filled_by(pieces.size, k => Piece { ..pieces[k], places: places[k] })
+  List.filled_by(pieces.size, k => SpottedPiece { ..pieces[k], places: places[k] })
 }
 
 fn Search.first_ways(self, edit steps: Int) -> List<List<Size>> {
@@ -269,7 +270,13 @@ fn Search.may_finish(self, way: [Size], stuck: Size, edit steps: Int) -> Bool {
 
 // Returns where a piece may end, if its gap begins at one of `gaps`. An end is left out if a gap
 // could skip to it from the one before.
-fn Search.next_ends(self, way: [Size], piece: Piece, gaps: [Size], edit steps: Int) -> List<Size> {
+fn Search.next_ends(
+  self,
+  way: [Size],
+  piece: SpottedPiece,
+  gaps: [Size],
+  edit steps: Int,
+) -> List<Size> {
   claim if succeeds { @has_ends(way, piece, gaps, result) }
 
   var ends = List<Size>()
@@ -294,7 +301,7 @@ fn Search.next_ends(self, way: [Size], piece: Piece, gaps: [Size], edit steps: I
 fn Search.next_place(
   self,
   way: [Size],
-  piece: Piece,
+  piece: SpottedPiece,
   gap: Size,
   from: Size,
   edit steps: Int,
@@ -317,7 +324,7 @@ fn Search.next_place(
 fn Search.next_agreeing(
   self,
   way: [Size],
-  piece: Piece,
+  piece: SpottedPiece,
   from: Size,
   last: Size,
   edit steps: Int,
@@ -343,7 +350,7 @@ fn Search.next_agreeing(
 inline fn Search.next_chance(
   self,
   way: [Size],
-  piece: Piece,
+  piece: SpottedPiece,
   place: Size,
   edit steps: Int,
 ) -> Size? {

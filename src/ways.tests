@@ -49,7 +49,7 @@ fn names_in(piece: [u8]) -> List<Name> {
 fn ways_of(sample: Str, text: Str, free_steps: Int, max_steps: Int) -> List<List<Size>> {
   parts = sample.split('_').list()
   (names, places) = (parts.map(part => names_in(part)), parts.map(part => places_in(text, part)))
-  pieces = List.filled_by(parts.size, k => Piece {
+  pieces = List.filled_by(parts.size, k => SpottedPiece {
     size: parts[k].size,
     names: names[k],
     places: places[k],

@@ -1,24 +1,24 @@
 // Why the search misses no match, though it leaps over places and looks ahead.
 part of ways
 
-spec fn Search.agrees(self, way: [Size], piece: Piece, place: Int) -> Bool {
+spec fn Search.agrees(self, way: [Size], piece: SpottedPiece, place: Int) -> Bool {
   every k in 0..way.size {
     k < @pieces.size and agree(@source.ids, @pieces[k].names, way[k], piece.names, place)
   }
 }
 
-spec fn Search.fits(self, way: [Size], piece: Piece, place: Int) -> Bool {
+spec fn Search.fits(self, way: [Size], piece: SpottedPiece, place: Int) -> Bool {
   piece.places.has(place) and @agrees(way, piece, place)
 }
 
-spec fn Search.follows(self, way: [Size], piece: Piece, gap: Int, place: Int) -> Bool {
+spec fn Search.follows(self, way: [Size], piece: SpottedPiece, gap: Int, place: Int) -> Bool {
   @fits(way, piece, place) and @source.nesting.is_balanced(gap, place)
 }
 
 spec fn Search.is_next_agreeing(
   self,
   way: [Size],
-  piece: Piece,
+  piece: SpottedPiece,
   from: Int,
   last: Int,
   next: Size?,
@@ -32,7 +32,7 @@ spec fn Search.is_next_agreeing(
 spec fn Search.is_next_place(
   self,
   way: [Size],
-  piece: Piece,
+  piece: SpottedPiece,
   gap: Int,
   from: Int,
   next: Size?,
@@ -122,7 +122,13 @@ spec fn Search.leads_to(self, ends: [Size], end: Int) -> Bool {
   any one in ends { one == end or @source.nesting.is_balanced(one, end) }
 }
 
-spec fn Search.has_ends(self, way: [Size], piece: Piece, gaps: [Size], ends: [Size]) -> Bool {
+spec fn Search.has_ends(
+  self,
+  way: [Size],
+  piece: SpottedPiece,
+  gaps: [Size],
+  ends: [Size],
+) -> Bool {
   every gap in gaps {
     every place in 0..@source.nesting.depths.size {
       if @follows(way, piece, gap, place) { @leads_to(ends, place + piece.size) }
@@ -147,7 +153,7 @@ spec fn are_starts(starts: Positions, ways: [List<Size>]) -> Bool {
 }
 
 // Whether these are the same pieces, at other places.
-spec fn have_places(changed: [Piece], pieces: [Piece], places: [Positions]) -> Bool {
+spec fn have_places(changed: [SpottedPiece], pieces: [SpottedPiece], places: [Positions]) -> Bool {
   changed.size == pieces.size and every k, piece in changed {
     k < places.size
       and piece.size == pieces[k].size
@@ -197,7 +203,7 @@ proof fn Search.has_same_matches(self, narrowed: Search, places: [Positions], fo
   prove every other: List<Size> { @is_match(other) == narrowed.is_match(other) }
 }
 
-spec fn are_last_pieces(last_pieces: Map<Size, Size>, pieces: [Piece]) -> Bool {
+spec fn are_last_pieces(last_pieces: Map<Size, Size>, pieces: [SpottedPiece]) -> Bool {
   every k, piece in pieces {
     every name in piece.names { last_pieces.get(name.id) is some(last) and k <= last }
   }

@@ -8,8 +8,8 @@ import ./grouping { InSource }
 import ./leads { best_leads }
 import ./packed { Packed }
 import ./scopes { Scopes }
-import ./drift
 import ./drifts
+import ./heads
 
 // Returns the best chain of each of the `stale` samples that has one.
 pub fn leads(
@@ -41,12 +41,12 @@ pub fn follow(
   var found = List<(Size, Drift)>()
   tokens.begin(text)
   for (index, lead) in leads.by_sample.sorted_by(
-    ((i, lead)) => drift.earliest_start(catalog.codes[i], lead.first)
+    ((i, lead)) => heads.earliest_start(catalog.codes[i], lead.first)
   ) {
     (sample, its_codes) = (catalog.samples[index], catalog.codes[index])
     end = min(lead.first.in_source + its_codes.size, encoded.size)
-    tokens.advance(text, max(drift.earliest_start(its_codes, lead.first) - 1, 0), end)
-    start = drift.origin(its_codes, lead, encoded, token => source.begins_line(tokens, token))
+    tokens.advance(text, max(heads.earliest_start(its_codes, lead.first) - 1, 0), end)
+    start = heads.origin(its_codes, lead, encoded, token => source.begins_line(tokens, token))
       else continue
     sample_tokens.split(sample.text)
     drifted = drifts.along(

@@ -1,4 +1,4 @@
-// Finds each stale sample's best chain in all of the sources, on all cores.
+// Finds the best chain of each stale sample without gaps, in all of the sources and on all cores.
 //
 // The sources are cut into parts. Each part's hits are found, then admitted as seeds, and then
 // chained. Only admitting has to go in order. The other steps are spared the windows and the scores
@@ -6,18 +6,11 @@
 import parallel
 import ./chain { Chain, best_chain }
 import ./grouping { parts_of }
+import ./heads { max_head_size }
 import ./packed { Packed }
 import ./rolling { Width }
 import ./runs { max_shift }
-import ./seeds { Hit, Outlined, Places, Seeds, Wanted }
-
-// After any one edit, a sample of more than twice the width still has a whole window. A narrower
-// one hits far more often, so it's only for the samples that need it.
-const wide: Width = 8
-const narrow: Width = 4
-
-// Only this many of the tokens before a chain are looked for.
-pub const max_head_size = 32
+import ./seeds { Hit, Outlined, Places, Seeds, Wanted, narrow, wide, width_for }
 
 // A sample's best chain, and the source that it's in. Of those that tie, it's the first.
 pub data Lead { source: Size, chain: Chain }
@@ -41,10 +34,6 @@ pub fn best_leads(samples: [Packed], sources: [Packed], core_count: Size) -> Lis
   }
 
   leads
-}
-
-pub fn width_for(sample_size: Size) -> Width {
-  if sample_size <= 2 * wide { narrow } else { wide }
 }
 
 data Search { seeds: Seeds, samples: List<Outlined>, sources: [Packed], parts: List<(Size, Size)> }

@@ -176,8 +176,9 @@ pub fn Lexicon.token_size(self, text: [u8]) -> Size {
   token_end(@syntax, text, 0, edit unclosed)
 }
 
-// A quote or a comment that's never closed is read as ordinary symbols. This remembers those that
-// were met, since looking for the end of each later one again would take quadratic time.
+// What's been opened and not closed, as far as a text has been read. That's the long string that
+// it's in, if any, and the quotes and comments that are never closed, and so are read as ordinary
+// symbols. Looking for the end of each later one of those again would take quadratic time.
 pub data Unclosed {
   comment_ends: List<Text> = [],  // These aren't anywhere in the rest of the text.
   quotes: List<u8> = [],          // These aren't closed before `line_end`.

@@ -3,11 +3,11 @@
 // It chains runs as src/chain.stet does, except that what a gap skips costs nothing. The brackets
 // then keep a chain from joining the start of one function to the end of another.
 import ./chain { shift_cost }
-import ./drift { line_start_bonus }
-import ./leads { max_head_size }
+import ./heads { line_start_bonus, max_head_size }
 import ./nesting { Nesting }
 import ./packed { Packed }
 import ./runs { Run, max_shift }
+import ./seeds { width_for }
 import ./stretches { Pairing }
 import ./codes
 
@@ -31,7 +31,7 @@ data Link { run: Run, score: Int, stretch: Int, previous: Size?, begins: Size, d
 // Of chains that tie, this returns the one that begins first.
 pub fn Linker.best_lead(self, seeds: [Run]) -> LinkedChain? {
   bounds = @forward.sample.bounds
-  least_stretch = leads.width_for(@forward.sample.codes.size)
+  least_stretch = width_for(@forward.sample.codes.size)
   var links = List<Link>(), open = List.filled(bounds.size - 1, List<Size>()), best: Size? = none
   for run in @forward.with_crossings(@backward, seeds) {
     piece = bounds.partition_point(bound => bound <= run.in_sample) - 1
@@ -92,7 +92,7 @@ fn Linker.try_after(self, links: [Link], i: Size, edit link: Link) {
     and @forward.source.nesting.can_skip(earlier.run.source_end(), run.in_source)
 
   // A short stretch is likely to be chance, unless it's the sample's head.
-  is_short = earlier.stretch < leads.width_for(@forward.sample.codes.size)
+  is_short = earlier.stretch < width_for(@forward.sample.codes.size)
   if is_short and not goes_on and earlier.stretch < earlier.run.sample_end() { return }
 
   cost = @cost(earlier.run, run) else return
@@ -199,7 +199,7 @@ pub fn Linker.origin(
 ) -> Size? {
   var best = (lead.first.in_source, Int.min_value())
   if lead.first.in_sample < @forward.sample.bounds[1] {
-    (start, head_score) = drift.place_head(sample, lead.first, source, begins_line)
+    (start, head_score) = heads.place_head(sample, lead.first, source, begins_line)
     best = (start, lead.score + head_score)
   }
 
@@ -220,7 +220,7 @@ fn Linker.place_far_head(self, later: Run, begins_line: fn(Size) -> Bool) -> (Si
   earliest = max(source.size - deadline_after(@forward.mirror(later), @backward), 0)
   var best = (later.in_source, 0), best_rank = Int.min_value()
   for start in reverse earliest..later.in_source {
-    size = drift.matching_size(head, source[start..later.in_source])
+    size = heads.matching_size(head, source[start..later.in_source])
     bonus = if size > 0 and begins_line(start) { line_start_bonus } else { 0 }
     if size + bonus <= best_rank { continue }
     cost = @cost(Run { in_source: start, in_sample: 0, size, score: size }, later) else continue

@@ -1,4 +1,5 @@
-// Finds how far a sample that has gaps can match from its origin, with the best choice of gaps.
+// Finds how far a sample can match from some starts, with the best choice of any gaps. The guess
+// for a sample with gaps uses this, and so does the last resort, for any sample.
 import ./codes { Code }
 import ./pattern { Match, Pattern }
 import ./positions { Positions }

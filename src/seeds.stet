@@ -11,6 +11,15 @@ import ./slots { Slots }
 pub const max_places_in_sources = 256
 const max_places_in_sample = 4
 
+// After any one edit, a sample of more than twice the width still has a whole window. A narrower
+// one hits far more often, so it's only for the samples that need it.
+pub const wide: Width = 8
+pub const narrow: Width = 4
+
+pub fn width_for(sample_size: Size) -> Width {
+  if sample_size <= 2 * wide { narrow } else { wide }
+}
+
 // A sample or one of its pieces, with the outline that hits are first compared by.
 pub data Outlined { codes: Packed, outline: List<u8> }
 

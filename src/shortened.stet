@@ -1,4 +1,5 @@
-// A sample that has gaps, and a source in the form that it takes to look for one there.
+// A sample as the pieces between its gaps, and a source in the form that it takes to look for them
+// there. The last resort uses these for any sample, and one without gaps is then a single piece.
 import ./catalog { Catalog }
 import ./codes { Code }
 import ./document { Document }

@@ -149,11 +149,6 @@ pub spec fn wraps(size: Int) -> Bool {
   }
 }
 
-pub proof fn power_of_two_wraps(bits: Int) {
-  require 0 <= bits <= 64, 1 << bits <= 1 << 56
-  claim wraps(1 << bits)
-}
-
 pub inline fn Slots.get(self, hash: u64) -> Slot {
   claim every index: Size {
     if @covers(hash, index) { result.start <= index < result.end }

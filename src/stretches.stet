@@ -1,6 +1,6 @@
 // Carries a sample's runs on across its gaps, to pieces that are too short or too common for seeds.
 import ./codes { Code }
-import ./leads { max_head_size }
+import ./heads { max_head_size }
 import ./nesting { Nesting }
 import ./runs { Run }
 

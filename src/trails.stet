@@ -7,9 +7,8 @@ import ./grouping { parts_of }
 import ./packed { Packed }
 import ./rolling { Width }
 import ./runs { Run }
-import ./seeds { Hit, Outlined, Seeds }
+import ./seeds { Hit, Outlined, Seeds, width_for }
 import ./shortened { Piece }
-import ./leads
 
 const max_trails = 16
 
@@ -61,9 +60,7 @@ fn Sought.new(width: Width, samples: [[Piece]]) -> Sought? {
   for i, pieces in samples {
     longest = pieces.map(piece => piece.codes.size).max() else continue
     for piece in pieces {
-      if min(leads.width_for(piece.codes.size), longest) != width or piece.codes.size < width {
-        continue
-      }
+      if min(width_for(piece.codes.size), longest) != width or piece.codes.size < width { continue }
 
       outlined.push(Outlined(packed.of(piece.codes)))
       owners.push((i, piece.start))

@@ -1,4 +1,4 @@
-// Chooses a place for each piece of a sample that has gaps, given where each matches by itself.
+// Chooses a place for each piece of a sample, given where each matches by itself.
 //
 // A *way* lists where the pieces begin. An early choice may give a name a meaning that a later
 // piece can't keep, so the search goes back and tries the next. That can take exponential time, so

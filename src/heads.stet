@@ -1,12 +1,14 @@
-// Guesses where a sample that has no full match begins, from its lead.
+// Places a stale sample's *head*, its first few tokens, before its lead. That's its origin.
 //
 // The lead is the chain of runs with the most tokens. The longest matching start wouldn't do,
 // because an edit in the first line would leave only a few tokens, which match all over the place.
 import ./chain { Chain, shift_cost }
 import ./codes { Code }
-import ./leads { max_head_size }
 import ./packed { Packed }
 import ./runs { Run, max_shift }
+
+// Only this many of the tokens before a chain are looked for.
+pub const max_head_size = 32
 
 // Writers copy whole lines, so a match at the beginning of one is worth this many more tokens.
 pub const line_start_bonus = 4

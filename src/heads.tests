@@ -1,5 +1,6 @@
 import ./document { Document }
 import ./helpers { encoded_of, numbers, tokens_of }
+import ./leads
 
 data Start { source: Size, token: Size }
 
